@@ -1,0 +1,13 @@
+// The numbers that the library works in.
+
+// The last second of the year 9999. A time in milliseconds is beyond it, and so is refused.
+export const latest_time = 253_402_300_799
+
+// Whole seconds since the start of 1970, in UTC.
+pub type Time = Int where 0 <= it <= latest_time
+
+// A length of time.
+pub type Seconds = Int where 1 <= it <= latest_time
+
+// Thousandths of a degree Celsius.
+pub type Millidegrees = Int
