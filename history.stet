@@ -1,0 +1,71 @@
+// What one probe has measured, in order of time, whatever order it arrived in.
+
+import ./units { Millidegrees, Time }
+
+// A reading to which the probe's offset has been added.
+pub data Sample { at: Time, temperature: Millidegrees }
+
+pub type History { pub readonly samples: List<Sample> = [] }
+  claim every i in 0..@samples.size, j in 0..i { @samples[j].at < @samples[i].at }
+
+// Whether the probe is on record as at least this warm at this time.
+pub spec fn History.knows(self, sample: Sample) -> Bool {
+  any kept in @samples {
+    kept.at == sample.at and kept.temperature >= sample.temperature
+  }
+}
+
+// Returns the position of the first sample at or after `time`, or the size if there's none.
+pub fn History.position(self, time: Int) -> Int {
+  claim 0 <= result <= @samples.size
+  claim every i in 0..@samples.size { (i < result) == (@samples[i].at < time) }
+
+  @samples.partition_point(sample => sample.at < time)
+}
+
+// Returns the last sample that's earlier than `time`.
+pub fn History.before(self, time: Int) -> Sample? {
+  claim match result {
+    some(found) => found.at < time
+      and @samples.has(found)
+      and every sample in @samples { not found.at < sample.at < time }
+    none => every sample in @samples { sample.at >= time }
+  }
+
+  @samples.get(@position(time) - 1)
+}
+
+// Returns the first sample that's later than `time`.
+pub fn History.after(self, time: Int) -> Sample? {
+  claim match result {
+    some(found) => time < found.at
+      and @samples.has(found)
+      and every sample in @samples { not time < sample.at < found.at }
+    none => every sample in @samples { sample.at <= time }
+  }
+
+  @samples.get(@samples.partition_point(sample => sample.at <= time))
+}
+
+// Records a sample, and returns whether it was news. Of two for the same second the warmer is kept,
+// so that the order in which they arrive doesn't matter, and a resend can't hide a warm one.
+pub fn History.put(edit self, sample: Sample) -> Bool {
+  claim result == not (old self).knows(sample)
+  claim if not result { identical(self, old self) }
+  claim if result {
+    every other: Sample {
+      @samples.has(other)
+        == (other == sample or (other.at != sample.at and (old @samples).has(other)))
+    }
+  }
+
+  at = @position(sample.at)
+  if @samples.get(at) is some(kept) and kept.at == sample.at {
+    if kept.temperature >= sample.temperature { return false }
+    @samples[at] = sample
+  } else {
+    @samples.insert(at, sample)
+  }
+
+  true
+}
