@@ -8,6 +8,8 @@ pub data Sample { at: Time, temperature: Millidegrees }
 pub type History { pub readonly samples: List<Sample> = [] }
   claim every i in 0..@samples.size, j in 0..i { @samples[j].at < @samples[i].at }
 
+pub fn History.new() -> History { History {} }
+
 // Whether the probe is on record as at least this warm at this time.
 pub spec fn History.knows(self, sample: Sample) -> Bool {
   any kept in @samples {

@@ -17,6 +17,8 @@ pub spec fn Periods.has(self, time: Int) -> Bool {
   any item in @items { item.has(time) }
 }
 
+pub fn Periods.new() -> Periods { Periods {} }
+
 pub fn Periods.of(period: Period) -> Periods {
   claim result.items == [period]
 

@@ -1,0 +1,53 @@
+// Follows one probe, for every option.
+
+import ./history { History, Sample }
+import ./periods { Periods }
+import ./rule { Rule }
+import ./watch { Watch }
+
+pub type Monitor {
+  pub readonly is_required: Bool,
+  pub readonly history: History,
+  // There's one for each option, in the plan's order.
+  pub readonly watches: List<Watch>,
+}
+  claim every watch in @watches { watch.agrees_with(@history) }
+
+pub fn Monitor.new(is_required: Bool, rules: [Rule]) -> Monitor {
+  Monitor { is_required, history: History.new(), watches: rules.map(rule => Watch.new(rule)) }
+}
+
+// Records a sample, and returns whether it was news.
+pub fn Monitor.record(edit self, sample: Sample) -> Bool {
+  claim result == not (old @history).knows(sample)
+  claim if not result { identical(self, old self) }
+
+  if not @history.put(sample) { return false }
+
+  before = @history.before(sample.at)
+  after = @history.after(sample.at)
+  for edit watch in @watches { watch.note(before, sample, after) }
+  true
+}
+
+// Whether this probe lets a hold for an option include this second.
+pub spec fn Monitor.allows(self, rule: Rule, time: Int) -> Bool {
+  not rule.is_exceeded(@history.samples, time)
+    and (not @is_required or rule.covers(@history.samples, time))
+}
+
+// Returns the parts of `windows` that this probe allows, and that are long enough for a hold.
+pub fn Monitor.narrow(self, option: Int, windows: Periods) -> Periods {
+  require 0 <= option < @watches.size
+
+  claim every item in result.items { item.length() >= @watches[option].rule.duration }
+  claim every time: Int {
+    if result.has(time) { windows.has(time) and @allows(@watches[option].rule, time) }
+  }
+
+  watch = @watches[option]
+  var allowed = windows.intersection(watch.clear)
+  if @is_required { allowed = allowed.intersection(watch.covered) }
+  allowed.keep_lasting(watch.rule.duration)
+  allowed
+}

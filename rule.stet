@@ -1,0 +1,31 @@
+// What one option asks of a probe's samples.
+
+import ./history { Sample }
+import ./units { Millidegrees, Seconds }
+
+pub data Rule { limit: Millidegrees, duration: Seconds, max_gap: Seconds }
+
+pub fn Rule.is_warm(self, sample: Sample) -> Bool { sample.temperature > @limit }
+
+// Whether two neighboring samples show that the fruit was cold all the time between them.
+pub fn Rule.bridges(self, earlier: Sample, later: Sample) -> Bool {
+  not @is_warm(earlier) and not @is_warm(later) and later.at - earlier.at <= @max_gap
+}
+
+// A probe covers a second if its nearest samples on both sides are cold and close enough together.
+// A sample at that very second is the nearest on both sides.
+pub spec fn Rule.covers(self, samples: [Sample], time: Int) -> Bool {
+  any earlier in samples, later in samples {
+    earlier.at <= time <= later.at
+      and later.at - earlier.at <= @max_gap
+      and earlier.temperature <= @limit
+      and later.temperature <= @limit
+      and every other in samples {
+        not earlier.at < other.at <= time and not time <= other.at < later.at
+      }
+  }
+}
+
+pub spec fn Rule.is_exceeded(self, samples: [Sample], time: Int) -> Bool {
+  any sample in samples { sample.at == time and sample.temperature > @limit }
+}
