@@ -1,6 +1,6 @@
 import ./periods { Period }
 
-const short_hold = Rule { limit: 1000, duration: 20, max_gap: 10 }
+const short_hold = Rule { option: 1, limit: 1000, duration: 20, max_gap: 10 }
 
 fn allowed(is_required: Bool, samples: [(Int, Int)]) -> List<(Int, Int)> {
   var monitor = Monitor.new(is_required, [short_hold])

@@ -3,7 +3,8 @@
 import ./history { Sample }
 import ./units { Millidegrees, Seconds }
 
-pub data Rule { limit: Millidegrees, duration: Seconds, max_gap: Seconds }
+// An option whose numbers have been checked. `option` is its id.
+pub data Rule { option: Int, limit: Millidegrees, duration: Seconds, max_gap: Seconds }
 
 pub fn Rule.is_warm(self, sample: Sample) -> Bool { sample.temperature > @limit }
 

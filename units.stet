@@ -11,3 +11,5 @@ pub type Seconds = Int where 1 <= it <= latest_time
 
 // Thousandths of a degree Celsius.
 pub type Millidegrees = Int
+
+export const absolute_zero = -273_150

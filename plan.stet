@@ -1,0 +1,67 @@
+// What a shipment has to meet, as the caller gives it. The numbers are plain, so that a bad one
+// gets an error and doesn't stop the caller's process.
+
+import ./rule { Rule }
+import ./units { Seconds, absolute_zero }
+
+pub data Probe {
+  id: Int,
+  // Added to each of the probe's readings, in thousandths of a degree Celsius.
+  offset: i32,
+  // A required probe has to cover the whole hold. Any probe's reading can break it.
+  is_required: Bool,
+}
+
+// One way to meet a buyer's terms.
+pub data Option {
+  id: Int,
+  // The warmest that a reading may be, with its offset, in thousandths of a degree Celsius.
+  limit: i32,
+  // How long the hold has to last, in seconds.
+  duration: Int,
+  // The most seconds that may pass between two readings of a required probe.
+  max_gap: Int,
+}
+
+// Why a plan was refused. A number is the id of the probe or the option that's at fault.
+pub type BadPlan =
+  | bad_start
+  | no_required_probe
+  | no_options
+  | repeated_probe(Int)
+  | repeated_option(Int)
+  | bad_limit(Int)
+  | bad_duration(Int)
+  | bad_max_gap(Int)
+
+pub fn check_probes(probes: [Probe]) fails BadPlan {
+  claim if succeeds { probes.any(probe => probe.is_required) }
+
+  // With nothing to cover it, a hold would be complete before any reading had arrived.
+  if not probes.any(probe => probe.is_required) { fail :no_required_probe }
+
+  var seen = Set<Int>()
+  for probe in probes {
+    if seen.has(probe.id) { fail :repeated_probe(probe.id) }
+    seen.add(probe.id)
+  }
+}
+
+pub fn rules_of(options: [Option]) -> List<Rule> fails BadPlan {
+  if options.is_empty() { fail :no_options }
+
+  var seen = Set<Int>()
+  for option in options {
+    if seen.has(option.id) { fail :repeated_option(option.id) }
+    seen.add(option.id)
+  }
+
+  options.map(option => rule_of(option))
+}
+
+fn rule_of(option: Option) -> Rule fails BadPlan {
+  if option.limit < absolute_zero { fail :bad_limit(option.id) }
+  duration = Seconds.of(option.duration) else fail :bad_duration(option.id)
+  max_gap = Seconds.of(option.max_gap) else fail :bad_max_gap(option.id)
+  Rule { option: option.id, limit: option.limit, duration, max_gap }
+}

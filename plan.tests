@@ -1,0 +1,25 @@
+const fortnight = Option { id: 7, limit: 1110, duration: 14 * 86_400, max_gap: 3600 }
+
+test "a plan needs a required probe, and each id once" {
+  pulp = Probe { id: 1, offset: 0, is_required: true }
+  spare = Probe { id: 2, offset: 0, is_required: false }
+  check_probes([pulp, spare])
+  expect check_probes([]) fails :no_required_probe
+  expect check_probes([spare]) fails :no_required_probe
+  expect check_probes([pulp, spare, pulp]) fails :repeated_probe(1)
+}
+
+test "an option becomes a rule" {
+  expect rules_of([fortnight])
+    == [Rule { option: 7, limit: 1110, duration: 1_209_600, max_gap: 3600 }]
+}
+
+test "options that make no sense are refused" {
+  expect rules_of([]) fails :no_options
+  expect rules_of([fortnight, fortnight]) fails :repeated_option(7)
+  expect rules_of([Option { ..fortnight, limit: -273_151 }]) fails :bad_limit(7)
+
+  seconds = each(0, -1, Int.max_value())
+  expect rules_of([Option { ..fortnight, duration: seconds }]) fails :bad_duration(7)
+  expect rules_of([Option { ..fortnight, max_gap: seconds }]) fails :bad_max_gap(7)
+}
