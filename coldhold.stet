@@ -1,1 +1,44 @@
 // Finds the unbroken periods in which all of a fruit shipment's probes stayed cold enough.
+//
+// Times are whole seconds since the start of 1970, in UTC, and temperatures are thousandths of a
+// degree Celsius. Probes and options go by the ids that the caller gave them.
+
+import ./plan { BadPlan, Option, Probe }
+import ./shipment { BadReading, Hold, Reading, Shipment }
+
+// A reading that wasn't used, by its position in the batch.
+pub data Refusal { index: Int, reason: BadReading }
+
+// What came of a batch of readings.
+pub data Update { refused: List<Refusal> }
+
+// Follows one shipment.
+pub type Tracker { shipment: Shipment }
+
+// Begins to follow a shipment. No hold can start before `starts_at`.
+export fn Tracker.new(starts_at: Int, probes: [Probe], options: [Option]) -> Tracker fails BadPlan {
+  Tracker { shipment: Shipment.new(starts_at, probes, options) }
+}
+
+// Takes in readings, which may be late, out of order or repeated. A bad one is refused by itself,
+// since the rest of its batch may have the one that breaks a hold.
+export fn Tracker.add(edit self, batch: [Reading]) -> Update {
+  var refused = List<Refusal>()
+  for index, reading in batch {
+    if @shipment.fault_in(reading) is some(reason) { refused.push(Refusal { index, reason }) }
+  }
+
+  @shipment.record(batch)
+  Update { refused }
+}
+
+// Returns an option's completed holds, earliest first, or none if there's no such option.
+export fn Tracker.holds(self, option: Int) -> List<Hold>? {
+  claim if result is some(holds) {
+    any rule in @shipment.rules {
+      rule.option == option and every hold in holds { @shipment.bears_out(rule, hold) }
+    }
+  }
+
+  @shipment.holds(try @shipment.find_option(option))
+}

@@ -2,25 +2,35 @@
 
 import ./history { History, Sample }
 import ./periods { Periods }
+import ./plan { Probe }
 import ./rule { Rule }
 import ./watch { Watch }
 
 pub type Monitor {
-  pub readonly is_required: Bool,
+  pub readonly probe: Probe,
   pub readonly history: History,
   // There's one for each option, in the plan's order.
   pub readonly watches: List<Watch>,
 }
   claim every watch in @watches { watch.agrees_with(@history) }
 
-pub fn Monitor.new(is_required: Bool, rules: [Rule]) -> Monitor {
-  Monitor { is_required, history: History.new(), watches: rules.map(rule => Watch.new(rule)) }
+pub fn Monitor.new(probe: Probe, rules: [Rule]) -> Monitor {
+  Monitor { probe, history: History.new(), watches: rules.map(rule => Watch.new(rule)) }
+}
+
+pub spec fn Monitor.follows(self, rules: [Rule]) -> Bool {
+  @watches.size == rules.size and every i in 0..rules.size { @watches[i].rule == rules[i] }
 }
 
 // Records a sample, and returns whether it was news.
 pub fn Monitor.record(edit self, sample: Sample) -> Bool {
   claim result == not (old @history).knows(sample)
   claim if not result { identical(self, old self) }
+  claim @probe == old @probe and @watches.size == old @watches.size
+  claim every i in 0..@watches.size { @watches[i].rule == (old @watches)[i].rule }
+  claim @history.knows(sample)
+  claim every kept in old @history.samples { @history.knows(kept) }
+  claim every kept in @history.samples { kept == sample or (old @history.samples).has(kept) }
 
   if not @history.put(sample) { return false }
 
@@ -33,7 +43,7 @@ pub fn Monitor.record(edit self, sample: Sample) -> Bool {
 // Whether this probe lets a hold for an option include this second.
 pub spec fn Monitor.allows(self, rule: Rule, time: Int) -> Bool {
   not rule.is_exceeded(@history.samples, time)
-    and (not @is_required or rule.covers(@history.samples, time))
+    and (not @probe.is_required or rule.covers(@history.samples, time))
 }
 
 // Returns the parts of `windows` that this probe allows, and that are long enough for a hold.
@@ -47,7 +57,7 @@ pub fn Monitor.narrow(self, option: Int, windows: Periods) -> Periods {
 
   watch = @watches[option]
   var allowed = windows.intersection(watch.clear)
-  if @is_required { allowed = allowed.intersection(watch.covered) }
+  if @probe.is_required { allowed = allowed.intersection(watch.covered) }
   allowed.keep_lasting(watch.rule.duration)
   allowed
 }

@@ -1,0 +1,91 @@
+import ./units { latest_time }
+
+// Probes 1 and 2 are required. Probe 2 reads 0.2 degrees low, and probe 3 is a spare.
+const probes: [Probe; 3] = [
+  Probe { id: 1, offset: 0, is_required: true },
+  Probe { id: 2, offset: 200, is_required: true },
+  Probe { id: 3, offset: 0, is_required: false },
+]
+
+const strict = 10
+const lenient = 20
+
+const options: [Option; 2] = [
+  Option { id: strict, limit: 1000, duration: 50, max_gap: 10 },
+  Option { id: lenient, limit: 2000, duration: 80, max_gap: 20 },
+]
+
+fn new_tracker() -> Tracker { Tracker.new(100, probes, options) }
+
+fn reading(probe: Int, at: Int, temperature: i32) -> Reading { Reading { probe, at, temperature } }
+
+// A cold reading every ten seconds from one probe.
+fn cold(probe: Int, from: Int, to: Int) -> List<Reading> {
+  List.filled_by((to - from) / 10 + 1, i => reading(probe, from + i * 10, 500))
+}
+
+fn both_cold(from: Int, to: Int) -> List<Reading> { cold(1, from, to) + cold(2, from, to) }
+
+fn Tracker.spans(self, option: Int) -> List<(Int, Int)> {
+  (@holds(option) else panic("no such option")).map(hold => (hold.start, hold.end))
+}
+
+test "each option is met after its own duration" {
+  var tracker = new_tracker()
+  _ = tracker.add(both_cold(100, 140))
+  expect tracker.spans(strict) == []
+  _ = tracker.add(both_cold(150, 170))
+  expect tracker.holds(strict) == some([Hold { option: strict, start: 100, met_at: 150, end: 170 }])
+  expect tracker.spans(lenient) == []
+  _ = tracker.add(both_cold(180, 180))
+  expect tracker.spans(lenient) == [(100, 180)]
+  expect tracker.holds(99) is none
+}
+
+test "a hold is the time that every required probe covers" {
+  var tracker = new_tracker()
+  _ = tracker.add(cold(1, 100, 200))
+  expect tracker.spans(strict) == []
+  _ = tracker.add(cold(2, 125, 215))
+  expect tracker.spans(strict) == [(125, 200)]
+}
+
+test "the offset is added before the limit is applied" {
+  var tracker = new_tracker()
+  _ = tracker.add(both_cold(100, 180) + [reading(2, 141, 800)])
+  expect tracker.spans(strict) == [(100, 180)]
+  _ = tracker.add([reading(2, 142, 801)])
+  expect tracker.spans(strict) == [] and tracker.spans(lenient) == [(100, 180)]
+}
+
+test "a spare probe can break a hold" {
+  var tracker = new_tracker()
+  _ = tracker.add(both_cold(100, 180) + [reading(3, 120, 1001)])
+  expect tracker.spans(strict) == [(121, 180)]
+}
+
+test "bad readings are refused, and the rest of their batch is kept" {
+  var tracker = new_tracker()
+  bad = [
+    reading(9, 120, 5000),
+    reading(1, -1, 5000),
+    reading(1, latest_time + 1, 5000),
+    reading(1, 99, 500),
+    reading(1, 160, -273_151),
+  ]
+
+  update = tracker.add(bad + both_cold(100, 150) + cold(2, 160, 160))
+  expect update.refused.map(refusal => (refusal.index, refusal.reason)) == [
+    (0, :unknown_probe),
+    (1, :bad_time),
+    (2, :bad_time),
+    (3, :before_start),
+    (4, :below_absolute_zero),
+  ]
+
+  expect tracker.spans(strict) == [(100, 150)]
+}
+
+test "a start that isn't a time is refused" {
+  expect Tracker.new(each(-1, latest_time + 1), probes, options) fails :bad_start
+}

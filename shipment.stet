@@ -1,0 +1,114 @@
+// All of a shipment's probes, and the holds that their readings add up to.
+
+import ./history { Sample }
+import ./monitor { Monitor }
+import ./periods { Period, Periods }
+import ./plan { BadPlan, Option, Probe }
+import ./rule { Rule }
+import ./units { Time, absolute_zero, latest_time }
+
+// What a probe measured, before its offset is added.
+pub data Reading {
+  probe: Int,
+  // When it was measured, in seconds since the start of 1970, in UTC.
+  at: Int,
+  // In thousandths of a degree Celsius.
+  temperature: i32,
+}
+
+// Why a reading wasn't used.
+pub type BadReading = unknown_probe | bad_time | before_start | below_absolute_zero
+
+// A period in which an option was met. It's as long as the readings so far can make it.
+pub data Hold {
+  option: Int,
+  start: Int,
+  // When it had lasted for the option's duration.
+  met_at: Int,
+  end: Int,
+}
+
+pub type Shipment {
+  pub readonly starts_at: Time,
+  pub readonly rules: List<Rule>,
+  pub readonly monitors: List<Monitor>,
+}
+  claim every monitor in @monitors { monitor.follows(@rules) }
+  claim any monitor in @monitors { monitor.probe.is_required }
+
+pub fn Shipment.new(starts_at: Int, probes: [Probe], options: [Option]) -> Shipment fails BadPlan {
+  start = Time.of(starts_at) else fail :bad_start
+  plan.check_probes(probes)
+  rules = plan.rules_of(options)
+  Shipment { starts_at: start, rules, monitors: probes.map(probe => Monitor.new(probe, rules)) }
+}
+
+pub fn Shipment.fault_in(self, reading: Reading) -> BadReading? {
+  if @find_probe(reading.probe) is none { return :unknown_probe }
+  if not 0 <= reading.at <= latest_time { return :bad_time }
+  if reading.at < @starts_at { return :before_start }
+
+  // That's a fault code, and would otherwise pass for a cold reading.
+  if reading.temperature < absolute_zero { return :below_absolute_zero }
+  none
+}
+
+pub fn Shipment.find_probe(self, id: Int) -> Int? {
+  @monitors.find_where(monitor => monitor.probe.id == id)
+}
+
+pub fn Shipment.find_option(self, id: Int) -> Int? { @rules.find_where(rule => rule.option == id) }
+
+// Records the readings that have no fault.
+pub fn Shipment.record(edit self, batch: [Reading]) {
+  // A backlog may come newest first, and each of its samples would then move all the others.
+  for reading in batch.sorted_by(each => each.at) {
+    if @fault_in(reading) is none { @record_one(reading) }
+  }
+}
+
+fn Shipment.record_one(edit self, reading: Reading) {
+  require @fault_in(reading) is none
+
+  at = @find_probe(reading.probe) else panic("the reading's probe was checked")
+  edit monitor = @monitors[at]
+  temperature = Int(reading.temperature) + monitor.probe.offset
+  _ = monitor.record(Sample { at: reading.at, temperature })
+}
+
+// Whether a hold is long enough, and every probe allows every second of it.
+pub spec fn Shipment.bears_out(self, rule: Rule, hold: Hold) -> Bool {
+  hold.option == rule.option
+    and @starts_at <= hold.start
+    and hold.start + rule.duration == hold.met_at
+    and hold.met_at <= hold.end
+    and every time in hold.start..=hold.end, monitor in @monitors { monitor.allows(rule, time) }
+}
+
+// Returns the holds of the option at this position, earliest first.
+pub fn Shipment.holds(self, option: Int) -> List<Hold> {
+  require 0 <= option < @rules.size
+
+  claim every hold in result { @bears_out(@rules[option], hold) }
+
+  rule = @rules[option]
+  var windows = Periods.of(Period { start: @starts_at, end: latest_time })
+  for done, monitor in @monitors {
+    invariant done == 0 or every window in windows.items { window.length() >= rule.duration }
+    invariant every time: Int {
+      if windows.has(time) {
+        time >= @starts_at and every i in 0..done { @monitors[i].allows(rule, time) }
+      }
+    }
+
+    windows = monitor.narrow(option, windows)
+  }
+
+  prove every window in windows.items { windows.has(window.start) }
+  windows.items.map(window => Hold {
+    option: rule.option,
+    start: window.start,
+    met_at: window.start + rule.duration,
+    end: window.end,
+  })
+}
