@@ -1,0 +1,104 @@
+// Tests the library through its C header.
+#include <stdio.h>
+#include <stdlib.h>
+#include "coldhold.h"
+
+#define COUNT(array) (sizeof(array) / sizeof *(array))
+#define EXPECT(condition) expect(condition, #condition, __LINE__)
+
+enum { START = 1800000000, HOUR = 3600, DAY = 24 * HOUR, FORTNIGHT = 14 };
+
+static const coldhold_Probe probes[] = {
+  {.id = 1, .offset = 0, .is_required = true},
+  {.id = 2, .offset = 200, .is_required = true},
+};
+static const coldhold_Option options[] = {
+  {.id = FORTNIGHT, .limit = 1110, .duration = 14 * DAY, .max_gap = HOUR},
+};
+
+static void expect(bool is_true, const char *what, int line) {
+  if (is_true) return;
+  printf("tests.c:%d: FAILED: %s\n", line, what);
+  exit(1);
+}
+
+static coldhold_TrackerOrBadPlan make(int64_t starts_at, coldhold_Option option) {
+  return coldhold_Tracker_new(starts_at, (coldhold_ProbeSlice){probes, COUNT(probes)},
+                              (coldhold_OptionSlice){&option, 1});
+}
+
+static coldhold_Tracker new_tracker(void) {
+  coldhold_TrackerOrBadPlan made = make(START, options[0]);
+  EXPECT(made.kind == coldhold_TrackerOrBadPlan_ok);
+  return made.ok;
+}
+
+// Sends a cold reading from both probes for each of these hours, in one batch.
+static coldhold_Update add_cold(coldhold_Tracker *tracker, int first_hour, int last_hour) {
+  coldhold_Reading batch[1000];
+  size_t size = 0;
+  for (int hour = first_hour; hour <= last_hour; hour++) {
+    EXPECT(size + 2 <= COUNT(batch));
+    batch[size++] = (coldhold_Reading){.probe = 1, .at = START + hour * HOUR, .temperature = 500};
+    batch[size++] = (coldhold_Reading){.probe = 2, .at = START + hour * HOUR, .temperature = 500};
+  }
+  return coldhold_Tracker_add(tracker, (coldhold_ReadingSlice){batch, size});
+}
+
+static void discard(coldhold_Update update) { coldhold_drop_Update(&update); }
+
+static size_t count_holds(const coldhold_Tracker *tracker) {
+  coldhold_HoldListOrNone holds = coldhold_Tracker_holds(tracker, FORTNIGHT);
+  EXPECT(holds.is_some);
+  size_t count = holds.value.size;
+  coldhold_drop_HoldListOrNone(&holds);
+  return count;
+}
+
+static void a_late_batch_completes_a_hold(void) {
+  coldhold_Tracker tracker = new_tracker();
+  discard(add_cold(&tracker, 0, 100));
+  discard(add_cold(&tracker, 200, 340));
+  EXPECT(count_holds(&tracker) == 0);
+
+  discard(add_cold(&tracker, 101, 199));
+  coldhold_HoldListOrNone holds = coldhold_Tracker_holds(&tracker, FORTNIGHT);
+  EXPECT(holds.is_some && holds.value.size == 1);
+  coldhold_Hold hold = holds.value.data[0];
+  EXPECT(hold.start == START && hold.met_at == START + 14 * DAY && hold.end == START + 340 * HOUR);
+  coldhold_drop_HoldListOrNone(&holds);
+  coldhold_drop_Tracker(&tracker);
+}
+
+// None of these may stop the process.
+static void bad_input_is_reported(void) {
+  EXPECT(make(INT64_MIN, options[0]).failed.kind == coldhold_BadPlan_bad_start);
+  coldhold_Option endless = options[0];
+  endless.duration = INT64_MAX;
+  coldhold_BadPlan fault = make(START, endless).failed;
+  EXPECT(fault.kind == coldhold_BadPlan_bad_duration && fault.bad_duration == FORTNIGHT);
+
+  coldhold_Tracker tracker = new_tracker();
+  coldhold_Reading batch[] = {
+    {.probe = 2, .at = START, .temperature = INT32_MAX},
+    {.probe = 3, .at = START, .temperature = 0},
+    {.probe = 1, .at = INT64_MAX, .temperature = 0},
+    {.probe = 1, .at = START, .temperature = INT32_MIN},
+  };
+  coldhold_Update update = coldhold_Tracker_add(&tracker, (coldhold_ReadingSlice){batch, COUNT(batch)});
+  EXPECT(update.refused.size == 3 && update.refused.data[0].index == 1);
+  EXPECT(update.refused.data[0].reason == coldhold_BadReading_unknown_probe);
+  EXPECT(update.refused.data[1].reason == coldhold_BadReading_bad_time);
+  EXPECT(update.refused.data[2].reason == coldhold_BadReading_below_absolute_zero);
+  coldhold_drop_Update(&update);
+
+  discard(coldhold_Tracker_add(&tracker, (coldhold_ReadingSlice){NULL, 0}));
+  EXPECT(!coldhold_Tracker_holds(&tracker, 99).is_some);
+  coldhold_drop_Tracker(&tracker);
+}
+
+int main(void) {
+  a_late_batch_completes_a_hold();
+  bad_input_is_reported();
+  puts("The C tests passed.");
+}
