@@ -36,6 +36,9 @@ pub type BadPlan =
 
 pub fn check_probes(probes: [Probe]) fails BadPlan {
   claim if succeeds { probes.any(probe => probe.is_required) }
+  claim if succeeds {
+    every i in 0..probes.size, j in 0..i { probes[i].id != probes[j].id }
+  }
 
   // With nothing to cover it, a hold would be complete before any reading had arrived.
   if not probes.any(probe => probe.is_required) { fail :no_required_probe }
@@ -47,7 +50,18 @@ pub fn check_probes(probes: [Probe]) fails BadPlan {
   }
 }
 
+pub spec fn are_rules_of(rules: [Rule], options: [Option]) -> Bool {
+  rules.size == options.size and every i in 0..rules.size {
+    rules[i].option == options[i].id
+      and rules[i].limit == options[i].limit
+      and rules[i].duration == options[i].duration
+      and rules[i].max_gap == options[i].max_gap
+  }
+}
+
 pub fn rules_of(options: [Option]) -> List<Rule> fails BadPlan {
+  claim if succeeds { are_rules_of(result, options) }
+
   if options.is_empty() { fail :no_options }
 
   var seen = Set<Int>()

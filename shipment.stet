@@ -35,8 +35,16 @@ pub type Shipment {
 }
   claim every monitor in @monitors { monitor.follows(@rules) }
   claim any monitor in @monitors { monitor.probe.is_required }
+  claim every i in 0..@monitors.size, j in 0..i { @monitors[i].probe.id != @monitors[j].probe.id }
 
 pub fn Shipment.new(starts_at: Int, probes: [Probe], options: [Option]) -> Shipment fails BadPlan {
+  claim if succeeds {
+    result.starts_at == starts_at
+      and result.monitors.map(monitor => monitor.probe) == probes
+      and plan.are_rules_of(result.rules, options)
+      and every monitor in result.monitors { monitor.history.samples.is_empty() }
+  }
+
   start = Time.of(starts_at) else fail :bad_start
   plan.check_probes(probes)
   rules = plan.rules_of(options)
@@ -59,16 +67,81 @@ pub fn Shipment.find_probe(self, id: Int) -> Int? {
 
 pub fn Shipment.find_option(self, id: Int) -> Int? { @rules.find_where(rule => rule.option == id) }
 
+pub spec fn Shipment.has_plan_of(self, other: Shipment) -> Bool {
+  @starts_at == other.starts_at
+    and @rules == other.rules
+    and @monitors.size == other.monitors.size
+    and every i in 0..@monitors.size { @monitors[i].probe == other.monitors[i].probe }
+}
+
+// Whether a reading is a good one, from this probe.
+pub spec fn is_from(reading: Reading, probe: Probe, starts_at: Int) -> Bool {
+  reading.probe == probe.id
+    and starts_at <= reading.at <= latest_time
+    and reading.temperature >= absolute_zero
+}
+
+// Whether a reading's probe is on record as at least that warm at that time, with its offset added.
+// That's also true of a bad reading, since it doesn't belong in any probe's record.
+pub spec fn Shipment.has_received(self, reading: Reading) -> Bool {
+  every monitor in @monitors {
+    if is_from(reading, monitor.probe, @starts_at) {
+      any sample in monitor.history.samples {
+        sample.at == reading.at and sample.temperature >= reading.temperature + monitor.probe.offset
+      }
+    }
+  }
+}
+
+// Whether every sample was there before, or is one of the batch's readings with its offset added.
+pub spec fn Shipment.comes_from(self, before: Shipment, batch: [Reading]) -> Bool {
+  @has_plan_of(before) and every i in 0..@monitors.size, sample in @monitors[i].history.samples {
+    before.monitors[i].history.samples.has(sample) or any reading in batch {
+      is_from(reading, @monitors[i].probe, @starts_at)
+        and sample.at == reading.at
+        and sample.temperature == reading.temperature + @monitors[i].probe.offset
+    }
+  }
+}
+
 // Records the readings that have no fault.
 pub fn Shipment.record(edit self, batch: [Reading]) {
+  // No reading is lost or made up, and one that's received again changes nothing.
+  claim every reading in batch { @has_received(reading) }
+  claim every earlier: Reading {
+    if (old self).has_received(earlier) { @has_received(earlier) }
+  }
+
+  claim @comes_from(old self, batch)
+  claim if every reading in batch { (old self).has_received(reading) } { identical(self, old self) }
+
   // A backlog may come newest first, and each of its samples would then move all the others.
-  for reading in batch.sorted_by(each => each.at) {
-    if @fault_in(reading) is none { @record_one(reading) }
+  in_order = batch.sorted_by(each => each.at)
+  for done, reading in in_order {
+    invariant every earlier in in_order[..done] { @has_received(earlier) }
+    invariant every earlier: Reading {
+      if (old self).has_received(earlier) { @has_received(earlier) }
+    }
+
+    invariant @comes_from(old self, batch)
+    invariant if every earlier in batch { (old self).has_received(earlier) } {
+      identical(self, old self)
+    }
+
+    @record_one(reading)
   }
 }
 
 fn Shipment.record_one(edit self, reading: Reading) {
-  require @fault_in(reading) is none
+  claim @has_received(reading)
+  claim every earlier: Reading {
+    if (old self).has_received(earlier) { @has_received(earlier) }
+  }
+
+  claim @comes_from(old self, [reading])
+  claim if (old self).has_received(reading) { identical(self, old self) }
+
+  if @fault_in(reading) is not none { return }
 
   at = @find_probe(reading.probe) else panic("the reading's probe was checked")
   edit monitor = @monitors[at]
