@@ -1,0 +1,63 @@
+// A slow model that's written from the spec's words, and shares no code with the library. It keeps
+// every reading that it's given, and judges each second by itself.
+
+import ./plan { Option, Probe }
+import ./shipment { Hold, Reading }
+
+// No test gives the model a reading later than this.
+pub const horizon = 60
+
+pub data Model { starts_at: Int, probes: List<Probe>, readings: List<Reading> = [] }
+
+pub fn Model.add(edit self, batch: [Reading]) {
+  @readings.extend(batch.filter(reading => reading.at >= @starts_at))
+}
+
+// The probe's warmest temperature at each second, with its offset.
+fn Model.timeline(self, probe: Probe) -> List<Int?> {
+  var seconds = List<Int?>()
+  seconds.grow_by(horizon + 1, none)
+  for reading in @readings {
+    if reading.probe != probe.id { continue }
+    temperature = Int(reading.temperature) + probe.offset
+    seconds[reading.at] = max(temperature, seconds[reading.at] else temperature)
+  }
+
+  seconds
+}
+
+fn is_warm(temperature: Int?, option: Option) -> Bool {
+  temperature is some(degrees) and degrees > option.limit
+}
+
+fn is_covered(timeline: [Int?], option: Option, time: Int) -> Bool {
+  before = timeline[..time + 1].find_last_where(each => each is not none) else return false
+  after = time + (timeline[time..].find_where(each => each is not none) else return false)
+  after - before <= option.max_gap
+    and not is_warm(timeline[before], option)
+    and not is_warm(timeline[after], option)
+}
+
+pub fn Model.holds(self, option: Option) -> List<Hold> {
+  var is_good = List.filled_by(horizon + 2, time => @starts_at <= time <= horizon)
+  for probe in @probes {
+    timeline = @timeline(probe)
+    for time in 0..=horizon {
+      if is_warm(timeline[time], option) { is_good[time] = false }
+      if probe.is_required and not is_covered(timeline, option, time) { is_good[time] = false }
+    }
+  }
+
+  var holds = List<Hold>(), start = 0
+  for time, good in is_good {
+    if good { continue }
+    met_at = start + option.duration
+    if met_at < time {
+      holds.push(Hold { option: option.id, start, met_at, end: time - 1 })
+    }
+
+    start = time + 1
+  }
+
+  holds
+}

@@ -1,0 +1,79 @@
+// Sends generated voyages through the library and through the model, and compares the two.
+
+import ./coldhold { Tracker }
+import ./model { Model }
+import ./plan { Option, Probe }
+import ./shipment { Reading }
+
+const starts_at = 2
+
+const probes: [Probe; 3] = [
+  Probe { id: 1, offset: 0, is_required: true },
+  Probe { id: 2, offset: 1, is_required: true },
+  Probe { id: 3, offset: -1, is_required: false },
+]
+
+type ProbeId = Int where 1 <= it <= 3
+type Second = Int where 0 <= it <= 30
+type Spacing = Int where 1 <= it <= 4
+type Degrees = i32 where 0 <= it <= 4
+type Length = Int where 1 <= it <= 12
+
+data Terms { duration: Length, max_gap: Spacing }
+
+// Single readings seldom add up to a hold, so most of a voyage is made of cold stretches.
+type Push =
+  | one(ProbeId, Second, Degrees)
+  | cold(ProbeId, Second, Second, Spacing)
+  | all_cold(Second, Second, Spacing)
+
+fn options_for(strict: Terms, lenient: Terms) -> List<Option> {
+  [
+    Option { id: 10, limit: 1, duration: strict.duration, max_gap: strict.max_gap },
+    Option { id: 20, limit: 2, duration: lenient.duration, max_gap: lenient.max_gap },
+  ]
+}
+
+fn stretch(probe: Int, a: Int, b: Int, spacing: Int) -> List<Reading> {
+  List.filled_by((a - b).abs() / spacing + 1, i => Reading {
+    probe,
+    at: min(a, b) + i * spacing,
+    temperature: 0,
+  })
+}
+
+fn readings_of(push: Push) -> List<Reading> {
+  match push {
+    :one(probe, at, temperature) => [Reading { probe, at, temperature }]
+    :cold(probe, a, b, spacing) => stretch(probe, a, b, spacing)
+    :all_cold(a, b, spacing) => stretch(1, a, b, spacing) + stretch(2, a, b, spacing)
+  }
+}
+
+// Each push ends its batch if its flag is set.
+fn batches_of(pushes: [(Push, Bool)]) -> List<List<Reading>> {
+  var batches = List<List<Reading>>(), batch = List<Reading>()
+  for (push, is_last) in pushes {
+    batch += readings_of(push)
+    if is_last { batches.push(batch.take()) }
+  }
+
+  batches.push(batch)
+  batches
+}
+
+test "the holds are the model's, after every batch" (
+  strict: Terms,
+  lenient: Terms,
+  pushes: List<(Push, Bool)>,
+) {
+  options = options_for(strict, lenient)
+  var tracker = Tracker.new(starts_at, probes, options), expected = Model { starts_at, probes }
+  for batch in batches_of(pushes) {
+    _ = tracker.add(batch)
+    expected.add(batch)
+    for option in options {
+      expect tracker.holds(option.id) == some(expected.holds(option))
+    }
+  }
+}
