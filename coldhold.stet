@@ -3,6 +3,7 @@
 // Times are whole seconds since the start of 1970, in UTC, and temperatures are thousandths of a
 // degree Celsius. Probes and options go by the ids that the caller gave them.
 
+import ./events { Event, hold_changes }
 import ./plan { BadPlan, Option, Probe }
 import ./shipment { BadReading, Hold, Reading, Shipment }
 
@@ -10,7 +11,7 @@ import ./shipment { BadReading, Hold, Reading, Shipment }
 pub data Refusal { index: Int, reason: BadReading }
 
 // What came of a batch of readings.
-pub data Update { refused: List<Refusal> }
+pub data Update { events: List<Event>, refused: List<Refusal> }
 
 // Follows one shipment.
 pub type Tracker { shipment: Shipment }
@@ -23,13 +24,24 @@ export fn Tracker.new(starts_at: Int, probes: [Probe], options: [Option]) -> Tra
 // Takes in readings, which may be late, out of order or repeated. A bad one is refused by itself,
 // since the rest of its batch may have the one that breaks a hold.
 export fn Tracker.add(edit self, batch: [Reading]) -> Update {
+  claim every reading in batch { @shipment.has_received(reading) }
+  claim @shipment.comes_from(old @shipment, batch)
+  claim every event in result.events { event.is_sound(@shipment) }
+  claim if every reading in batch { (old @shipment).has_received(reading) } {
+    identical(self, old self) and result.events.is_empty()
+  }
+
   var refused = List<Refusal>()
   for index, reading in batch {
     if @shipment.fault_in(reading) is some(reason) { refused.push(Refusal { index, reason }) }
   }
 
+  holds_before = List.filled_by(@shipment.rules.size, option => @shipment.holds(option))
   @shipment.record(batch)
-  Update { refused }
+
+  var news = List<Event>()
+  for option, holds in holds_before { news += hold_changes(@shipment, option, holds) }
+  Update { events: news, refused }
 }
 
 // Returns an option's completed holds, earliest first, or none if there's no such option.

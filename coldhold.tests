@@ -1,3 +1,5 @@
+import ./events { Withdrawal }
+import ./monitor { WarmReading }
 import ./units { latest_time }
 
 // Probes 1 and 2 are required. Probe 2 reads 0.2 degrees low, and probe 3 is a spare.
@@ -88,4 +90,58 @@ test "bad readings are refused, and the rest of their batch is kept" {
 
 test "a start that isn't a time is refused" {
   expect Tracker.new(each(-1, latest_time + 1), probes, options) fails :bad_start
+}
+
+fn strict_hold(start: Int, end: Int) -> Hold {
+  Hold { option: strict, start, met_at: start + 50, end }
+}
+
+fn over_strict(probe: Int, at: Int, temperature: Int) -> WarmReading {
+  WarmReading { option: strict, probe, at, temperature }
+}
+
+// Adds a batch, and returns what it did to the strict option's holds.
+fn Tracker.hold_news(edit self, batch: [Reading]) -> List<Event> {
+  @add(batch).events.filter(event => match event {
+    :completed(hold) | :merged(hold) => hold.option == strict
+    :withdrawn(withdrawal) => withdrawal.hold.option == strict
+  })
+}
+
+test "a hold is announced once, by the reading that completes it" {
+  var tracker = new_tracker()
+  expect tracker.hold_news(both_cold(100, 140) + cold(1, 150, 150)) == []
+  expect tracker.hold_news(cold(2, 150, 150)) == [:completed(strict_hold(100, 150))]
+  expect tracker.hold_news(both_cold(100, 170)) == []
+}
+
+test "a warm reading after a hold was met doesn't take it back" {
+  var tracker = new_tracker()
+  _ = tracker.add(both_cold(100, 170))
+  expect tracker.hold_news([reading(1, 151, 1500)]) == []
+  expect tracker.spans(strict) == [(100, 150)]
+}
+
+test "a late warm reading withdraws a hold, and what's left may be a new one" {
+  var tracker = new_tracker()
+  _ = tracker.add(both_cold(100, 170))
+  expect tracker.hold_news([reading(2, 115, 900)]) == [
+    :withdrawn(Withdrawal { hold: strict_hold(100, 170), reading: over_strict(2, 115, 1100) }),
+    :completed(strict_hold(120, 170)),
+  ]
+}
+
+test "a late warm reading just outside a hold withdraws it, if the hold relied on that time" {
+  var tracker = new_tracker()
+  _ = tracker.add(cold(1, 100, 160) + cold(2, 105, 155))
+  at = each(102, 158)
+  expect tracker.hold_news([reading(1, at, 1500)])
+    == [:withdrawn(Withdrawal { hold: strict_hold(105, 155), reading: over_strict(1, at, 1500) })]
+}
+
+test "filling the gap before a hold merges it into an earlier one" {
+  var tracker = new_tracker()
+  _ = tracker.add(both_cold(100, 110) + both_cold(130, 180))
+  expect tracker.hold_news(both_cold(120, 120))
+    == [:merged(strict_hold(130, 180)), :completed(strict_hold(100, 180))]
 }

@@ -1,6 +1,7 @@
 // A slow model that's written from the spec's words, and shares no code with the library. It keeps
 // every reading that it's given, and judges each second by itself.
 
+import ./monitor { WarmReading }
 import ./plan { Option, Probe }
 import ./shipment { Hold, Reading }
 
@@ -60,4 +61,17 @@ pub fn Model.holds(self, option: Option) -> List<Hold> {
   }
 
   holds
+}
+
+pub fn Model.warm_readings(self, option: Option) -> List<WarmReading> {
+  var found = List<WarmReading>()
+  for probe in @probes {
+    for at, measured in @timeline(probe) {
+      if measured is some(temperature) and temperature > option.limit {
+        found.push(WarmReading { option: option.id, probe: probe.id, at, temperature })
+      }
+    }
+  }
+
+  found.sorted_by(reading => reading.at)
 }

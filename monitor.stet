@@ -4,7 +4,17 @@ import ./history { History, Sample }
 import ./periods { Periods }
 import ./plan { Probe }
 import ./rule { Rule }
+import ./units { Time }
 import ./watch { Watch }
+
+// A reading that's over an option's limit.
+pub data WarmReading {
+  option: Int,
+  probe: Int,
+  at: Int,
+  // This includes the probe's offset.
+  temperature: Int,
+}
 
 pub type Monitor {
   pub readonly probe: Probe,
@@ -60,4 +70,30 @@ pub fn Monitor.narrow(self, option: Int, windows: Periods) -> Periods {
   if @probe.is_required { allowed = allowed.intersection(watch.covered) }
   allowed.keep_lasting(watch.rule.duration)
   allowed
+}
+
+// Returns the first warm sample among those that a hold from `start` to `end` rests on. For a
+// required probe, they include the nearest one on each side.
+pub fn Monitor.find_spoiler(self, rule: Rule, start: Time, end: Time) -> WarmReading? {
+  var from = start, to = end
+  if @probe.is_required {
+    if @history.before(start + 1) is some(sample) { from = sample.at }
+    if @history.after(end - 1) is some(sample) { to = sample.at }
+  }
+
+  for sample in @history.samples[@history.position(from)..] {
+    if sample.at > to { break }
+    if rule.is_warm(sample) { return @describe(rule, sample) }
+  }
+
+  none
+}
+
+fn Monitor.describe(self, rule: Rule, sample: Sample) -> WarmReading {
+  WarmReading {
+    option: rule.option,
+    probe: @probe.id,
+    at: sample.at,
+    temperature: sample.temperature,
+  }
 }

@@ -1,7 +1,7 @@
 // All of a shipment's probes, and the holds that their readings add up to.
 
 import ./history { Sample }
-import ./monitor { Monitor }
+import ./monitor { Monitor, WarmReading }
 import ./periods { Period, Periods }
 import ./plan { BadPlan, Option, Probe }
 import ./rule { Rule }
@@ -22,10 +22,10 @@ pub type BadReading = unknown_probe | bad_time | before_start | below_absolute_z
 // A period in which an option was met. It's as long as the readings so far can make it.
 pub data Hold {
   option: Int,
-  start: Int,
+  start: Time,
   // When it had lasted for the option's duration.
-  met_at: Int,
-  end: Int,
+  met_at: Time,
+  end: Time,
 }
 
 pub type Shipment {
@@ -184,4 +184,14 @@ pub fn Shipment.holds(self, option: Int) -> List<Hold> {
     met_at: window.start + rule.duration,
     end: window.end,
   })
+}
+
+// Returns the earliest reading that stops a former hold from lasting until its `met_at`. Cold
+// readings never take anything from a hold, so if there's none, the hold is still true.
+pub fn Shipment.find_spoiler(self, option: Int, hold: Hold) -> WarmReading? {
+  require 0 <= option < @rules.size
+
+  @monitors
+    .filter_map(monitor => monitor.find_spoiler(@rules[option], hold.start, hold.met_at))
+    .min_by(reading => reading.at)
 }

@@ -1,9 +1,10 @@
 // Sends generated voyages through the library and through the model, and compares the two.
 
 import ./coldhold { Tracker }
+import ./events { Event }
 import ./model { Model }
 import ./plan { Option, Probe }
-import ./shipment { Reading }
+import ./shipment { Hold, Reading }
 
 const starts_at = 2
 
@@ -75,5 +76,54 @@ test "the holds are the model's, after every batch" (
     for option in options {
       expect tracker.holds(option.id) == some(expected.holds(option))
     }
+  }
+}
+
+// What a caller knows if it only listens to events.
+type Listener { starts: Set<(Int, Int)> = Set() }
+
+fn still_stands(hold: Hold, truth: Model, options: [Option]) -> Bool {
+  option = options.first_where(each => each.id == hold.option) else panic("no such option")
+  truth.holds(option).any(each => each.start <= hold.start and hold.met_at <= each.end)
+}
+
+fn Listener.hear(edit self, event: Event, truth: Model, options: [Option]) {
+  match event {
+    :completed(hold) => {
+      expect not @starts.has((hold.option, hold.start))
+      expect options.any(option => truth.holds(option).has(hold))
+      @starts.add((hold.option, hold.start))
+    }
+    :withdrawn(withdrawal) => {
+      expect not still_stands(withdrawal.hold, truth, options)
+      expect options.any(option => truth.warm_readings(option).has(withdrawal.reading))
+      @forget(withdrawal.hold)
+    }
+    :merged(hold) => {
+      expect still_stands(hold, truth, options)
+      @forget(hold)
+    }
+  }
+}
+
+fn Listener.forget(edit self, hold: Hold) {
+  expect @starts.has((hold.option, hold.start))
+  _ = @starts.swap_remove((hold.option, hold.start))
+}
+
+test "the events alone keep a caller up to date" (
+  strict: Terms,
+  lenient: Terms,
+  pushes: List<(Push, Bool)>,
+) {
+  options = options_for(strict, lenient)
+  var tracker = Tracker.new(starts_at, probes, options), truth = Model { starts_at, probes }
+  var listener = Listener {}
+  for batch in batches_of(pushes) {
+    truth.add(batch)
+    for event in tracker.add(batch).events { listener.hear(event, truth, options) }
+    holds = options.flat_map(option => truth.holds(option))
+    expect listener.starts == Set.of(holds.map(hold => (hold.option, Int(hold.start))))
+    expect tracker.add(truth.readings).events == []
   }
 }

@@ -1,0 +1,45 @@
+// What the caller is told after a batch.
+
+import ./monitor { WarmReading }
+import ./shipment { Hold, Shipment }
+
+// A hold that was completed, and a late reading that shows it to be false.
+pub data Withdrawal { hold: Hold, reading: WarmReading }
+
+// A hold is known by its option and its start. Nothing is said when it only ends sooner or later.
+pub type Event =
+  // An option has been met.
+  | completed(Hold)
+  // A completed hold turned out to be false. What's left of it may be completed as a new hold.
+  | withdrawn(Withdrawal)
+  // A completed hold is still true, but a gap was filled, so it's now part of one that starts
+  // earlier.
+  | merged(Hold)
+
+// Whether the readings bear out the hold that an event announces, if it announces one.
+pub spec fn Event.is_sound(self, shipment: Shipment) -> Bool {
+  :completed(hold) = self else return true
+  any rule in shipment.rules { shipment.bears_out(rule, hold) }
+}
+
+// Returns what has happened to the holds of the option at this position, given the ones that it
+// had.
+pub fn hold_changes(shipment: Shipment, option: Int, before: [Hold]) -> List<Event> {
+  require 0 <= option < shipment.rules.size
+
+  claim every event in result { event.is_sound(shipment) }
+
+  after = shipment.holds(option)
+  gone = missing_from(after, before).map(hold => match shipment.find_spoiler(option, hold) {
+    some(reading) => Event.withdrawn(Withdrawal { hold, reading })
+    none => Event.merged(hold)
+  })
+
+  gone + missing_from(before, after).map(hold => Event.completed(hold))
+}
+
+// Returns the holds whose start isn't among `known`'s.
+fn missing_from(known: [Hold], holds: [Hold]) -> List<Hold> {
+  starts = Set.of(known.map(hold => hold.start))
+  holds.filter(hold => not starts.has(hold.start))
+}
