@@ -3,7 +3,8 @@
 // Times are whole seconds since the start of 1970, in UTC, and temperatures are thousandths of a
 // degree Celsius. Probes and options go by the ids that the caller gave them.
 
-import ./events { Event, hold_changes }
+import ./events { Event, ToldBreaks, hold_changes, new_breaks }
+import ./monitor { WarmReading }
 import ./plan { BadPlan, Option, Probe }
 import ./shipment { BadReading, Hold, Reading, Shipment }
 
@@ -14,7 +15,7 @@ pub data Refusal { index: Int, reason: BadReading }
 pub data Update { events: List<Event>, refused: List<Refusal> }
 
 // Follows one shipment.
-pub type Tracker { shipment: Shipment }
+pub type Tracker { shipment: Shipment, told: ToldBreaks = Set() }
 
 // Begins to follow a shipment. No hold can start before `starts_at`.
 export fn Tracker.new(starts_at: Int, probes: [Probe], options: [Option]) -> Tracker fails BadPlan {
@@ -37,10 +38,14 @@ export fn Tracker.add(edit self, batch: [Reading]) -> Update {
   }
 
   holds_before = List.filled_by(@shipment.rules.size, option => @shipment.holds(option))
-  @shipment.record(batch)
+  fresh = @shipment.record(batch)
 
   var news = List<Event>()
-  for option, holds in holds_before { news += hold_changes(@shipment, option, holds) }
+  for option, holds in holds_before {
+    news += new_breaks(@shipment, option, fresh, edit @told)
+    news += hold_changes(@shipment, option, holds)
+  }
+
   Update { events: news, refused }
 }
 
@@ -53,4 +58,10 @@ export fn Tracker.holds(self, option: Int) -> List<Hold>? {
   }
 
   @shipment.holds(try @shipment.find_option(option))
+}
+
+// Returns the readings that broke an option's holds, earliest first, or none if there's no such
+// option. Each is the first of its probe's warm spell.
+export fn Tracker.breaks(self, option: Int) -> List<WarmReading>? {
+  @shipment.breaks(try @shipment.find_option(option))
 }

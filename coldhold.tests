@@ -1,5 +1,4 @@
 import ./events { Withdrawal }
-import ./monitor { WarmReading }
 import ./units { latest_time }
 
 // Probes 1 and 2 are required. Probe 2 reads 0.2 degrees low, and probe 3 is a spare.
@@ -105,6 +104,7 @@ fn Tracker.hold_news(edit self, batch: [Reading]) -> List<Event> {
   @add(batch).events.filter(event => match event {
     :completed(hold) | :merged(hold) => hold.option == strict
     :withdrawn(withdrawal) => withdrawal.hold.option == strict
+    :broken(_) => false
   })
 }
 
@@ -144,4 +144,41 @@ test "filling the gap before a hold merges it into an earlier one" {
   _ = tracker.add(both_cold(100, 110) + both_cold(130, 180))
   expect tracker.hold_news(both_cold(120, 120))
     == [:merged(strict_hold(130, 180)), :completed(strict_hold(100, 180))]
+}
+
+// Adds a batch, and returns the breaks that it announces.
+fn Tracker.break_news(edit self, batch: [Reading]) -> List<WarmReading> {
+  @add(batch).events.filter_map(event => if event is :broken(warm) { some(warm) } else { none })
+}
+
+test "the first reading of a warm spell is the one that breaks a hold" {
+  var tracker = new_tracker()
+  _ = tracker.add(both_cold(100, 120))
+  expect tracker.break_news([reading(2, 140, 1700), reading(2, 130, 900)])
+    == [over_strict(2, 130, 1100)]
+  expect tracker.break_news([reading(2, 150, 1801)])
+    == [WarmReading { option: lenient, probe: 2, at: 150, temperature: 2001 }]
+  expect tracker.breaks(strict) == some([over_strict(2, 130, 1100)])
+  expect tracker.breaks(99) is none
+}
+
+test "fruit that's loaded warm breaks nothing while it cools" {
+  var tracker = new_tracker()
+  expect tracker.break_news([reading(1, 100, 9000), reading(1, 110, 4000)] + cold(1, 120, 130))
+    == []
+}
+
+test "a warm reading after a long silence is a break, since a hold may have been running" {
+  var tracker = new_tracker()
+  expect tracker.break_news([reading(1, 111, 1500), reading(1, 122, 1500)])
+    == [over_strict(1, 111, 1500), over_strict(1, 122, 1500)]
+}
+
+test "a late cold reading can reveal a break, but none is told twice" {
+  var tracker = new_tracker()
+  expect tracker.break_news([reading(1, 100, 1500), reading(1, 110, 1500)]) == []
+  expect tracker.break_news([reading(1, 102, 500)]) == [over_strict(1, 110, 1500)]
+  expect tracker.break_news([reading(1, 104, 1500)]) == [over_strict(1, 104, 1500)]
+  expect tracker.breaks(strict) == some([over_strict(1, 104, 1500)])
+  expect tracker.break_news([reading(1, 106, 500)]) == []
 }

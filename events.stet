@@ -1,7 +1,7 @@
 // What the caller is told after a batch.
 
 import ./monitor { WarmReading }
-import ./shipment { Hold, Shipment }
+import ./shipment { Hold, Reading, Shipment }
 
 // A hold that was completed, and a late reading that shows it to be false.
 pub data Withdrawal { hold: Hold, reading: WarmReading }
@@ -15,6 +15,8 @@ pub type Event =
   // A completed hold is still true, but a gap was filled, so it's now part of one that starts
   // earlier.
   | merged(Hold)
+  // A probe went over the limit, which ends any hold that was running. Each is only told once.
+  | broken(WarmReading)
 
 // Whether the readings bear out the hold that an event announces, if it announces one.
 pub spec fn Event.is_sound(self, shipment: Shipment) -> Bool {
@@ -42,4 +44,33 @@ pub fn hold_changes(shipment: Shipment, option: Int, before: [Hold]) -> List<Eve
 fn missing_from(known: [Hold], holds: [Hold]) -> List<Hold> {
   starts = Set.of(known.map(hold => hold.start))
   holds.filter(hold => not starts.has(hold.start))
+}
+
+// The breaks that the caller has been told of, by option, probe and time. Late readings can make a
+// sample the first of its warm spell more than once.
+pub type ToldBreaks = Set<(Int, Int, Int)>
+
+// Returns the breaks that fresh readings have revealed for the option at this position.
+pub fn new_breaks(
+  shipment: Shipment,
+  option: Int,
+  fresh: [Reading],
+  edit told: ToldBreaks,
+) -> List<Event> {
+  require 0 <= option < shipment.rules.size
+
+  claim every event in result { event is :broken(_) }
+  claim if fresh.is_empty() { result.is_empty() and identical(told, old told) }
+
+  var found = List<WarmReading>()
+  for reading in fresh {
+    for warm in shipment.breaks_near(option, reading) {
+      key = (warm.option, warm.probe, warm.at)
+      if told.has(key) { continue }
+      told.add(key)
+      found.push(warm)
+    }
+  }
+
+  found.sorted_by(warm => warm.at).map(warm => Event.broken(warm))
 }

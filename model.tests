@@ -75,3 +75,14 @@ pub fn Model.warm_readings(self, option: Option) -> List<WarmReading> {
 
   found.sorted_by(reading => reading.at)
 }
+
+pub fn Model.breaks(self, option: Option) -> List<WarmReading> {
+  @warm_readings(option).filter(warm => {
+    probe = @probes.first_where(each => each.id == warm.probe) else panic("no such probe")
+    earlier = copy @timeline(probe)[..warm.at]
+    match earlier.find_last_where(each => each is not none) {
+      some(last) => not is_warm(earlier[last], option) or warm.at > last + option.max_gap
+      none => not probe.is_required or warm.at > @starts_at + option.max_gap
+    }
+  })
+}

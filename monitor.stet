@@ -89,6 +89,33 @@ pub fn Monitor.find_spoiler(self, rule: Rule, start: Time, end: Time) -> WarmRea
   none
 }
 
+// Returns the breaks among the samples at these positions. A break is the first sample of a warm
+// spell, since those that follow it find no hold left to break.
+pub fn Monitor.breaks(
+  self,
+  rule: Rule,
+  starts_at: Time,
+  from: Int,
+  past: Int,
+) -> List<WarmReading> {
+  require 0 <= from, past <= @history.samples.size
+
+  var found = List<WarmReading>()
+  for at in from..past {
+    sample = @history.samples[at]
+    if not rule.is_warm(sample) { continue }
+    was_already_warm = match @history.samples.get(at - 1) {
+      some(previous) => rule.is_warm(previous) and sample.at - previous.at <= rule.max_gap
+      // Fruit is often loaded warm, and no hold has begun until the required probes read cold.
+      none => @probe.is_required and sample.at - starts_at <= rule.max_gap
+    }
+
+    if not was_already_warm { found.push(@describe(rule, sample)) }
+  }
+
+  found
+}
+
 fn Monitor.describe(self, rule: Rule, sample: Sample) -> WarmReading {
   WarmReading {
     option: rule.option,

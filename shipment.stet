@@ -104,8 +104,8 @@ pub spec fn Shipment.comes_from(self, before: Shipment, batch: [Reading]) -> Boo
   }
 }
 
-// Records the readings that have no fault.
-pub fn Shipment.record(edit self, batch: [Reading]) {
+// Records the readings that have no fault, and returns those that were news, earliest first.
+pub fn Shipment.record(edit self, batch: [Reading]) -> List<Reading> {
   // No reading is lost or made up, and one that's received again changes nothing.
   claim every reading in batch { @has_received(reading) }
   claim every earlier: Reading {
@@ -113,7 +113,11 @@ pub fn Shipment.record(edit self, batch: [Reading]) {
   }
 
   claim @comes_from(old self, batch)
-  claim if every reading in batch { (old self).has_received(reading) } { identical(self, old self) }
+  claim if every reading in batch { (old self).has_received(reading) } {
+    identical(self, old self) and result.is_empty()
+  }
+
+  var fresh = List<Reading>()
 
   // A backlog may come newest first, and each of its samples would then move all the others.
   in_order = batch.sorted_by(each => each.at)
@@ -125,28 +129,30 @@ pub fn Shipment.record(edit self, batch: [Reading]) {
 
     invariant @comes_from(old self, batch)
     invariant if every earlier in batch { (old self).has_received(earlier) } {
-      identical(self, old self)
+      identical(self, old self) and fresh.is_empty()
     }
 
-    @record_one(reading)
+    if @record_one(reading) { fresh.push(reading) }
   }
+
+  fresh
 }
 
-fn Shipment.record_one(edit self, reading: Reading) {
+fn Shipment.record_one(edit self, reading: Reading) -> Bool {
   claim @has_received(reading)
   claim every earlier: Reading {
     if (old self).has_received(earlier) { @has_received(earlier) }
   }
 
   claim @comes_from(old self, [reading])
-  claim if (old self).has_received(reading) { identical(self, old self) }
+  claim if (old self).has_received(reading) { identical(self, old self) and not result }
 
-  if @fault_in(reading) is not none { return }
+  if @fault_in(reading) is not none { return false }
 
   at = @find_probe(reading.probe) else panic("the reading's probe was checked")
   edit monitor = @monitors[at]
   temperature = Int(reading.temperature) + monitor.probe.offset
-  _ = monitor.record(Sample { at: reading.at, temperature })
+  monitor.record(Sample { at: reading.at, temperature })
 }
 
 // Whether a hold is long enough, and every probe allows every second of it.
@@ -194,4 +200,25 @@ pub fn Shipment.find_spoiler(self, option: Int, hold: Hold) -> WarmReading? {
   @monitors
     .filter_map(monitor => monitor.find_spoiler(@rules[option], hold.start, hold.met_at))
     .min_by(reading => reading.at)
+}
+
+// Returns the readings that broke holds for the option at this position, earliest first.
+pub fn Shipment.breaks(self, option: Int) -> List<WarmReading> {
+  require 0 <= option < @rules.size
+
+  @monitors
+    .flat_map(
+      monitor => monitor.breaks(@rules[option], @starts_at, 0, monitor.history.samples.size)
+    )
+    .sorted_by(reading => reading.at)
+}
+
+// Returns the breaks that a recorded reading may have revealed. It may be one itself, or show that
+// the fruit was cold just before its probe's next sample.
+pub fn Shipment.breaks_near(self, option: Int, reading: Reading) -> List<WarmReading> {
+  require 0 <= option < @rules.size
+
+  monitor = @monitors[@find_probe(reading.probe) else panic("the reading was recorded")]
+  from = monitor.history.position(reading.at)
+  monitor.breaks(@rules[option], @starts_at, from, min(from + 2, monitor.history.samples.size))
 }

@@ -63,7 +63,7 @@ fn batches_of(pushes: [(Push, Bool)]) -> List<List<Reading>> {
   batches
 }
 
-test "the holds are the model's, after every batch" (
+test "the answers are the model's, after every batch" (
   strict: Terms,
   lenient: Terms,
   pushes: List<(Push, Bool)>,
@@ -75,12 +75,13 @@ test "the holds are the model's, after every batch" (
     expected.add(batch)
     for option in options {
       expect tracker.holds(option.id) == some(expected.holds(option))
+      expect tracker.breaks(option.id) == some(expected.breaks(option))
     }
   }
 }
 
 // What a caller knows if it only listens to events.
-type Listener { starts: Set<(Int, Int)> = Set() }
+type Listener { starts: Set<(Int, Int)> = Set(), breaks: Set<(Int, Int, Int)> = Set() }
 
 fn still_stands(hold: Hold, truth: Model, options: [Option]) -> Bool {
   option = options.first_where(each => each.id == hold.option) else panic("no such option")
@@ -103,6 +104,11 @@ fn Listener.hear(edit self, event: Event, truth: Model, options: [Option]) {
       expect still_stands(hold, truth, options)
       @forget(hold)
     }
+    :broken(warm) => {
+      expect not @breaks.has((warm.option, warm.probe, warm.at))
+      expect options.any(option => truth.breaks(option).has(warm))
+      @breaks.add((warm.option, warm.probe, warm.at))
+    }
   }
 }
 
@@ -124,6 +130,10 @@ test "the events alone keep a caller up to date" (
     for event in tracker.add(batch).events { listener.hear(event, truth, options) }
     holds = options.flat_map(option => truth.holds(option))
     expect listener.starts == Set.of(holds.map(hold => (hold.option, Int(hold.start))))
+    for warm in options.flat_map(option => truth.breaks(option)) {
+      expect listener.breaks.has((warm.option, warm.probe, warm.at))
+    }
+
     expect tracker.add(truth.readings).events == []
   }
 }
