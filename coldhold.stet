@@ -4,9 +4,9 @@
 // degree Celsius. Probes and options go by the ids that the caller gave them.
 
 import ./events { Event, ToldBreaks, hold_changes, new_breaks }
-import ./monitor { WarmReading }
+import ./monitor { Gap, WarmReading }
 import ./plan { BadPlan, Option, Probe }
-import ./shipment { BadReading, Hold, Reading, Shipment }
+import ./shipment { BadClosing, BadReading, Hold, Reading, Shipment }
 
 // A reading that wasn't used, by its position in the batch.
 pub data Refusal { index: Int, reason: BadReading }
@@ -49,6 +49,12 @@ export fn Tracker.add(edit self, batch: [Reading]) -> Update {
   Update { events: news, refused }
 }
 
+// Says that a probe has nothing more to send for any time up to and including `through`, so that
+// its gaps until then are there to stay. A reading that comes all the same is still used.
+export fn Tracker.close_gaps(edit self, probe: Int, through: Int) fails BadClosing {
+  @shipment.close_gaps(probe, through)
+}
+
 // Returns an option's completed holds, earliest first, or none if there's no such option.
 export fn Tracker.holds(self, option: Int) -> List<Hold>? {
   claim if result is some(holds) {
@@ -64,4 +70,10 @@ export fn Tracker.holds(self, option: Int) -> List<Hold>? {
 // option. Each is the first of its probe's warm spell.
 export fn Tracker.breaks(self, option: Int) -> List<WarmReading>? {
   @shipment.breaks(try @shipment.find_option(option))
+}
+
+// Returns the required probes' gaps that are too long for an option, earliest first, or none if
+// there's no such option. A probe that has gone quiet has one that runs up to `now`.
+export fn Tracker.gaps(self, option: Int, now: Int) -> List<Gap>? {
+  @shipment.gaps(try @shipment.find_option(option), now)
 }

@@ -182,3 +182,43 @@ test "a late cold reading can reveal a break, but none is told twice" {
   expect tracker.breaks(strict) == some([over_strict(1, 104, 1500)])
   expect tracker.break_news([reading(1, 106, 500)]) == []
 }
+
+fn Tracker.strict_gaps(self, now: Int) -> List<(Int, Int, Int, Bool)> {
+  found = @gaps(strict, now) else panic("no such option")
+  found.map(gap => (gap.probe, gap.start, gap.end, gap.is_open))
+}
+
+test "a required probe has gaps before, between and after its readings" {
+  var tracker = new_tracker()
+  _ = tracker.add(cold(1, 111, 131) + cold(2, 110, 120) + cold(2, 140, 140))
+  expect tracker.strict_gaps(141) == [(1, 100, 110, true), (2, 121, 139, true)]
+  expect tracker.strict_gaps(142) == [(1, 100, 110, true), (2, 121, 139, true), (1, 132, 142, true)]
+  expect tracker.gaps(lenient, 142) == some([])
+  expect tracker.gaps(99, 142) is none
+}
+
+test "a gap stays open until it's filled or closed, and closing can't be undone" {
+  var tracker = new_tracker()
+  _ = tracker.add(both_cold(100, 110) + both_cold(130, 150))
+  tracker.close_gaps(1, 129)
+  tracker.close_gaps(1, 100)
+  tracker.close_gaps(2, 128)
+  expect tracker.strict_gaps(150) == [(1, 111, 129, false), (2, 111, 129, true)]
+
+  _ = tracker.add(both_cold(120, 120))
+  expect tracker.strict_gaps(150) == [] and tracker.spans(strict) == [(100, 150)]
+}
+
+test "a warm reading still counts after its time was closed" {
+  var tracker = new_tracker()
+  _ = tracker.add(both_cold(100, 150))
+  tracker.close_gaps(1, 150)
+  _ = tracker.add([reading(1, 125, 1500)])
+  expect tracker.spans(strict) == []
+}
+
+test "closing needs a known probe and a real time" {
+  var tracker = new_tracker()
+  expect tracker.close_gaps(9, 100) fails :unknown_probe
+  expect tracker.close_gaps(1, each(-1, latest_time + 1)) fails :bad_time
+}

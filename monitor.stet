@@ -16,11 +16,23 @@ pub data WarmReading {
   temperature: Int,
 }
 
+// A time for which a required probe was silent for longer than an option allows.
+pub data Gap {
+  probe: Int,
+  // The first and the last second without a reading.
+  start: Int,
+  end: Int,
+  // Whether readings may still come for it, or for its last part.
+  is_open: Bool,
+}
+
 pub type Monitor {
   pub readonly probe: Probe,
   pub readonly history: History,
   // There's one for each option, in the plan's order.
   pub readonly watches: List<Watch>,
+  // The probe has sent all that it has from before this second.
+  pub readonly open_from: Int = 0,
 }
   claim every watch in @watches { watch.agrees_with(@history) }
 
@@ -123,4 +135,28 @@ fn Monitor.describe(self, rule: Rule, sample: Sample) -> WarmReading {
     at: sample.at,
     temperature: sample.temperature,
   }
+}
+
+pub fn Monitor.close_gaps(edit self, through: Time) {
+  claim identical(self, Monitor { ..old self, open_from: max(old @open_from, through + 1) })
+
+  @open_from = max(@open_from, through + 1)
+}
+
+// Returns the gaps, earliest first. The last one may run up to `now`.
+pub fn Monitor.gaps(self, rule: Rule, starts_at: Time, now: Int) -> List<Gap> {
+  if not @probe.is_required { return [] }
+
+  var found = List<Gap>(), heard_at = starts_at, silent_from: Int = starts_at
+  for sample in @history.samples {
+    if sample.at > heard_at + rule.max_gap { found.push(@gap(silent_from, sample.at - 1)) }
+    (heard_at, silent_from) = (sample.at, sample.at + 1)
+  }
+
+  if now > heard_at + rule.max_gap { found.push(@gap(silent_from, now)) }
+  found
+}
+
+fn Monitor.gap(self, start: Int, end: Int) -> Gap {
+  Gap { probe: @probe.id, start, end, is_open: end >= @open_from }
 }

@@ -1,7 +1,7 @@
 // All of a shipment's probes, and the holds that their readings add up to.
 
 import ./history { Sample }
-import ./monitor { Monitor, WarmReading }
+import ./monitor { Gap, Monitor, WarmReading }
 import ./periods { Period, Periods }
 import ./plan { BadPlan, Option, Probe }
 import ./rule { Rule }
@@ -18,6 +18,8 @@ pub data Reading {
 
 // Why a reading wasn't used.
 pub type BadReading = unknown_probe | bad_time | before_start | below_absolute_zero
+
+pub type BadClosing = unknown_probe | bad_time
 
 // A period in which an option was met. It's as long as the readings so far can make it.
 pub data Hold {
@@ -221,4 +223,23 @@ pub fn Shipment.breaks_near(self, option: Int, reading: Reading) -> List<WarmRea
   monitor = @monitors[@find_probe(reading.probe) else panic("the reading was recorded")]
   from = monitor.history.position(reading.at)
   monitor.breaks(@rules[option], @starts_at, from, min(from + 2, monitor.history.samples.size))
+}
+
+pub fn Shipment.close_gaps(edit self, probe: Int, through: Int) fails BadClosing {
+  claim if fails { identical(self, old self) }
+  claim @has_plan_of(old self)
+  claim every i in 0..@monitors.size { identical(@monitors[i].history, (old @monitors)[i].history) }
+
+  at = @find_probe(probe) else fail :unknown_probe
+  time = Time.of(through) else fail :bad_time
+  @monitors[at].close_gaps(time)
+}
+
+// Returns the gaps that are too long for the option at this position, earliest first.
+pub fn Shipment.gaps(self, option: Int, now: Int) -> List<Gap> {
+  require 0 <= option < @rules.size
+
+  @monitors
+    .flat_map(monitor => monitor.gaps(@rules[option], @starts_at, now))
+    .sorted_by(gap => gap.start)
 }
