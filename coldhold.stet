@@ -3,10 +3,10 @@
 // Times are whole seconds since the start of 1970, in UTC, and temperatures are thousandths of a
 // degree Celsius. Probes and options go by the ids that the caller gave them.
 
-import ./events { Event, ToldBreaks, hold_changes, new_breaks }
+import ./events { Event, ToldBreaks, hold_changes, new_breaks, outlook_change }
 import ./monitor { Gap, WarmReading }
 import ./plan { BadPlan, Option, Probe }
-import ./shipment { BadClosing, BadReading, Hold, Reading, Shipment }
+import ./shipment { BadClosing, BadReading, Hold, Outlook, Reading, Shipment }
 
 // A reading that wasn't used, by its position in the batch.
 pub data Refusal { index: Int, reason: BadReading }
@@ -38,12 +38,16 @@ export fn Tracker.add(edit self, batch: [Reading]) -> Update {
   }
 
   holds_before = List.filled_by(@shipment.rules.size, option => @shipment.holds(option))
+  outlooks_before = @outlooks()
   fresh = @shipment.record(batch)
 
   var news = List<Event>()
   for option, holds in holds_before {
     news += new_breaks(@shipment, option, fresh, edit @told)
     news += hold_changes(@shipment, option, holds)
+    if outlook_change(@shipment, option, outlooks_before[option]) is some(event) {
+      news.push(event)
+    }
   }
 
   Update { events: news, refused }
@@ -51,8 +55,35 @@ export fn Tracker.add(edit self, batch: [Reading]) -> Update {
 
 // Says that a probe has nothing more to send for any time up to and including `through`, so that
 // its gaps until then are there to stay. A reading that comes all the same is still used.
-export fn Tracker.close_gaps(edit self, probe: Int, through: Int) fails BadClosing {
+export fn Tracker.close_gaps(edit self, probe: Int, through: Int) -> List<Event> fails BadClosing {
+  claim @shipment.comes_from(old @shipment, [])
+  claim every reading: Reading {
+    @shipment.has_received(reading) == (old @shipment).has_received(reading)
+  }
+
+  claim if succeeds {
+    every event in result { event is :forecast(_) }
+  }
+
+  outlooks_before = @outlooks()
   @shipment.close_gaps(probe, through)
+
+  var news = List<Event>()
+  for option, outlook in outlooks_before {
+    if outlook_change(@shipment, option, outlook) is some(event) { news.push(event) }
+  }
+
+  news
+}
+
+fn Tracker.outlooks(self) -> List<Outlook> {
+  List.filled_by(@shipment.rules.size, option => @shipment.outlook(option))
+}
+
+// Returns when an option was met, or the earliest time at which it still could be. Returns none if
+// there's no such option.
+export fn Tracker.outlook(self, option: Int) -> Outlook? {
+  @shipment.outlook(try @shipment.find_option(option))
 }
 
 // Returns an option's completed holds, earliest first, or none if there's no such option.

@@ -1,4 +1,4 @@
-import ./events { Withdrawal }
+import ./events { Forecast, Withdrawal }
 import ./units { latest_time }
 
 // Probes 1 and 2 are required. Probe 2 reads 0.2 degrees low, and probe 3 is a spare.
@@ -104,7 +104,7 @@ fn Tracker.hold_news(edit self, batch: [Reading]) -> List<Event> {
   @add(batch).events.filter(event => match event {
     :completed(hold) | :merged(hold) => hold.option == strict
     :withdrawn(withdrawal) => withdrawal.hold.option == strict
-    :broken(_) => false
+    :broken(_) | :forecast(_) => false
   })
 }
 
@@ -200,9 +200,9 @@ test "a required probe has gaps before, between and after its readings" {
 test "a gap stays open until it's filled or closed, and closing can't be undone" {
   var tracker = new_tracker()
   _ = tracker.add(both_cold(100, 110) + both_cold(130, 150))
-  tracker.close_gaps(1, 129)
-  tracker.close_gaps(1, 100)
-  tracker.close_gaps(2, 128)
+  _ = tracker.close_gaps(1, 129)
+  _ = tracker.close_gaps(1, 100)
+  _ = tracker.close_gaps(2, 128)
   expect tracker.strict_gaps(150) == [(1, 111, 129, false), (2, 111, 129, true)]
 
   _ = tracker.add(both_cold(120, 120))
@@ -212,7 +212,7 @@ test "a gap stays open until it's filled or closed, and closing can't be undone"
 test "a warm reading still counts after its time was closed" {
   var tracker = new_tracker()
   _ = tracker.add(both_cold(100, 150))
-  tracker.close_gaps(1, 150)
+  _ = tracker.close_gaps(1, 150)
   _ = tracker.add([reading(1, 125, 1500)])
   expect tracker.spans(strict) == []
 }
@@ -221,4 +221,47 @@ test "closing needs a known probe and a real time" {
   var tracker = new_tracker()
   expect tracker.close_gaps(9, 100) fails :unknown_probe
   expect tracker.close_gaps(1, each(-1, latest_time + 1)) fails :bad_time
+}
+
+test "the earliest time counts from the start, and then from just after a warm reading" {
+  var tracker = new_tracker()
+  expect tracker.outlook(strict) == some(:possible(150))
+  expect tracker.add(both_cold(100, 120) + [reading(1, 130, 1500)]).events == [
+    :broken(over_strict(1, 130, 1500)),
+    :forecast(Forecast { option: strict, outlook: :possible(181) }),
+  ]
+
+  expect tracker.outlook(lenient) == some(:possible(180))
+  expect tracker.outlook(99) is none
+}
+
+test "an open gap doesn't put an option off, and a closed one does" {
+  var tracker = new_tracker()
+  _ = tracker.add(both_cold(100, 110) + both_cold(130, 160))
+  expect tracker.outlook(strict) == some(:possible(150))
+  expect tracker.close_gaps(1, 119) == []
+  expect tracker.close_gaps(1, 120)
+    == [:forecast(Forecast { option: strict, outlook: :possible(171) })]
+  expect tracker.close_gaps(1, 160)
+    == [:forecast(Forecast { option: strict, outlook: :possible(180) })]
+  _ = tracker.add(both_cold(170, 180))
+  expect tracker.outlook(strict) == some(:met(180))
+}
+
+test "a reading that's dated far in the future completes nothing and delays nothing" {
+  var tracker = new_tracker()
+  temperature: i32 = each(500, 9000)
+  _ = tracker.add(
+    both_cold(100, 110) + [reading(1, latest_time, temperature), reading(2, latest_time, 500)]
+  )
+  expect tracker.outlook(strict) == some(:possible(150))
+}
+
+test "an option is impossible once a required probe is given up for good" {
+  var tracker = new_tracker()
+  _ = tracker.add(both_cold(100, 150))
+  expect tracker.close_gaps(3, latest_time) == []
+  expect tracker.close_gaps(2, latest_time)
+    == [:forecast(Forecast { option: lenient, outlook: :impossible })]
+  expect tracker.outlook(strict) == some(:met(150))
 }

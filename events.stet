@@ -1,10 +1,12 @@
 // What the caller is told after a batch.
 
 import ./monitor { WarmReading }
-import ./shipment { Hold, Reading, Shipment }
+import ./shipment { Hold, Outlook, Reading, Shipment }
 
 // A hold that was completed, and a late reading that shows it to be false.
 pub data Withdrawal { hold: Hold, reading: WarmReading }
+
+pub data Forecast { option: Int, outlook: Outlook }
 
 // A hold is known by its option and its start. Nothing is said when it only ends sooner or later.
 pub type Event =
@@ -17,6 +19,8 @@ pub type Event =
   | merged(Hold)
   // A probe went over the limit, which ends any hold that was running. Each is only told once.
   | broken(WarmReading)
+  // An option's outlook has changed.
+  | forecast(Forecast)
 
 // Whether the readings bear out the hold that an event announces, if it announces one.
 pub spec fn Event.is_sound(self, shipment: Shipment) -> Bool {
@@ -73,4 +77,13 @@ pub fn new_breaks(
   }
 
   found.sorted_by(warm => warm.at).map(warm => Event.broken(warm))
+}
+
+// Returns an event if the option at this position no longer has the outlook that it had.
+pub fn outlook_change(shipment: Shipment, option: Int, before: Outlook) -> Event? {
+  require 0 <= option < shipment.rules.size
+
+  outlook = shipment.outlook(option)
+  if outlook == before { return none }
+  :forecast(Forecast { option: shipment.rules[option].option, outlook })
 }

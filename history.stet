@@ -25,6 +25,11 @@ pub fn History.position(self, time: Int) -> Int {
   @samples.partition_point(sample => sample.at < time)
 }
 
+pub fn History.at(self, time: Int) -> Sample? {
+  sample = try @samples.get(@position(time))
+  if sample.at == time { sample } else { none }
+}
+
 // Returns the last sample that's earlier than `time`.
 pub fn History.before(self, time: Int) -> Sample? {
   claim match result {

@@ -3,12 +3,17 @@
 
 import ./monitor { WarmReading }
 import ./plan { Option, Probe }
-import ./shipment { Hold, Reading }
+import ./shipment { Hold, Outlook, Reading }
 
-// No test gives the model a reading later than this.
+// Tests stop early enough that a whole hold still fits between their last reading and this.
 pub const horizon = 60
 
-pub data Model { starts_at: Int, probes: List<Probe>, readings: List<Reading> = [] }
+pub data Model {
+  starts_at: Int,
+  probes: List<Probe>,
+  readings: List<Reading> = [],
+  closings: List<(Int, Int)> = [],
+}
 
 pub fn Model.add(edit self, batch: [Reading]) {
   @readings.extend(batch.filter(reading => reading.at >= @starts_at))
@@ -85,4 +90,22 @@ pub fn Model.breaks(self, option: Option) -> List<WarmReading> {
       none => not probe.is_required or warm.at > @starts_at + option.max_gap
     }
   })
+}
+
+// Sends a freezing reading for every second that's still open, and sees when the option is met.
+pub fn Model.outlook(self, option: Option) -> Outlook {
+  if @holds(option).first() is some(hold) { return :met(hold.met_at) }
+
+  var best = copy self
+  for probe in @probes {
+    for at in @starts_at..=horizon {
+      is_closed = @closings.any(((id, through)) => id == probe.id and at <= through)
+      if not is_closed {
+        best.readings.push(Reading { probe: probe.id, at, temperature: -100 })
+      }
+    }
+  }
+
+  first = best.holds(option).first() else return :impossible
+  :possible(first.met_at)
 }

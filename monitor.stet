@@ -1,10 +1,10 @@
 // Follows one probe, for every option.
 
 import ./history { History, Sample }
-import ./periods { Periods }
+import ./periods { Period, Periods }
 import ./plan { Probe }
 import ./rule { Rule }
-import ./units { Time }
+import ./units { Time, latest_time }
 import ./watch { Watch }
 
 // A reading that's over an option's limit.
@@ -82,6 +82,42 @@ pub fn Monitor.narrow(self, option: Int, windows: Periods) -> Periods {
   if @probe.is_required { allowed = allowed.intersection(watch.covered) }
   allowed.keep_lasting(watch.rule.duration)
   allowed
+}
+
+// Like `narrow`, but supposes that the probe will yet send a cold reading for every open second.
+pub fn Monitor.narrow_at_best(self, option: Int, windows: Periods) -> Periods {
+  require 0 <= option < @watches.size
+
+  claim every item in result.items { item.length() >= @watches[option].rule.duration }
+  claim every time: Int {
+    if result.has(time) {
+      windows.has(time) and not @watches[option].rule.is_exceeded(@history.samples, time)
+    }
+  }
+
+  watch = @watches[option]
+  var allowed = windows.intersection(watch.clear)
+  if @probe.is_required {
+    open = allowed.intersection(@open_time(watch.rule))
+    allowed = allowed.intersection(watch.covered).union(open)
+  }
+
+  allowed.keep_lasting(watch.rule.duration)
+  allowed
+}
+
+// Returns the time that readings which are still to come could cover. It begins at the last closed
+// sample, if a reading at the first open second would bridge the time since then.
+fn Monitor.open_time(self, rule: Rule) -> Periods {
+  first_open = Time.of(@open_from) else return Periods.new()
+  at_best = @history.at(first_open) else Sample { at: first_open, temperature: rule.limit }
+  start = if @history.before(first_open) is some(last) and rule.bridges(last, at_best) {
+    last.at
+  } else {
+    first_open
+  }
+
+  Periods.of(Period { start, end: latest_time })
 }
 
 // Returns the first warm sample among those that a hold from `start` to `end` rests on. For a

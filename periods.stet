@@ -67,6 +67,22 @@ pub fn Periods.keep_lasting(edit self, length: Int) {
   @items.retain(item => item.length() >= length)
 }
 
+pub fn Periods.union(take self, other: Periods) -> Periods {
+  claim every time: Int {
+    result.has(time) == ((old self).has(time) or other.has(time))
+  }
+
+  for done, item in other.items {
+    invariant every time: Int {
+      @has(time) == ((old self).has(time) or any i in 0..done { other.items[i].has(time) })
+    }
+
+    @add(item)
+  }
+
+  self
+}
+
 // Returns the seconds that are in both sets. It skips the parts of `other` that are between this
 // set's periods, so call it on the smaller one.
 pub fn Periods.intersection(self, other: Periods) -> Periods {

@@ -41,10 +41,11 @@ test "adding and removing agree with a flag for each second" (steps: List<Step>)
   expect periods.items == runs(flags)
 }
 
-test "an intersection has the seconds that are in both" (left: List<Step>, right: List<Step>) {
+test "intersections and unions agree with the flags" (left: List<Step>, right: List<Step>) {
   (a, in_a) = build(left)
   (b, in_b) = build(right)
   expect a.intersection(b).items == runs(List.filled_by(25, time => in_a[time] and in_b[time]))
+  expect a.union(b).items == runs(List.filled_by(25, time => in_a[time] or in_b[time]))
 }
 
 test "a period of exactly the length is kept" {

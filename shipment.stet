@@ -30,6 +30,16 @@ pub data Hold {
   end: Time,
 }
 
+// How an option stands.
+pub type Outlook =
+  // Its first completed hold met it at this time.
+  | met(Time)
+  // It could be met at this time, and no sooner, if every reading that's still to come is cold.
+  // That includes those for open gaps, so the time may already have passed.
+  | possible(Time)
+  // It can't be met by `latest_time`, as when a required probe's gaps were closed until then.
+  | impossible
+
 pub type Shipment {
   pub readonly starts_at: Time,
   pub readonly rules: List<Rule>,
@@ -192,6 +202,46 @@ pub fn Shipment.holds(self, option: Int) -> List<Hold> {
     met_at: window.start + rule.duration,
     end: window.end,
   })
+}
+
+pub fn Shipment.outlook(self, option: Int) -> Outlook {
+  require 0 <= option < @rules.size
+
+  spec rule = @rules[option]
+
+  // A known warm reading is never in the way of the time that's promised.
+  claim if result is :possible(end) {
+    @starts_at <= end - rule.duration
+      and every time in end - rule.duration..=end, monitor in @monitors {
+        not rule.is_exceeded(monitor.history.samples, time)
+      }
+  }
+
+  claim if result is :met(end) {
+    @starts_at <= end - rule.duration
+      and every time in end - rule.duration..=end, monitor in @monitors {
+        monitor.allows(rule, time)
+      }
+  }
+
+  if @holds(option).first() is some(hold) { return :met(hold.met_at) }
+
+  var windows = Periods.of(Period { start: @starts_at, end: latest_time })
+  for done, monitor in @monitors {
+    invariant done == 0 or every window in windows.items { window.length() >= rule.duration }
+    invariant every time: Int {
+      if windows.has(time) {
+        time >= @starts_at
+          and every i in 0..done { not rule.is_exceeded(@monitors[i].history.samples, time) }
+      }
+    }
+
+    windows = monitor.narrow_at_best(option, windows)
+  }
+
+  first = windows.items.first() else return :impossible
+  prove windows.has(first.start)
+  :possible(first.start + @rules[option].duration)
 }
 
 // Returns the earliest reading that stops a former hold from lasting until its `met_at`. Cold

@@ -4,7 +4,7 @@ import ./coldhold { Tracker }
 import ./events { Event }
 import ./model { Model }
 import ./plan { Option, Probe }
-import ./shipment { Hold, Reading }
+import ./shipment { Hold, Outlook, Reading }
 
 const starts_at = 2
 
@@ -51,37 +51,59 @@ fn readings_of(push: Push) -> List<Reading> {
   }
 }
 
-// Each push ends its batch if its flag is set.
-fn batches_of(pushes: [(Push, Bool)]) -> List<List<Reading>> {
-  var batches = List<List<Reading>>(), batch = List<Reading>()
-  for (push, is_last) in pushes {
+// What follows a push: more of the same batch, the batch's end, or its end and then a closing.
+type Next = more | send | close(ProbeId, Second)
+
+data Call { batch: List<Reading>, closing: (Int, Int)? = none }
+
+fn calls_of(pushes: [(Push, Next)]) -> List<Call> {
+  var calls = List<Call>(), batch = List<Reading>()
+  for (push, next) in pushes {
     batch += readings_of(push)
-    if is_last { batches.push(batch.take()) }
+    match next {
+      :more => {}
+      :send => calls.push(Call { batch: batch.take() })
+      :close(probe, through) => calls.push(Call { batch: batch.take(), closing: (probe, through) })
+    }
   }
 
-  batches.push(batch)
-  batches
+  calls.push(Call { batch })
+  calls
+}
+
+fn expect_same_answers(tracker: Tracker, truth: Model, options: [Option]) {
+  for option in options {
+    expect tracker.holds(option.id) == some(truth.holds(option))
+    expect tracker.breaks(option.id) == some(truth.breaks(option))
+    expect tracker.outlook(option.id) == some(truth.outlook(option))
+  }
 }
 
 test "the answers are the model's, after every batch" (
   strict: Terms,
   lenient: Terms,
-  pushes: List<(Push, Bool)>,
+  pushes: List<(Push, Next)>,
 ) {
   options = options_for(strict, lenient)
-  var tracker = Tracker.new(starts_at, probes, options), expected = Model { starts_at, probes }
-  for batch in batches_of(pushes) {
-    _ = tracker.add(batch)
-    expected.add(batch)
-    for option in options {
-      expect tracker.holds(option.id) == some(expected.holds(option))
-      expect tracker.breaks(option.id) == some(expected.breaks(option))
+  var tracker = Tracker.new(starts_at, probes, options), truth = Model { starts_at, probes }
+  for call in calls_of(pushes) {
+    _ = tracker.add(call.batch)
+    truth.add(call.batch)
+    if call.closing is some((probe, through)) {
+      _ = tracker.close_gaps(probe, through)
+      truth.closings.push((probe, through))
     }
+
+    expect_same_answers(tracker, truth, options)
   }
 }
 
 // What a caller knows if it only listens to events.
-type Listener { starts: Set<(Int, Int)> = Set(), breaks: Set<(Int, Int, Int)> = Set() }
+type Listener {
+  starts: Set<(Int, Int)> = Set(),
+  breaks: Set<(Int, Int, Int)> = Set(),
+  outlooks: Map<Int, Outlook>,
+}
 
 fn still_stands(hold: Hold, truth: Model, options: [Option]) -> Bool {
   option = options.first_where(each => each.id == hold.option) else panic("no such option")
@@ -109,6 +131,10 @@ fn Listener.hear(edit self, event: Event, truth: Model, options: [Option]) {
       expect options.any(option => truth.breaks(option).has(warm))
       @breaks.add((warm.option, warm.probe, warm.at))
     }
+    :forecast(forecast) => {
+      expect @outlooks[forecast.option] != forecast.outlook
+      @outlooks[forecast.option] = forecast.outlook
+    }
   }
 }
 
@@ -120,14 +146,23 @@ fn Listener.forget(edit self, hold: Hold) {
 test "the events alone keep a caller up to date" (
   strict: Terms,
   lenient: Terms,
-  pushes: List<(Push, Bool)>,
+  pushes: List<(Push, Next)>,
 ) {
   options = options_for(strict, lenient)
   var tracker = Tracker.new(starts_at, probes, options), truth = Model { starts_at, probes }
-  var listener = Listener {}
-  for batch in batches_of(pushes) {
-    truth.add(batch)
-    for event in tracker.add(batch).events { listener.hear(event, truth, options) }
+  var listener = Listener {
+    outlooks: Map.of(options, option => (option.id, truth.outlook(option))),
+  }
+
+  for call in calls_of(pushes) {
+    truth.add(call.batch)
+    for event in tracker.add(call.batch).events { listener.hear(event, truth, options) }
+    if call.closing is some((probe, through)) {
+      truth.closings.push((probe, through))
+      for event in tracker.close_gaps(probe, through) { listener.hear(event, truth, options) }
+    }
+
+    for option in options { expect listener.outlooks[option.id] == truth.outlook(option) }
     holds = options.flat_map(option => truth.holds(option))
     expect listener.starts == Set.of(holds.map(hold => (hold.option, Int(hold.start))))
     for warm in options.flat_map(option => truth.breaks(option)) {
