@@ -1,7 +1,7 @@
 // A slow model that's written from the spec's words, and shares no code with the library. It keeps
 // every reading that it's given, and judges each second by itself.
 
-import ./monitor { WarmReading }
+import ./monitor { Gap, WarmReading }
 import ./plan { Option, Probe }
 import ./shipment { Hold, Outlook, Reading }
 
@@ -92,6 +92,10 @@ pub fn Model.breaks(self, option: Option) -> List<WarmReading> {
   })
 }
 
+fn Model.is_open(self, probe: Probe, time: Int) -> Bool {
+  not @closings.any(((id, through)) => id == probe.id and time <= through)
+}
+
 // Sends a freezing reading for every second that's still open, and sees when the option is met.
 pub fn Model.outlook(self, option: Option) -> Outlook {
   if @holds(option).first() is some(hold) { return :met(hold.met_at) }
@@ -99,8 +103,7 @@ pub fn Model.outlook(self, option: Option) -> Outlook {
   var best = copy self
   for probe in @probes {
     for at in @starts_at..=horizon {
-      is_closed = @closings.any(((id, through)) => id == probe.id and at <= through)
-      if not is_closed {
+      if @is_open(probe, at) {
         best.readings.push(Reading { probe: probe.id, at, temperature: -100 })
       }
     }
@@ -108,4 +111,27 @@ pub fn Model.outlook(self, option: Option) -> Outlook {
 
   first = best.holds(option).first() else return :impossible
   :possible(first.met_at)
+}
+
+// `now` can't be earlier than any reading.
+pub fn Model.gaps(self, option: Option, now: Int) -> List<Gap> {
+  var found = List<Gap>()
+  for probe in @probes.filter(each => each.is_required) {
+    timeline = @timeline(probe)
+    for start in @starts_at..=now {
+      if timeline[start] is not none or (start > @starts_at and timeline[start - 1] is none) {
+        continue
+      }
+
+      var end = start
+      while end < now and timeline[end + 1] is none { end += 1 }
+
+      // It's measured between the readings on each side, or else from the start or until now.
+      if min(end + 1, now) - max(start - 1, @starts_at) > option.max_gap {
+        found.push(Gap { probe: probe.id, start, end, is_open: @is_open(probe, end) })
+      }
+    }
+  }
+
+  found.sorted_by(gap => gap.start)
 }

@@ -7,6 +7,7 @@ import ./plan { Option, Probe }
 import ./shipment { Hold, Outlook, Reading }
 
 const starts_at = 2
+const now = 31
 
 const probes: [Probe; 3] = [
   Probe { id: 1, offset: 0, is_required: true },
@@ -76,6 +77,7 @@ fn expect_same_answers(tracker: Tracker, truth: Model, options: [Option]) {
     expect tracker.holds(option.id) == some(truth.holds(option))
     expect tracker.breaks(option.id) == some(truth.breaks(option))
     expect tracker.outlook(option.id) == some(truth.outlook(option))
+    expect tracker.gaps(option.id, now) == some(truth.gaps(option, now))
   }
 }
 
@@ -96,6 +98,26 @@ test "the answers are the model's, after every batch" (
 
     expect_same_answers(tracker, truth, options)
   }
+}
+
+test "the answers are the same if it all comes backward, singly and twice" (
+  strict: Terms,
+  lenient: Terms,
+  pushes: List<(Push, Next)>,
+) {
+  options = options_for(strict, lenient)
+  var tracker = Tracker.new(starts_at, probes, options), truth = Model { starts_at, probes }
+  for call in calls_of(pushes).reversed() {
+    truth.add(call.batch)
+    if call.closing is some((probe, through)) {
+      _ = tracker.close_gaps(probe, through)
+      truth.closings.push((probe, through))
+    }
+
+    for reading in call.batch.reversed() + call.batch { _ = tracker.add([reading]) }
+  }
+
+  expect_same_answers(tracker, truth, options)
 }
 
 // What a caller knows if it only listens to events.
