@@ -3,6 +3,9 @@
 // Times are whole seconds since the start of 1970, in UTC, and temperatures are thousandths of a
 // degree Celsius. Probes and options go by the ids that the caller gave them.
 
+// A panic would end the daemon, with every shipment that it follows.
+must not panic
+
 import ./events { Event, ToldBreaks, hold_changes, new_breaks, outlook_change }
 import ./monitor { Gap, WarmReading }
 import ./plan { BadPlan, Option, Probe }

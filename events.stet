@@ -62,6 +62,7 @@ pub fn new_breaks(
   edit told: ToldBreaks,
 ) -> List<Event> {
   require 0 <= option < shipment.rules.size
+  proved require every reading in fresh { shipment.has_probe(reading.probe) }
 
   claim every event in result { event is :broken(_) }
   claim if fresh.is_empty() { result.is_empty() and identical(told, old told) }

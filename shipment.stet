@@ -73,6 +73,10 @@ pub fn Shipment.fault_in(self, reading: Reading) -> BadReading? {
   none
 }
 
+pub spec fn Shipment.has_probe(self, id: Int) -> Bool {
+  any monitor in @monitors { monitor.probe.id == id }
+}
+
 pub fn Shipment.find_probe(self, id: Int) -> Int? {
   @monitors.find_where(monitor => monitor.probe.id == id)
 }
@@ -125,6 +129,7 @@ pub fn Shipment.record(edit self, batch: [Reading]) -> List<Reading> {
   }
 
   claim @comes_from(old self, batch)
+  claim every reading in result { @has_probe(reading.probe) }
   claim if every reading in batch { (old self).has_received(reading) } {
     identical(self, old self) and result.is_empty()
   }
@@ -140,6 +145,7 @@ pub fn Shipment.record(edit self, batch: [Reading]) -> List<Reading> {
     }
 
     invariant @comes_from(old self, batch)
+    invariant every earlier in fresh { @has_probe(earlier.probe) }
     invariant if every earlier in batch { (old self).has_received(earlier) } {
       identical(self, old self) and fresh.is_empty()
     }
@@ -157,6 +163,7 @@ fn Shipment.record_one(edit self, reading: Reading) -> Bool {
   }
 
   claim @comes_from(old self, [reading])
+  claim if result { @has_probe(reading.probe) }
   claim if (old self).has_received(reading) { identical(self, old self) and not result }
 
   if @fault_in(reading) is not none { return false }
@@ -269,6 +276,7 @@ pub fn Shipment.breaks(self, option: Int) -> List<WarmReading> {
 // the fruit was cold just before its probe's next sample.
 pub fn Shipment.breaks_near(self, option: Int, reading: Reading) -> List<WarmReading> {
   require 0 <= option < @rules.size
+  proved require @has_probe(reading.probe)
 
   monitor = @monitors[@find_probe(reading.probe) else panic("the reading was recorded")]
   from = monitor.history.position(reading.at)
