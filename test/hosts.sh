@@ -10,3 +10,7 @@ compile() {
 
 compile tests
 dist/tests
+
+compile demo
+dist/demo > dist/demo.txt
+diff hosts/c/demo.expected dist/demo.txt
