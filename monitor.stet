@@ -78,10 +78,8 @@ pub fn Monitor.narrow(self, option: Int, windows: Periods) -> Periods {
   }
 
   watch = @watches[option]
-  var allowed = windows.intersection(watch.clear)
-  if @probe.is_required { allowed = allowed.intersection(watch.covered) }
-  allowed.keep_lasting(watch.rule.duration)
-  allowed
+  clear = windows.overlaps(watch.clear, watch.rule.duration)
+  if @probe.is_required { clear.overlaps(watch.covered, watch.rule.duration) } else { clear }
 }
 
 // Like `narrow`, but supposes that the probe will yet send a cold reading for every open second.
@@ -96,27 +94,28 @@ pub fn Monitor.narrow_at_best(self, option: Int, windows: Periods) -> Periods {
   }
 
   watch = @watches[option]
-  var allowed = windows.intersection(watch.clear)
-  if @probe.is_required {
-    open = allowed.intersection(@open_time(watch.rule))
-    allowed = allowed.intersection(watch.covered).union(open)
-  }
+  duration = watch.rule.duration
+  clear = windows.overlaps(watch.clear, duration)
+  if not @probe.is_required { return clear }
 
-  allowed.keep_lasting(watch.rule.duration)
+  var allowed =
+    clear.overlaps(watch.covered, duration).union(clear.overlaps(@open_time(watch), duration))
+  allowed.keep_lasting(duration)
   allowed
 }
 
-// Returns the time that readings which are still to come could cover. It begins at the last closed
-// sample, if a reading at the first open second would bridge the time since then.
-fn Monitor.open_time(self, rule: Rule) -> Periods {
+// Returns the time that readings which are still to come could cover, together with any covered
+// period that leads straight into it.
+fn Monitor.open_time(self, watch: Watch) -> Periods {
   first_open = Time.of(@open_from) else return Periods.new()
-  at_best = @history.at(first_open) else Sample { at: first_open, temperature: rule.limit }
-  start = if @history.before(first_open) is some(last) and rule.bridges(last, at_best) {
-    last.at
-  } else {
-    first_open
+  at_best = @history.at(first_open) else Sample { at: first_open, temperature: watch.rule.limit }
+
+  var start = first_open
+  if @history.before(first_open) is some(last) and watch.rule.bridges(last, at_best) {
+    start = last.at
   }
 
+  if watch.covered.first_reaching(start - 1) is some(period) { start = min(start, period.start) }
   Periods.of(Period { start, end: latest_time })
 }
 

@@ -1,6 +1,6 @@
 // Sets of seconds, kept as the unbroken periods that they form.
 
-import ./units { Time }
+import ./units { Seconds, Time }
 
 // Every second from `start` to `end`, including both.
 pub data Period { start: Time, end: Time } where start <= end
@@ -83,31 +83,44 @@ pub fn Periods.union(take self, other: Periods) -> Periods {
   self
 }
 
-// Returns the seconds that are in both sets. It skips the parts of `other` that are between this
-// set's periods, so call it on the smaller one.
-pub fn Periods.intersection(self, other: Periods) -> Periods {
-  claim every time: Int { result.has(time) == (@has(time) and other.has(time)) }
+// Returns the periods that both sets share, and that last for at least `length`. It jumps over most
+// of `other`'s shorter periods, so it stays quick when there are very many of them.
+pub fn Periods.overlaps(self, other: Periods, length: Seconds) -> Periods {
+  claim every item in result.items { item.length() >= length }
+  claim every time: Int {
+    if result.has(time) { @has(time) and other.has(time) }
+  }
 
   var both = Periods {}
-  for done, window in @items {
+  for window in @items {
     invariant every time: Int {
-      both.has(time) == (other.has(time) and any earlier in @items[..done] { earlier.has(time) })
+      if both.has(time) { @has(time) and other.has(time) }
     }
 
-    first = other.items.partition_point(item => item.end < window.start)
-    past = other.items.partition_point(item => item.start <= window.end)
-    spec before = both
-    for at in first..past {
+    var from: Int = window.start
+    while from + length <= window.end {
       invariant every time: Int {
-        both.has(time)
-          == (before.has(time)
-            or (window.has(time) and any i in first..at { other.items[i].has(time) }))
+        if both.has(time) { @has(time) and other.has(time) }
       }
 
-      item = other.items[at]
-      both.add(Period { start: max(item.start, window.start), end: min(item.end, window.end) })
+      invariant from >= window.start
+      decreases window.end - from
+
+      // Any period that ends sooner than this one is too short.
+      item = other.first_reaching(from + length) else break
+      if item.start > window.end { break }
+      both.add(Period { start: max(item.start, from), end: min(item.end, window.end) })
+      from = item.end + 1
     }
   }
 
+  both.keep_lasting(length)
   both
+}
+
+// Returns the first period that ends at `time` or later.
+pub fn Periods.first_reaching(self, time: Int) -> Period? {
+  claim if result is some(item) { @items.has(item) and item.end >= time }
+
+  @items.get(@items.partition_point(item => item.end < time))
 }

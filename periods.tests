@@ -1,4 +1,5 @@
 type Second = Int where 0 <= it <= 24
+type Length = Int where 1 <= it <= 6
 type Step = add(Second, Second) | remove(Second, Second)
 
 fn between(a: Second, b: Second) -> Period { Period { start: min(a, b), end: max(a, b) } }
@@ -41,10 +42,15 @@ test "adding and removing agree with a flag for each second" (steps: List<Step>)
   expect periods.items == runs(flags)
 }
 
-test "intersections and unions agree with the flags" (left: List<Step>, right: List<Step>) {
+test "overlaps and unions agree with the flags" (
+  left: List<Step>,
+  right: List<Step>,
+  length: Length,
+) {
   (a, in_a) = build(left)
   (b, in_b) = build(right)
-  expect a.intersection(b).items == runs(List.filled_by(25, time => in_a[time] and in_b[time]))
+  in_both = runs(List.filled_by(25, time => in_a[time] and in_b[time]))
+  expect a.overlaps(b, length).items == in_both.filter(run => run.end - run.start >= length)
   expect a.union(b).items == runs(List.filled_by(25, time => in_a[time] or in_b[time]))
 }
 

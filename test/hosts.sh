@@ -14,3 +14,6 @@ dist/tests
 compile demo
 dist/demo > dist/demo.txt
 diff hosts/c/demo.expected dist/demo.txt
+
+compile scale
+dist/scale

@@ -1,0 +1,64 @@
+// Sends a long voyage through the library in several awkward ways, and checks and times each.
+#include <stdio.h>
+#include <stdlib.h>
+#include <time.h>
+#include "coldhold.h"
+
+enum { START = 1800000000, MINUTE = 60, DAY = 86400 };
+enum { PROBES = 8, OPTIONS = 3, DAYS = 40, MINUTES = DAYS * 24 * 60 + 1, READINGS = PROBES * MINUTES };
+
+static coldhold_Reading readings[READINGS];
+
+static int forward(int step) { return step; }
+static int backward(int step) { return MINUTES - 1 - step; }
+static int shuffled(int step) { return (int)(step * 7919LL % MINUTES); }
+
+// When it hovers, every other minute is over the first option's limit.
+static void run(const char *name, int (*minute_at)(int), size_t batch_size, bool hovers, int max_gap,
+                size_t expected_holds) {
+  coldhold_Probe probes[PROBES];
+  coldhold_Option options[OPTIONS];
+  for (int i = 0; i < PROBES; i++) probes[i] = (coldhold_Probe){.id = i, .offset = 0, .is_required = true};
+  for (int i = 0; i < OPTIONS; i++) {
+    options[i] = (coldhold_Option){.id = i, .limit = 1000 * (i + 1), .duration = (14 + 2 * i) * DAY, .max_gap = max_gap};
+  }
+  for (int i = 0; i < READINGS; i++) {
+    int minute = minute_at(i / PROBES);
+    int32_t temperature = hovers && minute % 2 ? 1001 : 999;
+    readings[i] = (coldhold_Reading){.probe = i % PROBES, .at = START + minute * MINUTE, .temperature = temperature};
+  }
+
+  clock_t began = clock();
+  coldhold_TrackerOrBadPlan made =
+    coldhold_Tracker_new(START, (coldhold_ProbeSlice){probes, PROBES}, (coldhold_OptionSlice){options, OPTIONS});
+  if (made.kind != coldhold_TrackerOrBadPlan_ok) exit(1);
+  for (size_t sent = 0; sent < READINGS; sent += batch_size) {
+    coldhold_Update update = coldhold_Tracker_add(&made.ok, (coldhold_ReadingSlice){readings + sent, batch_size});
+    if (update.refused.size > 0) exit(1);
+    coldhold_drop_Update(&update);
+  }
+
+  size_t whole_voyage_holds = 0;
+  for (int i = 0; i < OPTIONS; i++) {
+    coldhold_HoldListOrNone holds = coldhold_Tracker_holds(&made.ok, i);
+    for (size_t j = 0; j < holds.value.size; j++) {
+      if (holds.value.data[j].start != START || holds.value.data[j].end != START + DAYS * DAY) exit(1);
+      whole_voyage_holds++;
+    }
+    coldhold_drop_HoldListOrNone(&holds);
+  }
+  coldhold_drop_Tracker(&made.ok);
+
+  printf("%s: %d readings in %.2f s\n", name, READINGS, (double)(clock() - began) / CLOCKS_PER_SEC);
+  fflush(stdout);
+  if (whole_voyage_holds != expected_holds) exit(1);
+}
+
+int main(void) {
+  run("live, singly", forward, 1, false, 3600, 3);
+  run("one batch, newest first", backward, READINGS, false, 3600, 3);
+  run("live, hovering at a limit", forward, PROBES, true, 3600, 2);
+  run("by the minute, newest first", backward, PROBES, false, 3600, 3);
+  run("by the minute, shuffled", shuffled, PROBES, false, 3600, 3);
+  run("live, with a gap after every reading", forward, PROBES, false, MINUTE - 1, 0);
+}
