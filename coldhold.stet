@@ -22,6 +22,8 @@ pub type Tracker { shipment: Shipment, told: ToldBreaks = Set() }
 
 // Begins to follow a shipment. No hold can start before `starts_at`.
 export fn Tracker.new(starts_at: Int, probes: [Probe], options: [Option]) -> Tracker fails BadPlan {
+  claim if succeeds { result.shipment.is_new(starts_at, probes, options) }
+
   Tracker { shipment: Shipment.new(starts_at, probes, options) }
 }
 

@@ -49,13 +49,16 @@ pub type Shipment {
   claim any monitor in @monitors { monitor.probe.is_required }
   claim every i in 0..@monitors.size, j in 0..i { @monitors[i].probe.id != @monitors[j].probe.id }
 
+// Whether it has exactly this plan, and no readings yet.
+pub spec fn Shipment.is_new(self, starts_at: Int, probes: [Probe], options: [Option]) -> Bool {
+  @starts_at == starts_at
+    and @monitors.map(monitor => monitor.probe) == probes
+    and plan.are_rules_of(@rules, options)
+    and every monitor in @monitors { monitor.history.samples.is_empty() }
+}
+
 pub fn Shipment.new(starts_at: Int, probes: [Probe], options: [Option]) -> Shipment fails BadPlan {
-  claim if succeeds {
-    result.starts_at == starts_at
-      and result.monitors.map(monitor => monitor.probe) == probes
-      and plan.are_rules_of(result.rules, options)
-      and every monitor in result.monitors { monitor.history.samples.is_empty() }
-  }
+  claim if succeeds { result.is_new(starts_at, probes, options) }
 
   start = Time.of(starts_at) else fail :bad_start
   plan.check_probes(probes)
