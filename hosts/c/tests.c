@@ -70,6 +70,50 @@ static void a_late_batch_completes_a_hold(void) {
   coldhold_drop_Tracker(&tracker);
 }
 
+static void a_late_warm_reading_withdraws_a_hold_once(void) {
+  coldhold_Tracker tracker = new_tracker();
+  discard(add_cold(&tracker, 0, 340));
+
+  coldhold_Reading warm = {.probe = 2, .at = START + DAY + 1, .temperature = 911};
+  coldhold_Update update = coldhold_Tracker_add(&tracker, (coldhold_ReadingSlice){&warm, 1});
+  coldhold_Event *events = update.events.data;
+  EXPECT(update.events.size == 3);
+  EXPECT(events[0].kind == coldhold_Event_broken && events[0].broken.temperature == 1111);
+  EXPECT(events[1].kind == coldhold_Event_withdrawn && events[1].withdrawn.hold.start == START);
+  EXPECT(events[1].withdrawn.reading.at == warm.at);
+  EXPECT(events[2].kind == coldhold_Event_forecast);
+  EXPECT(events[2].forecast.outlook.kind == coldhold_Outlook_possible);
+  EXPECT(events[2].forecast.outlook.possible == warm.at + 1 + 14 * DAY);
+  coldhold_drop_Update(&update);
+
+  update = coldhold_Tracker_add(&tracker, (coldhold_ReadingSlice){&warm, 1});
+  EXPECT(update.events.size == 0 && count_holds(&tracker) == 0);
+  coldhold_drop_Update(&update);
+
+  coldhold_WarmReadingListOrNone breaks = coldhold_Tracker_breaks(&tracker, FORTNIGHT);
+  EXPECT(breaks.is_some && breaks.value.size == 1 && breaks.value.data[0].probe == 2);
+  coldhold_drop_WarmReadingListOrNone(&breaks);
+  coldhold_drop_Tracker(&tracker);
+}
+
+static void closing_a_gap_puts_the_option_off(void) {
+  coldhold_Tracker tracker = new_tracker();
+  discard(add_cold(&tracker, 0, 100));
+  discard(add_cold(&tracker, 200, 210));
+  EXPECT(coldhold_Tracker_outlook(&tracker, FORTNIGHT).value.possible == START + 14 * DAY);
+
+  coldhold_EventListOrBadClosing closed = coldhold_Tracker_close_gaps(&tracker, 2, START + 210 * HOUR);
+  EXPECT(closed.kind == coldhold_EventListOrBadClosing_ok && closed.ok.size == 1);
+  coldhold_drop_EventList(&closed.ok);
+  EXPECT(coldhold_Tracker_outlook(&tracker, FORTNIGHT).value.possible == START + 200 * HOUR + 14 * DAY);
+
+  coldhold_GapListOrNone gaps = coldhold_Tracker_gaps(&tracker, FORTNIGHT, START + 210 * HOUR);
+  EXPECT(gaps.is_some && gaps.value.size == 2);
+  EXPECT(gaps.value.data[0].is_open && !gaps.value.data[1].is_open);
+  coldhold_drop_GapListOrNone(&gaps);
+  coldhold_drop_Tracker(&tracker);
+}
+
 // None of these may stop the process.
 static void bad_input_is_reported(void) {
   EXPECT(make(INT64_MIN, options[0]).failed.kind == coldhold_BadPlan_bad_start);
@@ -99,6 +143,8 @@ static void bad_input_is_reported(void) {
 
 int main(void) {
   a_late_batch_completes_a_hold();
+  a_late_warm_reading_withdraws_a_hold_once();
+  closing_a_gap_puts_the_option_off();
   bad_input_is_reported();
   puts("The C tests passed.");
 }
