@@ -146,6 +146,13 @@ test "filling the gap before a hold merges it into an earlier one" {
     == [:merged(strict_hold(130, 180)), :completed(strict_hold(100, 180))]
 }
 
+test "a warm reading that a hold never relied on doesn't turn a merge into a withdrawal" {
+  var tracker = new_tracker()
+  _ = tracker.add(cold(2, 100, 180) + [reading(1, 110, 1500)] + cold(1, 130, 180))
+  expect tracker.hold_news(cold(1, 120, 120))
+    == [:merged(strict_hold(130, 180)), :completed(strict_hold(120, 180))]
+}
+
 // Adds a batch, and returns the breaks that it announces.
 fn Tracker.break_news(edit self, batch: [Reading]) -> List<WarmReading> {
   @add(batch).events.filter_map(event => if event is :broken(warm) { some(warm) } else { none })
