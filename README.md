@@ -1,3 +1,77 @@
 # coldhold
 
-A library for C that finds the unbroken periods in which all of a fruit shipment's probes stayed cold enough.
+A library for C that finds the unbroken periods in which all of a fruit shipment's probes stayed cold enough. Your daemon pushes readings, which may be late, out of order or repeated. The library adds each probe's offset and follows several options at once. It tells you of completed holds, the readings that broke a hold, and the earliest time at which each option could still be met.
+
+## Using it
+Times are whole seconds since 1970, in UTC, and temperatures are thousandths of a degree Celsius. Put this in daemon.c:
+
+```c
+#include <stdio.h>
+#include "coldhold.h"
+
+int main(void) {
+  int64_t loaded_at = 1800000000;
+  coldhold_Probe probe = {.id = 1, .offset = -100, .is_required = true};
+  coldhold_Option option = {.id = 1, .limit = 1110, .duration = 14 * 86400, .max_gap = 3600};
+  coldhold_TrackerOrBadPlan made =
+    coldhold_Tracker_new(loaded_at, (coldhold_ProbeSlice){&probe, 1}, (coldhold_OptionSlice){&option, 1});
+  if (made.kind != coldhold_TrackerOrBadPlan_ok) return 1;
+
+  for (int hour = 0; hour < 15 * 24; hour++) {
+    coldhold_Reading reading = {.probe = 1, .at = loaded_at + hour * 3600, .temperature = 1200};
+    coldhold_Update update = coldhold_Tracker_add(&made.ok, (coldhold_ReadingSlice){&reading, 1});
+    if (update.refused.size > 0) printf("A reading was refused at hour %d\n", hour);
+    for (size_t i = 0; i < update.events.size; i++) {
+      uint8_t kind = update.events.data[i].kind;
+      if (kind == coldhold_Event_completed) printf("Completed at hour %d\n", hour);
+      if (kind == coldhold_Event_withdrawn) printf("Withdrawn at hour %d\n", hour);
+    }
+    coldhold_drop_Update(&update);
+  }
+  coldhold_drop_Tracker(&made.ok);
+}
+```
+```sh
+stet release coldhold.stet --lib c -o dist/c
+cc -O2 -iquote dist/c daemon.c dist/c/libcoldhold.a -pthread -o dist/daemon
+dist/daemon  # Completed at hour 336
+```
+hosts/c/demo.c is built the same way. It follows a voyage with three options and a dropped link, and prints every event.
+
+| `coldhold_Tracker_…` | What it does |
+|-|-|
+| `new` | Begins to follow a shipment, given its start, probes and options. |
+| `add` | Takes a batch of readings. Returns events, and the readings that it refused. |
+| `close_gaps` | Says that a probe has nothing more to send up to a time. Call it once a backlog is in, or the earliest times go on counting on readings that will never come. Returns events. |
+| `holds`, `breaks`, `gaps`, `outlook` | Say how one option stands now. |
+
+| Event | What it means |
+|-|-|
+| `completed` | A hold has lasted for its option's duration. |
+| `withdrawn` | A late reading, which comes with the event, shows that a completed hold was false. |
+| `merged` | A completed hold is now part of one that starts earlier. |
+| `broken` | A probe went over an option's limit. |
+| `forecast` | An option's outlook changed. It's `met` at a time, `possible` at a time and no sooner, or `impossible`. |
+
+A hold is known by its option and its start. dist/c/coldhold.h describes every field, and NOTES.md has the finer rules.
+
+Free each result that has a list with its `coldhold_drop_…` function. Don't use a tracker from another thread while `add` or `close_gaps` runs. It keeps everything in memory and reads no clock, so after a restart, make a new one and send it the readings and closings again. Running out of memory aborts the process, unless the call is inside `coldhold_TRY`.
+
+## What's proved
+- Every hold that's returned or announced as completed lasts for its option's duration, and doesn't start before the shipment does. No probe has a reading over the limit in it. At each second of it, every required probe's nearest readings on both sides are cold, and no more than `max_gap` apart.
+- Those are the readings that you sent, with their offsets added. No valid one is lost, except to a warmer one for the same probe and second, and none is made up.
+- Sending readings again changes nothing, and gives no events.
+- An outlook of `met` rests on such a hold. One of `possible` never runs through a reading that's known to be over the limit.
+- No input makes the library panic.
+
+## What's only tested
+These are compared with a slow model, on generated voyages:
+- Every hold that the readings support is found, at its full length.
+- The earliest time can be reached, and no sooner one can.
+- The breaks and the gaps are the right ones.
+- The order in which readings arrive doesn't change the holds, breaks, gaps or outlooks.
+- The events tell of every change, including each hold that's withdrawn.
+
+Examples test which plans and readings are refused. test/hosts.sh runs the tests in C and the demo. It also sends 40 days of readings from 8 probes, one a minute each, in six ways. A reading then costs about 6 µs when they come singly and in order, and about 25 µs when the whole voyage comes newest first. The process stays under 50 MB.
+
+The library can't tell that a probe is stuck at a plausible value, or that its clock is wrong. Drop your probes' fault codes before you push readings, since one such as -127 °C would count as cold.
