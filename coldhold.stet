@@ -31,6 +31,10 @@ export fn Tracker.new(starts_at: Int, probes: [Probe], options: [Option]) -> Tra
 // since the rest of its batch may have the one that breaks a hold.
 export fn Tracker.add(edit self, batch: [Reading]) -> Update {
   claim every reading in batch { @shipment.has_received(reading) }
+  claim every earlier: Reading {
+    if (old @shipment).has_received(earlier) { @shipment.has_received(earlier) }
+  }
+
   claim @shipment.comes_from(old @shipment, batch)
   claim every event in result.events { event.is_sound(@shipment) }
   claim if every reading in batch { (old @shipment).has_received(reading) } {
@@ -67,7 +71,7 @@ export fn Tracker.close_gaps(edit self, probe: Int, through: Int) -> List<Event>
   }
 
   claim if succeeds {
-    every event in result { event is :forecast(_) }
+    every event in result { event is :forecast(_) and event.is_sound(@shipment) }
   }
 
   outlooks_before = @outlooks()
@@ -88,6 +92,10 @@ fn Tracker.outlooks(self) -> List<Outlook> {
 // Returns when an option was met, or the earliest time at which it still could be. Returns none if
 // there's no such option.
 export fn Tracker.outlook(self, option: Int) -> Outlook? {
+  claim if result is some(outlook) {
+    any rule in @shipment.rules { rule.option == option and @shipment.supports(rule, outlook) }
+  }
+
   @shipment.outlook(try @shipment.find_option(option))
 }
 

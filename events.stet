@@ -22,10 +22,15 @@ pub type Event =
   // An option's outlook has changed.
   | forecast(Forecast)
 
-// Whether the readings bear out the hold that an event announces, if it announces one.
+// Whether the readings bear out the hold or the outlook that an event announces, if it has one.
 pub spec fn Event.is_sound(self, shipment: Shipment) -> Bool {
-  :completed(hold) = self else return true
-  any rule in shipment.rules { shipment.bears_out(rule, hold) }
+  match self {
+    :completed(hold) => any rule in shipment.rules { shipment.bears_out(rule, hold) }
+    :forecast(forecast) => any rule in shipment.rules {
+      rule.option == forecast.option and shipment.supports(rule, forecast.outlook)
+    }
+    :withdrawn(_) | :merged(_) | :broken(_) => true
+  }
 }
 
 // Returns what has happened to the holds of the option at this position, given the ones that it
@@ -83,6 +88,8 @@ pub fn new_breaks(
 // Returns an event if the option at this position no longer has the outlook that it had.
 pub fn outlook_change(shipment: Shipment, option: Int, before: Outlook) -> Event? {
   require 0 <= option < shipment.rules.size
+
+  claim if result is some(event) { event is :forecast(_) and event.is_sound(shipment) }
 
   outlook = shipment.outlook(option)
   if outlook == before { return none }

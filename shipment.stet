@@ -214,26 +214,28 @@ pub fn Shipment.holds(self, option: Int) -> List<Hold> {
   })
 }
 
-pub fn Shipment.outlook(self, option: Int) -> Outlook {
-  require 0 <= option < @rules.size
-
-  spec rule = @rules[option]
-
-  // A known warm reading is never in the way of the time that's promised.
-  claim if result is :possible(end) {
-    @starts_at <= end - rule.duration
-      and every time in end - rule.duration..=end, monitor in @monitors {
-        not rule.is_exceeded(monitor.history.samples, time)
-      }
-  }
-
-  claim if result is :met(end) {
-    @starts_at <= end - rule.duration
+// Whether an option that's said to be met was, and no known warm reading is in the way of one
+// that's said to be possible.
+pub spec fn Shipment.supports(self, rule: Rule, outlook: Outlook) -> Bool {
+  match outlook {
+    :met(end) => @starts_at <= end - rule.duration
       and every time in end - rule.duration..=end, monitor in @monitors {
         monitor.allows(rule, time)
       }
+    :possible(end) => @starts_at <= end - rule.duration
+      and every time in end - rule.duration..=end, monitor in @monitors {
+        not rule.is_exceeded(monitor.history.samples, time)
+      }
+    :impossible => true
   }
+}
 
+pub fn Shipment.outlook(self, option: Int) -> Outlook {
+  require 0 <= option < @rules.size
+
+  claim @supports(@rules[option], result)
+
+  rule = @rules[option]
   if @holds(option).first() is some(hold) { return :met(hold.met_at) }
 
   var windows = Periods.of(Period { start: @starts_at, end: latest_time })
@@ -251,7 +253,7 @@ pub fn Shipment.outlook(self, option: Int) -> Outlook {
 
   first = windows.items.first() else return :impossible
   prove windows.has(first.start)
-  :possible(first.start + @rules[option].duration)
+  :possible(first.start + rule.duration)
 }
 
 // Returns the earliest reading that stops a former hold from lasting until its `met_at`. Cold
