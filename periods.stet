@@ -72,13 +72,7 @@ pub fn Periods.union(take self, other: Periods) -> Periods {
     result.has(time) == ((old self).has(time) or other.has(time))
   }
 
-  for done, item in other.items {
-    invariant every time: Int {
-      @has(time) == ((old self).has(time) or any i in 0..done { other.items[i].has(time) })
-    }
-
-    @add(item)
-  }
+  for item in other.items { @add(item) }
 
   self
 }
@@ -93,16 +87,8 @@ pub fn Periods.overlaps(self, other: Periods, length: Seconds) -> Periods {
 
   var both = Periods {}
   for window in @items {
-    invariant every time: Int {
-      if both.has(time) { @has(time) and other.has(time) }
-    }
-
     var from: Int = window.start
     while from + length <= window.end {
-      invariant every time: Int {
-        if both.has(time) { @has(time) and other.has(time) }
-      }
-
       invariant from >= window.start
       decreases window.end - from
 

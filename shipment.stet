@@ -143,12 +143,7 @@ pub fn Shipment.record(edit self, batch: [Reading]) -> List<Reading> {
   in_order = batch.sorted_by(each => each.at)
   for done, reading in in_order {
     invariant every earlier in in_order[..done] { @has_received(earlier) }
-    invariant every earlier: Reading {
-      if (old self).has_received(earlier) { @has_received(earlier) }
-    }
-
     invariant @comes_from(old self, batch)
-    invariant every earlier in fresh { @has_probe(earlier.probe) }
     invariant if every earlier in batch { (old self).has_received(earlier) } {
       identical(self, old self) and fresh.is_empty()
     }
