@@ -139,6 +139,22 @@ test "a late warm reading just outside a hold withdraws it, if the hold relied o
     == [:withdrawn(Withdrawal { hold: strict_hold(105, 155), reading: over_strict(1, at, 1500) })]
 }
 
+test "a withdrawal doesn't blame a warm reading from before the hold" {
+  var tracker = Tracker.new(100, probes[..1], options)
+  _ = tracker.add([reading(1, 110, 1500)] + cold(1, 120, 170))
+  expect tracker.hold_news([reading(1, 145, 1500)])
+    == [:withdrawn(Withdrawal { hold: strict_hold(120, 170), reading: over_strict(1, 145, 1500) })]
+}
+
+test "a withdrawal blames the first of the readings that spoil the hold" {
+  var tracker = new_tracker()
+  _ = tracker.add(both_cold(100, 150))
+  (first, second) = (each(1, 2, 3), each(1, 2, 3))
+  blamed = over_strict(first, 115, 1500 + probes[first - 1].offset)
+  expect tracker.hold_news([reading(second, 135, 1900), reading(first, 115, 1500)])
+    == [:withdrawn(Withdrawal { hold: strict_hold(100, 150), reading: blamed })]
+}
+
 test "filling the gap before a hold merges it into an earlier one" {
   var tracker = new_tracker()
   _ = tracker.add(both_cold(100, 110) + both_cold(130, 180))
@@ -188,6 +204,13 @@ test "a late cold reading can reveal a break, but none is told twice" {
   expect tracker.break_news([reading(1, 104, 1500)]) == [over_strict(1, 104, 1500)]
   expect tracker.breaks(strict) == some([over_strict(1, 104, 1500)])
   expect tracker.break_news([reading(1, 106, 500)]) == []
+}
+
+test "a batch's breaks come earliest first, even if its readings reveal them in another order" {
+  var tracker = new_tracker()
+  _ = tracker.add([reading(1, 100, 1500), reading(1, 110, 1500)])
+  expect tracker.break_news([reading(3, 105, 1500), reading(1, 102, 500)])
+    == [over_strict(3, 105, 1500), over_strict(1, 110, 1500)]
 }
 
 fn Tracker.strict_gaps(self, now: Int) -> List<(Int, Int, Int, Bool)> {

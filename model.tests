@@ -81,9 +81,29 @@ pub fn Model.warm_readings(self, option: Option) -> List<WarmReading> {
   found.sorted_by(reading => reading.at)
 }
 
+// The first warm reading in the time that a hold needed. For a required probe, that time reaches
+// out to its nearest reading on each side.
+pub fn Model.spoiler(self, option: Option, hold: Hold) -> WarmReading? {
+  @warm_readings(option).first_where(warm => {
+    probe = @probe(warm.probe)
+    timeline = @timeline(probe)
+    if warm.at < hold.start {
+      probe.is_required and timeline[warm.at + 1..=hold.start].all(each => each is none)
+    } else if warm.at > hold.met_at {
+      probe.is_required and timeline[hold.met_at..warm.at].all(each => each is none)
+    } else {
+      true
+    }
+  })
+}
+
+fn Model.probe(self, id: Int) -> Probe {
+  @probes.first_where(each => each.id == id) else panic("no such probe")
+}
+
 pub fn Model.breaks(self, option: Option) -> List<WarmReading> {
   @warm_readings(option).filter(warm => {
-    probe = @probes.first_where(each => each.id == warm.probe) else panic("no such probe")
+    probe = @probe(warm.probe)
     earlier = copy @timeline(probe)[..warm.at]
     match earlier.find_last_where(each => each is not none) {
       some(last) => not is_warm(earlier[last], option) or warm.at > last + option.max_gap

@@ -1,7 +1,7 @@
 // Sends generated voyages through the library and through the model, and compares the two.
 
 import ./coldhold { Tracker }
-import ./events { Event }
+import ./events { Event, Withdrawal }
 import ./model { Model }
 import ./plan { Option, Probe }
 import ./shipment { Hold, Outlook, Reading }
@@ -127,8 +127,28 @@ type Listener {
   outlooks: Map<Int, Outlook>,
 }
 
+fn position_of(id: Int, options: [Option]) -> Int {
+  options.find_where(option => option.id == id) else panic("no such option")
+}
+
+// Where an event belongs among those of its call: by option, then by kind, and then by time.
+fn place_of(event: Event, options: [Option]) -> (Int, Int, Int) {
+  match event {
+    :broken(warm) => (position_of(warm.option, options), 0, warm.at)
+    :withdrawn(Withdrawal { hold, .. }) | :merged(hold) =>
+      (position_of(hold.option, options), 1, hold.start)
+    :completed(hold) => (position_of(hold.option, options), 2, hold.start)
+    :forecast(forecast) => (position_of(forecast.option, options), 3, 0)
+  }
+}
+
+fn Listener.hear_all(edit self, events: [Event], truth: Model, options: [Option]) {
+  expect events.map(event => place_of(event, options)).is_sorted()
+  for event in events { @hear(event, truth, options) }
+}
+
 fn still_stands(hold: Hold, truth: Model, options: [Option]) -> Bool {
-  option = options.first_where(each => each.id == hold.option) else panic("no such option")
+  option = options[position_of(hold.option, options)]
   truth.holds(option).any(each => each.start <= hold.start and hold.met_at <= each.end)
 }
 
@@ -141,7 +161,8 @@ fn Listener.hear(edit self, event: Event, truth: Model, options: [Option]) {
     }
     :withdrawn(withdrawal) => {
       expect not still_stands(withdrawal.hold, truth, options)
-      expect options.any(option => truth.warm_readings(option).has(withdrawal.reading))
+      option = options[position_of(withdrawal.hold.option, options)]
+      expect truth.spoiler(option, withdrawal.hold) == some(withdrawal.reading)
       @forget(withdrawal.hold)
     }
     :merged(hold) => {
@@ -178,10 +199,10 @@ test "the events alone keep a caller up to date" (
 
   for call in calls_of(pushes) {
     truth.add(call.batch)
-    for event in tracker.add(call.batch).events { listener.hear(event, truth, options) }
+    listener.hear_all(tracker.add(call.batch).events, truth, options)
     if call.closing is some((probe, through)) {
       truth.closings.push((probe, through))
-      for event in tracker.close_gaps(probe, through) { listener.hear(event, truth, options) }
+      listener.hear_all(tracker.close_gaps(probe, through), truth, options)
     }
 
     for option in options { expect listener.outlooks[option.id] == truth.outlook(option) }
