@@ -5,12 +5,11 @@ import ./monitor { Gap, WarmReading }
 import ./plan { Option, Probe }
 import ./shipment { Hold, Outlook, Reading }
 
-// Tests stop early enough that a whole hold still fits between their last reading and this.
-pub const horizon = 60
-
 pub data Model {
   starts_at: Int,
   probes: List<Probe>,
+  // Tests stop early enough that a whole hold still fits between their last reading and this.
+  horizon: Int,
   readings: List<Reading> = [],
   closings: List<(Int, Int)> = [],
 }
@@ -22,7 +21,7 @@ pub fn Model.add(edit self, batch: [Reading]) {
 // The probe's warmest temperature at each second, with its offset.
 fn Model.timeline(self, probe: Probe) -> List<Int?> {
   var seconds = List<Int?>()
-  seconds.grow_by(horizon + 1, none)
+  seconds.grow_by(@horizon + 1, none)
   for reading in @readings {
     if reading.probe != probe.id { continue }
     temperature = Int(reading.temperature) + probe.offset
@@ -45,10 +44,10 @@ fn is_covered(timeline: [Int?], option: Option, time: Int) -> Bool {
 }
 
 pub fn Model.holds(self, option: Option) -> List<Hold> {
-  var is_good = List.filled_by(horizon + 2, time => @starts_at <= time <= horizon)
+  var is_good = List.filled_by(@horizon + 2, time => @starts_at <= time <= @horizon)
   for probe in @probes {
     timeline = @timeline(probe)
-    for time in 0..=horizon {
+    for time in 0..=@horizon {
       if is_warm(timeline[time], option) { is_good[time] = false }
       if probe.is_required and not is_covered(timeline, option, time) { is_good[time] = false }
     }
@@ -122,7 +121,7 @@ pub fn Model.outlook(self, option: Option) -> Outlook {
 
   var best = copy self
   for probe in @probes {
-    for at in @starts_at..=horizon {
+    for at in @starts_at..=@horizon {
       if @is_open(probe, at) {
         best.readings.push(Reading { probe: probe.id, at, temperature: -100 })
       }

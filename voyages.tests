@@ -1,39 +1,77 @@
 // Sends generated voyages through the library and through the model, and compares the two.
 
+import random
+
 import ./coldhold { Tracker }
 import ./events { Event, Withdrawal }
 import ./model { Model }
 import ./plan { Option, Probe }
 import ./shipment { Hold, Outlook, Reading }
 
-const starts_at = 2
-const now = 31
+data Call { batch: List<Reading>, closing: (Int, Int)? = none }
 
-const probes: [Probe; 3] = [
-  Probe { id: 1, offset: 0, is_required: true },
-  Probe { id: 2, offset: 1, is_required: true },
-  Probe { id: 3, offset: -1, is_required: false },
-]
+// A plan, and the calls that the daemon makes. No reading or closing is later than `now`.
+data Voyage {
+  starts_at: Int,
+  probes: List<Probe>,
+  options: List<Option>,
+  calls: List<Call>,
+  now: Int,
+}
 
-type ProbeId = Int where 1 <= it <= 3
+fn Voyage.begin(self) -> (Tracker, Model) {
+  horizon = @now + 1 + (@options.map(option => option.duration).max() else panic("no options"))
+  (
+    Tracker.new(@starts_at, @probes, @options),
+    Model { starts_at: @starts_at, probes: @probes, horizon },
+  )
+}
+
+type Start = Int where 0 <= it <= 4
+type Offset = i32 where -1 <= it <= 1
+type Limit = i32 where 1 <= it <= 2
 type Second = Int where 0 <= it <= 30
 type Spacing = Int where 1 <= it <= 4
 type Degrees = i32 where 0 <= it <= 4
 type Length = Int where 1 <= it <= 12
 
-data Terms { duration: Length, max_gap: Spacing }
+// A position among a plan's probes, which wraps around.
+type Slot = Int where 0 <= it <= 3
+
+data Fitting { offset: Offset, is_required: Bool }
+data Terms { limit: Limit, duration: Length, max_gap: Spacing }
+
+type Fittings = List<Fitting> where 1 <= it.size <= 4
+type AllTerms = List<Terms> where 1 <= it.size <= 3
+
+// The probe at `anchor` is always required, since a plan needs one that is.
+data Plan { starts_at: Start, fittings: Fittings, anchor: Slot, terms: AllTerms }
 
 // Single readings seldom add up to a hold, so most of a voyage is made of cold stretches.
 type Push =
-  | one(ProbeId, Second, Degrees)
-  | cold(ProbeId, Second, Second, Spacing)
+  | one(Slot, Second, Degrees)
+  | cold(Slot, Second, Second, Spacing)
   | all_cold(Second, Second, Spacing)
 
-fn options_for(strict: Terms, lenient: Terms) -> List<Option> {
-  [
-    Option { id: 10, limit: 1, duration: strict.duration, max_gap: strict.max_gap },
-    Option { id: 20, limit: 2, duration: lenient.duration, max_gap: lenient.max_gap },
-  ]
+// What follows a push: more of the same batch, the batch's end, or its end and then a closing.
+type Next = more | send | close(Slot, Second)
+
+// The ids run downward and past zero, so that one can't stand in for a position.
+fn Plan.probes(self) -> List<Probe> {
+  List.filled_by(@fittings.size, i => Probe {
+    id: 2 - i,
+    offset: @fittings[i].offset,
+    is_required: @fittings[i].is_required or i == @anchor % @fittings.size,
+  })
+}
+
+fn Plan.options(self) -> List<Option> {
+  List.filled_by(@terms.size, i => Option {
+    id: 1 - i,
+    limit: @terms[i].limit,
+    duration: @terms[i].duration,
+    max_gap: @terms[i].max_gap,
+  })
 }
 
 fn stretch(probe: Int, a: Int, b: Int, spacing: Int) -> List<Reading> {
@@ -44,51 +82,71 @@ fn stretch(probe: Int, a: Int, b: Int, spacing: Int) -> List<Reading> {
   })
 }
 
-fn readings_of(push: Push) -> List<Reading> {
-  match push {
-    :one(probe, at, temperature) => [Reading { probe, at, temperature }]
-    :cold(probe, a, b, spacing) => stretch(probe, a, b, spacing)
-    :all_cold(a, b, spacing) => stretch(1, a, b, spacing) + stretch(2, a, b, spacing)
-  }
-}
+fn short_voyage(plan: Plan, pushes: [(Push, Next)]) -> Voyage {
+  probes = plan.probes()
+  ids = List.filled_by(4, slot => probes[slot % probes.size].id)
+  required = probes.filter(probe => probe.is_required)
 
-// What follows a push: more of the same batch, the batch's end, or its end and then a closing.
-type Next = more | send | close(ProbeId, Second)
-
-data Call { batch: List<Reading>, closing: (Int, Int)? = none }
-
-fn calls_of(pushes: [(Push, Next)]) -> List<Call> {
   var calls = List<Call>(), batch = List<Reading>()
   for (push, next) in pushes {
-    batch += readings_of(push)
+    batch += match push {
+      :one(slot, at, temperature) => [Reading { probe: ids[slot], at, temperature }]
+      :cold(slot, a, b, spacing) => stretch(ids[slot], a, b, spacing)
+      :all_cold(a, b, spacing) => required.flat_map(probe => stretch(probe.id, a, b, spacing))
+    }
+
     match next {
       :more => {}
       :send => calls.push(Call { batch: batch.take() })
-      :close(probe, through) => calls.push(Call { batch: batch.take(), closing: (probe, through) })
+      :close(slot, through) =>
+        calls.push(Call { batch: batch.take(), closing: (ids[slot], through) })
     }
   }
 
   calls.push(Call { batch })
-  calls
+  Voyage { starts_at: plan.starts_at, probes, options: plan.options(), calls, now: 31 }
 }
 
-fn expect_same_answers(tracker: Tracker, truth: Model, options: [Option]) {
-  for option in options {
+// A voyage that's long enough for many holds and gaps at once. Most readings are cold and on time,
+// and the rest are warm, lost or sent in a later batch.
+fn long_voyage(plan: Plan, seed: u64) -> Voyage {
+  (now, batches) = (300, 6)
+  probes = plan.probes()
+  var rng = random.new(seed), calls = List.filled(batches, Call { batch: [] })
+  for probe in probes {
+    for at in 0..=now {
+      if rng.chance(0.2) { continue }
+      due = at * batches / (now + 1)
+      is_warm = rng.chance(0.02)
+      is_late = rng.chance(if is_warm { 0.7 } else { 0.1 })
+      temperature = i32(if is_warm { rng.between(1, 4) } else { 0 })
+      sent = if is_late { rng.between(due, batches - 1) } else { due }
+      calls[sent].batch.push(Reading { probe: probe.id, at, temperature })
+    }
+  }
+
+  for edit call in calls {
+    rng.shuffle(edit call.batch)
+    if rng.chance(0.5) {
+      call.closing = (probes[rng.below(probes.size)].id, rng.below(now))
+    }
+  }
+
+  Voyage { starts_at: plan.starts_at, probes, options: plan.options(), calls, now }
+}
+
+fn Voyage.expect_same_answers(self, tracker: Tracker, truth: Model) {
+  for option in @options {
     expect tracker.holds(option.id) == some(truth.holds(option))
     expect tracker.breaks(option.id) == some(truth.breaks(option))
     expect tracker.outlook(option.id) == some(truth.outlook(option))
-    expect tracker.gaps(option.id, now) == some(truth.gaps(option, now))
+    expect tracker.gaps(option.id, @now) == some(truth.gaps(option, @now))
   }
 }
 
-test "the answers are the model's, after every batch" (
-  strict: Terms,
-  lenient: Terms,
-  pushes: List<(Push, Next)>,
-) {
-  options = options_for(strict, lenient)
-  var tracker = Tracker.new(starts_at, probes, options), truth = Model { starts_at, probes }
-  for call in calls_of(pushes) {
+fn Voyage.check_answers(self) {
+  var (tracker, truth) = @begin()
+  for call in @calls {
     _ = tracker.add(call.batch)
     truth.add(call.batch)
     if call.closing is some((probe, through)) {
@@ -96,18 +154,17 @@ test "the answers are the model's, after every batch" (
       truth.closings.push((probe, through))
     }
 
-    expect_same_answers(tracker, truth, options)
+    @expect_same_answers(tracker, truth)
   }
 }
 
-test "the answers are the same if it all comes backward, singly and twice" (
-  strict: Terms,
-  lenient: Terms,
-  pushes: List<(Push, Next)>,
-) {
-  options = options_for(strict, lenient)
-  var tracker = Tracker.new(starts_at, probes, options), truth = Model { starts_at, probes }
-  for call in calls_of(pushes).reversed() {
+test "the answers are the model's, after every batch" (plan: Plan, pushes: List<(Push, Next)>) {
+  short_voyage(plan, pushes).check_answers()
+}
+
+fn Voyage.check_backward(self) {
+  var (tracker, truth) = @begin()
+  for call in @calls.reversed() {
     truth.add(call.batch)
     if call.closing is some((probe, through)) {
       _ = tracker.close_gaps(probe, through)
@@ -117,7 +174,14 @@ test "the answers are the same if it all comes backward, singly and twice" (
     for reading in call.batch.reversed() + call.batch { _ = tracker.add([reading]) }
   }
 
-  expect_same_answers(tracker, truth, options)
+  @expect_same_answers(tracker, truth)
+}
+
+test "the answers are the same if it all comes backward, singly and twice" (
+  plan: Plan,
+  pushes: List<(Push, Next)>,
+) {
+  short_voyage(plan, pushes).check_backward()
 }
 
 // What a caller knows if it only listens to events.
@@ -186,18 +250,14 @@ fn Listener.forget(edit self, hold: Hold) {
   _ = @starts.swap_remove((hold.option, hold.start))
 }
 
-test "the events alone keep a caller up to date" (
-  strict: Terms,
-  lenient: Terms,
-  pushes: List<(Push, Next)>,
-) {
-  options = options_for(strict, lenient)
-  var tracker = Tracker.new(starts_at, probes, options), truth = Model { starts_at, probes }
+fn Voyage.check_events(self) {
+  options = @options
+  var (tracker, truth) = @begin()
   var listener = Listener {
     outlooks: Map.of(options, option => (option.id, truth.outlook(option))),
   }
 
-  for call in calls_of(pushes) {
+  for call in @calls {
     truth.add(call.batch)
     listener.hear_all(tracker.add(call.batch).events, truth, options)
     if call.closing is some((probe, through)) {
@@ -214,4 +274,18 @@ test "the events alone keep a caller up to date" (
 
     expect tracker.add(truth.readings).events == []
   }
+}
+
+test "the events alone keep a caller up to date" (plan: Plan, pushes: List<(Push, Next)>) {
+  short_voyage(plan, pushes).check_events()
+}
+
+test "a long voyage has the model's answers, in either order" (plan: Plan, seed: u64) {
+  voyage = long_voyage(plan, seed)
+  voyage.check_answers()
+  voyage.check_backward()
+}
+
+test "a long voyage's events keep a caller up to date" (plan: Plan, seed: u64) {
+  long_voyage(plan, seed).check_events()
 }
