@@ -10,6 +10,7 @@ import ./events { Event, ToldBreaks, hold_changes, new_breaks, outlook_change }
 import ./monitor { Gap, WarmReading }
 import ./plan { BadPlan, Option, Probe }
 import ./shipment { BadClosing, BadReading, Hold, Outlook, Reading, Shipment }
+import ./units { latest_time }
 
 // A reading that wasn't used, by its position in the batch.
 pub data Refusal { index: Int, reason: BadReading }
@@ -35,7 +36,7 @@ export fn Tracker.add(edit self, batch: [Reading]) -> Update {
     if (old @shipment).has_received(earlier) { @shipment.has_received(earlier) }
   }
 
-  claim @shipment.comes_from(old @shipment, batch)
+  claim @shipment.comes_from(old @shipment, batch) and @shipment.has_closings_of(old @shipment)
   claim every event in result.events { event.is_sound(@shipment) }
   claim if every reading in batch { (old @shipment).has_received(reading) } {
     identical(self, old self) and result.events.is_empty()
@@ -65,6 +66,10 @@ export fn Tracker.add(edit self, batch: [Reading]) -> Update {
 // Says that a probe has nothing more to send for any time up to and including `through`, so that
 // its gaps until then are there to stay. A reading that comes all the same is still used.
 export fn Tracker.close_gaps(edit self, probe: Int, through: Int) -> List<Event> fails BadClosing {
+  claim (fails :unknown_probe) == not (old @shipment).has_probe(probe)
+  claim succeeds == ((old @shipment).has_probe(probe) and 0 <= through <= latest_time)
+  claim if succeeds { @shipment.is_closing_of(old @shipment, probe, through) }
+  claim if fails { identical(self, old self) }
   claim @shipment.comes_from(old @shipment, [])
   claim every reading: Reading {
     @shipment.has_received(reading) == (old @shipment).has_received(reading)

@@ -48,7 +48,8 @@ pub spec fn Monitor.follows(self, rules: [Rule]) -> Bool {
 pub fn Monitor.record(edit self, sample: Sample) -> Bool {
   claim result == not (old @history).knows(sample)
   claim if not result { identical(self, old self) }
-  claim @probe == old @probe and @watches.size == old @watches.size
+  claim @probe == old @probe and @open_from == old @open_from
+  claim @watches.size == old @watches.size
   claim every i in 0..@watches.size { @watches[i].rule == (old @watches)[i].rule }
   claim @history.knows(sample)
   claim every kept in old @history.samples { @history.knows(kept) }

@@ -49,12 +49,14 @@ pub type Shipment {
   claim any monitor in @monitors { monitor.probe.is_required }
   claim every i in 0..@monitors.size, j in 0..i { @monitors[i].probe.id != @monitors[j].probe.id }
 
-// Whether it has exactly this plan, and no readings yet.
+// Whether it has exactly this plan, and no readings or closings yet.
 pub spec fn Shipment.is_new(self, starts_at: Int, probes: [Probe], options: [Option]) -> Bool {
   @starts_at == starts_at
     and @monitors.map(monitor => monitor.probe) == probes
     and plan.are_rules_of(@rules, options)
-    and every monitor in @monitors { monitor.history.samples.is_empty() }
+    and every monitor in @monitors {
+      monitor.history.samples.is_empty() and monitor.open_from == 0
+    }
 }
 
 pub fn Shipment.new(starts_at: Int, probes: [Probe], options: [Option]) -> Shipment fails BadPlan {
@@ -91,6 +93,11 @@ pub spec fn Shipment.has_plan_of(self, other: Shipment) -> Bool {
     and @rules == other.rules
     and @monitors.size == other.monitors.size
     and every i in 0..@monitors.size { @monitors[i].probe == other.monitors[i].probe }
+}
+
+pub spec fn Shipment.has_closings_of(self, other: Shipment) -> Bool {
+  @monitors.size == other.monitors.size
+    and every i in 0..@monitors.size { @monitors[i].open_from == other.monitors[i].open_from }
 }
 
 // Whether a reading is a good one, from this probe.
@@ -131,7 +138,7 @@ pub fn Shipment.record(edit self, batch: [Reading]) -> List<Reading> {
     if (old self).has_received(earlier) { @has_received(earlier) }
   }
 
-  claim @comes_from(old self, batch)
+  claim @comes_from(old self, batch) and @has_closings_of(old self)
   claim every reading in result { @has_probe(reading.probe) }
   claim if every reading in batch { (old self).has_received(reading) } {
     identical(self, old self) and result.is_empty()
@@ -143,7 +150,7 @@ pub fn Shipment.record(edit self, batch: [Reading]) -> List<Reading> {
   in_order = batch.sorted_by(each => each.at)
   for done, reading in in_order {
     invariant every earlier in in_order[..done] { @has_received(earlier) }
-    invariant @comes_from(old self, batch)
+    invariant @comes_from(old self, batch) and @has_closings_of(old self)
     invariant if every earlier in batch { (old self).has_received(earlier) } {
       identical(self, old self) and fresh.is_empty()
     }
@@ -160,7 +167,7 @@ fn Shipment.record_one(edit self, reading: Reading) -> Bool {
     if (old self).has_received(earlier) { @has_received(earlier) }
   }
 
-  claim @comes_from(old self, [reading])
+  claim @comes_from(old self, [reading]) and @has_closings_of(old self)
   claim if result { @has_probe(reading.probe) }
   claim if (old self).has_received(reading) { identical(self, old self) and not result }
 
@@ -283,8 +290,20 @@ pub fn Shipment.breaks_near(self, option: Int, reading: Reading) -> List<WarmRea
   monitor.breaks(@rules[option], @starts_at, from, min(from + 2, monitor.history.samples.size))
 }
 
+// Whether the only change since `before` is that one probe's seconds are closed up to `through`.
+pub spec fn Shipment.is_closing_of(self, before: Shipment, probe: Int, through: Int) -> Bool {
+  @has_plan_of(before) and every i, monitor in @monitors {
+    was = before.monitors[i]
+    identical(monitor.history, was.history)
+      and monitor.open_from
+        == if monitor.probe.id == probe { max(was.open_from, through + 1) } else { was.open_from }
+  }
+}
+
 pub fn Shipment.close_gaps(edit self, probe: Int, through: Int) fails BadClosing {
-  claim if fails { identical(self, old self) }
+  claim (fails :unknown_probe) == not (old self).has_probe(probe)
+  claim succeeds == ((old self).has_probe(probe) and 0 <= through <= latest_time)
+  claim if succeeds { @is_closing_of(old self, probe, through) } else { identical(self, old self) }
   claim @has_plan_of(old self)
   claim every i in 0..@monitors.size { identical(@monitors[i].history, (old @monitors)[i].history) }
 
