@@ -106,10 +106,9 @@ export fn Tracker.outlook(self, option: Int) -> Outlook? {
 
 // Returns an option's completed holds, earliest first, or none if there's no such option.
 export fn Tracker.holds(self, option: Int) -> List<Hold>? {
+  claim (result is not none) == @shipment.has_option(option)
   claim if result is some(holds) {
-    any rule in @shipment.rules {
-      rule.option == option and every hold in holds { @shipment.bears_out(rule, hold) }
-    }
+    any rule in @shipment.rules { rule.option == option and @shipment.has_holds(rule, holds) }
   }
 
   @shipment.holds(try @shipment.find_option(option))

@@ -30,28 +30,44 @@ pub fn History.at(self, time: Int) -> Sample? {
   if sample.at == time { sample } else { none }
 }
 
-// Returns the last sample that's earlier than `time`.
-pub fn History.before(self, time: Int) -> Sample? {
-  claim match result {
+pub spec fn History.is_last_before(self, time: Int, neighbor: Sample?) -> Bool {
+  match neighbor {
     some(found) => found.at < time
       and @samples.has(found)
       and every sample in @samples { not found.at < sample.at < time }
     none => every sample in @samples { sample.at >= time }
   }
+}
+
+// Returns the last sample that's earlier than `time`.
+pub fn History.before(self, time: Int) -> Sample? {
+  claim @is_last_before(time, result)
 
   @samples.get(@position(time) - 1)
 }
 
-// Returns the first sample that's later than `time`.
-pub fn History.after(self, time: Int) -> Sample? {
-  claim match result {
+pub spec fn History.is_first_after(self, time: Int, neighbor: Sample?) -> Bool {
+  match neighbor {
     some(found) => time < found.at
       and @samples.has(found)
       and every sample in @samples { not time < sample.at < found.at }
     none => every sample in @samples { sample.at <= time }
   }
+}
+
+// Returns the first sample that's later than `time`.
+pub fn History.after(self, time: Int) -> Sample? {
+  claim @is_first_after(time, result)
 
   @samples.get(@samples.partition_point(sample => sample.at <= time))
+}
+
+// Whether it's `earlier` with one sample added, in place of any for the same second.
+pub spec fn History.is_update_of(self, earlier: History, sample: Sample) -> Bool {
+  every other: Sample {
+    @samples.has(other)
+      == (other == sample or (other.at != sample.at and earlier.samples.has(other)))
+  }
 }
 
 // Records a sample, and returns whether it was news. Of two for the same second the warmer is kept,
@@ -59,12 +75,7 @@ pub fn History.after(self, time: Int) -> Sample? {
 pub fn History.put(edit self, sample: Sample) -> Bool {
   claim result == not (old self).knows(sample)
   claim if not result { identical(self, old self) }
-  claim if result {
-    every other: Sample {
-      @samples.has(other)
-        == (other == sample or (other.at != sample.at and (old @samples).has(other)))
-    }
-  }
+  claim if result { @is_update_of(old self, sample) }
 
   at = @position(sample.at)
   if @samples.get(at) is some(kept) and kept.at == sample.at {

@@ -5,7 +5,7 @@ import ./periods { Period, Periods }
 import ./plan { Probe }
 import ./rule { Rule }
 import ./units { Time, latest_time }
-import ./watch { Watch }
+import ./watch { Watch, cover_changes_beside, is_beside, spans }
 
 // A reading that's over an option's limit.
 pub data WarmReading {
@@ -35,6 +35,7 @@ pub type Monitor {
   pub readonly open_from: Int = 0,
 }
   claim every watch in @watches { watch.agrees_with(@history) }
+  claim every watch in @watches { watch.misses_nothing_in(@history) }
 
 pub fn Monitor.new(probe: Probe, rules: [Rule]) -> Monitor {
   Monitor { probe, history: History.new(), watches: rules.map(rule => Watch.new(rule)) }
@@ -59,6 +60,17 @@ pub fn Monitor.record(edit self, sample: Sample) -> Bool {
 
   before = @history.before(sample.at)
   after = @history.after(sample.at)
+  prove every each in @watches, time: Int {
+    each.rule.covers(@history.samples, time)
+      == if is_beside(before, sample, after, time) {
+        spans(each.rule, before, sample, after, time)
+      } else {
+        each.covered.has(time)
+      }
+  } by {
+    cover_changes_beside(each.rule, old @history, @history, before, sample, after, time)
+  }
+
   for edit watch in @watches { watch.note(before, sample, after) }
   true
 }
@@ -67,6 +79,10 @@ pub fn Monitor.record(edit self, sample: Sample) -> Bool {
 pub spec fn Monitor.allows(self, rule: Rule, time: Int) -> Bool {
   not rule.is_exceeded(@history.samples, time)
     and (not @probe.is_required or rule.covers(@history.samples, time))
+}
+
+pub spec fn Monitor.allows_all(self, rule: Rule, span: Period) -> Bool {
+  every time in span.start..=span.end { @allows(rule, time) }
 }
 
 // Returns the parts of `windows` that this probe allows, and that are long enough for a hold.
@@ -78,7 +94,20 @@ pub fn Monitor.narrow(self, option: Int, windows: Periods) -> Periods {
     if result.has(time) { windows.has(time) and @allows(@watches[option].rule, time) }
   }
 
+  claim every span: Period {
+    rule = @watches[option].rule
+    if span.length() >= rule.duration and windows.includes(span) and @allows_all(rule, span) {
+      result.includes(span)
+    }
+  }
+
   watch = @watches[option]
+  prove every span: Period {
+    if @probe.is_required and @allows_all(watch.rule, span) { watch.covered.includes(span) }
+  } by {
+    periods.is_unbroken(watch.covered, span)
+  }
+
   clear = windows.overlaps(watch.clear, watch.rule.duration)
   if @probe.is_required { clear.overlaps(watch.covered, watch.rule.duration) } else { clear }
 }

@@ -9,12 +9,31 @@ pub fn Period.length(self) -> Int { @end - @start }
 
 pub spec fn Period.has(self, time: Int) -> Bool { @start <= time <= @end }
 
+pub spec fn Period.includes(self, span: Period) -> Bool {
+  @start <= span.start and span.end <= @end
+}
+
 pub type Periods { pub readonly items: List<Period> = [] }
   // They're in order and never touch, so each one is as long as it can be.
   claim every i in 0..@items.size, j in 0..i { @items[j].end + 1 < @items[i].start }
 
 pub spec fn Periods.has(self, time: Int) -> Bool {
   any item in @items { item.has(time) }
+}
+
+// Whether all of a span is inside one of the periods.
+pub spec fn Periods.includes(self, span: Period) -> Bool {
+  any item in @items { item.includes(span) }
+}
+
+// Periods never touch, so a span that's in the set at every second is inside just one of them.
+pub proof fn is_unbroken(periods: Periods, span: Period) {
+  require every time in span.start..=span.end { periods.has(time) }
+
+  claim periods.includes(span)
+
+  prove periods.has(span.start)
+  prove every item in periods.items { not periods.has(item.end + 1) }
 }
 
 pub fn Periods.new() -> Periods { Periods {} }
@@ -27,6 +46,9 @@ pub fn Periods.of(period: Period) -> Periods {
 
 pub fn Periods.add(edit self, period: Period) {
   claim every time: Int { @has(time) == ((old self).has(time) or period.has(time)) }
+  claim every span: Period {
+    if (old self).includes(span) or period.includes(span) { @includes(span) }
+  }
 
   first = @items.partition_point(item => item.end + 1 < period.start)
   past = @items.partition_point(item => item.start <= period.end + 1)
@@ -43,6 +65,12 @@ pub fn Periods.add(edit self, period: Period) {
 pub fn Periods.remove(edit self, period: Period) {
   claim every time: Int {
     @has(time) == ((old self).has(time) and not period.has(time))
+  }
+
+  claim every span: Period {
+    if (old self).includes(span) and (span.end < period.start or period.end < span.start) {
+      @includes(span)
+    }
   }
 
   first = @items.partition_point(item => item.end < period.start)
@@ -62,6 +90,10 @@ pub fn Periods.keep_lasting(edit self, length: Int) {
   claim every item in @items { item.length() >= length }
   claim every time: Int {
     if @has(time) { (old self).has(time) }
+  }
+
+  claim every span: Period {
+    if span.length() >= length and (old self).includes(span) { @includes(span) }
   }
 
   @items.retain(item => item.length() >= length)
@@ -85,11 +117,36 @@ pub fn Periods.overlaps(self, other: Periods, length: Seconds) -> Periods {
     if result.has(time) { @has(time) and other.has(time) }
   }
 
+  claim every span: Period {
+    if span.length() >= length and @includes(span) and other.includes(span) {
+      result.includes(span)
+    }
+  }
+
   var both = Periods {}
-  for window in @items {
+  for done, window in @items {
+    invariant every span: Period {
+      if span.length() >= length
+          and other.includes(span)
+          and any i in 0..done { @items[i].includes(span) } {
+        both.includes(span)
+      }
+    }
+
+    spec earlier = both
     var from: Int = window.start
     while from + length <= window.end {
       invariant from >= window.start
+      invariant every span: Period {
+        if earlier.includes(span) { both.includes(span) }
+      }
+
+      invariant every span: Period {
+        if span.length() >= length and window.includes(span) and other.includes(span) {
+          from <= span.start or both.includes(span)
+        }
+      }
+
       decreases window.end - from
 
       // Any period that ends sooner than this one is too short.
@@ -107,6 +164,11 @@ pub fn Periods.overlaps(self, other: Periods, length: Seconds) -> Periods {
 // Returns the first period that ends at `time` or later.
 pub fn Periods.first_reaching(self, time: Int) -> Period? {
   claim if result is some(item) { @items.has(item) and item.end >= time }
+  claim every item in @items {
+    if item.end >= time {
+      result is some(first) and (first == item or first.end + 1 < item.start)
+    }
+  }
 
   @items.get(@items.partition_point(item => item.end < time))
 }

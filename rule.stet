@@ -1,6 +1,7 @@
 // What one option asks of a probe's samples.
 
 import ./history { Sample }
+import ./periods { Period }
 import ./units { Millidegrees, Seconds }
 
 // An option whose numbers have been checked. `option` is its id.
@@ -29,4 +30,8 @@ pub spec fn Rule.covers(self, samples: [Sample], time: Int) -> Bool {
 
 pub spec fn Rule.is_exceeded(self, samples: [Sample], time: Int) -> Bool {
   any sample in samples { sample.at == time and sample.temperature > @limit }
+}
+
+pub spec fn Rule.is_exceeded_in(self, samples: [Sample], span: Period) -> Bool {
+  any sample in samples { span.has(sample.at) and sample.temperature > @limit }
 }

@@ -82,6 +82,10 @@ pub spec fn Shipment.has_probe(self, id: Int) -> Bool {
   any monitor in @monitors { monitor.probe.id == id }
 }
 
+pub spec fn Shipment.has_option(self, id: Int) -> Bool {
+  any rule in @rules { rule.option == id }
+}
+
 pub fn Shipment.find_probe(self, id: Int) -> Int? {
   @monitors.find_where(monitor => monitor.probe.id == id)
 }
@@ -188,11 +192,30 @@ pub spec fn Shipment.bears_out(self, rule: Rule, hold: Hold) -> Bool {
     and every time in hold.start..=hold.end, monitor in @monitors { monitor.allows(rule, time) }
 }
 
+// Whether the fruit was shown to be cold all through a span that's long enough for a hold.
+pub spec fn Shipment.qualifies(self, rule: Rule, span: Period) -> Bool {
+  @starts_at <= span.start
+    and span.length() >= rule.duration
+    and every monitor in @monitors { monitor.allows_all(rule, span) }
+}
+
+// Whether these are exactly an option's holds: each is true, they're in order and never touch, and
+// every span that qualifies is inside one.
+pub spec fn Shipment.has_holds(self, rule: Rule, holds: [Hold]) -> Bool {
+  (every hold in holds { @bears_out(rule, hold) })
+    and (every i in 0..holds.size, j in 0..i { holds[j].end + 1 < holds[i].start })
+    and every span: Period {
+      if @qualifies(rule, span) {
+        any hold in holds { hold.start <= span.start and span.end <= hold.end }
+      }
+    }
+}
+
 // Returns the holds of the option at this position, earliest first.
 pub fn Shipment.holds(self, option: Int) -> List<Hold> {
   require 0 <= option < @rules.size
 
-  claim every hold in result { @bears_out(@rules[option], hold) }
+  claim @has_holds(@rules[option], result)
 
   rule = @rules[option]
   var windows = Periods.of(Period { start: @starts_at, end: latest_time })
@@ -202,6 +225,10 @@ pub fn Shipment.holds(self, option: Int) -> List<Hold> {
       if windows.has(time) {
         time >= @starts_at and every i in 0..done { @monitors[i].allows(rule, time) }
       }
+    }
+
+    invariant every span: Period {
+      if @qualifies(rule, span) { windows.includes(span) }
     }
 
     windows = monitor.narrow(option, windows)

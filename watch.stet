@@ -22,16 +22,93 @@ pub spec fn Watch.agrees_with(self, history: History) -> Bool {
     }
 }
 
+// Whether `clear` still has every span that's long enough for a hold, and has no warm sample.
+pub spec fn Watch.misses_nothing_in(self, history: History) -> Bool {
+  every span: Period {
+    if span.length() >= @rule.duration and not @rule.is_exceeded_in(history.samples, span) {
+      @clear.includes(span)
+    }
+  }
+}
+
 pub fn Watch.new(rule: Rule) -> Watch {
   claim result.rule == rule and result.agrees_with(History.new())
+  claim result.misses_nothing_in(History.new())
 
   Watch { rule, clear: Periods.of(Period { start: 0, end: latest_time }), covered: Periods.new() }
+}
+
+// Whether a second is a sample's own, or lies between the sample and one of its neighbors.
+pub spec fn is_beside(before: Sample?, sample: Sample, after: Sample?, time: Int) -> Bool {
+  time == sample.at
+    or (before is some(earlier) and earlier.at < time < sample.at)
+    or (after is some(later) and sample.at < time < later.at)
+}
+
+// Whether a sample and its neighbors cover a second that's beside it.
+pub spec fn spans(rule: Rule, before: Sample?, sample: Sample, after: Sample?, time: Int) -> Bool {
+  if time < sample.at {
+    return before is some(earlier) and rule.bridges(earlier, sample)
+  }
+
+  if time > sample.at { return after is some(later) and rule.bridges(sample, later) }
+  not rule.is_warm(sample)
+}
+
+// A new sample settles whether the seconds beside it are covered, and changes no others.
+pub proof fn cover_changes_beside(
+  rule: Rule,
+  was: History,
+  now: History,
+  before: Sample?,
+  sample: Sample,
+  after: Sample?,
+  time: Int,
+) {
+  require now.is_update_of(was, sample)
+  require now.is_last_before(sample.at, before), now.is_first_after(sample.at, after)
+
+  claim if is_beside(before, sample, after, time) {
+    rule.covers(now.samples, time) == spans(rule, before, sample, after, time)
+  }
+
+  claim if not is_beside(before, sample, after, time) {
+    rule.covers(now.samples, time) == rule.covers(was.samples, time)
+  }
+
+  prove now.samples.has(sample)
+  prove every other in was.samples { other.at == sample.at or now.samples.has(other) }
+  prove every other in now.samples {
+    other == sample or (other.at != sample.at and was.samples.has(other))
+  }
 }
 
 // Takes in a sample that has just been put in the history, between `before` and `after`.
 pub fn Watch.note(edit self, before: Sample?, sample: Sample, after: Sample?) {
   require if before is some(earlier) { earlier.at < sample.at }
   require if after is some(later) { sample.at < later.at }
+
+  claim every time: Int {
+    @covered.has(time)
+      == if is_beside(before, sample, after, time) {
+        spans(@rule, before, sample, after, time)
+      } else {
+        (old @covered).has(time)
+      }
+  }
+
+  claim every time: Int {
+    if @clear.has(time) {
+      (old @clear).has(time) and not (@rule.is_warm(sample) and time == sample.at)
+    }
+  }
+
+  claim every span: Period {
+    is_spoiled = @rule.is_warm(sample) and span.has(sample.at)
+    if span.length() >= @rule.duration and (old @clear).includes(span) and not is_spoiled {
+      @clear.includes(span)
+    }
+  }
 
   // The sample replaces whatever its neighbors said about the time between them.
   start = if before is some(earlier) { earlier.at + 1 } else { sample.at }
