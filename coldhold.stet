@@ -97,8 +97,13 @@ fn Tracker.outlooks(self) -> List<Outlook> {
 // Returns when an option was met, or the earliest time at which it still could be. Returns none if
 // there's no such option.
 export fn Tracker.outlook(self, option: Int) -> Outlook? {
+  claim (result is not none) == @shipment.has_option(option)
   claim if result is some(outlook) {
-    any rule in @shipment.rules { rule.option == option and @shipment.supports(rule, outlook) }
+    any rule in @shipment.rules {
+      rule.option == option
+        and @shipment.has_outlook(rule, outlook)
+        and @shipment.supports(rule, outlook)
+    }
   }
 
   @shipment.outlook(try @shipment.find_option(option))

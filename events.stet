@@ -27,7 +27,9 @@ pub spec fn Event.is_sound(self, shipment: Shipment) -> Bool {
   match self {
     :completed(hold) => any rule in shipment.rules { shipment.bears_out(rule, hold) }
     :forecast(forecast) => any rule in shipment.rules {
-      rule.option == forecast.option and shipment.supports(rule, forecast.outlook)
+      rule.option == forecast.option
+        and shipment.has_outlook(rule, forecast.outlook)
+        and shipment.supports(rule, forecast.outlook)
     }
     :withdrawn(_) | :merged(_) | :broken(_) => true
   }

@@ -34,6 +34,7 @@ pub type Monitor {
   // The probe has sent all that it has from before this second.
   pub readonly open_from: Int = 0,
 }
+  claim @open_from >= 0
   claim every watch in @watches { watch.agrees_with(@history) }
   claim every watch in @watches { watch.misses_nothing_in(@history) }
 
@@ -112,6 +113,30 @@ pub fn Monitor.narrow(self, option: Int, windows: Periods) -> Periods {
   if @probe.is_required { clear.overlaps(watch.covered, watch.rule.duration) } else { clear }
 }
 
+// Whether a second is open, or is among the last closed ones, which a cold reading for the first
+// open second would cover.
+pub spec fn Monitor.awaits(self, rule: Rule, time: Int) -> Bool {
+  time >= @open_from
+    or (@open_from <= latest_time
+      and not rule.is_exceeded(@history.samples, @open_from)
+      and any last in @history.samples {
+        last.at <= time
+          and last.temperature <= rule.limit
+          and @open_from - last.at <= rule.max_gap
+          and every other in @history.samples { not last.at < other.at < @open_from }
+      })
+}
+
+// Whether this probe would allow a second, if it sent a cold reading for every open one.
+pub spec fn Monitor.could_allow(self, rule: Rule, time: Int) -> Bool {
+  not rule.is_exceeded(@history.samples, time)
+    and (not @probe.is_required or rule.covers(@history.samples, time) or @awaits(rule, time))
+}
+
+pub spec fn Monitor.could_allow_all(self, rule: Rule, span: Period) -> Bool {
+  every time in span.start..=span.end { @could_allow(rule, time) }
+}
+
 // Like `narrow`, but supposes that the probe will yet send a cold reading for every open second.
 pub fn Monitor.narrow_at_best(self, option: Int, windows: Periods) -> Periods {
   require 0 <= option < @watches.size
@@ -119,7 +144,14 @@ pub fn Monitor.narrow_at_best(self, option: Int, windows: Periods) -> Periods {
   claim every item in result.items { item.length() >= @watches[option].rule.duration }
   claim every time: Int {
     if result.has(time) {
-      windows.has(time) and not @watches[option].rule.is_exceeded(@history.samples, time)
+      windows.has(time) and @could_allow(@watches[option].rule, time)
+    }
+  }
+
+  claim every span: Period {
+    rule = @watches[option].rule
+    if span.length() >= rule.duration and windows.includes(span) and @could_allow_all(rule, span) {
+      result.includes(span)
     }
   }
 
@@ -128,8 +160,21 @@ pub fn Monitor.narrow_at_best(self, option: Int, windows: Periods) -> Periods {
   clear = windows.overlaps(watch.clear, duration)
   if not @probe.is_required { return clear }
 
-  var allowed =
-    clear.overlaps(watch.covered, duration).union(clear.overlaps(@open_time(watch), duration))
+  open = @open_time(watch)
+  prove every span: Period {
+    if @could_allow_all(watch.rule, span) and not open.includes(span) {
+      watch.covered.includes(span)
+    }
+  } by {
+    prove every item in open.items {
+      not span.has(item.start - 1) or @could_allow(watch.rule, item.start - 1)
+    }
+
+    prove every time in span.start..=span.end { not open.has(time) }
+    periods.is_unbroken(watch.covered, span)
+  }
+
+  var allowed = clear.overlaps(watch.covered, duration).union(clear.overlaps(open, duration))
   allowed.keep_lasting(duration)
   allowed
 }
@@ -137,6 +182,18 @@ pub fn Monitor.narrow_at_best(self, option: Int, windows: Periods) -> Periods {
 // Returns the time that readings which are still to come could cover, together with any covered
 // period that leads straight into it.
 fn Monitor.open_time(self, watch: Watch) -> Periods {
+  claim every time in 0..=latest_time {
+    if @awaits(watch.rule, time) { result.has(time) }
+  }
+
+  claim every time: Int {
+    if result.has(time) { @awaits(watch.rule, time) or watch.covered.has(time) }
+  }
+
+  claim every item in result.items {
+    item.end == latest_time and not watch.covered.has(item.start - 1)
+  }
+
   first_open = Time.of(@open_from) else return Periods.new()
   at_best = @history.at(first_open) else Sample { at: first_open, temperature: watch.rule.limit }
 

@@ -104,6 +104,10 @@ pub fn Periods.union(take self, other: Periods) -> Periods {
     result.has(time) == ((old self).has(time) or other.has(time))
   }
 
+  claim every span: Period {
+    if (old self).includes(span) or other.includes(span) { result.includes(span) }
+  }
+
   for item in other.items { @add(item) }
 
   self

@@ -259,25 +259,80 @@ pub spec fn Shipment.supports(self, rule: Rule, outlook: Outlook) -> Bool {
   }
 }
 
+// Whether the readings show that the fruit was cold for an option's duration, up to `end`.
+pub spec fn Shipment.is_met_at(self, rule: Rule, end: Int) -> Bool {
+  @starts_at + rule.duration <= end <= latest_time
+    and every monitor in @monitors, time in end - rule.duration..=end { monitor.allows(rule, time) }
+}
+
+// Whether they would show that, if every probe sent a cold reading for every open second.
+pub spec fn Shipment.could_be_met_at(self, rule: Rule, end: Int) -> Bool {
+  @starts_at + rule.duration <= end <= latest_time
+    and every monitor in @monitors, time in end - rule.duration..=end {
+      monitor.could_allow(rule, time)
+    }
+}
+
+// Whether this is exactly an option's outlook.
+pub spec fn Shipment.has_outlook(self, rule: Rule, outlook: Outlook) -> Bool {
+  match outlook {
+    :met(end) => @is_met_at(rule, end) and every sooner in 0..end { not @is_met_at(rule, sooner) }
+    :possible(end) => @could_be_met_at(rule, end)
+      and (every sooner in 0..end { not @could_be_met_at(rule, sooner) })
+      and every time: Int { not @is_met_at(rule, time) }
+    :impossible => every time: Int { not @could_be_met_at(rule, time) }
+  }
+}
+
+// An option is met at just those times that are far enough into one of its holds.
+pub proof fn is_met_within_holds(shipment: Shipment, rule: Rule, holds: [Hold], end: Int) {
+  require shipment.has_holds(rule, holds)
+
+  claim shipment.is_met_at(rule, end) == any hold in holds { hold.met_at <= end <= hold.end }
+
+  if shipment.is_met_at(rule, end) {
+    prove shipment.qualifies(rule, Period { start: end - rule.duration, end })
+  }
+}
+
 pub fn Shipment.outlook(self, option: Int) -> Outlook {
   require 0 <= option < @rules.size
 
+  claim @has_outlook(@rules[option], result)
   claim @supports(@rules[option], result)
 
   rule = @rules[option]
-  if @holds(option).first() is some(hold) { return :met(hold.met_at) }
+  holds = @holds(option)
+  prove every end: Int {
+    @is_met_at(rule, end) == any hold in holds { hold.met_at <= end <= hold.end }
+  } by {
+    is_met_within_holds(self, rule, holds, end)
+  }
+
+  if holds.first() is some(hold) { return :met(hold.met_at) }
 
   var windows = Periods.of(Period { start: @starts_at, end: latest_time })
   for done, monitor in @monitors {
     invariant done == 0 or every window in windows.items { window.length() >= rule.duration }
     invariant every time: Int {
       if windows.has(time) {
-        time >= @starts_at
-          and every i in 0..done { not rule.is_exceeded(@monitors[i].history.samples, time) }
+        time >= @starts_at and every i in 0..done { @monitors[i].could_allow(rule, time) }
+      }
+    }
+
+    invariant every span: Period {
+      if span.length() == rule.duration and @could_be_met_at(rule, span.end) {
+        windows.includes(span)
       }
     }
 
     windows = monitor.narrow_at_best(option, windows)
+  }
+
+  prove every end: Int {
+    if @could_be_met_at(rule, end) { windows.has(end - rule.duration) }
+  } by {
+    prove windows.includes(Period { start: end - rule.duration, end })
   }
 
   first = windows.items.first() else return :impossible
