@@ -31,12 +31,12 @@ export fn Tracker.new(starts_at: Int, probes: [Probe], options: [Option]) -> Tra
 // Takes in readings, which may be late, out of order or repeated. A bad one is refused by itself,
 // since the rest of its batch may have the one that breaks a hold.
 export fn Tracker.add(edit self, batch: [Reading]) -> Update {
-  claim every reading in batch { @shipment.has_received(reading) }
+  claim @shipment.is_update_of(old @shipment, batch)
   claim every earlier: Reading {
     if (old @shipment).has_received(earlier) { @shipment.has_received(earlier) }
   }
 
-  claim @shipment.comes_from(old @shipment, batch) and @shipment.has_closings_of(old @shipment)
+  claim @shipment.has_closings_of(old @shipment)
   claim every event in result.events { event.is_sound(@shipment) }
   claim if every reading in batch { (old @shipment).has_received(reading) } {
     identical(self, old self) and result.events.is_empty()

@@ -17,6 +17,11 @@ pub spec fn History.knows(self, sample: Sample) -> Bool {
   }
 }
 
+// Whether it has all of `earlier`'s samples, or warmer ones for the same seconds.
+pub spec fn History.keeps(self, earlier: History) -> Bool {
+  every sample in earlier.samples { @knows(sample) }
+}
+
 // Returns the position of the first sample at or after `time`, or the size if there's none.
 pub fn History.position(self, time: Int) -> Int {
   claim 0 <= result <= @samples.size

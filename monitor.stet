@@ -54,7 +54,7 @@ pub fn Monitor.record(edit self, sample: Sample) -> Bool {
   claim @watches.size == old @watches.size
   claim every i in 0..@watches.size { @watches[i].rule == (old @watches)[i].rule }
   claim @history.knows(sample)
-  claim every kept in old @history.samples { @history.knows(kept) }
+  claim @history.keeps(old @history)
   claim every kept in @history.samples { kept == sample or (old @history.samples).has(kept) }
 
   if not @history.put(sample) { return false }

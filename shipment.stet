@@ -134,15 +134,28 @@ pub spec fn Shipment.comes_from(self, before: Shipment, batch: [Reading]) -> Boo
   }
 }
 
+// Whether it has the same plan as `before`, and has lost no sample since, except to a warmer one.
+pub spec fn Shipment.keeps(self, before: Shipment) -> Bool {
+  @has_plan_of(before)
+    and every i, monitor in @monitors { monitor.history.keeps(before.monitors[i].history) }
+}
+
+// Whether its samples are exactly `before`'s and the batch's, with the warmest for each second.
+pub spec fn Shipment.is_update_of(self, before: Shipment, batch: [Reading]) -> Bool {
+  @keeps(before)
+    and @comes_from(before, batch)
+    and every reading in batch { @has_received(reading) }
+}
+
 // Records the readings that have no fault, and returns those that were news, earliest first.
 pub fn Shipment.record(edit self, batch: [Reading]) -> List<Reading> {
   // No reading is lost or made up, and one that's received again changes nothing.
-  claim every reading in batch { @has_received(reading) }
+  claim @is_update_of(old self, batch)
   claim every earlier: Reading {
     if (old self).has_received(earlier) { @has_received(earlier) }
   }
 
-  claim @comes_from(old self, batch) and @has_closings_of(old self)
+  claim @has_closings_of(old self)
   claim every reading in result { @has_probe(reading.probe) }
   claim if every reading in batch { (old self).has_received(reading) } {
     identical(self, old self) and result.is_empty()
@@ -154,7 +167,7 @@ pub fn Shipment.record(edit self, batch: [Reading]) -> List<Reading> {
   in_order = batch.sorted_by(each => each.at)
   for done, reading in in_order {
     invariant every earlier in in_order[..done] { @has_received(earlier) }
-    invariant @comes_from(old self, batch) and @has_closings_of(old self)
+    invariant @keeps(old self) and @comes_from(old self, batch) and @has_closings_of(old self)
     invariant if every earlier in batch { (old self).has_received(earlier) } {
       identical(self, old self) and fresh.is_empty()
     }
@@ -171,7 +184,7 @@ fn Shipment.record_one(edit self, reading: Reading) -> Bool {
     if (old self).has_received(earlier) { @has_received(earlier) }
   }
 
-  claim @comes_from(old self, [reading]) and @has_closings_of(old self)
+  claim @keeps(old self) and @comes_from(old self, [reading]) and @has_closings_of(old self)
   claim if result { @has_probe(reading.probe) }
   claim if (old self).has_received(reading) { identical(self, old self) and not result }
 
