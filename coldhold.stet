@@ -47,14 +47,19 @@ export fn Tracker.add(edit self, batch: [Reading]) -> Update {
     if @shipment.fault_in(reading) is some(reason) { refused.push(Refusal { index, reason }) }
   }
 
+  spec was = @shipment
   holds_before = List.filled_by(@shipment.rules.size, option => @shipment.holds(option))
   outlooks_before = @outlooks()
   fresh = @shipment.record(batch)
 
   var news = List<Event>()
   for option, holds in holds_before {
+    invariant if fresh.is_empty() and identical(@shipment, was) {
+      news.is_empty() and identical(@told, old @told)
+    }
+
     news += new_breaks(@shipment, option, fresh, edit @told)
-    news += hold_changes(@shipment, option, holds)
+    news += hold_changes(proof_only(was), @shipment, option, holds)
     if outlook_change(@shipment, option, outlooks_before[option]) is some(event) {
       news.push(event)
     }

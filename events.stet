@@ -31,19 +31,34 @@ pub spec fn Event.is_sound(self, shipment: Shipment) -> Bool {
         and shipment.has_outlook(rule, forecast.outlook)
         and shipment.supports(rule, forecast.outlook)
     }
-    :withdrawn(_) | :merged(_) | :broken(_) => true
+    :withdrawn(withdrawal) => any rule in shipment.rules {
+      rule.option == withdrawal.hold.option
+        and not shipment.is_met_at(rule, withdrawal.hold.met_at)
+        and shipment.is_first_spoiler(rule, withdrawal.hold, withdrawal.reading)
+    }
+    :merged(hold) => any rule in shipment.rules {
+      rule.option == hold.option and shipment.is_met_at(rule, hold.met_at)
+    }
+    :broken(_) => true
   }
 }
 
 // Returns what has happened to the holds of the option at this position, given the ones that it
 // had.
-pub fn hold_changes(shipment: Shipment, option: Int, before: [Hold]) -> List<Event> {
+pub fn hold_changes(
+  was: ProofOnly<Shipment>,
+  shipment: Shipment,
+  option: Int,
+  before: [Hold],
+) -> List<Event> {
   require 0 <= option < shipment.rules.size
+  proved require shipment.keeps(was), was.has_holds(shipment.rules[option], before)
 
   claim every event in result { event.is_sound(shipment) }
+  claim if before == shipment.holds(option) { result.is_empty() }
 
   after = shipment.holds(option)
-  gone = missing_from(after, before).map(hold => match shipment.find_spoiler(option, hold) {
+  gone = missing_from(after, before).map(hold => match shipment.find_spoiler(was, option, hold) {
     some(reading) => Event.withdrawn(Withdrawal { hold, reading })
     none => Event.merged(hold)
   })

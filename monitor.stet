@@ -206,13 +206,44 @@ fn Monitor.open_time(self, watch: Watch) -> Periods {
   Periods.of(Period { start, end: latest_time })
 }
 
-// Returns the first warm sample among those that a hold from `start` to `end` rests on. For a
-// required probe, they include the nearest one on each side.
+// Whether a hold from `start` to `end` rests on the sample for second `at`. It rests on those in
+// its time, and on a required probe's nearest one on each side.
+pub spec fn Monitor.rests_on(self, at: Int, start: Int, end: Int) -> Bool {
+  start <= at <= end
+    or (@probe.is_required and every other in @history.samples {
+      not at < other.at <= start and not end <= other.at < at
+    })
+}
+
+// Whether `warm` tells of one of this probe's samples, and that sample is over the limit.
+pub spec fn Monitor.has_warm(self, rule: Rule, warm: WarmReading) -> Bool {
+  warm.option == rule.option
+    and warm.probe == @probe.id
+    and warm.temperature > rule.limit
+    and any sample in @history.samples {
+      sample.at == warm.at and sample.temperature == warm.temperature
+    }
+}
+
+// Returns the first warm sample among those that a hold from `start` to `end` rests on.
 pub fn Monitor.find_spoiler(self, rule: Rule, start: Time, end: Time) -> WarmReading? {
+  proved require start <= end
+
+  claim if result is some(warm) { @has_warm(rule, warm) and @rests_on(warm.at, start, end) }
+  claim every sample in @history.samples {
+    if sample.temperature > rule.limit and @rests_on(sample.at, start, end) {
+      result is some(warm) and warm.at <= sample.at
+    }
+  }
+
   var from = start, to = end
   if @probe.is_required {
     if @history.before(start + 1) is some(sample) { from = sample.at }
     if @history.after(end - 1) is some(sample) { to = sample.at }
+  }
+
+  prove every sample in @history.samples {
+    @rests_on(sample.at, start, end) == (from <= sample.at <= to)
   }
 
   for sample in @history.samples[@history.position(from)..] {
@@ -221,6 +252,38 @@ pub fn Monitor.find_spoiler(self, rule: Rule, start: Time, end: Time) -> WarmRea
   }
 
   none
+}
+
+// A warm sample that a hold rests on makes the hold false.
+pub proof fn spoiler_spoils(monitor: Monitor, rule: Rule, warm: WarmReading, start: Int, end: Int) {
+  require start <= end, monitor.has_warm(rule, warm), monitor.rests_on(warm.at, start, end)
+
+  claim not monitor.allows(rule, max(start, min(warm.at, end)))
+}
+
+// Nothing else does, since a cold sample only brings a second's neighbors closer.
+pub proof fn only_spoilers_spoil(
+  was: Monitor,
+  now: Monitor,
+  rule: Rule,
+  start: Time,
+  end: Time,
+  time: Int,
+) {
+  require now.probe == was.probe, now.history.keeps(was.history)
+  require start <= time <= end, was.allows(rule, time)
+  require every sample in now.history.samples {
+    if now.rests_on(sample.at, start, end) { sample.temperature <= rule.limit }
+  }
+
+  claim now.allows(rule, time)
+
+  if now.history.before(time + 1) is some(earlier) and now.history.after(time - 1) is some(later) {
+    if now.probe.is_required {
+      prove now.rests_on(earlier.at, start, end) and now.rests_on(later.at, start, end)
+      prove later.at - earlier.at <= rule.max_gap
+    }
+  }
 }
 
 // Returns the breaks among the samples at these positions. A break is the first sample of a warm

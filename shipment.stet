@@ -1,7 +1,7 @@
 // All of a shipment's probes, and the holds that their readings add up to.
 
 import ./history { Sample }
-import ./monitor { Gap, Monitor, WarmReading }
+import ./monitor { Gap, Monitor, WarmReading, only_spoilers_spoil, spoiler_spoils }
 import ./periods { Period, Periods }
 import ./plan { BadPlan, Option, Probe }
 import ./rule { Rule }
@@ -353,14 +353,62 @@ pub fn Shipment.outlook(self, option: Int) -> Outlook {
   :possible(first.start + rule.duration)
 }
 
+// Whether `warm` is the first reading over the limit among those that a hold rested on, from its
+// start until it was met.
+pub spec fn Shipment.is_first_spoiler(self, rule: Rule, hold: Hold, warm: WarmReading) -> Bool {
+  (any monitor in @monitors {
+    monitor.has_warm(rule, warm) and monitor.rests_on(warm.at, hold.start, hold.met_at)
+  })
+    and every monitor in @monitors, sample in monitor.history.samples {
+      if sample.temperature > rule.limit and monitor.rests_on(sample.at, hold.start, hold.met_at) {
+        warm.at <= sample.at
+      }
+    }
+}
+
 // Returns the earliest reading that stops a former hold from lasting until its `met_at`. Cold
 // readings never take anything from a hold, so if there's none, the hold is still true.
-pub fn Shipment.find_spoiler(self, option: Int, hold: Hold) -> WarmReading? {
+pub fn Shipment.find_spoiler(
+  self,
+  was: ProofOnly<Shipment>,
+  option: Int,
+  hold: Hold,
+) -> WarmReading? {
   require 0 <= option < @rules.size
+  proved require @keeps(was), was.bears_out(@rules[option], hold)
 
-  @monitors
-    .filter_map(monitor => monitor.find_spoiler(@rules[option], hold.start, hold.met_at))
-    .min_by(reading => reading.at)
+  claim (result is none) == @is_met_at(@rules[option], hold.met_at)
+  claim if result is some(warm) { @is_first_spoiler(@rules[option], hold, warm) }
+
+  rule = @rules[option]
+  spoilers = @monitors.filter_map(monitor => monitor.find_spoiler(rule, hold.start, hold.met_at))
+  prove every warm in spoilers {
+    any monitor in @monitors {
+      monitor.has_warm(rule, warm) and monitor.rests_on(warm.at, hold.start, hold.met_at)
+    }
+  }
+
+  prove every monitor in @monitors, sample in monitor.history.samples {
+    if sample.temperature > rule.limit and monitor.rests_on(sample.at, hold.start, hold.met_at) {
+      any warm in spoilers { warm.at <= sample.at }
+    }
+  }
+
+  prove every monitor in @monitors, warm in spoilers {
+    if monitor.has_warm(rule, warm) and monitor.rests_on(warm.at, hold.start, hold.met_at) {
+      not @is_met_at(rule, hold.met_at)
+    }
+  } by {
+    spoiler_spoils(monitor, rule, warm, hold.start, hold.met_at)
+  }
+
+  prove every i in 0..@monitors.size, time in hold.start..=hold.met_at {
+    if spoilers.is_empty() { @monitors[i].allows(rule, time) }
+  } by {
+    only_spoilers_spoil(was.monitors[i], @monitors[i], rule, hold.start, hold.met_at, time)
+  }
+
+  spoilers.min_by(reading => reading.at)
 }
 
 // Returns the readings that broke holds for the option at this position, earliest first.
