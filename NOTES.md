@@ -24,4 +24,5 @@
 - The earliest time supposes a cold reading for every second that isn't closed, so it may be in the past, or count from one second after a warm reading. Once an option is met, its outlook is the time of its first completed hold.
 - Closing gaps can't be undone, and never changes a hold. A reading for a closed time is still used.
 - A batch's events are grouped by option, in the plan's order. Within an option come its breaks, then the holds that it lost or merged, then those that it completed, and then its forecast. Each of those comes earliest first.
+- A withdrawn hold is given as it stood before the batch. So is a merged one, except that it ends sooner if the batch also had a warm reading for its last part.
 - A withdrawal names the first warm reading in the time that the hold needed, which runs from its start until it was met. For a required probe, that reaches out to its nearest reading on each side.

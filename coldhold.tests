@@ -169,6 +169,20 @@ test "a warm reading that a hold never relied on doesn't turn a merge into a wit
     == [:merged(strict_hold(130, 180)), :completed(strict_hold(120, 180))]
 }
 
+test "a merged hold doesn't run on through a warm reading that came in the same batch" {
+  var tracker = new_tracker()
+  _ = tracker.add(both_cold(100, 110) + both_cold(130, 200))
+  expect tracker.hold_news(both_cold(120, 120) + [reading(1, 195, 1500)])
+    == [:merged(strict_hold(130, 190)), :completed(strict_hold(100, 190))]
+}
+
+test "a merged hold doesn't take on the end of the one that it's now part of" {
+  var tracker = new_tracker()
+  _ = tracker.add(both_cold(100, 110) + both_cold(130, 180))
+  expect tracker.hold_news(both_cold(120, 200))
+    == [:merged(strict_hold(130, 180)), :completed(strict_hold(100, 200))]
+}
+
 // Adds a batch, and returns the breaks that it announces.
 fn Tracker.break_news(edit self, batch: [Reading]) -> List<WarmReading> {
   @add(batch).events.filter_map(event => if event is :broken(warm) { some(warm) } else { none })

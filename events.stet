@@ -1,7 +1,7 @@
 // What the caller is told after a batch.
 
 import ./monitor { WarmReading }
-import ./shipment { Hold, Outlook, Reading, Shipment }
+import ./shipment { Hold, Outlook, Reading, Shipment, is_met_within_holds }
 
 // A hold that was completed, and a late reading that shows it to be false.
 pub data Withdrawal { hold: Hold, reading: WarmReading }
@@ -15,7 +15,7 @@ pub type Event =
   // A completed hold turned out to be false. What's left of it may be completed as a new hold.
   | withdrawn(Withdrawal)
   // A completed hold is still true, but a gap was filled, so it's now part of one that starts
-  // earlier.
+  // earlier. It keeps the end that it had, unless a warm reading has brought that forward.
   | merged(Hold)
   // A probe went over the limit, which ends any hold that was running. Each is only told once.
   | broken(WarmReading)
@@ -25,7 +25,9 @@ pub type Event =
 // Whether the readings bear out the hold or the outlook that an event announces, if it has one.
 pub spec fn Event.is_sound(self, shipment: Shipment) -> Bool {
   match self {
-    :completed(hold) => any rule in shipment.rules { shipment.bears_out(rule, hold) }
+    :completed(hold) | :merged(hold) => any rule in shipment.rules {
+      shipment.bears_out(rule, hold)
+    }
     :forecast(forecast) => any rule in shipment.rules {
       rule.option == forecast.option
         and shipment.has_outlook(rule, forecast.outlook)
@@ -35,9 +37,6 @@ pub spec fn Event.is_sound(self, shipment: Shipment) -> Bool {
       rule.option == withdrawal.hold.option
         and not shipment.is_met_at(rule, withdrawal.hold.met_at)
         and shipment.is_first_spoiler(rule, withdrawal.hold, withdrawal.reading)
-    }
-    :merged(hold) => any rule in shipment.rules {
-      rule.option == hold.option and shipment.is_met_at(rule, hold.met_at)
     }
     :broken(_) => true
   }
@@ -58,12 +57,32 @@ pub fn hold_changes(
   claim if before == shipment.holds(option) { result.is_empty() }
 
   after = shipment.holds(option)
-  gone = missing_from(after, before).map(hold => match shipment.find_spoiler(was, option, hold) {
-    some(reading) => Event.withdrawn(Withdrawal { hold, reading })
-    none => Event.merged(hold)
-  })
-
+  gone = missing_from(after, before).map(hold => fate_of(was, shipment, option, hold, after))
   gone + missing_from(before, after).map(hold => Event.completed(hold))
+}
+
+// Says what became of a hold that isn't among `after`, which are the option's holds now.
+fn fate_of(
+  was: ProofOnly<Shipment>,
+  shipment: Shipment,
+  option: Int,
+  hold: Hold,
+  after: [Hold],
+) -> Event {
+  require 0 <= option < shipment.rules.size
+  proved require shipment.keeps(was), was.bears_out(shipment.rules[option], hold)
+  proved require shipment.has_holds(shipment.rules[option], after)
+
+  claim result.is_sound(shipment)
+
+  if shipment.find_spoiler(was, option, hold) is some(reading) {
+    return :withdrawn(Withdrawal { hold, reading })
+  }
+
+  // The batch that filled the gap may also have had a warm reading for the hold's last part.
+  proof is_met_within_holds(shipment, shipment.rules[option], after, hold.met_at)
+  whole = after[after.partition_point(each => each.end < hold.met_at)]
+  :merged(Hold { ..hold, end: min(hold.end, whole.end) })
 }
 
 // Returns the holds whose start isn't among `known`'s.

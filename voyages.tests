@@ -231,6 +231,8 @@ fn Listener.hear(edit self, event: Event, truth: Model, options: [Option]) {
     }
     :merged(hold) => {
       expect still_stands(hold, truth, options)
+      option = options[position_of(hold.option, options)]
+      expect truth.holds(option).any(whole => whole.start < hold.start and hold.end <= whole.end)
       @forget(hold)
     }
     :broken(warm) => {
