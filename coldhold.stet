@@ -6,7 +6,9 @@
 // A panic would end the daemon, with every shipment that it follows.
 must not panic
 
-import ./events { Event, ToldBreaks, hold_changes, new_breaks, outlook_change }
+import ./events {
+  Event, ToldBreaks, hold_changes, new_breaks, outlook_change, tell_of_holds, tell_of_outlook,
+}
 import ./monitor { Gap, WarmReading }
 import ./plan { BadPlan, Option, Probe }
 import ./shipment { BadClosing, BadReading, Hold, Outlook, Reading, Shipment }
@@ -38,6 +40,18 @@ export fn Tracker.add(edit self, batch: [Reading]) -> Update {
 
   claim @shipment.has_closings_of(old @shipment)
   claim every event in result.events { event.is_sound(@shipment) }
+  claim every event in result.events {
+    any rule in @shipment.rules { event.is_news(old @shipment, @shipment, rule) }
+  }
+
+  claim every rule in @shipment.rules {
+    tell_of_holds(result.events, old @shipment, @shipment, rule)
+  }
+
+  claim every rule in @shipment.rules {
+    tell_of_outlook(result.events, old @shipment, @shipment, rule)
+  }
+
   claim if every reading in batch { (old @shipment).has_received(reading) } {
     identical(self, old self) and result.events.is_empty()
   }
@@ -58,9 +72,16 @@ export fn Tracker.add(edit self, batch: [Reading]) -> Update {
       news.is_empty() and identical(@told, old @told)
     }
 
+    invariant every event in news {
+      any rule in @shipment.rules { event.is_news(was, @shipment, rule) }
+    }
+
+    invariant every i in 0..option { tell_of_holds(news, was, @shipment, @shipment.rules[i]) }
+    invariant every i in 0..option { tell_of_outlook(news, was, @shipment, @shipment.rules[i]) }
+
     news += new_breaks(@shipment, option, fresh, edit @told)
     news += hold_changes(proof_only(was), @shipment, option, holds)
-    if outlook_change(@shipment, option, outlooks_before[option]) is some(event) {
+    if outlook_change(proof_only(was), @shipment, option, outlooks_before[option]) is some(event) {
       news.push(event)
     }
   }
@@ -84,12 +105,31 @@ export fn Tracker.close_gaps(edit self, probe: Int, through: Int) -> List<Event>
     every event in result { event is :forecast(_) and event.is_sound(@shipment) }
   }
 
+  claim if succeeds {
+    every event in result {
+      any rule in @shipment.rules { event.is_news(old @shipment, @shipment, rule) }
+    }
+  }
+
+  claim if succeeds {
+    every rule in @shipment.rules { tell_of_outlook(result, old @shipment, @shipment, rule) }
+  }
+
+  spec was = @shipment
   outlooks_before = @outlooks()
   @shipment.close_gaps(probe, through)
 
   var news = List<Event>()
   for option, outlook in outlooks_before {
-    if outlook_change(@shipment, option, outlook) is some(event) { news.push(event) }
+    invariant every event in news {
+      any rule in @shipment.rules { event.is_news(was, @shipment, rule) }
+    }
+
+    invariant every i in 0..option { tell_of_outlook(news, was, @shipment, @shipment.rules[i]) }
+
+    if outlook_change(proof_only(was), @shipment, option, outlook) is some(event) {
+      news.push(event)
+    }
   }
 
   news

@@ -1,7 +1,11 @@
 // What the caller is told after a batch.
 
 import ./monitor { WarmReading }
-import ./shipment { Hold, Outlook, Reading, Shipment, is_met_within_holds }
+import ./rule { Rule }
+import ./shipment {
+  Hold, Outlook, Reading, Shipment, has_one_outlook, holds_are_whole, is_met_within_holds,
+}
+import ./units { Time }
 
 // A hold that was completed, and a late reading that shows it to be false.
 pub data Withdrawal { hold: Hold, reading: WarmReading }
@@ -42,6 +46,51 @@ pub spec fn Event.is_sound(self, shipment: Shipment) -> Bool {
   }
 }
 
+// Whether an event is about this option, and tells of something that changed between `was` and
+// `now`.
+pub spec fn Event.is_news(self, was: Shipment, now: Shipment, rule: Rule) -> Bool {
+  match self {
+    :completed(hold) => now.is_hold(rule, hold) and not was.starts_hold(rule, hold.start)
+    :withdrawn(withdrawal) => was.is_hold(rule, withdrawal.hold)
+    :merged(hold) => hold.option == rule.option
+      and was.starts_hold(rule, hold.start)
+      and not now.starts_hold(rule, hold.start)
+    :broken(_) => true
+    :forecast(forecast) =>
+      forecast.option == rule.option and not was.has_outlook(rule, forecast.outlook)
+  }
+}
+
+// Whether the events tell of each of an option's holds that began, became false or was merged.
+pub spec fn tell_of_holds(events: [Event], was: Shipment, now: Shipment, rule: Rule) -> Bool {
+  every start: Time {
+    was.starts_hold(rule, start) == now.starts_hold(rule, start)
+      or any event in events { event.tells_of_hold(now, rule, start) }
+  }
+}
+
+// Whether it's the kind of event that a hold from `start` calls for, now that it has changed.
+pub spec fn Event.tells_of_hold(self, now: Shipment, rule: Rule, start: Int) -> Bool {
+  if now.starts_hold(rule, start) {
+    self is :completed(hold) and hold.option == rule.option and hold.start == start
+  } else if now.is_met_at(rule, start + rule.duration) {
+    self is :merged(hold) and hold.option == rule.option and hold.start == start
+  } else {
+    self is :withdrawn(withdrawal)
+      and withdrawal.hold.option == rule.option
+      and withdrawal.hold.start == start
+  }
+}
+
+// Whether the events give an option's outlook, if it has changed.
+pub spec fn tell_of_outlook(events: [Event], was: Shipment, now: Shipment, rule: Rule) -> Bool {
+  every outlook: Outlook {
+    if now.has_outlook(rule, outlook) and not was.has_outlook(rule, outlook) {
+      events.has(:forecast(Forecast { option: rule.option, outlook }))
+    }
+  }
+}
+
 // Returns what has happened to the holds of the option at this position, given the ones that it
 // had.
 pub fn hold_changes(
@@ -55,10 +104,35 @@ pub fn hold_changes(
 
   claim every event in result { event.is_sound(shipment) }
   claim if before == shipment.holds(option) { result.is_empty() }
+  claim every event in result { event.is_news(was, shipment, shipment.rules[option]) }
+  claim tell_of_holds(result, was, shipment, shipment.rules[option])
 
+  spec rule = shipment.rules[option]
   after = shipment.holds(option)
-  gone = missing_from(after, before).map(hold => fate_of(was, shipment, option, hold, after))
-  gone + missing_from(before, after).map(hold => Event.completed(hold))
+  proof holds_are_whole(was, rule, before)
+  proof holds_are_whole(shipment, rule, after)
+
+  lost = missing_from(after, before)
+  gone = lost.map(hold => fate_of(was, shipment, option, hold, after))
+  prove every hold in lost { not shipment.starts_hold(rule, hold.start) }
+  prove every i, hold in lost { gone[i].tells_of_hold(shipment, rule, hold.start) }
+  prove every event in gone { event.is_news(was, shipment, rule) }
+  prove every start: Time {
+    if was.starts_hold(rule, start) and not shipment.starts_hold(rule, start) {
+      any event in gone { event.tells_of_hold(shipment, rule, start) }
+    }
+  }
+
+  gained = missing_from(before, after)
+  completed = gained.map(hold => Event.completed(hold))
+  prove every event in completed { event.is_news(was, shipment, rule) }
+  prove every start: Time {
+    if shipment.starts_hold(rule, start) and not was.starts_hold(rule, start) {
+      any event in completed { event.tells_of_hold(shipment, rule, start) }
+    }
+  }
+
+  gone + completed
 }
 
 // Says what became of a hold that isn't among `after`, which are the option's holds now.
@@ -74,6 +148,11 @@ fn fate_of(
   proved require shipment.has_holds(shipment.rules[option], after)
 
   claim result.is_sound(shipment)
+  claim if shipment.is_met_at(shipment.rules[option], hold.met_at) {
+    result is :merged(kept) and kept.option == hold.option and kept.start == hold.start
+  } else {
+    result is :withdrawn(withdrawal) and withdrawal.hold == hold
+  }
 
   if shipment.find_spoiler(was, option, hold) is some(reading) {
     return :withdrawn(Withdrawal { hold, reading })
@@ -87,6 +166,14 @@ fn fate_of(
 
 // Returns the holds whose start isn't among `known`'s.
 fn missing_from(known: [Hold], holds: [Hold]) -> List<Hold> {
+  claim every hold in result {
+    holds.has(hold) and every other in known { other.start != hold.start }
+  }
+
+  claim every hold in holds {
+    result.has(hold) or any other in known { other.start == hold.start }
+  }
+
   starts = Set.of(known.map(hold => hold.start))
   holds.filter(hold => not starts.has(hold.start))
 }
@@ -122,12 +209,35 @@ pub fn new_breaks(
 }
 
 // Returns an event if the option at this position no longer has the outlook that it had.
-pub fn outlook_change(shipment: Shipment, option: Int, before: Outlook) -> Event? {
+pub fn outlook_change(
+  was: ProofOnly<Shipment>,
+  shipment: Shipment,
+  option: Int,
+  before: Outlook,
+) -> Event? {
   require 0 <= option < shipment.rules.size
+  proved require was.has_outlook(shipment.rules[option], before)
 
-  claim if result is some(event) { event is :forecast(_) and event.is_sound(shipment) }
+  spec rule = shipment.rules[option]
+
+  claim if result is some(event) {
+    event is :forecast(_) and event.is_sound(shipment) and event.is_news(was, shipment, rule)
+  }
+
+  claim (result is none) == shipment.has_outlook(rule, before)
+  claim tell_of_outlook(if result is some(event) { [event] } else { [] }, was, shipment, rule)
 
   outlook = shipment.outlook(option)
+  prove every other: Outlook {
+    if shipment.has_outlook(rule, other) { other == outlook }
+  } by {
+    has_one_outlook(shipment, rule, other, outlook)
+  }
+
+  prove if was.has_outlook(rule, outlook) { outlook == before } by {
+    has_one_outlook(was, rule, outlook, before)
+  }
+
   if outlook == before { return none }
   :forecast(Forecast { option: shipment.rules[option].option, outlook })
 }

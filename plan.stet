@@ -61,6 +61,9 @@ pub spec fn are_rules_of(rules: [Rule], options: [Option]) -> Bool {
 
 pub fn rules_of(options: [Option]) -> List<Rule> fails BadPlan {
   claim if succeeds { are_rules_of(result, options) }
+  claim if succeeds {
+    every i in 0..options.size, j in 0..i { options[i].id != options[j].id }
+  }
 
   if options.is_empty() { fail :no_options }
 

@@ -48,6 +48,7 @@ pub type Shipment {
   claim every monitor in @monitors { monitor.follows(@rules) }
   claim any monitor in @monitors { monitor.probe.is_required }
   claim every i in 0..@monitors.size, j in 0..i { @monitors[i].probe.id != @monitors[j].probe.id }
+  claim every i in 0..@rules.size, j in 0..i { @rules[i].option != @rules[j].option }
 
 // Whether it has exactly this plan, and no readings or closings yet.
 pub spec fn Shipment.is_new(self, starts_at: Int, probes: [Probe], options: [Option]) -> Bool {
@@ -305,6 +306,51 @@ pub proof fn is_met_within_holds(shipment: Shipment, rule: Rule, holds: [Hold], 
 
   if shipment.is_met_at(rule, end) {
     prove shipment.qualifies(rule, Period { start: end - rule.duration, end })
+  }
+}
+
+// Whether one of an option's holds starts at this second.
+pub spec fn Shipment.starts_hold(self, rule: Rule, start: Int) -> Bool {
+  @is_met_at(rule, start + rule.duration) and not @is_met_at(rule, start + rule.duration - 1)
+}
+
+// Whether it's one of an option's holds, at its full length.
+pub spec fn Shipment.is_hold(self, rule: Rule, hold: Hold) -> Bool {
+  @bears_out(rule, hold) and @starts_hold(rule, hold.start) and not @is_met_at(rule, hold.end + 1)
+}
+
+pub proof fn holds_are_whole(shipment: Shipment, rule: Rule, holds: [Hold]) {
+  require shipment.has_holds(rule, holds)
+
+  claim every hold in holds { shipment.is_hold(rule, hold) }
+  claim every start: Time {
+    if shipment.starts_hold(rule, start) {
+      any hold in holds { hold.start == start }
+    }
+  }
+
+  prove every end in 0..=latest_time {
+    shipment.is_met_at(rule, end) == any hold in holds { hold.met_at <= end <= hold.end }
+  } by {
+    is_met_within_holds(shipment, rule, holds, end)
+  }
+}
+
+pub proof fn has_one_outlook(shipment: Shipment, rule: Rule, a: Outlook, b: Outlook) {
+  require shipment.has_outlook(rule, a), shipment.has_outlook(rule, b)
+
+  claim a == b
+
+  prove every end in 0..=latest_time {
+    if shipment.is_met_at(rule, end) { shipment.could_be_met_at(rule, end) }
+  }
+
+  if a is :met(x) and b is :met(y) {
+    prove x == y by { cases x < y }
+  }
+
+  if a is :possible(x) and b is :possible(y) {
+    prove x == y by { cases x < y }
   }
 }
 
