@@ -167,6 +167,11 @@ export fn Tracker.holds(self, option: Int) -> List<Hold>? {
 // Returns the readings that broke an option's holds, earliest first, or none if there's no such
 // option. Each is the first of its probe's warm spell.
 export fn Tracker.breaks(self, option: Int) -> List<WarmReading>? {
+  claim (result is not none) == @shipment.has_option(option)
+  claim if result is some(breaks) {
+    any rule in @shipment.rules { rule.option == option and @shipment.has_breaks(rule, breaks) }
+  }
+
   @shipment.breaks(try @shipment.find_option(option))
 }
 

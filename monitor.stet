@@ -286,8 +286,26 @@ pub proof fn only_spoilers_spoil(
   }
 }
 
-// Returns the breaks among the samples at these positions. A break is the first sample of a warm
-// spell, since those that follow it find no hold left to break.
+// Whether a warm sample at this second would continue a warm spell, or the warmth of loading.
+pub spec fn Monitor.continues_spell(self, rule: Rule, starts_at: Int, at: Int) -> Bool {
+  if every sample in @history.samples { sample.at >= at } {
+    return @probe.is_required and at - starts_at <= rule.max_gap
+  }
+
+  any previous in @history.samples {
+    at - rule.max_gap <= previous.at < at
+      and previous.temperature > rule.limit
+      and every other in @history.samples { not previous.at < other.at < at }
+  }
+}
+
+// A break is the first sample of a warm spell, since those that follow it find no hold left to
+// break.
+pub spec fn Monitor.is_break(self, rule: Rule, starts_at: Int, warm: WarmReading) -> Bool {
+  @has_warm(rule, warm) and not @continues_spell(rule, starts_at, warm.at)
+}
+
+// Returns the breaks among the samples at these positions.
 pub fn Monitor.breaks(
   self,
   rule: Rule,
@@ -297,8 +315,22 @@ pub fn Monitor.breaks(
 ) -> List<WarmReading> {
   require 0 <= from, past <= @history.samples.size
 
+  claim every warm in result { @is_break(rule, starts_at, warm) }
+  claim every i in 0..result.size, j in 0..i { result[j].at < result[i].at }
+  claim every i in from..past, warm: WarmReading {
+    if @is_break(rule, starts_at, warm) and warm.at == @history.samples[i].at { result.has(warm) }
+  }
+
   var found = List<WarmReading>()
   for at in from..past {
+    invariant every warm in found {
+      any i in from..at { warm.at == @history.samples[i].at }
+    }
+
+    invariant every i in from..at, warm: WarmReading {
+      if @is_break(rule, starts_at, warm) and warm.at == @history.samples[i].at { found.has(warm) }
+    }
+
     sample = @history.samples[at]
     if not rule.is_warm(sample) { continue }
     was_already_warm = match @history.samples.get(at - 1) {
@@ -307,6 +339,7 @@ pub fn Monitor.breaks(
       none => @probe.is_required and sample.at - starts_at <= rule.max_gap
     }
 
+    prove was_already_warm == @continues_spell(rule, starts_at, sample.at)
     if not was_already_warm { found.push(@describe(rule, sample)) }
   }
 

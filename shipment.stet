@@ -457,9 +457,21 @@ pub fn Shipment.find_spoiler(
   spoilers.min_by(reading => reading.at)
 }
 
+pub spec fn Shipment.is_break(self, rule: Rule, warm: WarmReading) -> Bool {
+  any monitor in @monitors { monitor.is_break(rule, @starts_at, warm) }
+}
+
+// Whether these are exactly an option's breaks, earliest first.
+pub spec fn Shipment.has_breaks(self, rule: Rule, breaks: [WarmReading]) -> Bool {
+  (every warm: WarmReading { breaks.has(warm) == @is_break(rule, warm) })
+    and every i in 0..breaks.size, j in 0..i { breaks[j].at <= breaks[i].at }
+}
+
 // Returns the readings that broke holds for the option at this position, earliest first.
 pub fn Shipment.breaks(self, option: Int) -> List<WarmReading> {
   require 0 <= option < @rules.size
+
+  claim @has_breaks(@rules[option], result)
 
   @monitors
     .flat_map(
