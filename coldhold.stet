@@ -7,7 +7,8 @@
 must not panic
 
 import ./events {
-  Event, ToldBreaks, hold_changes, new_breaks, outlook_change, tell_of_holds, tell_of_outlook,
+  Event, ToldBreaks, hold_changes, new_breaks, outlook_change, has_every_break, tell_of_breaks,
+  tell_of_holds, tell_of_outlook,
 }
 import ./monitor { Gap, WarmReading }
 import ./plan { BadPlan, Option, Probe }
@@ -22,10 +23,13 @@ pub data Update { events: List<Event>, refused: List<Refusal> }
 
 // Follows one shipment.
 pub type Tracker { shipment: Shipment, told: ToldBreaks = Set() }
+  claim every rule in @shipment.rules { has_every_break(@told, @shipment, rule) }
 
 // Begins to follow a shipment. No hold can start before `starts_at`.
 export fn Tracker.new(starts_at: Int, probes: [Probe], options: [Option]) -> Tracker fails BadPlan {
-  claim if succeeds { result.shipment.is_new(starts_at, probes, options) }
+  claim if succeeds {
+    result.shipment.is_new(starts_at, probes, options) and result.told.is_empty()
+  }
 
   Tracker { shipment: Shipment.new(starts_at, probes, options) }
 }
@@ -52,6 +56,7 @@ export fn Tracker.add(edit self, batch: [Reading]) -> Update {
     tell_of_outlook(result.events, old @shipment, @shipment, rule)
   }
 
+  claim tell_of_breaks(result.events, old @told, @told)
   claim if every reading in batch { (old @shipment).has_received(reading) } {
     identical(self, old self) and result.events.is_empty()
   }
@@ -79,7 +84,10 @@ export fn Tracker.add(edit self, batch: [Reading]) -> Update {
     invariant every i in 0..option { tell_of_holds(news, was, @shipment, @shipment.rules[i]) }
     invariant every i in 0..option { tell_of_outlook(news, was, @shipment, @shipment.rules[i]) }
 
-    news += new_breaks(@shipment, option, fresh, edit @told)
+    invariant tell_of_breaks(news, old @told, @told)
+    invariant every i in 0..option { has_every_break(@told, @shipment, @shipment.rules[i]) }
+
+    news += new_breaks(proof_only(was), @shipment, option, fresh, edit @told)
     news += hold_changes(proof_only(was), @shipment, option, holds)
     if outlook_change(proof_only(was), @shipment, option, outlooks_before[option]) is some(event) {
       news.push(event)
@@ -96,6 +104,7 @@ export fn Tracker.close_gaps(edit self, probe: Int, through: Int) -> List<Event>
   claim succeeds == ((old @shipment).has_probe(probe) and 0 <= through <= latest_time)
   claim if succeeds { @shipment.is_closing_of(old @shipment, probe, through) }
   claim if fails { identical(self, old self) }
+  claim identical(@told, old @told)
   claim @shipment.comes_from(old @shipment, [])
   claim every reading: Reading {
     @shipment.has_received(reading) == (old @shipment).has_received(reading)

@@ -4,6 +4,7 @@ import ./monitor { WarmReading }
 import ./rule { Rule }
 import ./shipment {
   Hold, Outlook, Reading, Shipment, has_one_outlook, holds_are_whole, is_met_within_holds,
+  new_break_is_near,
 }
 import ./units { Time }
 
@@ -26,7 +27,7 @@ pub type Event =
   // An option's outlook has changed.
   | forecast(Forecast)
 
-// Whether the readings bear out the hold or the outlook that an event announces, if it has one.
+// Whether the readings bear out what an event says.
 pub spec fn Event.is_sound(self, shipment: Shipment) -> Bool {
   match self {
     :completed(hold) | :merged(hold) => any rule in shipment.rules {
@@ -42,7 +43,7 @@ pub spec fn Event.is_sound(self, shipment: Shipment) -> Bool {
         and not shipment.is_met_at(rule, withdrawal.hold.met_at)
         and shipment.is_first_spoiler(rule, withdrawal.hold, withdrawal.reading)
     }
-    :broken(_) => true
+    :broken(warm) => any rule in shipment.rules { shipment.is_break(rule, warm) }
   }
 }
 
@@ -55,7 +56,7 @@ pub spec fn Event.is_news(self, was: Shipment, now: Shipment, rule: Rule) -> Boo
     :merged(hold) => hold.option == rule.option
       and was.starts_hold(rule, hold.start)
       and not now.starts_hold(rule, hold.start)
-    :broken(_) => true
+    :broken(warm) => warm.option == rule.option
     :forecast(forecast) =>
       forecast.option == rule.option and not was.has_outlook(rule, forecast.outlook)
   }
@@ -105,6 +106,7 @@ pub fn hold_changes(
   claim every event in result { event.is_sound(shipment) }
   claim if before == shipment.holds(option) { result.is_empty() }
   claim every event in result { event.is_news(was, shipment, shipment.rules[option]) }
+  claim every event in result { event is not :broken(_) }
   claim tell_of_holds(result, was, shipment, shipment.rules[option])
 
   spec rule = shipment.rules[option]
@@ -182,8 +184,36 @@ fn missing_from(known: [Hold], holds: [Hold]) -> List<Hold> {
 // sample the first of its warm spell more than once.
 pub type ToldBreaks = Set<(Int, Int, Int)>
 
-// Returns the breaks that fresh readings have revealed for the option at this position.
+pub spec fn key_of(warm: WarmReading) -> (Int, Int, Int) { (warm.option, warm.probe, warm.at) }
+
+// Whether the caller has been told of each of an option's breaks.
+pub spec fn has_every_break(told: ToldBreaks, shipment: Shipment, rule: Rule) -> Bool {
+  every warm: WarmReading {
+    if shipment.is_break(rule, warm) { told.has(key_of(warm)) }
+  }
+}
+
+pub spec fn Event.tells_of_break(self, key: (Int, Int, Int)) -> Bool {
+  self is :broken(warm) and key_of(warm) == key
+}
+
+// Whether the events announce just the breaks that were added to `told`, and each only once.
+pub spec fn tell_of_breaks(events: [Event], was_told: ToldBreaks, told: ToldBreaks) -> Bool {
+  (every key: (Int, Int, Int) {
+    told.has(key) == (was_told.has(key) or any event in events { event.tells_of_break(key) })
+  })
+    and (every event in events {
+      if event is :broken(warm) { not was_told.has(key_of(warm)) }
+    })
+    and every i in 0..events.size, j in 0..i {
+      if events[i] is :broken(warm) { not events[j].tells_of_break(key_of(warm)) }
+    }
+}
+
+// Returns the breaks that fresh readings have revealed for the option at this position, earliest
+// first.
 pub fn new_breaks(
+  was: ProofOnly<Shipment>,
   shipment: Shipment,
   option: Int,
   fresh: [Reading],
@@ -191,13 +221,34 @@ pub fn new_breaks(
 ) -> List<Event> {
   require 0 <= option < shipment.rules.size
   proved require every reading in fresh { shipment.has_probe(reading.probe) }
+  proved require shipment.keeps(was), shipment.comes_from(was, fresh)
+  proved require has_every_break(told, was, shipment.rules[option])
 
-  claim every event in result { event is :broken(_) }
+  spec rule = shipment.rules[option]
+
+  claim every event in result { event is :broken(warm) and shipment.is_break(rule, warm) }
+  claim has_every_break(told, shipment, rule)
+  claim tell_of_breaks(result, old told, told)
   claim if fresh.is_empty() { result.is_empty() and identical(told, old told) }
 
   var found = List<WarmReading>()
-  for reading in fresh {
-    for warm in shipment.breaks_near(option, reading) {
+  for done, reading in fresh {
+    invariant are_added(found, old told, told)
+    invariant every warm in found { shipment.is_break(rule, warm) }
+    invariant every i in 0..done, warm: WarmReading {
+      if shipment.is_break(rule, warm) and shipment.is_near(fresh[i], warm) {
+        told.has(key_of(warm))
+      }
+    }
+
+    spec told_so_far = told
+    near = shipment.breaks_near(option, reading)
+    for seen, warm in near {
+      invariant are_added(found, old told, told)
+      invariant every each in found { shipment.is_break(rule, each) }
+      invariant every key in told_so_far { told.has(key) }
+      invariant every i in 0..seen { told.has(key_of(near[i])) }
+
       key = (warm.option, warm.probe, warm.at)
       if told.has(key) { continue }
       told.add(key)
@@ -205,7 +256,24 @@ pub fn new_breaks(
     }
   }
 
-  found.sorted_by(warm => warm.at).map(warm => Event.broken(warm))
+  prove every warm: WarmReading {
+    if shipment.is_break(rule, warm) and not was.is_break(rule, warm) { told.has(key_of(warm)) }
+  } by {
+    new_break_is_near(was, shipment, fresh, rule, warm)
+  }
+
+  in_order = found.sorted_by(warm => warm.at)
+  prove are_added(in_order, old told, told)
+  in_order.map(warm => Event.broken(warm))
+}
+
+// Whether `found` has just the breaks that were added to `told`, and each only once.
+spec fn are_added(found: [WarmReading], was_told: ToldBreaks, told: ToldBreaks) -> Bool {
+  (every key: (Int, Int, Int) {
+    told.has(key) == (was_told.has(key) or any warm in found { key_of(warm) == key })
+  })
+    and (every warm in found { not was_told.has(key_of(warm)) })
+    and every i in 0..found.size, j in 0..i { key_of(found[i]) != key_of(found[j]) }
 }
 
 // Returns an event if the option at this position no longer has the outlook that it had.

@@ -346,6 +346,29 @@ pub fn Monitor.breaks(
   found
 }
 
+// Whether `at` is the second of a warm reading, or no sample lies between them.
+pub spec fn Monitor.leads_up_to(self, at: Int, warm: WarmReading) -> Bool {
+  at <= warm.at and every sample in @history.samples { not at < sample.at < warm.at }
+}
+
+// A break can only appear if its own sample is new, or the one just before it is.
+pub proof fn new_break_has_new_sample(
+  was: Monitor,
+  now: Monitor,
+  rule: Rule,
+  starts_at: Int,
+  warm: WarmReading,
+) {
+  require now.probe == was.probe, now.history.keeps(was.history)
+  require now.is_break(rule, starts_at, warm), not was.is_break(rule, starts_at, warm)
+
+  claim any sample in now.history.samples {
+    not was.history.samples.has(sample) and now.leads_up_to(sample.at, warm)
+  }
+
+  if now.history.before(warm.at) is some(previous) { prove now.leads_up_to(previous.at, warm) }
+}
+
 fn Monitor.describe(self, rule: Rule, sample: Sample) -> WarmReading {
   WarmReading {
     option: rule.option,

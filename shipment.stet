@@ -1,7 +1,9 @@
 // All of a shipment's probes, and the holds that their readings add up to.
 
 import ./history { Sample }
-import ./monitor { Gap, Monitor, WarmReading, only_spoilers_spoil, spoiler_spoils }
+import ./monitor {
+  Gap, Monitor, WarmReading, new_break_has_new_sample, only_spoilers_spoil, spoiler_spoils,
+}
 import ./periods { Period, Periods }
 import ./plan { BadPlan, Option, Probe }
 import ./rule { Rule }
@@ -157,6 +159,7 @@ pub fn Shipment.record(edit self, batch: [Reading]) -> List<Reading> {
   }
 
   claim @has_closings_of(old self)
+  claim @comes_from(old self, result)
   claim every reading in result { @has_probe(reading.probe) }
   claim if every reading in batch { (old self).has_received(reading) } {
     identical(self, old self) and result.is_empty()
@@ -169,6 +172,7 @@ pub fn Shipment.record(edit self, batch: [Reading]) -> List<Reading> {
   for done, reading in in_order {
     invariant every earlier in in_order[..done] { @has_received(earlier) }
     invariant @keeps(old self) and @comes_from(old self, batch) and @has_closings_of(old self)
+    invariant @comes_from(old self, fresh)
     invariant if every earlier in batch { (old self).has_received(earlier) } {
       identical(self, old self) and fresh.is_empty()
     }
@@ -186,7 +190,7 @@ fn Shipment.record_one(edit self, reading: Reading) -> Bool {
   }
 
   claim @keeps(old self) and @comes_from(old self, [reading]) and @has_closings_of(old self)
-  claim if result { @has_probe(reading.probe) }
+  claim if result { @has_probe(reading.probe) } else { identical(self, old self) }
   claim if (old self).has_received(reading) { identical(self, old self) and not result }
 
   if @fault_in(reading) is not none { return false }
@@ -480,11 +484,40 @@ pub fn Shipment.breaks(self, option: Int) -> List<WarmReading> {
     .sorted_by(reading => reading.at)
 }
 
+// Whether a warm reading is for the same probe as `reading`, and is that one or the next.
+pub spec fn Shipment.is_near(self, reading: Reading, warm: WarmReading) -> Bool {
+  reading.probe == warm.probe and any monitor in @monitors {
+    monitor.probe.id == warm.probe and monitor.leads_up_to(reading.at, warm)
+  }
+}
+
+pub proof fn new_break_is_near(
+  was: Shipment,
+  now: Shipment,
+  fresh: [Reading],
+  rule: Rule,
+  warm: WarmReading,
+) {
+  require now.keeps(was), now.comes_from(was, fresh)
+  require now.is_break(rule, warm), not was.is_break(rule, warm)
+
+  claim any reading in fresh { now.is_near(reading, warm) }
+
+  if now.monitors.find_where(each => each.is_break(rule, now.starts_at, warm)) is some(i) {
+    new_break_has_new_sample(was.monitors[i], now.monitors[i], rule, now.starts_at, warm)
+  }
+}
+
 // Returns the breaks that a recorded reading may have revealed. It may be one itself, or show that
 // the fruit was cold just before its probe's next sample.
 pub fn Shipment.breaks_near(self, option: Int, reading: Reading) -> List<WarmReading> {
   require 0 <= option < @rules.size
   proved require @has_probe(reading.probe)
+
+  claim every warm in result { @is_break(@rules[option], warm) }
+  claim every warm: WarmReading {
+    if @is_break(@rules[option], warm) and @is_near(reading, warm) { result.has(warm) }
+  }
 
   monitor = @monitors[@find_probe(reading.probe) else panic("the reading was recorded")]
   from = monitor.history.position(reading.at)
