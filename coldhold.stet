@@ -7,8 +7,8 @@
 must not panic
 
 import ./events {
-  Event, ToldBreaks, hold_changes, new_breaks, outlook_change, has_every_break, tell_of_breaks,
-  tell_of_holds, tell_of_outlook,
+  Event, ToldBreaks, are_in_order, hold_changes, new_breaks, outlook_change, has_every_break,
+  tell_of_breaks, tell_of_holds, tell_of_outlook,
 }
 import ./monitor { Gap, WarmReading }
 import ./plan { BadPlan, Option, Probe }
@@ -56,6 +56,7 @@ export fn Tracker.add(edit self, batch: [Reading]) -> Update {
     tell_of_outlook(result.events, old @shipment, @shipment, rule)
   }
 
+  claim are_in_order(result.events, @shipment.rules)
   claim tell_of_breaks(result.events, old @told, @told)
   claim if every reading in batch { (old @shipment).has_received(reading) } {
     identical(self, old self) and result.events.is_empty()
@@ -83,6 +84,11 @@ export fn Tracker.add(edit self, batch: [Reading]) -> Update {
 
     invariant every i in 0..option { tell_of_holds(news, was, @shipment, @shipment.rules[i]) }
     invariant every i in 0..option { tell_of_outlook(news, was, @shipment, @shipment.rules[i]) }
+
+    invariant are_in_order(news, @shipment.rules)
+    invariant every event in news {
+      any i in 0..option { event.place().option == @shipment.rules[i].option }
+    }
 
     invariant tell_of_breaks(news, old @told, @told)
     invariant every i in 0..option { has_every_break(@told, @shipment, @shipment.rules[i]) }
@@ -124,12 +130,19 @@ export fn Tracker.close_gaps(edit self, probe: Int, through: Int) -> List<Event>
     every rule in @shipment.rules { tell_of_outlook(result, old @shipment, @shipment, rule) }
   }
 
+  claim if succeeds { are_in_order(result, @shipment.rules) }
+
   spec was = @shipment
   outlooks_before = @outlooks()
   @shipment.close_gaps(probe, through)
 
   var news = List<Event>()
   for option, outlook in outlooks_before {
+    invariant are_in_order(news, @shipment.rules)
+    invariant every event in news {
+      any i in 0..option { event.place().option == @shipment.rules[i].option }
+    }
+
     invariant every event in news {
       any rule in @shipment.rules { event.is_news(was, @shipment, rule) }
     }

@@ -92,6 +92,45 @@ pub spec fn tell_of_outlook(events: [Event], was: Shipment, now: Shipment, rule:
   }
 }
 
+// Where an event belongs among those of its call.
+pub spec data Place { option: Int, stage: Int, at: Int }
+
+pub spec fn Event.place(self) -> Place {
+  match self {
+    :broken(warm) => Place { option: warm.option, stage: 0, at: warm.at }
+    :withdrawn(Withdrawal { hold, .. }) | :merged(hold) => Place {
+      option: hold.option,
+      stage: 1,
+      at: hold.start,
+    }
+    :completed(hold) => Place { option: hold.option, stage: 2, at: hold.start }
+    :forecast(forecast) => Place { option: forecast.option, stage: 3, at: 0 }
+  }
+}
+
+// Whether an event may come before another for the same option. Only breaks can tie, so no hold or
+// forecast is told twice in a call.
+pub spec fn Event.precedes(self, other: Event) -> Bool {
+  (a, b) = (@place(), other.place())
+  a.stage < b.stage
+    or (a.stage == b.stage and (a.at < b.at or (a.at == b.at and self is :broken(_))))
+}
+
+// Whether the events are all for one option, and in order.
+pub spec fn are_in_order_for(events: [Event], rule: Rule) -> Bool {
+  (every event in events { event.place().option == rule.option })
+    and every i in 0..events.size, j in 0..i { events[j].precedes(events[i]) }
+}
+
+// Whether the events are grouped by option, in the plan's order, and each group is in order.
+pub spec fn are_in_order(events: [Event], rules: [Rule]) -> Bool {
+  every i in 0..events.size, j in 0..i, a in 0..rules.size, b in 0..rules.size {
+    if events[j].place().option == rules[a].option and events[i].place().option == rules[b].option {
+      a < b or (a == b and events[j].precedes(events[i]))
+    }
+  }
+}
+
 // Returns what has happened to the holds of the option at this position, given the ones that it
 // had.
 pub fn hold_changes(
@@ -106,7 +145,8 @@ pub fn hold_changes(
   claim every event in result { event.is_sound(shipment) }
   claim if before == shipment.holds(option) { result.is_empty() }
   claim every event in result { event.is_news(was, shipment, shipment.rules[option]) }
-  claim every event in result { event is not :broken(_) }
+  claim every event in result { event is :withdrawn(_) | :merged(_) | :completed(_) }
+  claim are_in_order_for(result, shipment.rules[option])
   claim tell_of_holds(result, was, shipment, shipment.rules[option])
 
   spec rule = shipment.rules[option]
@@ -134,6 +174,7 @@ pub fn hold_changes(
     }
   }
 
+  prove are_in_order_for(gone, rule) and are_in_order_for(completed, rule)
   gone + completed
 }
 
@@ -174,6 +215,10 @@ fn missing_from(known: [Hold], holds: [Hold]) -> List<Hold> {
 
   claim every hold in holds {
     result.has(hold) or any other in known { other.start == hold.start }
+  }
+
+  claim if every i in 0..holds.size, j in 0..i { holds[j].start < holds[i].start } {
+    every i in 0..result.size, j in 0..i { result[j].start < result[i].start }
   }
 
   starts = Set.of(known.map(hold => hold.start))
@@ -227,6 +272,7 @@ pub fn new_breaks(
   spec rule = shipment.rules[option]
 
   claim every event in result { event is :broken(warm) and shipment.is_break(rule, warm) }
+  claim are_in_order_for(result, rule)
   claim has_every_break(told, shipment, rule)
   claim tell_of_breaks(result, old told, told)
   claim if fresh.is_empty() { result.is_empty() and identical(told, old told) }
