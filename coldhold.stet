@@ -200,5 +200,12 @@ export fn Tracker.breaks(self, option: Int) -> List<WarmReading>? {
 // Returns the required probes' gaps that are too long for an option, earliest first, or none if
 // there's no such option. A probe that has gone quiet has one that runs up to `now`.
 export fn Tracker.gaps(self, option: Int, now: Int) -> List<Gap>? {
+  claim (result is not none) == @shipment.has_option(option)
+  claim if result is some(gaps) {
+    any rule in @shipment.rules {
+      rule.option == option and @shipment.has_gaps(rule, now, gaps)
+    }
+  }
+
   @shipment.gaps(try @shipment.find_option(option), now)
 }

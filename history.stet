@@ -17,6 +17,10 @@ pub spec fn History.knows(self, sample: Sample) -> Bool {
   }
 }
 
+pub spec fn History.has_one_at(self, time: Int) -> Bool {
+  any sample in @samples { sample.at == time }
+}
+
 // Whether it has all of `earlier`'s samples, or warmer ones for the same seconds.
 pub spec fn History.keeps(self, earlier: History) -> Bool {
   every sample in earlier.samples { @knows(sample) }

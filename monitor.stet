@@ -384,12 +384,52 @@ pub fn Monitor.close_gaps(edit self, through: Time) {
   @open_from = max(@open_from, through + 1)
 }
 
+// Whether it's a whole silence of a required probe, and too long for an option. It's measured
+// between the samples on each side, or else from the shipment's start or until `now`.
+pub spec fn Monitor.is_gap(self, rule: Rule, starts_at: Int, now: Int, gap: Gap) -> Bool {
+  follows_sample = @history.has_one_at(gap.start - 1)
+  is_last = every sample in @history.samples { sample.at < gap.start }
+  from = if follows_sample { gap.start - 1 } else { starts_at }
+  until = if is_last { now } else { gap.end + 1 }
+
+  @probe.is_required
+    and gap.probe == @probe.id
+    and gap.is_open == (gap.end >= @open_from)
+    and (follows_sample or gap.start == starts_at)
+    and (if is_last { gap.end == now } else { @history.has_one_at(gap.end + 1) })
+    and until - from > rule.max_gap
+    and every sample in @history.samples { not gap.start <= sample.at <= gap.end }
+}
+
 // Returns the gaps, earliest first. The last one may run up to `now`.
 pub fn Monitor.gaps(self, rule: Rule, starts_at: Time, now: Int) -> List<Gap> {
+  proved require every sample in @history.samples { sample.at >= starts_at }
+
+  claim every gap in result { @is_gap(rule, starts_at, now, gap) }
+  claim every gap: Gap {
+    if @is_gap(rule, starts_at, now, gap) { result.has(gap) }
+  }
+
+  claim every i in 0..result.size, j in 0..i { result[j].start < result[i].start }
+
   if not @probe.is_required { return [] }
 
   var found = List<Gap>(), heard_at = starts_at, silent_from: Int = starts_at
-  for sample in @history.samples {
+  for done, sample in @history.samples {
+    invariant if done == 0 {
+      heard_at == starts_at and silent_from == starts_at
+    } else {
+      heard_at == @history.samples[done - 1].at and silent_from == heard_at + 1
+    }
+
+    invariant every gap in found {
+      @is_gap(rule, starts_at, now, gap) and gap.start < silent_from
+    }
+
+    invariant every gap: Gap {
+      if @is_gap(rule, starts_at, now, gap) and gap.start < silent_from { found.has(gap) }
+    }
+
     if sample.at > heard_at + rule.max_gap { found.push(@gap(silent_from, sample.at - 1)) }
     (heard_at, silent_from) = (sample.at, sample.at + 1)
   }

@@ -51,6 +51,7 @@ pub type Shipment {
   claim any monitor in @monitors { monitor.probe.is_required }
   claim every i in 0..@monitors.size, j in 0..i { @monitors[i].probe.id != @monitors[j].probe.id }
   claim every i in 0..@rules.size, j in 0..i { @rules[i].option != @rules[j].option }
+  claim every monitor in @monitors, sample in monitor.history.samples { sample.at >= @starts_at }
 
 // Whether it has exactly this plan, and no readings or closings yet.
 pub spec fn Shipment.is_new(self, starts_at: Int, probes: [Probe], options: [Option]) -> Bool {
@@ -546,11 +547,28 @@ pub fn Shipment.close_gaps(edit self, probe: Int, through: Int) fails BadClosing
   @monitors[at].close_gaps(time)
 }
 
+// Whether these are exactly an option's gaps, earliest first.
+pub spec fn Shipment.has_gaps(self, rule: Rule, now: Int, gaps: [Gap]) -> Bool {
+  (every gap: Gap {
+    gaps.has(gap) == any monitor in @monitors { monitor.is_gap(rule, @starts_at, now, gap) }
+  }) and every i in 0..gaps.size, j in 0..i { gaps[j].start <= gaps[i].start }
+}
+
 // Returns the gaps that are too long for the option at this position, earliest first.
 pub fn Shipment.gaps(self, option: Int, now: Int) -> List<Gap> {
   require 0 <= option < @rules.size
 
-  @monitors
-    .flat_map(monitor => monitor.gaps(@rules[option], @starts_at, now))
-    .sorted_by(gap => gap.start)
+  claim @has_gaps(@rules[option], now, result)
+
+  rule = @rules[option]
+  found = @monitors.flat_map(monitor => monitor.gaps(rule, @starts_at, now))
+  prove every gap in found {
+    any monitor in @monitors { monitor.is_gap(rule, @starts_at, now, gap) }
+  }
+
+  prove every monitor in @monitors, gap: Gap {
+    if monitor.is_gap(rule, @starts_at, now, gap) { found.has(gap) }
+  }
+
+  found.sorted_by(gap => gap.start)
 }
