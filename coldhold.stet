@@ -111,7 +111,7 @@ export fn Tracker.close_gaps(edit self, probe: Int, through: Int) -> List<Event>
   claim if succeeds { @shipment.is_closing_of(old @shipment, probe, through) }
   claim if fails { identical(self, old self) }
   claim identical(@told, old @told)
-  claim @shipment.comes_from(old @shipment, [])
+  claim @shipment.is_update_of(old @shipment, [])
   claim every reading: Reading {
     @shipment.has_received(reading) == (old @shipment).has_received(reading)
   }

@@ -1,10 +1,107 @@
 // Laws about a whole voyage, which follow from the claims on single calls.
 
 import ./coldhold
-import ./monitor { Monitor }
+import ./history { History }
+import ./monitor { Gap, Monitor, WarmReading }
+import ./periods { Period }
 import ./rule { Rule }
-import ./shipment { Outlook, Reading, Shipment, is_from }
+import ./shipment { Hold, Outlook, has_one_outlook, Reading, Shipment, is_from }
 import ./units { latest_time }
+
+// Two calls leave the samples that one would have, with both of their batches. So this holds for
+// any number of calls, and a closing counts as an empty batch.
+pub proof fn batches_add_up(
+  start: Shipment,
+  middle: Shipment,
+  end: Shipment,
+  first: [Reading],
+  second: [Reading],
+) {
+  require middle.is_update_of(start, first), end.is_update_of(middle, second)
+
+  claim end.is_update_of(start, first + second)
+}
+
+pub spec fn have_same_samples(a: Shipment, b: Shipment) -> Bool {
+  a.has_plan_of(b) and every i in 0..a.monitors.size {
+    a.monitors[i].history.samples == b.monitors[i].history.samples
+  }
+}
+
+// The same readings leave the same samples, in whatever order and however often they come.
+pub proof fn order_is_ignored(
+  start: Shipment,
+  a: Shipment,
+  b: Shipment,
+  sent_to_a: [Reading],
+  sent_to_b: [Reading],
+) {
+  require a.is_update_of(start, sent_to_a), b.is_update_of(start, sent_to_b)
+  require every reading in sent_to_a { sent_to_b.has(reading) }
+  require every reading in sent_to_b { sent_to_a.has(reading) }
+
+  claim have_same_samples(a, b)
+
+  prove every i in 0..a.monitors.size {
+    a.monitors[i].history.samples == b.monitors[i].history.samples
+  } by {
+    prove a.monitors[i].history.keeps(b.monitors[i].history)
+    prove b.monitors[i].history.keeps(a.monitors[i].history)
+    histories_agree(a.monitors[i].history, b.monitors[i].history)
+  }
+}
+
+proof fn histories_agree(a: History, b: History) {
+  require a.keeps(b), b.keeps(a)
+
+  claim a.samples == b.samples
+
+  prove every sample in a.samples { b.samples.has(sample) }
+  prove every sample in b.samples { a.samples.has(sample) }
+
+  same_members_sorted(a.samples, b.samples, (x, y) => x.at < y.at)
+}
+
+// The answers depend only on the samples and the closings, and not on how they came about.
+pub proof fn same_samples_give_same_answers(a: Shipment, b: Shipment, option: Int, now: Int) {
+  require have_same_samples(a, b), a.has_closings_of(b), 0 <= option < a.rules.size
+
+  claim a.holds(option) == b.holds(option)
+  claim a.outlook(option) == b.outlook(option)
+  claim every warm: WarmReading { a.breaks(option).has(warm) == b.breaks(option).has(warm) }
+  claim every gap: Gap { a.gaps(option, now).has(gap) == b.gaps(option, now).has(gap) }
+
+  rule = a.rules[option]
+  prove every i in 0..a.monitors.size, time: Int {
+    a.monitors[i].allows(rule, time) == b.monitors[i].allows(rule, time)
+      and a.monitors[i].could_allow(rule, time) == b.monitors[i].could_allow(rule, time)
+  }
+
+  prove every end: Int {
+    a.is_met_at(rule, end) == b.is_met_at(rule, end)
+      and a.could_be_met_at(rule, end) == b.could_be_met_at(rule, end)
+  }
+
+  prove a.has_holds(rule, b.holds(option))
+  has_one_list_of_holds(a, rule, a.holds(option), b.holds(option))
+  prove a.has_outlook(rule, b.outlook(option))
+  has_one_outlook(a, rule, a.outlook(option), b.outlook(option))
+}
+
+proof fn has_one_list_of_holds(shipment: Shipment, rule: Rule, a: [Hold], b: [Hold]) {
+  require shipment.has_holds(rule, a), shipment.has_holds(rule, b)
+
+  claim a == b
+
+  prove every hold in a + b {
+    shipment.qualifies(rule, Period { start: hold.start, end: hold.end })
+  }
+
+  prove every hold in a { b.has(hold) }
+  prove every hold in b { a.has(hold) }
+
+  same_members_sorted(a, b, (x, y) => x.start < y.start)
+}
 
 // Whether no reading of a batch is for a second that has been closed.
 pub spec fn respects_closings(batch: [Reading], shipment: Shipment) -> Bool {
