@@ -27,6 +27,7 @@ pub type Tracker { shipment: Shipment, told: ToldBreaks = Set() }
 
 // Begins to follow a shipment. No hold can start before `starts_at`.
 export fn Tracker.new(starts_at: Int, probes: [Probe], options: [Option]) -> Tracker fails BadPlan {
+  claim succeeds == plan.is_good_plan(starts_at, probes, options)
   claim if succeeds {
     result.shipment.is_new(starts_at, probes, options) and result.told.is_empty()
   }
@@ -56,17 +57,14 @@ export fn Tracker.add(edit self, batch: [Reading]) -> Update {
     tell_of_outlook(result.events, old @shipment, @shipment, rule)
   }
 
+  claim are_refusals(result.refused, old @shipment, batch)
   claim are_in_order(result.events, @shipment.rules)
   claim tell_of_breaks(result.events, old @told, @told)
   claim if every reading in batch { (old @shipment).has_received(reading) } {
     identical(self, old self) and result.events.is_empty()
   }
 
-  var refused = List<Refusal>()
-  for index, reading in batch {
-    if @shipment.fault_in(reading) is some(reason) { refused.push(Refusal { index, reason }) }
-  }
-
+  refused = refusals(@shipment, batch)
   spec was = @shipment
   holds_before = List.filled_by(@shipment.rules.size, option => @shipment.holds(option))
   outlooks_before = @outlooks()
@@ -101,6 +99,28 @@ export fn Tracker.add(edit self, batch: [Reading]) -> Update {
   }
 
   Update { events: news, refused }
+}
+
+// Whether these name exactly the batch's bad readings, in order.
+spec fn are_refusals(refused: [Refusal], shipment: Shipment, batch: [Reading]) -> Bool {
+  (every i in 0..refused.size, j in 0..i { refused[j].index < refused[i].index })
+    and (every refusal in refused { 0 <= refusal.index < batch.size })
+    and every index, reading in batch {
+      shipment.accepts(reading) != any refusal in refused { refusal.index == index }
+    }
+}
+
+fn refusals(shipment: Shipment, batch: [Reading]) -> List<Refusal> {
+  claim are_refusals(result, shipment, batch)
+
+  var refused = List<Refusal>()
+  for index, reading in batch {
+    invariant are_refusals(refused, shipment, batch[..index])
+
+    if shipment.fault_in(reading) is some(reason) { refused.push(Refusal { index, reason }) }
+  }
+
+  refused
 }
 
 // Says that a probe has nothing more to send for any time up to and including `through`, so that

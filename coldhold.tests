@@ -87,6 +87,13 @@ test "bad readings are refused, and the rest of their batch is kept" {
   expect tracker.spans(strict) == [(100, 150)]
 }
 
+test "a reading at the very edge of what's allowed is used" {
+  var tracker = new_tracker()
+  expect tracker.add([reading(1, 100, -273_150), reading(1, 253_402_300_799, 500)]).refused == []
+  expect tracker.add([reading(1, 253_402_300_800, 500)]).refused
+    == [Refusal { index: 0, reason: :bad_time }]
+}
+
 test "a start that isn't a time is refused" {
   expect Tracker.new(each(-1, latest_time + 1), probes, options) fails :bad_start
 }

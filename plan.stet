@@ -2,7 +2,7 @@
 // gets an error and doesn't stop the caller's process.
 
 import ./rule { Rule }
-import ./units { Seconds, absolute_zero }
+import ./units { Seconds, absolute_zero, latest_time }
 
 pub data Probe {
   id: Int,
@@ -34,17 +34,37 @@ pub type BadPlan =
   | bad_duration(Int)
   | bad_max_gap(Int)
 
+pub spec fn are_good_probes(probes: [Probe]) -> Bool {
+  (any probe in probes { probe.is_required })
+    and every i in 0..probes.size, j in 0..i { probes[i].id != probes[j].id }
+}
+
+pub spec fn are_good_options(options: [Option]) -> Bool {
+  options.size > 0
+    and (every i in 0..options.size, j in 0..i { options[i].id != options[j].id })
+    and every option in options {
+      option.limit >= absolute_zero
+        and 1 <= option.duration <= latest_time
+        and 1 <= option.max_gap <= latest_time
+    }
+}
+
+pub spec fn is_good_plan(starts_at: Int, probes: [Probe], options: [Option]) -> Bool {
+  0 <= starts_at <= latest_time and are_good_probes(probes) and are_good_options(options)
+}
+
 pub fn check_probes(probes: [Probe]) fails BadPlan {
-  claim if succeeds { probes.any(probe => probe.is_required) }
-  claim if succeeds {
-    every i in 0..probes.size, j in 0..i { probes[i].id != probes[j].id }
-  }
+  claim succeeds == are_good_probes(probes)
 
   // With nothing to cover it, a hold would be complete before any reading had arrived.
   if not probes.any(probe => probe.is_required) { fail :no_required_probe }
 
   var seen = Set<Int>()
-  for probe in probes {
+  for done, probe in probes {
+    invariant every id in seen {
+      any i in 0..done { probes[i].id == id }
+    }
+
     if seen.has(probe.id) { fail :repeated_probe(probe.id) }
     seen.add(probe.id)
   }
@@ -61,14 +81,16 @@ pub spec fn are_rules_of(rules: [Rule], options: [Option]) -> Bool {
 
 pub fn rules_of(options: [Option]) -> List<Rule> fails BadPlan {
   claim if succeeds { are_rules_of(result, options) }
-  claim if succeeds {
-    every i in 0..options.size, j in 0..i { options[i].id != options[j].id }
-  }
+  claim succeeds == are_good_options(options)
 
   if options.is_empty() { fail :no_options }
 
   var seen = Set<Int>()
-  for option in options {
+  for done, option in options {
+    invariant every id in seen {
+      any i in 0..done { options[i].id == id }
+    }
+
     if seen.has(option.id) { fail :repeated_option(option.id) }
     seen.add(option.id)
   }

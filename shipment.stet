@@ -64,6 +64,7 @@ pub spec fn Shipment.is_new(self, starts_at: Int, probes: [Probe], options: [Opt
 }
 
 pub fn Shipment.new(starts_at: Int, probes: [Probe], options: [Option]) -> Shipment fails BadPlan {
+  claim succeeds == plan.is_good_plan(starts_at, probes, options)
   claim if succeeds { result.is_new(starts_at, probes, options) }
 
   start = Time.of(starts_at) else fail :bad_start
@@ -73,6 +74,8 @@ pub fn Shipment.new(starts_at: Int, probes: [Probe], options: [Option]) -> Shipm
 }
 
 pub fn Shipment.fault_in(self, reading: Reading) -> BadReading? {
+  claim (result is none) == @accepts(reading)
+
   if @find_probe(reading.probe) is none { return :unknown_probe }
   if not 0 <= reading.at <= latest_time { return :bad_time }
   if reading.at < @starts_at { return :before_start }
@@ -113,6 +116,10 @@ pub spec fn is_from(reading: Reading, probe: Probe, starts_at: Int) -> Bool {
   reading.probe == probe.id
     and starts_at <= reading.at <= latest_time
     and reading.temperature >= absolute_zero
+}
+
+pub spec fn Shipment.accepts(self, reading: Reading) -> Bool {
+  any monitor in @monitors { is_from(reading, monitor.probe, @starts_at) }
 }
 
 // Whether a reading's probe is on record as at least that warm at that time, with its offset added.
