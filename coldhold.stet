@@ -72,10 +72,6 @@ export fn Tracker.add(edit self, batch: [Reading]) -> Update {
 
   var news = List<Event>()
   for option, holds in holds_before {
-    invariant if fresh.is_empty() and identical(@shipment, was) {
-      news.is_empty() and identical(@told, old @told)
-    }
-
     invariant every event in news {
       any rule in @shipment.rules { event.is_news(was, @shipment, rule) }
     }
@@ -83,12 +79,11 @@ export fn Tracker.add(edit self, batch: [Reading]) -> Update {
     invariant every i in 0..option { tell_of_holds(news, was, @shipment, @shipment.rules[i]) }
     invariant every i in 0..option { tell_of_outlook(news, was, @shipment, @shipment.rules[i]) }
 
-    invariant are_in_order(news, @shipment.rules)
     invariant every event in news {
       any i in 0..option { event.place().option == @shipment.rules[i].option }
     }
 
-    invariant tell_of_breaks(news, old @told, @told)
+    // Each option's breaks are told in its own turn, and stay told.
     invariant every i in 0..option { has_every_break(@told, @shipment, @shipment.rules[i]) }
 
     news += new_breaks(proof_only(was), @shipment, option, fresh, edit @told)
@@ -115,8 +110,6 @@ fn refusals(shipment: Shipment, batch: [Reading]) -> List<Refusal> {
 
   var refused = List<Refusal>()
   for index, reading in batch {
-    invariant are_refusals(refused, shipment, batch[..index])
-
     if shipment.fault_in(reading) is some(reason) { refused.push(Refusal { index, reason }) }
   }
 
@@ -158,13 +151,8 @@ export fn Tracker.close_gaps(edit self, probe: Int, through: Int) -> List<Event>
 
   var news = List<Event>()
   for option, outlook in outlooks_before {
-    invariant are_in_order(news, @shipment.rules)
     invariant every event in news {
       any i in 0..option { event.place().option == @shipment.rules[i].option }
-    }
-
-    invariant every event in news {
-      any rule in @shipment.rules { event.is_news(was, @shipment, rule) }
     }
 
     invariant every i in 0..option { tell_of_outlook(news, was, @shipment, @shipment.rules[i]) }

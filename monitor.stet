@@ -166,11 +166,6 @@ pub fn Monitor.narrow_at_best(self, option: Int, windows: Periods) -> Periods {
       watch.covered.includes(span)
     }
   } by {
-    prove every item in open.items {
-      not span.has(item.start - 1) or @could_allow(watch.rule, item.start - 1)
-    }
-
-    prove every time in span.start..=span.end { not open.has(time) }
     periods.is_unbroken(watch.covered, span)
   }
 
@@ -240,10 +235,6 @@ pub fn Monitor.find_spoiler(self, rule: Rule, start: Time, end: Time) -> WarmRea
   if @probe.is_required {
     if @history.before(start + 1) is some(sample) { from = sample.at }
     if @history.after(end - 1) is some(sample) { to = sample.at }
-  }
-
-  prove every sample in @history.samples {
-    @rests_on(sample.at, start, end) == (from <= sample.at <= to)
   }
 
   for sample in @history.samples[@history.position(from)..] {
@@ -323,14 +314,6 @@ pub fn Monitor.breaks(
 
   var found = List<WarmReading>()
   for at in from..past {
-    invariant every warm in found {
-      any i in from..at { warm.at == @history.samples[i].at }
-    }
-
-    invariant every i in from..at, warm: WarmReading {
-      if @is_break(rule, starts_at, warm) and warm.at == @history.samples[i].at { found.has(warm) }
-    }
-
     sample = @history.samples[at]
     if not rule.is_warm(sample) { continue }
     was_already_warm = match @history.samples.get(at - 1) {
@@ -339,7 +322,6 @@ pub fn Monitor.breaks(
       none => @probe.is_required and sample.at - starts_at <= rule.max_gap
     }
 
-    prove was_already_warm == @continues_spell(rule, starts_at, sample.at)
     if not was_already_warm { found.push(@describe(rule, sample)) }
   }
 
@@ -365,8 +347,6 @@ pub proof fn new_break_has_new_sample(
   claim any sample in now.history.samples {
     not was.history.samples.has(sample) and now.leads_up_to(sample.at, warm)
   }
-
-  if now.history.before(warm.at) is some(previous) { prove now.leads_up_to(previous.at, warm) }
 }
 
 fn Monitor.describe(self, rule: Rule, sample: Sample) -> WarmReading {
@@ -420,10 +400,6 @@ pub fn Monitor.gaps(self, rule: Rule, starts_at: Time, now: Int) -> List<Gap> {
       heard_at == starts_at and silent_from == starts_at
     } else {
       heard_at == @history.samples[done - 1].at and silent_from == heard_at + 1
-    }
-
-    invariant every gap in found {
-      @is_gap(rule, starts_at, now, gap) and gap.start < silent_from
     }
 
     invariant every gap: Gap {

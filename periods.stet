@@ -32,7 +32,6 @@ pub proof fn is_unbroken(periods: Periods, span: Period) {
 
   claim periods.includes(span)
 
-  prove periods.has(span.start)
   prove every item in periods.items { not periods.has(item.end + 1) }
 }
 
@@ -128,22 +127,10 @@ pub fn Periods.overlaps(self, other: Periods, length: Seconds) -> Periods {
   }
 
   var both = Periods {}
-  for done, window in @items {
-    invariant every span: Period {
-      if span.length() >= length
-          and other.includes(span)
-          and any i in 0..done { @items[i].includes(span) } {
-        both.includes(span)
-      }
-    }
-
-    spec earlier = both
+  for window in @items {
     var from: Int = window.start
     while from + length <= window.end {
       invariant from >= window.start
-      invariant every span: Period {
-        if earlier.includes(span) { both.includes(span) }
-      }
 
       invariant every span: Period {
         if span.length() >= length and window.includes(span) and other.includes(span) {

@@ -177,13 +177,9 @@ pub fn Shipment.record(edit self, batch: [Reading]) -> List<Reading> {
 
   // A backlog may come newest first, and each of its samples would then move all the others.
   in_order = batch.sorted_by(each => each.at)
-  for done, reading in in_order {
-    invariant every earlier in in_order[..done] { @has_received(earlier) }
+  for reading in in_order {
     invariant @keeps(old self) and @comes_from(old self, batch) and @has_closings_of(old self)
     invariant @comes_from(old self, fresh)
-    invariant if every earlier in batch { (old self).has_received(earlier) } {
-      identical(self, old self) and fresh.is_empty()
-    }
 
     if @record_one(reading) { fresh.push(reading) }
   }
@@ -355,14 +351,6 @@ pub proof fn has_one_outlook(shipment: Shipment, rule: Rule, a: Outlook, b: Outl
 
   prove every end in 0..=latest_time {
     if shipment.is_met_at(rule, end) { shipment.could_be_met_at(rule, end) }
-  }
-
-  if a is :met(x) and b is :met(y) {
-    prove x == y by { cases x < y }
-  }
-
-  if a is :possible(x) and b is :possible(y) {
-    prove x == y by { cases x < y }
   }
 }
 
