@@ -7,7 +7,7 @@
 must not panic
 
 import ./events {
-  Event, ToldBreaks, are_in_order, hold_changes, new_breaks, outlook_change, has_every_break,
+  Event, ToldBreaks, are_in_order, has_every_break, hold_changes, new_breaks, outlook_change,
   tell_of_breaks, tell_of_holds, tell_of_outlook,
 }
 import ./monitor { Gap, WarmReading }
@@ -38,17 +38,22 @@ export fn Tracker.new(starts_at: Int, probes: [Probe], options: [Option]) -> Tra
 // Takes in readings, which may be late, out of order or repeated. A bad one is refused by itself,
 // since the rest of its batch may have the one that breaks a hold.
 export fn Tracker.add(edit self, batch: [Reading]) -> Update {
-  claim @shipment.is_update_of(old @shipment, batch)
+  // Just the good readings are taken in, and nothing is lost.
+  claim @shipment.is_update_of(old @shipment, batch) and @shipment.has_closings_of(old @shipment)
+  claim are_refusals(result.refused, old @shipment, batch)
   claim every earlier: Reading {
     if (old @shipment).has_received(earlier) { @shipment.has_received(earlier) }
   }
 
-  claim @shipment.has_closings_of(old @shipment)
+  // Each event is true, is news, and comes in its place.
   claim every event in result.events { event.is_sound(@shipment) }
+  claim are_in_order(result.events, @shipment.rules)
   claim every event in result.events {
     any rule in @shipment.rules { event.is_news(old @shipment, @shipment, rule) }
   }
 
+  // Nothing goes untold. For the breaks, that also takes Tracker's own claim.
+  claim tell_of_breaks(result.events, old @told, @told)
   claim every rule in @shipment.rules {
     tell_of_holds(result.events, old @shipment, @shipment, rule)
   }
@@ -57,9 +62,7 @@ export fn Tracker.add(edit self, batch: [Reading]) -> Update {
     tell_of_outlook(result.events, old @shipment, @shipment, rule)
   }
 
-  claim are_refusals(result.refused, old @shipment, batch)
-  claim are_in_order(result.events, @shipment.rules)
-  claim tell_of_breaks(result.events, old @told, @told)
+  // A repeat changes nothing.
   claim if every reading in batch { (old @shipment).has_received(reading) } {
     identical(self, old self) and result.events.is_empty()
   }

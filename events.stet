@@ -149,33 +149,83 @@ pub fn hold_changes(
   claim are_in_order_for(result, shipment.rules[option])
   claim tell_of_holds(result, was, shipment, shipment.rules[option])
 
-  spec rule = shipment.rules[option]
   after = shipment.holds(option)
+  lost_holds(was, shipment, option, before, after)
+    + gained_holds(was, shipment, option, before, after)
+}
+
+// Returns an event for each hold that was withdrawn or merged.
+fn lost_holds(
+  was: ProofOnly<Shipment>,
+  shipment: Shipment,
+  option: Int,
+  before: [Hold],
+  after: [Hold],
+) -> List<Event> {
+  require 0 <= option < shipment.rules.size
+
+  spec rule = shipment.rules[option]
+
+  proved require shipment.keeps(was), was.has_holds(rule, before), shipment.has_holds(rule, after)
+
+  claim every event in result {
+    event is :withdrawn(_) | :merged(_) and event.is_sound(shipment)
+  }
+
+  claim every event in result { event.is_news(was, shipment, rule) }
+  claim are_in_order_for(result, rule)
+  claim if before == after { result.is_empty() }
+  claim every start: Time {
+    if was.starts_hold(rule, start) and not shipment.starts_hold(rule, start) {
+      any event in result { event.tells_of_hold(shipment, rule, start) }
+    }
+  }
+
   proof holds_are_whole(was, rule, before)
   proof holds_are_whole(shipment, rule, after)
-
   lost = missing_from(after, before)
-  gone = lost.map(hold => fate_of(was, shipment, option, hold, after))
+  prove if before == after { lost.is_empty() }
   prove every hold in lost { not shipment.starts_hold(rule, hold.start) }
-  prove every i, hold in lost { gone[i].tells_of_hold(shipment, rule, hold.start) }
-  prove every event in gone { event.is_news(was, shipment, rule) }
   prove every start: Time {
     if was.starts_hold(rule, start) and not shipment.starts_hold(rule, start) {
-      any event in gone { event.tells_of_hold(shipment, rule, start) }
+      any hold in lost { hold.start == start }
     }
   }
 
-  gained = missing_from(before, after)
-  completed = gained.map(hold => Event.completed(hold))
-  prove every event in completed { event.is_news(was, shipment, rule) }
-  prove every start: Time {
+  news = lost.map(hold => fate_of(was, shipment, option, hold, after))
+  prove every i, hold in lost { news[i].tells_of_hold(shipment, rule, hold.start) }
+  news
+}
+
+// Returns an event for each hold that was completed.
+fn gained_holds(
+  was: ProofOnly<Shipment>,
+  shipment: Shipment,
+  option: Int,
+  before: [Hold],
+  after: [Hold],
+) -> List<Event> {
+  require 0 <= option < shipment.rules.size
+
+  spec rule = shipment.rules[option]
+
+  proved require was.has_holds(rule, before), shipment.has_holds(rule, after)
+
+  claim every event in result { event is :completed(_) and event.is_sound(shipment) }
+  claim every event in result { event.is_news(was, shipment, rule) }
+  claim are_in_order_for(result, rule)
+  claim if before == after { result.is_empty() }
+  claim every start: Time {
     if shipment.starts_hold(rule, start) and not was.starts_hold(rule, start) {
-      any event in completed { event.tells_of_hold(shipment, rule, start) }
+      any event in result { event.tells_of_hold(shipment, rule, start) }
     }
   }
 
-  prove are_in_order_for(gone, rule) and are_in_order_for(completed, rule)
-  gone + completed
+  proof holds_are_whole(was, rule, before)
+  proof holds_are_whole(shipment, rule, after)
+  gained = missing_from(before, after)
+  prove if before == after { gained.is_empty() }
+  gained.map(hold => Event.completed(hold))
 }
 
 // Says what became of a hold that isn't among `after`, which are the option's holds now.
@@ -201,9 +251,10 @@ fn fate_of(
     return :withdrawn(Withdrawal { hold, reading })
   }
 
-  // The batch that filled the gap may also have had a warm reading for the hold's last part.
   proof is_met_within_holds(shipment, shipment.rules[option], after, hold.met_at)
   whole = after[after.partition_point(each => each.end < hold.met_at)]
+
+  // The batch that filled the gap may also have had a warm reading for the hold's last part.
   :merged(Hold { ..hold, end: min(hold.end, whole.end) })
 }
 

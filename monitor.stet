@@ -1,5 +1,7 @@
 // Follows one probe, for every option.
 
+part proofs/monitor
+
 import ./history { History, Sample }
 import ./periods { Period, Periods }
 import ./plan { Probe }
@@ -245,38 +247,6 @@ pub fn Monitor.find_spoiler(self, rule: Rule, start: Time, end: Time) -> WarmRea
   none
 }
 
-// A warm sample that a hold rests on makes the hold false.
-pub proof fn spoiler_spoils(monitor: Monitor, rule: Rule, warm: WarmReading, start: Int, end: Int) {
-  require start <= end, monitor.has_warm(rule, warm), monitor.rests_on(warm.at, start, end)
-
-  claim not monitor.allows(rule, max(start, min(warm.at, end)))
-}
-
-// Nothing else does, since a cold sample only brings a second's neighbors closer.
-pub proof fn only_spoilers_spoil(
-  was: Monitor,
-  now: Monitor,
-  rule: Rule,
-  start: Time,
-  end: Time,
-  time: Int,
-) {
-  require now.probe == was.probe, now.history.keeps(was.history)
-  require start <= time <= end, was.allows(rule, time)
-  require every sample in now.history.samples {
-    if now.rests_on(sample.at, start, end) { sample.temperature <= rule.limit }
-  }
-
-  claim now.allows(rule, time)
-
-  if now.history.before(time + 1) is some(earlier) and now.history.after(time - 1) is some(later) {
-    if now.probe.is_required {
-      prove now.rests_on(earlier.at, start, end) and now.rests_on(later.at, start, end)
-      prove later.at - earlier.at <= rule.max_gap
-    }
-  }
-}
-
 // Whether a warm sample at this second would continue a warm spell, or the warmth of loading.
 pub spec fn Monitor.continues_spell(self, rule: Rule, starts_at: Int, at: Int) -> Bool {
   if every sample in @history.samples { sample.at >= at } {
@@ -331,22 +301,6 @@ pub fn Monitor.breaks(
 // Whether `at` is the second of a warm reading, or no sample lies between them.
 pub spec fn Monitor.leads_up_to(self, at: Int, warm: WarmReading) -> Bool {
   at <= warm.at and every sample in @history.samples { not at < sample.at < warm.at }
-}
-
-// A break can only appear if its own sample is new, or the one just before it is.
-pub proof fn new_break_has_new_sample(
-  was: Monitor,
-  now: Monitor,
-  rule: Rule,
-  starts_at: Int,
-  warm: WarmReading,
-) {
-  require now.probe == was.probe, now.history.keeps(was.history)
-  require now.is_break(rule, starts_at, warm), not was.is_break(rule, starts_at, warm)
-
-  claim any sample in now.history.samples {
-    not was.history.samples.has(sample) and now.leads_up_to(sample.at, warm)
-  }
 }
 
 fn Monitor.describe(self, rule: Rule, sample: Sample) -> WarmReading {

@@ -1,5 +1,7 @@
 // All of a shipment's probes, and the holds that their readings add up to.
 
+part proofs/shipment
+
 import ./history { Sample }
 import ./monitor {
   Gap, Monitor, WarmReading, new_break_has_new_sample, only_spoilers_spoil, spoiler_spoils,
@@ -306,17 +308,6 @@ pub spec fn Shipment.has_outlook(self, rule: Rule, outlook: Outlook) -> Bool {
   }
 }
 
-// An option is met at just those times that are far enough into one of its holds.
-pub proof fn is_met_within_holds(shipment: Shipment, rule: Rule, holds: [Hold], end: Int) {
-  require shipment.has_holds(rule, holds)
-
-  claim shipment.is_met_at(rule, end) == any hold in holds { hold.met_at <= end <= hold.end }
-
-  if shipment.is_met_at(rule, end) {
-    prove shipment.qualifies(rule, Period { start: end - rule.duration, end })
-  }
-}
-
 // Whether one of an option's holds starts at this second.
 pub spec fn Shipment.starts_hold(self, rule: Rule, start: Int) -> Bool {
   @is_met_at(rule, start + rule.duration) and not @is_met_at(rule, start + rule.duration - 1)
@@ -325,33 +316,6 @@ pub spec fn Shipment.starts_hold(self, rule: Rule, start: Int) -> Bool {
 // Whether it's one of an option's holds, at its full length.
 pub spec fn Shipment.is_hold(self, rule: Rule, hold: Hold) -> Bool {
   @bears_out(rule, hold) and @starts_hold(rule, hold.start) and not @is_met_at(rule, hold.end + 1)
-}
-
-pub proof fn holds_are_whole(shipment: Shipment, rule: Rule, holds: [Hold]) {
-  require shipment.has_holds(rule, holds)
-
-  claim every hold in holds { shipment.is_hold(rule, hold) }
-  claim every start: Time {
-    if shipment.starts_hold(rule, start) {
-      any hold in holds { hold.start == start }
-    }
-  }
-
-  prove every end in 0..=latest_time {
-    shipment.is_met_at(rule, end) == any hold in holds { hold.met_at <= end <= hold.end }
-  } by {
-    is_met_within_holds(shipment, rule, holds, end)
-  }
-}
-
-pub proof fn has_one_outlook(shipment: Shipment, rule: Rule, a: Outlook, b: Outlook) {
-  require shipment.has_outlook(rule, a), shipment.has_outlook(rule, b)
-
-  claim a == b
-
-  prove every end in 0..=latest_time {
-    if shipment.is_met_at(rule, end) { shipment.could_be_met_at(rule, end) }
-  }
 }
 
 pub fn Shipment.outlook(self, option: Int) -> Outlook {
@@ -484,23 +448,6 @@ pub fn Shipment.breaks(self, option: Int) -> List<WarmReading> {
 pub spec fn Shipment.is_near(self, reading: Reading, warm: WarmReading) -> Bool {
   reading.probe == warm.probe and any monitor in @monitors {
     monitor.probe.id == warm.probe and monitor.leads_up_to(reading.at, warm)
-  }
-}
-
-pub proof fn new_break_is_near(
-  was: Shipment,
-  now: Shipment,
-  fresh: [Reading],
-  rule: Rule,
-  warm: WarmReading,
-) {
-  require now.keeps(was), now.comes_from(was, fresh)
-  require now.is_break(rule, warm), not was.is_break(rule, warm)
-
-  claim any reading in fresh { now.is_near(reading, warm) }
-
-  if now.monitors.find_where(each => each.is_break(rule, now.starts_at, warm)) is some(i) {
-    new_break_has_new_sample(was.monitors[i], now.monitors[i], rule, now.starts_at, warm)
   }
 }
 

@@ -1,6 +1,8 @@
 // What one probe's samples mean for one option. It's brought up to date as each sample arrives, so
 // that a new reading doesn't cost a pass over the whole voyage.
 
+part proofs/watch
+
 import ./history { History, Sample }
 import ./periods { Period, Periods }
 import ./rule { Rule }
@@ -53,33 +55,6 @@ pub spec fn spans(rule: Rule, before: Sample?, sample: Sample, after: Sample?, t
 
   if time > sample.at { return after is some(later) and rule.bridges(sample, later) }
   not rule.is_warm(sample)
-}
-
-// A new sample settles whether the seconds beside it are covered, and changes no others.
-pub proof fn cover_changes_beside(
-  rule: Rule,
-  was: History,
-  now: History,
-  before: Sample?,
-  sample: Sample,
-  after: Sample?,
-  time: Int,
-) {
-  require now.is_update_of(was, sample)
-  require now.is_last_before(sample.at, before), now.is_first_after(sample.at, after)
-
-  claim if is_beside(before, sample, after, time) {
-    rule.covers(now.samples, time) == spans(rule, before, sample, after, time)
-  }
-
-  claim if not is_beside(before, sample, after, time) {
-    rule.covers(now.samples, time) == rule.covers(was.samples, time)
-  }
-
-  prove every other in was.samples { other.at == sample.at or now.samples.has(other) }
-  prove every other in now.samples {
-    other == sample or (other.at != sample.at and was.samples.has(other))
-  }
 }
 
 // Takes in a sample that has just been put in the history, between `before` and `after`.

@@ -1,0 +1,58 @@
+part of shipment
+
+// An option is met at just those times that are far enough into one of its holds.
+pub proof fn is_met_within_holds(shipment: Shipment, rule: Rule, holds: [Hold], end: Int) {
+  require shipment.has_holds(rule, holds)
+
+  claim shipment.is_met_at(rule, end) == any hold in holds { hold.met_at <= end <= hold.end }
+
+  if shipment.is_met_at(rule, end) {
+    prove shipment.qualifies(rule, Period { start: end - rule.duration, end })
+  }
+}
+
+// The list has each hold at its full length, and a hold for each start.
+pub proof fn holds_are_whole(shipment: Shipment, rule: Rule, holds: [Hold]) {
+  require shipment.has_holds(rule, holds)
+
+  claim every hold in holds { shipment.is_hold(rule, hold) }
+  claim every start: Time {
+    if shipment.starts_hold(rule, start) {
+      any hold in holds { hold.start == start }
+    }
+  }
+
+  prove every end in 0..=latest_time {
+    shipment.is_met_at(rule, end) == any hold in holds { hold.met_at <= end <= hold.end }
+  } by {
+    is_met_within_holds(shipment, rule, holds, end)
+  }
+}
+
+pub proof fn has_one_outlook(shipment: Shipment, rule: Rule, a: Outlook, b: Outlook) {
+  require shipment.has_outlook(rule, a), shipment.has_outlook(rule, b)
+
+  claim a == b
+
+  prove every end in 0..=latest_time {
+    if shipment.is_met_at(rule, end) { shipment.could_be_met_at(rule, end) }
+  }
+}
+
+// Looking near each fresh reading is enough to find every new break.
+pub proof fn new_break_is_near(
+  was: Shipment,
+  now: Shipment,
+  fresh: [Reading],
+  rule: Rule,
+  warm: WarmReading,
+) {
+  require now.keeps(was), now.comes_from(was, fresh)
+  require now.is_break(rule, warm), not was.is_break(rule, warm)
+
+  claim any reading in fresh { now.is_near(reading, warm) }
+
+  if now.monitors.find_where(each => each.is_break(rule, now.starts_at, warm)) is some(i) {
+    new_break_has_new_sample(was.monitors[i], now.monitors[i], rule, now.starts_at, warm)
+  }
+}
