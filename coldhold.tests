@@ -183,6 +183,13 @@ test "a merged hold doesn't run on through a warm reading that came in the same 
     == [:merged(strict_hold(130, 190)), :completed(strict_hold(100, 190))]
 }
 
+test "a warm reading just after a hold was met doesn't turn a merge into a withdrawal" {
+  var tracker = new_tracker()
+  _ = tracker.add(both_cold(100, 110) + both_cold(130, 180))
+  expect tracker.hold_news(both_cold(120, 120) + [reading(1, 181, 1500)])
+    == [:merged(strict_hold(130, 180)), :completed(strict_hold(100, 180))]
+}
+
 test "a merged hold doesn't take on the end of the one that it's now part of" {
   var tracker = new_tracker()
   _ = tracker.add(both_cold(100, 110) + both_cold(130, 180))
