@@ -49,7 +49,7 @@ hosts/c/demo.c is built the same way. It follows a voyage with three options and
 |-|-|
 | `completed` | A hold has lasted for its option's duration. |
 | `withdrawn` | A late reading, which comes with the event, shows that a completed hold was false. |
-| `merged` | A completed hold is now part of one that starts earlier. |
+| `merged` | A completed hold is still true, and is now part of one that starts earlier. |
 | `broken` | A probe went over an option's limit. |
 | `forecast` | An option's outlook changed. It's `met` at a time, `possible` at a time and no sooner, or `impossible`. |
 
@@ -58,20 +58,46 @@ A hold is known by its option and its start. dist/c/coldhold.h describes every f
 Free each result that has a list with its `coldhold_drop_…` function. Don't use a tracker from another thread while `add` or `close_gaps` runs. It keeps everything in memory and reads no clock, so after a restart, make a new one and send it the readings and closings again. Running out of memory aborts the process, unless the call is inside `coldhold_TRY`.
 
 ## What's proved
-- Every hold that's returned or announced as completed lasts for its option's duration, and doesn't start before the shipment does. No probe has a reading over the limit in it. At each second of it, every required probe's nearest readings on both sides are cold, and no more than `max_gap` apart.
-- Those are the readings that you sent, with their offsets added. No valid one is lost, except to a warmer one for the same probe and second, and none is made up.
+These hold for every plan and every series of calls. The claims are in coldhold.stet, and the laws about several calls are in proved.stet.
+
+**Readings**
+- The answers rest on the readings that you sent, with their offsets added. No valid one is lost, except to a warmer one for the same probe and second, and none is made up.
+- A plan, a reading or a closing is refused if it's bad, and never otherwise.
 - Sending readings again changes nothing, and gives no events.
-- An outlook of `met` rests on such a hold. One of `possible` never runs through a reading that's known to be over the limit.
-- No input makes the library panic.
+- The same readings and closings give the same holds, outlooks, breaks and gaps, in whatever order and batches the readings come. The events on the way do depend on the order.
+
+**Holds**
+- Every hold that's returned, or announced as completed or merged, lasts for its option's duration, and doesn't start before the shipment does. No probe has a reading over the limit in it. At each second of it, every required probe's nearest readings on both sides are cold, and no more than `max_gap` apart.
+- `holds` returns every such period, at its full length and earliest first.
+
+**Outlooks**
+- An outlook is `met` just when there's a hold, and gives the time at which the first was met.
+- If it's `possible`, a cold reading from each probe for every open second would meet the option at that time. No readings for open seconds would meet it sooner, or at all if it's `impossible`. A reading for a time that you've closed can still do so.
+- `close_gaps` closes that probe's seconds up to that time, and changes nothing else. No other call closes or reopens any.
+
+**Breaks and gaps**
+- `breaks` has the first reading of each warm spell, and `gaps` has each silence that's too long, with whether it's open. Both come earliest first, and have nothing else.
+
+**Events**
+- The call that gives a hold a new start announces it as completed.
+- The call that makes a completed hold false withdraws it, and names the first warm reading that the hold rested on. A hold that's still true is never withdrawn, and is announced as merged if it's now part of an earlier one.
+- Every break is announced, and only once. Every change of outlook is announced, with the new outlook.
+- There are no other events, and a call's events come in the order that NOTES.md gives.
+
+No input makes the library panic. No rule is left to a check at run time.
+
+## Where the proofs stop
+- They're about the Stet code, and take the claims of Stet's standard library as given. They don't cover time, memory or the calls from C.
+- They suppose that a probe can send a cold reading. One whose offset is so large that even absolute zero is over the limit never can, and the outlook may still be `possible`.
+- What counts as a hold, a break or a gap is written out in `spec fn`s, by the rules in NOTES.md. If one of those rules misreads a buyer's terms, the proofs do too.
 
 ## What's only tested
-These are compared with a slow model, on generated voyages:
-- Every hold that the readings support is found, at its full length.
-- The earliest time can be reached, and no sooner one can.
-- The breaks and the gaps are the right ones.
-- The order in which readings arrive doesn't change the holds, breaks, gaps or outlooks.
-- The events tell of every change, including each hold that's withdrawn.
+- Which reason is given for a refused plan or reading.
+- That `breaks` and `gaps` list nothing twice, and put those for the same second in the order of the plan's probes.
+- That a merged hold keeps the end that it had, where that's still true.
 
-Examples test which plans and readings are refused. test/hosts.sh runs the tests in C and the demo. It also sends 40 days of readings from 8 probes, one a minute each, in six ways. A reading then costs about 6 µs when they come singly and in order, and about 25 µs when the whole voyage comes newest first. The process stays under 50 MB.
+The answers and the events are also compared with a slow model that shares no code with the library or its claims. That's done on generated voyages of 30 and 300 seconds, with one to four probes and one to three options.
+
+test/hosts.sh runs the tests in C and the demo. It also sends 40 days of readings from 8 probes, one a minute each, in six ways. A reading then costs about 6 µs when they come singly and in order, and about 25 µs when the whole voyage comes newest first. The process stays under 50 MB.
 
 The library can't tell that a probe is stuck at a plausible value, or that its clock is wrong. Drop your probes' fault codes before you push readings, since one such as -127 °C would count as cold.
