@@ -79,6 +79,7 @@ export fn Tracker.add(edit self, batch: [Reading]) -> Update {
       any rule in @shipment.rules { event.is_news(was, @shipment, rule) }
     }
 
+    // The options that are done have been told in full.
     invariant every i in 0..option { tell_of_holds(news, was, @shipment, @shipment.rules[i]) }
     invariant every i in 0..option { tell_of_outlook(news, was, @shipment, @shipment.rules[i]) }
 

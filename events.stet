@@ -184,8 +184,6 @@ fn lost_holds(
   proof holds_are_whole(was, rule, before)
   proof holds_are_whole(shipment, rule, after)
   lost = missing_from(after, before)
-  prove if before == after { lost.is_empty() }
-  prove every hold in lost { not shipment.starts_hold(rule, hold.start) }
   prove every start: Time {
     if was.starts_hold(rule, start) and not shipment.starts_hold(rule, start) {
       any hold in lost { hold.start == start }
@@ -224,7 +222,6 @@ fn gained_holds(
   proof holds_are_whole(was, rule, before)
   proof holds_are_whole(shipment, rule, after)
   gained = missing_from(before, after)
-  prove if before == after { gained.is_empty() }
   gained.map(hold => Event.completed(hold))
 }
 

@@ -75,8 +75,10 @@ pub proof fn same_samples_give_same_answers(a: Shipment, b: Shipment, option: In
       and a.could_be_met_at(rule, end) == b.could_be_met_at(rule, end)
   }
 
-  // So each one's answers are right for the other too, and only one answer is right.
+  // So each one's holds are right for the other too, and only one list is right.
   has_one_list_of_holds(a, rule, a.holds(option), b.holds(option))
+
+  // The same goes for the outlook.
   has_one_outlook(a, rule, a.outlook(option), b.outlook(option))
 }
 

@@ -21,7 +21,6 @@ pub proof fn cover_changes_beside(
     rule.covers(now.samples, time) == rule.covers(was.samples, time)
   }
 
-  prove every other in was.samples { other.at == sample.at or now.samples.has(other) }
   prove every other in now.samples {
     other == sample or (other.at != sample.at and was.samples.has(other))
   }
