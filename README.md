@@ -80,7 +80,7 @@ These hold for every plan and every series of calls. The claims are in coldhold.
 
 **Events**
 - The call that gives a hold a new start announces it as completed.
-- The call that makes a completed hold false withdraws it, and names the first warm reading that the hold rested on. A hold that's still true is never withdrawn, and is announced as merged if it's now part of an earlier one.
+- The call that makes a completed hold false withdraws it, and names the first warm reading that the hold rested on. A hold that's still true from its start until it was met is never withdrawn, and is announced as merged if it's now part of an earlier one.
 - Every break is announced, and only once. Every change of outlook is announced, with the new outlook.
 - There are no other events, and a call's events come in the order that NOTES.md gives.
 
