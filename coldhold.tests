@@ -225,6 +225,17 @@ test "a warm reading after a long silence is a break, since a hold may have been
     == [over_strict(1, 111, 1500), over_strict(1, 122, 1500)]
 }
 
+test "a spare probe's warm reading is a break if it ends a hold, however long a gap may be" {
+  var tracker = Tracker.new(100, probes, [Option { ..options[0], max_gap: 1000 }])
+  _ = tracker.add([reading(3, 109, 1500)] + both_cold(100, 160))
+  expect tracker.spans(strict) == [(110, 160)]
+  expect tracker.break_news([reading(3, 161, 1500)]) == [over_strict(3, 161, 1500)]
+
+  // No hold fits between these two, so they're one spell.
+  expect tracker.break_news([reading(3, 212, 1500)]) == []
+  expect tracker.breaks(strict) == some([over_strict(3, 109, 1500), over_strict(3, 161, 1500)])
+}
+
 test "a late cold reading can reveal a break, but none is told twice" {
   var tracker = new_tracker()
   expect tracker.break_news([reading(1, 100, 1500), reading(1, 110, 1500)]) == []
