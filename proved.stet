@@ -195,3 +195,28 @@ proof fn allows_as_hoped(now: Monitor, later: Monitor, rule: Rule, time: Int) {
     }
   }
 }
+
+// No hold is ended in silence. A probe's first warm reading after an option was met is a break,
+// whatever counts as a warm spell.
+pub proof fn end_of_hold_is_break(
+  shipment: Shipment,
+  rule: Rule,
+  end: Int,
+  monitor: Monitor,
+  warm: WarmReading,
+) {
+  require shipment.is_met_at(rule, end), shipment.monitors.has(monitor)
+  require monitor.has_warm(rule, warm), end < warm.at
+  require every sample in monitor.history.samples {
+    if end < sample.at < warm.at { sample.temperature <= rule.limit }
+  }
+
+  claim shipment.is_break(rule, warm)
+
+  prove monitor.allows(rule, end)
+  prove every sample in monitor.history.samples {
+    if end - rule.duration <= sample.at <= end { monitor.allows(rule, sample.at) }
+  }
+
+  prove not monitor.continues_spell(rule, shipment.starts_at, warm.at)
+}
