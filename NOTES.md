@@ -13,13 +13,14 @@
 4. Fruit that did stay cold for long enough gets its hold, however late the readings come.
 5. The earliest time that's given for an option can really be reached, and no earlier one can.
 6. The daemon is told of every hold that's completed, and of every such hold that turns out to be false.
+7. A warm reading that ends a completed hold is always among the breaks.
 
 ## Other rules
 - A gap of exactly `max_gap` is allowed. Each option has its own, and a plan's options and offsets can't be changed later.
 - A hold is never stretched before a required probe's first reading, or past its last. A required probe's warm reading spoils the time out to its readings on each side. Another probe's spoils only its own second.
 - Of two readings from one probe for the same second, the warmer is kept. So a reading can't be corrected downward.
 - A reading is refused if its probe isn't in the plan, its time is before the start or after the year 9999, or it's below absolute zero. The rest of its batch is used.
-- A break is the first reading of a probe's warm spell, whether or not the other probes were cold, since their late readings could yet show that a hold was running. A warm reading continues a spell if the probe's previous one was warm and no more than `max_gap` earlier. A required probe's first reading isn't a break if it's within `max_gap` of the start, since fruit is often loaded warm.
+- A break is the first reading of a probe's warm spell, whether or not the other probes were cold, since their late readings could yet show that a hold was running. A warm reading continues a spell if the probe's previous one was warm and no more than `max_gap` earlier. For a probe that isn't required, there must also be no room for a whole hold between the two. A required probe's first reading isn't a break if it's within `max_gap` of the start, since fruit is often loaded warm.
 - Each break is announced once, and is never taken back. If a late reading shows that the spell began sooner, that one is announced too, and `breaks` lists only that one.
 - The earliest time supposes a cold reading for every second that isn't closed, so it may be in the past, or count from one second after a warm reading. Once an option is met, its outlook is the time of its first completed hold.
 - A gap between two readings is listed in full, even if the second is dated later than `now`.

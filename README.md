@@ -77,6 +77,7 @@ These hold for every plan and every series of calls. The claims are in coldhold.
 
 **Breaks and gaps**
 - `breaks` has the first reading of each warm spell, and `gaps` has each silence that's too long, with whether it's open. Both come earliest first, and have nothing else.
+- Each probe's first warm reading after a hold is a break, so no warm spell hides the reading that ended one.
 
 **Events**
 - The call that gives a hold a new start announces it as completed.

@@ -105,7 +105,9 @@ pub fn Model.breaks(self, option: Option) -> List<WarmReading> {
     probe = @probe(warm.probe)
     earlier = copy @timeline(probe)[..warm.at]
     match earlier.find_last_where(each => each is not none) {
-      some(last) => not is_warm(earlier[last], option) or warm.at > last + option.max_gap
+      some(last) => not is_warm(earlier[last], option)
+        or warm.at > last + option.max_gap
+        or (not probe.is_required and earlier[last + 1..].size > option.duration)
       none => not probe.is_required or warm.at > @starts_at + option.max_gap
     }
   })

@@ -256,6 +256,7 @@ pub spec fn Monitor.continues_spell(self, rule: Rule, starts_at: Int, at: Int) -
   any previous in @history.samples {
     at - rule.max_gap <= previous.at < at
       and previous.temperature > rule.limit
+      and (@probe.is_required or at - 1 < previous.at + 1 + rule.duration)
       and every other in @history.samples { not previous.at < other.at < at }
   }
 }
@@ -282,12 +283,20 @@ pub fn Monitor.breaks(
     if @is_break(rule, starts_at, warm) and warm.at == @history.samples[i].at { result.has(warm) }
   }
 
+  // A hold can run between two warm samples of a probe that isn't required. If there's room for a
+  // whole one, they're separate spells.
+  longest_pause: Int = if @probe.is_required {
+    rule.max_gap
+  } else {
+    min(rule.max_gap, rule.duration + 1)
+  }
+
   var found = List<WarmReading>()
   for at in from..past {
     sample = @history.samples[at]
     if not rule.is_warm(sample) { continue }
     was_already_warm = match @history.samples.get(at - 1) {
-      some(previous) => rule.is_warm(previous) and sample.at - previous.at <= rule.max_gap
+      some(previous) => rule.is_warm(previous) and sample.at - previous.at <= longest_pause
       // Fruit is often loaded warm, and no hold has begun until the required probes read cold.
       none => @probe.is_required and sample.at - starts_at <= rule.max_gap
     }
