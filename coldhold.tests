@@ -266,6 +266,16 @@ test "a required probe has gaps before, between and after its readings" {
   expect tracker.gaps(99, 142) is none
 }
 
+test "a reading that's dated after now doesn't make a gap, or keep one open" {
+  var tracker = new_tracker()
+  _ = tracker.add(both_cold(100, 120) + [reading(1, 5000, 500), reading(1, 9000, 500)])
+  expect tracker.strict_gaps(130) == []
+
+  _ = tracker.close_gaps(1, 131)
+  expect tracker.strict_gaps(131) == [(1, 121, 131, false), (2, 121, 131, true)]
+  expect tracker.strict_gaps(5000) == [(1, 121, 4999, true), (2, 121, 5000, true)]
+}
+
 test "a gap stays open until it's filled or closed, and closing can't be undone" {
   var tracker = new_tracker()
   _ = tracker.add(both_cold(100, 110) + both_cold(130, 150))
