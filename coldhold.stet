@@ -219,5 +219,10 @@ export fn Tracker.gaps(self, option: Int, now: Int) -> List<Gap>? {
     }
   }
 
+  // No probe is blamed for a silence that hasn't happened yet.
+  claim if result is some(gaps) {
+    every gap in gaps { gap.start <= gap.end <= now }
+  }
+
   @shipment.gaps(try @shipment.find_option(option), now)
 }

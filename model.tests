@@ -134,7 +134,6 @@ pub fn Model.outlook(self, option: Option) -> Outlook {
   :possible(first.met_at)
 }
 
-// `now` can't be earlier than any reading.
 pub fn Model.gaps(self, option: Option, now: Int) -> List<Gap> {
   var found = List<Gap>()
   for probe in @probes.filter(each => each.is_required) {

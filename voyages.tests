@@ -162,6 +162,27 @@ test "the answers are the model's, after every batch" (plan: Plan, pushes: List<
   short_voyage(plan, pushes).check_answers()
 }
 
+test "the gaps at any time are those of the readings up to then" (
+  plan: Plan,
+  pushes: List<(Push, Next)>,
+  now: Second,
+) {
+  voyage = short_voyage(plan, pushes)
+  var (tracker, truth) = voyage.begin()
+  for call in voyage.calls {
+    _ = tracker.add(call.batch)
+    truth.add(call.batch.filter(reading => reading.at <= now))
+    if call.closing is some((probe, through)) {
+      _ = tracker.close_gaps(probe, through)
+      truth.closings.push((probe, through))
+    }
+  }
+
+  for option in voyage.options {
+    expect tracker.gaps(option.id, now) == some(truth.gaps(option, now))
+  }
+}
+
 fn Voyage.check_backward(self) {
   var (tracker, truth) = @begin()
   for call in @calls.reversed() {
