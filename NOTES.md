@@ -23,7 +23,7 @@
 - A break is the first reading of a probe's warm spell, whether or not the other probes were cold, since their late readings could yet show that a hold was running. A warm reading continues a spell if the probe's previous one was warm and no more than `max_gap` earlier. For a probe that isn't required, there must also be no room for a whole hold between the two. A required probe's first reading isn't a break if it's within `max_gap` of the start, since fruit is often loaded warm.
 - Each break is announced once, and is never taken back. If a late reading shows that the spell began sooner, that one is announced too, and `breaks` lists only that one.
 - The earliest time supposes a cold reading for every second that isn't closed, so it may be in the past, or count from one second after a warm reading. Once an option is met, its outlook is the time of its first completed hold.
-- A gap between two readings is listed in full, even if the second is dated later than `now`.
+- `gaps` leaves out the readings that are dated after `now`, so no gap reaches past it.
 - Closing gaps can't be undone, and never changes a hold. A reading for a closed time is still used.
 - A batch's events are grouped by option, in the plan's order. Within an option come its breaks, then the holds that it lost or merged, then those that it completed, and then its forecast. Each of those comes earliest first.
 - A withdrawn hold is given as it stood before the batch. So is a merged one, except that it ends sooner if the batch also had a warm reading for its last part.

@@ -76,7 +76,7 @@ These hold for every plan and every series of calls. The claims are in coldhold.
 - `close_gaps` closes that probe's seconds up to that time, and changes nothing else. No other call closes or reopens any.
 
 **Breaks and gaps**
-- `breaks` has the first reading of each warm spell, and `gaps` has each silence that's too long, with whether it's open. Both come earliest first, and have nothing else.
+- `breaks` has the first reading of each warm spell, and `gaps` has each silence up to `now` that's too long, with whether it's open. Both come earliest first, and have nothing else.
 - Each probe's first warm reading after a hold is a break, so no warm spell hides the reading that ended one.
 
 **Events**

@@ -328,10 +328,11 @@ pub fn Monitor.close_gaps(edit self, through: Time) {
 }
 
 // Whether it's a whole silence of a required probe, and too long for an option. It's measured
-// between the samples on each side, or else from the shipment's start or until `now`.
+// between the samples on each side, or else from the shipment's start or until `now`. Samples that
+// are dated after `now` don't count.
 pub spec fn Monitor.is_gap(self, rule: Rule, starts_at: Int, now: Int, gap: Gap) -> Bool {
   follows_sample = @history.has_one_at(gap.start - 1)
-  is_last = every sample in @history.samples { sample.at < gap.start }
+  is_last = every sample in @history.samples { not gap.start <= sample.at <= now }
   from = if follows_sample { gap.start - 1 } else { starts_at }
   until = if is_last { now } else { gap.end + 1 }
 
@@ -339,7 +340,7 @@ pub spec fn Monitor.is_gap(self, rule: Rule, starts_at: Int, now: Int, gap: Gap)
     and gap.probe == @probe.id
     and gap.is_open == (gap.end >= @open_from)
     and (follows_sample or gap.start == starts_at)
-    and (if is_last { gap.end == now } else { @history.has_one_at(gap.end + 1) })
+    and (if is_last { gap.end == now } else { gap.end < now and @history.has_one_at(gap.end + 1) })
     and until - from > rule.max_gap
     and every sample in @history.samples { not gap.start <= sample.at <= gap.end }
 }
@@ -369,6 +370,7 @@ pub fn Monitor.gaps(self, rule: Rule, starts_at: Time, now: Int) -> List<Gap> {
       if @is_gap(rule, starts_at, now, gap) and gap.start < silent_from { found.has(gap) }
     }
 
+    if sample.at > now { break }
     if sample.at > heard_at + rule.max_gap { found.push(@gap(silent_from, sample.at - 1)) }
     (heard_at, silent_from) = (sample.at, sample.at + 1)
   }
