@@ -98,6 +98,17 @@ test "a start that isn't a time is refused" {
   expect Tracker.new(each(-1, latest_time + 1), probes, options) fails :bad_start
 }
 
+test "a plan is refused if a probe's offset puts every reading over an option's limit" {
+  is_required = each(true, false)
+  fourth = Probe { id: 4, offset: 274_150, is_required }
+  _ = Tracker.new(100, [probes[0], fourth], options)
+  expect Tracker.new(
+    100,
+    [probes[0], Probe { ..fourth, offset: 274_151 }],
+    options.reversed(),
+  ) fails _
+}
+
 fn strict_hold(start: Int, end: Int) -> Hold {
   Hold { option: strict, start, met_at: start + 50, end }
 }
