@@ -6,7 +6,7 @@ import ./monitor { Gap, Monitor, WarmReading }
 import ./periods { Period }
 import ./rule { Rule }
 import ./shipment { Hold, Outlook, has_one_outlook, Reading, Shipment, is_from }
-import ./units { latest_time }
+import ./units { Time, absolute_zero, latest_time }
 
 // Two calls leave the samples that one would have, with both of their batches. So this holds for
 // any number of calls, and a closing counts as an empty batch.
@@ -151,6 +151,24 @@ pub spec fn is_best_case(batch: [Reading], shipment: Shipment, rule: Rule, end: 
         }
       }
   }
+}
+
+// A reading at absolute zero from each probe, for every open second.
+pub spec fn coldest_batch(shipment: Shipment) -> [Reading] {
+  shipment.monitors.flat_map(monitor => coldest_readings(monitor, shipment.starts_at))
+}
+
+pub spec fn coldest_readings(monitor: Monitor, starts_at: Time) -> [Reading] {
+  range_list(max(monitor.open_from, starts_at), latest_time + 1)
+    .map(at => Reading { probe: monitor.probe.id, at, temperature: absolute_zero })
+}
+
+// Such a batch can always be sent, so the next law says something about every plan.
+pub proof fn best_case_can_come(shipment: Shipment, rule: Rule, end: Int) {
+  require shipment.rules.has(rule)
+
+  claim is_best_case(coldest_batch(shipment), shipment, rule, end)
+  claim respects_closings(coldest_batch(shipment), shipment)
 }
 
 // If those readings do come, an option is met at the time that its outlook gave.
