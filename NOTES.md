@@ -19,6 +19,7 @@
 - A gap of exactly `max_gap` is allowed. Each option has its own, and a plan's options and offsets can't be changed later.
 - A hold is never stretched before a required probe's first reading, or past its last. A required probe's warm reading spoils the time out to its readings on each side. Another probe's spoils only its own second.
 - Of two readings from one probe for the same second, the warmer is kept. So a reading can't be corrected downward.
+- A plan is refused if a probe's offset puts even absolute zero over an option's limit.
 - A reading is refused if its probe isn't in the plan, its time is before the start or after the year 9999, or it's below absolute zero. The rest of its batch is used.
 - A break is the first reading of a probe's warm spell, whether or not the other probes were cold, since their late readings could yet show that a hold was running. A warm reading continues a spell if the probe's previous one was warm and no more than `max_gap` earlier. For a probe that isn't required, there must also be no room for a whole hold between the two. A required probe's first reading isn't a break if it's within `max_gap` of the start, since fruit is often loaded warm.
 - Each break is announced once, and is never taken back. If a late reading shows that the spell began sooner, that one is announced too, and `breaks` lists only that one.

@@ -72,7 +72,7 @@ These hold for every plan and every series of calls. The claims are in coldhold.
 
 **Outlooks**
 - An outlook is `met` just when there's a hold, and gives the time at which the first was met.
-- If it's `possible`, a cold reading from each probe for every open second would meet the option at that time. No readings for open seconds would meet it sooner, or at all if it's `impossible`. A reading for a time that you've closed can still do so.
+- If it's `possible`, a cold reading from each probe for every open second would meet the option at that time, and every probe is able to send one. No readings for open seconds would meet it sooner, or at all if it's `impossible`. A reading for a time that you've closed can still do so.
 - `close_gaps` closes that probe's seconds up to that time, and changes nothing else. No other call closes or reopens any.
 
 **Breaks and gaps**
@@ -89,7 +89,6 @@ No input makes the library panic. No rule is left to a check at run time.
 
 ## Where the proofs stop
 - They're about the Stet code, and take the claims of Stet's standard library as given. They don't cover time, memory or the calls from C.
-- They suppose that a probe can send a cold reading. One whose offset is so large that even absolute zero is over the limit never can, and the outlook may still be `possible`.
 - What counts as a hold, a break or a gap is written out in `spec fn`s, by the rules in NOTES.md. If one of those rules misreads a buyer's terms, the proofs do too.
 
 ## What's only tested

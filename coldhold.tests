@@ -99,14 +99,11 @@ test "a start that isn't a time is refused" {
 }
 
 test "a plan is refused if a probe's offset puts every reading over an option's limit" {
-  is_required = each(true, false)
-  fourth = Probe { id: 4, offset: 274_150, is_required }
-  _ = Tracker.new(100, [probes[0], fourth], options)
-  expect Tracker.new(
-    100,
-    [probes[0], Probe { ..fourth, offset: 274_151 }],
-    options.reversed(),
-  ) fails _
+  highest = Probe { id: 4, offset: 274_150, is_required: each(true, false) }
+  _ = Tracker.new(100, [probes[0], highest], options)
+
+  too_high = Probe { ..highest, offset: 274_151 }
+  expect Tracker.new(100, [probes[0], too_high], options.reversed()) fails :bad_offset(4)
 }
 
 fn strict_hold(start: Int, end: Int) -> Hold {

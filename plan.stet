@@ -33,6 +33,8 @@ pub type BadPlan =
   | bad_limit(Int)
   | bad_duration(Int)
   | bad_max_gap(Int)
+  // The probe's offset puts even absolute zero over an option's limit.
+  | bad_offset(Int)
 
 pub spec fn are_good_probes(probes: [Probe]) -> Bool {
   (any probe in probes { probe.is_required })
@@ -49,8 +51,15 @@ pub spec fn are_good_options(options: [Option]) -> Bool {
     }
 }
 
+pub spec fn can_read_cold(probe: Probe, limit: Int) -> Bool {
+  absolute_zero + probe.offset <= limit
+}
+
 pub spec fn is_good_plan(starts_at: Int, probes: [Probe], options: [Option]) -> Bool {
-  0 <= starts_at <= latest_time and are_good_probes(probes) and are_good_options(options)
+  0 <= starts_at <= latest_time
+    and are_good_probes(probes)
+    and are_good_options(options)
+    and every probe in probes, option in options { can_read_cold(probe, option.limit) }
 }
 
 pub fn check_probes(probes: [Probe]) fails BadPlan {
@@ -103,4 +112,14 @@ fn rule_of(option: Option) -> Rule fails BadPlan {
   duration = Seconds.of(option.duration) else fail :bad_duration(option.id)
   max_gap = Seconds.of(option.max_gap) else fail :bad_max_gap(option.id)
   Rule { option: option.id, limit: option.limit, duration, max_gap }
+}
+
+// A probe that can never read cold would leave the caller waiting for a time that can't be reached.
+pub fn check_offsets(probes: [Probe], rules: [Rule]) fails BadPlan {
+  claim succeeds == every probe in probes, rule in rules { can_read_cold(probe, rule.limit) }
+
+  for probe in probes {
+    coldest = absolute_zero + Int(probe.offset)
+    if rules.any(rule => coldest > rule.limit) { fail :bad_offset(probe.id) }
+  }
 }

@@ -169,6 +169,15 @@ pub proof fn best_case_can_come(shipment: Shipment, rule: Rule, end: Int) {
 
   claim is_best_case(coldest_batch(shipment), shipment, rule, end)
   claim respects_closings(coldest_batch(shipment), shipment)
+
+  prove every monitor in shipment.monitors, at in max(
+    monitor.open_from, shipment.starts_at,
+  )..=latest_time {
+    coldest_batch(shipment).has(Reading { probe: monitor.probe.id, at, temperature: absolute_zero })
+  } by {
+    first = max(monitor.open_from, shipment.starts_at)
+    prove coldest_readings(monitor, shipment.starts_at)[at - first].at == at
+  }
 }
 
 // If those readings do come, an option is met at the time that its outlook gave.

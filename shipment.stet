@@ -54,6 +54,7 @@ pub type Shipment {
   claim every i in 0..@monitors.size, j in 0..i { @monitors[i].probe.id != @monitors[j].probe.id }
   claim every i in 0..@rules.size, j in 0..i { @rules[i].option != @rules[j].option }
   claim every monitor in @monitors, sample in monitor.history.samples { sample.at >= @starts_at }
+  claim every monitor in @monitors, rule in @rules { plan.can_read_cold(monitor.probe, rule.limit) }
 
 // Whether it has exactly this plan, and no readings or closings yet.
 pub spec fn Shipment.is_new(self, starts_at: Int, probes: [Probe], options: [Option]) -> Bool {
@@ -72,6 +73,7 @@ pub fn Shipment.new(starts_at: Int, probes: [Probe], options: [Option]) -> Shipm
   start = Time.of(starts_at) else fail :bad_start
   plan.check_probes(probes)
   rules = plan.rules_of(options)
+  plan.check_offsets(probes, rules)
   Shipment { starts_at: start, rules, monitors: probes.map(probe => Monitor.new(probe, rules)) }
 }
 
