@@ -62,7 +62,7 @@ These hold for every plan and every series of calls. The claims are in coldhold.
 
 **Readings**
 - The answers rest on the readings that you sent, with their offsets added. No valid one is lost, except to a warmer one for the same probe and second, and none is made up.
-- A plan, a reading or a closing is refused if it's bad, and never otherwise.
+- A plan, a reading or a closing is refused if it's bad, and never otherwise. The reason that's given is true of it.
 - Sending readings again changes nothing, and gives no events.
 - The same readings and closings give the same holds, outlooks, breaks and gaps, in whatever order and batches the readings come. The events on the way do depend on the order.
 
@@ -92,7 +92,6 @@ No input makes the library panic. No rule is left to a check at run time.
 - What counts as a hold, a break or a gap is written out in `spec fn`s, by the rules in NOTES.md. If one of those rules misreads a buyer's terms, the proofs do too.
 
 ## What's only tested
-- Which reason is given for a refused plan or reading.
 - That `breaks` and `gaps` list nothing twice, and put those for the same second in the order of the plan's probes.
 - That a merged hold keeps the end that it had, where that's still true.
 

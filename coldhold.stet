@@ -28,6 +28,7 @@ pub type Tracker { shipment: Shipment, told: ToldBreaks = Set() }
 // Begins to follow a shipment. No hold can start before `starts_at`.
 export fn Tracker.new(starts_at: Int, probes: [Probe], options: [Option]) -> Tracker fails BadPlan {
   claim succeeds == plan.is_good_plan(starts_at, probes, options)
+  claim if fails BadPlan(reason) { reason.is_true_of(starts_at, probes, options) }
   claim if succeeds {
     result.shipment.is_new(starts_at, probes, options) and result.told.is_empty()
   }
@@ -100,10 +101,12 @@ export fn Tracker.add(edit self, batch: [Reading]) -> Update {
   Update { events: news, refused }
 }
 
-// Whether these name exactly the batch's bad readings, in order.
+// Whether these name exactly the batch's bad readings, in order, and each with a true reason.
 spec fn are_refusals(refused: [Refusal], shipment: Shipment, batch: [Reading]) -> Bool {
   (every i in 0..refused.size, j in 0..i { refused[j].index < refused[i].index })
-    and (every refusal in refused { 0 <= refusal.index < batch.size })
+    and (every refusal in refused {
+      0 <= refusal.index < batch.size and shipment.is_fault(batch[refusal.index], refusal.reason)
+    })
     and every index, reading in batch {
       shipment.accepts(reading) != any refusal in refused { refusal.index == index }
     }

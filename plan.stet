@@ -62,6 +62,30 @@ pub spec fn is_good_plan(starts_at: Int, probes: [Probe], options: [Option]) -> 
     and every probe in probes, option in options { can_read_cold(probe, option.limit) }
 }
 
+pub spec fn BadPlan.is_true_of(self, starts_at: Int, probes: [Probe], options: [Option]) -> Bool {
+  match self {
+    :bad_start => starts_at < 0 or starts_at > latest_time
+    :no_required_probe => every probe in probes { not probe.is_required }
+    :no_options => options.is_empty()
+    :repeated_probe(id) => any i in 0..probes.size, j in 0..i {
+      probes[i].id == id and probes[j].id == id
+    }
+    :repeated_option(id) => any i in 0..options.size, j in 0..i {
+      options[i].id == id and options[j].id == id
+    }
+    :bad_limit(id) => any option in options { option.id == id and option.limit < absolute_zero }
+    :bad_duration(id) => any option in options {
+      option.id == id and not 1 <= option.duration <= latest_time
+    }
+    :bad_max_gap(id) => any option in options {
+      option.id == id and not 1 <= option.max_gap <= latest_time
+    }
+    :bad_offset(id) => any probe in probes, option in options {
+      probe.id == id and not can_read_cold(probe, option.limit)
+    }
+  }
+}
+
 pub fn check_probes(probes: [Probe]) fails BadPlan {
   claim succeeds == are_good_probes(probes)
 

@@ -68,6 +68,7 @@ pub spec fn Shipment.is_new(self, starts_at: Int, probes: [Probe], options: [Opt
 
 pub fn Shipment.new(starts_at: Int, probes: [Probe], options: [Option]) -> Shipment fails BadPlan {
   claim succeeds == plan.is_good_plan(starts_at, probes, options)
+  claim if fails BadPlan(reason) { reason.is_true_of(starts_at, probes, options) }
   claim if succeeds { result.is_new(starts_at, probes, options) }
 
   start = Time.of(starts_at) else fail :bad_start
@@ -77,8 +78,19 @@ pub fn Shipment.new(starts_at: Int, probes: [Probe], options: [Option]) -> Shipm
   Shipment { starts_at: start, rules, monitors: probes.map(probe => Monitor.new(probe, rules)) }
 }
 
+// Whether a reason is true of a reading.
+pub spec fn Shipment.is_fault(self, reading: Reading, reason: BadReading) -> Bool {
+  match reason {
+    :unknown_probe => not @has_probe(reading.probe)
+    :bad_time => reading.at < 0 or reading.at > latest_time
+    :before_start => 0 <= reading.at < @starts_at
+    :below_absolute_zero => reading.temperature < absolute_zero
+  }
+}
+
 pub fn Shipment.fault_in(self, reading: Reading) -> BadReading? {
   claim (result is none) == @accepts(reading)
+  claim if result is some(reason) { @is_fault(reading, reason) }
 
   if @find_probe(reading.probe) is none { return :unknown_probe }
   if not 0 <= reading.at <= latest_time { return :bad_time }
