@@ -81,7 +81,7 @@ These hold for every plan and every series of calls. The claims are in coldhold.
 
 **Events**
 - The call that gives a hold a new start announces it as completed.
-- The call that makes a completed hold false withdraws it, and names the first warm reading that the hold rested on. A hold that's still true from its start until it was met is never withdrawn, and is announced as merged if it's now part of an earlier one.
+- The call that makes a completed hold false withdraws it, and names the first warm reading that the hold rested on. A hold that's still true from its start until it was met is never withdrawn, and is announced as merged if it's now part of an earlier one. It then keeps as much of its old length as is still true.
 - Every break is announced, and only once. Every change of outlook is announced, with the new outlook.
 - There are no other events, and a call's events come in the order that NOTES.md gives.
 
@@ -93,7 +93,6 @@ No input makes the library panic. No rule is left to a check at run time.
 
 ## What's only tested
 - That `breaks` and `gaps` list nothing twice, and put those for the same second in the order of the plan's probes.
-- That a merged hold keeps the end that it had, where that's still true.
 
 The answers and the events are also compared with a slow model that shares no code with the library or its claims. That's done on generated voyages of 30 and 300 seconds, with one to four probes and one to three options.
 

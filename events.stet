@@ -56,10 +56,17 @@ pub spec fn Event.is_news(self, was: Shipment, now: Shipment, rule: Rule) -> Boo
     :merged(hold) => hold.option == rule.option
       and was.starts_hold(rule, hold.start)
       and not now.starts_hold(rule, hold.start)
+      and is_kept_part(hold, was, now, rule)
     :broken(warm) => warm.option == rule.option
     :forecast(forecast) =>
       forecast.option == rule.option and not was.has_outlook(rule, forecast.outlook)
   }
+}
+
+// Whether a merged hold ends where it did before, or else as late as is still true.
+pub spec fn is_kept_part(hold: Hold, was: Shipment, now: Shipment, rule: Rule) -> Bool {
+  was.bears_out(rule, hold)
+    and not (was.is_met_at(rule, hold.end + 1) and now.is_met_at(rule, hold.end + 1))
 }
 
 // Whether the events tell of each of an option's holds that began, became false or was merged.
@@ -234,10 +241,11 @@ fn fate_of(
   after: [Hold],
 ) -> Event {
   require 0 <= option < shipment.rules.size
-  proved require shipment.keeps(was), was.bears_out(shipment.rules[option], hold)
+  proved require shipment.keeps(was), was.is_hold(shipment.rules[option], hold)
   proved require shipment.has_holds(shipment.rules[option], after)
 
   claim result.is_sound(shipment)
+  claim if result is :merged(kept) { is_kept_part(kept, was, shipment, shipment.rules[option]) }
   claim if shipment.is_met_at(shipment.rules[option], hold.met_at) {
     result is :merged(kept) and kept.option == hold.option and kept.start == hold.start
   } else {
@@ -249,6 +257,7 @@ fn fate_of(
   }
 
   proof is_met_within_holds(shipment, shipment.rules[option], after, hold.met_at)
+  proof holds_are_whole(shipment, shipment.rules[option], after)
   whole = after[after.partition_point(each => each.end < hold.met_at)]
 
   // The batch that filled the gap may also have had a warm reading for the hold's last part.
