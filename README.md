@@ -76,7 +76,7 @@ These hold for every plan and every series of calls. The claims are in coldhold.
 - `close_gaps` closes that probe's seconds up to that time, and changes nothing else. No other call closes or reopens any.
 
 **Breaks and gaps**
-- `breaks` has the first reading of each warm spell, and `gaps` has each silence up to `now` that's too long, with whether it's open. Both come earliest first, and have nothing else.
+- `breaks` has the first reading of each warm spell, and `gaps` has each silence up to `now` that's too long, with whether it's open. Both have nothing else and nothing twice. They come earliest first, and then in the order of the plan's probes.
 - Each probe's first warm reading after a hold is a break, so no warm spell hides the reading that ended one.
 
 **Events**
@@ -91,9 +91,7 @@ No input makes the library panic. No rule is left to a check at run time.
 - They're about the Stet code, and take the claims of Stet's standard library as given. They don't cover time, memory or the calls from C.
 - What counts as a hold, a break or a gap is written out in `spec fn`s, by the rules in NOTES.md. If one of those rules misreads a buyer's terms, the proofs do too.
 
-## What's only tested
-- That `breaks` and `gaps` list nothing twice, and put those for the same second in the order of the plan's probes.
-
+## What's tested
 The answers and the events are also compared with a slow model that shares no code with the library or its claims. That's done on generated voyages of 30 and 300 seconds, with one to four probes and one to three options.
 
 test/hosts.sh runs the tests in C and the demo. It also sends 40 days of readings from 8 probes, one a minute each, in six ways. A reading then costs about 6 µs when they come singly and in order, and about 25 µs when the whole voyage comes newest first. The process stays under 50 MB.

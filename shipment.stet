@@ -439,10 +439,20 @@ pub spec fn Shipment.is_break(self, rule: Rule, warm: WarmReading) -> Bool {
   any monitor in @monitors { monitor.is_break(rule, @starts_at, warm) }
 }
 
-// Whether these are exactly an option's breaks, earliest first.
+// Whether one probe comes before another in the plan.
+pub spec fn Shipment.lists_before(self, first: Int, second: Int) -> Bool {
+  any i in 0..@monitors.size, j in 0..i {
+    @monitors[j].probe.id == first and @monitors[i].probe.id == second
+  }
+}
+
+// Whether these are exactly an option's breaks, each once, by time and then by probe.
 pub spec fn Shipment.has_breaks(self, rule: Rule, breaks: [WarmReading]) -> Bool {
   (every warm: WarmReading { breaks.has(warm) == @is_break(rule, warm) })
-    and every i in 0..breaks.size, j in 0..i { breaks[j].at <= breaks[i].at }
+    and every i in 0..breaks.size, j in 0..i {
+      breaks[j].at < breaks[i].at
+        or (breaks[j].at == breaks[i].at and @lists_before(breaks[j].probe, breaks[i].probe))
+    }
 }
 
 // Returns the readings that broke holds for the option at this position, earliest first.
@@ -451,11 +461,33 @@ pub fn Shipment.breaks(self, option: Int) -> List<WarmReading> {
 
   claim @has_breaks(@rules[option], result)
 
-  @monitors
-    .flat_map(
-      monitor => monitor.breaks(@rules[option], @starts_at, 0, monitor.history.samples.size)
-    )
-    .sorted_by(reading => reading.at)
+  rule = @rules[option]
+  var found = List<WarmReading>()
+  for done, monitor in @monitors {
+    invariant every warm in found {
+      any i in 0..done { @monitors[i].is_break(rule, @starts_at, warm) }
+    }
+
+    invariant every i in 0..done, warm: WarmReading {
+      if @monitors[i].is_break(rule, @starts_at, warm) { found.has(warm) }
+    }
+
+    invariant every i in 0..found.size, j in 0..i {
+      if found[j].at == found[i].at { @lists_before(found[j].probe, found[i].probe) }
+    }
+
+    found += monitor.breaks(rule, @starts_at, 0, monitor.history.samples.size)
+  }
+
+  spec by_probe = found
+  sorted = found.sorted_by(reading => reading.at)
+  prove every i in 0..sorted.size, j in 0..i {
+    if sorted[j].at == sorted[i].at { @lists_before(sorted[j].probe, sorted[i].probe) }
+  } by {
+    tied_items_kept_order(sorted, by_probe, j, i, (a, b) => a.at < b.at)
+  }
+
+  sorted
 }
 
 // Whether a warm reading is for the same probe as `reading`, and is that one or the next.
@@ -503,11 +535,15 @@ pub fn Shipment.close_gaps(edit self, probe: Int, through: Int) fails BadClosing
   @monitors[at].close_gaps(time)
 }
 
-// Whether these are exactly an option's gaps, earliest first.
+// Whether these are exactly an option's gaps, each once, by start and then by probe.
 pub spec fn Shipment.has_gaps(self, rule: Rule, now: Int, gaps: [Gap]) -> Bool {
   (every gap: Gap {
     gaps.has(gap) == any monitor in @monitors { monitor.is_gap(rule, @starts_at, now, gap) }
-  }) and every i in 0..gaps.size, j in 0..i { gaps[j].start <= gaps[i].start }
+  })
+    and every i in 0..gaps.size, j in 0..i {
+      gaps[j].start < gaps[i].start
+        or (gaps[j].start == gaps[i].start and @lists_before(gaps[j].probe, gaps[i].probe))
+    }
 }
 
 // Returns the gaps that are too long for the option at this position, earliest first.
@@ -517,14 +553,30 @@ pub fn Shipment.gaps(self, option: Int, now: Int) -> List<Gap> {
   claim @has_gaps(@rules[option], now, result)
 
   rule = @rules[option]
-  found = @monitors.flat_map(monitor => monitor.gaps(rule, @starts_at, now))
-  prove every gap in found {
-    any monitor in @monitors { monitor.is_gap(rule, @starts_at, now, gap) }
+  var found = List<Gap>()
+  for done, monitor in @monitors {
+    invariant every gap in found {
+      any i in 0..done { @monitors[i].is_gap(rule, @starts_at, now, gap) }
+    }
+
+    invariant every i in 0..done, gap: Gap {
+      if @monitors[i].is_gap(rule, @starts_at, now, gap) { found.has(gap) }
+    }
+
+    invariant every i in 0..found.size, j in 0..i {
+      if found[j].start == found[i].start { @lists_before(found[j].probe, found[i].probe) }
+    }
+
+    found += monitor.gaps(rule, @starts_at, now)
   }
 
-  prove every monitor in @monitors, gap: Gap {
-    if monitor.is_gap(rule, @starts_at, now, gap) { found.has(gap) }
+  spec by_probe = found
+  sorted = found.sorted_by(gap => gap.start)
+  prove every i in 0..sorted.size, j in 0..i {
+    if sorted[j].start == sorted[i].start { @lists_before(sorted[j].probe, sorted[i].probe) }
+  } by {
+    tied_items_kept_order(sorted, by_probe, j, i, (a, b) => a.start < b.start)
   }
 
-  found.sorted_by(gap => gap.start)
+  sorted
 }
