@@ -61,8 +61,8 @@ pub proof fn same_samples_give_same_answers(a: Shipment, b: Shipment, option: In
 
   claim a.holds(option) == b.holds(option)
   claim a.outlook(option) == b.outlook(option)
-  claim every warm: WarmReading { a.breaks(option).has(warm) == b.breaks(option).has(warm) }
-  claim every gap: Gap { a.gaps(option, now).has(gap) == b.gaps(option, now).has(gap) }
+  claim a.breaks(option) == b.breaks(option)
+  claim a.gaps(option, now) == b.gaps(option, now)
 
   rule = a.rules[option]
   prove every i in 0..a.monitors.size, time: Int {
@@ -78,8 +78,39 @@ pub proof fn same_samples_give_same_answers(a: Shipment, b: Shipment, option: In
   // So each one's holds are right for the other too, and only one list is right.
   has_one_list_of_holds(a, rule, a.holds(option), b.holds(option))
 
-  // The same goes for the outlook.
+  // The same goes for the other answers.
   has_one_outlook(a, rule, a.outlook(option), b.outlook(option))
+  has_one_list_of_breaks(a, rule, a.breaks(option), b.breaks(option))
+  has_one_list_of_gaps(a, rule, now, a.gaps(option, now), b.gaps(option, now))
+}
+
+proof fn has_one_list_of_breaks(
+  shipment: Shipment,
+  rule: Rule,
+  a: [WarmReading],
+  b: [WarmReading],
+) {
+  require shipment.has_breaks(rule, a), shipment.has_breaks(rule, b)
+
+  claim a == b
+
+  same_members_sorted(
+    a,
+    b,
+    (x, y) => x.at < y.at or (x.at == y.at and shipment.lists_before(x.probe, y.probe)),
+  )
+}
+
+proof fn has_one_list_of_gaps(shipment: Shipment, rule: Rule, now: Int, a: [Gap], b: [Gap]) {
+  require shipment.has_gaps(rule, now, a), shipment.has_gaps(rule, now, b)
+
+  claim a == b
+
+  same_members_sorted(
+    a,
+    b,
+    (x, y) => x.start < y.start or (x.start == y.start and shipment.lists_before(x.probe, y.probe)),
+  )
 }
 
 proof fn has_one_list_of_holds(shipment: Shipment, rule: Rule, a: [Hold], b: [Hold]) {
