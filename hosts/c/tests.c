@@ -1,4 +1,5 @@
 // Tests the library through its C header.
+#include <pthread.h>
 #include <stdio.h>
 #include <stdlib.h>
 #include "coldhold.h"
@@ -121,6 +122,10 @@ static void bad_input_is_reported(void) {
   endless.duration = INT64_MAX;
   coldhold_BadPlan fault = make(START, endless).failed;
   EXPECT(fault.kind == coldhold_BadPlan_bad_duration && fault.bad_duration == FORTNIGHT);
+  coldhold_Probe miscalibrated = {.id = 5, .offset = INT32_MAX, .is_required = true};
+  fault = coldhold_Tracker_new(START, (coldhold_ProbeSlice){&miscalibrated, 1},
+                               (coldhold_OptionSlice){options, COUNT(options)}).failed;
+  EXPECT(fault.kind == coldhold_BadPlan_bad_offset && fault.bad_offset == 5);
 
   coldhold_Tracker tracker = new_tracker();
   coldhold_Reading batch[] = {
@@ -141,10 +146,52 @@ static void bad_input_is_reported(void) {
   coldhold_drop_Tracker(&tracker);
 }
 
+// Follows a shipment of its own, and between batches asks about one that other threads ask about.
+static void *follow_and_ask(void *shared) {
+  coldhold_Tracker own = new_tracker();
+  for (int hour = 0; hour < 5000; hour++) {
+    discard(add_cold(&own, hour, hour));
+    EXPECT(count_holds(&own) == (hour >= 14 * 24));
+    EXPECT(count_holds(shared) == 1);
+    EXPECT(coldhold_Tracker_outlook(shared, FORTNIGHT).value.met == START + 14 * DAY);
+  }
+  coldhold_drop_Tracker(&own);
+  return NULL;
+}
+
+static void threads_share_a_tracker_that_none_changes(void) {
+  coldhold_Tracker shared = new_tracker();
+  discard(add_cold(&shared, 0, 340));
+
+  pthread_t threads[4];
+  for (size_t i = 0; i < COUNT(threads); i++) EXPECT(pthread_create(&threads[i], NULL, follow_and_ask, &shared) == 0);
+  for (size_t i = 0; i < COUNT(threads); i++) EXPECT(pthread_join(threads[i], NULL) == 0);
+  coldhold_drop_Tracker(&shared);
+}
+
+static void running_out_of_memory_loses_only_the_heap(void) {
+  coldhold_Tracker other = new_tracker();
+  discard(add_cold(&other, 0, 340));
+
+  coldhold_Heap heap = {.limit = 100000};
+  coldhold_Tracker tracker;
+  EXPECT(coldhold_TRY(&heap, tracker = new_tracker()) == coldhold_RETURNED);
+  volatile int hour = 0;
+  while (coldhold_TRY(&heap, discard(add_cold(&tracker, hour, hour))) == coldhold_RETURNED) {
+    EXPECT(++hour < 100000);
+  }
+
+  EXPECT(hour > 0 && coldhold_TRY(&heap, count_holds(&tracker)) == coldhold_HEAP_LOST);
+  EXPECT(count_holds(&other) == 1);
+  coldhold_drop_Tracker(&other);
+}
+
 int main(void) {
   a_late_batch_completes_a_hold();
   a_late_warm_reading_withdraws_a_hold_once();
   closing_a_gap_puts_the_option_off();
   bad_input_is_reported();
+  threads_share_a_tracker_that_none_changes();
+  running_out_of_memory_loses_only_the_heap();
   puts("The C tests passed.");
 }
