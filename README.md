@@ -57,7 +57,7 @@ A hold is known by its option and its start. dist/c/coldhold.h describes every f
 
 Free each result that has a list with its `coldhold_drop_…` function. Several threads may ask about a tracker at once, but none may use it while `add` or `close_gaps` runs. Running out of memory aborts the process, unless the call is inside `coldhold_TRY`. The tracker is then lost, and dist/c/coldhold_rt.h says how to use that macro.
 
-A tracker keeps everything in memory and reads no clock, so after a restart, make a new one and send it the readings and closings again.
+A tracker keeps everything in memory and reads no clock, so after a restart, make a new one and send it the readings and closings again. The new one can't withdraw a hold that the old one announced, so check those against `holds`.
 
 ## What's proved
 These hold for every plan and every series of calls. The claims are in coldhold.stet, and the laws about several calls are in proved.stet.
@@ -97,5 +97,9 @@ No input makes the library panic. No rule is left to a check at run time.
 The answers and the events are also compared with a slow model that shares no code with the library or its claims. That's done on generated voyages of 30 and 300 seconds, with one to four probes and one to three options.
 
 test/hosts.sh runs the demo and the tests in C, which include several threads at once and running out of memory. It also sends 40 days of readings from 8 probes, one a minute each, in six ways. A reading then costs about 6 µs when they come singly and in order, and about 25 µs when the whole voyage comes newest first. The process stays under 50 MB.
+
+Two things make the work grow faster than the readings:
+- Each `add` looks at all of an option's holds, and at up to one covered stretch for each `duration` that the readings span. That's a handful if holds last for days. With thousands of one-minute holds, or a clock that scatters its readings over the years, a call takes 0.3 ms or more.
+- A late reading moves all of its probe's later ones. At one reading a second, a two-day backlog that comes after the next two days takes 5 s for each probe. Sent first, it takes 0.03 s.
 
 The library can't tell that a probe is stuck at a plausible value, or that its clock is wrong. Drop your probes' fault codes before you push readings, since one such as -127 °C would count as cold.
