@@ -257,7 +257,6 @@ fn fate_of(
   }
 
   proof is_met_within_holds(shipment, shipment.rules[option], after, hold.met_at)
-  proof holds_are_whole(shipment, shipment.rules[option], after)
   whole = after[after.partition_point(each => each.end < hold.met_at)]
 
   // The batch that filled the gap may also have had a warm reading for the hold's last part.

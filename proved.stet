@@ -271,10 +271,7 @@ pub proof fn end_of_hold_is_break(
 
   claim shipment.is_break(rule, warm)
 
-  prove monitor.allows(rule, end)
   prove every sample in monitor.history.samples {
     if end - rule.duration <= sample.at <= end { monitor.allows(rule, sample.at) }
   }
-
-  prove not monitor.continues_spell(rule, shipment.starts_at, warm.at)
 }

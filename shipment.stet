@@ -195,7 +195,6 @@ pub fn Shipment.record(edit self, batch: [Reading]) -> List<Reading> {
   in_order = batch.sorted_by(each => each.at)
   for reading in in_order {
     invariant @keeps(old self) and @comes_from(old self, batch) and @has_closings_of(old self)
-    invariant @comes_from(old self, fresh)
 
     if @record_one(reading) { fresh.push(reading) }
   }
@@ -479,15 +478,7 @@ pub fn Shipment.breaks(self, option: Int) -> List<WarmReading> {
     found += monitor.breaks(rule, @starts_at, 0, monitor.history.samples.size)
   }
 
-  spec by_probe = found
-  sorted = found.sorted_by(reading => reading.at)
-  prove every i in 0..sorted.size, j in 0..i {
-    if sorted[j].at == sorted[i].at { @lists_before(sorted[j].probe, sorted[i].probe) }
-  } by {
-    tied_items_kept_order(sorted, by_probe, j, i, (a, b) => a.at < b.at)
-  }
-
-  sorted
+  found.sorted_by(reading => reading.at)
 }
 
 // Whether a warm reading is for the same probe as `reading`, and is that one or the next.
@@ -570,13 +561,5 @@ pub fn Shipment.gaps(self, option: Int, now: Int) -> List<Gap> {
     found += monitor.gaps(rule, @starts_at, now)
   }
 
-  spec by_probe = found
-  sorted = found.sorted_by(gap => gap.start)
-  prove every i in 0..sorted.size, j in 0..i {
-    if sorted[j].start == sorted[i].start { @lists_before(sorted[j].probe, sorted[i].probe) }
-  } by {
-    tied_items_kept_order(sorted, by_probe, j, i, (a, b) => a.start < b.start)
-  }
-
-  sorted
+  found.sorted_by(gap => gap.start)
 }

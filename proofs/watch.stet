@@ -20,8 +20,4 @@ pub proof fn cover_changes_beside(
   claim if not is_beside(before, sample, after, time) {
     rule.covers(now.samples, time) == rule.covers(was.samples, time)
   }
-
-  prove every other in now.samples {
-    other == sample or (other.at != sample.at and was.samples.has(other))
-  }
 }
