@@ -247,7 +247,8 @@ pub fn Monitor.find_spoiler(self, rule: Rule, start: Time, end: Time) -> WarmRea
   none
 }
 
-// Whether a warm sample at this second would continue a warm spell, or the warmth of loading.
+// Whether a warm sample at this second would continue a warm spell, or the warmth of loading. It
+// doesn't if a whole hold could have run since the previous one.
 pub spec fn Monitor.continues_spell(self, rule: Rule, starts_at: Int, at: Int) -> Bool {
   if every sample in @history.samples { sample.at >= at } {
     return @probe.is_required and at - starts_at <= rule.max_gap
@@ -256,7 +257,7 @@ pub spec fn Monitor.continues_spell(self, rule: Rule, starts_at: Int, at: Int) -
   any previous in @history.samples {
     at - rule.max_gap <= previous.at < at
       and previous.temperature > rule.limit
-      and (@probe.is_required or at - 1 < previous.at + 1 + rule.duration)
+      and (@probe.is_required or (at - 1) - (previous.at + 1) < rule.duration)
       and every other in @history.samples { not previous.at < other.at < at }
   }
 }
