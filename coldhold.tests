@@ -352,3 +352,24 @@ test "an option is impossible once a required probe is given up for good" {
     == [:forecast(Forecast { option: lenient, outlook: :impossible })]
   expect tracker.outlook(strict) == some(:met(150))
 }
+
+const pulp = Probe { id: 1, offset: 0, is_required: true }
+const fortnight = Option { id: 1, limit: 1110, duration: 1_209_600, max_gap: 3600 }
+
+// A reading from probe 1 every `spacing` seconds, from second 0 to the end of the 14th day.
+fn two_weeks(spacing: Int, temperature_at: fn(Int) -> i32) -> List<Reading> {
+  List.filled_by(1_209_600 / spacing + 1, i => reading(1, i * spacing, temperature_at(i * spacing)))
+}
+
+test "a probe that fails and sends its fault code completes no hold" {
+  var tracker = Tracker.new(0, [pulp], [fortnight])
+  update = tracker.add(two_weeks(3600, at => if at <= 48 * 3600 { 500 } else { -127_000 }))
+  expect tracker.spans(1) == []
+  expect update.events == [] and tracker.breaks(1) == some([])
+  expect update.refused.map(refusal => refusal.index) == List.filled_by(288, i => 49 + i)
+  expect tracker.outlook(1) == some(:possible(1_209_600))
+  expect tracker.gaps(1, 1_209_600)
+    == some([Gap { probe: 1, start: 172_801, end: 1_209_600, is_open: true }])
+  expect tracker.close_gaps(1, 1_209_600)
+    == [:forecast(Forecast { option: 1, outlook: :possible(2_419_201) })]
+}
