@@ -15,7 +15,9 @@ pub data Model {
 }
 
 pub fn Model.add(edit self, batch: [Reading]) {
-  @readings.extend(batch.filter(reading => reading.at >= @starts_at))
+  @readings.extend(
+    batch.filter(reading => reading.at >= @starts_at and reading.temperature > -40_000)
+  )
 }
 
 // The probe's warmest temperature at each second, with its offset.

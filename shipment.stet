@@ -56,6 +56,12 @@ pub type Shipment {
   claim every monitor in @monitors, sample in monitor.history.samples { sample.at >= @starts_at }
   claim every monitor in @monitors, rule in @rules { plan.can_read_cold(monitor.probe, rule.limit) }
 
+  // No answer rests on a reading that's too cold to be true. The limit is written out, so that it
+  // doesn't come from the code that it judges.
+  claim every monitor in @monitors, sample in monitor.history.samples {
+    sample.temperature - monitor.probe.offset > -40_000
+  }
+
 // Whether it has exactly this plan, and no readings or closings yet.
 pub spec fn Shipment.is_new(self, starts_at: Int, probes: [Probe], options: [Option]) -> Bool {
   @starts_at == starts_at

@@ -33,6 +33,11 @@ type Limit = i32 where 1 <= it <= 2
 type Second = Int where 0 <= it <= 30
 type Spacing = Int where 1 <= it <= 4
 type Degrees = i32 where 0 <= it <= 4
+
+// These lie on both sides of the coldest reading that's believed.
+const frosts: [i32; 5] = [-39_999, -40_000, -40_001, -127_000, -273_150]
+
+type Frost = Int where 0 <= it < frosts.size
 type Length = Int where 1 <= it <= 12
 
 // A position among a plan's probes, which wraps around.
@@ -50,6 +55,7 @@ data Plan { starts_at: Start, fittings: Fittings, anchor: Slot, terms: AllTerms 
 // Single readings seldom add up to a hold, so most of a voyage is made of cold stretches.
 type Push =
   | one(Slot, Second, Degrees)
+  | frost(Slot, Second, Frost)
   | cold(Slot, Second, Second, Spacing)
   | all_cold(Second, Second, Spacing)
 
@@ -91,6 +97,7 @@ fn short_voyage(plan: Plan, pushes: [(Push, Next)]) -> Voyage {
   for (push, next) in pushes {
     batch += match push {
       :one(slot, at, temperature) => [Reading { probe: ids[slot], at, temperature }]
+      :frost(slot, at, frost) => [Reading { probe: ids[slot], at, temperature: frosts[frost] }]
       :cold(slot, a, b, spacing) => stretch(ids[slot], a, b, spacing)
       :all_cold(a, b, spacing) => required.flat_map(probe => stretch(probe.id, a, b, spacing))
     }
@@ -108,15 +115,20 @@ fn short_voyage(plan: Plan, pushes: [(Push, Next)]) -> Voyage {
 }
 
 // A voyage that's long enough for many holds and gaps at once. Most readings are cold and on time,
-// and the rest are warm, lost or sent in a later batch.
+// and the rest are warm, lost, far below freezing or sent in a later batch.
 fn long_voyage(plan: Plan, seed: u64) -> Voyage {
   (now, batches) = (300, 6)
   probes = plan.probes()
   var rng = random.new(seed), calls = List.filled(batches, Call { batch: [] })
   for probe in probes {
     for at in 0..=now {
-      if rng.chance(0.2) { continue }
       due = at * batches / (now + 1)
+      if rng.chance(0.05) {
+        frost = frosts[rng.below(frosts.size)]
+        calls[due].batch.push(Reading { probe: probe.id, at, temperature: frost })
+      }
+
+      if rng.chance(0.2) { continue }
       is_warm = rng.chance(0.02)
       is_late = rng.chance(if is_warm { 0.7 } else { 0.1 })
       temperature = i32(if is_warm { rng.between(1, 4) } else { 0 })
