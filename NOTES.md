@@ -5,7 +5,7 @@
 - **Can a probe that isn't required break a hold?** It can, since the spec says "all of a shipment's probes" and "a single reading". Only its silence is forgiven. Leave a probe that mustn't count, such as an air probe that sees defrosts, out of the plan.
 - **Should such a probe have to read cold again before a hold starts?** It doesn't have to. A hold can start one second after its warm reading, even if it then goes silent, or reads cold only an hour later. The alternative is to wait for its next cold reading, and then a spare that dies warm would block every hold.
 - **Is a warm reading a break if no hold was running?** It is if it begins a warm spell, so a spare probe that's loaded warm gives one. And one that continues a spare's spell isn't, even if it withdraws a hold. The alternative is to report just those that end a running hold, which late readings could then take back.
-- **How cold is too cold to believe?** Only a reading below absolute zero, before its offset, is refused. So a fault code such as -127 °C or -273.15 °C counts as cold and can complete a hold, and so can warm fruit with an offset of -400 °C. The alternative is a believable range for each probe, and the spec gives none.
+- **How cold is too cold to believe?** A reading of -40 °C or colder is refused, but warm fruit with an offset of -400 °C can still complete a hold.
 - **Is a completed hold final?** No. A late reading over the limit withdraws it, and the library says so.
 - **When is a gap resolved?** When readings fill it, or when the daemon says that the probe has nothing more to send for that time. It never times out.
 
@@ -14,16 +14,17 @@
 2. No hold has a moment that a required probe didn't cover with cold readings, close enough together.
 3. Receiving the same readings twice never changes the result, and nor does the order in which they arrive.
 4. Fruit that did stay cold for long enough gets its hold, however late the readings come.
-5. The earliest time that's given for an option can really be reached, and no earlier one can.
+5. The earliest time that's given for an option can really be reached, by readings that would be accepted, and no earlier one can.
 6. The daemon is told of every hold that's completed, and of every such hold that turns out to be false.
 7. Each probe's first warm reading after a hold is among the breaks.
+8. No hold rests on a reading of -40 °C or colder, before its offset is added.
+9. A refused reading changes no answer and gives no event.
 
 ## Other rules
 - A gap of exactly `max_gap` is allowed. Each option has its own, and a plan's options and offsets can't be changed later.
 - A hold is never stretched before a required probe's first reading, or past its last. A required probe's warm reading spoils the time out to its readings on each side. Another probe's spoils only its own second.
 - Of two readings from one probe for the same second, the warmer is kept. So a reading can't be corrected downward.
-- A plan is refused if a probe's offset puts even absolute zero over an option's limit.
-- A reading is refused if its probe isn't in the plan, its time is before the start or after the year 9999, or it's below absolute zero before its offset is added. The rest of its batch is used.
+- A reading is refused if its probe isn't in the plan, its time is before the start or after the year 9999, or it's too cold. The first of those that applies is its reason. The rest of its batch is used.
 - A break is the first reading of a probe's warm spell, whether or not the other probes were cold, since their late readings could yet show that a hold was running. A warm reading continues a spell if the probe's previous one was warm and no more than `max_gap` earlier. For a probe that isn't required, there must also be no room for a whole hold between the two. A required probe's first reading isn't a break if it's within `max_gap` of the start, since fruit is often loaded warm.
 - Each break is announced once, and is never taken back. If a late reading shows that the spell began sooner, that one is announced too, and `breaks` lists only that one.
 - The earliest time supposes a cold reading for every second that isn't closed, so it may be in the past, or count from one second after a warm reading. Once an option is met, its outlook is the time of its first completed hold.

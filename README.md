@@ -59,6 +59,13 @@ Free each result that has a list with its `coldhold_drop_…` function. Several 
 
 A tracker keeps everything in memory and reads no clock, so after a restart, make a new one and send it the readings and closings again. The new one can't withdraw a hold that the old one announced, so check those against `holds`.
 
+## Temperatures that can't be true
+- A reading of -40 °C or colder, before its offset is added, is refused as `too_cold`, whether or not its probe is required. That catches a fault code such as -127 °C. It's as if the reading had never come: it covers no time, ends no gap and doesn't end a warm spell.
+- So the coldest reading is -39.999 °C, and a plan that needs a colder one is refused. A limit of -40 °C or colder is a `bad_limit`, and an offset that puts -39.999 °C over an option's limit is a `bad_offset`.
+- No reading is too warm. A fault code such as +85 °C counts as a warm reading, and breaks a hold.
+
+A probe that's stuck at a believable value still can't be caught, and nor can one whose clock is wrong.
+
 ## What's proved
 These hold for every plan and every series of calls. The claims are in coldhold.stet, and the laws about several calls are in proved.stet.
 
@@ -101,5 +108,3 @@ test/hosts.sh runs the demo and the tests in C, which include several threads at
 Two things make the work grow faster than the readings:
 - Each `add` looks at all of an option's holds, and at up to one covered stretch for each `duration` that the readings span. That's a handful if holds last for days. With thousands of one-minute holds, or a clock that scatters its readings over the years, a call takes 0.3 ms or more.
 - A late reading moves all of its probe's later ones. At one reading a second, a two-day backlog that comes after the next two days takes 5 s for each probe. Sent first, it takes 0.03 s.
-
-The library can't tell that a probe is stuck at a plausible value, or that its clock is wrong. Drop your probes' fault codes before you push readings, since one such as -127 °C would count as cold.

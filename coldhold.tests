@@ -76,20 +76,15 @@ test "bad readings are refused, and the rest of their batch is kept" {
   ]
 
   update = tracker.add(bad + both_cold(100, 150) + cold(2, 160, 160))
-  expect update.refused.map(refusal => (refusal.index, refusal.reason)) == [
-    (0, :unknown_probe),
-    (1, :bad_time),
-    (2, :bad_time),
-    (3, :before_start),
-    (4, :below_absolute_zero),
-  ]
+  expect update.refused.map(refusal => (refusal.index, refusal.reason))
+    == [(0, :unknown_probe), (1, :bad_time), (2, :bad_time), (3, :before_start), (4, :too_cold)]
 
   expect tracker.spans(strict) == [(100, 150)]
 }
 
 test "a reading at the very edge of what's allowed is used" {
   var tracker = new_tracker()
-  expect tracker.add([reading(1, 100, -273_150), reading(1, 253_402_300_799, 500)]).refused == []
+  expect tracker.add([reading(1, 100, -39_999), reading(1, 253_402_300_799, 500)]).refused == []
   expect tracker.add([reading(1, 253_402_300_800, 500)]).refused
     == [Refusal { index: 0, reason: :bad_time }]
 }
@@ -99,11 +94,12 @@ test "a start that isn't a time is refused" {
 }
 
 test "a plan is refused if a probe's offset puts every reading over an option's limit" {
-  highest = Probe { id: 4, offset: 274_150, is_required: each(true, false) }
-  _ = Tracker.new(100, [probes[0], highest], options)
+  frozen = [Option { ..options[0], limit: -39_000 }, options[1]]
+  highest = Probe { id: 4, offset: 999, is_required: each(true, false) }
+  _ = Tracker.new(100, [probes[0], highest], frozen)
 
-  too_high = Probe { ..highest, offset: 274_151 }
-  expect Tracker.new(100, [probes[0], too_high], options.reversed()) fails :bad_offset(4)
+  too_high = Probe { ..highest, offset: 1000 }
+  expect Tracker.new(100, [probes[0], too_high], frozen.reversed()) fails :bad_offset(4)
 }
 
 fn strict_hold(start: Int, end: Int) -> Hold {
@@ -361,15 +357,85 @@ fn two_weeks(spacing: Int, temperature_at: fn(Int) -> i32) -> List<Reading> {
   List.filled_by(1_209_600 / spacing + 1, i => reading(1, i * spacing, temperature_at(i * spacing)))
 }
 
+fn too_cold_at(index: Int) -> Refusal { Refusal { index, reason: :too_cold } }
+
 test "a probe that fails and sends its fault code completes no hold" {
   var tracker = Tracker.new(0, [pulp], [fortnight])
   update = tracker.add(two_weeks(3600, at => if at <= 48 * 3600 { 500 } else { -127_000 }))
   expect tracker.spans(1) == []
   expect update.events == [] and tracker.breaks(1) == some([])
-  expect update.refused.map(refusal => refusal.index) == List.filled_by(288, i => 49 + i)
+  expect update.refused == List.filled_by(288, i => too_cold_at(49 + i))
   expect tracker.outlook(1) == some(:possible(1_209_600))
   expect tracker.gaps(1, 1_209_600)
     == some([Gap { probe: 1, start: 172_801, end: 1_209_600, is_open: true }])
   expect tracker.close_gaps(1, 1_209_600)
     == [:forecast(Forecast { option: 1, outlook: :possible(2_419_201) })]
+}
+
+const whole_fortnight = Hold { option: 1, start: 0, met_at: 1_209_600, end: 1_209_600 }
+
+test "a fault code doesn't stop a hold if its neighbors are close enough together" {
+  var tracker = Tracker.new(0, [pulp], [fortnight])
+  update = tracker.add(two_weeks(1800, at => if at == 360_000 { -127_000 } else { 500 }))
+  expect update.refused == [too_cold_at(200)]
+  expect update.events.has(:completed(whole_fortnight))
+  expect tracker.holds(1) == some([whole_fortnight])
+}
+
+test "fault codes leave a gap, which a late reading can fill" {
+  var tracker = Tracker.new(0, [pulp], [fortnight])
+  update = tracker.add(two_weeks(1800, at => if at is 360_000 | 361_800 { -127_000 } else { 500 }))
+  expect update.refused == [too_cold_at(200), too_cold_at(201)]
+  expect tracker.spans(1) == []
+  expect tracker.gaps(1, 1_209_600)
+    == some([Gap { probe: 1, start: 358_201, end: 363_599, is_open: true }])
+  expect tracker.add([reading(1, 360_000, 500)]).events.has(:completed(whole_fortnight))
+}
+
+test "a reading is too cold or not before its offset is added, whether its probe is required" {
+  is_required = each(true, false)
+  reads_low = Probe { id: 2, offset: 5000, is_required }
+  reads_high = Probe { id: 3, offset: -5000, is_required }
+  var tracker = Tracker.new(0, [pulp, reads_low, reads_high], [fortnight])
+  expect tracker.add([reading(2, 0, -40_000), reading(3, 0, -39_999)]).refused == [too_cold_at(0)]
+}
+
+test "a fault code that has another fault is refused for that one" {
+  var tracker = new_tracker()
+  batch = [reading(9, 100, -127_000), reading(1, -1, -127_000), reading(1, 99, -127_000)]
+  expect tracker.add(batch).refused.map(refusal => refusal.reason)
+    == [:unknown_probe, :bad_time, :before_start]
+}
+
+test "a limit has to be one that an accepted reading can meet" {
+  expect Tracker.new(0, [pulp], [Option { ..fortnight, limit: -40_000 }]) fails :bad_limit(1)
+
+  coldest = Option { ..fortnight, limit: -39_999 }
+  expect Tracker.new(0, [Probe { ..pulp, offset: 1 }], [coldest]) fails :bad_offset(1)
+
+  var tracker = Tracker.new(0, [pulp], [coldest])
+  _ = tracker.add(two_weeks(3600, _ => -39_999))
+  expect tracker.holds(1) == some([whole_fortnight])
+}
+
+test "a fault code doesn't end a warm spell" {
+  var tracker = Tracker.new(0, [pulp], [fortnight])
+  update = tracker.add([
+    reading(1, 0, 500),
+    reading(1, 1800, 3000),
+    reading(1, 3600, -127_000),
+    reading(1, 5400, 3000),
+  ])
+
+  expect update.refused == [too_cold_at(2)]
+  expect tracker.breaks(1)
+    == some([WarmReading { option: 1, probe: 1, at: 1800, temperature: 3000 }])
+}
+
+test "a hot fault code still breaks a hold" {
+  var tracker = Tracker.new(0, [pulp], [fortnight])
+  expect tracker.add(two_weeks(3600, at => if at == 360_000 { 85_000 } else { 500 })).refused == []
+  expect tracker.breaks(1)
+    == some([WarmReading { option: 1, probe: 1, at: 360_000, temperature: 85_000 }])
+  expect tracker.outlook(1) == some(:possible(1_569_601))
 }

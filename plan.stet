@@ -2,7 +2,7 @@
 // gets an error and doesn't stop the caller's process.
 
 import ./rule { Rule }
-import ./units { Seconds, absolute_zero, latest_time }
+import ./units { Seconds, coldest_reading, latest_time }
 
 pub data Probe {
   id: Int,
@@ -33,7 +33,7 @@ pub type BadPlan =
   | bad_limit(Int)
   | bad_duration(Int)
   | bad_max_gap(Int)
-  // The probe's offset puts even absolute zero over an option's limit.
+  // The probe's offset puts even the coldest reading over an option's limit.
   | bad_offset(Int)
 
 pub spec fn are_good_probes(probes: [Probe]) -> Bool {
@@ -45,14 +45,14 @@ pub spec fn are_good_options(options: [Option]) -> Bool {
   options.size > 0
     and (every i in 0..options.size, j in 0..i { options[i].id != options[j].id })
     and every option in options {
-      option.limit >= absolute_zero
+      option.limit >= coldest_reading
         and 1 <= option.duration <= latest_time
         and 1 <= option.max_gap <= latest_time
     }
 }
 
 pub spec fn can_read_cold(probe: Probe, limit: Int) -> Bool {
-  absolute_zero + probe.offset <= limit
+  coldest_reading + probe.offset <= limit
 }
 
 pub spec fn is_good_plan(starts_at: Int, probes: [Probe], options: [Option]) -> Bool {
@@ -73,7 +73,7 @@ pub spec fn BadPlan.is_true_of(self, starts_at: Int, probes: [Probe], options: [
     :repeated_option(id) => any i in 0..options.size, j in 0..i {
       options[i].id == id and options[j].id == id
     }
-    :bad_limit(id) => any option in options { option.id == id and option.limit < absolute_zero }
+    :bad_limit(id) => any option in options { option.id == id and option.limit <= -40_000 }
     :bad_duration(id) => any option in options {
       option.id == id and not 1 <= option.duration <= latest_time
     }
@@ -132,7 +132,7 @@ pub fn rules_of(options: [Option]) -> List<Rule> fails BadPlan {
 }
 
 fn rule_of(option: Option) -> Rule fails BadPlan {
-  if option.limit < absolute_zero { fail :bad_limit(option.id) }
+  if option.limit < coldest_reading { fail :bad_limit(option.id) }
   duration = Seconds.of(option.duration) else fail :bad_duration(option.id)
   max_gap = Seconds.of(option.max_gap) else fail :bad_max_gap(option.id)
   Rule { option: option.id, limit: option.limit, duration, max_gap }
@@ -143,7 +143,7 @@ pub fn check_offsets(probes: [Probe], rules: [Rule]) fails BadPlan {
   claim succeeds == every probe in probes, rule in rules { can_read_cold(probe, rule.limit) }
 
   for probe in probes {
-    coldest = absolute_zero + Int(probe.offset)
+    coldest = coldest_reading + Int(probe.offset)
     if rules.any(rule => coldest > rule.limit) { fail :bad_offset(probe.id) }
   }
 }

@@ -17,7 +17,7 @@ test "an option becomes a rule" {
 test "options that make no sense are refused" {
   expect rules_of([]) fails :no_options
   expect rules_of([fortnight, fortnight]) fails :repeated_option(7)
-  expect rules_of([Option { ..fortnight, limit: -273_151 }]) fails :bad_limit(7)
+  expect rules_of([Option { ..fortnight, limit: each(-40_000, -273_151) }]) fails :bad_limit(7)
 
   seconds = each(0, -1, Int.max_value())
   expect rules_of([Option { ..fortnight, duration: seconds }]) fails :bad_duration(7)

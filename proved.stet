@@ -6,7 +6,7 @@ import ./monitor { Gap, Monitor, WarmReading }
 import ./periods { Period }
 import ./rule { Rule }
 import ./shipment { Hold, Outlook, has_one_outlook, Reading, Shipment, is_from }
-import ./units { Time, absolute_zero, latest_time }
+import ./units { Time, coldest_reading, latest_time }
 
 // Two calls leave the samples that one would have, with both of their batches. So this holds for
 // any number of calls, and a closing counts as an empty batch.
@@ -184,14 +184,14 @@ pub spec fn is_best_case(batch: [Reading], shipment: Shipment, rule: Rule, end: 
   }
 }
 
-// A reading at absolute zero from each probe, for every open second.
+// The coldest reading that's accepted, from each probe, for every open second.
 pub spec fn coldest_batch(shipment: Shipment) -> [Reading] {
   shipment.monitors.flat_map(monitor => coldest_readings(monitor, shipment.starts_at))
 }
 
 pub spec fn coldest_readings(monitor: Monitor, starts_at: Time) -> [Reading] {
   range_list(max(monitor.open_from, starts_at), latest_time + 1)
-    .map(at => Reading { probe: monitor.probe.id, at, temperature: absolute_zero })
+    .map(at => Reading { probe: monitor.probe.id, at, temperature: coldest_reading })
 }
 
 // Such a batch can always be sent, so the next law says something about every plan.
@@ -204,7 +204,8 @@ pub proof fn best_case_can_come(shipment: Shipment, rule: Rule, end: Int) {
   prove every monitor in shipment.monitors, at in max(
     monitor.open_from, shipment.starts_at,
   )..=latest_time {
-    coldest_batch(shipment).has(Reading { probe: monitor.probe.id, at, temperature: absolute_zero })
+    coldest_batch(shipment)
+      .has(Reading { probe: monitor.probe.id, at, temperature: coldest_reading })
   } by {
     first = max(monitor.open_from, shipment.starts_at)
     prove coldest_readings(monitor, shipment.starts_at)[at - first].at == at

@@ -9,7 +9,7 @@ import ./monitor {
 import ./periods { Period, Periods }
 import ./plan { BadPlan, Option, Probe }
 import ./rule { Rule }
-import ./units { Time, absolute_zero, latest_time }
+import ./units { Time, coldest_reading, latest_time }
 
 // What a probe measured, before its offset is added.
 pub data Reading {
@@ -21,7 +21,7 @@ pub data Reading {
 }
 
 // Why a reading wasn't used.
-pub type BadReading = unknown_probe | bad_time | before_start | below_absolute_zero
+pub type BadReading = unknown_probe | bad_time | before_start | too_cold
 
 pub type BadClosing = unknown_probe | bad_time
 
@@ -90,7 +90,7 @@ pub spec fn Shipment.is_fault(self, reading: Reading, reason: BadReading) -> Boo
     :unknown_probe => not @has_probe(reading.probe)
     :bad_time => reading.at < 0 or reading.at > latest_time
     :before_start => 0 <= reading.at < @starts_at
-    :below_absolute_zero => reading.temperature < absolute_zero
+    :too_cold => reading.temperature <= -40_000
   }
 }
 
@@ -103,7 +103,7 @@ pub fn Shipment.fault_in(self, reading: Reading) -> BadReading? {
   if reading.at < @starts_at { return :before_start }
 
   // That's a fault code, and would otherwise pass for a cold reading.
-  if reading.temperature < absolute_zero { return :below_absolute_zero }
+  if reading.temperature < coldest_reading { return :too_cold }
   none
 }
 
@@ -137,7 +137,7 @@ pub spec fn Shipment.has_closings_of(self, other: Shipment) -> Bool {
 pub spec fn is_from(reading: Reading, probe: Probe, starts_at: Int) -> Bool {
   reading.probe == probe.id
     and starts_at <= reading.at <= latest_time
-    and reading.temperature >= absolute_zero
+    and reading.temperature >= coldest_reading
 }
 
 pub spec fn Shipment.accepts(self, reading: Reading) -> Bool {

@@ -12,4 +12,6 @@ pub type Seconds = Int where 1 <= it <= latest_time
 // Thousandths of a degree Celsius.
 pub type Millidegrees = Int
 
-export const absolute_zero = -273_150
+// The coldest reading that's believed, before its offset is added. A colder one is taken for a
+// probe's fault code.
+export const coldest_reading = -39_999

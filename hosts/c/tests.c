@@ -115,6 +115,23 @@ static void closing_a_gap_puts_the_option_off(void) {
   coldhold_drop_Tracker(&tracker);
 }
 
+static void a_fault_code_completes_no_hold(void) {
+  _Static_assert(coldhold_BadReading_too_cold == 3, "A daemon may have logged or stored this number.");
+
+  coldhold_Tracker tracker = new_tracker();
+  discard(add_cold(&tracker, 0, 335));
+  coldhold_Reading batch[] = {
+    {.probe = 1, .at = START + 14 * DAY, .temperature = -127000},
+    {.probe = 2, .at = START + 14 * DAY, .temperature = coldhold_coldest_reading},
+  };
+  coldhold_Update update = coldhold_Tracker_add(&tracker, (coldhold_ReadingSlice){batch, COUNT(batch)});
+  EXPECT(update.refused.size == 1 && update.refused.data[0].index == 0);
+  EXPECT(update.refused.data[0].reason == coldhold_BadReading_too_cold);
+  EXPECT(update.events.size == 0 && count_holds(&tracker) == 0);
+  coldhold_drop_Update(&update);
+  coldhold_drop_Tracker(&tracker);
+}
+
 // None of these may stop the process.
 static void bad_input_is_reported(void) {
   EXPECT(make(INT64_MIN, options[0]).failed.kind == coldhold_BadPlan_bad_start);
@@ -138,7 +155,7 @@ static void bad_input_is_reported(void) {
   EXPECT(update.refused.size == 3 && update.refused.data[0].index == 1);
   EXPECT(update.refused.data[0].reason == coldhold_BadReading_unknown_probe);
   EXPECT(update.refused.data[1].reason == coldhold_BadReading_bad_time);
-  EXPECT(update.refused.data[2].reason == coldhold_BadReading_below_absolute_zero);
+  EXPECT(update.refused.data[2].reason == coldhold_BadReading_too_cold);
   coldhold_drop_Update(&update);
 
   discard(coldhold_Tracker_add(&tracker, (coldhold_ReadingSlice){NULL, 0}));
@@ -190,6 +207,7 @@ int main(void) {
   a_late_batch_completes_a_hold();
   a_late_warm_reading_withdraws_a_hold_once();
   closing_a_gap_puts_the_option_off();
+  a_fault_code_completes_no_hold();
   bad_input_is_reported();
   threads_share_a_tracker_that_none_changes();
   running_out_of_memory_loses_only_the_heap();
