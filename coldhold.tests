@@ -439,3 +439,7 @@ test "a hot fault code still breaks a hold" {
     == some([WarmReading { option: 1, probe: 1, at: 360_000, temperature: 85_000 }])
   expect tracker.outlook(1) == some(:possible(1_569_601))
 }
+
+test "a plan is refused if a mistyped offset would make warm fruit look cold" {
+  expect Tracker.new(0, [Probe { ..pulp, offset: -400_000 }], [fortnight]) fails :bad_offset(1)
+}
