@@ -276,3 +276,31 @@ pub proof fn end_of_hold_is_break(
     if end - rule.duration <= sample.at <= end { monitor.allows(rule, sample.at) }
   }
 }
+
+// Whether a probe's own figure, with no offset, is believable and at most 5 °C over the limit.
+pub spec fn vouches_for(reading: Reading, monitor: Monitor, rule: Rule) -> Bool {
+  reading.probe == monitor.probe.id and -40_000 < reading.temperature <= rule.limit + 5000
+}
+
+// There's always something to show a buyer. Whatever the offsets are, each second of a hold lies
+// between two such readings that a required probe really sent, and they're close enough together.
+pub proof fn hold_has_true_readings(
+  start: Shipment,
+  now: Shipment,
+  sent: [Reading],
+  rule: Rule,
+  hold: Hold,
+  monitor: Monitor,
+  time: Int,
+) {
+  require every each in start.monitors { each.history.samples.is_empty() }
+  require now.is_update_of(start, sent), now.bears_out(rule, hold), hold.start <= time <= hold.end
+  require now.monitors.has(monitor), monitor.probe.is_required
+
+  claim any earlier in sent, later in sent {
+    vouches_for(earlier, monitor, rule)
+      and vouches_for(later, monitor, rule)
+      and earlier.at <= time <= later.at
+      and later.at - earlier.at <= rule.max_gap
+  }
+}

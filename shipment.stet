@@ -56,8 +56,9 @@ pub type Shipment {
   claim every monitor in @monitors, sample in monitor.history.samples { sample.at >= @starts_at }
   claim every monitor in @monitors, rule in @rules { plan.can_read_cold(monitor.probe, rule.limit) }
 
-  // No answer rests on a reading that's too cold to be true. The limit is written out, so that it
-  // doesn't come from the code that it judges.
+  // No answer rests on an offset or a reading that can't be true. The limits are written out, so
+  // that they don't come from the code that they judge.
+  claim every monitor in @monitors { -5000 <= monitor.probe.offset <= 5000 }
   claim every monitor in @monitors, sample in monitor.history.samples {
     sample.temperature - monitor.probe.offset > -40_000
   }
