@@ -5,7 +5,6 @@
 - **Can a probe that isn't required break a hold?** It can, since the spec says "all of a shipment's probes" and "a single reading". Only its silence is forgiven. Leave a probe that mustn't count, such as an air probe that sees defrosts, out of the plan.
 - **Should such a probe have to read cold again before a hold starts?** It doesn't have to. A hold can start one second after its warm reading, even if it then goes silent, or reads cold only an hour later. The alternative is to wait for its next cold reading, and then a spare that dies warm would block every hold.
 - **Is a warm reading a break if no hold was running?** It is if it begins a warm spell, so a spare probe that's loaded warm gives one. And one that continues a spare's spell isn't, even if it withdraws a hold. The alternative is to report just those that end a running hold, which late readings could then take back.
-- **How cold is too cold to believe?** A reading of -40 °C or colder is refused, but warm fruit with an offset of -400 °C can still complete a hold.
 - **Is a completed hold final?** No. A late reading over the limit withdraws it, and the library says so.
 - **When is a gap resolved?** When readings fill it, or when the daemon says that the probe has nothing more to send for that time. It never times out.
 
@@ -17,7 +16,7 @@
 5. The earliest time that's given for an option can really be reached, by readings that would be accepted, and no earlier one can.
 6. The daemon is told of every hold that's completed, and of every such hold that turns out to be false.
 7. Each probe's first warm reading after a hold is among the breaks.
-8. No hold rests on a reading of -40 °C or colder, before its offset is added.
+8. No hold rests on a reading of -40 °C or colder, before its offset is added, or on an offset of more than 5 °C either way.
 9. A refused reading changes no answer and gives no event.
 
 ## Other rules

@@ -62,6 +62,7 @@ A tracker keeps everything in memory and reads no clock, so after a restart, mak
 ## Temperatures that can't be true
 - A reading of -40 °C or colder, before its offset is added, is refused as `too_cold`, whether or not its probe is required. That catches a fault code such as -127 °C. It's as if the reading had never come: it covers no time, ends no gap and doesn't end a warm spell.
 - So the coldest reading is -39.999 °C, and a plan that needs a colder one is refused. A limit of -40 °C or colder is a `bad_limit`, and an offset that puts -39.999 °C over an option's limit is a `bad_offset`.
+- A plan is also refused with `bad_offset` if any probe's offset is more than 5 °C either way. Exactly 5 °C is allowed.
 - No reading is too warm. A fault code such as +85 °C counts as a warm reading, and breaks a hold.
 
 A probe that's stuck at a believable value still can't be caught, and nor can one whose clock is wrong.
@@ -78,6 +79,7 @@ These hold for every plan and every series of calls. The claims are in coldhold.
 **Holds**
 - Every hold that's returned, or announced as completed or merged, lasts for its option's duration, and doesn't start before the shipment does. No probe has a reading over the limit in it. At each second of it, every required probe's nearest readings on both sides are cold, and no more than `max_gap` apart.
 - `holds` returns every such period, at its full length and earliest first.
+- No hold rests on a reading of -40 °C or colder, or on an offset of more than 5 °C either way. So each second of one lies between two believable readings that each required probe really sent, whose own figures are at most 5 °C over the limit.
 
 **Outlooks**
 - An outlook is `met` just when there's a hold, and gives the time at which the first was met.

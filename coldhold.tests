@@ -392,7 +392,7 @@ test "fault codes leave a gap, which a late reading can fill" {
   expect tracker.add([reading(1, 360_000, 500)]).events.has(:completed(whole_fortnight))
 }
 
-test "a reading is too cold or not before its offset is added, whether its probe is required" {
+test "a reading is too cold or not before its offset is added, for any probe" {
   is_required = each(true, false)
   reads_low = Probe { id: 2, offset: 5000, is_required }
   reads_high = Probe { id: 3, offset: -5000, is_required }
@@ -442,4 +442,12 @@ test "a hot fault code still breaks a hold" {
 
 test "a plan is refused if a mistyped offset would make warm fruit look cold" {
   expect Tracker.new(0, [Probe { ..pulp, offset: -400_000 }], [fortnight]) fails :bad_offset(1)
+}
+
+test "an offset may be 5 degrees either way and no more, whether or not its probe is required" {
+  (sign, is_required) = (i32(each(1, -1)), each(true, false))
+  _ = Tracker.new(0, [pulp, Probe { id: 2, offset: sign * 5000, is_required }], [fortnight])
+
+  too_far = Probe { id: 2, offset: sign * each(5001, 400_000), is_required }
+  expect Tracker.new(0, [pulp, too_far], [fortnight]) fails :bad_offset(2)
 }

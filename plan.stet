@@ -2,7 +2,7 @@
 // gets an error and doesn't stop the caller's process.
 
 import ./rule { Rule }
-import ./units { Seconds, coldest_reading, latest_time }
+import ./units { Seconds, coldest_reading, latest_time, max_offset }
 
 pub data Probe {
   id: Int,
@@ -33,7 +33,8 @@ pub type BadPlan =
   | bad_limit(Int)
   | bad_duration(Int)
   | bad_max_gap(Int)
-  // The probe's offset puts even the coldest reading over an option's limit.
+  // The probe's offset is beyond `max_offset` either way, or puts even `coldest_reading` over an
+  // option's limit.
   | bad_offset(Int)
 
 pub spec fn are_good_probes(probes: [Probe]) -> Bool {
@@ -55,10 +56,15 @@ pub spec fn can_read_cold(probe: Probe, limit: Int) -> Bool {
   coldest_reading + probe.offset <= limit
 }
 
+pub spec fn are_good_offsets(probes: [Probe]) -> Bool {
+  every probe in probes { -max_offset <= probe.offset <= max_offset }
+}
+
 pub spec fn is_good_plan(starts_at: Int, probes: [Probe], options: [Option]) -> Bool {
   0 <= starts_at <= latest_time
     and are_good_probes(probes)
     and are_good_options(options)
+    and are_good_offsets(probes)
     and every probe in probes, option in options { can_read_cold(probe, option.limit) }
 }
 
@@ -81,7 +87,7 @@ pub spec fn BadPlan.is_true_of(self, starts_at: Int, probes: [Probe], options: [
       option.id == id and not 1 <= option.max_gap <= latest_time
     }
     :bad_offset(id) => any probe in probes, option in options {
-      probe.id == id and not can_read_cold(probe, option.limit)
+      probe.id == id and not (-5000 <= probe.offset <= 5000 and can_read_cold(probe, option.limit))
     }
   }
 }
@@ -138,11 +144,15 @@ fn rule_of(option: Option) -> Rule fails BadPlan {
   Rule { option: option.id, limit: option.limit, duration, max_gap }
 }
 
-// A probe that can never read cold would leave the caller waiting for a time that can't be reached.
+// A mistyped offset could make warm fruit look cold. And a probe that can never read cold would
+// leave the caller waiting for a time that can't be reached.
 pub fn check_offsets(probes: [Probe], rules: [Rule]) fails BadPlan {
-  claim succeeds == every probe in probes, rule in rules { can_read_cold(probe, rule.limit) }
+  claim succeeds
+    == (are_good_offsets(probes)
+      and every probe in probes, rule in rules { can_read_cold(probe, rule.limit) })
 
   for probe in probes {
+    if not -max_offset <= probe.offset <= max_offset { fail :bad_offset(probe.id) }
     coldest = coldest_reading + Int(probe.offset)
     if rules.any(rule => coldest > rule.limit) { fail :bad_offset(probe.id) }
   }

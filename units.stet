@@ -15,3 +15,6 @@ pub type Millidegrees = Int
 // The coldest reading that's believed, before its offset is added. A colder one is taken for a
 // probe's fault code.
 export const coldest_reading = -39_999
+
+// The most that a probe's offset may be, either way. A larger one is taken for a mistake.
+export const max_offset = 5000

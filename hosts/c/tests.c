@@ -139,10 +139,13 @@ static void bad_input_is_reported(void) {
   endless.duration = INT64_MAX;
   coldhold_BadPlan fault = make(START, endless).failed;
   EXPECT(fault.kind == coldhold_BadPlan_bad_duration && fault.bad_duration == FORTNIGHT);
-  coldhold_Probe miscalibrated = {.id = 5, .offset = INT32_MAX, .is_required = true};
-  fault = coldhold_Tracker_new(START, (coldhold_ProbeSlice){&miscalibrated, 1},
-                               (coldhold_OptionSlice){options, COUNT(options)}).failed;
-  EXPECT(fault.kind == coldhold_BadPlan_bad_offset && fault.bad_offset == 5);
+  const int32_t offsets[] = {INT32_MAX, INT32_MIN, -coldhold_max_offset - 1};
+  for (size_t i = 0; i < COUNT(offsets); i++) {
+    coldhold_Probe miscalibrated = {.id = 5, .offset = offsets[i], .is_required = true};
+    fault = coldhold_Tracker_new(START, (coldhold_ProbeSlice){&miscalibrated, 1},
+                                 (coldhold_OptionSlice){options, COUNT(options)}).failed;
+    EXPECT(fault.kind == coldhold_BadPlan_bad_offset && fault.bad_offset == 5);
+  }
 
   coldhold_Tracker tracker = new_tracker();
   coldhold_Reading batch[] = {
