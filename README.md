@@ -73,6 +73,7 @@ These hold for every plan and every series of calls. The claims are in coldhold.
 **Readings**
 - The answers rest on the readings that you sent, with their offsets added. No valid one is lost, except to a warmer one for the same probe and second, and none is made up.
 - A plan, a reading or a closing is refused if it's bad, and never otherwise. The reason that's given is true of it.
+- A refused reading changes no answer, and a batch of nothing else gives no events. That the rest of a batch gives just the same events without it is only tested.
 - Sending readings again changes nothing, and gives no events.
 - The same readings and closings give the same holds, outlooks, breaks and gaps, in whatever order and batches the readings come. The events on the way do depend on the order.
 
@@ -83,7 +84,7 @@ These hold for every plan and every series of calls. The claims are in coldhold.
 
 **Outlooks**
 - An outlook is `met` just when there's a hold, and gives the time at which the first was met.
-- If it's `possible`, a cold reading from each probe for every open second would meet the option at that time, and every probe is able to send one. No readings for open seconds would meet it sooner, or at all if it's `impossible`. A reading for a time that you've closed can still do so.
+- If it's `possible`, a cold reading from each probe for every open second would meet the option at that time, and every probe is able to send one that would be accepted. No readings for open seconds would meet it sooner, or at all if it's `impossible`. A reading for a time that you've closed can still do so.
 - `close_gaps` closes that probe's seconds up to that time, and changes nothing else. No other call closes or reopens any.
 
 **Breaks and gaps**
@@ -103,7 +104,7 @@ No input makes the library panic. No rule is left to a check at run time.
 - What counts as a hold, a break or a gap is written out in `spec fn`s, by the rules in NOTES.md. If one of those rules misreads a buyer's terms, the proofs do too.
 
 ## What's tested
-The answers and the events are also compared with a slow model that shares no code with the library or its claims. That's done on generated voyages of 30 and 300 seconds, with one to four probes and one to three options.
+The answers and the events are also compared with a slow model that shares no code with the library or its claims. That's done on generated voyages of 30 and 300 seconds, with one to four probes and one to three options. Those have readings on both sides of -40 °C, and are also sent without their refused readings, to see that the events are the same.
 
 test/hosts.sh runs the demo and the tests in C, which include several threads at once and running out of memory. It also sends 40 days of readings from 8 probes, one a minute each, in six ways. A reading then costs about 6 µs when they come singly and in order, and about 25 µs when the whole voyage comes newest first. The process stays under 50 MB.
 

@@ -28,7 +28,8 @@ pub spec fn have_same_samples(a: Shipment, b: Shipment) -> Bool {
   }
 }
 
-// The same readings leave the same samples, in whatever order and however often they come.
+// The same readings leave the same samples, in whatever order and however often they come, and
+// whatever refused ones come with them.
 pub proof fn order_is_ignored(
   start: Shipment,
   a: Shipment,
@@ -37,8 +38,8 @@ pub proof fn order_is_ignored(
   sent_to_b: [Reading],
 ) {
   require a.is_update_of(start, sent_to_a), b.is_update_of(start, sent_to_b)
-  require every reading in sent_to_a { sent_to_b.has(reading) }
-  require every reading in sent_to_b { sent_to_a.has(reading) }
+  require every reading in sent_to_a { sent_to_b.has(reading) or not start.accepts(reading) }
+  require every reading in sent_to_b { sent_to_a.has(reading) or not start.accepts(reading) }
 
   claim have_same_samples(a, b)
 

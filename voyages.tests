@@ -2,7 +2,7 @@
 
 import random
 
-import ./coldhold { Tracker }
+import ./coldhold { Tracker, Update }
 import ./events { Event, Withdrawal }
 import ./model { Model }
 import ./plan { Option, Probe }
@@ -323,4 +323,27 @@ test "a long voyage has the model's answers, in either order" (plan: Plan, seed:
 
 test "a long voyage's events keep a caller up to date" (plan: Plan, seed: u64) {
   long_voyage(plan, seed).check_events()
+}
+
+// Sends one tracker everything, and another just the readings that should be accepted.
+fn Voyage.check_refusals(self) {
+  var (tracker, _) = @begin(), (spared, _) = @begin()
+  for call in @calls {
+    good = call.batch.filter(reading => reading.at >= @starts_at and reading.temperature > -40_000)
+    update = tracker.add(call.batch)
+    expect update.refused.size == call.batch.size - good.size
+    expect spared.add(good) == Update { events: update.events, refused: [] }
+    if call.closing is some((probe, through)) {
+      expect tracker.close_gaps(probe, through) == spared.close_gaps(probe, through)
+    }
+  }
+}
+
+test "refused readings change none of the events" (
+  plan: Plan,
+  pushes: List<(Push, Next)>,
+  seed: u64,
+) {
+  short_voyage(plan, pushes).check_refusals()
+  long_voyage(plan, seed).check_refusals()
 }
