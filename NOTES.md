@@ -1,12 +1,7 @@
 # Notes
 
 ## Open questions
-- **Is a reading exactly at the limit cold enough?** The spec says both "below a set temperature" and "over the limit breaks it". It counts as cold. For a buyer who means strictly below, give a limit that's one thousandth of a degree lower.
-- **Can a probe that isn't required break a hold?** It can, since the spec says "all of a shipment's probes" and "a single reading". Only its silence is forgiven. Leave a probe that mustn't count, such as an air probe that sees defrosts, out of the plan.
-- **Should such a probe have to read cold again before a hold starts?** It doesn't have to. A hold can start one second after its warm reading, even if it then goes silent, or reads cold only an hour later. The alternative is to wait for its next cold reading, and then a spare that dies warm would block every hold.
-- **Is a warm reading a break if no hold was running?** It is if it begins a warm spell, so a spare probe that's loaded warm gives one. And one that continues a spare's spell isn't, even if it withdraws a hold. The alternative is to report just those that end a running hold, which late readings could then take back.
-- **Is a completed hold final?** No. A late reading over the limit withdraws it, and the library says so.
-- **When is a gap resolved?** When readings fill it, or when the daemon says that the probe has nothing more to send for that time. It never times out.
+None.
 
 ## Rules that must always hold
 1. No hold has a reading over the limit in it, from any probe, once the probe's offset is added.
@@ -20,11 +15,16 @@
 9. A refused reading changes no answer and gives no event.
 
 ## Other rules
+- A reading exactly at the limit is cold. For a buyer who means strictly below, give a limit that's one thousandth of a degree lower.
+- A probe that isn't required can break a hold. Only its silence is forgiven. Leave a probe that mustn't count, such as an air probe that sees defrosts, out of the plan.
+- Such a probe needn't read cold again before a hold starts. It vouches only for the seconds at which it reads, so a hold can start one second after its warm reading.
+- A completed hold isn't final. A late warm reading withdraws it, and the library says so.
+- A gap never times out. It's resolved when readings fill it, or when the daemon says that the probe has nothing more to send for that time.
 - A gap of exactly `max_gap` is allowed. Each option has its own, and a plan's options and offsets can't be changed later.
 - A hold is never stretched before a required probe's first reading, or past its last. A required probe's warm reading spoils the time out to its readings on each side. Another probe's spoils only its own second.
 - Of two readings from one probe for the same second, the warmer is kept. So a reading can't be corrected downward.
 - A reading is refused if its probe isn't in the plan, its time is before the start or after the year 9999, or it's too cold. The first of those that applies is its reason. The rest of its batch is used.
-- A break is the first reading of a probe's warm spell, whether or not the other probes were cold, since their late readings could yet show that a hold was running. A warm reading continues a spell if the probe's previous one was warm and no more than `max_gap` earlier. For a probe that isn't required, there must also be no room for a whole hold between the two. A required probe's first reading isn't a break if it's within `max_gap` of the start, since fruit is often loaded warm.
+- A reading that begins a probe's warm spell is a break, even if no hold was running, since late readings could yet show that one was. One that continues a spell isn't, even if it withdraws a hold. A warm reading continues a spell if the probe's previous one was warm and no more than `max_gap` earlier. For a probe that isn't required, there must also be no room for a whole hold between the two. A required probe's first reading isn't a break if it's within `max_gap` of the start, since fruit is often loaded warm. Another probe's is, if it's warm.
 - Each break is announced once, and is never taken back. If a late reading shows that the spell began sooner, that one is announced too, and `breaks` lists only that one.
 - The earliest time supposes a cold reading for every second that isn't closed, so it may be in the past, or count from one second after a warm reading. Once an option is met, its outlook is the time of its first completed hold.
 - `gaps` leaves out the readings that are dated after `now`, so no gap reaches past it.

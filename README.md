@@ -108,6 +108,6 @@ The answers and the events are also compared with a slow model that shares no co
 
 test/hosts.sh runs the demo and the tests in C, which include several threads at once and running out of memory. It also sends 40 days of readings from 8 probes, one a minute each, in six ways. A reading then costs about 6 µs when they come singly and in order, and about 25 µs when the whole voyage comes newest first. The process stays under 50 MB.
 
-Two things make the work grow faster than the readings:
+Two things make the work grow faster than the readings. Neither is a real use, since the probes report once a minute at most and holds last for days.
 - Each `add` looks at all of an option's holds, and at up to one covered stretch for each `duration` that the readings span. That's a handful if holds last for days. With thousands of one-minute holds, or a clock that scatters its readings over the years, a call takes 0.3 ms or more.
 - A late reading moves all of its probe's later ones. At one reading a second, a two-day backlog that comes after the next two days takes 5 s for each probe. Sent first, it takes 0.03 s.
