@@ -65,7 +65,7 @@ A tracker keeps everything in memory and reads no clock, so after a restart, mak
 - A plan is also refused with `bad_offset` if any probe's offset is more than 5 °C either way. Exactly 5 °C is allowed.
 - No reading is too warm. A fault code such as +85 °C counts as a warm reading, and breaks a hold.
 
-A probe that's stuck at a believable value still can't be caught, and nor can one whose clock is wrong.
+A probe that's stuck at a believable value still can't be caught, and nor can one whose clock is wrong. A fault code that's warmer than -40 °C can still count as cold, so drop any such code before you push readings.
 
 ## What's proved
 These hold for every plan and every series of calls. The claims are in coldhold.stet, and the laws about several calls are in proved.stet.
