@@ -1,0 +1,56 @@
+// Probes 7 and 5 are required, and 6 and 4 are spares.
+fn new_roster() -> Roster {
+  Roster.new(100, [7, 6, 5, 4].map(id => Probe { id, offset: 0, is_required: id % 2 == 1 }))
+}
+
+fn handover(old_probe: Int, new_probe: Int, at: Int) -> Handover {
+  Handover { old_probe, new_probe, at }
+}
+
+fn Roster.rows(self) -> List<(Int, Int, Int, Int)> {
+  @shifts().map(shift => (shift.post, shift.probe, shift.start, shift.end))
+}
+
+test "each required probe begins with a post" {
+  expect new_roster().rows() == [(7, 7, 100, latest_time), (5, 5, 100, latest_time)]
+}
+
+test "a probe that has handed over may take any post later" {
+  roster =
+    new_roster().after(handover(5, 4, 200)).after(handover(7, 5, 201)).after(handover(4, 7, 300))
+
+  expect roster.rows() == [
+    (7, 7, 100, 200),
+    (7, 5, 201, latest_time),
+    (5, 5, 100, 199),
+    (5, 4, 200, 299),
+    (5, 7, 300, latest_time),
+  ]
+}
+
+test "a handover may be at the very first or last second, and leaves no empty shift" {
+  expect new_roster().after(handover(7, 6, 100)).after(handover(5, 4, latest_time)).rows()
+    == [(7, 6, 100, latest_time), (5, 5, 100, latest_time - 1), (5, 4, latest_time, latest_time)]
+}
+
+test "handovers that share no probe may be recorded in either order" {
+  (late, early) = (handover(7, 6, 300), handover(5, 4, 200))
+  expect new_roster().after(late).after(early).rows()
+    == new_roster().after(early).after(late).rows()
+}
+
+test "a handover is refused for the first reason that applies" {
+  roster = new_roster().after(handover(7, 6, 200))
+  expect roster.after(each(handover(9, 6, 99), handover(6, 9, 99))) fails :unknown_probe
+  expect roster.after(handover(7, 6, each(99, latest_time + 1, Int.min_value()))) fails :bad_time
+  expect roster.after(handover(each(7, 6), 5, 200)) fails :out_of_order
+  expect roster.after(handover(4, each(7, 6), 199)) fails :out_of_order
+  expect roster.after(handover(7, 5, 201)) fails :no_post
+  expect roster.after(handover(4, 4, 201)) fails :no_post
+  expect roster.after(handover(5, 6, 201)) fails :not_spare
+}
+
+test "a repeat changes nothing, even after later handovers" {
+  roster = new_roster().after(handover(7, 6, 200)).after(handover(6, 7, 300))
+  expect roster.after(handover(7, 6, 200)) == roster
+}
