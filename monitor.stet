@@ -28,6 +28,10 @@ pub data Gap {
   is_open: Bool,
 }
 
+// Which readings a question counts: just those that have come, or also a cold one for every second
+// that's still open.
+pub type Basis = so_far | at_best
+
 pub type Monitor {
   pub readonly probe: Probe,
   pub readonly history: History,
@@ -46,6 +50,10 @@ pub fn Monitor.new(probe: Probe, rules: [Rule]) -> Monitor {
 
 pub spec fn Monitor.follows(self, rules: [Rule]) -> Bool {
   @watches.size == rules.size and every i in 0..rules.size { @watches[i].rule == rules[i] }
+}
+
+pub spec fn Monitor.has_rule(self, option: Int, rule: Rule) -> Bool {
+  0 <= option < @watches.size and @watches[option].rule == rule
 }
 
 // Records a sample, and returns whether it was news.
@@ -76,6 +84,43 @@ pub fn Monitor.record(edit self, sample: Sample) -> Bool {
 
   for edit watch in @watches { watch.note(before, sample, after) }
   true
+}
+
+// Whether there's a reading for this second.
+pub spec fn Monitor.is_heard(self, time: Int, basis: Basis) -> Bool {
+  @history.has_one_at(time) or (basis is :at_best and @open_from <= time <= latest_time)
+}
+
+// Returns the last second up to `time` that has a reading.
+pub fn Monitor.last_heard(self, time: Time, basis: Basis) -> Time? {
+  claim if result is some(at) { at <= time and @is_heard(at, basis) }
+  claim every other in 0..=time {
+    if @is_heard(other, basis) { result is some(at) and other <= at }
+  }
+
+  if basis is :at_best and time >= @open_from { return time }
+  @history.before(time + 1)?.at
+}
+
+// Returns the first second from `time` on that has a reading.
+pub fn Monitor.next_heard(self, time: Time, basis: Basis) -> Time? {
+  claim if result is some(at) { at >= time and @is_heard(at, basis) }
+  claim every other in time..=latest_time {
+    if @is_heard(other, basis) { result is some(at) and at <= other }
+  }
+
+  next = @history.after(time - 1)?.at
+  if basis is :at_best and Time.of(max(time, @open_from)) is some(first_open) {
+    return min(first_open, next else first_open)
+  }
+
+  next
+}
+
+pub fn Monitor.is_warm_at(self, rule: Rule, time: Int) -> Bool {
+  claim result == rule.is_exceeded(@history.samples, time)
+
+  @history.at(time) is some(sample) and rule.is_warm(sample)
 }
 
 // Whether this probe lets a hold for an option include this second.
@@ -201,6 +246,60 @@ fn Monitor.open_time(self, watch: Watch) -> Periods {
 
   if watch.covered.first_reaching(start - 1) is some(period) { start = min(start, period.start) }
   Periods.of(Period { start, end: latest_time })
+}
+
+// Whether the probe's own readings cover a second, as they would a post that it always held.
+pub spec fn Monitor.covers(self, rule: Rule, time: Int, basis: Basis) -> Bool {
+  rule.covers(@history.samples, time) or (basis is :at_best and @awaits(rule, time))
+}
+
+// Returns the parts of `windows` that the probe covers or is `excused` from, and that are long
+// enough for a hold.
+pub fn Monitor.keep_covered(
+  self,
+  option: Int,
+  windows: Periods,
+  take excused: Periods,
+  basis: Basis,
+) -> Periods {
+  require 0 <= option < @watches.size
+
+  spec rule = @watches[option].rule
+
+  claim every item in result.items { item.length() >= rule.duration }
+  claim every time: Int {
+    if result.has(time) {
+      windows.has(time) and ((old excused).has(time) or @covers(rule, time, basis))
+    }
+  }
+
+  claim every span: Period {
+    is_allowed = every time in span.start..=span.end {
+      (old excused).has(time) or @covers(rule, time, basis)
+    }
+
+    if span.length() >= rule.duration and windows.includes(span) and is_allowed {
+      result.includes(span)
+    }
+  }
+
+  watch = @watches[option]
+  if basis is :at_best and @awaited(watch.rule) is some(open) { excused.add(open) }
+  windows.overlaps_either(watch.covered, excused, watch.rule.duration)
+}
+
+// Returns the time that readings which are still to come could cover.
+fn Monitor.awaited(self, rule: Rule) -> Period? {
+  claim every time in 0..=latest_time {
+    @awaits(rule, time) == (result is some(open) and open.has(time))
+  }
+
+  first_open = try Time.of(@open_from)
+  at_best = @history.at(first_open) else Sample { at: first_open, temperature: rule.limit }
+
+  var start = first_open
+  if @history.before(first_open) is some(last) and rule.bridges(last, at_best) { start = last.at }
+  Period { start, end: latest_time }
 }
 
 // Whether a hold from `start` to `end` rests on the sample for second `at`. It rests on those in

@@ -152,6 +152,32 @@ pub fn Periods.overlaps(self, other: Periods, length: Seconds) -> Periods {
   both
 }
 
+// Like `overlaps`, with the union of `many` and `few`. It stays quick however long `many` is.
+pub fn Periods.overlaps_either(self, many: Periods, few: Periods, length: Seconds) -> Periods {
+  claim every item in result.items { item.length() >= length }
+  claim every time: Int {
+    if result.has(time) { @has(time) and (many.has(time) or few.has(time)) }
+  }
+
+  claim every span: Period {
+    is_inside = every time in span.start..=span.end { many.has(time) or few.has(time) }
+    if span.length() >= length and @includes(span) and is_inside { result.includes(span) }
+  }
+
+  if few.items.is_empty() { return @overlaps(many, length) }
+
+  // A period of the union is one of `many`, or else is made of `few` and those that touch them.
+  var joined = copy few
+  for item in few.items {
+    if many.first_reaching(item.start - 1) is some(before) { joined.add(before) }
+    if many.first_reaching(item.end + 1) is some(after) { joined.add(after) }
+  }
+
+  var both = @overlaps(many, length).union(@overlaps(joined, length))
+  both.keep_lasting(length)
+  both
+}
+
 // Returns the first period that ends at `time` or later.
 pub fn Periods.first_reaching(self, time: Int) -> Period? {
   claim if result is some(item) { @items.has(item) and item.end >= time }

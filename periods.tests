@@ -54,6 +54,18 @@ test "overlaps and unions agree with the flags" (
   expect a.union(b).items == runs(List.filled_by(25, time => in_a[time] or in_b[time]))
 }
 
+test "overlapping either of two sets is overlapping their union" (
+  windows: List<Step>,
+  many: List<Step>,
+  few: List<Step>,
+  length: Length,
+) {
+  ((a, in_a), (b, in_b), (c, in_c)) = (build(windows), build(many), build(few))
+  in_both = runs(List.filled_by(25, time => in_a[time] and (in_b[time] or in_c[time])))
+  expect a.overlaps_either(b, c, length).items
+    == in_both.filter(run => run.end - run.start >= length)
+}
+
 test "a period of exactly the length is kept" {
   var periods = Periods.of(between(0, 4))
   periods.add(between(10, 13))
