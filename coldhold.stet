@@ -41,6 +41,7 @@ export fn Tracker.new(starts_at: Int, probes: [Probe], options: [Option]) -> Tra
 export fn Tracker.add(edit self, batch: [Reading]) -> Update {
   // Just the good readings are taken in, and nothing is lost.
   claim @shipment.is_update_of(old @shipment, batch) and @shipment.has_closings_of(old @shipment)
+  claim @shipment.roster == old @shipment.roster
   claim are_refusals(result.refused, old @shipment, batch)
   claim every earlier: Reading {
     if (old @shipment).has_received(earlier) { @shipment.has_received(earlier) }
@@ -131,7 +132,7 @@ export fn Tracker.close_gaps(edit self, probe: Int, through: Int) -> List<Event>
   claim if succeeds { @shipment.is_closing_of(old @shipment, probe, through) }
   claim if fails { identical(self, old self) }
   claim identical(@told, old @told)
-  claim @shipment.is_update_of(old @shipment, [])
+  claim @shipment.is_update_of(old @shipment, []) and @shipment.roster == old @shipment.roster
   claim every reading: Reading {
     @shipment.has_received(reading) == (old @shipment).has_received(reading)
   }

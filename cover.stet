@@ -47,6 +47,14 @@ pub spec fn covers(post: Post, monitors: [Monitor], rule: Rule, time: Int, basis
   }
 }
 
+// Whether a hold from `start` to `end` rests on a post's reading for second `at`. It rests on those
+// in its time, and on the nearest one on each side.
+pub spec fn rests_on(post: Post, monitors: [Monitor], at: Int, start: Int, end: Int) -> Bool {
+  every other in 0..=latest_time {
+    if at < other <= start or end <= other < at { not is_heard(post, monitors, other, :so_far) }
+  }
+}
+
 // One of a post's readings, by its time and its probe's position in the plan.
 pub data Heard { at: Time, holder: Int }
 

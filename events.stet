@@ -147,7 +147,8 @@ pub fn hold_changes(
   before: [Hold],
 ) -> List<Event> {
   require 0 <= option < shipment.rules.size
-  proved require shipment.keeps(was), was.has_holds(shipment.rules[option], before)
+  proved require shipment.keeps(was), shipment.roster == was.roster
+  proved require was.has_holds(shipment.rules[option], before)
 
   claim every event in result { event.is_sound(shipment) }
   claim if before == shipment.holds(option) { result.is_empty() }
@@ -173,7 +174,8 @@ fn lost_holds(
 
   spec rule = shipment.rules[option]
 
-  proved require shipment.keeps(was), was.has_holds(rule, before), shipment.has_holds(rule, after)
+  proved require shipment.keeps(was), shipment.roster == was.roster
+  proved require was.has_holds(rule, before), shipment.has_holds(rule, after)
 
   claim every event in result {
     event is :withdrawn(_) | :merged(_) and event.is_sound(shipment)
@@ -241,7 +243,8 @@ fn fate_of(
   after: [Hold],
 ) -> Event {
   require 0 <= option < shipment.rules.size
-  proved require shipment.keeps(was), was.is_hold(shipment.rules[option], hold)
+  proved require shipment.keeps(was), shipment.roster == was.roster
+  proved require was.is_hold(shipment.rules[option], hold)
   proved require shipment.has_holds(shipment.rules[option], after)
 
   claim result.is_sound(shipment)

@@ -123,41 +123,28 @@ pub fn Monitor.is_warm_at(self, rule: Rule, time: Int) -> Bool {
   @history.at(time) is some(sample) and rule.is_warm(sample)
 }
 
-// Whether this probe lets a hold for an option include this second.
-pub spec fn Monitor.allows(self, rule: Rule, time: Int) -> Bool {
-  not rule.is_exceeded(@history.samples, time)
-    and (not @probe.is_required or rule.covers(@history.samples, time))
-}
-
-pub spec fn Monitor.allows_all(self, rule: Rule, span: Period) -> Bool {
-  every time in span.start..=span.end { @allows(rule, time) }
-}
-
-// Returns the parts of `windows` that this probe allows, and that are long enough for a hold.
-pub fn Monitor.narrow(self, option: Int, windows: Periods) -> Periods {
+// Returns the parts of `windows` that have none of this probe's warm samples, and that are long
+// enough for a hold.
+pub fn Monitor.keep_clear(self, option: Int, windows: Periods) -> Periods {
   require 0 <= option < @watches.size
 
-  claim every item in result.items { item.length() >= @watches[option].rule.duration }
+  spec rule = @watches[option].rule
+
+  claim every item in result.items { item.length() >= rule.duration }
   claim every time: Int {
-    if result.has(time) { windows.has(time) and @allows(@watches[option].rule, time) }
+    if result.has(time) {
+      windows.has(time) and not rule.is_exceeded(@history.samples, time)
+    }
   }
 
   claim every span: Period {
-    rule = @watches[option].rule
-    if span.length() >= rule.duration and windows.includes(span) and @allows_all(rule, span) {
+    is_clear = not rule.is_exceeded_in(@history.samples, span)
+    if span.length() >= rule.duration and windows.includes(span) and is_clear {
       result.includes(span)
     }
   }
 
-  watch = @watches[option]
-  prove every span: Period {
-    if @probe.is_required and @allows_all(watch.rule, span) { watch.covered.includes(span) }
-  } by {
-    periods.is_unbroken(watch.covered, span)
-  }
-
-  clear = windows.overlaps(watch.clear, watch.rule.duration)
-  if @probe.is_required { clear.overlaps(watch.covered, watch.rule.duration) } else { clear }
+  windows.overlaps(@watches[option].clear, @watches[option].rule.duration)
 }
 
 // Whether a second is open, or is among the last closed ones, which a cold reading for the first
@@ -172,80 +159,6 @@ pub spec fn Monitor.awaits(self, rule: Rule, time: Int) -> Bool {
           and @open_from - last.at <= rule.max_gap
           and every other in @history.samples { not last.at < other.at < @open_from }
       })
-}
-
-// Whether this probe would allow a second, if it sent a cold reading for every open one.
-pub spec fn Monitor.could_allow(self, rule: Rule, time: Int) -> Bool {
-  not rule.is_exceeded(@history.samples, time)
-    and (not @probe.is_required or rule.covers(@history.samples, time) or @awaits(rule, time))
-}
-
-pub spec fn Monitor.could_allow_all(self, rule: Rule, span: Period) -> Bool {
-  every time in span.start..=span.end { @could_allow(rule, time) }
-}
-
-// Like `narrow`, but supposes that the probe will yet send a cold reading for every open second.
-pub fn Monitor.narrow_at_best(self, option: Int, windows: Periods) -> Periods {
-  require 0 <= option < @watches.size
-
-  claim every item in result.items { item.length() >= @watches[option].rule.duration }
-  claim every time: Int {
-    if result.has(time) {
-      windows.has(time) and @could_allow(@watches[option].rule, time)
-    }
-  }
-
-  claim every span: Period {
-    rule = @watches[option].rule
-    if span.length() >= rule.duration and windows.includes(span) and @could_allow_all(rule, span) {
-      result.includes(span)
-    }
-  }
-
-  watch = @watches[option]
-  duration = watch.rule.duration
-  clear = windows.overlaps(watch.clear, duration)
-  if not @probe.is_required { return clear }
-
-  open = @open_time(watch)
-  prove every span: Period {
-    if @could_allow_all(watch.rule, span) and not open.includes(span) {
-      watch.covered.includes(span)
-    }
-  } by {
-    periods.is_unbroken(watch.covered, span)
-  }
-
-  var allowed = clear.overlaps(watch.covered, duration).union(clear.overlaps(open, duration))
-  allowed.keep_lasting(duration)
-  allowed
-}
-
-// Returns the time that readings which are still to come could cover, together with any covered
-// period that leads straight into it.
-fn Monitor.open_time(self, watch: Watch) -> Periods {
-  claim every time in 0..=latest_time {
-    if @awaits(watch.rule, time) { result.has(time) }
-  }
-
-  claim every time: Int {
-    if result.has(time) { @awaits(watch.rule, time) or watch.covered.has(time) }
-  }
-
-  claim every item in result.items {
-    item.end == latest_time and not watch.covered.has(item.start - 1)
-  }
-
-  first_open = Time.of(@open_from) else return Periods.new()
-  at_best = @history.at(first_open) else Sample { at: first_open, temperature: watch.rule.limit }
-
-  var start = first_open
-  if @history.before(first_open) is some(last) and watch.rule.bridges(last, at_best) {
-    start = last.at
-  }
-
-  if watch.covered.first_reaching(start - 1) is some(period) { start = min(start, period.start) }
-  Periods.of(Period { start, end: latest_time })
 }
 
 // Whether the probe's own readings cover a second, as they would a post that it always held.
@@ -302,15 +215,6 @@ fn Monitor.awaited(self, rule: Rule) -> Period? {
   Period { start, end: latest_time }
 }
 
-// Whether a hold from `start` to `end` rests on the sample for second `at`. It rests on those in
-// its time, and on a required probe's nearest one on each side.
-pub spec fn Monitor.rests_on(self, at: Int, start: Int, end: Int) -> Bool {
-  start <= at <= end
-    or (@probe.is_required and every other in @history.samples {
-      not at < other.at <= start and not end <= other.at < at
-    })
-}
-
 // Whether `warm` tells of one of this probe's samples, and that sample is over the limit.
 pub spec fn Monitor.has_warm(self, rule: Rule, warm: WarmReading) -> Bool {
   warm.option == rule.option
@@ -321,25 +225,17 @@ pub spec fn Monitor.has_warm(self, rule: Rule, warm: WarmReading) -> Bool {
     }
 }
 
-// Returns the first warm sample among those that a hold from `start` to `end` rests on.
-pub fn Monitor.find_spoiler(self, rule: Rule, start: Time, end: Time) -> WarmReading? {
-  proved require start <= end
-
-  claim if result is some(warm) { @has_warm(rule, warm) and @rests_on(warm.at, start, end) }
+// Returns the first warm sample from `start` to `end`.
+pub fn Monitor.first_warm(self, rule: Rule, start: Time, end: Time) -> WarmReading? {
+  claim if result is some(warm) { @has_warm(rule, warm) and start <= warm.at <= end }
   claim every sample in @history.samples {
-    if sample.temperature > rule.limit and @rests_on(sample.at, start, end) {
+    if sample.temperature > rule.limit and start <= sample.at <= end {
       result is some(warm) and warm.at <= sample.at
     }
   }
 
-  var from = start, to = end
-  if @probe.is_required {
-    if @history.before(start + 1) is some(sample) { from = sample.at }
-    if @history.after(end - 1) is some(sample) { to = sample.at }
-  }
-
-  for sample in @history.samples[@history.position(from)..] {
-    if sample.at > to { break }
+  for sample in @history.samples[@history.position(start)..] {
+    if sample.at > end { break }
     if rule.is_warm(sample) { return @describe(rule, sample) }
   }
 

@@ -5,7 +5,11 @@ const short_hold = Rule { option: 1, limit: 1000, duration: 20, max_gap: 10 }
 fn allowed(is_required: Bool, samples: [(Int, Int)]) -> List<(Int, Int)> {
   var monitor = Monitor.new(Probe { id: 1, offset: 0, is_required }, [short_hold])
   for (at, temperature) in samples { _ = monitor.record(Sample { at, temperature }) }
-  windows = monitor.narrow(0, Periods.of(Period { start: 0, end: 100 }))
+  var windows = monitor.keep_clear(0, Periods.of(Period { start: 0, end: 100 }))
+  if is_required {
+    windows = monitor.keep_covered(0, windows, Periods.new(), :so_far)
+  }
+
   windows.items.map(period => (period.start, period.end))
 }
 

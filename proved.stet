@@ -1,9 +1,11 @@
 // Laws about a whole voyage, which follow from the claims on single calls.
 
 import ./coldhold
+import ./cover
 import ./history { History }
-import ./monitor { Gap, Monitor, WarmReading }
+import ./monitor { Basis, Gap, Monitor, WarmReading }
 import ./periods { Period }
+import ./roster { Post }
 import ./rule { Rule }
 import ./shipment { Hold, Outlook, has_one_outlook, Reading, Shipment, is_from }
 import ./units { Time, coldest_reading, latest_time }
@@ -56,9 +58,11 @@ proof fn histories_agree(a: History, b: History) {
   claim a.samples == b.samples
 }
 
-// The answers depend only on the samples and the closings, and not on how they came about.
+// The answers depend only on the samples, the closings and the roster, and not on how they came
+// about.
 pub proof fn same_samples_give_same_answers(a: Shipment, b: Shipment, option: Int, now: Int) {
-  require have_same_samples(a, b), a.has_closings_of(b), 0 <= option < a.rules.size
+  require have_same_samples(a, b), a.has_closings_of(b), a.roster == b.roster
+  require 0 <= option < a.rules.size
 
   claim a.holds(option) == b.holds(option)
   claim a.outlook(option) == b.outlook(option)
@@ -66,11 +70,7 @@ pub proof fn same_samples_give_same_answers(a: Shipment, b: Shipment, option: In
   claim a.gaps(option, now) == b.gaps(option, now)
 
   rule = a.rules[option]
-  prove every i in 0..a.monitors.size, time: Int {
-    a.monitors[i].allows(rule, time) == b.monitors[i].allows(rule, time)
-      and a.monitors[i].could_allow(rule, time) == b.monitors[i].could_allow(rule, time)
-  }
-
+  prove every time: Int, basis: Basis { a.allows(rule, time, basis) == b.allows(rule, time, basis) }
   prove every end: Int {
     a.is_met_at(rule, end) == b.is_met_at(rule, end)
       and a.could_be_met_at(rule, end) == b.could_be_met_at(rule, end)
@@ -120,7 +120,7 @@ proof fn has_one_list_of_holds(shipment: Shipment, rule: Rule, a: [Hold], b: [Ho
   claim a == b
 
   prove every hold in a + b {
-    shipment.qualifies(rule, Period { start: hold.start, end: hold.end })
+    shipment.qualifies(rule, Period { start: hold.start, end: hold.end }, :so_far)
   }
 }
 
@@ -141,48 +141,32 @@ pub proof fn is_never_met_sooner(
   end: Int,
 ) {
   require now.has_outlook(rule, outlook)
-  require later.is_update_of(now, batch), respects_closings(batch, now)
+  require later.is_update_of(now, batch), later.roster == now.roster, respects_closings(batch, now)
   require later.is_met_at(rule, end)
 
   claim outlook is not :impossible
   claim if outlook is :possible(earliest) { end >= earliest }
 
-  prove every i in 0..now.monitors.size, time in end - rule.duration..=end {
-    now.monitors[i].could_allow(rule, time)
-  } by {
-    allows_no_more(now.monitors[i], later.monitors[i], rule, time)
-  }
-
   prove now.could_be_met_at(rule, end)
 }
 
-proof fn allows_no_more(now: Monitor, later: Monitor, rule: Rule, time: Int) {
-  require later.probe == now.probe, later.history.keeps(now.history)
-  require every sample in later.history.samples {
-    now.history.samples.has(sample) or sample.at >= now.open_from
-  }
-
-  require later.allows(rule, time)
-
-  claim now.could_allow(rule, time)
-}
-
-// Whether a batch is all cold, and has a reading from each probe for every open second up to `end`.
-// A probe that was closed beyond `end` needs one for its first open second.
+// Whether a batch is all cold, and has a reading for every open second of each shift up to `end`. A
+// shift whose first open second is beyond `end` needs one for that second.
 pub spec fn is_best_case(batch: [Reading], shipment: Shipment, rule: Rule, end: Int) -> Bool {
-  every monitor in shipment.monitors {
-    first = max(monitor.open_from, shipment.starts_at)
-    (every reading in batch {
-      if reading.probe == monitor.probe.id {
-        reading.temperature + monitor.probe.offset <= rule.limit
-      }
-    })
-      and every time in first..=min(max(first, end), latest_time) {
+  (every monitor in shipment.monitors, reading in batch {
+    if reading.probe == monitor.probe.id {
+      reading.temperature + monitor.probe.offset <= rule.limit
+    }
+  })
+    and every post in shipment.roster.posts, stint in post.stints {
+      monitor = shipment.monitors[stint.holder]
+      first = max(monitor.open_from, stint.span.start)
+      every time in first..=min(max(first, end), stint.span.end) {
         any reading in batch {
           is_from(reading, monitor.probe, shipment.starts_at) and reading.at == time
         }
       }
-  }
+    }
 }
 
 // The coldest reading that's accepted, from each probe, for every open second.
@@ -222,38 +206,11 @@ pub proof fn can_be_reached(
   end: Int,
 ) {
   require 0 <= end <= latest_time, now.has_outlook(rule, :possible(end))
-  require later.is_update_of(now, batch), is_best_case(batch, now, rule, end)
+  require later.is_update_of(now, batch),
+    later.roster == now.roster,
+    is_best_case(batch, now, rule, end)
 
   claim later.is_met_at(rule, end)
-
-  prove every i in 0..now.monitors.size, time in end - rule.duration..=end {
-    later.monitors[i].allows(rule, time)
-  } by {
-    allows_as_hoped(now.monitors[i], later.monitors[i], rule, time)
-  }
-}
-
-proof fn allows_as_hoped(now: Monitor, later: Monitor, rule: Rule, time: Int) {
-  require later.probe == now.probe, later.history.keeps(now.history)
-  require every sample in later.history.samples {
-    now.history.samples.has(sample) or sample.temperature <= rule.limit
-  }
-
-  require 0 <= time <= latest_time
-  require max(time, now.open_from) > latest_time
-    or any sample in later.history.samples { sample.at == max(time, now.open_from) }
-  require now.could_allow(rule, time)
-
-  claim later.allows(rule, time)
-
-  if later.history.before(time + 1) is some(earlier)
-      and later.history.after(time - 1) is some(next) {
-    if now.probe.is_required {
-      prove earlier.temperature <= rule.limit
-      prove next.temperature <= rule.limit
-      prove next.at - earlier.at <= rule.max_gap
-    }
-  }
 }
 
 // No hold is ended in silence. A probe's first warm reading after an option was met is a break,
@@ -272,35 +229,33 @@ pub proof fn end_of_hold_is_break(
   }
 
   claim shipment.is_break(rule, warm)
-
-  prove every sample in monitor.history.samples {
-    if end - rule.duration <= sample.at <= end { monitor.allows(rule, sample.at) }
-  }
 }
 
-// Whether a probe's own figure, with no offset, is believable and at most 5 °C over the limit.
-pub spec fn vouches_for(reading: Reading, monitor: Monitor, rule: Rule) -> Bool {
-  reading.probe == monitor.probe.id and -40_000 < reading.temperature <= rule.limit + 5000
+// Whether a reading is from the probe that held a post at its time, and its own figure, with no
+// offset, is believable and at most 5 °C over the limit.
+pub spec fn vouches_for(reading: Reading, shipment: Shipment, post: Post, rule: Rule) -> Bool {
+  shipment.roster.probes.get(post.holder(reading.at)) == some(reading.probe)
+    and -40_000 < reading.temperature <= rule.limit + 5000
 }
 
 // There's always something to show a buyer. Whatever the offsets are, each second of a hold lies
-// between two such readings that a required probe really sent, and they're close enough together.
+// between two such readings that were really sent for each post, and they're close enough together.
 pub proof fn hold_has_true_readings(
   start: Shipment,
   now: Shipment,
   sent: [Reading],
   rule: Rule,
   hold: Hold,
-  monitor: Monitor,
+  post: Post,
   time: Int,
 ) {
   require every each in start.monitors { each.history.samples.is_empty() }
   require now.is_update_of(start, sent), now.bears_out(rule, hold), hold.start <= time <= hold.end
-  require now.monitors.has(monitor), monitor.probe.is_required
+  require now.roster.posts.has(post)
 
   claim any earlier in sent, later in sent {
-    vouches_for(earlier, monitor, rule)
-      and vouches_for(later, monitor, rule)
+    vouches_for(earlier, now, post, rule)
+      and vouches_for(later, now, post, rule)
       and earlier.at <= time <= later.at
       and later.at - earlier.at <= rule.max_gap
   }

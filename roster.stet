@@ -108,7 +108,7 @@ pub fn Roster.after(self, handover: Handover) -> Roster fails BadHandover {
 
   var posts = copy @posts
   posts[vacated].pass_to(coming, handover.at)
-  Roster { ..self, posts, handovers: @handovers + [handover] }
+  Roster { ..copy self, posts, handovers: copy @handovers + [handover] }
 }
 
 // Returns the position of the post that a probe holds after the last of its handovers.

@@ -2,12 +2,12 @@
 
 part proofs/shipment
 
+import ./cover { Heard }
 import ./history { Sample }
-import ./monitor {
-  Gap, Monitor, WarmReading, new_break_has_new_sample, only_spoilers_spoil, spoiler_spoils,
-}
+import ./monitor { Basis, Gap, Monitor, WarmReading, new_break_has_new_sample }
 import ./periods { Period, Periods }
 import ./plan { BadPlan, Option, Probe }
+import ./roster { BadHandover, Handover, Roster }
 import ./rule { Rule }
 import ./units { Time, coldest_reading, latest_time }
 
@@ -41,16 +41,19 @@ pub type Outlook =
   // It could be met at this time, and no sooner, if every reading that's still to come is cold.
   // That includes those for open gaps, so the time may already have passed.
   | possible(Time)
-  // It can't be met by `latest_time`, as when a required probe's gaps were closed until then.
+  // It can't be met by `latest_time`, as when a post's last probe had its gaps closed until then.
   | impossible
 
 pub type Shipment {
   pub readonly starts_at: Time,
   pub readonly rules: List<Rule>,
   pub readonly monitors: List<Monitor>,
+  pub readonly roster: Roster,
 }
+  claim @roster.starts_at == @starts_at and @roster.probes.size == @monitors.size
+  claim every i, monitor in @monitors { @roster.probes[i] == monitor.probe.id }
+  claim @roster.posts.size > 0
   claim every monitor in @monitors { monitor.follows(@rules) }
-  claim any monitor in @monitors { monitor.probe.is_required }
   claim every i in 0..@monitors.size, j in 0..i { @monitors[i].probe.id != @monitors[j].probe.id }
   claim every i in 0..@rules.size, j in 0..i { @rules[i].option != @rules[j].option }
   claim every monitor in @monitors, sample in monitor.history.samples { sample.at >= @starts_at }
@@ -82,7 +85,8 @@ pub fn Shipment.new(starts_at: Int, probes: [Probe], options: [Option]) -> Shipm
   plan.check_probes(probes)
   rules = plan.rules_of(options)
   plan.check_offsets(probes, rules)
-  Shipment { starts_at: start, rules, monitors: probes.map(probe => Monitor.new(probe, rules)) }
+  monitors = probes.map(probe => Monitor.new(probe, rules))
+  Shipment { starts_at: start, rules, monitors, roster: Roster.new(start, probes) }
 }
 
 // Whether a reason is true of a reading.
@@ -189,7 +193,7 @@ pub fn Shipment.record(edit self, batch: [Reading]) -> List<Reading> {
     if (old self).has_received(earlier) { @has_received(earlier) }
   }
 
-  claim @has_closings_of(old self)
+  claim @has_closings_of(old self) and @roster == old @roster
   claim @comes_from(old self, result)
   claim every reading in result { @has_probe(reading.probe) }
   claim if every reading in batch { (old self).has_received(reading) } {
@@ -216,6 +220,7 @@ fn Shipment.record_one(edit self, reading: Reading) -> Bool {
   }
 
   claim @keeps(old self) and @comes_from(old self, [reading]) and @has_closings_of(old self)
+  claim @roster == old @roster
   claim if result { @has_probe(reading.probe) } else { identical(self, old self) }
   claim if (old self).has_received(reading) { identical(self, old self) and not result }
 
@@ -227,20 +232,56 @@ fn Shipment.record_one(edit self, reading: Reading) -> Bool {
   monitor.record(Sample { at: reading.at, temperature })
 }
 
-// Whether a hold is long enough, and every probe allows every second of it.
+// Records a handover.
+pub fn Shipment.hand_over(edit self, handover: Handover) fails BadHandover {
+  @roster = @roster.after(handover)
+}
+
+// Whether a hold may include a second: no probe is warm then, and every post covers it.
+pub spec fn Shipment.allows(self, rule: Rule, time: Int, basis: Basis) -> Bool {
+  (every monitor in @monitors { not rule.is_exceeded(monitor.history.samples, time) })
+    and every post in @roster.posts { cover.covers(post, @monitors, rule, time, basis) }
+}
+
+// Whether a hold is long enough, and every second of it is allowed.
 pub spec fn Shipment.bears_out(self, rule: Rule, hold: Hold) -> Bool {
   hold.option == rule.option
     and @starts_at <= hold.start
     and hold.start + rule.duration == hold.met_at
     and hold.met_at <= hold.end
-    and every time in hold.start..=hold.end, monitor in @monitors { monitor.allows(rule, time) }
+    and every time in hold.start..=hold.end { @allows(rule, time, :so_far) }
 }
 
-// Whether the fruit was shown to be cold all through a span that's long enough for a hold.
-pub spec fn Shipment.qualifies(self, rule: Rule, span: Period) -> Bool {
+// Whether the fruit is shown to be cold all through a span that's long enough for a hold.
+pub spec fn Shipment.qualifies(self, rule: Rule, span: Period, basis: Basis) -> Bool {
   @starts_at <= span.start
     and span.length() >= rule.duration
-    and every monitor in @monitors { monitor.allows_all(rule, span) }
+    and every time in span.start..=span.end { @allows(rule, time, basis) }
+}
+
+// Returns the periods that are allowed, and long enough, for the option at this position.
+fn Shipment.windows(self, option: Int, basis: Basis) -> Periods {
+  require 0 <= option < @rules.size
+
+  spec rule = @rules[option]
+
+  claim every window in result.items { window.length() >= rule.duration }
+  claim every time: Int {
+    if result.has(time) { time >= @starts_at and @allows(rule, time, basis) }
+  }
+
+  claim every span: Period {
+    if @qualifies(rule, span, basis) { result.includes(span) }
+  }
+
+  var windows = Periods.of(Period { start: @starts_at, end: latest_time })
+  for post in @roster.posts {
+    windows = cover.narrow(post, @monitors, option, @rules[option], windows, basis)
+  }
+
+  // These come second, since there's often nothing left by now.
+  for monitor in @monitors { windows = monitor.keep_clear(option, windows) }
+  windows
 }
 
 // Whether these are exactly an option's holds: each is true, they're in order and never touch, and
@@ -249,7 +290,7 @@ pub spec fn Shipment.has_holds(self, rule: Rule, holds: [Hold]) -> Bool {
   (every hold in holds { @bears_out(rule, hold) })
     and (every i in 0..holds.size, j in 0..i { holds[j].end + 1 < holds[i].start })
     and every span: Period {
-      if @qualifies(rule, span) {
+      if @qualifies(rule, span, :so_far) {
         any hold in holds { hold.start <= span.start and span.end <= hold.end }
       }
     }
@@ -262,22 +303,7 @@ pub fn Shipment.holds(self, option: Int) -> List<Hold> {
   claim @has_holds(@rules[option], result)
 
   rule = @rules[option]
-  var windows = Periods.of(Period { start: @starts_at, end: latest_time })
-  for done, monitor in @monitors {
-    invariant done == 0 or every window in windows.items { window.length() >= rule.duration }
-    invariant every time: Int {
-      if windows.has(time) {
-        time >= @starts_at and every i in 0..done { @monitors[i].allows(rule, time) }
-      }
-    }
-
-    invariant every span: Period {
-      if @qualifies(rule, span) { windows.includes(span) }
-    }
-
-    windows = monitor.narrow(option, windows)
-  }
-
+  windows = @windows(option, :so_far)
   prove every window in windows.items { windows.has(window.start) }
   windows.items.map(window => Hold {
     option: rule.option,
@@ -292,9 +318,7 @@ pub fn Shipment.holds(self, option: Int) -> List<Hold> {
 pub spec fn Shipment.supports(self, rule: Rule, outlook: Outlook) -> Bool {
   match outlook {
     :met(end) => @starts_at <= end - rule.duration
-      and every time in end - rule.duration..=end, monitor in @monitors {
-        monitor.allows(rule, time)
-      }
+      and every time in end - rule.duration..=end { @allows(rule, time, :so_far) }
     :possible(end) => @starts_at <= end - rule.duration
       and every time in end - rule.duration..=end, monitor in @monitors {
         not rule.is_exceeded(monitor.history.samples, time)
@@ -306,15 +330,13 @@ pub spec fn Shipment.supports(self, rule: Rule, outlook: Outlook) -> Bool {
 // Whether the readings show that the fruit was cold for an option's duration, up to `end`.
 pub spec fn Shipment.is_met_at(self, rule: Rule, end: Int) -> Bool {
   @starts_at + rule.duration <= end <= latest_time
-    and every monitor in @monitors, time in end - rule.duration..=end { monitor.allows(rule, time) }
+    and every time in end - rule.duration..=end { @allows(rule, time, :so_far) }
 }
 
 // Whether they would show that, if every probe sent a cold reading for every open second.
 pub spec fn Shipment.could_be_met_at(self, rule: Rule, end: Int) -> Bool {
   @starts_at + rule.duration <= end <= latest_time
-    and every monitor in @monitors, time in end - rule.duration..=end {
-      monitor.could_allow(rule, time)
-    }
+    and every time in end - rule.duration..=end { @allows(rule, time, :at_best) }
 }
 
 // Whether this is exactly an option's outlook.
@@ -354,24 +376,7 @@ pub fn Shipment.outlook(self, option: Int) -> Outlook {
 
   if holds.first() is some(hold) { return :met(hold.met_at) }
 
-  var windows = Periods.of(Period { start: @starts_at, end: latest_time })
-  for done, monitor in @monitors {
-    invariant done == 0 or every window in windows.items { window.length() >= rule.duration }
-    invariant every time: Int {
-      if windows.has(time) {
-        time >= @starts_at and every i in 0..done { @monitors[i].could_allow(rule, time) }
-      }
-    }
-
-    invariant every span: Period {
-      if span.length() == rule.duration and @could_be_met_at(rule, span.end) {
-        windows.includes(span)
-      }
-    }
-
-    windows = monitor.narrow_at_best(option, windows)
-  }
-
+  windows = @windows(option, :at_best)
   prove every end: Int {
     if @could_be_met_at(rule, end) { windows.has(end - rule.duration) }
   } by {
@@ -383,16 +388,19 @@ pub fn Shipment.outlook(self, option: Int) -> Outlook {
   :possible(first.start + rule.duration)
 }
 
-// Whether `warm` is the first reading over the limit among those that a hold rested on, from its
-// start until it was met.
+// Whether a hold rests on a sample of the probe at this position, for second `at`. It rests on all
+// those from its start until it was met, and on each post's nearest one on each side.
+pub spec fn Shipment.rests_on(self, hold: Hold, probe: Int, at: Int) -> Bool {
+  hold.start <= at <= hold.met_at or any post in @roster.posts {
+    post.holder(at) == probe and cover.rests_on(post, @monitors, at, hold.start, hold.met_at)
+  }
+}
+
+// Whether `warm` is the first reading over the limit among those that a hold rested on.
 pub spec fn Shipment.is_first_spoiler(self, rule: Rule, hold: Hold, warm: WarmReading) -> Bool {
-  (any monitor in @monitors {
-    monitor.has_warm(rule, warm) and monitor.rests_on(warm.at, hold.start, hold.met_at)
-  })
-    and every monitor in @monitors, sample in monitor.history.samples {
-      if sample.temperature > rule.limit and monitor.rests_on(sample.at, hold.start, hold.met_at) {
-        warm.at <= sample.at
-      }
+  (any i, monitor in @monitors { monitor.has_warm(rule, warm) and @rests_on(hold, i, warm.at) })
+    and every i, monitor in @monitors, sample in monitor.history.samples {
+      if sample.temperature > rule.limit and @rests_on(hold, i, sample.at) { warm.at <= sample.at }
     }
 }
 
@@ -405,40 +413,30 @@ pub fn Shipment.find_spoiler(
   hold: Hold,
 ) -> WarmReading? {
   require 0 <= option < @rules.size
-  proved require @keeps(was), was.bears_out(@rules[option], hold)
+  proved require @keeps(was), @roster == was.roster, was.bears_out(@rules[option], hold)
 
   claim (result is none) == @is_met_at(@rules[option], hold.met_at)
   claim if result is some(warm) { @is_first_spoiler(@rules[option], hold, warm) }
 
   rule = @rules[option]
-  spoilers = @monitors.filter_map(monitor => monitor.find_spoiler(rule, hold.start, hold.met_at))
-  prove every warm in spoilers {
-    any monitor in @monitors {
-      monitor.has_warm(rule, warm) and monitor.rests_on(warm.at, hold.start, hold.met_at)
+
+  // Each comes with its probe's position, which settles a tie.
+  var spoilers = List<(WarmReading, Int)>()
+  for i, monitor in @monitors {
+    if monitor.first_warm(rule, hold.start, hold.met_at) is some(warm) { spoilers.push((warm, i)) }
+  }
+
+  for post in @roster.posts {
+    before = cover.last_heard(post, @monitors, hold.start, :so_far)
+    after = cover.next_heard(post, @monitors, hold.met_at, :so_far)
+    for nearest in [before, after] {
+      Heard { at, holder } = nearest else continue
+      if @monitors[holder].first_warm(rule, at, at) is some(warm) { spoilers.push((warm, holder)) }
     }
   }
 
-  prove every monitor in @monitors, sample in monitor.history.samples {
-    if sample.temperature > rule.limit and monitor.rests_on(sample.at, hold.start, hold.met_at) {
-      any warm in spoilers { warm.at <= sample.at }
-    }
-  }
-
-  prove every monitor in @monitors, warm in spoilers {
-    if monitor.has_warm(rule, warm) and monitor.rests_on(warm.at, hold.start, hold.met_at) {
-      not @is_met_at(rule, hold.met_at)
-    }
-  } by {
-    spoiler_spoils(monitor, rule, warm, hold.start, hold.met_at)
-  }
-
-  prove every i in 0..@monitors.size, time in hold.start..=hold.met_at {
-    if spoilers.is_empty() { @monitors[i].allows(rule, time) }
-  } by {
-    only_spoilers_spoil(was.monitors[i], @monitors[i], rule, hold.start, hold.met_at, time)
-  }
-
-  spoilers.min_by(reading => reading.at)
+  (first, _) = try spoilers.min_by(((warm, i)) => (warm.at, i))
+  first
 }
 
 pub spec fn Shipment.is_break(self, rule: Rule, warm: WarmReading) -> Bool {
@@ -525,7 +523,7 @@ pub fn Shipment.close_gaps(edit self, probe: Int, through: Int) fails BadClosing
   claim (fails :unknown_probe) == not (old self).has_probe(probe)
   claim succeeds == ((old self).has_probe(probe) and 0 <= through <= latest_time)
   claim if succeeds { @is_closing_of(old self, probe, through) } else { identical(self, old self) }
-  claim @has_plan_of(old self)
+  claim @has_plan_of(old self) and @roster == old @roster
   claim every i in 0..@monitors.size { identical(@monitors[i].history, (old @monitors)[i].history) }
 
   at = @find_probe(probe) else fail :unknown_probe

@@ -7,7 +7,7 @@ pub proof fn is_met_within_holds(shipment: Shipment, rule: Rule, holds: [Hold], 
   claim shipment.is_met_at(rule, end) == any hold in holds { hold.met_at <= end <= hold.end }
 
   if shipment.is_met_at(rule, end) {
-    prove shipment.qualifies(rule, Period { start: end - rule.duration, end })
+    prove shipment.qualifies(rule, Period { start: end - rule.duration, end }, :so_far)
   }
 }
 

@@ -1,0 +1,56 @@
+const terms = Option { id: 1, limit: 1000, duration: 20, max_gap: 10 }
+
+// Probes 2 and 3 are required, and probe 3 hands over to 1 at second 25.
+fn new_shipment() -> Shipment {
+  probes = [1, 2, 3].map(id => Probe { id, offset: 0, is_required: id > 1 })
+  var shipment = Shipment.new(0, probes, [terms])
+  shipment.hand_over(Handover { old_probe: 3, new_probe: 1, at: 25 })
+  shipment
+}
+
+fn Shipment.hear(edit self, probe: Int, times: [Int], temperature: i32) {
+  _ = @record(times.map(at => Reading { probe, at, temperature }))
+}
+
+// Probe 1's reading at 30 is the one that covers the end of this hold.
+const early_hold = Hold { option: 1, start: 2, met_at: 22, end: 22 }
+
+fn held_shipment() -> Shipment {
+  var shipment = new_shipment()
+  shipment.hear(2, [2, 12, 22], 0)
+  shipment.hear(3, [0, 10, 20], 0)
+  shipment.hear(1, [30], 0)
+  shipment
+}
+
+test "a hold needs every post, whichever probes held it" {
+  expect held_shipment().holds(0) == [early_hold]
+}
+
+test "a post's outlook goes by the closings of the probe that holds it" {
+  var shipment = new_shipment()
+  shipment.close_gaps(3, latest_time)
+  expect shipment.outlook(0) == :possible(45)
+  shipment.close_gaps(1, latest_time)
+  expect shipment.outlook(0) == :impossible
+}
+
+test "the search for a spoiler follows the post past a handover, and not the probe" {
+  was = held_shipment()
+  var shipment = copy was
+  shipment.hear(3, [25], 3000)
+  shipment.hear(1, [24], 3000)
+  expect shipment.find_spoiler(proof_only(was), 0, early_hold) is none
+
+  shipment.hear(1, [27], 3000)
+  expect shipment.find_spoiler(proof_only(was), 0, early_hold)
+    == some(WarmReading { option: 1, probe: 1, at: 27, temperature: 3000 })
+}
+
+test "of two spoilers in one second, the first probe in the plan is named" {
+  was = held_shipment()
+  var shipment = copy was
+  shipment.hear(3, [15], 3000)
+  shipment.hear(1, [15], 3000)
+  expect shipment.find_spoiler(proof_only(was), 0, early_hold)?.probe == 1
+}
