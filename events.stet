@@ -325,7 +325,7 @@ pub fn new_breaks(
 ) -> List<Event> {
   require 0 <= option < shipment.rules.size
   proved require every reading in fresh { shipment.has_probe(reading.probe) }
-  proved require shipment.keeps(was), shipment.comes_from(was, fresh)
+  proved require shipment.keeps(was), shipment.comes_from(was, fresh), shipment.roster == was.roster
   proved require has_every_break(told, was, shipment.rules[option])
 
   spec rule = shipment.rules[option]

@@ -5,6 +5,7 @@ part proofs/monitor
 import ./history { History, Sample }
 import ./periods { Period, Periods }
 import ./plan { Probe }
+import ./roster { Roster }
 import ./rule { Rule }
 import ./units { Time, latest_time }
 import ./watch { Watch, cover_changes_beside, is_beside, spans }
@@ -243,48 +244,38 @@ pub fn Monitor.first_warm(self, rule: Rule, start: Time, end: Time) -> WarmReadi
 }
 
 // Whether a warm sample at this second would continue a warm spell, or the warmth of loading. It
-// doesn't if a whole hold could have run since the previous one.
-pub spec fn Monitor.continues_spell(self, rule: Rule, starts_at: Int, at: Int) -> Bool {
+// doesn't if a whole hold could have run since the previous one, as it could unless the probe held
+// a post all the way.
+pub spec fn Monitor.continues_spell(self, rule: Rule, roster: Roster, at: Int) -> Bool {
   if every sample in @history.samples { sample.at >= at } {
-    return @probe.is_required and at - starts_at <= rule.max_gap
+    return roster.has_shift_over(@probe.id, roster.starts_at, at)
+      and at - roster.starts_at <= rule.max_gap
   }
 
   any previous in @history.samples {
     at - rule.max_gap <= previous.at < at
       and previous.temperature > rule.limit
-      and (@probe.is_required or (at - 1) - (previous.at + 1) < rule.duration)
+      and (roster.has_shift_over(@probe.id, previous.at, at)
+        or (at - 1) - (previous.at + 1) < rule.duration)
       and every other in @history.samples { not previous.at < other.at < at }
   }
 }
 
 // A break is the first sample of a warm spell, since those that follow it find no hold left to
 // break.
-pub spec fn Monitor.is_break(self, rule: Rule, starts_at: Int, warm: WarmReading) -> Bool {
-  @has_warm(rule, warm) and not @continues_spell(rule, starts_at, warm.at)
+pub spec fn Monitor.is_break(self, rule: Rule, roster: Roster, warm: WarmReading) -> Bool {
+  @has_warm(rule, warm) and not @continues_spell(rule, roster, warm.at)
 }
 
 // Returns the breaks among the samples at these positions.
-pub fn Monitor.breaks(
-  self,
-  rule: Rule,
-  starts_at: Time,
-  from: Int,
-  past: Int,
-) -> List<WarmReading> {
+pub fn Monitor.breaks(self, rule: Rule, roster: Roster, from: Int, past: Int) -> List<WarmReading> {
   require 0 <= from, past <= @history.samples.size
+  proved require every sample in @history.samples { sample.at >= roster.starts_at }
 
-  claim every warm in result { @is_break(rule, starts_at, warm) }
+  claim every warm in result { @is_break(rule, roster, warm) }
   claim every i in 0..result.size, j in 0..i { result[j].at < result[i].at }
   claim every i in from..past, warm: WarmReading {
-    if @is_break(rule, starts_at, warm) and warm.at == @history.samples[i].at { result.has(warm) }
-  }
-
-  // A hold can run between two warm samples of a probe that isn't required. If there's room for a
-  // whole one, they're separate spells.
-  longest_pause: Int = if @probe.is_required {
-    rule.max_gap
-  } else {
-    min(rule.max_gap, rule.duration + 1)
+    if @is_break(rule, roster, warm) and warm.at == @history.samples[i].at { result.has(warm) }
   }
 
   var found = List<WarmReading>()
@@ -292,9 +283,15 @@ pub fn Monitor.breaks(
     sample = @history.samples[at]
     if not rule.is_warm(sample) { continue }
     was_already_warm = match @history.samples.get(at - 1) {
-      some(previous) => rule.is_warm(previous) and sample.at - previous.at <= longest_pause
-      // Fruit is often loaded warm, and no hold has begun until the required probes read cold.
-      none => @probe.is_required and sample.at - starts_at <= rule.max_gap
+      // A hold can run between two warm samples of a spare. If there's room for a whole one,
+      // they're separate spells.
+      some(previous) => rule.is_warm(previous)
+        and sample.at - previous.at <= rule.max_gap
+        and (sample.at - previous.at <= rule.duration + 1
+          or roster.is_on_duty(@probe.id, previous.at, sample.at))
+      // Fruit is often loaded warm, and no hold has begun until the posts read cold.
+      none => sample.at - roster.starts_at <= rule.max_gap
+        and roster.is_on_duty(@probe.id, roster.starts_at, sample.at)
     }
 
     if not was_already_warm { found.push(@describe(rule, sample)) }

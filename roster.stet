@@ -116,6 +116,23 @@ fn Roster.final_post_of(self, holder: Int) -> Int? {
   @posts.find_where(post => post.final_stint().holder == holder)
 }
 
+// Whether one of a probe's shifts has every second from `start` to `end`.
+pub fn Roster.is_on_duty(self, probe: Int, start: Int, end: Int) -> Bool {
+  proved require start <= end
+
+  claim result == @has_shift_over(probe, start, end)
+
+  @posts.any(post => post.stints.any(stint => {
+    @probes[stint.holder] == probe and stint.span.start <= start and end <= stint.span.end
+  }))
+}
+
+pub spec fn Roster.has_shift_over(self, probe: Int, start: Int, end: Int) -> Bool {
+  any post in @posts, stint in post.stints {
+    @probes[stint.holder] == probe and stint.span.has(start) and stint.span.has(end)
+  }
+}
+
 // Returns the shifts in the plan's order of posts, and then earliest first.
 pub fn Roster.shifts(self) -> List<Shift> {
   @posts.flat_map(post => post.stints.map(stint => Shift {

@@ -440,7 +440,7 @@ pub fn Shipment.find_spoiler(
 }
 
 pub spec fn Shipment.is_break(self, rule: Rule, warm: WarmReading) -> Bool {
-  any monitor in @monitors { monitor.is_break(rule, @starts_at, warm) }
+  any monitor in @monitors { monitor.is_break(rule, @roster, warm) }
 }
 
 // Whether one probe comes before another in the plan.
@@ -469,18 +469,18 @@ pub fn Shipment.breaks(self, option: Int) -> List<WarmReading> {
   var found = List<WarmReading>()
   for done, monitor in @monitors {
     invariant every warm in found {
-      any i in 0..done { @monitors[i].is_break(rule, @starts_at, warm) }
+      any i in 0..done { @monitors[i].is_break(rule, @roster, warm) }
     }
 
     invariant every i in 0..done, warm: WarmReading {
-      if @monitors[i].is_break(rule, @starts_at, warm) { found.has(warm) }
+      if @monitors[i].is_break(rule, @roster, warm) { found.has(warm) }
     }
 
     invariant every i in 0..found.size, j in 0..i {
       if found[j].at == found[i].at { @lists_before(found[j].probe, found[i].probe) }
     }
 
-    found += monitor.breaks(rule, @starts_at, 0, monitor.history.samples.size)
+    found += monitor.breaks(rule, @roster, 0, monitor.history.samples.size)
   }
 
   found.sorted_by(reading => reading.at)
@@ -506,7 +506,7 @@ pub fn Shipment.breaks_near(self, option: Int, reading: Reading) -> List<WarmRea
 
   monitor = @monitors[@find_probe(reading.probe) else panic("the reading was recorded")]
   from = monitor.history.position(reading.at)
-  monitor.breaks(@rules[option], @starts_at, from, min(from + 2, monitor.history.samples.size))
+  monitor.breaks(@rules[option], @roster, from, min(from + 2, monitor.history.samples.size))
 }
 
 // Whether the only change since `before` is that one probe's seconds are closed up to `through`.

@@ -1,9 +1,9 @@
 const terms = Option { id: 1, limit: 1000, duration: 20, max_gap: 10 }
 
 // Probes 2 and 3 are required, and probe 3 hands over to 1 at second 25.
-fn new_shipment() -> Shipment {
+fn new_shipment(option: Option = terms) -> Shipment {
   probes = [1, 2, 3].map(id => Probe { id, offset: 0, is_required: id > 1 })
-  var shipment = Shipment.new(0, probes, [terms])
+  var shipment = Shipment.new(0, probes, [option])
   shipment.hand_over(Handover { old_probe: 3, new_probe: 1, at: 25 })
   shipment
 }
@@ -53,4 +53,25 @@ test "of two spoilers in one second, the first probe in the plan is named" {
   shipment.hear(3, [15], 3000)
   shipment.hear(1, [15], 3000)
   expect shipment.find_spoiler(proof_only(was), 0, early_hold)?.probe == 1
+}
+
+// Probe 3 hands over to 1 at second 25, and a gap may be longer than a hold.
+fn breaks_among(probe: Int, warm_times: [Int]) -> List<Int> {
+  var shipment = new_shipment(Option { ..terms, duration: 5, max_gap: 30 })
+  shipment.hear(probe, warm_times, 3000)
+  shipment.breaks(0).map(warm => warm.at)
+}
+
+test "a first reading is forgiven only if its probe has held a post since the start" {
+  expect breaks_among(3, [24]) == []
+  expect breaks_among(3, [25]) == [25]
+  expect breaks_among(1, [25]) == [25]
+}
+
+test "a spell goes on past room for a hold only if its probe held a post all the way" {
+  expect breaks_among(3, [0, 24]) == []
+  expect breaks_among(3, [0, 25]) == [25]
+  expect breaks_among(1, [25, 40]) == [25]
+  expect breaks_among(1, [24, 40]) == [24, 40]
+  expect breaks_among(1, [24, 30]) == [24]
 }

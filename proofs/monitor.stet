@@ -5,11 +5,11 @@ pub proof fn new_break_has_new_sample(
   was: Monitor,
   now: Monitor,
   rule: Rule,
-  starts_at: Int,
+  roster: Roster,
   warm: WarmReading,
 ) {
   require now.probe == was.probe, now.history.keeps(was.history)
-  require now.is_break(rule, starts_at, warm), not was.is_break(rule, starts_at, warm)
+  require now.is_break(rule, roster, warm), not was.is_break(rule, roster, warm)
 
   claim any sample in now.history.samples {
     not was.history.samples.has(sample) and now.leads_up_to(sample.at, warm)

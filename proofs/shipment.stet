@@ -47,12 +47,12 @@ pub proof fn new_break_is_near(
   rule: Rule,
   warm: WarmReading,
 ) {
-  require now.keeps(was), now.comes_from(was, fresh)
+  require now.keeps(was), now.comes_from(was, fresh), now.roster == was.roster
   require now.is_break(rule, warm), not was.is_break(rule, warm)
 
   claim any reading in fresh { now.is_near(reading, warm) }
 
-  if now.monitors.find_where(each => each.is_break(rule, now.starts_at, warm)) is some(i) {
-    new_break_has_new_sample(was.monitors[i], now.monitors[i], rule, now.starts_at, warm)
+  if now.monitors.find_where(each => each.is_break(rule, now.roster, warm)) is some(i) {
+    new_break_has_new_sample(was.monitors[i], now.monitors[i], rule, now.roster, warm)
   }
 }
