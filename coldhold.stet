@@ -213,9 +213,9 @@ export fn Tracker.breaks(self, option: Int) -> List<WarmReading>? {
   @shipment.breaks(try @shipment.find_option(option))
 }
 
-// Returns the required probes' gaps that are too long for an option, earliest first, or none if
-// there's no such option. A probe that has gone quiet has one that runs up to `now`. Readings that
-// are dated after `now` are left out.
+// Returns the posts' gaps that are too long for an option, earliest first, or none if there's no
+// such option. A post that has gone quiet has one that runs up to `now`. Readings that are dated
+// after `now` are left out.
 export fn Tracker.gaps(self, option: Int, now: Int) -> List<Gap>? {
   claim (result is not none) == @shipment.has_option(option)
   claim if result is some(gaps) {

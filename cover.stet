@@ -1,7 +1,7 @@
 // What a post's readings cover. They aren't stored, but found in the records of the probes that
 // held the post, so it makes no difference when a handover was recorded.
 
-import ./monitor { Basis, Monitor }
+import ./monitor { Basis, Gap, Monitor, Stretch }
 import ./periods { Period, Periods }
 import ./roster { Post, Stint }
 import ./rule { Rule }
@@ -210,4 +210,57 @@ fn uncovered_at(post: Post, monitors: [Monitor], rule: Rule, time: Time, basis: 
     start: if before is some(earlier) { earlier.at + 1 } else { 0 },
     end: if after is some(later) { later.at - 1 } else { latest_time },
   }
+}
+
+// Whether a gap is in a silence of a post that's too long for an option. That's measured between
+// the readings on each side, or else from the shipment's start or until `now`.
+pub spec fn is_too_long(post: Post, monitors: [Monitor], rule: Rule, now: Int, gap: Gap) -> Bool {
+  any from in post.starts_at..=gap.start, until in gap.end..=now {
+    until - from > rule.max_gap
+      and every time in from + 1..until { not is_heard(post, monitors, time, :so_far) }
+  }
+}
+
+// Whether it's all of one shift's part of such a silence. The final shift's runs up to any `now`.
+pub spec fn is_gap_during(
+  post: Post,
+  monitors: [Monitor],
+  rule: Rule,
+  stint: Stint,
+  now: Int,
+  gap: Gap,
+) -> Bool {
+  last = if stint.span.end < latest_time { min(stint.span.end, now) } else { now }
+  monitors.get(stint.holder) is some(monitor)
+    and monitor.is_silence(stint.span.start, last, gap)
+    and is_too_long(post, monitors, rule, now, gap)
+}
+
+// Returns a post's gaps in one shift, earliest first.
+pub fn gaps_during(
+  post: Post,
+  monitors: [Monitor],
+  rule: Rule,
+  stint: Stint,
+  now: Int,
+) -> List<Gap> {
+  proved require are_for(post, monitors), post.stints.has(stint)
+
+  claim every gap: Gap {
+    result.has(gap) == is_gap_during(post, monitors, rule, stint, now, gap)
+  }
+
+  claim every i in 0..result.size, j in 0..i { result[j].start < result[i].start }
+
+  Period { start, end } = stint.span
+  if now < start { return [] }
+
+  from = last_heard(post, monitors, start, :so_far)?.at else post.starts_at
+  var last = now, until = now
+  if end < min(now, latest_time) {
+    last = end
+    if next_heard(post, monitors, end, :so_far) is some(heard) { until = min(heard.at, now) }
+  }
+
+  monitors[stint.holder].gaps(rule, Stretch { from, first: start, last, until })
 }

@@ -19,8 +19,10 @@ pub data WarmReading {
   temperature: Int,
 }
 
-// A time for which a required probe was silent for longer than an option allows.
+// A time for which a post was silent for longer than an option allows. One that crosses a handover
+// comes in pieces, one for each shift.
 pub data Gap {
+  // The probe that held the post.
   probe: Int,
   // The first and the last second without a reading.
   start: Int,
@@ -320,55 +322,59 @@ pub fn Monitor.close_gaps(edit self, through: Time) {
   @open_from = max(@open_from, through + 1)
 }
 
-// Whether it's a whole silence of a required probe, and too long for an option. It's measured
-// between the samples on each side, or else from the shipment's start or until `now`. Samples that
-// are dated after `now` don't count.
-pub spec fn Monitor.is_gap(self, rule: Rule, starts_at: Int, now: Int, gap: Gap) -> Bool {
-  follows_sample = @history.has_one_at(gap.start - 1)
-  is_last = every sample in @history.samples { not gap.start <= sample.at <= now }
-  from = if follows_sample { gap.start - 1 } else { starts_at }
-  until = if is_last { now } else { gap.end + 1 }
-
-  @probe.is_required
-    and gap.probe == @probe.id
+// Whether it's a whole silence of this probe, as far as it lies between `first` and `last`.
+pub spec fn Monitor.is_silence(self, first: Int, last: Int, gap: Gap) -> Bool {
+  gap.probe == @probe.id
     and gap.is_open == (gap.end >= @open_from)
-    and (follows_sample or gap.start == starts_at)
-    and (if is_last { gap.end == now } else { gap.end < now and @history.has_one_at(gap.end + 1) })
-    and until - from > rule.max_gap
+    and first <= gap.start <= gap.end <= last
+    and (gap.start == first or @history.has_one_at(gap.start - 1))
+    and (gap.end == last or @history.has_one_at(gap.end + 1))
     and every sample in @history.samples { not gap.start <= sample.at <= gap.end }
 }
 
-// Returns the gaps, earliest first. The last one may run up to `now`.
-pub fn Monitor.gaps(self, rule: Rule, starts_at: Time, now: Int) -> List<Gap> {
-  proved require every sample in @history.samples { sample.at >= starts_at }
+// The seconds of a shift in which to look for gaps. A silence that reaches the first or the last of
+// them is measured out to `from` or `until`.
+pub data Stretch { from: Time, first: Time, last: Int, until: Int }
+  where from <= first <= last <= until
 
-  claim every gap in result { @is_gap(rule, starts_at, now, gap) }
+pub spec fn Monitor.is_gap(self, rule: Rule, stretch: Stretch, gap: Gap) -> Bool {
+  from = if gap.start == stretch.first { stretch.from } else { gap.start - 1 }
+  until = if gap.end == stretch.last { stretch.until } else { gap.end + 1 }
+  @is_silence(stretch.first, stretch.last, gap) and until - from > rule.max_gap
+}
+
+// Returns the gaps in a stretch, earliest first.
+pub fn Monitor.gaps(self, rule: Rule, stretch: Stretch) -> List<Gap> {
+  claim every gap in result { @is_gap(rule, stretch, gap) }
   claim every gap: Gap {
-    if @is_gap(rule, starts_at, now, gap) { result.has(gap) }
+    if @is_gap(rule, stretch, gap) { result.has(gap) }
   }
 
   claim every i in 0..result.size, j in 0..i { result[j].start < result[i].start }
 
-  if not @probe.is_required { return [] }
-
-  var found = List<Gap>(), heard_at = starts_at, silent_from: Int = starts_at
-  for done, sample in @history.samples {
-    invariant if done == 0 {
-      heard_at == starts_at and silent_from == starts_at
+  var found = List<Gap>(), heard_at = stretch.from, silent_from: Int = stretch.first
+  skipped = @history.position(stretch.first)
+  for next in skipped..@history.samples.size {
+    invariant if next == skipped {
+      heard_at == stretch.from and silent_from == stretch.first
     } else {
-      heard_at == @history.samples[done - 1].at and silent_from == heard_at + 1
+      heard_at == @history.samples[next - 1].at and silent_from == heard_at + 1
     }
 
     invariant every gap: Gap {
-      if @is_gap(rule, starts_at, now, gap) and gap.start < silent_from { found.has(gap) }
+      if @is_gap(rule, stretch, gap) and gap.start < silent_from { found.has(gap) }
     }
 
-    if sample.at > now { break }
-    if sample.at > heard_at + rule.max_gap { found.push(@gap(silent_from, sample.at - 1)) }
-    (heard_at, silent_from) = (sample.at, sample.at + 1)
+    at = @history.samples[next].at
+    if at > stretch.last { break }
+    if at > silent_from and at > heard_at + rule.max_gap { found.push(@gap(silent_from, at - 1)) }
+    (heard_at, silent_from) = (at, at + 1)
   }
 
-  if now > heard_at + rule.max_gap { found.push(@gap(silent_from, now)) }
+  if stretch.last >= silent_from and stretch.until > heard_at + rule.max_gap {
+    found.push(@gap(silent_from, stretch.last))
+  }
+
   found
 }
 

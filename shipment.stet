@@ -531,11 +531,15 @@ pub fn Shipment.close_gaps(edit self, probe: Int, through: Int) fails BadClosing
   @monitors[at].close_gaps(time)
 }
 
+pub spec fn Shipment.is_gap(self, rule: Rule, now: Int, gap: Gap) -> Bool {
+  any post in @roster.posts, stint in post.stints {
+    cover.is_gap_during(post, @monitors, rule, stint, now, gap)
+  }
+}
+
 // Whether these are exactly an option's gaps, each once, by start and then by probe.
 pub spec fn Shipment.has_gaps(self, rule: Rule, now: Int, gaps: [Gap]) -> Bool {
-  (every gap: Gap {
-    gaps.has(gap) == any monitor in @monitors { monitor.is_gap(rule, @starts_at, now, gap) }
-  })
+  (every gap: Gap { gaps.has(gap) == @is_gap(rule, now, gap) })
     and every i in 0..gaps.size, j in 0..i {
       gaps[j].start < gaps[i].start
         or (gaps[j].start == gaps[i].start and @lists_before(gaps[j].probe, gaps[i].probe))
@@ -549,22 +553,14 @@ pub fn Shipment.gaps(self, option: Int, now: Int) -> List<Gap> {
   claim @has_gaps(@rules[option], now, result)
 
   rule = @rules[option]
-  var found = List<Gap>()
-  for done, monitor in @monitors {
-    invariant every gap in found {
-      any i in 0..done { @monitors[i].is_gap(rule, @starts_at, now, gap) }
-    }
 
-    invariant every i in 0..done, gap: Gap {
-      if @monitors[i].is_gap(rule, @starts_at, now, gap) { found.has(gap) }
+  // Each comes with its probe's position, which settles a tie.
+  var found = List<(Gap, Int)>()
+  for post in @roster.posts {
+    for stint in post.stints {
+      found += cover.gaps_during(post, @monitors, rule, stint, now).map(gap => (gap, stint.holder))
     }
-
-    invariant every i in 0..found.size, j in 0..i {
-      if found[j].start == found[i].start { @lists_before(found[j].probe, found[i].probe) }
-    }
-
-    found += monitor.gaps(rule, @starts_at, now)
   }
 
-  found.sorted_by(gap => gap.start)
+  found.sorted_by(((gap, i)) => (gap.start, i)).map(((gap, _)) => gap)
 }

@@ -75,3 +75,31 @@ test "a spell goes on past room for a hold only if its probe held a post all the
   expect breaks_among(1, [24, 40]) == [24, 40]
   expect breaks_among(1, [24, 30]) == [24]
 }
+
+fn Shipment.silences(self, now: Int) -> List<(Int, Int, Int)> {
+  @gaps(0, now).map(gap => (gap.probe, gap.start, gap.end))
+}
+
+test "a gap that crosses a handover comes in pieces, however short" {
+  var shipment = new_shipment()
+  shipment.hear(2, [5, 15, 25, 35], 0)
+  shipment.hear(3, [5, 15], 0)
+  expect shipment.silences(25) == []
+  expect shipment.silences(26) == [(3, 16, 24), (1, 25, 26)]
+
+  shipment.hear(1, [26], 0)
+  expect shipment.silences(30) == [(3, 16, 24), (1, 25, 25)]
+}
+
+test "pieces that start together come in the order of their probes, and not of their posts" {
+  var shipment = new_shipment()
+  shipment.hear(2, [4, 14, 24], 0)
+  shipment.hear(3, [4, 14, 24], 0)
+  expect shipment.silences(40) == [(1, 25, 40), (2, 25, 40)]
+}
+
+test "the last gap runs up to now, even after the year 9999" {
+  now = each(latest_time, latest_time + 1, Int.max_value())
+  expect new_shipment().silences(now) == [(2, 0, now), (3, 0, 24), (1, 25, now)]
+  expect new_shipment().silences(Int.min_value()) == []
+}
