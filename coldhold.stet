@@ -7,12 +7,12 @@
 must not panic
 
 import ./events {
-  Event, ToldBreaks, are_in_order, has_every_break, hold_changes, new_breaks, outlook_change,
-  tell_of_breaks, tell_of_holds, tell_of_outlook,
+  Event, ToldBreaks, all_news, are_in_order, has_every_break, outlook_change, tell_all,
+  tell_of_breaks, tell_of_outlook,
 }
 import ./monitor { Gap, WarmReading }
 import ./plan { BadPlan, Option, Probe }
-import ./shipment { BadClosing, BadReading, Hold, Outlook, Reading, Shipment }
+import ./shipment { BadClosing, BadReading, Hold, Outlook, Reading, Shipment, Standing }
 import ./units { latest_time }
 
 // A reading that wasn't used, by its position in the batch.
@@ -47,22 +47,10 @@ export fn Tracker.add(edit self, batch: [Reading]) -> Update {
     if (old @shipment).has_received(earlier) { @shipment.has_received(earlier) }
   }
 
-  // Each event is true, is news, and comes in its place.
-  claim every event in result.events { event.is_sound(@shipment) }
-  claim are_in_order(result.events, @shipment.rules)
-  claim every event in result.events {
-    any rule in @shipment.rules { event.is_news(old @shipment, @shipment, rule) }
-  }
-
-  // Nothing goes untold. For the breaks, that also takes Tracker's own claim.
+  // Each event is true, and nothing goes untold. For the breaks, that also takes Tracker's own
+  // claim.
+  claim tell_all(result.events, old @shipment, @shipment)
   claim tell_of_breaks(result.events, old @told, @told)
-  claim every rule in @shipment.rules {
-    tell_of_holds(result.events, old @shipment, @shipment, rule)
-  }
-
-  claim every rule in @shipment.rules {
-    tell_of_outlook(result.events, old @shipment, @shipment, rule)
-  }
 
   // A repeat changes nothing.
   claim if every reading in batch { (old @shipment).has_received(reading) } {
@@ -71,35 +59,9 @@ export fn Tracker.add(edit self, batch: [Reading]) -> Update {
 
   refused = refusals(@shipment, batch)
   spec was = @shipment
-  holds_before = List.filled_by(@shipment.rules.size, option => @shipment.holds(option))
-  outlooks_before = @outlooks()
+  before = @standings()
   fresh = @shipment.record(batch)
-
-  var news = List<Event>()
-  for option, holds in holds_before {
-    invariant every event in news {
-      any rule in @shipment.rules { event.is_news(was, @shipment, rule) }
-    }
-
-    // The options that are done have been told in full.
-    invariant every i in 0..option { tell_of_holds(news, was, @shipment, @shipment.rules[i]) }
-    invariant every i in 0..option { tell_of_outlook(news, was, @shipment, @shipment.rules[i]) }
-
-    invariant every event in news {
-      any i in 0..option { event.place().option == @shipment.rules[i].option }
-    }
-
-    // Each option's breaks are told in its own turn, and stay told.
-    invariant every i in 0..option { has_every_break(@told, @shipment, @shipment.rules[i]) }
-
-    news += new_breaks(proof_only(was), @shipment, option, fresh, edit @told)
-    news += hold_changes(proof_only(was), @shipment, option, holds)
-    if outlook_change(proof_only(was), @shipment, option, outlooks_before[option]) is some(event) {
-      news.push(event)
-    }
-  }
-
-  Update { events: news, refused }
+  Update { events: all_news(proof_only(was), @shipment, before, fresh, edit @told), refused }
 }
 
 // Whether these name exactly the batch's bad readings, in order, and each with a true reason.
@@ -154,18 +116,20 @@ export fn Tracker.close_gaps(edit self, probe: Int, through: Int) -> List<Event>
   claim if succeeds { are_in_order(result, @shipment.rules) }
 
   spec was = @shipment
-  outlooks_before = @outlooks()
+  before = @standings()
   @shipment.close_gaps(probe, through)
 
   var news = List<Event>()
-  for option, outlook in outlooks_before {
+  for option, standing in before {
     invariant every event in news {
       any i in 0..option { event.place().option == @shipment.rules[i].option }
     }
 
     invariant every i in 0..option { tell_of_outlook(news, was, @shipment, @shipment.rules[i]) }
 
-    if outlook_change(proof_only(was), @shipment, option, outlook) is some(event) {
+    outlook = @shipment.outlook(option)
+    if outlook_change(proof_only(was), @shipment, option, standing.outlook, outlook)
+        is some(event) {
       news.push(event)
     }
   }
@@ -173,8 +137,8 @@ export fn Tracker.close_gaps(edit self, probe: Int, through: Int) -> List<Event>
   news
 }
 
-fn Tracker.outlooks(self) -> List<Outlook> {
-  List.filled_by(@shipment.rules.size, option => @shipment.outlook(option))
+fn Tracker.standings(self) -> List<Standing> {
+  List.filled_by(@shipment.rules.size, option => @shipment.standing(option))
 }
 
 // Returns when an option was met, or the earliest time at which it still could be. Returns none if

@@ -3,7 +3,7 @@
 import ./monitor { WarmReading }
 import ./rule { Rule }
 import ./shipment {
-  Hold, Outlook, Reading, Shipment, has_one_outlook, holds_are_whole, is_met_within_holds,
+  Hold, Outlook, Reading, Shipment, Standing, has_one_outlook, holds_are_whole, is_met_within_holds,
   new_break_is_near,
 }
 import ./units { Time }
@@ -138,26 +138,85 @@ pub spec fn are_in_order(events: [Event], rules: [Rule]) -> Bool {
   }
 }
 
-// Returns what has happened to the holds of the option at this position, given the ones that it
-// had.
-pub fn hold_changes(
+// Whether the events tell of every change of a hold or an outlook, and each event is true, is news
+// and comes in its place.
+pub spec fn tell_all(events: [Event], was: Shipment, now: Shipment) -> Bool {
+  (every event in events { event.is_sound(now) })
+    and (every event in events {
+      any rule in now.rules { event.is_news(was, now, rule) }
+    })
+    and are_in_order(events, now.rules)
+    and (every rule in now.rules { tell_of_holds(events, was, now, rule) })
+    and every rule in now.rules { tell_of_outlook(events, was, now, rule) }
+}
+
+// Returns the events for some fresh readings, given how each option stood before them.
+pub fn all_news(
+  was: ProofOnly<Shipment>,
+  shipment: Shipment,
+  before: [Standing],
+  fresh: [Reading],
+  edit told: ToldBreaks,
+) -> List<Event> {
+  proved require every reading in fresh { shipment.has_probe(reading.probe) }
+  proved require shipment.keeps(was), shipment.comes_from(was, fresh), shipment.roster == was.roster
+  proved require before.size == shipment.rules.size
+  proved require every i, standing in before { was.has_standing(shipment.rules[i], standing) }
+  proved require every rule in shipment.rules { has_every_break(told, was, rule) }
+
+  claim tell_all(result, was, shipment) and tell_of_breaks(result, old told, told)
+  claim every rule in shipment.rules { has_every_break(told, shipment, rule) }
+
+  var news = List<Event>()
+  for option, standing in before {
+    invariant every event in news {
+      any rule in shipment.rules { event.is_news(was, shipment, rule) }
+    }
+
+    // The options that are done have been told in full.
+    invariant every i in 0..option { tell_of_holds(news, was, shipment, shipment.rules[i]) }
+    invariant every i in 0..option { tell_of_outlook(news, was, shipment, shipment.rules[i]) }
+
+    invariant every event in news {
+      any i in 0..option { event.place().option == shipment.rules[i].option }
+    }
+
+    // Each option's breaks are told in its own turn, and stay told.
+    invariant every i in 0..option { has_every_break(told, shipment, shipment.rules[i]) }
+
+    after = shipment.standing(option)
+    news += new_breaks(was, shipment, option, fresh, edit told)
+    news += hold_changes(was, shipment, option, standing.holds, after.holds)
+    if outlook_change(was, shipment, option, standing.outlook, after.outlook) is some(event) {
+      news.push(event)
+    }
+  }
+
+  news
+}
+
+// Returns what has happened to the holds of the option at this position.
+fn hold_changes(
   was: ProofOnly<Shipment>,
   shipment: Shipment,
   option: Int,
   before: [Hold],
+  after: [Hold],
 ) -> List<Event> {
   require 0 <= option < shipment.rules.size
+
+  spec rule = shipment.rules[option]
+
   proved require shipment.keeps(was), shipment.roster == was.roster
-  proved require was.has_holds(shipment.rules[option], before)
+  proved require was.has_holds(rule, before), shipment.has_holds(rule, after)
 
   claim every event in result { event.is_sound(shipment) }
-  claim if before == shipment.holds(option) { result.is_empty() }
-  claim every event in result { event.is_news(was, shipment, shipment.rules[option]) }
+  claim if before == after { result.is_empty() }
+  claim every event in result { event.is_news(was, shipment, rule) }
   claim every event in result { event is :withdrawn(_) | :merged(_) | :completed(_) }
-  claim are_in_order_for(result, shipment.rules[option])
-  claim tell_of_holds(result, was, shipment, shipment.rules[option])
+  claim are_in_order_for(result, rule)
+  claim tell_of_holds(result, was, shipment, rule)
 
-  after = shipment.holds(option)
   lost_holds(was, shipment, option, before, after)
     + gained_holds(was, shipment, option, before, after)
 }
@@ -316,7 +375,7 @@ pub spec fn tell_of_breaks(events: [Event], was_told: ToldBreaks, told: ToldBrea
 
 // Returns the breaks that fresh readings have revealed for the option at this position, earliest
 // first.
-pub fn new_breaks(
+fn new_breaks(
   was: ProofOnly<Shipment>,
   shipment: Shipment,
   option: Int,
@@ -387,11 +446,14 @@ pub fn outlook_change(
   shipment: Shipment,
   option: Int,
   before: Outlook,
+  outlook: Outlook,
 ) -> Event? {
   require 0 <= option < shipment.rules.size
-  proved require was.has_outlook(shipment.rules[option], before)
 
   spec rule = shipment.rules[option]
+
+  proved require was.has_outlook(rule, before)
+  proved require shipment.has_outlook(rule, outlook), shipment.supports(rule, outlook)
 
   claim if result is some(event) {
     event is :forecast(_) and event.is_sound(shipment) and event.is_news(was, shipment, rule)
@@ -400,7 +462,6 @@ pub fn outlook_change(
   claim (result is none) == shipment.has_outlook(rule, before)
   claim tell_of_outlook(if result is some(event) { [event] } else { [] }, was, shipment, rule)
 
-  outlook = shipment.outlook(option)
   prove every other: Outlook {
     if shipment.has_outlook(rule, other) { other == outlook }
   } by {

@@ -366,8 +366,36 @@ pub fn Shipment.outlook(self, option: Int) -> Outlook {
   claim @has_outlook(@rules[option], result)
   claim @supports(@rules[option], result)
 
-  rule = @rules[option]
+  @outlook_given(option, @holds(option))
+}
+
+// An option's holds and its outlook, which are quicker to work out together.
+pub data Standing { holds: List<Hold>, outlook: Outlook }
+
+pub spec fn Shipment.has_standing(self, rule: Rule, standing: Standing) -> Bool {
+  @has_holds(rule, standing.holds)
+    and @has_outlook(rule, standing.outlook)
+    and @supports(rule, standing.outlook)
+}
+
+pub fn Shipment.standing(self, option: Int) -> Standing {
+  require 0 <= option < @rules.size
+
+  claim @has_standing(@rules[option], result)
+
   holds = @holds(option)
+  outlook = @outlook_given(option, holds)
+  Standing { holds, outlook }
+}
+
+fn Shipment.outlook_given(self, option: Int, holds: [Hold]) -> Outlook {
+  require 0 <= option < @rules.size
+  proved require @has_holds(@rules[option], holds)
+
+  claim @has_outlook(@rules[option], result)
+  claim @supports(@rules[option], result)
+
+  rule = @rules[option]
   prove every end: Int {
     @is_met_at(rule, end) == any hold in holds { hold.met_at <= end <= hold.end }
   } by {
