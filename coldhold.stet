@@ -7,7 +7,7 @@
 must not panic
 
 import ./events {
-  Event, ToldBreaks, all_news, are_in_order, has_every_break, outlook_change, tell_all,
+  Change, Event, ToldBreaks, all_news, are_in_order, has_every_break, outlook_change, tell_all,
   tell_of_breaks, tell_of_outlook,
 }
 import ./monitor { Gap, WarmReading }
@@ -51,6 +51,9 @@ export fn Tracker.add(edit self, batch: [Reading]) -> Update {
   // claim.
   claim tell_all(result.events, old @shipment, @shipment)
   claim tell_of_breaks(result.events, old @told, @told)
+  claim every event in result.events {
+    if event is :withdrawn(withdrawal) { withdrawal.cause is :reading(_) }
+  }
 
   // A repeat changes nothing.
   claim if every reading in batch { (old @shipment).has_received(reading) } {
@@ -60,8 +63,8 @@ export fn Tracker.add(edit self, batch: [Reading]) -> Update {
   refused = refusals(@shipment, batch)
   spec was = @shipment
   before = @standings()
-  fresh = @shipment.record(batch)
-  Update { events: all_news(proof_only(was), @shipment, before, fresh, edit @told), refused }
+  change = Change.readings(@shipment.record(batch))
+  Update { events: all_news(proof_only(was), @shipment, before, change, edit @told), refused }
 }
 
 // Whether these name exactly the batch's bad readings, in order, and each with a true reason.

@@ -137,7 +137,10 @@ test "a late warm reading withdraws a hold, and what's left may be a new one" {
   var tracker = new_tracker()
   _ = tracker.add(both_cold(100, 170))
   expect tracker.hold_news([reading(2, 115, 900)]) == [
-    :withdrawn(Withdrawal { hold: strict_hold(100, 170), reading: over_strict(2, 115, 1100) }),
+    :withdrawn(Withdrawal {
+      hold: strict_hold(100, 170),
+      cause: :reading(over_strict(2, 115, 1100)),
+    }),
     :completed(strict_hold(120, 170)),
   ]
 }
@@ -146,15 +149,23 @@ test "a late warm reading just outside a hold withdraws it, if the hold relied o
   var tracker = new_tracker()
   _ = tracker.add(cold(1, 100, 160) + cold(2, 105, 155))
   at = each(102, 158)
-  expect tracker.hold_news([reading(1, at, 1500)])
-    == [:withdrawn(Withdrawal { hold: strict_hold(105, 155), reading: over_strict(1, at, 1500) })]
+  expect tracker.hold_news([reading(1, at, 1500)]) == [
+    :withdrawn(Withdrawal {
+      hold: strict_hold(105, 155),
+      cause: :reading(over_strict(1, at, 1500)),
+    }),
+  ]
 }
 
 test "a withdrawal doesn't blame a warm reading from before the hold" {
   var tracker = Tracker.new(100, probes[..1], options)
   _ = tracker.add([reading(1, 110, 1500)] + cold(1, 120, 170))
-  expect tracker.hold_news([reading(1, 145, 1500)])
-    == [:withdrawn(Withdrawal { hold: strict_hold(120, 170), reading: over_strict(1, 145, 1500) })]
+  expect tracker.hold_news([reading(1, 145, 1500)]) == [
+    :withdrawn(Withdrawal {
+      hold: strict_hold(120, 170),
+      cause: :reading(over_strict(1, 145, 1500)),
+    }),
+  ]
 }
 
 test "a withdrawal blames the first of the readings that spoil the hold" {
@@ -163,7 +174,7 @@ test "a withdrawal blames the first of the readings that spoil the hold" {
   (first, second) = (each(1, 2, 3), each(1, 2, 3))
   blamed = over_strict(first, 115, 1500 + probes[first - 1].offset)
   expect tracker.hold_news([reading(second, 135, 1900), reading(first, 115, 1500)])
-    == [:withdrawn(Withdrawal { hold: strict_hold(100, 150), reading: blamed })]
+    == [:withdrawn(Withdrawal { hold: strict_hold(100, 150), cause: :reading(blamed) })]
 }
 
 test "filling the gap before a hold merges it into an earlier one" {

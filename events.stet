@@ -1,6 +1,7 @@
-// What the caller is told after a batch.
+// What the caller is told after a batch or a handover.
 
 import ./monitor { WarmReading }
+import ./roster { Handover }
 import ./rule { Rule }
 import ./shipment {
   Hold, Outlook, Reading, Shipment, Standing, has_one_outlook, holds_are_whole, is_met_within_holds,
@@ -8,8 +9,11 @@ import ./shipment {
 }
 import ./units { Time }
 
-// A hold that was completed, and a late reading that shows it to be false.
-pub data Withdrawal { hold: Hold, reading: WarmReading }
+// What showed a hold to be false.
+pub type Cause = reading(WarmReading) | handover(Handover)
+
+// A hold that was completed, and has turned out to be false.
+pub data Withdrawal { hold: Hold, cause: Cause }
 
 pub data Forecast { option: Int, outlook: Outlook }
 
@@ -19,8 +23,8 @@ pub type Event =
   | completed(Hold)
   // A completed hold turned out to be false. What's left of it may be completed as a new hold.
   | withdrawn(Withdrawal)
-  // A completed hold is still true, but a gap was filled, so it's now part of one that starts
-  // earlier. It keeps the end that it had, unless a warm reading has brought that forward.
+  // A completed hold is still true, but it's now part of one that starts earlier. It keeps the end
+  // that it had, unless a warm reading or a handover has brought that forward.
   | merged(Hold)
   // A probe went over the limit, which ends any hold that was running. Each is only told once.
   | broken(WarmReading)
@@ -41,7 +45,10 @@ pub spec fn Event.is_sound(self, shipment: Shipment) -> Bool {
     :withdrawn(withdrawal) => any rule in shipment.rules {
       rule.option == withdrawal.hold.option
         and not shipment.is_met_at(rule, withdrawal.hold.met_at)
-        and shipment.is_first_spoiler(rule, withdrawal.hold, withdrawal.reading)
+        and match withdrawal.cause {
+          :reading(warm) => shipment.is_first_spoiler(rule, withdrawal.hold, warm)
+          :handover(handover) => shipment.roster.handovers.has(handover)
+        }
     }
     :broken(warm) => any rule in shipment.rules { shipment.is_break(rule, warm) }
   }
@@ -138,6 +145,28 @@ pub spec fn are_in_order(events: [Event], rules: [Rule]) -> Bool {
   }
 }
 
+// What a call has recorded: the readings that were news, or a handover.
+pub type Change = readings(List<Reading>) | handover(Handover)
+
+// Whether it could be what led from `was` to `now`.
+pub spec fn Change.leads(self, was: Shipment, now: Shipment) -> Bool {
+  now.keeps(was) and match self {
+    :readings(fresh) => now.roster == was.roster
+      and now.comes_from(was, fresh)
+      and every reading in fresh { now.has_probe(reading.probe) }
+    :handover(handover) => now.roster.handovers.has(handover)
+  }
+}
+
+// Whether an event, if it's a withdrawal, names this handover, or a reading if this is a batch.
+pub spec fn Change.is_blamed_by(self, event: Event) -> Bool {
+  :withdrawn(withdrawal) = event else return true
+  match self {
+    :readings(_) => withdrawal.cause is :reading(_)
+    :handover(handover) => withdrawal.cause == :handover(handover)
+  }
+}
+
 // Whether the events tell of every change of a hold or an outlook, and each event is true, is news
 // and comes in its place.
 pub spec fn tell_all(events: [Event], was: Shipment, now: Shipment) -> Bool {
@@ -150,22 +179,22 @@ pub spec fn tell_all(events: [Event], was: Shipment, now: Shipment) -> Bool {
     and every rule in now.rules { tell_of_outlook(events, was, now, rule) }
 }
 
-// Returns the events for some fresh readings, given how each option stood before them.
+// Returns the events for a change, given how each option stood before it.
 pub fn all_news(
   was: ProofOnly<Shipment>,
   shipment: Shipment,
   before: [Standing],
-  fresh: [Reading],
+  change: Change,
   edit told: ToldBreaks,
 ) -> List<Event> {
-  proved require every reading in fresh { shipment.has_probe(reading.probe) }
-  proved require shipment.keeps(was), shipment.comes_from(was, fresh), shipment.roster == was.roster
+  proved require change.leads(was, shipment)
   proved require before.size == shipment.rules.size
   proved require every i, standing in before { was.has_standing(shipment.rules[i], standing) }
   proved require every rule in shipment.rules { has_every_break(told, was, rule) }
 
   claim tell_all(result, was, shipment) and tell_of_breaks(result, old told, told)
   claim every rule in shipment.rules { has_every_break(told, shipment, rule) }
+  claim every event in result { change.is_blamed_by(event) }
 
   var news = List<Event>()
   for option, standing in before {
@@ -185,8 +214,8 @@ pub fn all_news(
     invariant every i in 0..option { has_every_break(told, shipment, shipment.rules[i]) }
 
     after = shipment.standing(option)
-    news += new_breaks(was, shipment, option, fresh, edit told)
-    news += hold_changes(was, shipment, option, standing.holds, after.holds)
+    news += new_breaks(was, shipment, option, change, edit told)
+    news += hold_changes(was, shipment, option, change, standing.holds, after.holds)
     if outlook_change(was, shipment, option, standing.outlook, after.outlook) is some(event) {
       news.push(event)
     }
@@ -200,6 +229,7 @@ fn hold_changes(
   was: ProofOnly<Shipment>,
   shipment: Shipment,
   option: Int,
+  change: Change,
   before: [Hold],
   after: [Hold],
 ) -> List<Event> {
@@ -207,17 +237,17 @@ fn hold_changes(
 
   spec rule = shipment.rules[option]
 
-  proved require shipment.keeps(was), shipment.roster == was.roster
+  proved require change.leads(was, shipment)
   proved require was.has_holds(rule, before), shipment.has_holds(rule, after)
 
-  claim every event in result { event.is_sound(shipment) }
+  claim every event in result { event.is_sound(shipment) and change.is_blamed_by(event) }
   claim if before == after { result.is_empty() }
   claim every event in result { event.is_news(was, shipment, rule) }
   claim every event in result { event is :withdrawn(_) | :merged(_) | :completed(_) }
   claim are_in_order_for(result, rule)
   claim tell_of_holds(result, was, shipment, rule)
 
-  lost_holds(was, shipment, option, before, after)
+  lost_holds(was, shipment, option, change, before, after)
     + gained_holds(was, shipment, option, before, after)
 }
 
@@ -226,6 +256,7 @@ fn lost_holds(
   was: ProofOnly<Shipment>,
   shipment: Shipment,
   option: Int,
+  change: Change,
   before: [Hold],
   after: [Hold],
 ) -> List<Event> {
@@ -233,11 +264,11 @@ fn lost_holds(
 
   spec rule = shipment.rules[option]
 
-  proved require shipment.keeps(was), shipment.roster == was.roster
+  proved require change.leads(was, shipment)
   proved require was.has_holds(rule, before), shipment.has_holds(rule, after)
 
   claim every event in result {
-    event is :withdrawn(_) | :merged(_) and event.is_sound(shipment)
+    event is :withdrawn(_) | :merged(_) and event.is_sound(shipment) and change.is_blamed_by(event)
   }
 
   claim every event in result { event.is_news(was, shipment, rule) }
@@ -258,7 +289,7 @@ fn lost_holds(
     }
   }
 
-  news = lost.map(hold => fate_of(was, shipment, option, hold, after))
+  news = lost.map(hold => fate_of(was, shipment, option, change, hold, after))
   prove every i, hold in lost { news[i].tells_of_hold(shipment, rule, hold.start) }
   news
 }
@@ -298,15 +329,16 @@ fn fate_of(
   was: ProofOnly<Shipment>,
   shipment: Shipment,
   option: Int,
+  change: Change,
   hold: Hold,
   after: [Hold],
 ) -> Event {
   require 0 <= option < shipment.rules.size
-  proved require shipment.keeps(was), shipment.roster == was.roster
+  proved require change.leads(was, shipment)
   proved require was.is_hold(shipment.rules[option], hold)
   proved require shipment.has_holds(shipment.rules[option], after)
 
-  claim result.is_sound(shipment)
+  claim result.is_sound(shipment) and change.is_blamed_by(result)
   claim if result is :merged(kept) { is_kept_part(kept, was, shipment, shipment.rules[option]) }
   claim if shipment.is_met_at(shipment.rules[option], hold.met_at) {
     result is :merged(kept) and kept.option == hold.option and kept.start == hold.start
@@ -314,15 +346,20 @@ fn fate_of(
     result is :withdrawn(withdrawal) and withdrawal.hold == hold
   }
 
-  if shipment.find_spoiler(was, option, hold) is some(reading) {
-    return :withdrawn(Withdrawal { hold, reading })
+  proof is_met_within_holds(shipment, shipment.rules[option], after, hold.met_at)
+  next = after.get(after.partition_point(each => each.end < hold.met_at))
+  if next is some(whole) and whole.start <= hold.start {
+    // The same call may also have made the hold's last part false.
+    return :merged(Hold { ..hold, end: min(hold.end, whole.end) })
   }
 
-  proof is_met_within_holds(shipment, shipment.rules[option], after, hold.met_at)
-  whole = after[after.partition_point(each => each.end < hold.met_at)]
+  cause: Cause = match change {
+    :readings(_) =>
+      :reading(shipment.find_spoiler(was, option, hold) else panic("the hold is false"))
+    :handover(handover) => :handover(handover)
+  }
 
-  // The batch that filled the gap may also have had a warm reading for the hold's last part.
-  :merged(Hold { ..hold, end: min(hold.end, whole.end) })
+  :withdrawn(Withdrawal { hold, cause })
 }
 
 // Returns the holds whose start isn't among `known`'s.
@@ -373,18 +410,16 @@ pub spec fn tell_of_breaks(events: [Event], was_told: ToldBreaks, told: ToldBrea
     }
 }
 
-// Returns the breaks that fresh readings have revealed for the option at this position, earliest
-// first.
+// Returns the breaks that a change has revealed for the option at this position, earliest first.
 fn new_breaks(
   was: ProofOnly<Shipment>,
   shipment: Shipment,
   option: Int,
-  fresh: [Reading],
+  change: Change,
   edit told: ToldBreaks,
 ) -> List<Event> {
   require 0 <= option < shipment.rules.size
-  proved require every reading in fresh { shipment.has_probe(reading.probe) }
-  proved require shipment.keeps(was), shipment.comes_from(was, fresh), shipment.roster == was.roster
+  proved require change.leads(was, shipment)
   proved require has_every_break(told, was, shipment.rules[option])
 
   spec rule = shipment.rules[option]
@@ -393,42 +428,59 @@ fn new_breaks(
   claim are_in_order_for(result, rule)
   claim has_every_break(told, shipment, rule)
   claim tell_of_breaks(result, old told, told)
-  claim if fresh.is_empty() { result.is_empty() and identical(told, old told) }
-
-  var found = List<WarmReading>()
-  for done, reading in fresh {
-    invariant are_added(found, old told, told)
-    invariant every warm in found { shipment.is_break(rule, warm) }
-    invariant every i in 0..done, warm: WarmReading {
-      if shipment.is_break(rule, warm) and shipment.is_near(fresh[i], warm) {
-        told.has(key_of(warm))
-      }
-    }
-
-    spec told_so_far = told
-    near = shipment.breaks_near(option, reading)
-    for seen, warm in near {
-      invariant are_added(found, old told, told)
-      invariant every each in found { shipment.is_break(rule, each) }
-      invariant every key in told_so_far { told.has(key) }
-      invariant every i in 0..seen { told.has(key_of(near[i])) }
-
-      key = (warm.option, warm.probe, warm.at)
-      if told.has(key) { continue }
-      told.add(key)
-      found.push(warm)
-    }
+  claim if has_every_break(old told, shipment, rule) {
+    result.is_empty() and identical(told, old told)
   }
 
-  prove every warm: WarmReading {
-    if shipment.is_break(rule, warm) and not was.is_break(rule, warm) { told.has(key_of(warm)) }
-  } by {
-    new_break_is_near(was, shipment, fresh, rule, warm)
+  suspects = suspected_breaks(was, shipment, option, change)
+  var found = List<WarmReading>()
+  for done, warm in suspects {
+    invariant are_added(found, old told, told)
+    invariant every each in found { shipment.is_break(rule, each) }
+    invariant every i in 0..done { told.has(key_of(suspects[i])) }
+
+    key = (warm.option, warm.probe, warm.at)
+    if told.has(key) { continue }
+    told.add(key)
+    found.push(warm)
   }
 
   in_order = found.sorted_by(warm => warm.at)
   prove are_added(in_order, old told, told)
   in_order.map(warm => Event.broken(warm))
+}
+
+// Returns some of an option's breaks, among which are all that are new.
+fn suspected_breaks(
+  was: ProofOnly<Shipment>,
+  shipment: Shipment,
+  option: Int,
+  change: Change,
+) -> List<WarmReading> {
+  require 0 <= option < shipment.rules.size
+  proved require change.leads(was, shipment)
+
+  spec rule = shipment.rules[option]
+
+  claim every warm in result { shipment.is_break(rule, warm) }
+  claim every warm: WarmReading {
+    if shipment.is_break(rule, warm) and not was.is_break(rule, warm) { result.has(warm) }
+  }
+
+  match change {
+    :handover(_) => shipment.breaks(option)
+    :readings(fresh) => {
+      prove every warm: WarmReading {
+        if shipment.is_break(rule, warm) and not was.is_break(rule, warm) {
+          any reading in fresh { shipment.is_near(reading, warm) }
+        }
+      } by {
+        new_break_is_near(was, shipment, fresh, rule, warm)
+      }
+
+      fresh.flat_map(reading => shipment.breaks_near(option, reading))
+    }
+  }
 }
 
 // Whether `found` has just the breaks that were added to `told`, and each only once.

@@ -259,7 +259,8 @@ fn Listener.hear(edit self, event: Event, truth: Model, options: [Option]) {
     :withdrawn(withdrawal) => {
       expect not still_stands(withdrawal.hold, truth, options)
       option = options[position_of(withdrawal.hold.option, options)]
-      expect truth.spoiler(option, withdrawal.hold) == some(withdrawal.reading)
+      spoiler = truth.spoiler(option, withdrawal.hold) else panic("nothing spoils the hold")
+      expect withdrawal.cause == :reading(spoiler)
       @forget(withdrawal.hold)
     }
     :merged(hold) => {

@@ -46,6 +46,18 @@ static void print_reading(coldhold_WarmReading reading) {
   print_time(" on ", reading.at);
 }
 
+static void print_handover(coldhold_Handover handover) {
+  printf("probe %" PRId64 " took over from probe %" PRId64, handover.new_probe, handover.old_probe);
+  print_time(" on ", handover.at);
+}
+
+static void print_cause(coldhold_Cause cause) {
+  switch (cause.kind) {
+    case coldhold_Cause_reading: print_reading(cause.reading); break;
+    case coldhold_Cause_handover: print_handover(cause.handover); break;
+  }
+}
+
 static void print_forecast(coldhold_Forecast forecast) {
   printf("option %" PRId64, forecast.option);
   switch (forecast.outlook.kind) {
@@ -66,7 +78,7 @@ static void print_events(int64_t now, coldhold_EventList events) {
       case coldhold_Event_withdrawn:
         print_hold("lost", event.withdrawn.hold);
         printf(", as ");
-        print_reading(event.withdrawn.reading);
+        print_cause(event.withdrawn.cause);
         break;
       case coldhold_Event_broken:
         printf("option %" PRId64 " was broken, as ", event.broken.option);

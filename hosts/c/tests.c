@@ -81,7 +81,8 @@ static void a_late_warm_reading_withdraws_a_hold_once(void) {
   EXPECT(update.events.size == 3);
   EXPECT(events[0].kind == coldhold_Event_broken && events[0].broken.temperature == 1111);
   EXPECT(events[1].kind == coldhold_Event_withdrawn && events[1].withdrawn.hold.start == START);
-  EXPECT(events[1].withdrawn.reading.at == warm.at);
+  EXPECT(events[1].withdrawn.cause.kind == coldhold_Cause_reading);
+  EXPECT(events[1].withdrawn.cause.reading.at == warm.at);
   EXPECT(events[2].kind == coldhold_Event_forecast);
   EXPECT(events[2].forecast.outlook.kind == coldhold_Outlook_possible);
   EXPECT(events[2].forecast.outlook.possible == warm.at + 1 + 14 * DAY);
