@@ -12,6 +12,7 @@ import ./events {
 }
 import ./monitor { Gap, WarmReading }
 import ./plan { BadPlan, Option, Probe }
+import ./roster { BadHandover, Handover, Shift }
 import ./shipment { BadClosing, BadReading, Hold, Outlook, Reading, Shipment, Standing }
 import ./units { latest_time }
 
@@ -140,6 +141,17 @@ export fn Tracker.close_gaps(edit self, probe: Int, through: Int) -> List<Event>
   news
 }
 
+// Records that from the second `at` on, the new probe holds the old one's post. The time may be
+// past or future. It can't be undone.
+export fn Tracker.hand_over(edit self, old_probe: Int, new_probe: Int, at: Int) -> List<Event>
+    fails BadHandover {
+  handover = Handover { old_probe, new_probe, at }
+  spec was = @shipment
+  before = @standings()
+  @shipment.hand_over(handover)
+  all_news(proof_only(was), @shipment, before, :handover(handover), edit @told)
+}
+
 fn Tracker.standings(self) -> List<Standing> {
   List.filled_by(@shipment.rules.size, option => @shipment.standing(option))
 }
@@ -198,3 +210,7 @@ export fn Tracker.gaps(self, option: Int, now: Int) -> List<Gap>? {
 
   @shipment.gaps(try @shipment.find_option(option), now)
 }
+
+// Returns the times for which each probe held each post, in the plan's order of posts and then
+// earliest first. A post's final shift ends with the year 9999.
+export fn Tracker.shifts(self) -> List<Shift> { @shipment.roster.shifts() }

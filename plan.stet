@@ -8,7 +8,8 @@ pub data Probe {
   id: Int,
   // Added to each of the probe's readings, in thousandths of a degree Celsius.
   offset: i32,
-  // A required probe has to cover the whole hold. Any probe's reading can break it.
+  // A required probe begins with a post, and each post has to be covered for the whole hold. Any
+  // probe's reading can break it.
   is_required: Bool,
 }
 
@@ -19,7 +20,7 @@ pub data Option {
   limit: i32,
   // How long the hold has to last, in seconds.
   duration: Int,
-  // The most seconds that may pass between two readings of a required probe.
+  // The most seconds that may pass between two readings of a post.
   max_gap: Int,
 }
 

@@ -1,0 +1,164 @@
+// Follows shipments in which a spare takes over from a required probe.
+
+import ./coldhold { Tracker }
+import ./events { Event, Forecast, Withdrawal }
+import ./monitor { WarmReading }
+import ./plan { Option, Probe }
+import ./roster { Handover }
+import ./shipment { Hold, Outlook, Reading }
+
+const end_of_9999 = 253_402_300_799
+
+// Probes 1 and 2 are required, and 3 and 4 aren't.
+fn new_tracker() -> Tracker {
+  probes = [1, 2, 3, 4].map(id => Probe { id, offset: 0, is_required: id <= 2 })
+  Tracker.new(0, probes, [Option { id: 1, limit: 1000, duration: 100, max_gap: 10 }])
+}
+
+// A cold reading every ten seconds from one probe.
+fn reads(probe: Int, from: Int, to: Int) -> List<Reading> {
+  List.filled_by((to - from) / 10 + 1, i => Reading { probe, at: from + i * 10, temperature: 500 })
+}
+
+fn warm(probe: Int, at: Int) -> Reading { Reading { probe, at, temperature: 3000 } }
+
+fn over_limit(probe: Int, at: Int) -> WarmReading {
+  WarmReading { option: 1, probe, at, temperature: 3000 }
+}
+
+fn hold(start: Int, end: Int) -> Hold { Hold { option: 1, start, met_at: start + 100, end } }
+
+fn forecast(outlook: Outlook) -> Event { :forecast(Forecast { option: 1, outlook }) }
+
+fn gaps_of(tracker: Tracker) -> List<(Int, Int, Int, Bool)> {
+  found = tracker.gaps(1, 120) else panic("no such option")
+  found.map(gap => (gap.probe, gap.start, gap.end, gap.is_open))
+}
+
+fn shifts_of(tracker: Tracker) -> List<(Int, Int, Int, Int)> {
+  tracker.shifts().map(shift => (shift.post, shift.probe, shift.start, shift.end))
+}
+
+test "a spare keeps the days already earned, whenever the handover is recorded" {
+  var tracker = new_tracker()
+  batch = reads(1, 0, 120) + reads(3, 0, 120) + reads(2, 0, 40)
+  news: List<Event> = [:completed(hold(0, 120)), forecast(:met(100))]
+  if each(true, false) {
+    _ = tracker.add(batch)
+    expect tracker.holds(1) == some([])
+    expect tracker.hand_over(2, 3, 41) == news
+  } else {
+    expect tracker.hand_over(2, 3, 41) == []
+    expect tracker.add(batch).events == news
+  }
+
+  expect gaps_of(tracker) == []
+  expect shifts_of(tracker) == [(1, 1, 0, end_of_9999), (2, 2, 0, 40), (2, 3, 41, end_of_9999)]
+}
+
+test "each piece of a gap is closed or filled by its own probe" {
+  var tracker = new_tracker()
+  _ = tracker.add(reads(1, 0, 120) + reads(2, 0, 40) + reads(3, 51, 121))
+  _ = tracker.hand_over(2, 3, 45)
+  expect tracker.holds(1) == some([])
+  expect gaps_of(tracker) == [(2, 41, 44, true), (3, 45, 50, true)]
+
+  expect tracker.close_gaps(2, 120) == []
+  expect gaps_of(tracker) == [(2, 41, 44, false), (3, 45, 50, true)]
+  expect tracker.outlook(1) == some(:possible(100))
+  expect tracker.close_gaps(3, 120) == [forecast(:possible(151))]
+
+  expect tracker.add(reads(2, 46, 46)).events == []
+  expect tracker.holds(1) == some([]) and tracker.breaks(1) == some([])
+  expect tracker.outlook(1) == some(:possible(151))
+  expect gaps_of(tracker) == [(2, 41, 44, false), (3, 45, 50, false)]
+
+  expect tracker.add(reads(2, 44, 44)).events == [:completed(hold(0, 120)), forecast(:met(100))]
+}
+
+test "a removed probe's warm reading spoils its second, and the new one's spoils more" {
+  var tracker = new_tracker()
+  _ = tracker.add(reads(1, 0, 200) + reads(3, 0, 200) + reads(2, 0, 40))
+  _ = tracker.hand_over(2, 3, 41)
+  (probe, restart) = each((2, 76), (3, 80))
+  expect tracker.add([warm(probe, 75)]).events == [
+    :broken(over_limit(probe, 75)),
+    :withdrawn(Withdrawal { hold: hold(0, 200), cause: :reading(over_limit(probe, 75)) }),
+    :completed(hold(restart, 200)),
+    forecast(:met(restart + 100)),
+  ]
+}
+
+fn withdrawn_by(old_probe: Int, new_probe: Int, at: Int, lost: Hold) -> Event {
+  :withdrawn(Withdrawal { hold: lost, cause: :handover(Handover { old_probe, new_probe, at }) })
+}
+
+test "a handover to a silent spare withdraws a hold, until its readings come" {
+  var tracker = new_tracker()
+  expect tracker.add(reads(1, 0, 120) + reads(2, 0, 120)).events.has(:completed(hold(0, 120)))
+  expect tracker.hand_over(2, 3, 50)
+    == [withdrawn_by(2, 3, 50, hold(0, 120)), forecast(:possible(100))]
+  expect gaps_of(tracker) == [(2, 41, 49, true), (3, 50, 120, true)]
+  expect tracker.add(reads(3, 50, 120)).events == [:completed(hold(0, 120)), forecast(:met(100))]
+}
+
+test "a handover can make an impossible option possible" {
+  var tracker = new_tracker()
+  _ = tracker.add(reads(1, 0, 40) + reads(2, 0, 40))
+  _ = tracker.close_gaps(2, end_of_9999)
+  expect tracker.outlook(1) == some(:impossible)
+  expect tracker.hand_over(2, 3, 41) == [forecast(:possible(100))]
+}
+
+test "a bad handover is refused, and a repeat never is" {
+  var tracker = new_tracker()
+  _ = tracker.hand_over(2, 3, 41)
+  expect tracker.hand_over(2, 3, 41) == []
+  expect tracker.hand_over(9, 4, 60) fails :unknown_probe
+  expect tracker.hand_over(1, 4, -1) fails :bad_time
+  expect tracker.hand_over(3, 4, 41) fails :out_of_order
+  expect tracker.hand_over(1, 2, 30) fails :out_of_order
+  expect tracker.hand_over(2, 4, 60) fails :no_post
+  expect tracker.hand_over(1, 3, 60) fails :not_spare
+  expect tracker.hand_over(1, 1, 60) fails :not_spare
+
+  _ = tracker.hand_over(1, 2, 60)
+  expect tracker.hand_over(2, 3, 41) == []
+  expect shifts_of(tracker)
+    == [(1, 1, 0, 59), (1, 2, 60, end_of_9999), (2, 2, 0, 40), (2, 3, 41, end_of_9999)]
+}
+
+test "a handover at the start changes which probe was loaded warm" {
+  var tracker = new_tracker()
+  _ = tracker.add([warm(2, 0), warm(3, 0)])
+  expect tracker.breaks(1) == some([over_limit(3, 0)])
+  expect tracker.hand_over(2, 3, 0) == [:broken(over_limit(2, 0))]
+  expect tracker.breaks(1) == some([over_limit(2, 0)])
+  expect shifts_of(tracker) == [(1, 1, 0, end_of_9999), (2, 3, 0, end_of_9999)]
+}
+
+test "a handover can merge a hold into an earlier one, and cut it short as well" {
+  var tracker = new_tracker()
+  _ = tracker.add(reads(1, 0, 200) + reads(2, 0, 20) + reads(2, 50, 200) + reads(3, 30, 170))
+  expect tracker.hand_over(2, 3, 21)
+    == [:merged(hold(50, 170)), :completed(hold(0, 170)), forecast(:met(100))]
+}
+
+test "a withdrawal names the handover, even if that gave the post a warm reading" {
+  var tracker = new_tracker()
+  _ = tracker.add(reads(1, 0, 100) + reads(2, 0, 100) + [warm(3, 101)])
+  expect tracker.hand_over(2, 3, 95)
+    == [withdrawn_by(2, 3, 95, hold(0, 100)), forecast(:possible(100))]
+}
+
+test "a post's readings each have their own probe's offset" {
+  (offset, holds): (i32, List<Hold>) = each((500, [hold(0, 100)]), (501, []))
+  probes = [
+    Probe { id: 1, offset: 0, is_required: true },
+    Probe { id: 2, offset, is_required: false },
+  ]
+  var tracker = Tracker.new(0, probes, [Option { id: 1, limit: 1000, duration: 100, max_gap: 10 }])
+  _ = tracker.hand_over(1, 2, 41)
+  _ = tracker.add(reads(1, 0, 40) + reads(2, 50, 100))
+  expect tracker.holds(1) == some(holds)
+}
