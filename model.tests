@@ -3,6 +3,7 @@
 
 import ./monitor { Gap, WarmReading }
 import ./plan { Option, Probe }
+import ./roster { BadHandover, Handover, Shift }
 import ./shipment { Hold, Outlook, Reading }
 
 pub data Model {
@@ -12,12 +13,72 @@ pub data Model {
   horizon: Int,
   readings: List<Reading> = [],
   closings: List<(Int, Int)> = [],
+  handovers: List<Handover> = [],
 }
 
 pub fn Model.add(edit self, batch: [Reading]) {
   @readings.extend(
     batch.filter(reading => reading.at >= @starts_at and reading.temperature > -40_000)
   )
+}
+
+fn Model.posts(self) -> List<Int> {
+  @probes.filter(probe => probe.is_required).map(probe => probe.id)
+}
+
+// The probe that holds a post at each second.
+fn Model.holders(self, post: Int) -> List<Int> {
+  var holder = post, holders = List<Int>()
+  for time in 0..=@horizon {
+    if @handovers.first_where(each => each.at == time and each.old_probe == holder) is some(found) {
+      holder = found.new_probe
+    }
+
+    holders.push(holder)
+  }
+
+  holders
+}
+
+fn Model.post_of(self, probe: Int, time: Int) -> Int? {
+  @posts().first_where(post => @holders(post)[time] == probe)
+}
+
+// Records a handover, or says why it's refused.
+pub fn Model.hand_over(edit self, handover: Handover) -> BadHandover? {
+  if @handovers.has(handover) { return none }
+
+  pair = [handover.old_probe, handover.new_probe]
+  if not pair.all(id => @probes.any(probe => probe.id == id)) { return :unknown_probe }
+  if handover.at < @starts_at { return :bad_time }
+
+  later = @handovers.filter(each => each.at >= handover.at)
+  if later.any(each => pair.has(each.old_probe) or pair.has(each.new_probe)) {
+    return :out_of_order
+  }
+
+  if @post_of(handover.old_probe, handover.at) is none { return :no_post }
+  if @post_of(handover.new_probe, handover.at) is not none { return :not_spare }
+
+  @handovers.push(handover)
+  none
+}
+
+pub fn Model.shifts(self) -> List<Shift> {
+  var shifts = List<Shift>()
+  for post in @posts() {
+    holders = @holders(post)
+    var start = @starts_at
+    for end in @starts_at..@horizon {
+      if holders[end + 1] == holders[end] { continue }
+      shifts.push(Shift { post, probe: holders[end], start, end })
+      start = end + 1
+    }
+
+    shifts.push(Shift { post, probe: holders[start], start, end: 253_402_300_799 })
+  }
+
+  shifts
 }
 
 // The probe's warmest temperature at each second, with its offset.
@@ -31,6 +92,13 @@ fn Model.timeline(self, probe: Probe) -> List<Int?> {
   }
 
   seconds
+}
+
+// What a post's holder measured at each second.
+fn Model.post_timeline(self, post: Int) -> List<Int?> {
+  timelines = Map.of(@probes, probe => (probe.id, @timeline(probe)))
+  holders = @holders(post)
+  List.filled_by(@horizon + 1, time => timelines[holders[time]][time])
 }
 
 fn is_warm(temperature: Int?, option: Option) -> Bool {
@@ -51,7 +119,13 @@ pub fn Model.holds(self, option: Option) -> List<Hold> {
     timeline = @timeline(probe)
     for time in 0..=@horizon {
       if is_warm(timeline[time], option) { is_good[time] = false }
-      if probe.is_required and not is_covered(timeline, option, time) { is_good[time] = false }
+    }
+  }
+
+  for post in @posts() {
+    timeline = @post_timeline(post)
+    for time in 0..=@horizon {
+      if not is_covered(timeline, option, time) { is_good[time] = false }
     }
   }
 
@@ -82,18 +156,16 @@ pub fn Model.warm_readings(self, option: Option) -> List<WarmReading> {
   found.sorted_by(reading => reading.at)
 }
 
-// The first warm reading in the time that a hold needed. For a required probe, that time reaches
+// The first warm reading in the time that a hold needed. For a post, that time reaches
 // out to its nearest reading on each side.
 pub fn Model.spoiler(self, option: Option, hold: Hold) -> WarmReading? {
   @warm_readings(option).first_where(warm => {
-    probe = @probe(warm.probe)
-    timeline = @timeline(probe)
+    if hold.start <= warm.at <= hold.met_at { return true }
+    timeline = @post_timeline(@post_of(warm.probe, warm.at) else return false)
     if warm.at < hold.start {
-      probe.is_required and timeline[warm.at + 1..=hold.start].all(each => each is none)
-    } else if warm.at > hold.met_at {
-      probe.is_required and timeline[hold.met_at..warm.at].all(each => each is none)
+      timeline[warm.at + 1..=hold.start].all(each => each is none)
     } else {
-      true
+      timeline[hold.met_at..warm.at].all(each => each is none)
     }
   })
 }
@@ -103,14 +175,21 @@ fn Model.probe(self, id: Int) -> Probe {
 }
 
 pub fn Model.breaks(self, option: Option) -> List<WarmReading> {
+  holders = @posts().map(post => @holders(post))
   @warm_readings(option).filter(warm => {
     probe = @probe(warm.probe)
     earlier = copy @timeline(probe)[..warm.at]
-    match earlier.find_last_where(each => each is not none) {
+    previous = earlier.find_last_where(each => each is not none)
+    var is_required = true
+    for time in (previous else @starts_at)..=warm.at {
+      if not holders.any(post => post[time] == probe.id) { is_required = false }
+    }
+
+    match previous {
       some(last) => not is_warm(earlier[last], option)
         or warm.at > last + option.max_gap
-        or (not probe.is_required and earlier[last + 1..].size > option.duration)
-      none => not probe.is_required or warm.at > @starts_at + option.max_gap
+        or (not is_required and earlier[last + 1..].size > option.duration)
+      none => not is_required or warm.at > @starts_at + option.max_gap
     }
   })
 }
@@ -137,9 +216,10 @@ pub fn Model.outlook(self, option: Option) -> Outlook {
 }
 
 pub fn Model.gaps(self, option: Option, now: Int) -> List<Gap> {
+  shifts = @shifts()
   var found = List<Gap>()
-  for probe in @probes.filter(each => each.is_required) {
-    timeline = @timeline(probe)
+  for post in @posts() {
+    timeline = @post_timeline(post)
     for start in @starts_at..=now {
       if timeline[start] is not none or (start > @starts_at and timeline[start - 1] is none) {
         continue
@@ -149,11 +229,15 @@ pub fn Model.gaps(self, option: Option, now: Int) -> List<Gap> {
       while end < now and timeline[end + 1] is none { end += 1 }
 
       // It's measured between the readings on each side, or else from the start or until now.
-      if min(end + 1, now) - max(start - 1, @starts_at) > option.max_gap {
-        found.push(Gap { probe: probe.id, start, end, is_open: @is_open(probe, end) })
+      if min(end + 1, now) - max(start - 1, @starts_at) <= option.max_gap { continue }
+      for shift in shifts {
+        (first, last) = (max(start, shift.start), min(end, shift.end))
+        if shift.post != post or first > last { continue }
+        is_open = @is_open(@probe(shift.probe), last)
+        found.push(Gap { probe: shift.probe, start: first, end: last, is_open })
       }
     }
   }
 
-  found.sorted_by(gap => gap.start)
+  @probes.flat_map(probe => found.filter(gap => gap.probe == probe.id)).sorted_by(gap => gap.start)
 }

@@ -6,11 +6,12 @@ import ./coldhold { Tracker, Update }
 import ./events { Event, Withdrawal }
 import ./model { Model }
 import ./plan { Option, Probe }
+import ./roster { Handover }
 import ./shipment { Hold, Outlook, Reading }
 
-data Call { batch: List<Reading>, closing: (Int, Int)? = none }
+data Call { batch: List<Reading>, closing: (Int, Int)? = none, handovers: List<Handover> = [] }
 
-// A plan, and the calls that the daemon makes. No reading or closing is later than `now`.
+// A plan, and the calls that the daemon makes. No reading, closing or handover is later than `now`.
 data Voyage {
   starts_at: Int,
   probes: List<Probe>,
@@ -25,6 +26,18 @@ fn Voyage.begin(self) -> (Tracker, Model) {
     Tracker.new(@starts_at, @probes, @options),
     Model { starts_at: @starts_at, probes: @probes, horizon },
   )
+}
+
+// Gives a handover to both, and returns its events. They have to agree on whether it's refused.
+fn hand_over(edit tracker: Tracker, edit truth: Model, handover: Handover) -> List<Event> {
+  refusal = truth.hand_over(handover)
+  events = tracker.hand_over(handover.old_probe, handover.new_probe, handover.at) catch reason {
+    expect refusal == some(reason)
+    return []
+  }
+
+  expect refusal is none
+  events
 }
 
 type Start = Int where 0 <= it <= 4
@@ -58,9 +71,16 @@ type Push =
   | frost(Slot, Second, Frost)
   | cold(Slot, Second, Second, Spacing)
   | all_cold(Second, Second, Spacing)
+  | spares_cold(Second, Second, Spacing)
 
-// What follows a push: more of the same batch, the batch's end, or its end and then a closing.
-type Next = more | send | close(Slot, Second)
+// What follows a push: more of the same batch, the batch's end, or its end and then a closing or a
+// handover. Few handovers between any two probes are accepted, so `relieve` tries every pair.
+type Next =
+  | more
+  | send
+  | close(Slot, Second)
+  | hand_over(Slot, Slot, Second)
+  | relieve(Slot, Second)
 
 // The ids run downward and past zero, so that one can't stand in for a position.
 fn Plan.probes(self) -> List<Probe> {
@@ -88,10 +108,15 @@ fn stretch(probe: Int, a: Int, b: Int, spacing: Int) -> List<Reading> {
   })
 }
 
+fn every_pair(ids: [Int], at: Int) -> List<Handover> {
+  ids.flat_map(old_probe => ids.map(new_probe => Handover { old_probe, new_probe, at }))
+}
+
 fn short_voyage(plan: Plan, pushes: [(Push, Next)]) -> Voyage {
   probes = plan.probes()
   ids = List.filled_by(4, slot => probes[slot % probes.size].id)
   required = probes.filter(probe => probe.is_required)
+  spares = probes.filter(probe => not probe.is_required)
 
   var calls = List<Call>(), batch = List<Reading>()
   for (push, next) in pushes {
@@ -100,6 +125,7 @@ fn short_voyage(plan: Plan, pushes: [(Push, Next)]) -> Voyage {
       :frost(slot, at, frost) => [Reading { probe: ids[slot], at, temperature: frosts[frost] }]
       :cold(slot, a, b, spacing) => stretch(ids[slot], a, b, spacing)
       :all_cold(a, b, spacing) => required.flat_map(probe => stretch(probe.id, a, b, spacing))
+      :spares_cold(a, b, spacing) => spares.flat_map(probe => stretch(probe.id, a, b, spacing))
     }
 
     match next {
@@ -107,6 +133,14 @@ fn short_voyage(plan: Plan, pushes: [(Push, Next)]) -> Voyage {
       :send => calls.push(Call { batch: batch.take() })
       :close(slot, through) =>
         calls.push(Call { batch: batch.take(), closing: (ids[slot], through) })
+      :hand_over(from, to, at) => {
+        handover = Handover { old_probe: ids[from], new_probe: ids[to], at }
+        calls.push(Call { batch: batch.take(), handovers: [handover] })
+      }
+      :relieve(first, at) => calls.push(Call {
+        batch: batch.take(),
+        handovers: every_pair(ids[first..] + ids[..first], at),
+      })
     }
   }
 
@@ -115,7 +149,8 @@ fn short_voyage(plan: Plan, pushes: [(Push, Next)]) -> Voyage {
 }
 
 // A voyage that's long enough for many holds and gaps at once. Most readings are cold and on time,
-// and the rest are warm, lost, far below freezing or sent in a later batch.
+// and the rest are warm, lost, far below freezing or sent in a later batch. In most voyages, probes
+// also hand over, at times before or after those of the batch.
 fn long_voyage(plan: Plan, seed: u64) -> Voyage {
   (now, batches) = (300, 6)
   probes = plan.probes()
@@ -144,10 +179,19 @@ fn long_voyage(plan: Plan, seed: u64) -> Voyage {
     }
   }
 
+  var ids = probes.map(probe => probe.id)
+  times = List.filled_by(rng.below(4) * 3, _ => rng.below(now)).sorted()
+  turns = List.filled_by(times.size, _ => rng.below(batches)).sorted()
+  for i, at in times {
+    rng.shuffle(edit ids)
+    calls[turns[i]].handovers += every_pair(ids, at)
+  }
+
   Voyage { starts_at: plan.starts_at, probes, options: plan.options(), calls, now }
 }
 
 fn Voyage.expect_same_answers(self, tracker: Tracker, truth: Model) {
+  expect tracker.shifts() == truth.shifts()
   for option in @options {
     expect tracker.holds(option.id) == some(truth.holds(option))
     expect tracker.breaks(option.id) == some(truth.breaks(option))
@@ -166,6 +210,7 @@ fn Voyage.check_answers(self) {
       truth.closings.push((probe, through))
     }
 
+    for handover in call.handovers { _ = hand_over(edit tracker, edit truth, handover) }
     @expect_same_answers(tracker, truth)
   }
 }
@@ -188,6 +233,8 @@ test "the gaps at any time are those of the readings up to then" (
       _ = tracker.close_gaps(probe, through)
       truth.closings.push((probe, through))
     }
+
+    for handover in call.handovers { _ = hand_over(edit tracker, edit truth, handover) }
   }
 
   for option in voyage.options {
@@ -195,9 +242,14 @@ test "the gaps at any time are those of the readings up to then" (
   }
 }
 
+// The handovers keep their own order, so each one comes among different readings and closings.
 fn Voyage.check_backward(self) {
   var (tracker, truth) = @begin()
-  for call in @calls.reversed() {
+  for i, call in @calls.reversed() {
+    for handover in @calls[i].handovers + @calls[i].handovers {
+      _ = hand_over(edit tracker, edit truth, handover)
+    }
+
     truth.add(call.batch)
     if call.closing is some((probe, through)) {
       _ = tracker.close_gaps(probe, through)
@@ -239,9 +291,16 @@ fn place_of(event: Event, options: [Option]) -> (Int, Int, Int) {
   }
 }
 
-fn Listener.hear_all(edit self, events: [Event], truth: Model, options: [Option]) {
+// `handover` is the one that the call recorded, if any.
+fn Listener.hear_all(
+  edit self,
+  events: [Event],
+  truth: Model,
+  options: [Option],
+  handover: Handover? = none,
+) {
   expect events.map(event => place_of(event, options)).is_sorted()
-  for event in events { @hear(event, truth, options) }
+  for event in events { @hear(event, truth, options, handover) }
 }
 
 fn still_stands(hold: Hold, truth: Model, options: [Option]) -> Bool {
@@ -249,7 +308,7 @@ fn still_stands(hold: Hold, truth: Model, options: [Option]) -> Bool {
   truth.holds(option).any(each => each.start <= hold.start and hold.met_at <= each.end)
 }
 
-fn Listener.hear(edit self, event: Event, truth: Model, options: [Option]) {
+fn Listener.hear(edit self, event: Event, truth: Model, options: [Option], handover: Handover?) {
   match event {
     :completed(hold) => {
       expect not @starts.has((hold.option, hold.start))
@@ -259,8 +318,13 @@ fn Listener.hear(edit self, event: Event, truth: Model, options: [Option]) {
     :withdrawn(withdrawal) => {
       expect not still_stands(withdrawal.hold, truth, options)
       option = options[position_of(withdrawal.hold.option, options)]
-      spoiler = truth.spoiler(option, withdrawal.hold) else panic("nothing spoils the hold")
-      expect withdrawal.cause == :reading(spoiler)
+      match withdrawal.cause {
+        :reading(warm) => {
+          expect handover is none and truth.spoiler(option, withdrawal.hold) == some(warm)
+        }
+        :handover(named) => { expect handover == some(named) }
+      }
+
       @forget(withdrawal.hold)
     }
     :merged(hold) => {
@@ -301,6 +365,11 @@ fn Voyage.check_events(self) {
       listener.hear_all(tracker.close_gaps(probe, through), truth, options)
     }
 
+    for handover in call.handovers {
+      events = hand_over(edit tracker, edit truth, handover)
+      listener.hear_all(events, truth, options, handover)
+    }
+
     for option in options { expect listener.outlooks[option.id] == truth.outlook(option) }
     holds = options.flat_map(option => truth.holds(option))
     expect listener.starts == Set.of(holds.map(hold => (hold.option, Int(hold.start))))
@@ -309,6 +378,9 @@ fn Voyage.check_events(self) {
     }
 
     expect tracker.add(truth.readings).events == []
+    for each in truth.handovers {
+      expect tracker.hand_over(each.old_probe, each.new_probe, each.at) == []
+    }
   }
 }
 
@@ -328,7 +400,7 @@ test "a long voyage's events keep a caller up to date" (plan: Plan, seed: u64) {
 
 // Sends one tracker everything, and another just the readings that should be accepted.
 fn Voyage.check_refusals(self) {
-  var (tracker, _) = @begin(), (spared, _) = @begin()
+  var (tracker, truth) = @begin(), (spared, spared_truth) = @begin()
   for call in @calls {
     good = call.batch.filter(reading => reading.at >= @starts_at and reading.temperature > -40_000)
     update = tracker.add(call.batch)
@@ -336,6 +408,11 @@ fn Voyage.check_refusals(self) {
     expect spared.add(good) == Update { events: update.events, refused: [] }
     if call.closing is some((probe, through)) {
       expect tracker.close_gaps(probe, through) == spared.close_gaps(probe, through)
+    }
+
+    for handover in call.handovers {
+      expect hand_over(edit tracker, edit truth, handover)
+        == hand_over(edit spared, edit spared_truth, handover)
     }
   }
 }
