@@ -1,5 +1,6 @@
 // A terminal's daemon, with a simulated container in place of the link. The link drops for three
-// days, and the backlog then brings a reading that spoils the strictest option.
+// days, and the backlog then brings a reading that spoils the strictest option. Later a probe dies,
+// and two days pass before anyone records that the spare took over from it.
 #include <inttypes.h>
 #include <stdio.h>
 #include "coldhold.h"
@@ -8,13 +9,15 @@
 
 enum { HOUR = 3600, DAY = 24 * HOUR };
 enum { VOYAGE_HOURS = 22 * 24, LINK_DROPS = 4 * 24, LINK_RETURNS = 7 * 24 };
+enum { DOOMED = 3, SPARE = 4, PROBE_DIES = 15 * 24, DEATH_IS_NOTICED = 17 * 24 };
 
 static const int64_t loaded_at = 1799020800;  // 2027-01-04, at midnight in UTC.
 
 static const coldhold_Probe probes[] = {
   {.id = 1, .offset = 0, .is_required = true},
   {.id = 2, .offset = 200, .is_required = true},
-  {.id = 3, .offset = -100, .is_required = true},
+  {.id = DOOMED, .offset = -100, .is_required = true},
+  {.id = SPARE, .offset = 100, .is_required = false},
 };
 
 // Each option's id is its number of days.
@@ -24,8 +27,10 @@ static const coldhold_Option options[] = {
   {.id = 18, .limit = 2220, .duration = 18 * DAY, .max_gap = HOUR},
 };
 
+static bool is_alive(int64_t probe, int hour) { return probe != DOOMED || hour < PROBE_DIES; }
+
 static coldhold_Reading measure(int64_t probe, int hour) {
-  int32_t temperature = hour == 0 ? 4000 : 600;  // The fruit is loaded warm.
+  int32_t temperature = hour == 0 && probe != SPARE ? 4000 : 600;  // The fruit is loaded warm.
   if (probe == 2 && hour == 5 * 24) temperature = 1000;  // Only its offset puts this over a limit.
   return (coldhold_Reading){.probe = probe, .at = loaded_at + hour * HOUR, .temperature = temperature};
 }
@@ -93,24 +98,56 @@ static void print_events(int64_t now, coldhold_EventList events) {
 // Pushes an hour's readings. Returns false if any were refused.
 static bool push(coldhold_Tracker *tracker, int64_t now, int hour) {
   coldhold_Reading batch[COUNT(probes)];
-  for (size_t i = 0; i < COUNT(probes); i++) batch[i] = measure(probes[i].id, hour);
+  size_t size = 0;
+  for (size_t i = 0; i < COUNT(probes); i++) {
+    if (is_alive(probes[i].id, hour)) batch[size++] = measure(probes[i].id, hour);
+  }
 
-  coldhold_Update update = coldhold_Tracker_add(tracker, (coldhold_ReadingSlice){batch, COUNT(batch)});
+  coldhold_Update update = coldhold_Tracker_add(tracker, (coldhold_ReadingSlice){batch, size});
   print_events(now, update.events);
   bool is_accepted = update.refused.size == 0;
   coldhold_drop_Update(&update);
   return is_accepted;
 }
 
-// Says that every probe's backlog has been delivered. Returns false if that was refused.
-static bool close_gaps(coldhold_Tracker *tracker, int64_t now) {
+// Says that every live probe's backlog has been delivered. Returns false if that was refused.
+static bool close_gaps(coldhold_Tracker *tracker, int64_t now, int hour) {
   for (size_t i = 0; i < COUNT(probes); i++) {
+    if (!is_alive(probes[i].id, hour)) continue;
     coldhold_EventListOrBadClosing closed = coldhold_Tracker_close_gaps(tracker, probes[i].id, now);
     if (closed.kind == coldhold_EventListOrBadClosing_failed) return false;
     print_events(now, closed.ok);
     coldhold_drop_EventList(&closed.ok);
   }
   return true;
+}
+
+// Records that the spare took over when the probe died. Returns false if that was refused.
+static bool hand_over(coldhold_Tracker *tracker, int64_t now) {
+  coldhold_Handover handover = {.old_probe = DOOMED, .new_probe = SPARE, .at = loaded_at + PROBE_DIES * HOUR};
+  coldhold_EventListOrBadHandover recorded =
+    coldhold_Tracker_hand_over(tracker, handover.old_probe, handover.new_probe, handover.at);
+  if (recorded.kind == coldhold_EventListOrBadHandover_failed) return false;
+
+  print_time("", now);
+  printf("  it was recorded that ");
+  print_handover(handover);
+  printf("\n");
+  print_events(now, recorded.ok);
+  coldhold_drop_EventList(&recorded.ok);
+  return true;
+}
+
+static void print_shifts(const coldhold_Tracker *tracker, int64_t now) {
+  coldhold_ShiftList shifts = coldhold_Tracker_shifts(tracker);
+  for (size_t i = 0; i < shifts.size; i++) {
+    coldhold_Shift shift = shifts.data[i];
+    printf("post %" PRId64 " was held by probe %" PRId64, shift.post, shift.probe);
+    print_time(" from ", shift.start);
+    if (shift.end < now) print_time(" to ", shift.end);
+    printf("\n");
+  }
+  coldhold_drop_ShiftList(&shifts);
 }
 
 int main(void) {
@@ -127,9 +164,11 @@ int main(void) {
     if (LINK_DROPS <= hour && hour < LINK_RETURNS) continue;
     int64_t now = loaded_at + hour * HOUR;
     while (is_ok && next_hour <= hour) is_ok = push(&made.ok, now, next_hour++);
-    is_ok = is_ok && close_gaps(&made.ok, now);
+    is_ok = is_ok && close_gaps(&made.ok, now, hour);
+    if (hour == DEATH_IS_NOTICED) is_ok = is_ok && hand_over(&made.ok, now);
   }
 
+  print_shifts(&made.ok, loaded_at + VOYAGE_HOURS * HOUR);
   coldhold_drop_Tracker(&made.ok);
   if (!is_ok) fputs("A call was refused.\n", stderr);
   return is_ok ? 0 : 1;

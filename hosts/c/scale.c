@@ -13,12 +13,25 @@ static int forward(int step) { return step; }
 static int backward(int step) { return MINUTES - 1 - step; }
 static int shuffled(int step) { return (int)(step * 7919LL % MINUTES); }
 
-// When it hovers, every other minute is over the first option's limit.
+// Passes the posts around at even intervals. The last probe is the first spare.
+static void rotate(coldhold_Tracker *tracker, int handovers) {
+  for (int i = 0; i < handovers; i++) {
+    int64_t at = START + (i + 1LL) * DAYS * DAY / (handovers + 1);
+    coldhold_EventListOrBadHandover recorded =
+      coldhold_Tracker_hand_over(tracker, i % PROBES, (i + PROBES - 1) % PROBES, at);
+    if (recorded.kind != coldhold_EventListOrBadHandover_ok) exit(1);
+    coldhold_drop_EventList(&recorded.ok);
+  }
+}
+
+// When it hovers, every other minute is over the first option's limit. Any handovers are recorded
+// before the readings, and repeated after them.
 static void run(const char *name, int (*minute_at)(int), size_t batch_size, bool hovers, int max_gap,
-                size_t expected_holds) {
+                int handovers, size_t expected_holds) {
   coldhold_Probe probes[PROBES];
   coldhold_Option options[OPTIONS];
   for (int i = 0; i < PROBES; i++) probes[i] = (coldhold_Probe){.id = i, .offset = 0, .is_required = true};
+  probes[PROBES - 1].is_required = handovers == 0;
   for (int i = 0; i < OPTIONS; i++) {
     options[i] = (coldhold_Option){.id = i, .limit = 1000 * (i + 1), .duration = (14 + 2 * i) * DAY, .max_gap = max_gap};
   }
@@ -32,11 +45,13 @@ static void run(const char *name, int (*minute_at)(int), size_t batch_size, bool
   coldhold_TrackerOrBadPlan made =
     coldhold_Tracker_new(START, (coldhold_ProbeSlice){probes, PROBES}, (coldhold_OptionSlice){options, OPTIONS});
   if (made.kind != coldhold_TrackerOrBadPlan_ok) exit(1);
+  rotate(&made.ok, handovers);
   for (size_t sent = 0; sent < READINGS; sent += batch_size) {
     coldhold_Update update = coldhold_Tracker_add(&made.ok, (coldhold_ReadingSlice){readings + sent, batch_size});
     if (update.refused.size > 0) exit(1);
     coldhold_drop_Update(&update);
   }
+  rotate(&made.ok, handovers);
 
   size_t whole_voyage_holds = 0;
   for (int i = 0; i < OPTIONS; i++) {
@@ -55,10 +70,11 @@ static void run(const char *name, int (*minute_at)(int), size_t batch_size, bool
 }
 
 int main(void) {
-  run("live, singly", forward, 1, false, 3600, 3);
-  run("one batch, newest first", backward, READINGS, false, 3600, 3);
-  run("live, hovering at a limit", forward, PROBES, true, 3600, 2);
-  run("by the minute, newest first", backward, PROBES, false, 3600, 3);
-  run("by the minute, shuffled", shuffled, PROBES, false, 3600, 3);
-  run("live, with a gap after every reading", forward, PROBES, false, MINUTE - 1, 0);
+  run("live, singly", forward, 1, false, 3600, 0, 3);
+  run("one batch, newest first", backward, READINGS, false, 3600, 0, 3);
+  run("live, hovering at a limit", forward, PROBES, true, 3600, 0, 2);
+  run("by the minute, newest first", backward, PROBES, false, 3600, 0, 3);
+  run("by the minute, shuffled", shuffled, PROBES, false, 3600, 0, 3);
+  run("live, with a gap after every reading", forward, PROBES, false, MINUTE - 1, 0, 0);
+  run("live, with a handover every day", forward, PROBES, false, 3600, DAYS, 3);
 }

@@ -12,6 +12,7 @@ enum { START = 1800000000, HOUR = 3600, DAY = 24 * HOUR, FORTNIGHT = 14 };
 static const coldhold_Probe probes[] = {
   {.id = 1, .offset = 0, .is_required = true},
   {.id = 2, .offset = 200, .is_required = true},
+  {.id = 7, .offset = 0, .is_required = false},
 };
 static const coldhold_Option options[] = {
   {.id = FORTNIGHT, .limit = 1110, .duration = 14 * DAY, .max_gap = HOUR},
@@ -34,7 +35,7 @@ static coldhold_Tracker new_tracker(void) {
   return made.ok;
 }
 
-// Sends a cold reading from both probes for each of these hours, in one batch.
+// Sends a cold reading from both required probes for each of these hours, in one batch.
 static coldhold_Update add_cold(coldhold_Tracker *tracker, int first_hour, int last_hour) {
   coldhold_Reading batch[1000];
   size_t size = 0;
@@ -133,6 +134,30 @@ static void a_fault_code_completes_no_hold(void) {
   coldhold_drop_Tracker(&tracker);
 }
 
+static void a_handover_to_a_silent_spare_withdraws_a_hold(void) {
+  coldhold_Tracker tracker = new_tracker();
+  discard(add_cold(&tracker, 0, 340));
+
+  coldhold_EventListOrBadHandover recorded = coldhold_Tracker_hand_over(&tracker, 2, 7, START + DAY);
+  EXPECT(recorded.kind == coldhold_EventListOrBadHandover_ok && recorded.ok.size == 2);
+  EXPECT(recorded.ok.data[0].kind == coldhold_Event_withdrawn && count_holds(&tracker) == 0);
+  coldhold_Cause cause = recorded.ok.data[0].withdrawn.cause;
+  EXPECT(cause.kind == coldhold_Cause_handover);
+  EXPECT(cause.handover.old_probe == 2 && cause.handover.new_probe == 7 && cause.handover.at == START + DAY);
+  coldhold_drop_EventList(&recorded.ok);
+
+  coldhold_ShiftList shifts = coldhold_Tracker_shifts(&tracker);
+  EXPECT(shifts.size == 3 && shifts.data[1].probe == 2 && shifts.data[1].end == START + DAY - 1);
+  coldhold_Shift last = shifts.data[2];
+  EXPECT(last.post == 2 && last.probe == 7 && last.start == START + DAY && last.end == coldhold_latest_time);
+  coldhold_drop_ShiftList(&shifts);
+  coldhold_drop_Tracker(&tracker);
+}
+
+static void expect_refusal(coldhold_EventListOrBadHandover recorded, coldhold_BadHandover reason) {
+  EXPECT(recorded.kind == coldhold_EventListOrBadHandover_failed && recorded.failed == reason);
+}
+
 // None of these may stop the process.
 static void bad_input_is_reported(void) {
   EXPECT(make(INT64_MIN, options[0]).failed.kind == coldhold_BadPlan_bad_start);
@@ -161,6 +186,10 @@ static void bad_input_is_reported(void) {
   EXPECT(update.refused.data[1].reason == coldhold_BadReading_bad_time);
   EXPECT(update.refused.data[2].reason == coldhold_BadReading_too_cold);
   coldhold_drop_Update(&update);
+
+  expect_refusal(coldhold_Tracker_hand_over(&tracker, INT64_MIN, 7, START), coldhold_BadHandover_unknown_probe);
+  expect_refusal(coldhold_Tracker_hand_over(&tracker, 2, 7, INT64_MIN), coldhold_BadHandover_bad_time);
+  expect_refusal(coldhold_Tracker_hand_over(&tracker, 2, 7, INT64_MAX), coldhold_BadHandover_bad_time);
 
   discard(coldhold_Tracker_add(&tracker, (coldhold_ReadingSlice){NULL, 0}));
   EXPECT(!coldhold_Tracker_holds(&tracker, 99).is_some);
@@ -212,6 +241,7 @@ int main(void) {
   a_late_warm_reading_withdraws_a_hold_once();
   closing_a_gap_puts_the_option_off();
   a_fault_code_completes_no_hold();
+  a_handover_to_a_silent_spare_withdraws_a_hold();
   bad_input_is_reported();
   threads_share_a_tracker_that_none_changes();
   running_out_of_memory_loses_only_the_heap();
