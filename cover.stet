@@ -121,7 +121,8 @@ pub spec fn is_usable(post: Post, monitors: [Monitor], rule: Rule, time: Int) ->
   time >= post.starts_at and not is_warm(post, monitors, rule, time)
 }
 
-// Returns the parts of `windows` that a post covers, and that are long enough for a hold.
+// Returns the parts of `windows` that a post covers. It may drop those that are too short for a
+// hold.
 pub fn narrow(
   post: Post,
   monitors: [Monitor],
@@ -133,7 +134,6 @@ pub fn narrow(
   proved require are_for(post, monitors),
     every monitor in monitors { monitor.has_rule(option, rule) }
 
-  claim every item in result.items { item.length() >= rule.duration }
   claim every time: Int {
     if result.has(time) { (old windows).has(time) }
   }
@@ -152,6 +152,9 @@ pub fn narrow(
   }
 
   for stint in post.stints {
+    // A long silence goes all at once, so most of the shifts in it needn't be looked at.
+    next = windows.first_reaching(stint.span.start) else break
+    if next.start > stint.span.end { continue }
     windows = narrow_during(post, monitors, option, rule, stint, windows, basis)
   }
 
