@@ -145,8 +145,37 @@ export fn Tracker.close_gaps(edit self, probe: Int, through: Int) -> List<Event>
 // past or future. It can't be undone.
 export fn Tracker.hand_over(edit self, old_probe: Int, new_probe: Int, at: Int) -> List<Event>
     fails BadHandover {
+  spec asked = Handover { old_probe, new_probe, at }
+  spec was = old @shipment
+
+  // It's refused just when it should be, and changes only the roster. The new roster depends on the
+  // old one alone, and not on any reading or closing.
+  claim succeeds == (was.roster.refusal(asked) is none)
+  claim if fails BadHandover(reason) { was.roster.refusal(asked) == some(reason) }
+  claim if fails { identical(self, old self) }
+  claim @shipment.is_update_of(was, []) and @shipment.has_closings_of(was)
+  claim if succeeds { @shipment.roster == was.roster.after(asked) }
+  claim if succeeds and not was.roster.handovers.has(asked) {
+    @shipment.roster.is_handover_of(was.roster, asked)
+  }
+
+  // The events are as a batch's, except that a withdrawal names this handover.
+  claim if succeeds {
+    tell_all(result, was, @shipment) and tell_of_breaks(result, old @told, @told)
+  }
+
+  claim if succeeds {
+    every event in result {
+      if event is :withdrawn(withdrawal) { withdrawal.cause == :handover(asked) }
+    }
+  }
+
+  // A repeat changes nothing.
+  claim if succeeds and was.roster.handovers.has(asked) {
+    identical(self, old self) and result.is_empty()
+  }
+
   handover = Handover { old_probe, new_probe, at }
-  spec was = @shipment
   before = @standings()
   @shipment.hand_over(handover)
   all_news(proof_only(was), @shipment, before, :handover(handover), edit @told)
@@ -213,4 +242,8 @@ export fn Tracker.gaps(self, option: Int, now: Int) -> List<Gap>? {
 
 // Returns the times for which each probe held each post, in the plan's order of posts and then
 // earliest first. A post's final shift ends with the year 9999.
-export fn Tracker.shifts(self) -> List<Shift> { @shipment.roster.shifts() }
+export fn Tracker.shifts(self) -> List<Shift> {
+  claim @shipment.roster.has_shifts(result)
+
+  @shipment.roster.shifts()
+}

@@ -1,7 +1,9 @@
 // What a post's readings cover. They aren't stored, but found in the records of the probes that
 // held the post, so it makes no difference when a handover was recorded.
 
-import ./monitor { Basis, Gap, Monitor, Stretch }
+part proofs/cover
+
+import ./monitor { Basis, Gap, Monitor, Stretch, covers_by_nearest }
 import ./periods { Period, Periods }
 import ./roster { Post, Stint }
 import ./rule { Rule }
@@ -106,14 +108,19 @@ pub fn next_heard(post: Post, monitors: [Monitor], time: Time, basis: Basis) -> 
   none
 }
 
-pub spec fn covers_all(
+// Whether `now` still has each span of `was` that a post covers, and that's long enough for a hold.
+pub spec fn keeps_covered(
   post: Post,
   monitors: [Monitor],
   rule: Rule,
-  span: Period,
+  was: Periods,
+  now: Periods,
   basis: Basis,
 ) -> Bool {
-  every time in span.start..=span.end { covers(post, monitors, rule, time, basis) }
+  every span: Period {
+    is_covered = every time in span.start..=span.end { covers(post, monitors, rule, time, basis) }
+    if span.length() >= rule.duration and was.includes(span) and is_covered { now.includes(span) }
+  }
 }
 
 // Whether a second is one that a hold could use, if the post covered it.
@@ -144,14 +151,23 @@ pub fn narrow(
     }
   }
 
-  claim every span: Period {
-    is_covered = covers_all(post, monitors, rule, span, basis)
-    if span.length() >= rule.duration and (old windows).includes(span) and is_covered {
-      result.includes(span)
-    }
-  }
+  claim keeps_covered(post, monitors, rule, old windows, result, basis)
 
-  for stint in post.stints {
+  for done, stint in post.stints {
+    invariant every time: Int {
+      if windows.has(time) { (old windows).has(time) }
+    }
+
+    invariant every i in 0..done, time: Int {
+      if windows.has(time)
+          and post.stints[i].span.has(time)
+          and not is_warm(post, monitors, rule, time) {
+        covers(post, monitors, rule, time, basis)
+      }
+    }
+
+    invariant keeps_covered(post, monitors, rule, old windows, windows, basis)
+
     // A long silence goes all at once, so most of the shifts in it needn't be looked at.
     next = windows.first_reaching(stint.span.start) else break
     if next.start > stint.span.end { continue }
@@ -175,6 +191,18 @@ fn narrow_during(
     every monitor in monitors { monitor.has_rule(option, rule) }
   proved require post.stints.has(stint)
 
+  claim every time: Int {
+    if result.has(time) { (old windows).has(time) }
+  }
+
+  claim every time in stint.span.start..=stint.span.end {
+    if result.has(time) and not is_warm(post, monitors, rule, time) {
+      covers(post, monitors, rule, time, basis)
+    }
+  }
+
+  claim keeps_covered(post, monitors, rule, old windows, result, basis)
+
   monitor = monitors[stint.holder]
   Period { start, end } = stint.span
 
@@ -182,37 +210,109 @@ fn narrow_during(
   // the shift is in a silence that reaches a handover, and so depends on another probe too.
   var excused = Periods.new()
   if start > post.starts_at {
-    if uncovered_at(post, monitors, rule, start, basis) is some(hole) { windows.remove(hole) }
+    drop_silence(post, monitors, rule, start, edit windows, basis)
     first = monitor.next_heard(start, basis)
     excused.add(Period { start: 0, end: if first is some(at) { at - 1 } else { latest_time } })
   }
 
   if end < latest_time {
-    if uncovered_at(post, monitors, rule, end, basis) is some(hole) { windows.remove(hole) }
+    drop_silence(post, monitors, rule, end, edit windows, basis)
     last = monitor.last_heard(end, basis)
     excused.add(Period { start: if last is some(at) { at + 1 } else { 0 }, end: latest_time })
   }
 
+  prove every time in start..=end { post.holder(time) == stint.holder }
+  prove every time in post.starts_at..=latest_time {
+    excused.has(time) != is_inner(post, monitor, stint, time, basis)
+  }
+
+  prove every time in start..=end {
+    if windows.has(time) and excused.has(time) { covers(post, monitors, rule, time, basis) }
+  }
+
+  prove every time in start..=end {
+    if not excused.has(time) and not is_warm(post, monitors, rule, time) {
+      covers(post, monitors, rule, time, basis) == monitor.covers(rule, time, basis)
+    }
+  } by {
+    inner_cover_is_own(post, monitors, rule, stint, time, basis)
+  }
+
+  prove every time: Time {
+    if covers(post, monitors, rule, time, basis) {
+      excused.has(time) or monitor.covers(rule, time, basis)
+    }
+  }
+
+  prove keeps_covered(post, monitors, rule, old windows, windows, basis)
   monitor.keep_covered(option, windows, excused, basis)
 }
 
-// Returns the whole silence that a second is in, unless the readings on each side cover it.
-fn uncovered_at(post: Post, monitors: [Monitor], rule: Rule, time: Time, basis: Basis) -> Period? {
+// Takes the whole silence that a second is in out of `windows`, unless the post's readings on each
+// side cover it.
+fn drop_silence(
+  post: Post,
+  monitors: [Monitor],
+  rule: Rule,
+  time: Time,
+  edit windows: Periods,
+  basis: Basis,
+) {
   proved require are_for(post, monitors)
+
+  claim every other: Int {
+    if windows.has(other) { (old windows).has(other) }
+  }
+
+  claim every other: Time {
+    is_silent = every between in min(time, other)..=max(time, other) {
+      not is_heard(post, monitors, between, basis)
+    }
+
+    if windows.has(other) and is_silent { covers(post, monitors, rule, other, basis) }
+  }
+
+  claim keeps_covered(post, monitors, rule, old windows, windows, basis)
 
   before = last_heard(post, monitors, time, basis)
   after = next_heard(post, monitors, time, basis)
   if before is some(earlier) and after is some(later) {
-    if earlier.at == later.at { return none }
+    if earlier.at == later.at { return }
     is_cold = not monitors[earlier.holder].is_warm_at(rule, earlier.at)
       and not monitors[later.holder].is_warm_at(rule, later.at)
-    if is_cold and later.at - earlier.at <= rule.max_gap { return none }
+    is_bridged = is_cold and later.at - earlier.at <= rule.max_gap
+    prove every other in earlier.at + 1..later.at {
+      covers(post, monitors, rule, other, basis) == is_bridged
+    } by {
+      covers_between(
+        post,
+        monitors,
+        rule,
+        Period { start: earlier.at, end: later.at },
+        other,
+        basis,
+      )
+    }
+
+    if is_bridged { return }
   }
 
-  Period {
+  silence = Period {
     start: if before is some(earlier) { earlier.at + 1 } else { 0 },
     end: if after is some(later) { later.at - 1 } else { latest_time },
   }
+
+  prove every other in silence.start..=silence.end {
+    not covers(post, monitors, rule, other, basis)
+  }
+
+  prove every span: Period {
+    if span.start <= silence.end and silence.start <= span.end {
+      not covers(post, monitors, rule, max(span.start, silence.start), basis)
+    }
+  }
+
+  windows.remove(silence)
 }
 
 // Whether a gap is in a silence of a post that's too long for an option. That's measured between
@@ -239,14 +339,53 @@ pub spec fn is_gap_during(
     and is_too_long(post, monitors, rule, now, gap)
 }
 
-// Returns a post's gaps in one shift, earliest first.
-pub fn gaps_during(
-  post: Post,
-  monitors: [Monitor],
-  rule: Rule,
-  stint: Stint,
-  now: Int,
-) -> List<Gap> {
+pub spec fn is_gap(post: Post, monitors: [Monitor], rule: Rule, now: Int, gap: Gap) -> Bool {
+  any stint in post.stints { is_gap_during(post, monitors, rule, stint, now, gap) }
+}
+
+// Returns a post's gaps, earliest first, each with its probe's position in the plan.
+pub fn gaps(post: Post, monitors: [Monitor], rule: Rule, now: Int) -> List<(Gap, Int)> {
+  proved require are_for(post, monitors)
+
+  claim every (gap, holder) in result {
+    is_gap(post, monitors, rule, now, gap)
+      and gap.start >= post.starts_at
+      and holder == post.holder(min(gap.start, latest_time))
+      and monitors.get(holder)?.probe.id == some(gap.probe)
+  }
+
+  claim every gap: Gap {
+    if is_gap(post, monitors, rule, now, gap) {
+      any (each, _) in result { each == gap }
+    }
+  }
+
+  claim every i in 0..result.size, j in 0..i { result[j].0.start < result[i].0.start }
+
+  var found = List<(Gap, Int)>()
+  for done, stint in post.stints {
+    invariant every (gap, holder) in found {
+      any i in 0..done {
+        holder == post.stints[i].holder
+          and is_gap_during(post, monitors, rule, post.stints[i], now, gap)
+      }
+    }
+
+    invariant every i in 0..done, gap: Gap {
+      if is_gap_during(post, monitors, rule, post.stints[i], now, gap) {
+        any (each, _) in found { each == gap }
+      }
+    }
+
+    invariant every i in 0..found.size, j in 0..i { found[j].0.start < found[i].0.start }
+
+    found += gaps_during(post, monitors, rule, stint, now).map(gap => (gap, stint.holder))
+  }
+
+  found
+}
+
+fn gaps_during(post: Post, monitors: [Monitor], rule: Rule, stint: Stint, now: Int) -> List<Gap> {
   proved require are_for(post, monitors), post.stints.has(stint)
 
   claim every gap: Gap {
@@ -263,6 +402,28 @@ pub fn gaps_during(
   if end < min(now, latest_time) {
     last = end
     if next_heard(post, monitors, end, :so_far) is some(heard) { until = min(heard.at, now) }
+  }
+
+  prove every time in start..=last {
+    is_heard(post, monitors, time, :so_far) == monitors[stint.holder].history.has_one_at(time)
+  }
+
+  prove every gap: Gap {
+    gap_from = if gap.start == start { from } else { gap.start - 1 }
+    gap_until = if gap.end == last { until } else { gap.end + 1 }
+    if monitors[stint.holder].is_silence(start, last, gap) {
+      is_too_long(post, monitors, rule, now, gap) == (gap_until - gap_from > rule.max_gap)
+    }
+  } by {
+    is_measured_between(
+      post,
+      monitors,
+      rule,
+      now,
+      gap,
+      if gap.start == start { from } else { gap.start - 1 },
+      if gap.end == last { until } else { gap.end + 1 },
+    )
   }
 
   monitors[stint.holder].gaps(rule, Stretch { from, first: start, last, until })

@@ -196,6 +196,12 @@ pub fn all_news(
   claim every rule in shipment.rules { has_every_break(told, shipment, rule) }
   claim every event in result { change.is_blamed_by(event) }
 
+  // If nothing has changed, nothing is said.
+  claim if (every i, standing in before { standing == shipment.standing(i) })
+      and every rule in shipment.rules { has_every_break(old told, shipment, rule) } {
+    result.is_empty() and identical(told, old told)
+  }
+
   var news = List<Event>()
   for option, standing in before {
     invariant every event in news {
@@ -478,7 +484,17 @@ fn suspected_breaks(
         new_break_is_near(was, shipment, fresh, rule, warm)
       }
 
-      fresh.flat_map(reading => shipment.breaks_near(option, reading))
+      var found = List<WarmReading>()
+      for done, reading in fresh {
+        invariant every warm in found { shipment.is_break(rule, warm) }
+        invariant every i in 0..done, warm: WarmReading {
+          if shipment.is_break(rule, warm) and shipment.is_near(fresh[i], warm) { found.has(warm) }
+        }
+
+        found += shipment.breaks_near(option, reading)
+      }
+
+      found
     }
   }
 }

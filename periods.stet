@@ -152,6 +152,32 @@ pub fn Periods.overlaps(self, other: Periods, length: Seconds) -> Periods {
   both
 }
 
+spec fn Period.touches(self, other: Period) -> Bool { @has(other.start - 1) or @has(other.end + 1) }
+
+proof fn is_in_one_part(many: Periods, few: Periods, joined: Periods, span: Period) {
+  require every time in span.start..=span.end { many.has(time) or few.has(time) }
+  require every time: Int {
+    if few.has(time) { joined.has(time) }
+  }
+
+  require every item in few.items, other in many.items {
+    if other.touches(item) { joined.includes(other) }
+  }
+
+  claim many.includes(span) or joined.includes(span)
+
+  if not many.includes(span) {
+    prove every item in many.items { not many.has(item.end + 1) and not many.has(item.start - 1) }
+    prove every item in many.items, time in span.start..=span.end {
+      if item.has(time) and not few.has(time) { joined.includes(item) }
+    } by {
+      prove few.has(item.end + 1) or few.has(item.start - 1)
+    }
+
+    is_unbroken(joined, span)
+  }
+}
+
 // Like `overlaps`, with the union of `many` and `few`. It stays quick however long `many` is.
 pub fn Periods.overlaps_either(self, many: Periods, few: Periods, length: Seconds) -> Periods {
   claim every item in result.items { item.length() >= length }
@@ -164,13 +190,41 @@ pub fn Periods.overlaps_either(self, many: Periods, few: Periods, length: Second
     if span.length() >= length and @includes(span) and is_inside { result.includes(span) }
   }
 
-  if few.items.is_empty() { return @overlaps(many, length) }
+  if few.items.is_empty() {
+    prove every span: Period {
+      if every time in span.start..=span.end { many.has(time) } { many.includes(span) }
+    } by {
+      is_unbroken(many, span)
+    }
+
+    return @overlaps(many, length)
+  }
 
   // A period of the union is one of `many`, or else is made of `few` and those that touch them.
   var joined = copy few
-  for item in few.items {
+  for done, item in few.items {
+    invariant every time: Int {
+      if joined.has(time) { many.has(time) or few.has(time) }
+    }
+
+    invariant every time: Int {
+      if few.has(time) { joined.has(time) }
+    }
+
+    invariant every i in 0..done, other in many.items {
+      if other.touches(few.items[i]) { joined.includes(other) }
+    }
+
     if many.first_reaching(item.start - 1) is some(before) { joined.add(before) }
     if many.first_reaching(item.end + 1) is some(after) { joined.add(after) }
+  }
+
+  prove every span: Period {
+    if every time in span.start..=span.end { many.has(time) or few.has(time) } {
+      many.includes(span) or joined.includes(span)
+    }
+  } by {
+    is_in_one_part(many, few, joined, span)
   }
 
   var both = @overlaps(many, length).union(@overlaps(joined, length))

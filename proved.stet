@@ -70,7 +70,25 @@ pub proof fn same_samples_give_same_answers(a: Shipment, b: Shipment, option: In
   claim a.gaps(option, now) == b.gaps(option, now)
 
   rule = a.rules[option]
+  prove every post in a.roster.posts, time: Int, basis: Basis {
+    cover.covers(post, a.monitors, rule, time, basis)
+      == cover.covers(post, b.monitors, rule, time, basis)
+  } by {
+    posts_agree(a, b, post, rule, now)
+  }
+
+  prove every post in a.roster.posts, gap: Gap {
+    cover.is_gap(post, a.monitors, rule, now, gap) == cover.is_gap(post, b.monitors, rule, now, gap)
+  } by {
+    posts_agree(a, b, post, rule, now)
+  }
+
   prove every time: Int, basis: Basis { a.allows(rule, time, basis) == b.allows(rule, time, basis) }
+  prove every gap: Gap { a.is_gap(rule, now, gap) == b.is_gap(rule, now, gap) }
+  prove every span: Period {
+    a.qualifies(rule, span, :so_far) == b.qualifies(rule, span, :so_far)
+  }
+
   prove every end: Int {
     a.is_met_at(rule, end) == b.is_met_at(rule, end)
       and a.could_be_met_at(rule, end) == b.could_be_met_at(rule, end)
@@ -83,6 +101,37 @@ pub proof fn same_samples_give_same_answers(a: Shipment, b: Shipment, option: In
   has_one_outlook(a, rule, a.outlook(option), b.outlook(option))
   has_one_list_of_breaks(a, rule, a.breaks(option), b.breaks(option))
   has_one_list_of_gaps(a, rule, now, a.gaps(option, now), b.gaps(option, now))
+}
+
+proof fn posts_agree(a: Shipment, b: Shipment, post: Post, rule: Rule, now: Int) {
+  require have_same_samples(a, b), a.has_closings_of(b)
+
+  claim every time: Int, basis: Basis {
+    cover.covers(post, a.monitors, rule, time, basis)
+      == cover.covers(post, b.monitors, rule, time, basis)
+  }
+
+  claim every gap: Gap {
+    cover.is_gap(post, a.monitors, rule, now, gap) == cover.is_gap(post, b.monitors, rule, now, gap)
+  }
+
+  prove every time: Int, basis: Basis {
+    cover.is_heard(post, a.monitors, time, basis) == cover.is_heard(post, b.monitors, time, basis)
+  }
+
+  prove every time: Int {
+    cover.is_warm(post, a.monitors, rule, time) == cover.is_warm(post, b.monitors, rule, time)
+  }
+
+  prove every gap: Gap {
+    cover.is_too_long(post, a.monitors, rule, now, gap)
+      == cover.is_too_long(post, b.monitors, rule, now, gap)
+  }
+
+  prove every stint in post.stints, gap: Gap {
+    cover.is_gap_during(post, a.monitors, rule, stint, now, gap)
+      == cover.is_gap_during(post, b.monitors, rule, stint, now, gap)
+  }
 }
 
 proof fn has_one_list_of_breaks(
@@ -211,6 +260,76 @@ pub proof fn can_be_reached(
     is_best_case(batch, now, rule, end)
 
   claim later.is_met_at(rule, end)
+
+  prove every i, monitor in later.monitors, time: Time {
+    if rule.is_exceeded(monitor.history.samples, time) {
+      rule.is_exceeded(now.monitors[i].history.samples, time)
+    }
+  }
+
+  prove every post in now.roster.posts, time in end - rule.duration..=end {
+    cover.covers(post, later.monitors, rule, time, :so_far)
+  } by {
+    covers_as_hoped(now, later, batch, rule, end, post, time)
+  }
+}
+
+proof fn covers_as_hoped(
+  now: Shipment,
+  later: Shipment,
+  batch: [Reading],
+  rule: Rule,
+  end: Int,
+  post: Post,
+  time: Time,
+) {
+  require later.is_update_of(now, batch), is_best_case(batch, now, rule, end)
+  require now.roster.posts.has(post),
+    time <= end,
+    cover.covers(post, now.monitors, rule, time, :at_best)
+
+  claim cover.covers(post, later.monitors, rule, time, :so_far)
+
+  prove every at: Time {
+    if cover.is_warm(post, later.monitors, rule, at) { cover.is_warm(post, now.monitors, rule, at) }
+  }
+
+  if cover.last_heard(post, now.monitors, time, :at_best) is some(earlier)
+      and cover.next_heard(post, now.monitors, time, :at_best) is some(next) {
+    span = Period { start: earlier.at, end: next.at }
+    prove cover.is_bridge(post, now.monitors, rule, span, :at_best)
+    is_heard_as_hoped(now, later, batch, rule, end, post, earlier.at)
+    is_heard_as_hoped(now, later, batch, rule, end, post, next.at)
+    prove cover.is_bridge(post, later.monitors, rule, span, :so_far)
+  }
+}
+
+proof fn is_heard_as_hoped(
+  now: Shipment,
+  later: Shipment,
+  batch: [Reading],
+  rule: Rule,
+  end: Int,
+  post: Post,
+  time: Time,
+) {
+  require later.is_update_of(now, batch), is_best_case(batch, now, rule, end)
+  require now.roster.posts.has(post), cover.is_heard(post, now.monitors, time, :at_best)
+  require time <= end or not cover.is_heard(post, now.monitors, time - 1, :at_best)
+
+  claim cover.is_heard(post, later.monitors, time, :so_far)
+
+  if post.stints.first_where(each => each.span.has(time)) is some(stint) {
+    monitor = now.monitors[stint.holder]
+    if not monitor.history.has_one_at(time) {
+      prove time <= end or time == max(monitor.open_from, stint.span.start)
+      prove any reading in batch {
+        is_from(reading, monitor.probe, now.starts_at) and reading.at == time
+      }
+    }
+
+    prove later.monitors[stint.holder].history.has_one_at(time)
+  }
 }
 
 // No hold is ended in silence. A probe's first warm reading after an option was met is a break,
@@ -229,6 +348,39 @@ pub proof fn end_of_hold_is_break(
   }
 
   claim shipment.is_break(rule, warm)
+
+  prove every sample in monitor.history.samples {
+    if end - rule.duration <= sample.at <= end { sample.temperature <= rule.limit }
+  } by {
+    prove shipment.allows(rule, sample.at, :so_far)
+  }
+
+  // If the probe held a post all the way, then it's the one that covered the hold's last second.
+  prove every post in shipment.roster.posts, stint in post.stints {
+    if shipment.roster.probes[stint.holder] == monitor.probe.id {
+      shipment.monitors[stint.holder].history.samples == monitor.history.samples
+    }
+  }
+
+  prove every post in shipment.roster.posts, stint in post.stints, span: Period {
+    is_own = shipment.roster.probes[stint.holder] == monitor.probe.id
+      and stint.span.has(end)
+      and stint.span.has(span.start)
+    if is_own and cover.is_bridge(post, shipment.monitors, rule, span, :so_far) {
+      monitor.history.has_one_at(span.start)
+    }
+  }
+
+  prove every post in shipment.roster.posts, stint in post.stints, sample in monitor.history.samples {
+    if shipment.roster.probes[stint.holder] == monitor.probe.id
+        and stint.span.has(sample.at)
+        and sample.temperature > rule.limit {
+      cover.is_warm(post, shipment.monitors, rule, sample.at)
+    }
+  }
+
+  prove shipment.allows(rule, end, :so_far)
+  prove not monitor.continues_spell(rule, shipment.roster, warm.at)
 }
 
 // Whether a reading is from the probe that held a post at its time, and its own figure, with no
@@ -259,4 +411,13 @@ pub proof fn hold_has_true_readings(
       and earlier.at <= time <= later.at
       and later.at - earlier.at <= rule.max_gap
   }
+
+  prove every at: Time {
+    if cover.is_heard(post, now.monitors, at, :so_far)
+        and not cover.is_warm(post, now.monitors, rule, at) {
+      any reading in sent { reading.at == at and vouches_for(reading, now, post, rule) }
+    }
+  }
+
+  prove cover.covers(post, now.monitors, rule, time, :so_far)
 }

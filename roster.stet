@@ -1,5 +1,7 @@
 // Which probe holds each post, and when.
 
+part proofs/roster
+
 import ./periods { Period }
 import ./plan { Probe }
 import ./units { Time, latest_time }
@@ -46,6 +48,14 @@ pub type Post {
 
 // The position of the probe that holds the post at this second, or -1 if it's outside the voyage.
 pub spec fn Post.holder(self, time: Int) -> Int {
+  opaque
+
+  claim every stint in @stints {
+    if stint.span.has(time) { result == stint.holder }
+  }
+
+  claim if not @starts_at <= time <= latest_time { result == -1 }
+
   @stints.first_where(stint => stint.span.has(time))?.holder else -1
 }
 
@@ -54,11 +64,21 @@ fn Post.new(id: Int, starts_at: Time, holder: Int) -> Post {
   Post { id, starts_at, stints: [whole] }
 }
 
-fn Post.final_stint(self) -> Stint { @stints[@stints.size - 1] }
+fn Post.final_stint(self) -> Stint {
+  claim @stints.has(result) and result.span.end == latest_time
+
+  prove any stint in @stints { stint.span.has(latest_time) }
+  @stints[@stints.size - 1]
+}
 
 // Gives the post to another probe from `at`, which is in its final shift.
 fn Post.pass_to(edit self, holder: Int, at: Time) {
   proved require @final_stint().span.has(at)
+
+  claim @id == old @id and @starts_at == old @starts_at
+  claim every time: Int {
+    @holder(time) == if at <= time <= latest_time { holder } else { (old self).holder(time) }
+  }
 
   final = @final_stint()
   @stints.truncate(@stints.size - 1)
@@ -78,10 +98,83 @@ pub type Roster {
 }
   claim every post in @posts { post.starts_at == @starts_at }
   claim every post in @posts, stint in post.stints { 0 <= stint.holder < @probes.size }
+  claim every i in 0..@probes.size, j in 0..i { @probes[i] != @probes[j] }
+  claim every i in 0..@posts.size, j in 0..i { @lists_before(@posts[j].id, @posts[i].id) }
+
+  // No probe ever holds two posts at once.
+  claim every i in 0..@posts.size, j in 0..i, time in @starts_at..=latest_time {
+    @posts[i].holder(time) != @posts[j].holder(time)
+  }
+
+  // A post changes hands just when both probes have a handover.
+  claim every post in @posts, time in @starts_at + 1..=latest_time {
+    (earlier, later) = (post.holder(time - 1), post.holder(time))
+    if earlier != later { @has_handover(earlier, time) and @has_handover(later, time) }
+  }
+
+  // Each shift is as long as it can be.
+  claim every post in @posts, stint in post.stints {
+    post.holder(stint.span.end + 1) != stint.holder
+  }
+
+// Whether one probe comes before another in the plan.
+pub spec fn Roster.lists_before(self, first: Int, second: Int) -> Bool {
+  any i in 0..@probes.size, j in 0..i { @probes[j] == first and @probes[i] == second }
+}
+
+// Whether the probe at this position has a handover at this second.
+pub spec fn Roster.has_handover(self, holder: Int, time: Int) -> Bool {
+  @probes.get(holder) is some(probe) and any handover in @handovers {
+    handover.at == time and (handover.old_probe == probe or handover.new_probe == probe)
+  }
+}
+
+// Whether a probe holds a post at this second.
+pub spec fn Roster.holds(self, probe: Int, post: Int, time: Int) -> Bool {
+  any each in @posts {
+    each.id == post and @probes.get(each.holder(time)) == some(probe)
+  }
+}
+
+pub spec fn Roster.is_spare(self, probe: Int, time: Int) -> Bool {
+  every post in @posts { @probes.get(post.holder(time)) != some(probe) }
+}
+
+// Whether each required probe holds its own post for the whole voyage, and there are no others.
+pub spec fn Roster.is_new(self, starts_at: Int, probes: [Probe]) -> Bool {
+  @handovers.is_empty() and every time in starts_at..=latest_time, probe: Int, post: Int {
+    @holds(probe, post, time)
+      == (probe == post and any each in probes { each.id == probe and each.is_required })
+  }
+}
 
 pub fn Roster.new(starts_at: Time, probes: [Probe]) -> Roster {
+  proved require plan.are_good_probes(probes)
+
+  claim result.is_new(starts_at, probes) and result.posts.size > 0
+  claim result.starts_at == starts_at and result.probes == probes.map(probe => probe.id)
+
   var posts = List<Post>()
   for holder, probe in probes {
+    invariant every post in posts {
+      post.starts_at == starts_at
+        and post.stints.size == 1
+        and post.stints[0].span == Period { start: starts_at, end: latest_time }
+        and 0 <= post.stints[0].holder < holder
+        and probes[post.stints[0].holder].id == post.id
+        and probes[post.stints[0].holder].is_required
+    }
+
+    invariant every i in 0..posts.size, j in 0..i {
+      posts[j].stints[0].holder < posts[i].stints[0].holder
+    }
+
+    invariant every i in 0..holder {
+      if probes[i].is_required {
+        any post in posts { post.id == probes[i].id }
+      }
+    }
+
     if probe.is_required { posts.push(Post.new(probe.id, starts_at, holder)) }
   }
 
@@ -90,8 +183,45 @@ pub fn Roster.new(starts_at: Time, probes: [Probe]) -> Roster {
 
 fn Handover.involves(self, probe: Int) -> Bool { @old_probe == probe or @new_probe == probe }
 
+// Why a handover has to be refused, if it does.
+pub spec fn Roster.refusal(self, handover: Handover) -> BadHandover? {
+  Handover { old_probe, new_probe, at } = handover
+  is_too_early = any other in @handovers, probe in [other.old_probe, other.new_probe] {
+    other.at >= at and (probe == old_probe or probe == new_probe)
+  }
+
+  if @handovers.has(handover) { return none }
+  if not @probes.has(old_probe) or not @probes.has(new_probe) { return :unknown_probe }
+  if at < @starts_at or at > 253_402_300_799 { return :bad_time }
+  if is_too_early { return :out_of_order }
+  if @is_spare(old_probe, at) { return :no_post }
+  if not @is_spare(new_probe, at) { return :not_spare }
+  none
+}
+
+// Whether the only change since `before` is that, from the handover's second on, the new probe
+// holds the post that the old one held then.
+pub spec fn Roster.is_handover_of(self, before: Roster, handover: Handover) -> Bool {
+  Handover { old_probe, new_probe, at } = handover
+  @handovers == before.handovers + [handover] and every probe: Int, post: Int, time: Time {
+    is_passed = time >= at and before.holds(old_probe, post, at)
+    @holds(probe, post, time)
+      == if is_passed { probe == new_probe } else { before.holds(probe, post, time) }
+  }
+}
+
 // Returns the roster as it is once a handover has been recorded.
 pub fn Roster.after(self, handover: Handover) -> Roster fails BadHandover {
+  claim succeeds == (@refusal(handover) is none)
+  claim if fails BadHandover(reason) { @refusal(handover) == some(reason) }
+  claim if succeeds {
+    if @handovers.has(handover) { result == self } else { result.is_handover_of(self, handover) }
+  }
+
+  claim if succeeds {
+    result.starts_at == @starts_at and result.probes == @probes and result.posts.size == @posts.size
+  }
+
   if @handovers.has(handover) { return self }
 
   leaving = @probes.find(handover.old_probe) else fail :unknown_probe
@@ -103,9 +233,19 @@ pub fn Roster.after(self, handover: Handover) -> Roster fails BadHandover {
   }
 
   // Neither probe has a later handover, so any post that it holds then, it holds to the end.
+  prove every post in @posts, time in handover.at..=latest_time {
+    (post.holder(time) == leaving) == (post.holder(handover.at) == leaving)
+      and (post.holder(time) == coming) == (post.holder(handover.at) == coming)
+  } by {
+    stays_put(self, post, leaving, handover.at, time)
+    stays_put(self, post, coming, handover.at, time)
+  }
+
+  prove every post in @posts { post.final_stint().holder == post.holder(latest_time) }
   vacated = @final_post_of(leaving) else fail :no_post
   if @final_post_of(coming) is not none { fail :not_spare }
 
+  proof starts_with_change(self, @posts[vacated], @posts[vacated].final_stint())
   var posts = copy @posts
   posts[vacated].pass_to(coming, handover.at)
   Roster { ..copy self, posts, handovers: copy @handovers + [handover] }
@@ -113,6 +253,14 @@ pub fn Roster.after(self, handover: Handover) -> Roster fails BadHandover {
 
 // Returns the position of the post that a probe holds after the last of its handovers.
 fn Roster.final_post_of(self, holder: Int) -> Int? {
+  claim if result is some(i) {
+    0 <= i < @posts.size and @posts[i].holder(latest_time) == holder
+  }
+
+  claim if result is none {
+    every post in @posts { post.holder(latest_time) != holder }
+  }
+
   @posts.find_where(post => post.final_stint().holder == holder)
 }
 
@@ -133,12 +281,75 @@ pub spec fn Roster.has_shift_over(self, probe: Int, start: Int, end: Int) -> Boo
   }
 }
 
+// Whether a probe holds a post at every second of a shift, and not just before it or just after.
+pub spec fn Roster.is_shift(self, shift: Shift) -> Bool {
+  Shift { post, probe, start, end } = shift
+  start <= end
+    and (every time in start..=end { @holds(probe, post, time) })
+    and not @holds(probe, post, start - 1)
+    and not @holds(probe, post, end + 1)
+}
+
+// Whether these are whole shifts that leave nothing out, by post and then by time.
+pub spec fn Roster.has_shifts(self, shifts: [Shift]) -> Bool {
+  (every shift in shifts { @is_shift(shift) })
+    and (every post in @posts, time in @starts_at..=latest_time {
+      any shift in shifts { shift.post == post.id and shift.start <= time <= shift.end }
+    })
+    and every i in 0..shifts.size, j in 0..i {
+      @lists_before(shifts[j].post, shifts[i].post)
+        or (shifts[j].post == shifts[i].post and shifts[j].end < shifts[i].start)
+    }
+}
+
 // Returns the shifts in the plan's order of posts, and then earliest first.
 pub fn Roster.shifts(self) -> List<Shift> {
-  @posts.flat_map(post => post.stints.map(stint => Shift {
+  claim @has_shifts(result)
+
+  var found = List<Shift>()
+  for done, post in @posts {
+    invariant every shift in found {
+      @is_shift(shift) and any i in 0..done { shift.post == @posts[i].id }
+    }
+
+    invariant every i in 0..done, time in @starts_at..=latest_time {
+      any shift in found {
+        shift.post == @posts[i].id and shift.start <= time <= shift.end
+      }
+    }
+
+    invariant every i in 0..found.size, j in 0..i {
+      @lists_before(found[j].post, found[i].post)
+        or (found[j].post == found[i].post and found[j].end < found[i].start)
+    }
+
+    found += @shifts_at(post)
+  }
+
+  found
+}
+
+fn Roster.shifts_at(self, post: Post) -> List<Shift> {
+  proved require @posts.has(post)
+
+  claim every shift in result { shift.post == post.id and @is_shift(shift) }
+  claim every i in 0..result.size, j in 0..i { result[j].end < result[i].start }
+  claim every time in @starts_at..=latest_time {
+    any shift in result { shift.start <= time <= shift.end }
+  }
+
+  prove every other in @posts {
+    if other.id == post.id { other == post }
+  }
+
+  prove every stint in post.stints { post.holder(stint.span.start - 1) != stint.holder } by {
+    starts_with_change(self, post, stint)
+  }
+
+  post.stints.map(stint => Shift {
     post: post.id,
     probe: @probes[stint.holder],
     start: stint.span.start,
     end: stint.span.end,
-  }))
+  })
 }

@@ -7,7 +7,7 @@ import ./history { Sample }
 import ./monitor { Basis, Gap, Monitor, WarmReading, new_break_has_new_sample }
 import ./periods { Period, Periods }
 import ./plan { BadPlan, Option, Probe }
-import ./roster { BadHandover, Handover, Roster }
+import ./roster { BadHandover, Handover, Post, Roster }
 import ./rule { Rule }
 import ./units { Time, coldest_reading, latest_time }
 
@@ -66,11 +66,12 @@ pub type Shipment {
     sample.temperature - monitor.probe.offset > -40_000
   }
 
-// Whether it has exactly this plan, and no readings or closings yet.
+// Whether it has exactly this plan, and no readings, closings or handovers yet.
 pub spec fn Shipment.is_new(self, starts_at: Int, probes: [Probe], options: [Option]) -> Bool {
   @starts_at == starts_at
     and @monitors.map(monitor => monitor.probe) == probes
     and plan.are_rules_of(@rules, options)
+    and @roster.is_new(starts_at, probes)
     and every monitor in @monitors {
       monitor.history.samples.is_empty() and monitor.open_from == 0
     }
@@ -234,6 +235,17 @@ fn Shipment.record_one(edit self, reading: Reading) -> Bool {
 
 // Records a handover.
 pub fn Shipment.hand_over(edit self, handover: Handover) fails BadHandover {
+  claim succeeds == ((old @roster).refusal(handover) is none)
+  claim if fails BadHandover(reason) { (old @roster).refusal(handover) == some(reason) }
+  claim if succeeds {
+    @roster == (old @roster).after(handover) and @roster.handovers.has(handover)
+  }
+
+  claim if fails or (old @roster).handovers.has(handover) { identical(self, old self) }
+  claim @starts_at == old @starts_at
+    and @rules == old @rules
+    and identical(@monitors, old @monitors)
+
   @roster = @roster.after(handover)
 }
 
@@ -275,12 +287,41 @@ fn Shipment.windows(self, option: Int, basis: Basis) -> Periods {
   }
 
   var windows = Periods.of(Period { start: @starts_at, end: latest_time })
-  for post in @roster.posts {
+  for done, post in @roster.posts {
+    invariant every time: Int {
+      if windows.has(time) {
+        time >= @starts_at and every i in 0..done {
+          cover.is_warm(@roster.posts[i], @monitors, rule, time)
+            or cover.covers(@roster.posts[i], @monitors, rule, time, basis)
+        }
+      }
+    }
+
+    invariant every span: Period {
+      if @qualifies(rule, span, basis) { windows.includes(span) }
+    }
+
     windows = cover.narrow(post, @monitors, option, @rules[option], windows, basis)
   }
 
   // These come second, since there's often nothing left by now.
-  for monitor in @monitors { windows = monitor.keep_clear(option, windows) }
+  spec covered = windows
+  for done, monitor in @monitors {
+    invariant done == 0 or every window in windows.items { window.length() >= rule.duration }
+    invariant every time: Int {
+      if windows.has(time) {
+        covered.has(time)
+          and every i in 0..done { not rule.is_exceeded(@monitors[i].history.samples, time) }
+      }
+    }
+
+    invariant every span: Period {
+      if @qualifies(rule, span, basis) { windows.includes(span) }
+    }
+
+    windows = monitor.keep_clear(option, windows)
+  }
+
   windows
 }
 
@@ -447,24 +488,108 @@ pub fn Shipment.find_spoiler(
   claim if result is some(warm) { @is_first_spoiler(@rules[option], hold, warm) }
 
   rule = @rules[option]
+  var spoilers = @spoilers_within(rule, hold)
+  for done, post in @roster.posts {
+    invariant every (warm, i) in spoilers { @spoils(rule, hold, warm, i) }
+    invariant every monitor in @monitors, time in hold.start..=hold.met_at {
+      if rule.is_exceeded(monitor.history.samples, time) {
+        any (warm, _) in spoilers { warm.at <= time }
+      }
+    }
 
-  // Each comes with its probe's position, which settles a tie.
-  var spoilers = List<(WarmReading, Int)>()
-  for i, monitor in @monitors {
-    if monitor.first_warm(rule, hold.start, hold.met_at) is some(warm) { spoilers.push((warm, i)) }
+    invariant every i in 0..done, time: Time {
+      each = @roster.posts[i]
+      if cover.is_warm(each, @monitors, rule, time)
+          and cover.rests_on(each, @monitors, time, hold.start, hold.met_at) {
+        any (warm, _) in spoilers { warm.at <= time }
+      }
+    }
+
+    spoilers += @spoilers_beside(rule, hold, post)
   }
 
-  for post in @roster.posts {
-    before = cover.last_heard(post, @monitors, hold.start, :so_far)
-    after = cover.next_heard(post, @monitors, hold.met_at, :so_far)
-    for nearest in [before, after] {
-      Heard { at, holder } = nearest else continue
-      if @monitors[holder].first_warm(rule, at, at) is some(warm) { spoilers.push((warm, holder)) }
+  prove every (warm, i) in spoilers { not @is_met_at(rule, hold.met_at) } by {
+    spoiler_spoils(self, rule, hold, warm, i)
+  }
+
+  prove every post in @roster.posts, time in hold.start..=hold.met_at {
+    if spoilers.is_empty() { cover.covers(post, @monitors, rule, time, :so_far) }
+  } by {
+    needed = Period { start: hold.start, end: hold.met_at }
+    cover.only_spoilers_spoil(post, was.monitors, @monitors, rule, needed, time)
+  }
+
+  prove every i, monitor in @monitors, sample in monitor.history.samples {
+    if sample.temperature > rule.limit and @rests_on(hold, i, sample.at) {
+      any (warm, _) in spoilers { warm.at <= sample.at }
+    }
+  } by {
+    prove rule.is_exceeded(monitor.history.samples, sample.at)
+    prove every post in @roster.posts {
+      if post.holder(sample.at) == i { cover.is_warm(post, @monitors, rule, sample.at) }
     }
   }
 
+  // A probe's position in the plan settles a tie.
   (first, _) = try spoilers.min_by(((warm, i)) => (warm.at, i))
   first
+}
+
+// Whether it's a warm reading of the probe at this position, and one that a hold rests on.
+spec fn Shipment.spoils(self, rule: Rule, hold: Hold, warm: WarmReading, probe: Int) -> Bool {
+  0 <= probe < @monitors.size
+    and @monitors[probe].has_warm(rule, warm)
+    and @rests_on(hold, probe, warm.at)
+}
+
+// Returns each probe's first warm reading from a hold's start until it was met, with the probe's
+// position.
+fn Shipment.spoilers_within(self, rule: Rule, hold: Hold) -> List<(WarmReading, Int)> {
+  claim every (warm, i) in result { @spoils(rule, hold, warm, i) }
+  claim every monitor in @monitors, time in hold.start..=hold.met_at {
+    if rule.is_exceeded(monitor.history.samples, time) {
+      any (warm, _) in result { warm.at <= time }
+    }
+  }
+
+  var found = List<(WarmReading, Int)>()
+  for done, monitor in @monitors {
+    invariant every (warm, i) in found { @spoils(rule, hold, warm, i) }
+    invariant every i in 0..done, time in hold.start..=hold.met_at {
+      if rule.is_exceeded(@monitors[i].history.samples, time) {
+        any (warm, _) in found { warm.at <= time }
+      }
+    }
+
+    if monitor.first_warm(rule, hold.start, hold.met_at) is some(warm) { found.push((warm, done)) }
+  }
+
+  found
+}
+
+// Returns a post's nearest reading on each side of that time, if it's warm.
+fn Shipment.spoilers_beside(self, rule: Rule, hold: Hold, post: Post) -> List<(WarmReading, Int)> {
+  proved require @roster.posts.has(post), hold.start <= hold.met_at
+
+  claim every (warm, i) in result { @spoils(rule, hold, warm, i) }
+  claim every time: Time {
+    is_beside = not hold.start <= time <= hold.met_at
+      and cover.rests_on(post, @monitors, time, hold.start, hold.met_at)
+    if is_beside and cover.is_warm(post, @monitors, rule, time) {
+      any (warm, _) in result { warm.at == time }
+    }
+  }
+
+  var found = List<(WarmReading, Int)>()
+  if cover.last_heard(post, @monitors, hold.start, :so_far) is some(Heard { at, holder }) {
+    if @monitors[holder].first_warm(rule, at, at) is some(warm) { found.push((warm, holder)) }
+  }
+
+  if cover.next_heard(post, @monitors, hold.met_at, :so_far) is some(Heard { at, holder }) {
+    if @monitors[holder].first_warm(rule, at, at) is some(warm) { found.push((warm, holder)) }
+  }
+
+  found
 }
 
 pub spec fn Shipment.is_break(self, rule: Rule, warm: WarmReading) -> Bool {
@@ -560,9 +685,7 @@ pub fn Shipment.close_gaps(edit self, probe: Int, through: Int) fails BadClosing
 }
 
 pub spec fn Shipment.is_gap(self, rule: Rule, now: Int, gap: Gap) -> Bool {
-  any post in @roster.posts, stint in post.stints {
-    cover.is_gap_during(post, @monitors, rule, stint, now, gap)
-  }
+  any post in @roster.posts { cover.is_gap(post, @monitors, rule, now, gap) }
 }
 
 // Whether these are exactly an option's gaps, each once, by start and then by probe.
@@ -581,14 +704,37 @@ pub fn Shipment.gaps(self, option: Int, now: Int) -> List<Gap> {
   claim @has_gaps(@rules[option], now, result)
 
   rule = @rules[option]
-
-  // Each comes with its probe's position, which settles a tie.
   var found = List<(Gap, Int)>()
-  for post in @roster.posts {
-    for stint in post.stints {
-      found += cover.gaps_during(post, @monitors, rule, stint, now).map(gap => (gap, stint.holder))
+  for done, post in @roster.posts {
+    invariant every (gap, holder) in found {
+      @is_gap(rule, now, gap) and @monitors.get(holder)?.probe.id == some(gap.probe)
     }
+
+    invariant every (gap, holder) in found {
+      gap.start >= @starts_at and any i in 0..done {
+        @roster.posts[i].holder(min(gap.start, latest_time)) == holder
+      }
+    }
+
+    invariant every i in 0..done, gap: Gap {
+      if cover.is_gap(@roster.posts[i], @monitors, rule, now, gap) {
+        any (each, _) in found { each == gap }
+      }
+    }
+
+    invariant every i in 0..found.size, j in 0..i {
+      found[j].0.start != found[i].0.start or found[j].1 != found[i].1
+    }
+
+    found += cover.gaps(post, @monitors, rule, now)
   }
 
-  found.sorted_by(((gap, i)) => (gap.start, i)).map(((gap, _)) => gap)
+  // A probe's position in the plan settles a tie.
+  in_order = found.sorted_by(((gap, holder)) => (gap.start, holder))
+  prove every i in 0..in_order.size, j in 0..i {
+    in_order[j].0.start < in_order[i].0.start
+      or (in_order[j].0.start == in_order[i].0.start and in_order[j].1 < in_order[i].1)
+  }
+
+  in_order.map(((gap, _)) => gap)
 }

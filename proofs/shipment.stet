@@ -39,6 +39,20 @@ pub proof fn has_one_outlook(shipment: Shipment, rule: Rule, a: Outlook, b: Outl
   }
 }
 
+// A warm sample that a hold rests on makes the hold false.
+proof fn spoiler_spoils(shipment: Shipment, rule: Rule, hold: Hold, warm: WarmReading, probe: Int) {
+  require hold.start + rule.duration == hold.met_at, shipment.spoils(rule, hold, warm, probe)
+
+  claim not shipment.is_met_at(rule, hold.met_at)
+
+  prove rule.is_exceeded(shipment.monitors[probe].history.samples, warm.at)
+  prove every post in shipment.roster.posts {
+    if post.holder(warm.at) == probe { cover.is_warm(post, shipment.monitors, rule, warm.at) }
+  }
+
+  prove not shipment.allows(rule, max(hold.start, min(warm.at, hold.met_at)), :so_far)
+}
+
 // Looking near each fresh reading is enough to find every new break.
 pub proof fn new_break_is_near(
   was: Shipment,
