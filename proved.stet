@@ -5,13 +5,13 @@ import ./cover
 import ./history { History }
 import ./monitor { Basis, Gap, Monitor, WarmReading }
 import ./periods { Period }
-import ./roster { Post }
+import ./roster { Handover, Post, Shift }
 import ./rule { Rule }
 import ./shipment { Hold, Outlook, has_one_outlook, Reading, Shipment, is_from }
 import ./units { Time, coldest_reading, latest_time }
 
 // Two calls leave the samples that one would have, with both of their batches. So this holds for
-// any number of calls, and a closing counts as an empty batch.
+// any number of calls, and a closing or a handover counts as an empty batch.
 pub proof fn batches_add_up(
   start: Shipment,
   middle: Shipment,
@@ -171,6 +171,43 @@ proof fn has_one_list_of_holds(shipment: Shipment, rule: Rule, a: [Hold], b: [Ho
   prove every hold in a + b {
     shipment.qualifies(rule, Period { start: hold.start, end: hold.end }, :so_far)
   }
+}
+
+// Whether one shipment follows from another by what `Tracker.add` claims.
+pub spec fn follows_batch(now: Shipment, was: Shipment, batch: [Reading]) -> Bool {
+  now.is_update_of(was, batch) and now.has_closings_of(was) and now.roster == was.roster
+}
+
+// A handover and a batch give the same answers in either order. A closing also leaves the roster
+// alone, and a handover leaves the closings alone.
+pub proof fn handover_may_come_first(
+  start: Shipment,
+  batch: [Reading],
+  handover: Handover,
+  filled: Shipment,
+  handed_last: Shipment,
+  handed: Shipment,
+  filled_last: Shipment,
+  option: Int,
+  now: Int,
+) {
+  require start.roster.refusal(handover) is none, 0 <= option < start.rules.size
+  require follows_batch(filled, start, batch), follows_batch(filled_last, handed, batch)
+  require handed.is_update_of(start, []), handed.has_closings_of(start)
+  require handed.roster == start.roster.after(handover)
+  require handed_last.is_update_of(filled, []), handed_last.has_closings_of(filled)
+  require handed_last.roster == filled.roster.after(handover)
+
+  claim handed_last.holds(option) == filled_last.holds(option)
+  claim handed_last.outlook(option) == filled_last.outlook(option)
+  claim handed_last.breaks(option) == filled_last.breaks(option)
+  claim handed_last.gaps(option, now) == filled_last.gaps(option, now)
+  claim handed_last.roster == filled_last.roster
+
+  batches_add_up(start, filled, handed_last, batch, [])
+  batches_add_up(start, handed, filled_last, [], batch)
+  order_is_ignored(start, handed_last, filled_last, batch + [], [] + batch)
+  same_samples_give_same_answers(handed_last, filled_last, option, now)
 }
 
 // Whether no reading of a batch is for a second that has been closed.
@@ -420,4 +457,64 @@ pub proof fn hold_has_true_readings(
   }
 
   prove cover.covers(post, now.monitors, rule, time, :so_far)
+}
+
+// A handover never hides a warm reading. Whatever the roster says, no hold has one that was sent.
+pub proof fn hold_has_no_warm_reading(
+  start: Shipment,
+  now: Shipment,
+  sent: [Reading],
+  rule: Rule,
+  hold: Hold,
+) {
+  require now.is_update_of(start, sent), now.bears_out(rule, hold)
+
+  claim every reading in sent, monitor in now.monitors {
+    is_inside = reading.probe == monitor.probe.id and hold.start <= reading.at <= hold.end
+    if is_inside and reading.temperature > -40_000 {
+      reading.temperature + monitor.probe.offset <= rule.limit
+    }
+  } by {
+    if hold.start <= reading.at <= hold.end {
+      prove now.has_received(reading) and now.allows(rule, reading.at, :so_far)
+    }
+  }
+}
+
+// At each second of a hold, a post's nearest readings on both sides are cold and close enough
+// together.
+pub proof fn hold_has_cold_neighbors(
+  shipment: Shipment,
+  rule: Rule,
+  hold: Hold,
+  post: Post,
+  time: Time,
+) {
+  require shipment.bears_out(rule, hold), hold.start <= time <= hold.end
+  require shipment.roster.posts.has(post)
+
+  claim cover.last_heard(post, shipment.monitors, time, :so_far) is some(earlier)
+    and cover.next_heard(post, shipment.monitors, time, :so_far) is some(later)
+    and later.at - earlier.at <= rule.max_gap
+    and not shipment.monitors[earlier.holder].is_warm_at(rule, earlier.at)
+    and not shipment.monitors[later.holder].is_warm_at(rule, later.at)
+
+  prove cover.covers(post, shipment.monitors, rule, time, :so_far)
+}
+
+// One probe never vouches for two places. An inspector sees no two shifts that overlap, of one
+// probe or at one post.
+pub proof fn shifts_never_overlap(shipment: Shipment, shifts: [Shift]) {
+  require shipment.roster.has_shifts(shifts)
+
+  claim every i in 0..shifts.size, j in 0..i {
+    (a, b) = (shifts[i], shifts[j])
+    if a.probe == b.probe or a.post == b.post { a.end < b.start or b.end < a.start }
+  }
+
+  prove every time: Time, probe: Int, post: Int, other: Int {
+    if shipment.roster.holds(probe, post, time) and shipment.roster.holds(probe, other, time) {
+      post == other
+    }
+  }
 }
