@@ -154,10 +154,6 @@ pub fn narrow(
   claim keeps_covered(post, monitors, rule, old windows, result, basis)
 
   for done, stint in post.stints {
-    invariant every time: Int {
-      if windows.has(time) { (old windows).has(time) }
-    }
-
     invariant every i in 0..done, time: Int {
       if windows.has(time)
           and post.stints[i].span.has(time)
@@ -165,8 +161,6 @@ pub fn narrow(
         covers(post, monitors, rule, time, basis)
       }
     }
-
-    invariant keeps_covered(post, monitors, rule, old windows, windows, basis)
 
     // A long silence goes all at once, so most of the shifts in it needn't be looked at.
     next = windows.first_reaching(stint.span.start) else break
@@ -222,10 +216,8 @@ fn narrow_during(
   }
 
   prove every time in start..=end { post.holder(time) == stint.holder }
-  prove every time in post.starts_at..=latest_time {
-    excused.has(time) != is_inner(post, monitor, stint, time, basis)
-  }
 
+  // What's left of those silences is covered from both sides.
   prove every time in start..=end {
     if windows.has(time) and excused.has(time) { covers(post, monitors, rule, time, basis) }
   }
@@ -238,13 +230,6 @@ fn narrow_during(
     inner_cover_is_own(post, monitors, rule, stint, time, basis)
   }
 
-  prove every time: Time {
-    if covers(post, monitors, rule, time, basis) {
-      excused.has(time) or monitor.covers(rule, time, basis)
-    }
-  }
-
-  prove keeps_covered(post, monitors, rule, old windows, windows, basis)
   monitor.keep_covered(option, windows, excused, basis)
 }
 
@@ -300,16 +285,6 @@ fn drop_silence(
   silence = Period {
     start: if before is some(earlier) { earlier.at + 1 } else { 0 },
     end: if after is some(later) { later.at - 1 } else { latest_time },
-  }
-
-  prove every other in silence.start..=silence.end {
-    not covers(post, monitors, rule, other, basis)
-  }
-
-  prove every span: Period {
-    if span.start <= silence.end and silence.start <= span.end {
-      not covers(post, monitors, rule, max(span.start, silence.start), basis)
-    }
   }
 
   windows.remove(silence)
@@ -371,14 +346,6 @@ pub fn gaps(post: Post, monitors: [Monitor], rule: Rule, now: Int) -> List<(Gap,
       }
     }
 
-    invariant every i in 0..done, gap: Gap {
-      if is_gap_during(post, monitors, rule, post.stints[i], now, gap) {
-        any (each, _) in found { each == gap }
-      }
-    }
-
-    invariant every i in 0..found.size, j in 0..i { found[j].0.start < found[i].0.start }
-
     found += gaps_during(post, monitors, rule, stint, now).map(gap => (gap, stint.holder))
   }
 
@@ -402,10 +369,6 @@ fn gaps_during(post: Post, monitors: [Monitor], rule: Rule, stint: Stint, now: I
   if end < min(now, latest_time) {
     last = end
     if next_heard(post, monitors, end, :so_far) is some(heard) { until = min(heard.at, now) }
-  }
-
-  prove every time in start..=last {
-    is_heard(post, monitors, time, :so_far) == monitors[stint.holder].history.has_one_at(time)
   }
 
   prove every gap: Gap {

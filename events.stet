@@ -486,7 +486,6 @@ fn suspected_breaks(
 
       var found = List<WarmReading>()
       for done, reading in fresh {
-        invariant every warm in found { shipment.is_break(rule, warm) }
         invariant every i in 0..done, warm: WarmReading {
           if shipment.is_break(rule, warm) and shipment.is_near(fresh[i], warm) { found.has(warm) }
         }

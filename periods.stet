@@ -168,11 +168,6 @@ proof fn is_in_one_part(many: Periods, few: Periods, joined: Periods, span: Peri
 
   if not many.includes(span) {
     prove every item in many.items { not many.has(item.end + 1) and not many.has(item.start - 1) }
-    prove every item in many.items, time in span.start..=span.end {
-      if item.has(time) and not few.has(time) { joined.includes(item) }
-    } by {
-      prove few.has(item.end + 1) or few.has(item.start - 1)
-    }
 
     is_unbroken(joined, span)
   }
@@ -202,17 +197,9 @@ pub fn Periods.overlaps_either(self, many: Periods, few: Periods, length: Second
 
   // A period of the union is one of `many`, or else is made of `few` and those that touch them.
   var joined = copy few
-  for done, item in few.items {
+  for item in few.items {
     invariant every time: Int {
       if joined.has(time) { many.has(time) or few.has(time) }
-    }
-
-    invariant every time: Int {
-      if few.has(time) { joined.has(time) }
-    }
-
-    invariant every i in 0..done, other in many.items {
-      if other.touches(few.items[i]) { joined.includes(other) }
     }
 
     if many.first_reaching(item.start - 1) is some(before) { joined.add(before) }

@@ -85,9 +85,6 @@ pub proof fn same_samples_give_same_answers(a: Shipment, b: Shipment, option: In
 
   prove every time: Int, basis: Basis { a.allows(rule, time, basis) == b.allows(rule, time, basis) }
   prove every gap: Gap { a.is_gap(rule, now, gap) == b.is_gap(rule, now, gap) }
-  prove every span: Period {
-    a.qualifies(rule, span, :so_far) == b.qualifies(rule, span, :so_far)
-  }
 
   prove every end: Int {
     a.is_met_at(rule, end) == b.is_met_at(rule, end)
@@ -115,10 +112,6 @@ proof fn posts_agree(a: Shipment, b: Shipment, post: Post, rule: Rule, now: Int)
     cover.is_gap(post, a.monitors, rule, now, gap) == cover.is_gap(post, b.monitors, rule, now, gap)
   }
 
-  prove every time: Int, basis: Basis {
-    cover.is_heard(post, a.monitors, time, basis) == cover.is_heard(post, b.monitors, time, basis)
-  }
-
   prove every time: Int {
     cover.is_warm(post, a.monitors, rule, time) == cover.is_warm(post, b.monitors, rule, time)
   }
@@ -126,11 +119,6 @@ proof fn posts_agree(a: Shipment, b: Shipment, post: Post, rule: Rule, now: Int)
   prove every gap: Gap {
     cover.is_too_long(post, a.monitors, rule, now, gap)
       == cover.is_too_long(post, b.monitors, rule, now, gap)
-  }
-
-  prove every stint in post.stints, gap: Gap {
-    cover.is_gap_during(post, a.monitors, rule, stint, now, gap)
-      == cover.is_gap_during(post, b.monitors, rule, stint, now, gap)
   }
 }
 
@@ -205,7 +193,6 @@ pub proof fn handover_may_come_first(
   claim handed_last.roster == filled_last.roster
 
   batches_add_up(start, filled, handed_last, batch, [])
-  batches_add_up(start, handed, filled_last, [], batch)
   order_is_ignored(start, handed_last, filled_last, batch + [], [] + batch)
   same_samples_give_same_answers(handed_last, filled_last, option, now)
 }
@@ -298,12 +285,6 @@ pub proof fn can_be_reached(
 
   claim later.is_met_at(rule, end)
 
-  prove every i, monitor in later.monitors, time: Time {
-    if rule.is_exceeded(monitor.history.samples, time) {
-      rule.is_exceeded(now.monitors[i].history.samples, time)
-    }
-  }
-
   prove every post in now.roster.posts, time in end - rule.duration..=end {
     cover.covers(post, later.monitors, rule, time, :so_far)
   } by {
@@ -337,7 +318,6 @@ proof fn covers_as_hoped(
     prove cover.is_bridge(post, now.monitors, rule, span, :at_best)
     is_heard_as_hoped(now, later, batch, rule, end, post, earlier.at)
     is_heard_as_hoped(now, later, batch, rule, end, post, next.at)
-    prove cover.is_bridge(post, later.monitors, rule, span, :so_far)
   }
 }
 
@@ -359,13 +339,10 @@ proof fn is_heard_as_hoped(
   if post.stints.first_where(each => each.span.has(time)) is some(stint) {
     monitor = now.monitors[stint.holder]
     if not monitor.history.has_one_at(time) {
-      prove time <= end or time == max(monitor.open_from, stint.span.start)
       prove any reading in batch {
         is_from(reading, monitor.probe, now.starts_at) and reading.at == time
       }
     }
-
-    prove later.monitors[stint.holder].history.has_one_at(time)
   }
 }
 
@@ -396,15 +373,6 @@ pub proof fn end_of_hold_is_break(
   prove every post in shipment.roster.posts, stint in post.stints {
     if shipment.roster.probes[stint.holder] == monitor.probe.id {
       shipment.monitors[stint.holder].history.samples == monitor.history.samples
-    }
-  }
-
-  prove every post in shipment.roster.posts, stint in post.stints, span: Period {
-    is_own = shipment.roster.probes[stint.holder] == monitor.probe.id
-      and stint.span.has(end)
-      and stint.span.has(span.start)
-    if is_own and cover.is_bridge(post, shipment.monitors, rule, span, :so_far) {
-      monitor.history.has_one_at(span.start)
     }
   }
 

@@ -67,7 +67,6 @@ fn Post.new(id: Int, starts_at: Time, holder: Int) -> Post {
 fn Post.final_stint(self) -> Stint {
   claim @stints.has(result) and result.span.end == latest_time
 
-  prove any stint in @stints { stint.span.has(latest_time) }
   @stints[@stints.size - 1]
 }
 
@@ -318,11 +317,6 @@ pub fn Roster.shifts(self) -> List<Shift> {
       }
     }
 
-    invariant every i in 0..found.size, j in 0..i {
-      @lists_before(found[j].post, found[i].post)
-        or (found[j].post == found[i].post and found[j].end < found[i].start)
-    }
-
     found += @shifts_at(post)
   }
 
@@ -336,14 +330,6 @@ fn Roster.shifts_at(self, post: Post) -> List<Shift> {
   claim every i in 0..result.size, j in 0..i { result[j].end < result[i].start }
   claim every time in @starts_at..=latest_time {
     any shift in result { shift.start <= time <= shift.end }
-  }
-
-  prove every other in @posts {
-    if other.id == post.id { other == post }
-  }
-
-  prove every stint in post.stints { post.holder(stint.span.start - 1) != stint.holder } by {
-    starts_with_change(self, post, stint)
   }
 
   post.stints.map(stint => Shift {

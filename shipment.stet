@@ -297,10 +297,6 @@ fn Shipment.windows(self, option: Int, basis: Basis) -> Periods {
       }
     }
 
-    invariant every span: Period {
-      if @qualifies(rule, span, basis) { windows.includes(span) }
-    }
-
     windows = cover.narrow(post, @monitors, option, @rules[option], windows, basis)
   }
 
@@ -313,10 +309,6 @@ fn Shipment.windows(self, option: Int, basis: Basis) -> Periods {
         covered.has(time)
           and every i in 0..done { not rule.is_exceeded(@monitors[i].history.samples, time) }
       }
-    }
-
-    invariant every span: Period {
-      if @qualifies(rule, span, basis) { windows.includes(span) }
     }
 
     windows = monitor.keep_clear(option, windows)
@@ -525,9 +517,6 @@ pub fn Shipment.find_spoiler(
     }
   } by {
     prove rule.is_exceeded(monitor.history.samples, sample.at)
-    prove every post in @roster.posts {
-      if post.holder(sample.at) == i { cover.is_warm(post, @monitors, rule, sample.at) }
-    }
   }
 
   // A probe's position in the plan settles a tie.
@@ -554,13 +543,6 @@ fn Shipment.spoilers_within(self, rule: Rule, hold: Hold) -> List<(WarmReading, 
 
   var found = List<(WarmReading, Int)>()
   for done, monitor in @monitors {
-    invariant every (warm, i) in found { @spoils(rule, hold, warm, i) }
-    invariant every i in 0..done, time in hold.start..=hold.met_at {
-      if rule.is_exceeded(@monitors[i].history.samples, time) {
-        any (warm, _) in found { warm.at <= time }
-      }
-    }
-
     if monitor.first_warm(rule, hold.start, hold.met_at) is some(warm) { found.push((warm, done)) }
   }
 

@@ -34,8 +34,6 @@ pub proof fn covers_between(
     == (span.length() <= rule.max_gap
       and not is_warm(post, monitors, rule, span.start)
       and not is_warm(post, monitors, rule, span.end))
-
-  prove covers(post, monitors, rule, time, basis) == is_bridge(post, monitors, rule, span, basis)
 }
 
 // Whether a second of a shift has a reading between it and each handover.
@@ -62,14 +60,10 @@ proof fn inner_cover_is_own(
     == monitors[stint.holder].covers(rule, time, basis)
 
   monitor = monitors[stint.holder]
-  prove every other in stint.span.start..=stint.span.end { post.holder(other) == stint.holder }
   covers_by_nearest(monitor, rule, time, basis)
   if monitor.last_heard(time, basis) is some(start)
       and monitor.next_heard(time, basis) is some(end) {
-    prove stint.span.has(start) and stint.span.has(end)
     covers_between(post, monitors, rule, Period { start, end }, time, basis)
-  } else {
-    prove not covers(post, monitors, rule, time, basis)
   }
 }
 
@@ -98,9 +92,6 @@ pub proof fn only_spoilers_spoil(
 
   if last_heard(post, now, time, :so_far) is some(earlier)
       and next_heard(post, now, time, :so_far) is some(later) {
-    prove rests_on(post, now, earlier.at, hold.start, hold.end)
-    prove rests_on(post, now, later.at, hold.start, hold.end)
-    prove later.at - earlier.at <= rule.max_gap
     covers_between(post, now, rule, Period { start: earlier.at, end: later.at }, time, :so_far)
   }
 }

@@ -5,11 +5,6 @@ proof fn starts_with_change(roster: Roster, post: Post, stint: Stint) {
 
   claim post.holder(stint.span.start - 1) != stint.holder
   claim stint.span.start == roster.starts_at or roster.has_handover(stint.holder, stint.span.start)
-
-  prove post.holder(stint.span.start) == stint.holder
-  prove every other in post.stints {
-    if other.span.has(stint.span.start - 1) { other.span.end + 1 == stint.span.start }
-  }
 }
 
 // A probe with no later handover neither gains a post nor loses one.

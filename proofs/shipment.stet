@@ -45,11 +45,6 @@ proof fn spoiler_spoils(shipment: Shipment, rule: Rule, hold: Hold, warm: WarmRe
 
   claim not shipment.is_met_at(rule, hold.met_at)
 
-  prove rule.is_exceeded(shipment.monitors[probe].history.samples, warm.at)
-  prove every post in shipment.roster.posts {
-    if post.holder(warm.at) == probe { cover.is_warm(post, shipment.monitors, rule, warm.at) }
-  }
-
   prove not shipment.allows(rule, max(hold.start, min(warm.at, hold.met_at)), :so_far)
 }
 
