@@ -36,28 +36,44 @@ stet release coldhold.stet --lib c -o dist/c
 cc -O2 -iquote dist/c daemon.c dist/c/libcoldhold.a -pthread -o dist/daemon
 dist/daemon  # Completed at hour 336
 ```
-hosts/c/demo.c is built the same way. It follows a voyage with three options and a dropped link, and prints every event.
+hosts/c/demo.c is built the same way. It follows a voyage with three options, a dropped link and a probe that dies, and prints every event.
 
 | `coldhold_Tracker_…` | What it does |
 |-|-|
 | `new` | Begins to follow a shipment, given its start, probes and options. |
 | `add` | Takes a batch of readings. Returns events, and the readings that it refused. |
 | `close_gaps` | Says that a probe has nothing more to send up to a time. Call it once a backlog is in, or the earliest times go on counting on readings that will never come. Returns events. |
+| `hand_over` | Records that a spare took over from another probe, at a past or future time. Returns events. |
 | `holds`, `breaks`, `gaps`, `outlook` | Say how one option stands now. |
+| `shifts` | Lists which probe held each post, and when. |
 
 | Event | What it means |
 |-|-|
 | `completed` | A hold has lasted for its option's duration. |
-| `withdrawn` | A late reading, which comes with the event, shows that a completed hold was false. |
+| `withdrawn` | A completed hold turned out to be false. Its `cause` is a late reading or a handover. |
 | `merged` | A completed hold is still true, and is now part of one that starts earlier. |
 | `broken` | A probe went over an option's limit. |
 | `forecast` | An option's outlook changed. It's `met` at a time, `possible` at a time and no sooner, or `impossible`. |
 
 A hold is known by its option and its start. dist/c/coldhold.h describes every field, and NOTES.md has the finer rules.
 
-Free each result that has a list with its `coldhold_drop_…` function. Several threads may ask about a tracker at once, but none may use it while `add` or `close_gaps` runs. Running out of memory aborts the process, unless the call is inside `coldhold_TRY`. The tracker is then lost, and dist/c/coldhold_rt.h says how to use that macro.
+Free each result that has a list with its `coldhold_drop_…` function. Several threads may ask about a tracker at once, but none may use it while `add`, `close_gaps` or `hand_over` runs. Running out of memory aborts the process, unless the call is inside `coldhold_TRY`. The tracker is then lost, and dist/c/coldhold_rt.h says how to use that macro.
 
-A tracker keeps everything in memory and reads no clock, so after a restart, make a new one and send it the readings and closings again. The new one can't withdraw a hold that the old one announced, so check those against `holds`.
+A tracker keeps everything in memory and reads no clock, so after a restart, make a new one and send it the readings, closings and handovers again, with the handovers in the order in which they were accepted. The new one can't withdraw a hold that the old one announced, so check those against `holds`.
+
+## When a probe dies
+Each required probe begins with a *post*, which goes by that probe's id. A probe that holds no post is a *spare*. It's the posts that have to be covered, so a spare that was reading beside a dead probe can keep the days already earned:
+
+```c
+coldhold_EventListOrBadHandover recorded = coldhold_Tracker_hand_over(&tracker, dead_probe, spare, at);
+```
+
+From the second `at` on, the spare holds the post. The old probe becomes a spare, and may take any post later. The time for which one probe holds a post is a *shift*, and a post's readings are those that each probe took during its shift. So the last reading before a handover and the first from then on must both be cold, and within `max_gap`.
+
+- **Stop pushing a probe's readings once it's out of the fruit.** Any probe's warm reading breaks a hold, even after that probe has handed over.
+- **Check the time first, since a handover can't be undone.** Once a probe has one, it can't be given another for that time or earlier. That's so even if the first is still in the future.
+- A handover can withdraw a hold, as when the spare's readings haven't come yet. The hold is completed again if they cover it.
+- It's refused as `unknown_probe`, `bad_time`, `out_of_order`, `no_post` or `not_spare`, and then nothing changes. Repeating one that was accepted is harmless.
 
 ## Temperatures that can't be true
 - A reading of -40 °C or colder, before its offset is added, is refused as `too_cold`, whether or not its probe is required. That catches a fault code such as -127 °C. It's as if the reading had never come: it covers no time, ends no gap and doesn't end a warm spell.
@@ -75,25 +91,32 @@ These hold for every plan and every series of calls. The claims are in coldhold.
 - A plan, a reading or a closing is refused if it's bad, and never otherwise. The reason that's given is true of it.
 - A refused reading changes no answer, and a batch of nothing else gives no events. That the rest of a batch gives just the same events without it is only tested.
 - Sending readings again changes nothing, and gives no events.
-- The same readings and closings give the same holds, outlooks, breaks and gaps, in whatever order and batches the readings come. The events on the way do depend on the order.
+- The same readings, closings and handovers give the same holds, outlooks, breaks and gaps, in whatever order and batches the readings come. The events on the way do depend on the order.
+
+**Handovers**
+- A handover is refused just when it should be, for the first reason that applies, and then nothing changes. A repeat succeeds, changes nothing and gives no events.
+- An accepted one gives the old probe's post to the new probe from its second on. It changes no other post, no reading and no closing. No other call changes who holds a post.
+- Every post has one probe at each second, and no probe ever holds two posts at once.
+- The answers are the same whether a handover is recorded before, among or after the readings and closings.
+- `shifts` has every shift at its full length and nothing else, in the plan's order of posts and then earliest first.
 
 **Holds**
-- Every hold that's returned, or announced as completed or merged, lasts for its option's duration, and doesn't start before the shipment does. No probe has a reading over the limit in it. At each second of it, every required probe's nearest readings on both sides are cold, and no more than `max_gap` apart.
+- Every hold that's returned, or announced as completed or merged, lasts for its option's duration, and doesn't start before the shipment does. No probe has a reading over the limit in it, whatever handovers there were. At each second of it, every post's nearest readings on both sides are cold, and no more than `max_gap` apart.
 - `holds` returns every such period, at its full length and earliest first.
-- No hold rests on a reading of -40 °C or colder, or on an offset of more than 5 °C either way. So each second of one lies between two believable readings that each required probe really sent, whose own figures are at most 5 °C over the limit.
+- No hold rests on a reading of -40 °C or colder, or on an offset of more than 5 °C either way. So each second of one lies between two believable readings for each post, which were really sent by the probes that held it then, and whose own figures are at most 5 °C over the limit.
 
 **Outlooks**
 - An outlook is `met` just when there's a hold, and gives the time at which the first was met.
-- If it's `possible`, a cold reading from each probe for every open second would meet the option at that time, and every probe is able to send one that would be accepted. No readings for open seconds would meet it sooner, or at all if it's `impossible`. A reading for a time that you've closed can still do so.
+- If it's `possible`, a cold reading from each probe for every open second would meet the option at that time, and every probe is able to send one that would be accepted. No readings for open seconds would meet it sooner, or at all if it's `impossible`. A reading for a time that you've closed can still do so, and so can another handover.
 - `close_gaps` closes that probe's seconds up to that time, and changes nothing else. No other call closes or reopens any.
 
 **Breaks and gaps**
-- `breaks` has the first reading of each warm spell, and `gaps` has each silence up to `now` that's too long, with whether it's open. Both have nothing else and nothing twice. They come earliest first, and then in the order of the plan's probes.
+- `breaks` has the first reading of each warm spell, and `gaps` has each silence of a post up to `now` that's too long, in one piece for each shift, with whether it's open. Both have nothing else and nothing twice. They come earliest first, and then in the order of the plan's probes.
 - Each probe's first warm reading after a hold is a break, so no warm spell hides the reading that ended one.
 
 **Events**
 - The call that gives a hold a new start announces it as completed.
-- The call that makes a completed hold false withdraws it, and names the first warm reading that the hold rested on. A hold that's still true from its start until it was met is never withdrawn, and is announced as merged if it's now part of an earlier one. It then keeps as much of its old length as is still true.
+- The call that makes a completed hold false withdraws it. A batch names the first warm reading that the hold rested on, and a handover names itself. Which of two readings in one second is named is only tested. A hold that's still true from its start until it was met is never withdrawn, and is announced as merged if it's now part of an earlier one. It then keeps as much of its old length as is still true.
 - Every break is announced, and only once. Every change of outlook is announced, with the new outlook.
 - There are no other events, and a call's events come in the order that NOTES.md gives.
 
@@ -104,10 +127,11 @@ No input makes the library panic. No rule is left to a check at run time.
 - What counts as a hold, a break or a gap is written out in `spec fn`s, by the rules in NOTES.md. If one of those rules misreads a buyer's terms, the proofs do too.
 
 ## What's tested
-The answers and the events are also compared with a slow model that shares no code with the library or its claims. That's done on generated voyages of 30 and 300 seconds, with one to four probes and one to three options. Those have readings on both sides of -40 °C, and are also sent without their refused readings, to see that the events are the same.
+The answers and the events are also compared with a slow model that shares no code with the library or its claims. That's done on generated voyages of 30 and 300 seconds, with one to four probes, one to three options, and handovers both good and bad. Those have readings on both sides of -40 °C, and are also sent without their refused readings, to see that the events are the same.
 
-test/hosts.sh runs the demo and the tests in C, which include several threads at once and running out of memory. It also sends 40 days of readings from 8 probes, one a minute each, in six ways. A reading then costs about 6 µs when they come singly and in order, and about 25 µs when the whole voyage comes newest first. The process stays under 50 MB.
+test/hosts.sh runs the demo and the tests in C, which include several threads at once and running out of memory. It also sends 40 days of readings from 8 probes, one a minute each, in seven ways. A reading then costs about 10 µs when they come singly and in order, and about 20 µs when the whole voyage comes newest first or there's a handover every day. The process stays under 50 MB.
 
-Two things make the work grow faster than the readings. Neither is a real use, since the probes report once a minute at most and holds last for days.
+Three things make the work grow faster than the readings. None is a real use, since the probes report once a minute at most, holds last for days and few probes die.
 - Each `add` looks at all of an option's holds, and at up to one covered stretch for each `duration` that the readings span. That's a handful if holds last for days. With thousands of one-minute holds, or a clock that scatters its readings over the years, a call takes 0.3 ms or more.
+- Each `add` also looks at every shift, for about 1 µs an option. With 5,000 handovers and one option, a call takes 5 ms.
 - A late reading moves all of its probe's later ones. At one reading a second, a two-day backlog that comes after the next two days takes 5 s for each probe. Sent first, it takes 0.03 s.
