@@ -21,6 +21,13 @@ pub type BadHandover =
   // The new probe holds one then.
   | not_spare
 
+// Why a handover couldn't be cancelled.
+pub type BadCancellation =
+  // No handover on record has just those probes and that time.
+  | not_recorded
+  // One of its probes has a later handover, which has to be cancelled first.
+  | out_of_order
+
 // A time for which one probe holds a post.
 pub data Shift {
   // The id of the required probe that began with the post.
@@ -86,6 +93,14 @@ fn Post.pass_to(edit self, holder: Int, at: Time) {
   }
 
   @stints.push(Stint { holder, span: Period { start: at, end: latest_time } })
+}
+
+// Gives the final shift back to the probe that had the post before. That probe has no shift of its
+// own if it handed over at the very start.
+fn Post.pass_back(edit self, holder: Int) {
+  _ = @stints.pop()
+  start = @stints.pop()?.span.start else @starts_at
+  @stints.push(Stint { holder, span: Period { start, end: latest_time } })
 }
 
 pub type Roster {
@@ -248,6 +263,26 @@ pub fn Roster.after(self, handover: Handover) -> Roster fails BadHandover {
   var posts = copy @posts
   posts[vacated].pass_to(coming, handover.at)
   Roster { ..copy self, posts, handovers: copy @handovers + [handover] }
+}
+
+// Returns the roster as it would be if a handover had never been recorded.
+pub fn Roster.without(self, handover: Handover) -> Roster fails BadCancellation {
+  if not @handovers.has(handover) { fail :not_recorded }
+
+  // The next handover of either probe depends on this one. Without it, the old probe would take a
+  // second post, or the new one would hand over a post that it never had.
+  for other in @handovers {
+    is_related = other.involves(handover.old_probe) or other.involves(handover.new_probe)
+    if is_related and other.at > handover.at { fail :out_of_order }
+  }
+
+  returning = @probes.find(handover.old_probe) else panic("the handover was accepted")
+  leaving = @probes.find(handover.new_probe) else panic("the handover was accepted")
+  taken = @final_post_of(leaving) else panic("the new probe has no later handover")
+
+  var posts = copy @posts
+  posts[taken].pass_back(returning)
+  Roster { ..copy self, posts, handovers: @handovers.filter(other => other != handover) }
 }
 
 // Returns the position of the post that a probe holds after the last of its handovers.

@@ -54,3 +54,30 @@ test "a repeat changes nothing, even after later handovers" {
   roster = new_roster().after(handover(7, 6, 200)).after(handover(6, 7, 300))
   expect roster.after(handover(7, 6, 200)) == roster
 }
+
+test "cancelling a handover puts the roster back, even at the very first or last second" {
+  mistake = handover(7, 6, each(100, 101, 200, latest_time))
+  expect new_roster().after(mistake).without(mistake) == new_roster()
+}
+
+test "cancelling leaves earlier handovers alone, and later ones between other probes" {
+  (earlier, mistake, later) = (handover(7, 6, 150), handover(6, 7, 200), handover(5, 4, 300))
+  expect new_roster().after(earlier).after(mistake).after(later).without(mistake)
+    == new_roster().after(earlier).after(later)
+}
+
+test "only a handover with just those probes and that time is cancelled" {
+  roster = new_roster().after(handover(7, 6, 200))
+  expect roster.without(handover(7, 6, each(199, 201, Int.min_value()))) fails :not_recorded
+  expect roster.without(
+    each(handover(6, 7, 200), handover(7, 4, 200), handover(9, 6, 200))
+  ) fails :not_recorded
+}
+
+test "a handover can't be cancelled until the later ones of its probes have been" {
+  first = handover(7, 6, 200)
+  second = each(handover(5, 7, 201), handover(6, 4, 201), handover(6, 7, 201))
+  roster = new_roster().after(first).after(second)
+  expect roster.without(first) fails :out_of_order
+  expect roster.without(second).without(first) == new_roster()
+}
