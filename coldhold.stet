@@ -12,7 +12,7 @@ import ./events {
 }
 import ./monitor { Gap, WarmReading }
 import ./plan { BadPlan, Option, Probe }
-import ./roster { BadHandover, Handover, Shift }
+import ./roster { BadCancellation, BadHandover, Handover, Shift }
 import ./shipment { BadClosing, BadReading, Hold, Outlook, Reading, Shipment, Standing }
 import ./units { latest_time }
 
@@ -142,7 +142,7 @@ export fn Tracker.close_gaps(edit self, probe: Int, through: Int) -> List<Event>
 }
 
 // Records that from the second `at` on, the new probe holds the old one's post. The time may be
-// past or future. It can't be undone.
+// past or future.
 export fn Tracker.hand_over(edit self, old_probe: Int, new_probe: Int, at: Int) -> List<Event>
     fails BadHandover {
   spec asked = Handover { old_probe, new_probe, at }
@@ -179,6 +179,17 @@ export fn Tracker.hand_over(edit self, old_probe: Int, new_probe: Int, at: Int) 
   before = @standings()
   @shipment.hand_over(handover)
   all_news(proof_only(was), @shipment, before, :handover(handover), edit @told)
+}
+
+// Cancels a past or future handover, so that the old probe keeps its post as if it had never been
+// recorded. Any later handovers of its two probes have to be cancelled first.
+export fn Tracker.cancel_handover(edit self, old_probe: Int, new_probe: Int, at: Int) -> List<Event>
+    fails BadCancellation {
+  spec was = @shipment
+  handover = Handover { old_probe, new_probe, at }
+  before = @standings()
+  @shipment.cancel_handover(handover)
+  all_news(proof_only(was), @shipment, before, :cancellation(handover), edit @told)
 }
 
 fn Tracker.standings(self) -> List<Standing> {

@@ -1,4 +1,4 @@
-// What the caller is told after a batch or a handover.
+// What the caller is told after a batch, a handover or a cancellation.
 
 import ./monitor { WarmReading }
 import ./roster { Handover }
@@ -10,7 +10,12 @@ import ./shipment {
 import ./units { Time }
 
 // What showed a hold to be false.
-pub type Cause = reading(WarmReading) | handover(Handover)
+pub type Cause =
+  | reading(WarmReading)
+  // This handover was recorded.
+  | handover(Handover)
+  // This handover was cancelled.
+  | cancellation(Handover)
 
 // A hold that was completed, and has turned out to be false.
 pub data Withdrawal { hold: Hold, cause: Cause }
@@ -24,7 +29,7 @@ pub type Event =
   // A completed hold turned out to be false. What's left of it may be completed as a new hold.
   | withdrawn(Withdrawal)
   // A completed hold is still true, but it's now part of one that starts earlier. It keeps the end
-  // that it had, unless a warm reading or a handover has brought that forward.
+  // that it had, unless the same call has brought that forward.
   | merged(Hold)
   // A probe went over the limit, which ends any hold that was running. Each is only told once.
   | broken(WarmReading)
@@ -48,6 +53,7 @@ pub spec fn Event.is_sound(self, shipment: Shipment) -> Bool {
         and match withdrawal.cause {
           :reading(warm) => shipment.is_first_spoiler(rule, withdrawal.hold, warm)
           :handover(handover) => shipment.roster.handovers.has(handover)
+          :cancellation(handover) => not shipment.roster.handovers.has(handover)
         }
     }
     :broken(warm) => any rule in shipment.rules { shipment.is_break(rule, warm) }
@@ -145,8 +151,8 @@ pub spec fn are_in_order(events: [Event], rules: [Rule]) -> Bool {
   }
 }
 
-// What a call has recorded: the readings that were news, or a handover.
-pub type Change = readings(List<Reading>) | handover(Handover)
+// What a call has recorded: the readings that were news, a handover, or that one is cancelled.
+pub type Change = readings(List<Reading>) | handover(Handover) | cancellation(Handover)
 
 // Whether it could be what led from `was` to `now`.
 pub spec fn Change.leads(self, was: Shipment, now: Shipment) -> Bool {
@@ -155,15 +161,17 @@ pub spec fn Change.leads(self, was: Shipment, now: Shipment) -> Bool {
       and now.comes_from(was, fresh)
       and every reading in fresh { now.has_probe(reading.probe) }
     :handover(handover) => now.roster.handovers.has(handover)
+    :cancellation(handover) => not now.roster.handovers.has(handover)
   }
 }
 
-// Whether an event, if it's a withdrawal, names this handover, or a reading if this is a batch.
+// Whether an event, if it's a withdrawal, names this change, or a reading if this is a batch.
 pub spec fn Change.is_blamed_by(self, event: Event) -> Bool {
   :withdrawn(withdrawal) = event else return true
   match self {
     :readings(_) => withdrawal.cause is :reading(_)
     :handover(handover) => withdrawal.cause == :handover(handover)
+    :cancellation(handover) => withdrawal.cause == :cancellation(handover)
   }
 }
 
@@ -363,6 +371,7 @@ fn fate_of(
     :readings(_) =>
       :reading(shipment.find_spoiler(was, option, hold) else panic("the hold is false"))
     :handover(handover) => :handover(handover)
+    :cancellation(handover) => :cancellation(handover)
   }
 
   :withdrawn(Withdrawal { hold, cause })
@@ -474,7 +483,7 @@ fn suspected_breaks(
   }
 
   match change {
-    :handover(_) => shipment.breaks(option)
+    :handover(_) | :cancellation(_) => shipment.breaks(option)
     :readings(fresh) => {
       prove every warm: WarmReading {
         if shipment.is_break(rule, warm) and not was.is_break(rule, warm) {

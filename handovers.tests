@@ -162,3 +162,86 @@ test "a post's readings each have their own probe's offset" {
   _ = tracker.add(reads(1, 0, 40) + reads(2, 50, 100))
   expect tracker.holds(1) == some(holds)
 }
+
+test "a handover that was entered for too late a time is cancelled, and the right one accepted" {
+  var tracker = new_tracker()
+  _ = tracker.add(reads(1, 0, 200) + reads(3, 0, 200) + reads(2, 0, 40))
+  expect tracker.hand_over(2, 3, 71).has(:completed(hold(80, 200)))
+  expect tracker.hand_over(2, 3, 41) fails :out_of_order
+
+  mistake = Handover { old_probe: 2, new_probe: 3, at: 71 }
+  expect tracker.cancel_handover(2, 3, 71) == [
+    :withdrawn(Withdrawal { hold: hold(80, 200), cause: :cancellation(mistake) }),
+    forecast(:possible(100)),
+  ]
+
+  expect gaps_of(tracker) == [(2, 41, 120, true)]
+  expect tracker.hand_over(2, 3, 41) == [:completed(hold(0, 200)), forecast(:met(100))]
+}
+
+test "a cancellation can merge a hold into an earlier one" {
+  var tracker = new_tracker()
+  _ = tracker.add(reads(1, 0, 200) + reads(2, 0, 200) + reads(3, 80, 200))
+  _ = tracker.hand_over(2, 3, 50)
+  expect tracker.holds(1) == some([hold(80, 200)])
+  expect tracker.cancel_handover(2, 3, 50)
+    == [:merged(hold(80, 200)), :completed(hold(0, 200)), forecast(:met(100))]
+  expect gaps_of(tracker) == []
+  expect shifts_of(tracker) == [(1, 1, 0, end_of_9999), (2, 2, 0, end_of_9999)]
+}
+
+test "only a handover on record is cancelled, and it may be recorded again" {
+  var tracker = new_tracker()
+  _ = tracker.hand_over(2, 3, 1000)
+  expect tracker.cancel_handover(2, 3, 999) fails :not_recorded
+  expect tracker.cancel_handover(3, 2, 1000) fails :not_recorded
+  expect tracker.cancel_handover(9, 3, 1000) fails :not_recorded
+  expect tracker.cancel_handover(2, 3, 1000) == []
+  expect tracker.cancel_handover(2, 3, 1000) fails :not_recorded
+
+  _ = tracker.hand_over(2, 3, 1000)
+  expect shifts_of(tracker) == [(1, 1, 0, end_of_9999), (2, 2, 0, 999), (2, 3, 1000, end_of_9999)]
+}
+
+test "a later handover between other probes outlasts a cancellation" {
+  var tracker = new_tracker()
+  _ = tracker.hand_over(2, 3, 41)
+  _ = tracker.hand_over(1, 4, 60)
+  expect tracker.cancel_handover(2, 3, 41) == []
+  expect shifts_of(tracker) == [(1, 1, 0, 59), (1, 4, 60, end_of_9999), (2, 2, 0, end_of_9999)]
+}
+
+test "a cancellation puts the post back under the old probe's closings" {
+  var tracker = new_tracker()
+  _ = tracker.add(reads(1, 0, 40) + reads(2, 0, 40))
+  _ = tracker.hand_over(2, 3, 41)
+  _ = tracker.close_gaps(2, end_of_9999)
+  expect tracker.outlook(1) == some(:possible(100))
+  expect tracker.cancel_handover(2, 3, 41) == [forecast(:impossible)]
+  expect gaps_of(tracker) == [(1, 41, 120, true), (2, 41, 120, false)]
+}
+
+test "a break that a cancellation reveals is announced, and none is announced twice" {
+  var tracker = new_tracker()
+  _ = tracker.hand_over(2, 3, 0)
+  _ = tracker.add([warm(2, 0), warm(3, 0)])
+  expect tracker.breaks(1) == some([over_limit(2, 0)])
+  expect tracker.cancel_handover(2, 3, 0) == [:broken(over_limit(3, 0))]
+  expect tracker.breaks(1) == some([over_limit(3, 0)])
+  expect tracker.hand_over(2, 3, 0) == []
+  expect tracker.breaks(1) == some([over_limit(2, 0)])
+}
+
+test "a cancellation never leaves one probe to vouch for two posts" {
+  var tracker = new_tracker()
+  _ = tracker.add(reads(1, 0, 50) + reads(2, 0, 200))
+  _ = tracker.hand_over(2, 3, 41)
+  _ = tracker.hand_over(1, 2, 60)
+  shifts = shifts_of(tracker)
+  expect tracker.cancel_handover(2, 3, 41) fails :out_of_order
+  expect shifts_of(tracker) == shifts and tracker.holds(1) == some([])
+
+  _ = tracker.cancel_handover(1, 2, 60)
+  _ = tracker.cancel_handover(2, 3, 41)
+  expect shifts_of(tracker) == [(1, 1, 0, end_of_9999), (2, 2, 0, end_of_9999)]
+}

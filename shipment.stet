@@ -7,7 +7,7 @@ import ./history { Sample }
 import ./monitor { Basis, Gap, Monitor, WarmReading, new_break_has_new_sample }
 import ./periods { Period, Periods }
 import ./plan { BadPlan, Option, Probe }
-import ./roster { BadHandover, Handover, Post, Roster }
+import ./roster { BadCancellation, BadHandover, Handover, Post, Roster }
 import ./rule { Rule }
 import ./units { Time, coldest_reading, latest_time }
 
@@ -247,6 +247,11 @@ pub fn Shipment.hand_over(edit self, handover: Handover) fails BadHandover {
     and identical(@monitors, old @monitors)
 
   @roster = @roster.after(handover)
+}
+
+// Takes a handover off the record.
+pub fn Shipment.cancel_handover(edit self, handover: Handover) fails BadCancellation {
+  @roster = @roster.without(handover)
 }
 
 // Whether a hold may include a second: no probe is warm then, and every post covers it.

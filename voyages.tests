@@ -323,6 +323,7 @@ fn Listener.hear(edit self, event: Event, truth: Model, options: [Option], hando
           expect handover is none and truth.spoiler(option, withdrawal.hold) == some(warm)
         }
         :handover(named) => { expect handover == some(named) }
+        :cancellation(_) => panic("no handover was cancelled")
       }
 
       @forget(withdrawal.hold)

@@ -60,6 +60,10 @@ static void print_cause(coldhold_Cause cause) {
   switch (cause.kind) {
     case coldhold_Cause_reading: print_reading(cause.reading); break;
     case coldhold_Cause_handover: print_handover(cause.handover); break;
+    case coldhold_Cause_cancellation:
+      printf("it's no longer on record that ");
+      print_handover(cause.cancellation);
+      break;
   }
 }
 
