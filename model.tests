@@ -3,7 +3,7 @@
 
 import ./monitor { Gap, WarmReading }
 import ./plan { Option, Probe }
-import ./roster { BadHandover, Handover, Shift }
+import ./roster { BadCancellation, BadHandover, Handover, Shift }
 import ./shipment { Hold, Outlook, Reading }
 
 pub data Model {
@@ -61,6 +61,20 @@ pub fn Model.hand_over(edit self, handover: Handover) -> BadHandover? {
   if @post_of(handover.new_probe, handover.at) is not none { return :not_spare }
 
   @handovers.push(handover)
+  none
+}
+
+// Cancels a handover, or says why not. The others have to stay, so it's refused if one of them
+// wouldn't have been accepted without it.
+pub fn Model.cancel(edit self, handover: Handover) -> BadCancellation? {
+  if not @handovers.has(handover) { return :not_recorded }
+
+  var without = Model { starts_at: @starts_at, probes: @probes, horizon: @horizon }
+  for other in @handovers {
+    if other != handover and without.hand_over(other) is not none { return :out_of_order }
+  }
+
+  @handovers = without.handovers
   none
 }
 

@@ -9,7 +9,10 @@ import ./plan { Option, Probe }
 import ./roster { Handover }
 import ./shipment { Hold, Outlook, Reading }
 
-data Call { batch: List<Reading>, closing: (Int, Int)? = none, handovers: List<Handover> = [] }
+// What someone types in.
+type Entry = record(Handover) | cancel(Handover)
+
+data Call { batch: List<Reading>, closing: (Int, Int)? = none, entries: List<Entry> = [] }
 
 // A plan, and the calls that the daemon makes. No reading, closing or handover is later than `now`.
 data Voyage {
@@ -38,6 +41,26 @@ fn hand_over(edit tracker: Tracker, edit truth: Model, handover: Handover) -> Li
 
   expect refusal is none
   events
+}
+
+// The same for a cancellation.
+fn cancel(edit tracker: Tracker, edit truth: Model, handover: Handover) -> List<Event> {
+  Handover { old_probe, new_probe, at } = handover
+  refusal = truth.cancel(handover)
+  events = tracker.cancel_handover(old_probe, new_probe, at) catch reason {
+    expect refusal == some(reason)
+    return []
+  }
+
+  expect refusal is none
+  events
+}
+
+fn enter(edit tracker: Tracker, edit truth: Model, entry: Entry) -> List<Event> {
+  match entry {
+    :record(handover) => hand_over(edit tracker, edit truth, handover)
+    :cancel(handover) => cancel(edit tracker, edit truth, handover)
+  }
 }
 
 type Start = Int where 0 <= it <= 4
@@ -73,14 +96,17 @@ type Push =
   | all_cold(Second, Second, Spacing)
   | spares_cold(Second, Second, Spacing)
 
-// What follows a push: more of the same batch, the batch's end, or its end and then a closing or a
-// handover. Few handovers between any two probes are accepted, so `relieve` tries every pair.
+// What follows a push: more of the same batch, the batch's end, or its end and then a closing, a
+// handover or a cancellation. Few handovers between any two probes are accepted, so `relieve` tries
+// every pair. `cancel` and `redo` do so too, at one of the last few times that were tried.
 type Next =
   | more
   | send
   | close(Slot, Second)
   | hand_over(Slot, Slot, Second)
   | relieve(Slot, Second)
+  | cancel(Slot)
+  | redo(Slot)
 
 // The ids run downward and past zero, so that one can't stand in for a position.
 fn Plan.probes(self) -> List<Probe> {
@@ -112,6 +138,14 @@ fn every_pair(ids: [Int], at: Int) -> List<Handover> {
   ids.flat_map(old_probe => ids.map(new_probe => Handover { old_probe, new_probe, at }))
 }
 
+fn record_all(ids: [Int], at: Int) -> List<Entry> {
+  every_pair(ids, at).map(handover => Entry.record(handover))
+}
+
+fn cancel_all(ids: [Int], at: Int) -> List<Entry> {
+  every_pair(ids, at).map(handover => Entry.cancel(handover))
+}
+
 fn short_voyage(plan: Plan, pushes: [(Push, Next)]) -> Voyage {
   probes = plan.probes()
   ids = List.filled_by(4, slot => probes[slot % probes.size].id)
@@ -119,6 +153,7 @@ fn short_voyage(plan: Plan, pushes: [(Push, Next)]) -> Voyage {
   spares = probes.filter(probe => not probe.is_required)
 
   var calls = List<Call>(), batch = List<Reading>()
+  var times: List<Int> = [plan.starts_at]  // The one that was tried last comes first.
   for (push, next) in pushes {
     batch += match push {
       :one(slot, at, temperature) => [Reading { probe: ids[slot], at, temperature }]
@@ -135,12 +170,18 @@ fn short_voyage(plan: Plan, pushes: [(Push, Next)]) -> Voyage {
         calls.push(Call { batch: batch.take(), closing: (ids[slot], through) })
       :hand_over(from, to, at) => {
         handover = Handover { old_probe: ids[from], new_probe: ids[to], at }
-        calls.push(Call { batch: batch.take(), handovers: [handover] })
+        calls.push(Call { batch: batch.take(), entries: [:record(handover)] })
+        times.insert(0, at)
       }
-      :relieve(first, at) => calls.push(Call {
-        batch: batch.take(),
-        handovers: every_pair(ids[first..] + ids[..first], at),
-      })
+      :relieve(first, at) => {
+        entries = record_all(ids[first..] + ids[..first], at)
+        calls.push(Call { batch: batch.take(), entries })
+        times.insert(0, at)
+      }
+      :cancel(back) =>
+        calls.push(Call { batch: batch.take(), entries: cancel_all(ids, times[back % times.size]) })
+      :redo(back) =>
+        calls.push(Call { batch: batch.take(), entries: record_all(ids, times[back % times.size]) })
     }
   }
 
@@ -150,7 +191,7 @@ fn short_voyage(plan: Plan, pushes: [(Push, Next)]) -> Voyage {
 
 // A voyage that's long enough for many holds and gaps at once. Most readings are cold and on time,
 // and the rest are warm, lost, far below freezing or sent in a later batch. In most voyages, probes
-// also hand over, at times before or after those of the batch.
+// also hand over, at times before or after those of the batch, and some of that is cancelled.
 fn long_voyage(plan: Plan, seed: u64) -> Voyage {
   (now, batches) = (300, 6)
   probes = plan.probes()
@@ -184,7 +225,10 @@ fn long_voyage(plan: Plan, seed: u64) -> Voyage {
   turns = List.filled_by(times.size, _ => rng.below(batches)).sorted()
   for i, at in times {
     rng.shuffle(edit ids)
-    calls[turns[i]].handovers += every_pair(ids, at)
+    calls[turns[i]].entries += record_all(ids, at)
+    if rng.chance(0.4) {
+      calls[rng.between(turns[i], batches - 1)].entries += cancel_all(ids, at)
+    }
   }
 
   Voyage { starts_at: plan.starts_at, probes, options: plan.options(), calls, now }
@@ -210,7 +254,7 @@ fn Voyage.check_answers(self) {
       truth.closings.push((probe, through))
     }
 
-    for handover in call.handovers { _ = hand_over(edit tracker, edit truth, handover) }
+    for entry in call.entries { _ = enter(edit tracker, edit truth, entry) }
     @expect_same_answers(tracker, truth)
   }
 }
@@ -234,7 +278,7 @@ test "the gaps at any time are those of the readings up to then" (
       truth.closings.push((probe, through))
     }
 
-    for handover in call.handovers { _ = hand_over(edit tracker, edit truth, handover) }
+    for entry in call.entries { _ = enter(edit tracker, edit truth, entry) }
   }
 
   for option in voyage.options {
@@ -242,12 +286,12 @@ test "the gaps at any time are those of the readings up to then" (
   }
 }
 
-// The handovers keep their own order, so each one comes among different readings and closings.
+// The entries keep their own order, so each one comes among different readings and closings.
 fn Voyage.check_backward(self) {
   var (tracker, truth) = @begin()
   for i, call in @calls.reversed() {
-    for handover in @calls[i].handovers + @calls[i].handovers {
-      _ = hand_over(edit tracker, edit truth, handover)
+    for entry in @calls[i].entries + @calls[i].entries {
+      _ = enter(edit tracker, edit truth, entry)
     }
 
     truth.add(call.batch)
@@ -291,16 +335,16 @@ fn place_of(event: Event, options: [Option]) -> (Int, Int, Int) {
   }
 }
 
-// `handover` is the one that the call recorded, if any.
+// `entry` is the one that the call made, if any.
 fn Listener.hear_all(
   edit self,
   events: [Event],
   truth: Model,
   options: [Option],
-  handover: Handover? = none,
+  entry: Entry? = none,
 ) {
   expect events.map(event => place_of(event, options)).is_sorted()
-  for event in events { @hear(event, truth, options, handover) }
+  for event in events { @hear(event, truth, options, entry) }
 }
 
 fn still_stands(hold: Hold, truth: Model, options: [Option]) -> Bool {
@@ -308,7 +352,7 @@ fn still_stands(hold: Hold, truth: Model, options: [Option]) -> Bool {
   truth.holds(option).any(each => each.start <= hold.start and hold.met_at <= each.end)
 }
 
-fn Listener.hear(edit self, event: Event, truth: Model, options: [Option], handover: Handover?) {
+fn Listener.hear(edit self, event: Event, truth: Model, options: [Option], entry: Entry?) {
   match event {
     :completed(hold) => {
       expect not @starts.has((hold.option, hold.start))
@@ -320,10 +364,10 @@ fn Listener.hear(edit self, event: Event, truth: Model, options: [Option], hando
       option = options[position_of(withdrawal.hold.option, options)]
       match withdrawal.cause {
         :reading(warm) => {
-          expect handover is none and truth.spoiler(option, withdrawal.hold) == some(warm)
+          expect entry is none and truth.spoiler(option, withdrawal.hold) == some(warm)
         }
-        :handover(named) => { expect handover == some(named) }
-        :cancellation(_) => panic("no handover was cancelled")
+        :handover(named) => { expect entry == some(:record(named)) }
+        :cancellation(named) => { expect entry == some(:cancel(named)) }
       }
 
       @forget(withdrawal.hold)
@@ -366,9 +410,9 @@ fn Voyage.check_events(self) {
       listener.hear_all(tracker.close_gaps(probe, through), truth, options)
     }
 
-    for handover in call.handovers {
-      events = hand_over(edit tracker, edit truth, handover)
-      listener.hear_all(events, truth, options, handover)
+    for entry in call.entries {
+      events = enter(edit tracker, edit truth, entry)
+      listener.hear_all(events, truth, options, entry)
     }
 
     for option in options { expect listener.outlooks[option.id] == truth.outlook(option) }
@@ -411,9 +455,8 @@ fn Voyage.check_refusals(self) {
       expect tracker.close_gaps(probe, through) == spared.close_gaps(probe, through)
     }
 
-    for handover in call.handovers {
-      expect hand_over(edit tracker, edit truth, handover)
-        == hand_over(edit spared, edit spared_truth, handover)
+    for entry in call.entries {
+      expect enter(edit tracker, edit truth, entry) == enter(edit spared, edit spared_truth, entry)
     }
   }
 }
@@ -425,4 +468,58 @@ test "refused readings change none of the events" (
 ) {
   short_voyage(plan, pushes).check_refusals()
   long_voyage(plan, seed).check_refusals()
+}
+
+// Makes every call, and doesn't look at the answers.
+fn Voyage.sail(self) -> (Tracker, Model) {
+  var (tracker, truth) = @begin()
+  for call in @calls {
+    _ = tracker.add(call.batch)
+    truth.add(call.batch)
+    if call.closing is some((probe, through)) {
+      _ = tracker.close_gaps(probe, through)
+      truth.closings.push((probe, through))
+    }
+
+    for entry in call.entries { _ = enter(edit tracker, edit truth, entry) }
+  }
+
+  (tracker, truth)
+}
+
+test "a new handover that's then cancelled leaves every answer as it was" (
+  plan: Plan,
+  pushes: List<(Push, Next)>,
+  at: Second,
+) {
+  voyage = short_voyage(plan, pushes)
+  var (tracker, truth) = voyage.sail()
+  for handover in every_pair(voyage.probes.map(probe => probe.id), at) {
+    if truth.handovers.has(handover) { continue }
+    _ = tracker.hand_over(handover.old_probe, handover.new_probe, at) catch _ { continue }
+    _ = tracker.cancel_handover(handover.old_probe, handover.new_probe, at)
+    voyage.expect_same_answers(tracker, truth)
+  }
+}
+
+// Sends a new tracker what README.md says to send after a restart.
+fn Voyage.check_restart(self) {
+  (_, truth) = @sail()
+  var restarted = Tracker.new(@starts_at, @probes, @options)
+  _ = restarted.add(truth.readings)
+  for (probe, through) in truth.closings { _ = restarted.close_gaps(probe, through) }
+  for each in truth.handovers {
+    _ = restarted.hand_over(each.old_probe, each.new_probe, each.at)
+  }
+
+  @expect_same_answers(restarted, truth)
+}
+
+test "a restart needs only the handovers that are still on record" (
+  plan: Plan,
+  pushes: List<(Push, Next)>,
+  seed: u64,
+) {
+  short_voyage(plan, pushes).check_restart()
+  long_voyage(plan, seed).check_restart()
 }
