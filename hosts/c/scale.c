@@ -14,18 +14,34 @@ static int backward(int step) { return MINUTES - 1 - step; }
 static int shuffled(int step) { return (int)(step * 7919LL % MINUTES); }
 
 // Passes the posts around at even intervals. The last probe is the first spare.
+static coldhold_Handover rotation(int i, int handovers) {
+  int64_t at = START + (i + 1LL) * DAYS * DAY / (handovers + 1);
+  return (coldhold_Handover){.old_probe = i % PROBES, .new_probe = (i + PROBES - 1) % PROBES, .at = at};
+}
+
 static void rotate(coldhold_Tracker *tracker, int handovers) {
   for (int i = 0; i < handovers; i++) {
-    int64_t at = START + (i + 1LL) * DAYS * DAY / (handovers + 1);
+    coldhold_Handover next = rotation(i, handovers);
     coldhold_EventListOrBadHandover recorded =
-      coldhold_Tracker_hand_over(tracker, i % PROBES, (i + PROBES - 1) % PROBES, at);
+      coldhold_Tracker_hand_over(tracker, next.old_probe, next.new_probe, next.at);
     if (recorded.kind != coldhold_EventListOrBadHandover_ok) exit(1);
     coldhold_drop_EventList(&recorded.ok);
   }
 }
 
+// Cancels them all, latest first. Every probe has all its readings, so no hold changes.
+static void unwind(coldhold_Tracker *tracker, int handovers) {
+  for (int i = handovers - 1; i >= 0; i--) {
+    coldhold_Handover last = rotation(i, handovers);
+    coldhold_EventListOrBadCancellation cancelled =
+      coldhold_Tracker_cancel_handover(tracker, last.old_probe, last.new_probe, last.at);
+    if (cancelled.kind != coldhold_EventListOrBadCancellation_ok || cancelled.ok.size > 0) exit(1);
+    coldhold_drop_EventList(&cancelled.ok);
+  }
+}
+
 // When it hovers, every other minute is over the first option's limit. Any handovers are recorded
-// before the readings, and repeated after them.
+// before the readings, and repeated after them. They're cancelled once the holds have been checked.
 static void run(const char *name, int (*minute_at)(int), size_t batch_size, bool hovers, int max_gap,
                 int handovers, size_t expected_holds) {
   coldhold_Probe probes[PROBES];
@@ -62,6 +78,7 @@ static void run(const char *name, int (*minute_at)(int), size_t batch_size, bool
     }
     coldhold_drop_HoldListOrNone(&holds);
   }
+  unwind(&made.ok, handovers);
   coldhold_drop_Tracker(&made.ok);
 
   printf("%s: %d readings in %.2f s\n", name, READINGS, (double)(clock() - began) / CLOCKS_PER_SEC);

@@ -154,6 +154,51 @@ static void a_handover_to_a_silent_spare_withdraws_a_hold(void) {
   coldhold_drop_Tracker(&tracker);
 }
 
+static void hand_over(coldhold_Tracker *tracker, int64_t old_probe, int64_t new_probe, int64_t at) {
+  coldhold_EventListOrBadHandover recorded = coldhold_Tracker_hand_over(tracker, old_probe, new_probe, at);
+  EXPECT(recorded.kind == coldhold_EventListOrBadHandover_ok);
+  coldhold_drop_EventList(&recorded.ok);
+}
+
+static void a_cancellation_withdraws_a_hold_in_its_own_name(void) {
+  _Static_assert(coldhold_Cause_handover == 1, "A daemon may have logged or stored this number.");
+
+  coldhold_Tracker tracker = new_tracker();
+  discard(add_cold(&tracker, 0, 335));
+  hand_over(&tracker, 2, 7, START + 14 * DAY);
+  coldhold_Reading batch[] = {
+    {.probe = 1, .at = START + 14 * DAY, .temperature = 500},
+    {.probe = 7, .at = START + 14 * DAY, .temperature = 500},
+  };
+  discard(coldhold_Tracker_add(&tracker, (coldhold_ReadingSlice){batch, COUNT(batch)}));
+  EXPECT(count_holds(&tracker) == 1);
+
+  coldhold_EventListOrBadCancellation cancelled = coldhold_Tracker_cancel_handover(&tracker, 2, 7, START + 14 * DAY);
+  EXPECT(cancelled.kind == coldhold_EventListOrBadCancellation_ok && cancelled.ok.size == 2);
+  EXPECT(cancelled.ok.data[0].kind == coldhold_Event_withdrawn && count_holds(&tracker) == 0);
+  coldhold_Cause cause = cancelled.ok.data[0].withdrawn.cause;
+  EXPECT(cause.kind == coldhold_Cause_cancellation);
+  EXPECT(cause.cancellation.old_probe == 2 && cause.cancellation.new_probe == 7);
+  EXPECT(cause.cancellation.at == START + 14 * DAY);
+  coldhold_drop_EventList(&cancelled.ok);
+  coldhold_drop_Tracker(&tracker);
+}
+
+static void a_refused_cancellation_says_why(void) {
+  coldhold_Tracker tracker = new_tracker();
+  hand_over(&tracker, 2, 7, START + DAY);
+  hand_over(&tracker, 1, 2, START + 2 * DAY);
+
+  coldhold_EventListOrBadCancellation refused = coldhold_Tracker_cancel_handover(&tracker, 2, 7, START + DAY);
+  EXPECT(refused.kind == coldhold_EventListOrBadCancellation_failed);
+  EXPECT(refused.failed == coldhold_BadCancellation_out_of_order);
+
+  refused = coldhold_Tracker_cancel_handover(&tracker, INT64_MIN, INT64_MAX, INT64_MIN);
+  EXPECT(refused.kind == coldhold_EventListOrBadCancellation_failed);
+  EXPECT(refused.failed == coldhold_BadCancellation_not_recorded);
+  coldhold_drop_Tracker(&tracker);
+}
+
 static void expect_refusal(coldhold_EventListOrBadHandover recorded, coldhold_BadHandover reason) {
   EXPECT(recorded.kind == coldhold_EventListOrBadHandover_failed && recorded.failed == reason);
 }
@@ -242,6 +287,8 @@ int main(void) {
   closing_a_gap_puts_the_option_off();
   a_fault_code_completes_no_hold();
   a_handover_to_a_silent_spare_withdraws_a_hold();
+  a_cancellation_withdraws_a_hold_in_its_own_name();
+  a_refused_cancellation_says_why();
   bad_input_is_reported();
   threads_share_a_tracker_that_none_changes();
   running_out_of_memory_loses_only_the_heap();
