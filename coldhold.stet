@@ -185,7 +185,29 @@ export fn Tracker.hand_over(edit self, old_probe: Int, new_probe: Int, at: Int) 
 // recorded. Any later handovers of its two probes have to be cancelled first.
 export fn Tracker.cancel_handover(edit self, old_probe: Int, new_probe: Int, at: Int) -> List<Event>
     fails BadCancellation {
-  spec was = @shipment
+  spec asked = Handover { old_probe, new_probe, at }
+  spec was = old @shipment
+
+  // It's refused just when it should be, and changes only the roster. So no reading is lost, and no
+  // closed second is reopened.
+  claim succeeds == (was.roster.refusal_to_cancel(asked) is none)
+  claim if fails BadCancellation(reason) { was.roster.refusal_to_cancel(asked) == some(reason) }
+  claim if fails { identical(self, old self) }
+  claim @shipment.is_update_of(was, []) and @shipment.has_closings_of(was)
+  claim if succeeds { @shipment.roster == was.roster.without(asked) }
+  claim if succeeds { @shipment.roster.is_cancellation_of(was.roster, asked) }
+
+  // The events are as a handover's, except that a withdrawal names this cancellation.
+  claim if succeeds {
+    tell_all(result, was, @shipment) and tell_of_breaks(result, old @told, @told)
+  }
+
+  claim if succeeds {
+    every event in result {
+      if event is :withdrawn(withdrawal) { withdrawal.cause == :cancellation(asked) }
+    }
+  }
+
   handover = Handover { old_probe, new_probe, at }
   before = @standings()
   @shipment.cancel_handover(handover)

@@ -66,6 +66,21 @@ pub spec fn Post.holder(self, time: Int) -> Int {
   @stints.first_where(stint => stint.span.has(time))?.holder else -1
 }
 
+// The id of the probe that holds the post until this second. At the start, that's the one that
+// began with it.
+pub spec fn Post.probe_before(self, probes: [Int], time: Int) -> Int? {
+  if time == @starts_at { @id } else { probes.get(@holder(time - 1)) }
+}
+
+// How the post changes hands at this second, if it does.
+pub spec fn Post.change_at(self, probes: [Int], at: Int) -> Handover? {
+  opaque
+
+  old_probe = try @probe_before(probes, at)
+  new_probe = try probes.get(@holder(at))
+  if old_probe == new_probe { none } else { Handover { old_probe, new_probe, at } }
+}
+
 fn Post.new(id: Int, starts_at: Time, holder: Int) -> Post {
   whole = Stint { holder, span: Period { start: starts_at, end: latest_time } }
   Post { id, starts_at, stints: [whole] }
@@ -98,6 +113,16 @@ fn Post.pass_to(edit self, holder: Int, at: Time) {
 // Gives the final shift back to the probe that had the post before. That probe has no shift of its
 // own if it handed over at the very start.
 fn Post.pass_back(edit self, holder: Int) {
+  spec at = (old self).final_stint().span.start
+
+  proved require @final_stint().span.start == @starts_at
+    or @holder(@final_stint().span.start - 1) == holder
+
+  claim @id == old @id and @starts_at == old @starts_at
+  claim every time: Int {
+    @holder(time) == if at <= time <= latest_time { holder } else { (old self).holder(time) }
+  }
+
   _ = @stints.pop()
   start = @stints.pop()?.span.start else @starts_at
   @stints.push(Stint { holder, span: Period { start, end: latest_time } })
@@ -120,20 +145,54 @@ pub type Roster {
     @posts[i].holder(time) != @posts[j].holder(time)
   }
 
-  // A post changes hands just when both probes have a handover.
-  claim every post in @posts, time in @starts_at + 1..=latest_time {
-    (earlier, later) = (post.holder(time - 1), post.holder(time))
-    if earlier != later { @has_handover(earlier, time) and @has_handover(later, time) }
-  }
+  claim every post in @posts { @probes.has(post.id) }
+  claim are_changes_of(@handovers, @posts, @probes)
+  claim are_in_turn(@handovers)
 
   // Each shift is as long as it can be.
   claim every post in @posts, stint in post.stints {
     post.holder(stint.span.end + 1) != stint.holder
   }
 
+// Whether the handovers are just the times that a post changes hands.
+pub spec fn are_changes_of(handovers: [Handover], posts: [Post], probes: [Int]) -> Bool {
+  opaque
+
+  (every post in posts, time: Int {
+    if post.change_at(probes, time) is some(handover) { handovers.has(handover) }
+  })
+    and every handover in handovers {
+      any post in posts { post.change_at(probes, handover.at) == some(handover) }
+    }
+}
+
+// Whether each probe's handovers are in order of time, with no two in one second.
+pub spec fn are_in_turn(handovers: [Handover]) -> Bool {
+  opaque
+
+  every i in 0..handovers.size, j in 0..i {
+    if handovers[j].shares_probe_with(handovers[i]) { handovers[j].at < handovers[i].at }
+  }
+}
+
 // Whether one probe comes before another in the plan.
 pub spec fn Roster.lists_before(self, first: Int, second: Int) -> Bool {
   any i in 0..@probes.size, j in 0..i { @probes[j] == first and @probes[i] == second }
+}
+
+pub spec fn Handover.shares_probe_with(self, other: Handover) -> Bool {
+  @old_probe == other.old_probe
+    or @old_probe == other.new_probe
+    or @new_probe == other.old_probe
+    or @new_probe == other.new_probe
+}
+
+// Whether it has the same start, probes and posts, whoever holds them.
+pub spec fn Roster.has_plan_of(self, other: Roster) -> Bool {
+  @starts_at == other.starts_at
+    and @probes == other.probes
+    and @posts.size == other.posts.size
+    and every i in 0..@posts.size { @posts[i].id == other.posts[i].id }
 }
 
 // Whether the probe at this position has a handover at this second.
@@ -232,9 +291,7 @@ pub fn Roster.after(self, handover: Handover) -> Roster fails BadHandover {
     if @handovers.has(handover) { result == self } else { result.is_handover_of(self, handover) }
   }
 
-  claim if succeeds {
-    result.starts_at == @starts_at and result.probes == @probes and result.posts.size == @posts.size
-  }
+  claim if succeeds { result.has_plan_of(self) }
 
   if @handovers.has(handover) { return self }
 
@@ -262,11 +319,44 @@ pub fn Roster.after(self, handover: Handover) -> Roster fails BadHandover {
   proof starts_with_change(self, @posts[vacated], @posts[vacated].final_stint())
   var posts = copy @posts
   posts[vacated].pass_to(coming, handover.at)
+  proof changes_only_then(@posts[vacated], posts[vacated], @probes, coming, handover.at)
+  proof has_no_change(self, @posts[vacated], handover)
+  proof gains_change(self, posts, vacated, handover)
+  proof comes_in_turn(@handovers, handover)
   Roster { ..copy self, posts, handovers: copy @handovers + [handover] }
+}
+
+// Why a handover can't be cancelled, if it can't.
+pub spec fn Roster.refusal_to_cancel(self, handover: Handover) -> BadCancellation? {
+  is_followed = any other in @handovers {
+    other.at > handover.at and other.shares_probe_with(handover)
+  }
+
+  if not @handovers.has(handover) { return :not_recorded }
+  if is_followed { return :out_of_order }
+  none
+}
+
+// Whether the only change since `before` is that a handover is off the record, and that its old
+// probe keeps the post that the new one took.
+pub spec fn Roster.is_cancellation_of(self, before: Roster, handover: Handover) -> Bool {
+  Handover { old_probe, new_probe, at } = handover
+  @handovers == before.handovers.filter(other => other != handover)
+    and every probe: Int, post: Int, time: Time {
+      is_kept = time >= at and before.holds(new_probe, post, at)
+      @holds(probe, post, time)
+        == if is_kept { probe == old_probe } else { before.holds(probe, post, time) }
+    }
 }
 
 // Returns the roster as it would be if a handover had never been recorded.
 pub fn Roster.without(self, handover: Handover) -> Roster fails BadCancellation {
+  claim succeeds == (@refusal_to_cancel(handover) is none)
+  claim if fails BadCancellation(reason) { @refusal_to_cancel(handover) == some(reason) }
+  claim if succeeds {
+    result.is_cancellation_of(self, handover) and result.has_plan_of(self)
+  }
+
   if not @handovers.has(handover) { fail :not_recorded }
 
   // The next handover of either probe depends on this one. Without it, the old probe would take a
@@ -276,12 +366,33 @@ pub fn Roster.without(self, handover: Handover) -> Roster fails BadCancellation 
     if is_related and other.at > handover.at { fail :out_of_order }
   }
 
+  proof is_of_plan(self, handover)
   returning = @probes.find(handover.old_probe) else panic("the handover was accepted")
   leaving = @probes.find(handover.new_probe) else panic("the handover was accepted")
+
+  // Neither probe has a later handover, so any post that it holds then, it holds to the end.
+  prove every post in @posts, time in handover.at..=latest_time {
+    (post.holder(time) == leaving) == (post.holder(handover.at) == leaving)
+      and (post.holder(time) == returning) == (post.holder(handover.at) == returning)
+  } by {
+    stays_put(self, post, leaving, handover.at, time)
+    stays_put(self, post, returning, handover.at, time)
+  }
+
+  prove every post in @posts { post.holder(handover.at) != returning } by {
+    leaves_a_spare(self, handover, post)
+  }
+
   taken = @final_post_of(leaving) else panic("the new probe has no later handover")
 
+  proof is_change_of(self, handover, @posts[taken])
+  proof starts_with_change(self, @posts[taken], @posts[taken].final_stint())
+  prove @posts[taken].final_stint().span.start == handover.at
   var posts = copy @posts
   posts[taken].pass_back(returning)
+  proof changes_only_then(@posts[taken], posts[taken], @probes, returning, handover.at)
+  proof loses_change(self, posts, taken, handover)
+  proof stay_in_turn(@handovers, handover)
   Roster { ..copy self, posts, handovers: @handovers.filter(other => other != handover) }
 }
 

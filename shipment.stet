@@ -251,6 +251,20 @@ pub fn Shipment.hand_over(edit self, handover: Handover) fails BadHandover {
 
 // Takes a handover off the record.
 pub fn Shipment.cancel_handover(edit self, handover: Handover) fails BadCancellation {
+  claim succeeds == ((old @roster).refusal_to_cancel(handover) is none)
+  claim if fails BadCancellation(reason) {
+    (old @roster).refusal_to_cancel(handover) == some(reason)
+  }
+
+  claim if succeeds {
+    @roster == (old @roster).without(handover) and not @roster.handovers.has(handover)
+  }
+
+  claim if fails { identical(self, old self) }
+  claim @starts_at == old @starts_at
+    and @rules == old @rules
+    and identical(@monitors, old @monitors)
+
   @roster = @roster.without(handover)
 }
 

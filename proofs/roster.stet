@@ -1,10 +1,31 @@
 part of roster
 
+proof fn change_is_recorded(roster: Roster, post: Post, time: Int) {
+  require roster.posts.has(post), roster.starts_at < time <= latest_time
+  require post.holder(time - 1) != post.holder(time)
+
+  claim roster.has_handover(post.holder(time - 1), time)
+  claim roster.has_handover(post.holder(time), time)
+
+  handover = Handover {
+    old_probe: roster.probes[post.holder(time - 1)],
+    new_probe: roster.probes[post.holder(time)],
+    at: time,
+  }
+
+  prove post.change_at(roster.probes, time) == some(handover)
+  prove roster.handovers.has(handover)
+}
+
 proof fn starts_with_change(roster: Roster, post: Post, stint: Stint) {
   require roster.posts.has(post), post.stints.has(stint)
 
   claim post.holder(stint.span.start - 1) != stint.holder
   claim stint.span.start == roster.starts_at or roster.has_handover(stint.holder, stint.span.start)
+
+  prove post.holder(stint.span.start - 1) != stint.holder
+
+  if stint.span.start > roster.starts_at { change_is_recorded(roster, post, stint.span.start) }
 }
 
 // A probe with no later handover neither gains a post nor loses one.
@@ -16,5 +37,135 @@ proof fn stays_put(roster: Roster, post: Post, holder: Int, from: Int, time: Int
 
   decreases time - from
 
-  if time > from { stays_put(roster, post, holder, from, time - 1) }
+  if time > from {
+    stays_put(roster, post, holder, from, time - 1)
+    if post.holder(time - 1) != post.holder(time) { change_is_recorded(roster, post, time) }
+  }
+}
+
+// A probe that hands over holds no post at that second.
+proof fn leaves_a_spare(roster: Roster, handover: Handover, post: Post) {
+  require roster.handovers.has(handover), roster.posts.has(post)
+
+  claim roster.probes.get(post.holder(handover.at)) != some(handover.old_probe)
+
+  is_of_plan(roster, handover)
+  if roster.probes.get(post.holder(handover.at)) == some(handover.old_probe) {
+    prove every other in roster.posts {
+      if other.change_at(roster.probes, handover.at) == some(handover) {
+        post.probe_before(roster.probes, handover.at) != some(handover.old_probe)
+      }
+    } by {
+      had_one_post(roster, post, other, handover.at)
+    }
+
+    if post.change_at(roster.probes, handover.at) is some(second) {
+      prove roster.handovers.has(second) and second.shares_probe_with(handover)
+    }
+  }
+}
+
+proof fn had_one_post(roster: Roster, a: Post, b: Post, time: Int) {
+  require roster.posts.has(a), roster.posts.has(b), roster.starts_at <= time <= latest_time
+
+  claim a.probe_before(roster.probes, time) is not none
+  claim if a.probe_before(roster.probes, time) == b.probe_before(roster.probes, time) { a == b }
+}
+
+proof fn is_of_plan(roster: Roster, handover: Handover) {
+  require roster.handovers.has(handover)
+
+  claim roster.probes.has(handover.old_probe) and roster.probes.has(handover.new_probe)
+  claim roster.starts_at <= handover.at <= latest_time and handover.old_probe != handover.new_probe
+  claim any post in roster.posts {
+    roster.probes.get(post.holder(handover.at)) == some(handover.new_probe)
+      and post.change_at(roster.probes, handover.at) == some(handover)
+  }
+}
+
+// The post that a handover's new probe then holds is the one that its old probe had.
+proof fn is_change_of(roster: Roster, handover: Handover, post: Post) {
+  require roster.handovers.has(handover), roster.posts.has(post)
+  require roster.probes.get(post.holder(handover.at)) == some(handover.new_probe)
+
+  claim post.change_at(roster.probes, handover.at) == some(handover)
+  claim post.probe_before(roster.probes, handover.at) == some(handover.old_probe)
+
+  is_of_plan(roster, handover)
+}
+
+// A post doesn't change hands at a second when its holder has no handover.
+proof fn has_no_change(roster: Roster, post: Post, handover: Handover) {
+  require roster.posts.has(post)
+  require roster.probes.get(post.holder(handover.at)) == some(handover.old_probe)
+  require every other in roster.handovers {
+    other.at != handover.at or other.new_probe != handover.old_probe
+  }
+
+  claim post.change_at(roster.probes, handover.at) is none
+  claim post.probe_before(roster.probes, handover.at) == some(handover.old_probe)
+
+  prove post.change_at(roster.probes, handover.at) is none
+
+  had_one_post(roster, post, post, handover.at)
+}
+
+// Giving the rest of a post's final shift to another probe makes a difference at one second only.
+proof fn changes_only_then(was: Post, now: Post, probes: [Int], holder: Int, at: Int) {
+  require now.id == was.id, now.starts_at == was.starts_at, was.starts_at <= at <= latest_time
+  require every time in at..=latest_time { was.holder(time) == was.holder(at) }
+  require every time: Int {
+    now.holder(time) == if at <= time <= latest_time { holder } else { was.holder(time) }
+  }
+
+  claim now.probe_before(probes, at) == was.probe_before(probes, at)
+  claim every time: Int {
+    if time != at { now.change_at(probes, time) == was.change_at(probes, time) }
+  }
+}
+
+// Whether the posts change hands as the roster's do, except for one post at one second.
+spec fn differs_only_at(roster: Roster, posts: [Post], index: Int, at: Int) -> Bool {
+  posts.size == roster.posts.size
+    and 0 <= index < posts.size
+    and (every i in 0..posts.size { i == index or posts[i] == roster.posts[i] })
+    and every time: Int {
+      if time != at {
+        posts[index].change_at(roster.probes, time)
+          == roster.posts[index].change_at(roster.probes, time)
+      }
+    }
+}
+
+proof fn gains_change(roster: Roster, posts: [Post], index: Int, handover: Handover) {
+  require differs_only_at(roster, posts, index, handover.at)
+  require roster.posts[index].change_at(roster.probes, handover.at) is none
+  require posts[index].change_at(roster.probes, handover.at) == some(handover)
+
+  claim are_changes_of(roster.handovers + [handover], posts, roster.probes)
+}
+
+proof fn loses_change(roster: Roster, posts: [Post], index: Int, handover: Handover) {
+  require differs_only_at(roster, posts, index, handover.at)
+  require roster.posts[index].change_at(roster.probes, handover.at) == some(handover)
+  require posts[index].change_at(roster.probes, handover.at) is none
+
+  claim are_changes_of(roster.handovers.filter(other => other != handover), posts, roster.probes)
+
+  prove every i, post in roster.posts, time: Int {
+    if post.change_at(roster.probes, time) == some(handover) { i == index and time == handover.at }
+  }
+}
+
+proof fn comes_in_turn(handovers: [Handover], next: Handover) {
+  require are_in_turn(handovers)
+  require every other in handovers { other.at < next.at or not other.shares_probe_with(next) }
+
+  claim are_in_turn(handovers + [next])
+}
+
+proof fn stay_in_turn(handovers: [Handover], gone: Handover) {
+  require are_in_turn(handovers)
+
+  claim are_in_turn(handovers.filter(other => other != gone))
 }
