@@ -5,13 +5,13 @@ import ./cover
 import ./history { History }
 import ./monitor { Basis, Gap, Monitor, WarmReading }
 import ./periods { Period }
-import ./roster { Handover, Post, Shift }
+import ./roster { Handover, Post, Roster, Shift, record_settles_roster }
 import ./rule { Rule }
 import ./shipment { Hold, Outlook, has_one_outlook, Reading, Shipment, is_from }
 import ./units { Time, coldest_reading, latest_time }
 
 // Two calls leave the samples that one would have, with both of their batches. So this holds for
-// any number of calls, and a closing or a handover counts as an empty batch.
+// any number of calls, and a closing, a handover or a cancellation counts as an empty batch.
 pub proof fn batches_add_up(
   start: Shipment,
   middle: Shipment,
@@ -195,6 +195,92 @@ pub proof fn handover_may_come_first(
   batches_add_up(start, filled, handed_last, batch, [])
   order_is_ignored(start, handed_last, filled_last, batch + [], [] + batch)
   same_samples_give_same_answers(handed_last, filled_last, option, now)
+}
+
+// Whether one shipment follows from another by what `Tracker.hand_over` or
+// `Tracker.cancel_handover` claims, given the roster that it makes.
+pub spec fn follows_entry(now: Shipment, was: Shipment, roster: Roster) -> Bool {
+  now.is_update_of(was, []) and now.has_closings_of(was) and now.roster == roster
+}
+
+// A cancellation and a batch also give the same answers in either order.
+pub proof fn cancellation_may_come_first(
+  start: Shipment,
+  batch: [Reading],
+  handover: Handover,
+  filled: Shipment,
+  cancelled_last: Shipment,
+  cancelled: Shipment,
+  filled_last: Shipment,
+  option: Int,
+  now: Int,
+) {
+  require start.roster.refusal_to_cancel(handover) is none, 0 <= option < start.rules.size
+  require follows_batch(filled, start, batch), follows_batch(filled_last, cancelled, batch)
+  require follows_entry(cancelled, start, start.roster.without(handover))
+  require follows_entry(cancelled_last, filled, filled.roster.without(handover))
+
+  claim cancelled_last.holds(option) == filled_last.holds(option)
+  claim cancelled_last.outlook(option) == filled_last.outlook(option)
+  claim cancelled_last.breaks(option) == filled_last.breaks(option)
+  claim cancelled_last.gaps(option, now) == filled_last.gaps(option, now)
+  claim cancelled_last.roster == filled_last.roster
+
+  batches_add_up(start, filled, cancelled_last, batch, [])
+  order_is_ignored(start, cancelled_last, filled_last, batch + [], [] + batch)
+  same_samples_give_same_answers(cancelled_last, filled_last, option, now)
+}
+
+// A cancelled handover leaves no trace. The roster is that of any tracker which has only ever been
+// given the others, so with the same readings and closings, the answers are that tracker's too.
+pub proof fn is_as_if_never_recorded(roster: Roster, handover: Handover, spared: Roster) {
+  require roster.refusal_to_cancel(handover) is none, spared.has_plan_of(roster)
+  require spared.handovers == roster.handovers.filter(other => other != handover)
+
+  claim roster.without(handover) == spared
+
+  record_settles_roster(roster.without(handover), spared)
+}
+
+// Nobody is stuck with a slip. A handover that has just been recorded can always be cancelled.
+pub proof fn new_handover_can_be_cancelled(roster: Roster, handover: Handover) {
+  require roster.refusal(handover) is none, not roster.handovers.has(handover)
+
+  claim roster.after(handover).refusal_to_cancel(handover) is none
+  claim roster.after(handover).without(handover) == roster
+
+  prove roster.after(handover).refusal_to_cancel(handover) is none
+
+  filter_join(roster.handovers, [handover], other => other != handover)
+  filter_all(roster.handovers, other => other != handover)
+  is_as_if_never_recorded(roster.after(handover), handover, roster)
+}
+
+// That leaves every answer as it was before.
+pub proof fn cancelling_undoes_handover(
+  start: Shipment,
+  handover: Handover,
+  handed: Shipment,
+  end: Shipment,
+  option: Int,
+  now: Int,
+) {
+  require start.roster.refusal(handover) is none, not start.roster.handovers.has(handover)
+  require follows_entry(handed, start, start.roster.after(handover))
+  require handed.roster.refusal_to_cancel(handover) is none
+  require follows_entry(end, handed, handed.roster.without(handover))
+  require 0 <= option < start.rules.size
+
+  claim end.holds(option) == start.holds(option)
+  claim end.outlook(option) == start.outlook(option)
+  claim end.breaks(option) == start.breaks(option)
+  claim end.gaps(option, now) == start.gaps(option, now)
+  claim end.roster == start.roster
+
+  new_handover_can_be_cancelled(start.roster, handover)
+  batches_add_up(start, handed, end, [], [])
+  order_is_ignored(start, end, start, [] + [], [])
+  same_samples_give_same_answers(end, start, option, now)
 }
 
 // Whether no reading of a batch is for a second that has been closed.

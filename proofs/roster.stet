@@ -169,3 +169,86 @@ proof fn stay_in_turn(handovers: [Handover], gone: Handover) {
 
   claim are_in_turn(handovers.filter(other => other != gone))
 }
+
+// The handovers on record settle who holds each post, whatever was recorded and cancelled on the
+// way.
+pub proof fn record_settles_roster(a: Roster, b: Roster) {
+  require a.has_plan_of(b), a.handovers == b.handovers
+
+  claim a == b
+
+  prove every i in 0..a.posts.size { a.posts[i] == b.posts[i] } by {
+    prove every time: Int { a.posts[i].holder(time) == b.posts[i].holder(time) } by {
+      holders_agree(a, b, i, time)
+    }
+
+    stints_agree(a, b, a.posts[i], b.posts[i])
+  }
+}
+
+proof fn holders_agree(a: Roster, b: Roster, index: Int, time: Int) {
+  require a.has_plan_of(b), a.handovers == b.handovers, 0 <= index < a.posts.size
+
+  claim a.posts[index].holder(time) == b.posts[index].holder(time)
+
+  decreases max(time + 1, 0)
+
+  if a.starts_at <= time <= latest_time {
+    holders_agree(a, b, index, time - 1)
+    change_is_shared(a, b, a.posts[index], b.posts[index], time)
+    change_is_shared(b, a, b.posts[index], a.posts[index], time)
+    had_one_post(a, a.posts[index], a.posts[index], time)
+    prove a.probes.get(a.posts[index].holder(time)) == a.probes.get(b.posts[index].holder(time))
+  }
+}
+
+proof fn change_is_shared(a: Roster, b: Roster, post: Post, twin: Post, time: Int) {
+  require a.has_plan_of(b), a.handovers == b.handovers, a.posts.has(post), b.posts.has(twin)
+  require a.starts_at <= time <= latest_time
+  require post.probe_before(a.probes, time) == twin.probe_before(b.probes, time)
+
+  claim if post.change_at(a.probes, time) is some(handover) {
+    twin.change_at(b.probes, time) == some(handover)
+  }
+
+  if post.change_at(a.probes, time) is some(handover) {
+    prove b.handovers.has(handover) and handover.at == time
+    prove every other in b.posts {
+      if other.change_at(b.probes, time) == some(handover) { other == twin }
+    } by {
+      had_one_post(b, other, twin, time)
+    }
+  }
+}
+
+proof fn stints_agree(a: Roster, b: Roster, post: Post, twin: Post) {
+  require a.starts_at == b.starts_at, a.posts.has(post), b.posts.has(twin)
+  require every time: Int { post.holder(time) == twin.holder(time) }
+
+  claim post.stints == twin.stints
+
+  prove every stint in post.stints { twin.stints.has(stint) } by {
+    stint_is_shared(a, b, post, twin, stint)
+  }
+
+  prove every stint in twin.stints { post.stints.has(stint) } by {
+    stint_is_shared(b, a, twin, post, stint)
+  }
+
+  same_members_sorted(post.stints, twin.stints, (x, y) => x.span.end < y.span.start)
+}
+
+proof fn stint_is_shared(a: Roster, b: Roster, post: Post, twin: Post, stint: Stint) {
+  require a.starts_at == b.starts_at, a.posts.has(post), b.posts.has(twin), post.stints.has(stint)
+  require every time: Int { post.holder(time) == twin.holder(time) }
+
+  claim twin.stints.has(stint)
+
+  starts_with_change(a, post, stint)
+  if twin.stints.first_where(each => each.span.has(stint.span.start)) is some(other) {
+    starts_with_change(b, twin, other)
+    prove other.holder == stint.holder
+    prove other.span.start == stint.span.start
+    prove other.span.end == stint.span.end
+  }
+}
