@@ -249,9 +249,6 @@ pub proof fn new_handover_can_be_cancelled(roster: Roster, handover: Handover) {
   claim roster.after(handover).refusal_to_cancel(handover) is none
   claim roster.after(handover).without(handover) == roster
 
-  prove roster.after(handover).refusal_to_cancel(handover) is none
-
-  filter_join(roster.handovers, [handover], other => other != handover)
   filter_all(roster.handovers, other => other != handover)
   is_as_if_never_recorded(roster.after(handover), handover, roster)
 }

@@ -14,7 +14,6 @@ proof fn change_is_recorded(roster: Roster, post: Post, time: Int) {
   }
 
   prove post.change_at(roster.probes, time) == some(handover)
-  prove roster.handovers.has(handover)
 }
 
 proof fn starts_with_change(roster: Roster, post: Post, stint: Stint) {
@@ -22,8 +21,6 @@ proof fn starts_with_change(roster: Roster, post: Post, stint: Stint) {
 
   claim post.holder(stint.span.start - 1) != stint.holder
   claim stint.span.start == roster.starts_at or roster.has_handover(stint.holder, stint.span.start)
-
-  prove post.holder(stint.span.start - 1) != stint.holder
 
   if stint.span.start > roster.starts_at { change_is_recorded(roster, post, stint.span.start) }
 }
@@ -49,27 +46,12 @@ proof fn leaves_a_spare(roster: Roster, handover: Handover, post: Post) {
 
   claim roster.probes.get(post.holder(handover.at)) != some(handover.old_probe)
 
-  is_of_plan(roster, handover)
+  // It would have to take that post by a second handover in the same second.
   if roster.probes.get(post.holder(handover.at)) == some(handover.old_probe) {
-    prove every other in roster.posts {
-      if other.change_at(roster.probes, handover.at) == some(handover) {
-        post.probe_before(roster.probes, handover.at) != some(handover.old_probe)
-      }
-    } by {
-      had_one_post(roster, post, other, handover.at)
-    }
-
     if post.change_at(roster.probes, handover.at) is some(second) {
       prove roster.handovers.has(second) and second.shares_probe_with(handover)
     }
   }
-}
-
-proof fn had_one_post(roster: Roster, a: Post, b: Post, time: Int) {
-  require roster.posts.has(a), roster.posts.has(b), roster.starts_at <= time <= latest_time
-
-  claim a.probe_before(roster.probes, time) is not none
-  claim if a.probe_before(roster.probes, time) == b.probe_before(roster.probes, time) { a == b }
 }
 
 proof fn is_of_plan(roster: Roster, handover: Handover) {
@@ -90,8 +72,6 @@ proof fn is_change_of(roster: Roster, handover: Handover, post: Post) {
 
   claim post.change_at(roster.probes, handover.at) == some(handover)
   claim post.probe_before(roster.probes, handover.at) == some(handover.old_probe)
-
-  is_of_plan(roster, handover)
 }
 
 // A post doesn't change hands at a second when its holder has no handover.
@@ -104,10 +84,6 @@ proof fn has_no_change(roster: Roster, post: Post, handover: Handover) {
 
   claim post.change_at(roster.probes, handover.at) is none
   claim post.probe_before(roster.probes, handover.at) == some(handover.old_probe)
-
-  prove post.change_at(roster.probes, handover.at) is none
-
-  had_one_post(roster, post, post, handover.at)
 }
 
 // Giving the rest of a post's final shift to another probe makes a difference at one second only.
@@ -197,8 +173,6 @@ proof fn holders_agree(a: Roster, b: Roster, index: Int, time: Int) {
     holders_agree(a, b, index, time - 1)
     change_is_shared(a, b, a.posts[index], b.posts[index], time)
     change_is_shared(b, a, b.posts[index], a.posts[index], time)
-    had_one_post(a, a.posts[index], a.posts[index], time)
-    prove a.probes.get(a.posts[index].holder(time)) == a.probes.get(b.posts[index].holder(time))
   }
 }
 
@@ -213,11 +187,6 @@ proof fn change_is_shared(a: Roster, b: Roster, post: Post, twin: Post, time: In
 
   if post.change_at(a.probes, time) is some(handover) {
     prove b.handovers.has(handover) and handover.at == time
-    prove every other in b.posts {
-      if other.change_at(b.probes, time) == some(handover) { other == twin }
-    } by {
-      had_one_post(b, other, twin, time)
-    }
   }
 }
 
@@ -234,8 +203,6 @@ proof fn stints_agree(a: Roster, b: Roster, post: Post, twin: Post) {
   prove every stint in twin.stints { post.stints.has(stint) } by {
     stint_is_shared(b, a, twin, post, stint)
   }
-
-  same_members_sorted(post.stints, twin.stints, (x, y) => x.span.end < y.span.start)
 }
 
 proof fn stint_is_shared(a: Roster, b: Roster, post: Post, twin: Post, stint: Stint) {
@@ -248,7 +215,5 @@ proof fn stint_is_shared(a: Roster, b: Roster, post: Post, twin: Post, stint: St
   if twin.stints.first_where(each => each.span.has(stint.span.start)) is some(other) {
     starts_with_change(b, twin, other)
     prove other.holder == stint.holder
-    prove other.span.start == stint.span.start
-    prove other.span.end == stint.span.end
   }
 }
