@@ -44,22 +44,23 @@ hosts/c/demo.c is built the same way. It follows a voyage with three options, a 
 | `add` | Takes a batch of readings. Returns events, and the readings that it refused. |
 | `close_gaps` | Says that a probe has nothing more to send up to a time. Call it once a backlog is in, or the earliest times go on counting on readings that will never come. Returns events. |
 | `hand_over` | Records that a spare took over from another probe, at a past or future time. Returns events. |
+| `cancel_handover` | Cancels a past or future handover that was recorded by mistake. Returns events. |
 | `holds`, `breaks`, `gaps`, `outlook` | Say how one option stands now. |
 | `shifts` | Lists which probe held each post, and when. |
 
 | Event | What it means |
 |-|-|
 | `completed` | A hold has lasted for its option's duration. |
-| `withdrawn` | A completed hold turned out to be false. Its `cause` is a late reading or a handover. |
+| `withdrawn` | A completed hold turned out to be false. Its `cause` is a late `reading`, a `handover` that was recorded, or the `cancellation` of one. |
 | `merged` | A completed hold is still true, and is now part of one that starts earlier. |
 | `broken` | A probe went over an option's limit. |
 | `forecast` | An option's outlook changed. It's `met` at a time, `possible` at a time and no sooner, or `impossible`. |
 
 A hold is known by its option and its start. dist/c/coldhold.h describes every field, and NOTES.md has the finer rules.
 
-Free each result that has a list with its `coldhold_drop_…` function. Several threads may ask about a tracker at once, but none may use it while `add`, `close_gaps` or `hand_over` runs. Running out of memory aborts the process, unless the call is inside `coldhold_TRY`. The tracker is then lost, and dist/c/coldhold_rt.h says how to use that macro.
+Free each result that has a list with its `coldhold_drop_…` function. Several threads may ask about a tracker at once, but none may use it while `add`, `close_gaps`, `hand_over` or `cancel_handover` runs. Running out of memory aborts the process, unless the call is inside `coldhold_TRY`. The tracker is then lost, and dist/c/coldhold_rt.h says how to use that macro.
 
-A tracker keeps everything in memory and reads no clock, so after a restart, make a new one and send it the readings, closings and handovers again, with the handovers in the order in which they were accepted. The new one can't withdraw a hold that the old one announced, so check those against `holds`.
+A tracker keeps everything in memory and reads no clock, so after a restart, make a new one and send it the readings, the closings and the handovers that are still on record. Leave out those that were cancelled, and the cancellations too. Send the handovers in the order in which they were first accepted, except that one which was cancelled and recorded again goes where it was recorded again. The new one can't withdraw a hold that the old one announced, so check those against `holds`.
 
 ## When a probe dies
 Each required probe begins with a *post*, which goes by that probe's id. A probe that holds no post is a *spare*. It's the posts that have to be covered, so a spare that was reading beside a dead probe can keep the days already earned:
@@ -71,9 +72,23 @@ coldhold_EventListOrBadHandover recorded = coldhold_Tracker_hand_over(&tracker, 
 From the second `at` on, the spare holds the post. The old probe becomes a spare, and may take any post later. The time for which one probe holds a post is a *shift*, and a post's readings are those that each probe took during its shift. So the last reading before a handover and the first from then on must both be cold, and within `max_gap`.
 
 - **Stop pushing a probe's readings once it's out of the fruit.** Any probe's warm reading breaks a hold, even after that probe has handed over.
-- **Check the time first, since a handover can't be undone.** Once a probe has one, it can't be given another for that time or earlier. That's so even if the first is still in the future.
+- While a probe has a handover on record, it can't be given another for that time or earlier. That's so even if the first is still in the future, so cancel that one first.
 - A handover can withdraw a hold, as when the spare's readings haven't come yet. The hold is completed again if they cover it.
-- It's refused as `unknown_probe`, `bad_time`, `out_of_order`, `no_post` or `not_spare`, and then nothing changes. Repeating one that was accepted is harmless.
+- It's refused as `unknown_probe`, `bad_time`, `out_of_order`, `no_post` or `not_spare`, and then nothing changes. Repeating one that's on record is harmless.
+
+## When a handover was a mistake
+Cancel it by the same probes and time that it was recorded with, and then record the right one, if there is one:
+
+```c
+coldhold_EventListOrBadCancellation cancelled = coldhold_Tracker_cancel_handover(&tracker, dead_probe, spare, at);
+```
+
+The old probe keeps its post, and every answer is as if that handover had never been recorded. Readings, closings and the other handovers stay as they are.
+
+- **Cancel a probe's handovers latest first.** If either probe has a later handover, the call is refused as `out_of_order`, since that one depends on this one. Cancel the later ones, and record again any that were right.
+- It's refused as `not_recorded` if no handover on record has just those probes and that time, as when it's already been cancelled. A refused call changes nothing.
+- A cancellation can withdraw a hold that rested on the spare's readings. The `cause.kind` is then `coldhold_Cause_cancellation`, and `cause.cancellation` is the handover.
+- **Stop resending a handover once it's cancelled.** It would be judged as a new one, and could be recorded again.
 
 ## Temperatures that can't be true
 - A reading of -40 °C or colder, before its offset is added, is refused as `too_cold`, whether or not its probe is required. That catches a fault code such as -127 °C. It's as if the reading had never come: it covers no time, ends no gap and doesn't end a warm spell.
@@ -95,10 +110,17 @@ These hold for every plan and every series of calls. The claims are in coldhold.
 
 **Handovers**
 - A handover is refused just when it should be, for the first reason that applies, and then nothing changes. A repeat succeeds, changes nothing and gives no events.
-- An accepted one gives the old probe's post to the new probe from its second on. It changes no other post, no reading and no closing. No other call changes who holds a post.
+- An accepted one gives the old probe's post to the new probe from its second on. It changes no other post, no reading and no closing. Only a handover or a cancellation changes who holds a post.
 - Every post has one probe at each second, and no probe ever holds two posts at once.
 - The answers are the same whether a handover is recorded before, among or after the readings and closings.
 - `shifts` has every shift at its full length and nothing else, in the plan's order of posts and then earliest first.
+
+**Cancellations**
+- A cancellation is refused just when the handover isn't on record or one of its probes has a later one, with the right reason, and then nothing changes.
+- An accepted one takes that handover off the record, and gives the post back to the old probe from its second on. It changes no other post and no other handover, loses no reading and reopens none of a probe's closed seconds.
+- The answers are then those of a tracker that has the same readings and closings, and only ever had the other handovers, in the same order. That a new tracker accepts all of those after a restart is only tested.
+- A new handover can always be cancelled straight away, and that leaves every answer as it was before.
+- The answers are the same whether a cancellation comes before, among or after the readings and closings.
 
 **Holds**
 - Every hold that's returned, or announced as completed or merged, lasts for its option's duration, and doesn't start before the shipment does. No probe has a reading over the limit in it, whatever handovers there were. At each second of it, every post's nearest readings on both sides are cold, and no more than `max_gap` apart.
@@ -107,7 +129,7 @@ These hold for every plan and every series of calls. The claims are in coldhold.
 
 **Outlooks**
 - An outlook is `met` just when there's a hold, and gives the time at which the first was met.
-- If it's `possible`, a cold reading from each probe for every open second would meet the option at that time, and every probe is able to send one that would be accepted. No readings for open seconds would meet it sooner, or at all if it's `impossible`. A reading for a time that you've closed can still do so, and so can another handover.
+- If it's `possible`, a cold reading from each probe for every open second would meet the option at that time, and every probe is able to send one that would be accepted. No readings for open seconds would meet it sooner, or at all if it's `impossible`. A reading for a time that you've closed can still do so, and so can another handover or a cancellation.
 - `close_gaps` closes that probe's seconds up to that time, and changes nothing else. No other call closes or reopens any.
 
 **Breaks and gaps**
@@ -116,7 +138,7 @@ These hold for every plan and every series of calls. The claims are in coldhold.
 
 **Events**
 - The call that gives a hold a new start announces it as completed.
-- The call that makes a completed hold false withdraws it. A batch names the first warm reading that the hold rested on, and a handover names itself. Which of two readings in one second is named is only tested. A hold that's still true from its start until it was met is never withdrawn, and is announced as merged if it's now part of an earlier one. It then keeps as much of its old length as is still true.
+- The call that makes a completed hold false withdraws it. A batch names the first warm reading that the hold rested on, and a handover or a cancellation names itself. Which of two readings in one second is named is only tested. A hold that's still true from its start until it was met is never withdrawn, and is announced as merged if it's now part of an earlier one. It then keeps as much of its old length as is still true.
 - Every break is announced, and only once. Every change of outlook is announced, with the new outlook.
 - There are no other events, and a call's events come in the order that NOTES.md gives.
 
@@ -127,9 +149,9 @@ No input makes the library panic. No rule is left to a check at run time.
 - What counts as a hold, a break or a gap is written out in `spec fn`s, by the rules in NOTES.md. If one of those rules misreads a buyer's terms, the proofs do too.
 
 ## What's tested
-The answers and the events are also compared with a slow model that shares no code with the library or its claims. That's done on generated voyages of 30 and 300 seconds, with one to four probes, one to three options, and handovers both good and bad. Those have readings on both sides of -40 °C, and are also sent without their refused readings, to see that the events are the same.
+The answers and the events are also compared with a slow model that shares no code with the library or its claims. That's done on generated voyages of 30 and 300 seconds, with one to four probes, one to three options, and handovers and cancellations both good and bad. Those have readings on both sides of -40 °C, and are also sent without their refused readings, to see that the events are the same.
 
-test/hosts.sh runs the demo and the tests in C, which include several threads at once and running out of memory. It also sends 40 days of readings from 8 probes, one a minute each, in seven ways. A reading then costs about 10 µs when they come singly and in order, and about 20 µs when the whole voyage comes newest first or there's a handover every day. The process stays under 50 MB.
+test/hosts.sh runs the demo and the tests in C, which include several threads at once and running out of memory. It also sends 40 days of readings from 8 probes, one a minute each, in seven ways. A reading then costs about 10 µs when they come singly and in order, and about 20 µs when the whole voyage comes newest first or there's a handover every day. Recording or cancelling a handover looks at every reading, and takes 1 or 2 ms. The process stays under 50 MB.
 
 Three things make the work grow faster than the readings. None is a real use, since the probes report once a minute at most, holds last for days and few probes die.
 - Each `add` looks at all of an option's holds, and at up to one covered stretch for each `duration` that the readings span. That's a handful if holds last for days. With thousands of one-minute holds, or a clock that scatters its readings over the years, a call takes 0.3 ms or more.
