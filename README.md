@@ -99,7 +99,7 @@ The old probe keeps its post, and every answer is as if that handover had never 
 A probe that's stuck at a believable value still can't be caught, and nor can one whose clock is wrong. A fault code that's warmer than -40 °C can still count as cold, so drop any such code before you push readings.
 
 ## What's proved
-These hold for every plan and every series of calls. The claims are in coldhold.stet, and the laws about several calls are in proved.stet.
+These hold for every plan and every series of calls on one tracker. The *answers* are what `holds`, `outlook`, `breaks`, `gaps` and `shifts` return, and not the events. The claims are in coldhold.stet, and the laws about several calls are in proved.stet.
 
 **Readings**
 - The answers rest on the readings that you sent, with their offsets added. No valid one is lost, except to a warmer one for the same probe and second, and none is made up.
@@ -109,7 +109,7 @@ These hold for every plan and every series of calls. The claims are in coldhold.
 - The same readings, closings and handovers give the same holds, outlooks, breaks and gaps, in whatever order and batches the readings come. The events on the way do depend on the order.
 
 **Handovers**
-- A handover is refused just when it should be, for the first reason that applies, and then nothing changes. A repeat succeeds, changes nothing and gives no events.
+- A handover is refused just when one of the reasons in NOTES.md applies. It gives the first that does, and nothing changes. A repeat succeeds, changes nothing and gives no events.
 - An accepted one gives the old probe's post to the new probe from its second on. It changes no other post, no reading and no closing. Only a handover or a cancellation changes who holds a post.
 - Every post has one probe at each second, and no probe ever holds two posts at once.
 - The answers are the same whether a handover is recorded before, among or after the readings and closings.
@@ -118,7 +118,7 @@ These hold for every plan and every series of calls. The claims are in coldhold.
 **Cancellations**
 - A cancellation is refused just when the handover isn't on record or one of its probes has a later one, with the right reason, and then nothing changes.
 - An accepted one takes that handover off the record, and gives the post back to the old probe from its second on. It changes no other post and no other handover, loses no reading and reopens none of a probe's closed seconds.
-- The answers are then those of a tracker that has the same readings and closings, and only ever had the other handovers, in the same order. That a new tracker accepts all of those after a restart is only tested.
+- The answers are then as if that handover had never been recorded. That a new tracker accepts the remaining handovers after a restart is only tested.
 - A new handover can always be cancelled straight away, and that leaves every answer as it was before.
 - The answers are the same whether a cancellation comes before, among or after the readings and closings.
 
@@ -129,16 +129,21 @@ These hold for every plan and every series of calls. The claims are in coldhold.
 
 **Outlooks**
 - An outlook is `met` just when there's a hold, and gives the time at which the first was met.
-- If it's `possible`, a cold reading from each probe for every open second would meet the option at that time, and every probe is able to send one that would be accepted. No readings for open seconds would meet it sooner, or at all if it's `impossible`. A reading for a time that you've closed can still do so, and so can another handover or a cancellation.
-- `close_gaps` closes that probe's seconds up to that time, and changes nothing else. No other call closes or reopens any.
+- Each of a probe's seconds, past or future, is *open* until `close_gaps` closes it. That call closes one probe's seconds up to the given time, and changes nothing else. No other call closes or reopens them. But a post goes by the closings of the probe that holds it, so a handover or a cancellation can turn a closed gap into an open one.
+- If an outlook is `possible`, a cold reading from each probe for every open second would meet the option at that time. Every probe is able to send a cold reading that would be accepted.
+- No readings for open seconds would meet it sooner, or at all if it's `impossible`. A reading for a time that you've closed can still do so, and so can a handover or a cancellation.
 
 **Breaks and gaps**
-- `breaks` has the first reading of each warm spell, and `gaps` has each silence of a post up to `now` that's too long, in one piece for each shift, with whether it's open. Both have nothing else and nothing twice. They come earliest first, and then in the order of the plan's probes.
+- `breaks` has the first reading of each warm spell, except for the warmth of loading. If a probe has held a post since the start, and its first reading is warm and within `max_gap` of the start, that spell is left out, however long it lasts. So fruit that never cools may have no break.
+- `gaps` has each silence of a post up to `now` that's too long, in one piece for each shift. A piece is open if its last second is.
+- Both lists have nothing else and nothing twice. They come earliest first, and then in the order of the plan's probes.
 - Each probe's first warm reading after a hold is a break, so no warm spell hides the reading that ended one.
 
 **Events**
-- The call that gives a hold a new start announces it as completed.
-- The call that makes a completed hold false withdraws it. A batch names the first warm reading that the hold rested on, and a handover or a cancellation names itself. Which of two readings in one second is named is only tested. A hold that's still true from its start until it was met is never withdrawn, and is announced as merged if it's now part of an earlier one. It then keeps as much of its old length as is still true.
+- A call announces each hold that it completes. One whose start has moved counts as a new hold.
+- A call withdraws a hold just when it makes it false somewhere from its start until it was met. If only the hold's end moves, even to an earlier time, there's no event, so ask `holds` for the end.
+- A batch's withdrawal names the first warm reading in the time that the hold needed. Which of two in one second it names is only tested. A handover or a cancellation names itself.
+- A hold that's still true, but is now part of one that starts earlier, is announced as merged. It keeps as much of its old length as is still true.
 - Every break is announced, and only once. Every change of outlook is announced, with the new outlook.
 - There are no other events, and a call's events come in the order that NOTES.md gives.
 
@@ -146,6 +151,7 @@ No input makes the library panic. No rule is left to a check at run time.
 
 ## Where the proofs stop
 - They're about the Stet code, and take the claims of Stet's standard library as given. They don't cover time, memory or the calls from C.
+- They don't cover what the daemon was told before a restart. A new tracker announces holds and breaks again as you resend, and can complete a hold that the rest of what you resend withdraws.
 - What counts as a hold, a break or a gap is written out in `spec fn`s, by the rules in NOTES.md. If one of those rules misreads a buyer's terms, the proofs do too.
 
 ## What's tested
