@@ -11,6 +11,9 @@ compile() {
 compile tests
 dist/tests
 
+compile heaps
+dist/heaps
+
 compile demo
 dist/demo > dist/demo.txt
 diff hosts/c/demo.expected dist/demo.txt

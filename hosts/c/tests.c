@@ -1,11 +1,7 @@
 // Tests the library through its C header.
 #include <pthread.h>
-#include <stdio.h>
-#include <stdlib.h>
 #include "coldhold.h"
-
-#define COUNT(array) (sizeof(array) / sizeof *(array))
-#define EXPECT(condition) expect(condition, #condition, __LINE__)
+#include "expect.h"
 
 enum { START = 1800000000, HOUR = 3600, DAY = 24 * HOUR, FORTNIGHT = 14 };
 
@@ -17,12 +13,6 @@ static const coldhold_Probe probes[] = {
 static const coldhold_Option options[] = {
   {.id = FORTNIGHT, .limit = 1110, .duration = 14 * DAY, .max_gap = HOUR},
 };
-
-static void expect(bool is_true, const char *what, int line) {
-  if (is_true) return;
-  printf("tests.c:%d: FAILED: %s\n", line, what);
-  exit(1);
-}
 
 static coldhold_TrackerOrBadPlan make(int64_t starts_at, coldhold_Option option) {
   return coldhold_Tracker_new(starts_at, (coldhold_ProbeSlice){probes, COUNT(probes)},
