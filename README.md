@@ -58,9 +58,51 @@ hosts/c/demo.c is built the same way. It follows a voyage with three options, a 
 
 A hold is known by its option and its start. dist/c/coldhold.h describes every field, and NOTES.md has the finer rules.
 
-Free each result that has a list with its `coldhold_drop_…` function. Several threads may ask about a tracker at once, but none may use it while `add`, `close_gaps`, `hand_over` or `cancel_handover` runs. Running out of memory aborts the process, unless the call is inside `coldhold_TRY`. The tracker is then lost, and dist/c/coldhold_rt.h says how to use that macro.
+Free each result that has a list with its `coldhold_drop_…` function, and with its heap if it was made with one. Several threads may ask about a tracker at once, but none may use it while `add`, `close_gaps`, `hand_over` or `cancel_handover` runs. Running out of memory aborts the process, unless you guard against it as shown below.
 
 A tracker keeps everything in memory and reads no clock, so after a restart, make a new one and send it the readings, the closings and the handovers that are still on record. Leave out those that were cancelled, and the cancellations too. Send the handovers in the order in which they were first accepted, except that one which was cancelled and recorded again goes where it was recorded again. The new one can't withdraw a hold that the old one announced, so check those against `holds`.
+
+## Guarding against running out of memory
+Make each call inside `coldhold_TRY`, with a *heap*, which keeps track of the memory that its calls take. A call that runs out then gives `coldhold_OUT_OF_MEMORY`, and the process carries on.
+
+- **Free each value inside `coldhold_TRY`, with the heap that it was made with.** That goes for the tracker and for every result. A plain `coldhold_drop_…` would crash, and is only for a value that was made with no heap.
+- **Change a tracker only with the heap that it was made with.** The calls that change one are `add`, `close_gaps`, `hand_over` and `cancel_handover`.
+- Start a heap zeroed, and don't move or copy it once it's been used. To cap its memory, set its `limit`. Once all of its values are freed, it holds nothing and needs no freeing itself.
+- **If a call runs out, everything that was made with its heap is lost,** and has been freed for you. Don't read, ask about or free any of it, not even an earlier result. The heap gives `coldhold_HEAP_LOST` from then on, so if the tracker was lost, restart with a new heap.
+
+This is the whole pattern, and is built like daemon.c:
+
+```c
+#include <stdio.h>
+#include "coldhold.h"
+
+static coldhold_Heap heap;
+static coldhold_Tracker tracker;
+
+int main(void) {
+  int64_t loaded_at = 1800000000;
+  coldhold_Probe probe = {.id = 1, .offset = 0, .is_required = true};
+  coldhold_Option option = {.id = 1, .limit = 1110, .duration = 14 * 86400, .max_gap = 3600};
+  coldhold_TrackerOrBadPlan made;
+  coldhold_TryStatus status = coldhold_TRY(&heap, made =
+    coldhold_Tracker_new(loaded_at, (coldhold_ProbeSlice){&probe, 1}, (coldhold_OptionSlice){&option, 1}));
+  if (status != coldhold_RETURNED || made.kind != coldhold_TrackerOrBadPlan_ok) return 1;
+  tracker = made.ok;
+
+  coldhold_Reading batch[360];
+  for (int hour = 0; hour < 360; hour++) {
+    batch[hour] = (coldhold_Reading){.probe = 1, .at = loaded_at + hour * 3600, .temperature = 500};
+  }
+  coldhold_Update update;
+  status = coldhold_TRY(&heap, update = coldhold_Tracker_add(&tracker, (coldhold_ReadingSlice){batch, 360}));
+  if (status != coldhold_RETURNED) return 1;  // The tracker is lost, so there's nothing to free.
+  printf("Events: %zu\n", update.events.size);
+  coldhold_TRY(&heap, coldhold_drop_Update(&update));
+
+  coldhold_TRY(&heap, coldhold_drop_Tracker(&tracker));
+  printf("Bytes left: %zu\n", heap.size);
+}
+```
 
 ## When a probe dies
 Each required probe begins with a *post*, which goes by that probe's id. A probe that holds no post is a *spare*. It's the posts that have to be covered, so a spare that was reading beside a dead probe can keep the days already earned:
@@ -157,7 +199,7 @@ No input makes the library panic. No rule is left to a check at run time.
 ## What's tested
 The answers and the events are also compared with a slow model that shares no code with the library or its claims. That's done on generated voyages of 30 and 300 seconds, with one to four probes, one to three options, and handovers and cancellations both good and bad. Those have readings on both sides of -40 °C, and are also sent without their refused readings, to see that the events are the same.
 
-test/hosts.sh runs the demo and the tests in C, which include several threads at once and running out of memory. It also sends 40 days of readings from 8 probes, one a minute each, in seven ways. A reading then costs about 10 µs when they come singly and in order, and about 20 µs when the whole voyage comes newest first or there's a handover every day. Recording or cancelling a handover looks at every reading, and takes 1 or 2 ms. The process stays under 50 MB.
+test/hosts.sh runs the demo, the two programs on this page and the tests in C, which include several threads at once, freeing every kind of result with its heap, and running out of memory. It also sends 40 days of readings from 8 probes, one a minute each, in seven ways. A reading then costs about 10 µs when they come singly and in order, and about 20 µs when the whole voyage comes newest first or there's a handover every day. Recording or cancelling a handover looks at every reading, and takes 1 or 2 ms. The process stays under 50 MB.
 
 Three things make the work grow faster than the readings. None is a real use, since the probes report once a minute at most, holds last for days and few probes die.
 - Each `add` looks at all of an option's holds, and at up to one covered stretch for each `duration` that the readings span. That's a handful if holds last for days. With thousands of one-minute holds, or a clock that scatters its readings over the years, a call takes 0.3 ms or more.

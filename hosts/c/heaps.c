@@ -5,7 +5,7 @@
 #define GUARDED(heap, ...) EXPECT(coldhold_TRY(heap, __VA_ARGS__) == coldhold_RETURNED)
 
 // Frees a value that was made with this heap.
-#define DROP(heap, type, value) coldhold_drop_##type(value)
+#define DROP(heap, type, value) GUARDED(heap, coldhold_drop_##type(value))
 
 enum { START = 1800000000, HOUR = 3600, DAY = 24 * HOUR, HOURS = 360 };
 
@@ -53,15 +53,8 @@ static void a_result_and_its_tracker_can_be_freed(void) {
   end(&voyage);
 }
 
-// Frees a result, and checks that this gave memory back to the heap that it came from.
-#define EXPECT_RETURN(heap, type, value) \
-  do {                                   \
-    size_t before = (heap)->size;        \
-    DROP(heap, type, value);             \
-    EXPECT((heap)->size < before);       \
-  } while (0)
-
-// Every call is made so that its lists have something in them.
+// Every call is made so that its lists have something in them. If one of those didn't go back, the
+// heap wouldn't end up empty.
 static void every_result_goes_back_to_its_heap(void) {
   Voyage voyage;
   begin(&voyage, 2);
@@ -72,38 +65,42 @@ static void every_result_goes_back_to_its_heap(void) {
   coldhold_Update update;
   GUARDED(heap, update = coldhold_Tracker_add(tracker, (coldhold_ReadingSlice){batch, COUNT(batch)}));
   EXPECT(update.events.size > 0 && update.refused.size > 0);
-  EXPECT_RETURN(heap, Update, &update);
+  DROP(heap, Update, &update);
 
   coldhold_EventListOrBadClosing closed;
   GUARDED(heap, closed = coldhold_Tracker_close_gaps(tracker, 1, START + 16 * DAY));
-  EXPECT(closed.kind == coldhold_EventListOrBadClosing_ok);
-  EXPECT_RETURN(heap, EventList, &closed.ok);
+  EXPECT(closed.kind == coldhold_EventListOrBadClosing_ok && closed.ok.size > 0);
+  DROP(heap, EventList, &closed.ok);
 
   coldhold_EventListOrBadHandover recorded;
   GUARDED(heap, recorded = coldhold_Tracker_hand_over(tracker, 1, 2, START + DAY));
-  EXPECT(recorded.kind == coldhold_EventListOrBadHandover_ok);
-  EXPECT_RETURN(heap, EventList, &recorded.ok);
+  EXPECT(recorded.kind == coldhold_EventListOrBadHandover_ok && recorded.ok.size > 0);
+  DROP(heap, EventList, &recorded.ok);
 
   coldhold_EventListOrBadCancellation cancelled;
   GUARDED(heap, cancelled = coldhold_Tracker_cancel_handover(tracker, 1, 2, START + DAY));
-  EXPECT(cancelled.kind == coldhold_EventListOrBadCancellation_ok);
-  EXPECT_RETURN(heap, EventList, &cancelled.ok);
+  EXPECT(cancelled.kind == coldhold_EventListOrBadCancellation_ok && cancelled.ok.size > 0);
+  DROP(heap, EventList, &cancelled.ok);
 
   coldhold_HoldListOrNone holds;
   GUARDED(heap, holds = coldhold_Tracker_holds(tracker, 0));
-  EXPECT_RETURN(heap, HoldListOrNone, &holds);
+  EXPECT(holds.value.size > 0);
+  DROP(heap, HoldListOrNone, &holds);
 
   coldhold_WarmReadingListOrNone breaks;
   GUARDED(heap, breaks = coldhold_Tracker_breaks(tracker, 0));
-  EXPECT_RETURN(heap, WarmReadingListOrNone, &breaks);
+  EXPECT(breaks.value.size > 0);
+  DROP(heap, WarmReadingListOrNone, &breaks);
 
   coldhold_GapListOrNone gaps;
   GUARDED(heap, gaps = coldhold_Tracker_gaps(tracker, 0, START + 16 * DAY));
-  EXPECT_RETURN(heap, GapListOrNone, &gaps);
+  EXPECT(gaps.value.size > 0);
+  DROP(heap, GapListOrNone, &gaps);
 
   coldhold_ShiftList shifts;
   GUARDED(heap, shifts = coldhold_Tracker_shifts(tracker));
-  EXPECT_RETURN(heap, ShiftList, &shifts);
+  EXPECT(shifts.size > 0);
+  DROP(heap, ShiftList, &shifts);
 
   end(&voyage);
 }
