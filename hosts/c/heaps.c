@@ -1,8 +1,15 @@
 // Uses the library inside coldhold_TRY, with heaps, in the way that README.md gives.
+#include <pthread.h>
 #include "coldhold.h"
 #include "expect.h"
 
-#define GUARDED(heap, ...) EXPECT(coldhold_TRY(heap, __VA_ARGS__) == coldhold_RETURNED)
+// Makes a call, and tries again for as long as it's told that the heap is busy.
+#define GUARDED(heap, ...)                                                      \
+  do {                                                                          \
+    coldhold_TryStatus status;                                                  \
+    while ((status = coldhold_TRY(heap, __VA_ARGS__)) == coldhold_HEAP_BUSY) {} \
+    EXPECT(status == coldhold_RETURNED);                                        \
+  } while (0)
 
 // Frees a value that was made with this heap.
 #define DROP(heap, type, value) GUARDED(heap, coldhold_drop_##type(value))
@@ -105,8 +112,47 @@ static void every_result_goes_back_to_its_heap(void) {
   end(&voyage);
 }
 
+// A thread that asks about a tracker, and the heap that it asks with.
+typedef struct {
+  const coldhold_Tracker *tracker;
+  coldhold_Heap *heap;
+  int number;
+} Asker;
+
+static void ask_at_once(void *(*ask)(void *)) {
+  Voyage voyage;
+  begin(&voyage, 1);
+
+  pthread_t threads[2];
+  Asker askers[COUNT(threads)];
+  for (size_t i = 0; i < COUNT(threads); i++) {
+    askers[i] = (Asker){.tracker = &voyage.tracker, .heap = &voyage.heap, .number = i};
+    EXPECT(pthread_create(&threads[i], NULL, ask, &askers[i]) == 0);
+  }
+  for (size_t i = 0; i < COUNT(threads); i++) EXPECT(pthread_join(threads[i], NULL) == 0);
+  end(&voyage);
+}
+
+static void expect_outlook(const coldhold_Tracker *tracker, coldhold_Heap *heap, int option) {
+  coldhold_OutlookOrNone outlook;
+  GUARDED(heap, outlook = coldhold_Tracker_outlook(tracker, option));
+  EXPECT(outlook.is_some);
+  if (option == 0) {
+    EXPECT(outlook.value.kind == coldhold_Outlook_met && outlook.value.met == 1801209600);
+  } else {
+    EXPECT(outlook.value.kind == coldhold_Outlook_possible && outlook.value.possible == 1801382400);
+  }
+}
+
+static void *ask_for_outlooks(void *argument) {
+  Asker *asker = argument;
+  for (int i = 0; i < 200000; i++) expect_outlook(asker->tracker, asker->heap, asker->number);
+  return NULL;
+}
+
 int main(void) {
   every_result_goes_back_to_its_heap();
   a_result_and_its_tracker_can_be_freed();
+  ask_at_once(ask_for_outlooks);
   puts("The tests of heaps passed.");
 }
