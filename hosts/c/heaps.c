@@ -114,7 +114,7 @@ static void every_result_goes_back_to_its_heap(void) {
 
 // A thread that asks about a tracker, and the heap that it asks with.
 typedef struct {
-  const coldhold_Tracker *tracker;
+  Voyage *voyage;
   coldhold_Heap *heap;
   int number;
 } Asker;
@@ -126,7 +126,7 @@ static void ask_at_once(void *(*ask)(void *)) {
   pthread_t threads[2];
   Asker askers[COUNT(threads)];
   for (size_t i = 0; i < COUNT(threads); i++) {
-    askers[i] = (Asker){.tracker = &voyage.tracker, .heap = &voyage.heap, .number = i};
+    askers[i] = (Asker){.voyage = &voyage, .heap = &voyage.heap, .number = i};
     EXPECT(pthread_create(&threads[i], NULL, ask, &askers[i]) == 0);
   }
   for (size_t i = 0; i < COUNT(threads); i++) EXPECT(pthread_join(threads[i], NULL) == 0);
@@ -146,7 +146,61 @@ static void expect_outlook(const coldhold_Tracker *tracker, coldhold_Heap *heap,
 
 static void *ask_for_outlooks(void *argument) {
   Asker *asker = argument;
-  for (int i = 0; i < 200000; i++) expect_outlook(asker->tracker, asker->heap, asker->number);
+  for (int i = 0; i < 200000; i++) expect_outlook(&asker->voyage->tracker, asker->heap, asker->number);
+  return NULL;
+}
+
+static void expect_lists(const coldhold_Tracker *tracker, coldhold_Heap *heap) {
+  coldhold_HoldListOrNone holds;
+  GUARDED(heap, holds = coldhold_Tracker_holds(tracker, 0));
+  EXPECT(holds.is_some && holds.value.size == 1);
+  EXPECT(holds.value.data[0].start == 1800000000 && holds.value.data[0].end == 1801292400);
+  DROP(heap, HoldListOrNone, &holds);
+
+  coldhold_WarmReadingListOrNone breaks;
+  GUARDED(heap, breaks = coldhold_Tracker_breaks(tracker, 0));
+  EXPECT(breaks.is_some && breaks.value.size == 0);
+  DROP(heap, WarmReadingListOrNone, &breaks);
+
+  coldhold_GapListOrNone gaps;
+  GUARDED(heap, gaps = coldhold_Tracker_gaps(tracker, 0, 1801382400));
+  EXPECT(gaps.is_some && gaps.value.size == 1);
+  coldhold_Gap gap = gaps.value.data[0];
+  EXPECT(gap.probe == 1 && gap.start == 1801292401 && gap.end == 1801382400 && gap.is_open);
+  DROP(heap, GapListOrNone, &gaps);
+
+  coldhold_ShiftList shifts;
+  GUARDED(heap, shifts = coldhold_Tracker_shifts(tracker));
+  EXPECT(shifts.size == 1 && shifts.data[0].probe == 1);
+  DROP(heap, ShiftList, &shifts);
+}
+
+static void *ask_for_lists(void *argument) {
+  Asker *asker = argument;
+  for (int i = 0; i < 50000; i++) expect_lists(&asker->voyage->tracker, asker->heap);
+  return NULL;
+}
+
+// Takes turns at asking, which both threads may do at once, and at adding a reading, which one does
+// alone. The readings make the tracker grow, and change no answer.
+static void *ask_and_add(void *argument) {
+  static pthread_rwlock_t lock = PTHREAD_RWLOCK_INITIALIZER;
+  Asker *asker = argument;
+  Voyage *voyage = asker->voyage;
+  for (int i = 0; i < 2000; i++) {
+    EXPECT(pthread_rwlock_rdlock(&lock) == 0);
+    expect_outlook(&voyage->tracker, asker->heap, asker->number);
+    expect_lists(&voyage->tracker, asker->heap);
+    EXPECT(pthread_rwlock_unlock(&lock) == 0);
+
+    coldhold_Reading reading = {.probe = 1, .at = START + 2 * i + asker->number, .temperature = 500};
+    coldhold_Update update;
+    EXPECT(pthread_rwlock_wrlock(&lock) == 0);
+    GUARDED(&voyage->heap, update = coldhold_Tracker_add(&voyage->tracker, (coldhold_ReadingSlice){&reading, 1}));
+    EXPECT(update.events.size == 0 && update.refused.size == 0);
+    DROP(&voyage->heap, Update, &update);
+    EXPECT(pthread_rwlock_unlock(&lock) == 0);
+  }
   return NULL;
 }
 
@@ -154,5 +208,7 @@ int main(void) {
   every_result_goes_back_to_its_heap();
   a_result_and_its_tracker_can_be_freed();
   ask_at_once(ask_for_outlooks);
+  ask_at_once(ask_for_lists);
+  ask_at_once(ask_and_add);
   puts("The tests of heaps passed.");
 }
