@@ -17,7 +17,7 @@
 11. The answers are the same whether a handover is recorded, or cancelled, before, among or after the readings and closings.
 12. Recording a new handover and then cancelling it leaves every answer as it was before.
 13. Cancelling never loses a reading or reopens a second that was closed for a probe.
-14. Using heaps as README.md says never causes a wrong answer or a crash.
+14. Using threads and heaps as README.md says never causes a wrong answer or a crash.
 
 ## Other rules
 - A reading exactly at the limit is cold. For a buyer who means strictly below, give a limit that's one thousandth of a degree lower.

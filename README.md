@@ -58,26 +58,40 @@ hosts/c/demo.c is built the same way. It follows a voyage with three options, a 
 
 A hold is known by its option and its start. dist/c/coldhold.h describes every field, and NOTES.md has the finer rules.
 
-Free each result that has a list with its `coldhold_drop_…` function, and with its heap if it was made with one. Several threads may ask about a tracker at once, but none may use it while `add`, `close_gaps`, `hand_over` or `cancel_handover` runs. Running out of memory aborts the process, unless you guard against it as shown below.
+Free each result that has a list with its `coldhold_drop_…` function, and with its heap if it was made with one. Several threads may ask about a tracker at once, but none may use it while `add`, `close_gaps`, `hand_over` or `cancel_handover` runs, or while it's being freed. Running out of memory aborts the process, unless you guard against it as shown below. **Threads that ask at once mustn't share a heap.**
 
 A tracker keeps everything in memory and reads no clock, so after a restart, make a new one and send it the readings, the closings and the handovers that are still on record. Leave out those that were cancelled, and the cancellations too. Send the handovers in the order in which they were first accepted, except that one which was cancelled and recorded again goes where it was recorded again. The new one can't withdraw a hold that the old one announced, so check those against `holds`.
 
 ## Guarding against running out of memory
 Make each call inside `coldhold_TRY`, with a *heap*, which keeps track of the memory that its calls take. A call that runs out then gives `coldhold_OUT_OF_MEMORY`, and the process carries on.
 
+- **A heap is for one thread at a time,** even if the calls only ask or free. Two threads that use one at once can get wrong answers or crash, and can't count on being told `coldhold_HEAP_BUSY`.
+- **So give each thread that asks a heap of its own.** A question may use any heap, and its answer belongs to that one. If it runs out, the tracker is lost only if that was the tracker's heap.
 - **Free each value inside `coldhold_TRY`, with the heap that it was made with.** That goes for the tracker and for every result. A plain `coldhold_drop_…` would crash, and is only for a value that was made with no heap.
-- **Change a tracker only with the heap that it was made with.** The calls that change one are `add`, `close_gaps`, `hand_over` and `cancel_handover`.
+- **Change a tracker only with the heap that it was made with.** The calls that change one are `add`, `close_gaps`, `hand_over` and `cancel_handover`. If threads take turns, hold a lock for reading while you ask. Hold it for writing from before any call with the tracker's heap until you've freed its result.
 - Start a heap zeroed, and don't move or copy it once it's been used. To cap its memory, set its `limit`. Once all of its values are freed, it holds nothing and needs no freeing itself.
-- **If a call runs out, everything that was made with its heap is lost,** and has been freed for you. Don't read, ask about or free any of it, not even an earlier result. The heap gives `coldhold_HEAP_LOST` from then on, so if the tracker was lost, restart with a new heap.
+- **If a call runs out, everything that was made with its heap is lost,** and has been freed for you. Don't read, ask about or free any of it, not even an earlier result. The heap gives `coldhold_HEAP_LOST` from then on, but other heaps don't know of the loss. So if the tracker was lost, stop the other threads from asking before you release the lock, and restart with a new heap.
 
 This is the whole pattern, and is built like daemon.c:
 
 ```c
+#include <pthread.h>
 #include <stdio.h>
 #include "coldhold.h"
 
 static coldhold_Heap heap;
 static coldhold_Tracker tracker;
+
+// Any number of threads may run this at once, while nothing changes the tracker.
+static void *ask(void *unused) {
+  coldhold_Heap own = {0};
+  coldhold_HoldListOrNone holds;
+  if (coldhold_TRY(&own, holds = coldhold_Tracker_holds(&tracker, 1)) == coldhold_RETURNED) {
+    if (holds.is_some) printf("Holds: %zu\n", holds.value.size);
+    coldhold_TRY(&own, coldhold_drop_HoldListOrNone(&holds));
+  }
+  return unused;
+}
 
 int main(void) {
   int64_t loaded_at = 1800000000;
@@ -98,6 +112,11 @@ int main(void) {
   if (status != coldhold_RETURNED) return 1;  // The tracker is lost, so there's nothing to free.
   printf("Events: %zu\n", update.events.size);
   coldhold_TRY(&heap, coldhold_drop_Update(&update));
+
+  pthread_t threads[2];
+  int started = 0;
+  while (started < 2 && pthread_create(&threads[started], NULL, ask, NULL) == 0) started++;
+  for (int i = 0; i < started; i++) pthread_join(threads[i], NULL);
 
   coldhold_TRY(&heap, coldhold_drop_Tracker(&tracker));
   printf("Bytes left: %zu\n", heap.size);
@@ -199,7 +218,7 @@ No input makes the library panic. No rule is left to a check at run time.
 ## What's tested
 The answers and the events are also compared with a slow model that shares no code with the library or its claims. That's done on generated voyages of 30 and 300 seconds, with one to four probes, one to three options, and handovers and cancellations both good and bad. Those have readings on both sides of -40 °C, and are also sent without their refused readings, to see that the events are the same.
 
-test/hosts.sh runs the demo, the two programs on this page and the tests in C, which include several threads at once, freeing every kind of result with its heap, and running out of memory. It also sends 40 days of readings from 8 probes, one a minute each, in seven ways. A reading then costs about 10 µs when they come singly and in order, and about 20 µs when the whole voyage comes newest first or there's a handover every day. Recording or cancelling a handover looks at every reading, and takes 1 or 2 ms. The process stays under 50 MB.
+test/hosts.sh runs the demo, the two programs on this page and the tests in C, which include several threads at once, with and without heaps, freeing every kind of result with its heap, and running out of memory. It also sends 40 days of readings from 8 probes, one a minute each, in seven ways. A reading then costs about 10 µs when they come singly and in order, and about 20 µs when the whole voyage comes newest first or there's a handover every day. Recording or cancelling a handover looks at every reading, and takes 1 or 2 ms. The process stays under 50 MB.
 
 Three things make the work grow faster than the readings. None is a real use, since the probes report once a minute at most, holds last for days and few probes die.
 - Each `add` looks at all of an option's holds, and at up to one covered stretch for each `duration` that the readings span. That's a handful if holds last for days. With thousands of one-minute holds, or a clock that scatters its readings over the years, a call takes 0.3 ms or more.

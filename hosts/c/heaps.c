@@ -3,13 +3,7 @@
 #include "coldhold.h"
 #include "expect.h"
 
-// Makes a call, and tries again for as long as it's told that the heap is busy.
-#define GUARDED(heap, ...)                                                      \
-  do {                                                                          \
-    coldhold_TryStatus status;                                                  \
-    while ((status = coldhold_TRY(heap, __VA_ARGS__)) == coldhold_HEAP_BUSY) {} \
-    EXPECT(status == coldhold_RETURNED);                                        \
-  } while (0)
+#define GUARDED(heap, ...) EXPECT(coldhold_TRY(heap, __VA_ARGS__) == coldhold_RETURNED)
 
 // Frees a value that was made with this heap.
 #define DROP(heap, type, value) GUARDED(heap, coldhold_drop_##type(value))
@@ -112,10 +106,10 @@ static void every_result_goes_back_to_its_heap(void) {
   end(&voyage);
 }
 
-// A thread that asks about a tracker, and the heap that it asks with.
+// A thread that asks about a tracker, with a heap of its own.
 typedef struct {
   Voyage *voyage;
-  coldhold_Heap *heap;
+  coldhold_Heap heap;
   int number;
 } Asker;
 
@@ -126,10 +120,13 @@ static void ask_at_once(void *(*ask)(void *)) {
   pthread_t threads[2];
   Asker askers[COUNT(threads)];
   for (size_t i = 0; i < COUNT(threads); i++) {
-    askers[i] = (Asker){.voyage = &voyage, .heap = &voyage.heap, .number = i};
+    askers[i] = (Asker){.voyage = &voyage, .number = i};
     EXPECT(pthread_create(&threads[i], NULL, ask, &askers[i]) == 0);
   }
-  for (size_t i = 0; i < COUNT(threads); i++) EXPECT(pthread_join(threads[i], NULL) == 0);
+  for (size_t i = 0; i < COUNT(threads); i++) {
+    EXPECT(pthread_join(threads[i], NULL) == 0);
+    EXPECT(askers[i].heap.size == 0);
+  }
   end(&voyage);
 }
 
@@ -146,7 +143,7 @@ static void expect_outlook(const coldhold_Tracker *tracker, coldhold_Heap *heap,
 
 static void *ask_for_outlooks(void *argument) {
   Asker *asker = argument;
-  for (int i = 0; i < 200000; i++) expect_outlook(&asker->voyage->tracker, asker->heap, asker->number);
+  for (int i = 0; i < 200000; i++) expect_outlook(&asker->voyage->tracker, &asker->heap, asker->number);
   return NULL;
 }
 
@@ -177,7 +174,7 @@ static void expect_lists(const coldhold_Tracker *tracker, coldhold_Heap *heap) {
 
 static void *ask_for_lists(void *argument) {
   Asker *asker = argument;
-  for (int i = 0; i < 50000; i++) expect_lists(&asker->voyage->tracker, asker->heap);
+  for (int i = 0; i < 50000; i++) expect_lists(&asker->voyage->tracker, &asker->heap);
   return NULL;
 }
 
@@ -189,8 +186,8 @@ static void *ask_and_add(void *argument) {
   Voyage *voyage = asker->voyage;
   for (int i = 0; i < 2000; i++) {
     EXPECT(pthread_rwlock_rdlock(&lock) == 0);
-    expect_outlook(&voyage->tracker, asker->heap, asker->number);
-    expect_lists(&voyage->tracker, asker->heap);
+    expect_outlook(&voyage->tracker, &asker->heap, asker->number);
+    expect_lists(&voyage->tracker, &asker->heap);
     EXPECT(pthread_rwlock_unlock(&lock) == 0);
 
     coldhold_Reading reading = {.probe = 1, .at = START + 2 * i + asker->number, .temperature = 500};
@@ -204,11 +201,25 @@ static void *ask_and_add(void *argument) {
   return NULL;
 }
 
+// A question that runs out of memory loses its own heap, and neither thread loses the tracker.
+static void *ask_and_run_out(void *argument) {
+  Asker *asker = argument;
+  const coldhold_Tracker *tracker = &asker->voyage->tracker;
+  for (int i = 0; i < 2000; i++) {
+    coldhold_Heap tiny = {.limit = 1};
+    EXPECT(coldhold_TRY(&tiny, coldhold_Tracker_outlook(tracker, 0)) == coldhold_OUT_OF_MEMORY);
+    EXPECT(tiny.size == 0);
+    expect_lists(tracker, &asker->heap);
+  }
+  return NULL;
+}
+
 int main(void) {
   every_result_goes_back_to_its_heap();
   a_result_and_its_tracker_can_be_freed();
   ask_at_once(ask_for_outlooks);
   ask_at_once(ask_for_lists);
   ask_at_once(ask_and_add);
+  ask_at_once(ask_and_run_out);
   puts("The tests of heaps passed.");
 }
