@@ -462,3 +462,39 @@ test "an offset may be 5 degrees either way and no more, whether or not its prob
   too_far = Probe { id: 2, offset: sign * each(5001, 400_000), is_required }
   expect Tracker.new(0, [pulp, too_far], [fortnight]) fails :bad_offset(2)
 }
+
+fn option_7(duration: Int, max_gap: Int) -> Option {
+  Option { id: 7, limit: 1110, duration, max_gap }
+}
+
+test "a plan is refused if a gap could be longer than a day, or than the hold" {
+  slip = each(
+    option_7(1_209_600, 3_600_000),
+    option_7(1_209_600, 900_000),
+    option_7(1_209_600, 86_401),
+    option_7(14, 3600),
+    option_7(100, 101),
+  )
+
+  expect Tracker.new(0, [pulp], [slip]) fails :bad_max_gap(7)
+  expect Tracker.new(0, [pulp], [fortnight, slip]) fails :bad_max_gap(7)
+}
+
+test "a gap may be exactly a day, or exactly as long as the hold" {
+  (duration, max_gap) = each((1_209_600, 86_400), (100, 100))
+  var tracker = Tracker.new(0, [pulp], [option_7(duration, max_gap)])
+  batch = List.filled_by(duration / max_gap + 1, i => reading(1, i * max_gap, 500))
+  expect tracker.add(batch).events
+    .has(:completed(Hold { option: 7, start: 0, met_at: duration, end: duration }))
+}
+
+test "a wrong unit isn't caught if it stays within those limits" {
+  _ = Tracker.new(0, [pulp], [option_7(1_209_600, 60_000)])
+}
+
+test "an option's bad limit or duration is named before its gap" {
+  expect Tracker.new(0, [pulp], [option_7(0, 3600)]) fails :bad_duration(7)
+  expect Tracker.new(0, [pulp], [Option { ..option_7(14, 3600), limit: -40_000 }]) fails :bad_limit(
+    7
+  )
+}
