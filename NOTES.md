@@ -18,6 +18,7 @@
 12. Recording a new handover and then cancelling it leaves every answer as it was before.
 13. Cancelling never loses a reading or reopens a second that was closed for a probe.
 14. Using threads and heaps as README.md says never causes a wrong answer or a crash.
+15. No hold rests on a silence of more than a day, or one that's longer than its option's duration.
 
 ## Other rules
 - A reading exactly at the limit is cold. For a buyer who means strictly below, give a limit that's one thousandth of a degree lower.

@@ -510,6 +510,31 @@ pub proof fn hold_has_true_readings(
   prove cover.covers(post, now.monitors, rule, time, :so_far)
 }
 
+// Whatever the option says, no hold rests on a silence of more than a day, or on one that's longer
+// than the hold had to last. The day is written out, so that it doesn't come from the code.
+pub proof fn hold_has_no_long_silence(
+  start: Shipment,
+  now: Shipment,
+  sent: [Reading],
+  rule: Rule,
+  hold: Hold,
+  post: Post,
+  time: Int,
+) {
+  require every each in start.monitors { each.history.samples.is_empty() }
+  require now.is_update_of(start, sent), now.bears_out(rule, hold), hold.start <= time <= hold.end
+  require now.rules.has(rule), now.roster.posts.has(post)
+
+  claim any earlier in sent, later in sent {
+    vouches_for(earlier, now, post, rule)
+      and vouches_for(later, now, post, rule)
+      and earlier.at <= time <= later.at
+      and later.at - earlier.at <= min(86_400, hold.met_at - hold.start)
+  }
+
+  hold_has_true_readings(start, now, sent, rule, hold, post, time)
+}
+
 // A handover never hides a warm reading. Whatever the roster says, no hold has one that was sent.
 pub proof fn hold_has_no_warm_reading(
   start: Shipment,
