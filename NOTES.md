@@ -27,6 +27,7 @@
 - A completed hold isn't final. A late warm reading, a handover or a cancellation can withdraw it, and the library says so.
 - A gap never times out. It's resolved when readings fill it, or when the daemon says that the probe has nothing more to send for that time.
 - A gap of exactly `max_gap` is allowed. Each option has its own, and a plan's options and offsets can't be changed later.
+- A `max_gap` that's too long ranks among a plan's faults as one of 0 does: after its own option's limit and duration, and before a later option's numbers or any offset.
 - A hold is never stretched before a post's first reading, or past its last. A post's warm reading spoils the time out to that post's readings on each side. A spare's spoils only its own second.
 - Of two readings from one probe for the same second, the warmer is kept. So a reading can't be corrected downward.
 - A reading is refused if its probe isn't in the plan, its time is before the start or after the year 9999, or it's too cold. The first of those that applies is its reason. The rest of its batch is used.

@@ -151,6 +151,11 @@ The old probe keeps its post, and every answer is as if that handover had never 
 - A cancellation can withdraw a hold that rested on the spare's readings. The `cause.kind` is then `coldhold_Cause_cancellation`, and `cause.cancellation` is the handover.
 - **Stop resending a handover once it's cancelled.** It would be judged as a new one, and could be recorded again.
 
+## Options in the wrong unit
+An option's `duration` and `max_gap` are both in seconds. A plan is refused as `bad_max_gap`, with the option's id, if `max_gap` is longer than `duration`, or longer than 86400 seconds, which is a day. Equal to either is allowed.
+
+That catches an hour's `max_gap` in milliseconds, or a `duration` of 14 beside an hour's `max_gap`. A wrong unit that stays within both limits isn't caught. A minute in milliseconds, 60000, is accepted for a 14-day hold, and allows silences of over 16 hours.
+
 ## Temperatures that can't be true
 - A reading of -40 °C or colder, before its offset is added, is refused as `too_cold`, whether or not its probe is required. That catches a fault code such as -127 °C. It's as if the reading had never come: it covers no time, ends no gap and doesn't end a warm spell.
 - So the coldest reading is -39.999 °C, and a plan that needs a colder one is refused. A limit of -40 °C or colder is a `bad_limit`, and an offset that puts -39.999 °C over an option's limit is a `bad_offset`.
@@ -186,6 +191,7 @@ These hold for every plan and every series of calls on one tracker. The *answers
 **Holds**
 - Every hold that's returned, or announced as completed or merged, lasts for its option's duration, and doesn't start before the shipment does. No probe has a reading over the limit in it, whatever handovers there were. At each second of it, every post's nearest readings on both sides are cold, and no more than `max_gap` apart.
 - `holds` returns every such period, at its full length and earliest first.
+- No hold rests on a silence of more than a day, or one that's longer than its option's duration.
 - No hold rests on a reading of -40 °C or colder, or on an offset of more than 5 °C either way. So each second of one lies between two believable readings for each post, which were really sent by the probes that held it then, and whose own figures are at most 5 °C over the limit.
 
 **Outlooks**

@@ -241,13 +241,13 @@ test "a warm reading after a long silence is a break, since a hold may have been
 }
 
 test "a spare probe's warm reading is a break if it ends a hold, however long a gap may be" {
-  var tracker = Tracker.new(100, probes, [Option { ..options[0], max_gap: 1000 }])
+  var tracker = Tracker.new(100, probes, [Option { ..options[0], max_gap: 50 }])
   _ = tracker.add([reading(3, 109, 1500)] + both_cold(100, 160))
   expect tracker.spans(strict) == [(110, 160)]
   expect tracker.break_news([reading(3, 161, 1500)]) == [over_strict(3, 161, 1500)]
 
-  // No hold fits between these two, so they're one spell.
-  expect tracker.break_news([reading(3, 212, 1500)]) == []
+  // These two are within `max_gap`, so they're one spell.
+  expect tracker.break_news([reading(3, 211, 1500)]) == []
   expect tracker.breaks(strict) == some([over_strict(3, 109, 1500), over_strict(3, 161, 1500)])
 }
 
@@ -492,7 +492,10 @@ test "a wrong unit isn't caught if it stays within those limits" {
   _ = Tracker.new(0, [pulp], [option_7(1_209_600, 60_000)])
 }
 
-test "an option's bad limit or duration is named before its gap" {
+test "an option's gap is named after its limit and its duration, and before a bad offset" {
+  expect Tracker.new(0, [Probe { ..pulp, offset: 5001 }], [option_7(14, 3600)]) fails :bad_max_gap(
+    7
+  )
   expect Tracker.new(0, [pulp], [option_7(0, 3600)]) fails :bad_duration(7)
   expect Tracker.new(0, [pulp], [Option { ..option_7(14, 3600), limit: -40_000 }]) fails :bad_limit(
     7

@@ -2,7 +2,7 @@ import ./history { Sample }
 import ./plan { Probe }
 import ./roster { Handover, Roster }
 
-const short_hold = Rule { option: 1, limit: 1000, duration: 5, max_gap: 10 }
+const short_hold = Rule { option: 1, limit: 1000, duration: 10, max_gap: 10 }
 
 // Each probe's id is its position. Probe 0 hands over to 1 at 30, and 1 to 2 at 35.
 const probes: List<Probe> = List.filled_by(3, id => Probe { id, offset: 0, is_required: id == 0 })
@@ -31,14 +31,14 @@ fn covered_by(samples: [(Int, Int, Int)]) -> List<(Int, Int)> {
 
 test "the readings on each side of a handover have to be close enough together" {
   expect covered_by([(0, 12, 0), (0, 22, 0), (1, 32, 0), (2, 42, 0)]) == [(12, 42)]
-  expect covered_by([(0, 12, 0), (0, 22, 0), (1, 33, 0), (2, 42, 0)]) == [(12, 22), (33, 42)]
+  expect covered_by([(0, 12, 0), (0, 22, 0), (1, 33, 0), (2, 43, 0)]) == [(12, 22), (33, 43)]
 }
 
 test "they both have to be cold" {
   expect covered_by([(0, 12, 0), (0, 22, 0), (0, 29, 1001), (1, 30, 0), (2, 40, 0)])
     == [(12, 22), (30, 40)]
-  expect covered_by([(0, 12, 0), (0, 22, 0), (1, 30, 1001), (2, 35, 0), (2, 40, 0)])
-    == [(12, 22), (35, 40)]
+  expect covered_by([(0, 12, 0), (0, 22, 0), (1, 30, 1001), (2, 35, 0), (2, 45, 0)])
+    == [(12, 22), (35, 45)]
 }
 
 test "a whole shift may pass between two readings" {
@@ -47,7 +47,9 @@ test "a whole shift may pass between two readings" {
 }
 
 test "a reading outside its probe's shift covers nothing" {
-  expect covered_by([(0, 20, 0), (0, 30, 0), (1, 29, 0), (1, 35, 0), (2, 34, 0), (2, 40, 0)]) == []
+  inside = [(0, 10, 0), (0, 20, 0), (2, 40, 0), (2, 50, 0)]
+  outside = [(0, 30, 0), (1, 29, 0), (1, 35, 0), (2, 34, 0)]
+  expect covered_by(inside[..] + outside) == [(10, 20), (40, 50)]
 }
 
 test "a second is open if it's open for the probe that holds the post then" {

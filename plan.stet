@@ -2,7 +2,7 @@
 // gets an error and doesn't stop the caller's process.
 
 import ./rule { Rule }
-import ./units { Seconds, coldest_reading, latest_time, max_offset }
+import ./units { Seconds, coldest_reading, latest_time, longest_gap, max_offset }
 
 pub data Probe {
   id: Int,
@@ -20,7 +20,8 @@ pub data Option {
   limit: i32,
   // How long the hold has to last, in seconds.
   duration: Int,
-  // The most seconds that may pass between two readings of a post.
+  // The most seconds that may pass between two readings of a post. It can't be more than
+  // `duration`, or than `longest_gap`.
   max_gap: Int,
 }
 
@@ -33,6 +34,7 @@ pub type BadPlan =
   | repeated_option(Int)
   | bad_limit(Int)
   | bad_duration(Int)
+  // The option's `max_gap` is under a second, or is more than its `duration` or `longest_gap`.
   | bad_max_gap(Int)
   // The probe's offset is beyond `max_offset` either way, or puts even `coldest_reading` over an
   // option's limit.
@@ -49,7 +51,7 @@ pub spec fn are_good_options(options: [Option]) -> Bool {
     and every option in options {
       option.limit >= coldest_reading
         and 1 <= option.duration <= latest_time
-        and 1 <= option.max_gap <= latest_time
+        and 1 <= option.max_gap <= min(option.duration, 86_400)
     }
 }
 
@@ -85,7 +87,7 @@ pub spec fn BadPlan.is_true_of(self, starts_at: Int, probes: [Probe], options: [
       option.id == id and not 1 <= option.duration <= latest_time
     }
     :bad_max_gap(id) => any option in options {
-      option.id == id and not 1 <= option.max_gap <= latest_time
+      option.id == id and not 1 <= option.max_gap <= min(option.duration, 86_400)
     }
     :bad_offset(id) => any probe in probes, option in options {
       probe.id == id and not (-5000 <= probe.offset <= 5000 and can_read_cold(probe, option.limit))
@@ -142,6 +144,9 @@ fn rule_of(option: Option) -> Rule fails BadPlan {
   if option.limit < coldest_reading { fail :bad_limit(option.id) }
   duration = Seconds.of(option.duration) else fail :bad_duration(option.id)
   max_gap = Seconds.of(option.max_gap) else fail :bad_max_gap(option.id)
+
+  // One of the two is likely in the wrong unit, and a few readings would complete a hold.
+  if max_gap > min(duration, longest_gap) { fail :bad_max_gap(option.id) }
   Rule { option: option.id, limit: option.limit, duration, max_gap }
 }
 

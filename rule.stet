@@ -2,10 +2,11 @@
 
 import ./history { Sample }
 import ./periods { Period }
-import ./units { Millidegrees, Seconds }
+import ./units { Millidegrees, Seconds, longest_gap }
 
 // An option whose numbers have been checked. `option` is its id.
 pub data Rule { option: Int, limit: Millidegrees, duration: Seconds, max_gap: Seconds }
+  where max_gap <= duration and max_gap <= longest_gap
 
 pub fn Rule.is_warm(self, sample: Sample) -> Bool { sample.temperature > @limit }
 

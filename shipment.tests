@@ -55,9 +55,9 @@ test "of two spoilers in one second, the first probe in the plan is named" {
   expect shipment.find_spoiler(proof_only(was), 0, early_hold)?.probe == 1
 }
 
-// Probe 3 hands over to 1 at second 25, and a gap may be longer than a hold.
+// Probe 3 hands over to 1 at second 25, and a gap may be as long as a hold.
 fn breaks_among(probe: Int, warm_times: [Int]) -> List<Int> {
-  var shipment = new_shipment(Option { ..terms, duration: 5, max_gap: 30 })
+  var shipment = new_shipment(Option { ..terms, duration: 30, max_gap: 30 })
   shipment.hear(probe, warm_times, 3000)
   shipment.breaks(0).map(warm => warm.at)
 }
@@ -68,12 +68,13 @@ test "a first reading is forgiven only if its probe has held a post since the st
   expect breaks_among(1, [25]) == [25]
 }
 
-test "a spell goes on past room for a hold only if its probe held a post all the way" {
+test "a spell goes on for as long as a gap may be, whether or not its probe holds a post" {
   expect breaks_among(3, [0, 24]) == []
-  expect breaks_among(3, [0, 25]) == [25]
+  expect breaks_among(3, [0, 30]) == []
+  expect breaks_among(3, [0, 31]) == [31]
   expect breaks_among(1, [25, 40]) == [25]
-  expect breaks_among(1, [24, 40]) == [24, 40]
-  expect breaks_among(1, [24, 30]) == [24]
+  expect breaks_among(1, [24, 54]) == [24]
+  expect breaks_among(1, [24, 55]) == [24, 55]
 }
 
 fn Shipment.silences(self, now: Int) -> List<(Int, Int, Int)> {

@@ -18,3 +18,6 @@ export const coldest_reading = -39_999
 
 // The most that a probe's offset may be, either way. A larger one is taken for a mistake.
 export const max_offset = 5000
+
+// The most that an option's `max_gap` may be, which is a day. A longer one is taken for a mistake.
+export const longest_gap = 86_400

@@ -80,7 +80,7 @@ type Length = Int where 1 <= it <= 12
 type Slot = Int where 0 <= it <= 3
 
 data Fitting { offset: Offset, is_required: Bool }
-data Terms { limit: Limit, duration: Length, max_gap: Spacing }
+data Terms { limit: Limit, duration: Length, max_gap: Spacing } where max_gap <= duration
 
 type Fittings = List<Fitting> where 1 <= it.size <= 4
 type AllTerms = List<Terms> where 1 <= it.size <= 3

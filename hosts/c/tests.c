@@ -200,6 +200,10 @@ static void bad_input_is_reported(void) {
   endless.duration = INT64_MAX;
   coldhold_BadPlan fault = make(START, endless).failed;
   EXPECT(fault.kind == coldhold_BadPlan_bad_duration && fault.bad_duration == FORTNIGHT);
+  coldhold_Option lax = options[0];
+  lax.max_gap = coldhold_longest_gap + 1;
+  fault = make(START, lax).failed;
+  EXPECT(fault.kind == coldhold_BadPlan_bad_max_gap && fault.bad_max_gap == FORTNIGHT);
   const int32_t offsets[] = {INT32_MAX, INT32_MIN, -coldhold_max_offset - 1};
   for (size_t i = 0; i < COUNT(offsets); i++) {
     coldhold_Probe miscalibrated = {.id = 5, .offset = offsets[i], .is_required = true};
