@@ -31,8 +31,8 @@
 - A hold is never stretched before a post's first reading, or past its last. A post's warm reading spoils the time out to that post's readings on each side. A spare's spoils only its own second.
 - Of two readings from one probe for the same second, the warmer is kept. So a reading can't be corrected downward.
 - A reading is refused if its probe isn't in the plan, its time is before the start or after the year 9999, or it's too cold. The first of those that applies is its reason. The rest of its batch is used.
-- A reading that begins a probe's warm spell is a break, even if no hold was running, since late readings could yet show that one was. One that continues a spell isn't, even if it withdraws a hold. A warm reading continues a spell if the probe's previous one was warm and no more than `max_gap` earlier. For a probe that doesn't count as required, there must also be no room for a whole hold between the two. The first reading of one that does isn't a break if it's within `max_gap` of the start, since fruit is often loaded warm. Another probe's is, if it's warm.
-- Breaks follow each probe's own readings, and not a post's. For a warm one, the probe counts as required only if it held a post all the way from its previous reading, or from the start if it has none.
+- A reading that begins a probe's warm spell is a break, even if no hold was running, since late readings could yet show that one was. One that continues a spell isn't, even if it withdraws a hold. A warm reading continues a spell if the probe's previous one was warm and no more than `max_gap` earlier. The first reading of a probe that has held a post since the start isn't a break if it's within `max_gap` of the start, since fruit is often loaded warm. Another probe's is, if it's warm.
+- Breaks follow each probe's own readings, and not a post's.
 - Each break is announced once, and is never taken back. If a late reading shows that the spell began sooner, that one is announced too, and `breaks` lists only that one. A handover or a cancellation can also add a reading to `breaks`, which is announced, or take one off it, which isn't.
 - The earliest time supposes a cold reading for every second that isn't closed, so it may be in the past, or count from one second after a warm reading. Once an option is met, its outlook is the time of its first completed hold.
 - Closings stay with the probe. A post's second is open if it's open for the probe that holds the post then. So a cancellation puts the post back under the old probe's closings, even if the new probe had closed more.

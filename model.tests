@@ -195,14 +195,12 @@ pub fn Model.breaks(self, option: Option) -> List<WarmReading> {
     earlier = copy @timeline(probe)[..warm.at]
     previous = earlier.find_last_where(each => each is not none)
     var is_required = true
-    for time in (previous else @starts_at)..=warm.at {
+    for time in @starts_at..=warm.at {
       if not holders.any(post => post[time] == probe.id) { is_required = false }
     }
 
     match previous {
-      some(last) => not is_warm(earlier[last], option)
-        or warm.at > last + option.max_gap
-        or (not is_required and earlier[last + 1..].size > option.duration)
+      some(last) => not is_warm(earlier[last], option) or warm.at > last + option.max_gap
       none => not is_required or warm.at > @starts_at + option.max_gap
     }
   })

@@ -245,9 +245,7 @@ pub fn Monitor.first_warm(self, rule: Rule, start: Time, end: Time) -> WarmReadi
   none
 }
 
-// Whether a warm sample at this second would continue a warm spell, or the warmth of loading. It
-// doesn't if a whole hold could have run since the previous one, as it could unless the probe held
-// a post all the way.
+// Whether a warm sample at this second would continue a warm spell, or the warmth of loading.
 pub spec fn Monitor.continues_spell(self, rule: Rule, roster: Roster, at: Int) -> Bool {
   if every sample in @history.samples { sample.at >= at } {
     return roster.has_shift_over(@probe.id, roster.starts_at, at)
@@ -257,8 +255,6 @@ pub spec fn Monitor.continues_spell(self, rule: Rule, roster: Roster, at: Int) -
   any previous in @history.samples {
     at - rule.max_gap <= previous.at < at
       and previous.temperature > rule.limit
-      and (roster.has_shift_over(@probe.id, previous.at, at)
-        or (at - 1) - (previous.at + 1) < rule.duration)
       and every other in @history.samples { not previous.at < other.at < at }
   }
 }
@@ -285,12 +281,7 @@ pub fn Monitor.breaks(self, rule: Rule, roster: Roster, from: Int, past: Int) ->
     sample = @history.samples[at]
     if not rule.is_warm(sample) { continue }
     was_already_warm = match @history.samples.get(at - 1) {
-      // A hold can run between two warm samples of a spare. If there's room for a whole one,
-      // they're separate spells.
-      some(previous) => rule.is_warm(previous)
-        and sample.at - previous.at <= rule.max_gap
-        and (sample.at - previous.at <= rule.duration + 1
-          or roster.is_on_duty(@probe.id, previous.at, sample.at))
+      some(previous) => rule.is_warm(previous) and sample.at - previous.at <= rule.max_gap
       // Fruit is often loaded warm, and no hold has begun until the posts read cold.
       none => sample.at - roster.starts_at <= rule.max_gap
         and roster.is_on_duty(@probe.id, roster.starts_at, sample.at)

@@ -452,22 +452,6 @@ pub proof fn end_of_hold_is_break(
     prove shipment.allows(rule, sample.at, :so_far)
   }
 
-  // If the probe held a post all the way, then it's the one that covered the hold's last second.
-  prove every post in shipment.roster.posts, stint in post.stints {
-    if shipment.roster.probes[stint.holder] == monitor.probe.id {
-      shipment.monitors[stint.holder].history.samples == monitor.history.samples
-    }
-  }
-
-  prove every post in shipment.roster.posts, stint in post.stints, sample in monitor.history.samples {
-    if shipment.roster.probes[stint.holder] == monitor.probe.id
-        and stint.span.has(sample.at)
-        and sample.temperature > rule.limit {
-      cover.is_warm(post, shipment.monitors, rule, sample.at)
-    }
-  }
-
-  prove shipment.allows(rule, end, :so_far)
   prove not monitor.continues_spell(rule, shipment.roster, warm.at)
 }
 
