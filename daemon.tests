@@ -1,0 +1,66 @@
+// Does what README.md tells a daemon to do.
+
+import ./coldhold { Tracker }
+import ./events { Event }
+import ./monitor { WarmReading }
+import ./plan { Option, Probe }
+import ./roster { Handover }
+import ./shipment { Reading }
+
+// What a daemon has saved, in the order in which it was accepted.
+pub data Journal {
+  batches: List<List<Reading>>,
+  closings: List<(Int, Int)> = [],
+  handovers: List<Handover> = [],
+}
+
+// Takes a new tracker through the steps of a restart, and returns every event on the way.
+pub fn Journal.restart(self, edit tracker: Tracker) -> List<Event> {
+  var events = List<Event>()
+  for batch in @batches { events += tracker.add(batch).events }
+  for (probe, through) in @closings { events += tracker.close_gaps(probe, through) }
+  for each in @handovers {
+    events += tracker.hand_over(each.old_probe, each.new_probe, each.at)
+  }
+
+  events
+}
+
+const hour = 3600
+const usual = Option { id: 1, limit: 1110, duration: 1_209_600, max_gap: hour }
+
+// Probes 1 and 2 are required, and 3 and 4 aren't.
+const probes: List<Probe> =
+  List.filled_by(4, i => Probe { id: i + 1, offset: 0, is_required: i < 2 })
+
+fn reads(probe: Int, last_hour: Int) -> List<Reading> {
+  List.filled_by(last_hour + 1, i => Reading { probe, at: i * hour, temperature: 500 })
+}
+
+fn hold_news(events: [Event]) -> List<Event> {
+  events.filter(event => event is :completed(_) | :withdrawn(_) | :merged(_))
+}
+
+test "a restart announces no hold that a handover rules out" {
+  journal = Journal {
+    batches: [reads(1, 336) + reads(2, 336)],
+    handovers: [Handover { old_probe: 2, new_probe: 3, at: 432_000 }],
+  }
+
+  var tracker = Tracker.new(0, probes[..3], [usual])
+  expect hold_news(journal.restart(edit tracker)) == []
+  expect tracker.holds(1) == some([])
+  expect tracker.outlook(1) == some(:possible(1_209_600))
+}
+
+test "a restart announces no hold that a late batch rules out" {
+  late = Reading { probe: 3, at: 604_800, temperature: 5000 }
+  journal = Journal { batches: [reads(1, 336) + reads(2, 336), [late]] }
+
+  var tracker = Tracker.new(0, probes[..3], [usual])
+  expect hold_news(journal.restart(edit tracker)) == []
+  expect tracker.holds(1) == some([])
+  expect tracker.breaks(1)
+    == some([WarmReading { option: 1, probe: 3, at: 604_800, temperature: 5000 }])
+  expect tracker.outlook(1) == some(:possible(1_814_401))
+}
