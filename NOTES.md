@@ -19,6 +19,7 @@
 13. Cancelling never loses a reading or reopens a second that was closed for a probe.
 14. Using threads and heaps as README.md says never causes a wrong answer or a crash.
 15. No hold rests on a silence of more than a day, or one that's longer than its option's duration.
+16. A restart done as README.md says announces no hold that it then withdraws.
 
 ## Other rules
 - A reading exactly at the limit is cold. For a buyer who means strictly below, give a limit that's one thousandth of a degree lower.

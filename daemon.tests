@@ -37,7 +37,7 @@ fn reads(probe: Int, last_hour: Int) -> List<Reading> {
   List.filled_by(last_hour + 1, i => Reading { probe, at: i * hour, temperature: 500 })
 }
 
-fn hold_news(events: [Event]) -> List<Event> {
+pub fn hold_news(events: [Event]) -> List<Event> {
   events.filter(event => event is :completed(_) | :withdrawn(_) | :merged(_))
 }
 

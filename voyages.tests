@@ -3,6 +3,7 @@
 import random
 
 import ./coldhold { Tracker, Update }
+import ./daemon { Journal, hold_news }
 import ./events { Event, Withdrawal }
 import ./model { Model }
 import ./plan { Option, Probe }
@@ -506,16 +507,19 @@ test "a new handover that's then cancelled leaves every answer as it was" (
 fn Voyage.check_restart(self) {
   (_, truth) = @sail()
   var restarted = Tracker.new(@starts_at, @probes, @options)
-  _ = restarted.add(truth.readings)
-  for (probe, through) in truth.closings { _ = restarted.close_gaps(probe, through) }
-  for each in truth.handovers {
-    _ = restarted.hand_over(each.old_probe, each.new_probe, each.at)
+  journal = Journal {
+    batches: @calls.map(call => call.batch),
+    closings: truth.closings,
+    handovers: truth.handovers,
   }
 
+  // Each hold is announced once, just as it stands at the end, and there's no other news of holds.
+  holds = @options.flat_map(option => truth.holds(option))
+  expect hold_news(journal.restart(edit restarted)) == holds.map(hold => Event.completed(hold))
   @expect_same_answers(restarted, truth)
 }
 
-test "a restart needs only the handovers that are still on record" (
+test "a restart gives the same answers, and announces only the holds that outlast it" (
   plan: Plan,
   pushes: List<(Push, Next)>,
   seed: u64,
