@@ -60,7 +60,15 @@ A hold is known by its option and its start. dist/c/coldhold.h describes every f
 
 Free each result that has a list with its `coldhold_drop_…` function, and with its heap if it was made with one. Several threads may ask about a tracker at once, but none may use it while `add`, `close_gaps`, `hand_over` or `cancel_handover` runs, or while it's being freed. Running out of memory aborts the process, unless you guard against it as shown below. **Threads that ask at once mustn't share a heap.**
 
-A tracker keeps everything in memory and reads no clock, so after a restart, make a new one and send it the readings, the closings and the handovers that are still on record. Leave out those that were cancelled, and the cancellations too. Send the handovers in the order in which they were first accepted, except that one which was cancelled and recorded again goes where it was recorded again. The new one can't withdraw a hold that the old one announced, so check those against `holds`.
+## After a restart
+A tracker keeps everything in memory, so save what you send it. After a restart, take these steps in this order, and send the new tracker nothing else until they're done.
+
+1. Make a new tracker, with the same start, probes and options.
+2. Send the handovers that are still on record. Leave out those that were cancelled, and the cancellations too. Send them in the order in which they were first accepted, except that one which was cancelled and recorded again goes where it was recorded again.
+3. Send the closings, in any order.
+4. Send **all of the readings in one call of `add`,** from every probe and every batch, in any order. Don't split them up, since a later part could withdraw a hold that an earlier one completed.
+
+Only the last step announces holds, and each of them is still a hold when the steps are done. It also announces the breaks again. A forecast from an earlier step takes no account of the readings. The new tracker can't withdraw a hold that the old one announced, so check those against `holds` afterward.
 
 ## Guarding against running out of memory
 Make each call inside `coldhold_TRY`, with a *heap*, which keeps track of the memory that its calls take. A call that runs out then gives `coldhold_OUT_OF_MEMORY`, and the process carries on.
@@ -147,6 +155,7 @@ coldhold_EventListOrBadCancellation cancelled = coldhold_Tracker_cancel_handover
 The old probe keeps its post, and every answer is as if that handover had never been recorded. Readings, closings and the other handovers stay as they are.
 
 - **Cancel a probe's handovers latest first.** If either probe has a later handover, the call is refused as `out_of_order`, since that one depends on this one. Cancel the later ones, and record again any that were right.
+- **Correcting a handover takes several calls, and a hold that's announced between them may not outlast them.** Release no fruit until the last is done, and then ask `holds`. That also goes for a restart in the middle of a correction.
 - It's refused as `not_recorded` if no handover on record has just those probes and that time, as when it's already been cancelled. A refused call changes nothing.
 - A cancellation can withdraw a hold that rested on the spare's readings. The `cause.kind` is then `coldhold_Cause_cancellation`, and `cause.cancellation` is the handover.
 - **Stop resending a handover once it's cancelled.** It would be judged as a new one, and could be recorded again.
@@ -214,17 +223,20 @@ These hold for every plan and every series of calls on one tracker. The *answers
 - Every break is announced, and only once. Every change of outlook is announced, with the new outlook.
 - There are no other events, and a call's events come in the order that NOTES.md gives.
 
+**Restarts**
+- Until a tracker has a reading, no call announces a hold. Its first batch withdraws and merges none, and each hold that it announces is one of the tracker's holds, at its full length. So the steps for a restart announce no hold that they then withdraw.
+
 No input makes the library panic. No rule is left to a check at run time.
 
 ## Where the proofs stop
 - They're about the Stet code, and take the claims of Stet's standard library as given. They don't cover time, memory or the calls from C.
-- They don't cover what the daemon was told before a restart. A new tracker announces holds and breaks again as you resend, and can complete a hold that the rest of what you resend withdraws.
+- They don't cover what the daemon was told before a restart, or whether it follows the steps on this page.
 - What counts as a hold, a break or a gap is written out in `spec fn`s, by the rules in NOTES.md. If one of those rules misreads a buyer's terms, the proofs do too.
 
 ## What's tested
-The answers and the events are also compared with a slow model that shares no code with the library or its claims. That's done on generated voyages of 30 and 300 seconds, with one to four probes, one to three options, and handovers and cancellations both good and bad. Those have readings on both sides of -40 °C, and are also sent without their refused readings, to see that the events are the same.
+The answers and the events are also compared with a slow model that shares no code with the library or its claims. That's done on generated voyages of 30 and 300 seconds, with one to four probes, one to three options, and handovers and cancellations both good and bad. Those have readings on both sides of -40 °C, and are also sent without their refused readings, to see that the events are the same. Each is also restarted by the steps above.
 
-test/hosts.sh runs the demo, the two programs on this page and the tests in C, which include several threads at once, with and without heaps, freeing every kind of result with its heap, and running out of memory. It also sends 40 days of readings from 8 probes, one a minute each, in seven ways. A reading then costs about 10 µs when they come singly and in order, and about 20 µs when the whole voyage comes newest first or there's a handover every day. Recording or cancelling a handover looks at every reading, and takes 1 or 2 ms. The process stays under 50 MB.
+test/hosts.sh runs the demo, the two programs on this page and the tests in C, which include several threads at once, with and without heaps, freeing every kind of result with its heap, and running out of memory. It also sends 40 days of readings from 8 probes, one a minute each, in eight ways. A reading then costs about 10 µs when they come singly and in order, and about 20 µs when the whole voyage comes newest first or there's a handover every day. Recording or cancelling a handover looks at every reading, and takes 1 or 2 ms. The process stays under 50 MB.
 
 Three things make the work grow faster than the readings. None is a real use, since the probes report once a minute at most, holds last for days and few probes die.
 - Each `add` looks at all of an option's holds, and at up to one covered stretch for each `duration` that the readings span. That's a handful if holds last for days. With thousands of one-minute holds, or a clock that scatters its readings over the years, a call takes 0.3 ms or more.

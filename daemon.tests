@@ -17,13 +17,12 @@ pub data Journal {
 // Takes a new tracker through the steps of a restart, and returns every event on the way.
 pub fn Journal.restart(self, edit tracker: Tracker) -> List<Event> {
   var events = List<Event>()
-  for batch in @batches { events += tracker.add(batch).events }
-  for (probe, through) in @closings { events += tracker.close_gaps(probe, through) }
   for each in @handovers {
     events += tracker.hand_over(each.old_probe, each.new_probe, each.at)
   }
 
-  events
+  for (probe, through) in @closings { events += tracker.close_gaps(probe, through) }
+  events + tracker.add(@batches.flat_map(batch => batch)).events
 }
 
 const hour = 3600
@@ -63,4 +62,17 @@ test "a restart announces no hold that a late batch rules out" {
   expect tracker.breaks(1)
     == some([WarmReading { option: 1, probe: 3, at: 604_800, temperature: 5000 }])
   expect tracker.outlook(1) == some(:possible(1_814_401))
+}
+
+test "a hold that's announced while a handover is being corrected may not outlast that" {
+  var tracker = Tracker.new(0, probes, [usual])
+  _ = tracker.hand_over(2, 3, 144 * hour)
+  _ = tracker.hand_over(3, 4, 240 * hour)
+  _ = tracker.add(reads(1, 336) + reads(2, 120) + reads(3, 336) + reads(4, 200))
+
+  _ = tracker.cancel_handover(3, 4, 240 * hour)
+  _ = tracker.cancel_handover(2, 3, 144 * hour)
+  expect hold_news(tracker.hand_over(2, 3, 121 * hour)) is [:completed(_)]
+  expect hold_news(tracker.hand_over(3, 4, 240 * hour)) is [:withdrawn(_)]
+  expect tracker.holds(1) == some([])
 }

@@ -2,6 +2,7 @@
 
 import ./coldhold
 import ./cover
+import ./events { Event, tell_all }
 import ./history { History }
 import ./monitor { Basis, Gap, Monitor, WarmReading }
 import ./periods { Period }
@@ -462,6 +463,11 @@ pub spec fn vouches_for(reading: Reading, shipment: Shipment, post: Post, rule: 
     and -40_000 < reading.temperature <= rule.limit + 5000
 }
 
+// Whether there's no reading yet, as in a new tracker.
+pub spec fn is_unread(shipment: Shipment) -> Bool {
+  every monitor in shipment.monitors { monitor.history.samples.is_empty() }
+}
+
 // There's always something to show a buyer. Whatever the offsets are, each second of a hold lies
 // between two such readings that were really sent for each post, and they're close enough together.
 pub proof fn hold_has_true_readings(
@@ -473,7 +479,7 @@ pub proof fn hold_has_true_readings(
   post: Post,
   time: Int,
 ) {
-  require every each in start.monitors { each.history.samples.is_empty() }
+  require is_unread(start)
   require now.is_update_of(start, sent), now.bears_out(rule, hold), hold.start <= time <= hold.end
   require now.roster.posts.has(post)
 
@@ -505,7 +511,7 @@ pub proof fn hold_has_no_long_silence(
   post: Post,
   time: Int,
 ) {
-  require every each in start.monitors { each.history.samples.is_empty() }
+  require is_unread(start)
   require now.is_update_of(start, sent), now.bears_out(rule, hold), hold.start <= time <= hold.end
   require now.rules.has(rule), now.roster.posts.has(post)
 
@@ -577,4 +583,38 @@ pub proof fn shifts_never_overlap(shipment: Shipment, shifts: [Shift]) {
       post == other
     }
   }
+}
+
+proof fn unread_has_no_hold(shipment: Shipment) {
+  require is_unread(shipment)
+
+  claim every rule: Rule, hold: Hold { not shipment.bears_out(rule, hold) } by {
+    prove not shipment.allows(rule, hold.start, :so_far)
+  }
+}
+
+// A restart begins with the handovers, which announce no hold, and leave it with no reading. The
+// same goes for the closings, whose only events are forecasts.
+pub proof fn restart_begins_without_holds(was: Shipment, now: Shipment, events: [Event]) {
+  require is_unread(was), now.is_update_of(was, []), tell_all(events, was, now)
+
+  claim is_unread(now)
+  claim every event in events { event is :forecast(_) }
+
+  unread_has_no_hold(was)
+  unread_has_no_hold(now)
+}
+
+// It ends with one batch, which takes back no hold, and announces only those that stand after it.
+pub proof fn restart_announces_lasting_holds(was: Shipment, now: Shipment, events: [Event]) {
+  require is_unread(was), tell_all(events, was, now)
+
+  claim every event in events { event is not :withdrawn(_) | :merged(_) }
+  claim every event in events {
+    if event is :completed(hold) {
+      any rule in now.rules { now.is_hold(rule, hold) }
+    }
+  }
+
+  unread_has_no_hold(was)
 }

@@ -94,4 +94,5 @@ int main(void) {
   run("by the minute, shuffled", shuffled, PROBES, false, 3600, 0, 3);
   run("live, with a gap after every reading", forward, PROBES, false, MINUTE - 1, 0, 0);
   run("live, with a handover every day", forward, PROBES, false, 3600, DAYS, 3);
+  run("a restart, with a handover every day", shuffled, READINGS, false, 3600, DAYS, 3);
 }
