@@ -1,11 +1,11 @@
 // Does what README.md tells a daemon to do.
 
 import ./coldhold { Tracker }
-import ./events { Event }
+import ./events { Event, Forecast }
 import ./monitor { WarmReading }
 import ./plan { Option, Probe }
 import ./roster { Handover }
-import ./shipment { Reading }
+import ./shipment { Hold, Reading }
 
 // What a daemon has saved, in the order in which it was accepted.
 pub data Journal {
@@ -24,6 +24,9 @@ pub fn Journal.restart(self, edit tracker: Tracker) -> List<Event> {
   for (probe, through) in @closings { events += tracker.close_gaps(probe, through) }
   events + tracker.add(@batches.flat_map(batch => batch)).events
 }
+
+// Takes from `waiting` the readings that a daemon sends when its own clock says `now`.
+pub fn take_due(edit waiting: List<Reading>, _now: Int) -> List<Reading> { waiting.take() }
 
 const hour = 3600
 const usual = Option { id: 1, limit: 1110, duration: 1_209_600, max_gap: hour }
@@ -75,4 +78,16 @@ test "a hold that's announced while a handover is being corrected may not outlas
   expect hold_news(tracker.hand_over(2, 3, 121 * hour)) is [:completed(_)]
   expect hold_news(tracker.hand_over(3, 4, 240 * hour)) is [:withdrawn(_)]
   expect tracker.holds(1) == some([])
+}
+
+test "a probe whose clock runs fast completes no hold before its time" {
+  var tracker = Tracker.new(0, probes[..1], [usual]), waiting = reads(1, 336)
+  expect tracker.add(take_due(edit waiting, 864_000)).events == []
+  expect waiting == reads(1, 336)[241..]
+  expect tracker.outlook(1) == some(:possible(1_209_600))
+
+  expect tracker.add(take_due(edit waiting, 1_209_600)).events == [
+    :completed(Hold { option: 1, start: 0, met_at: 1_209_600, end: 1_209_600 }),
+    :forecast(Forecast { option: 1, outlook: :met(1_209_600) }),
+  ]
 }
