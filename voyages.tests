@@ -3,8 +3,8 @@
 import random
 
 import ./coldhold { Tracker, Update }
-import ./daemon { Journal, hold_news }
-import ./events { Event, Withdrawal }
+import ./daemon { Journal, hold_news, take_due }
+import ./events { Event, Forecast, Withdrawal }
 import ./model { Model }
 import ./plan { Option, Probe }
 import ./roster { Handover }
@@ -526,4 +526,34 @@ test "a restart gives the same answers, and announces only the holds that outlas
 ) {
   short_voyage(plan, pushes).check_restart()
   long_voyage(plan, seed).check_restart()
+}
+
+// The daemon's clock goes up by `tick` after each call, whatever the readings' times are.
+fn Voyage.check_clock(self, tick: Int) {
+  var (tracker, truth) = @begin(), waiting = List<Reading>()
+  for i, call in @calls {
+    clock = i * tick
+    waiting += call.batch
+    truth.add(call.batch)
+    var events = tracker.add(take_due(edit waiting, clock)).events
+    for entry in call.entries { events += enter(edit tracker, edit truth, entry) }
+    for event in events {
+      if event is :completed(hold) | :merged(hold) { expect hold.end <= clock }
+      if event is :forecast(Forecast { outlook: :met(at), .. }) { expect at <= clock }
+    }
+  }
+
+  // Waiting loses nothing.
+  _ = tracker.add(take_due(edit waiting, @now))
+  @expect_same_answers(tracker, truth)
+}
+
+test "no hold is announced that runs past the daemon's own clock" (
+  plan: Plan,
+  pushes: List<(Push, Next)>,
+  seed: u64,
+  tick: Second,
+) {
+  short_voyage(plan, pushes).check_clock(tick)
+  long_voyage(plan, seed).check_clock(tick)
 }
