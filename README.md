@@ -60,13 +60,20 @@ A hold is known by its option and its start. dist/c/coldhold.h describes every f
 
 Free each result that has a list with its `coldhold_drop_…` function, and with its heap if it was made with one. Several threads may ask about a tracker at once, but none may use it while `add`, `close_gaps`, `hand_over` or `cancel_handover` runs, or while it's being freed. Running out of memory aborts the process, unless you guard against it as shown below. **Threads that ask at once mustn't share a heap.**
 
+## When a probe's clock runs fast
+The library reads no clock, so it believes each reading's time. Readings that are dated up to day 14 complete a hold even if they're sent on day 10, and `gaps` shows nothing amiss.
+
+**Hold back each reading until your own clock reaches that reading's time,** and send it then. Until it's been sent, don't close its probe's gaps through its time.
+
+That stops a hold from being announced before its time, but it doesn't put the probe's clock right. The reading still counts for the time that it's dated, and not for the time at which it was really taken. So a hold can still rest on misdated readings, and a warm one is heard of late.
+
 ## After a restart
-A tracker keeps everything in memory, so save what you send it. After a restart, take these steps in this order, and send the new tracker nothing else until they're done.
+A tracker keeps everything in memory, so save what you send it, and the readings that you're holding back. After a restart, take these steps in this order, and send the new tracker nothing else until they're done.
 
 1. Make a new tracker, with the same start, probes and options.
 2. Send the handovers that are still on record. Leave out those that were cancelled, and the cancellations too. Send them in the order in which they were first accepted, except that one which was cancelled and recorded again goes where it was recorded again.
 3. Send the closings, in any order.
-4. Send **all of the readings in one call of `add`,** from every probe and every batch, in any order. Don't split them up, since a later part could withdraw a hold that an earlier one completed.
+4. Send **all of the readings in one call of `add`,** from every probe and every batch, in any order. Don't split them up, since a later part could withdraw a hold that an earlier one completed. Go on holding back any that are dated after your own clock.
 
 Only the last step announces holds, and each of them is still a hold when the steps are done. It also announces the breaks again. A forecast from an earlier step takes no account of the readings. The new tracker can't withdraw a hold that the old one announced, so check those against `holds` afterward.
 
@@ -201,6 +208,7 @@ These hold for every plan and every series of calls on one tracker. The *answers
 - Every hold that's returned, or announced as completed or merged, lasts for its option's duration, and doesn't start before the shipment does. No probe has a reading over the limit in it, whatever handovers there were. At each second of it, every post's nearest readings on both sides are cold, and no more than `max_gap` apart.
 - `holds` returns every such period, at its full length and earliest first.
 - No hold rests on a silence of more than a day, or one that's longer than its option's duration.
+- No hold runs past the latest reading that was sent. So if you hold readings back as this page says, none runs past your own clock.
 - No hold rests on a reading of -40 °C or colder, or on an offset of more than 5 °C either way. So each second of one lies between two believable readings for each post, which were really sent by the probes that held it then, and whose own figures are at most 5 °C over the limit.
 
 **Outlooks**
@@ -234,7 +242,7 @@ No input makes the library panic. No rule is left to a check at run time.
 - What counts as a hold, a break or a gap is written out in `spec fn`s, by the rules in NOTES.md. If one of those rules misreads a buyer's terms, the proofs do too.
 
 ## What's tested
-The answers and the events are also compared with a slow model that shares no code with the library or its claims. That's done on generated voyages of 30 and 300 seconds, with one to four probes, one to three options, and handovers and cancellations both good and bad. Those have readings on both sides of -40 °C, and are also sent without their refused readings, to see that the events are the same. Each is also restarted by the steps above.
+The answers and the events are also compared with a slow model that shares no code with the library or its claims. That's done on generated voyages of 30 and 300 seconds, with one to four probes, one to three options, and handovers and cancellations both good and bad. Those have readings on both sides of -40 °C, and are also sent without their refused readings, to see that the events are the same. Each is also restarted by the steps above, and sent by a daemon that holds readings back for its own clock.
 
 test/hosts.sh runs the demo, the two programs on this page and the tests in C, which include several threads at once, with and without heaps, freeing every kind of result with its heap, and running out of memory. It also sends 40 days of readings from 8 probes, one a minute each, in eight ways. A reading then costs about 10 µs when they come singly and in order, and about 20 µs when the whole voyage comes newest first or there's a handover every day. Recording or cancelling a handover looks at every reading, and takes 1 or 2 ms. The process stays under 50 MB.
 

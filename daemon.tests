@@ -26,7 +26,11 @@ pub fn Journal.restart(self, edit tracker: Tracker) -> List<Event> {
 }
 
 // Takes from `waiting` the readings that a daemon sends when its own clock says `now`.
-pub fn take_due(edit waiting: List<Reading>, _now: Int) -> List<Reading> { waiting.take() }
+pub fn take_due(edit waiting: List<Reading>, now: Int) -> List<Reading> {
+  due = waiting.filter(reading => reading.at <= now)
+  waiting.retain(reading => reading.at > now)
+  due
+}
 
 const hour = 3600
 const usual = Option { id: 1, limit: 1110, duration: 1_209_600, max_gap: hour }

@@ -525,6 +525,23 @@ pub proof fn hold_has_no_long_silence(
   hold_has_true_readings(start, now, sent, rule, hold, post, time)
 }
 
+// If the daemon sends no reading that's dated after its own clock, no hold runs past that clock.
+pub proof fn hold_waits_for_clock(
+  start: Shipment,
+  now: Shipment,
+  sent: [Reading],
+  rule: Rule,
+  hold: Hold,
+  clock: Int,
+) {
+  require is_unread(start), now.is_update_of(start, sent), now.bears_out(rule, hold)
+  require every reading in sent { reading.at <= clock }
+
+  claim hold.met_at <= hold.end <= clock
+
+  hold_has_true_readings(start, now, sent, rule, hold, now.roster.posts[0], hold.end)
+}
+
 // A handover never hides a warm reading. Whatever the roster says, no hold has one that was sent.
 pub proof fn hold_has_no_warm_reading(
   start: Shipment,
