@@ -1,8 +1,5 @@
 # Notes
 
-## Open questions
-- **What should cancelling do if a later handover depends on the cancelled one?** The ticket has the old probe keep its post and the other handovers stay, and those can't both be done. After 2 to 3 at 41 and 1 to 2 at 60, cancelling the first would leave probe 2 with two posts, against rule 10. After 2 to 3 at 41 and 3 to 4 at 60, it would leave probes 2 and 4 both with post 2. For now such a call is refused as `out_of_order`, and the later handover has to be cancelled first.
-
 ## Rules that must always hold
 1. No hold has a reading over the limit in it, from any probe, once the probe's offset is added. No handover hides one.
 2. No hold has a moment that a post didn't cover with cold readings, close enough together. A post's readings are those that each probe took during its shift there.
