@@ -452,8 +452,6 @@ pub proof fn end_of_hold_is_break(
   } by {
     prove shipment.allows(rule, sample.at, :so_far)
   }
-
-  prove not monitor.continues_spell(rule, shipment.roster, warm.at)
 }
 
 // Whether a reading is from the probe that held a post at its time, and its own figure, with no
@@ -539,6 +537,7 @@ pub proof fn hold_waits_for_clock(
 
   claim hold.met_at <= hold.end <= clock
 
+  // The hold's last second has a reading at it or after it.
   hold_has_true_readings(start, now, sent, rule, hold, now.roster.posts[0], hold.end)
 }
 
@@ -605,9 +604,7 @@ pub proof fn shifts_never_overlap(shipment: Shipment, shifts: [Shift]) {
 proof fn unread_has_no_hold(shipment: Shipment) {
   require is_unread(shipment)
 
-  claim every rule: Rule, hold: Hold { not shipment.bears_out(rule, hold) } by {
-    prove not shipment.allows(rule, hold.start, :so_far)
-  }
+  claim every rule: Rule, hold: Hold { not shipment.bears_out(rule, hold) }
 }
 
 // A restart begins with the handovers, which announce no hold, and leave it with no reading. The
