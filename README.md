@@ -63,7 +63,7 @@ Free each result that has a list with its `coldhold_drop_…` function, and with
 ## When a probe's clock runs fast
 The library reads no clock, so it believes each reading's time. Readings that are dated up to day 14 complete a hold even if they're sent on day 10, and `gaps` shows nothing amiss.
 
-**Hold back each reading until your own clock reaches that reading's time,** and send it then. Until it's been sent, don't close its probe's gaps through its time.
+**Hold back each reading until your own clock reaches that reading's time,** and send it then. Until it's been sent, don't close its probe's gaps through its time. Tell someone of a reading that's far ahead, since one that's dated in milliseconds would wait forever.
 
 That stops a hold from being announced before its time, but it doesn't put the probe's clock right. The reading still counts for the time that it's dated, and not for the time at which it was really taken. So a hold can still rest on misdated readings, and a warm one is heard of late.
 
@@ -185,7 +185,7 @@ These hold for every plan and every series of calls on one tracker. The *answers
 
 **Readings**
 - The answers rest on the readings that you sent, with their offsets added. No valid one is lost, except to a warmer one for the same probe and second, and none is made up.
-- A plan, a reading or a closing is refused if it's bad, and never otherwise. The reason that's given is true of it.
+- A plan, a reading or a closing is refused if it's bad, and never otherwise. The reason that's given is true of it. Which of several is given is only tested.
 - A refused reading changes no answer, and a batch of nothing else gives no events. That the rest of a batch gives just the same events without it is only tested.
 - Sending readings again changes nothing, and gives no events.
 - The same readings, closings and handovers give the same holds, outlooks, breaks and gaps, in whatever order and batches the readings come. The events on the way do depend on the order.
