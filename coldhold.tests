@@ -1,4 +1,7 @@
 import ./events { Forecast, Withdrawal }
+import ./helpers {
+  both_cold, closed_gap, cold, fortnight, hold_news, open_gap, option_of, pulp, reading,
+}
 import ./units { latest_time }
 
 // Probes 1 and 2 are required. Probe 2 reads 0.2 degrees low, and probe 3 is a spare.
@@ -17,15 +20,6 @@ const options: [Option; 2] = [
 ]
 
 fn new_tracker() -> Tracker { Tracker.new(100, probes, options) }
-
-fn reading(probe: Int, at: Int, temperature: i32) -> Reading { Reading { probe, at, temperature } }
-
-// A cold reading every ten seconds from one probe.
-fn cold(probe: Int, from: Int, to: Int) -> List<Reading> {
-  List.filled_by((to - from) / 10 + 1, i => reading(probe, from + i * 10, 500))
-}
-
-fn both_cold(from: Int, to: Int) -> List<Reading> { cold(1, from, to) + cold(2, from, to) }
 
 fn Tracker.spans(self, option: Int) -> List<(Int, Int)> {
   (@holds(option) else panic("no such option")).map(hold => (hold.start, hold.end))
@@ -111,32 +105,28 @@ fn over_strict(probe: Int, at: Int, temperature: Int) -> WarmReading {
 }
 
 // Adds a batch, and returns what it did to the strict option's holds.
-fn Tracker.hold_news(edit self, batch: [Reading]) -> List<Event> {
-  @add(batch).events.filter(event => match event {
-    :completed(hold) | :merged(hold) => hold.option == strict
-    :withdrawn(withdrawal) => withdrawal.hold.option == strict
-    :broken(_) | :forecast(_) => false
-  })
+fn Tracker.strict_news(edit self, batch: [Reading]) -> List<Event> {
+  hold_news(@add(batch).events).filter(event => option_of(event) == strict)
 }
 
 test "a hold is announced once, by the reading that completes it" {
   var tracker = new_tracker()
-  expect tracker.hold_news(both_cold(100, 140) + cold(1, 150, 150)) == []
-  expect tracker.hold_news(cold(2, 150, 150)) == [:completed(strict_hold(100, 150))]
-  expect tracker.hold_news(both_cold(100, 170)) == []
+  expect tracker.strict_news(both_cold(100, 140) + cold(1, 150, 150)) == []
+  expect tracker.strict_news(cold(2, 150, 150)) == [:completed(strict_hold(100, 150))]
+  expect tracker.strict_news(both_cold(100, 170)) == []
 }
 
 test "a warm reading after a hold was met doesn't take it back" {
   var tracker = new_tracker()
   _ = tracker.add(both_cold(100, 170))
-  expect tracker.hold_news([reading(1, 151, 1500)]) == []
+  expect tracker.strict_news([reading(1, 151, 1500)]) == []
   expect tracker.spans(strict) == [(100, 150)]
 }
 
 test "a late warm reading withdraws a hold, and what's left may be a new one" {
   var tracker = new_tracker()
   _ = tracker.add(both_cold(100, 170))
-  expect tracker.hold_news([reading(2, 115, 900)]) == [
+  expect tracker.strict_news([reading(2, 115, 900)]) == [
     :withdrawn(Withdrawal {
       hold: strict_hold(100, 170),
       cause: :reading(over_strict(2, 115, 1100)),
@@ -149,7 +139,7 @@ test "a late warm reading just outside a hold withdraws it, if the hold relied o
   var tracker = new_tracker()
   _ = tracker.add(cold(1, 100, 160) + cold(2, 105, 155))
   at = each(102, 158)
-  expect tracker.hold_news([reading(1, at, 1500)]) == [
+  expect tracker.strict_news([reading(1, at, 1500)]) == [
     :withdrawn(Withdrawal {
       hold: strict_hold(105, 155),
       cause: :reading(over_strict(1, at, 1500)),
@@ -160,7 +150,7 @@ test "a late warm reading just outside a hold withdraws it, if the hold relied o
 test "a withdrawal doesn't blame a warm reading from before the hold" {
   var tracker = Tracker.new(100, probes[..1], options)
   _ = tracker.add([reading(1, 110, 1500)] + cold(1, 120, 170))
-  expect tracker.hold_news([reading(1, 145, 1500)]) == [
+  expect tracker.strict_news([reading(1, 145, 1500)]) == [
     :withdrawn(Withdrawal {
       hold: strict_hold(120, 170),
       cause: :reading(over_strict(1, 145, 1500)),
@@ -173,42 +163,42 @@ test "a withdrawal blames the first of the readings that spoil the hold" {
   _ = tracker.add(both_cold(100, 150))
   (first, second) = (each(1, 2, 3), each(1, 2, 3))
   blamed = over_strict(first, 115, 1500 + probes[first - 1].offset)
-  expect tracker.hold_news([reading(second, 135, 1900), reading(first, 115, 1500)])
+  expect tracker.strict_news([reading(second, 135, 1900), reading(first, 115, 1500)])
     == [:withdrawn(Withdrawal { hold: strict_hold(100, 150), cause: :reading(blamed) })]
 }
 
 test "filling the gap before a hold merges it into an earlier one" {
   var tracker = new_tracker()
   _ = tracker.add(both_cold(100, 110) + both_cold(130, 180))
-  expect tracker.hold_news(both_cold(120, 120))
+  expect tracker.strict_news(both_cold(120, 120))
     == [:merged(strict_hold(130, 180)), :completed(strict_hold(100, 180))]
 }
 
 test "a warm reading that a hold never relied on doesn't turn a merge into a withdrawal" {
   var tracker = new_tracker()
   _ = tracker.add(cold(2, 100, 180) + [reading(1, 110, 1500)] + cold(1, 130, 180))
-  expect tracker.hold_news(cold(1, 120, 120))
+  expect tracker.strict_news(cold(1, 120, 120))
     == [:merged(strict_hold(130, 180)), :completed(strict_hold(120, 180))]
 }
 
 test "a merged hold doesn't run on through a warm reading that came in the same batch" {
   var tracker = new_tracker()
   _ = tracker.add(both_cold(100, 110) + both_cold(130, 200))
-  expect tracker.hold_news(both_cold(120, 120) + [reading(1, 195, 1500)])
+  expect tracker.strict_news(both_cold(120, 120) + [reading(1, 195, 1500)])
     == [:merged(strict_hold(130, 190)), :completed(strict_hold(100, 190))]
 }
 
 test "a warm reading just after a hold was met doesn't turn a merge into a withdrawal" {
   var tracker = new_tracker()
   _ = tracker.add(both_cold(100, 110) + both_cold(130, 180))
-  expect tracker.hold_news(both_cold(120, 120) + [reading(1, 181, 1500)])
+  expect tracker.strict_news(both_cold(120, 120) + [reading(1, 181, 1500)])
     == [:merged(strict_hold(130, 180)), :completed(strict_hold(100, 180))]
 }
 
 test "a merged hold doesn't take on the end of the one that it's now part of" {
   var tracker = new_tracker()
   _ = tracker.add(both_cold(100, 110) + both_cold(130, 180))
-  expect tracker.hold_news(both_cold(120, 200))
+  expect tracker.strict_news(both_cold(120, 200))
     == [:merged(strict_hold(130, 180)), :completed(strict_hold(100, 200))]
 }
 
@@ -267,16 +257,12 @@ test "a batch's breaks come earliest first, even if its readings reveal them in 
     == [over_strict(3, 105, 1500), over_strict(1, 110, 1500)]
 }
 
-fn Tracker.strict_gaps(self, now: Int) -> List<(Int, Int, Int, Bool)> {
-  found = @gaps(strict, now) else panic("no such option")
-  found.map(gap => (gap.probe, gap.start, gap.end, gap.is_open))
-}
-
 test "a required probe has gaps before, between and after its readings" {
   var tracker = new_tracker()
   _ = tracker.add(cold(1, 111, 131) + cold(2, 110, 120) + cold(2, 140, 140))
-  expect tracker.strict_gaps(141) == [(1, 100, 110, true), (2, 121, 139, true)]
-  expect tracker.strict_gaps(142) == [(1, 100, 110, true), (2, 121, 139, true), (1, 132, 142, true)]
+  expect tracker.gaps(strict, 141) == some([open_gap(1, 100, 110), open_gap(2, 121, 139)])
+  expect tracker.gaps(strict, 142)
+    == some([open_gap(1, 100, 110), open_gap(2, 121, 139), open_gap(1, 132, 142)])
   expect tracker.gaps(lenient, 142) == some([])
   expect tracker.gaps(99, 142) is none
 }
@@ -284,11 +270,11 @@ test "a required probe has gaps before, between and after its readings" {
 test "a reading that's dated after now doesn't make a gap, or keep one open" {
   var tracker = new_tracker()
   _ = tracker.add(both_cold(100, 120) + [reading(1, 5000, 500), reading(1, 9000, 500)])
-  expect tracker.strict_gaps(130) == []
+  expect tracker.gaps(strict, 130) == some([])
 
   _ = tracker.close_gaps(1, 131)
-  expect tracker.strict_gaps(131) == [(1, 121, 131, false), (2, 121, 131, true)]
-  expect tracker.strict_gaps(5000) == [(1, 121, 4999, true), (2, 121, 5000, true)]
+  expect tracker.gaps(strict, 131) == some([closed_gap(1, 121, 131), open_gap(2, 121, 131)])
+  expect tracker.gaps(strict, 5000) == some([open_gap(1, 121, 4999), open_gap(2, 121, 5000)])
 }
 
 test "a gap stays open until it's filled or closed, and closing can't be undone" {
@@ -297,10 +283,10 @@ test "a gap stays open until it's filled or closed, and closing can't be undone"
   _ = tracker.close_gaps(1, 129)
   _ = tracker.close_gaps(1, 100)
   _ = tracker.close_gaps(2, 128)
-  expect tracker.strict_gaps(150) == [(1, 111, 129, false), (2, 111, 129, true)]
+  expect tracker.gaps(strict, 150) == some([closed_gap(1, 111, 129), open_gap(2, 111, 129)])
 
   _ = tracker.add(both_cold(120, 120))
-  expect tracker.strict_gaps(150) == [] and tracker.spans(strict) == [(100, 150)]
+  expect tracker.gaps(strict, 150) == some([]) and tracker.spans(strict) == [(100, 150)]
 }
 
 test "a warm reading still counts after its time was closed" {
@@ -360,9 +346,6 @@ test "an option is impossible once a required probe is given up for good" {
   expect tracker.outlook(strict) == some(:met(150))
 }
 
-const pulp = Probe { id: 1, offset: 0, is_required: true }
-const fortnight = Option { id: 1, limit: 1110, duration: 1_209_600, max_gap: 3600 }
-
 // A reading from probe 1 every `spacing` seconds, from second 0 to the end of the 14th day.
 fn two_weeks(spacing: Int, temperature_at: fn(Int) -> i32) -> List<Reading> {
   List.filled_by(1_209_600 / spacing + 1, i => reading(1, i * spacing, temperature_at(i * spacing)))
@@ -377,8 +360,7 @@ test "a probe that fails and sends its fault code completes no hold" {
   expect update.events == [] and tracker.breaks(1) == some([])
   expect update.refused == List.filled_by(288, i => too_cold_at(49 + i))
   expect tracker.outlook(1) == some(:possible(1_209_600))
-  expect tracker.gaps(1, 1_209_600)
-    == some([Gap { probe: 1, start: 172_801, end: 1_209_600, is_open: true }])
+  expect tracker.gaps(1, 1_209_600) == some([open_gap(1, 172_801, 1_209_600)])
   expect tracker.close_gaps(1, 1_209_600)
     == [:forecast(Forecast { option: 1, outlook: :possible(2_419_201) })]
 }
@@ -398,8 +380,7 @@ test "fault codes leave a gap, which a late reading can fill" {
   update = tracker.add(two_weeks(1800, at => if at is 360_000 | 361_800 { -127_000 } else { 500 }))
   expect update.refused == [too_cold_at(200), too_cold_at(201)]
   expect tracker.spans(1) == []
-  expect tracker.gaps(1, 1_209_600)
-    == some([Gap { probe: 1, start: 358_201, end: 363_599, is_open: true }])
+  expect tracker.gaps(1, 1_209_600) == some([open_gap(1, 358_201, 363_599)])
   expect tracker.add([reading(1, 360_000, 500)]).events.has(:completed(whole_fortnight))
 }
 

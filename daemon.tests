@@ -2,8 +2,9 @@
 
 import ./coldhold { Tracker }
 import ./events { Event, Forecast }
+import ./helpers { both_cold, cold, fortnight, hold_news, hour }
 import ./monitor { WarmReading }
-import ./plan { Option, Probe }
+import ./plan { Probe }
 import ./roster { Handover }
 import ./shipment { Hold, Reading }
 
@@ -32,28 +33,17 @@ pub fn take_due(edit waiting: List<Reading>, now: Int) -> List<Reading> {
   due
 }
 
-const hour = 3600
-const usual = Option { id: 1, limit: 1110, duration: 1_209_600, max_gap: hour }
-
 // Probes 1 and 2 are required, and 3 and 4 aren't.
 const probes: List<Probe> =
   List.filled_by(4, i => Probe { id: i + 1, offset: 0, is_required: i < 2 })
 
-fn reads(probe: Int, last_hour: Int) -> List<Reading> {
-  List.filled_by(last_hour + 1, i => Reading { probe, at: i * hour, temperature: 500 })
-}
-
-pub fn hold_news(events: [Event]) -> List<Event> {
-  events.filter(event => event is :completed(_) | :withdrawn(_) | :merged(_))
-}
-
 test "a restart announces no hold that a handover rules out" {
   journal = Journal {
-    batches: [reads(1, 336) + reads(2, 336)],
+    batches: [both_cold(0, 336 * hour, hour)],
     handovers: [Handover { old_probe: 2, new_probe: 3, at: 432_000 }],
   }
 
-  var tracker = Tracker.new(0, probes[..3], [usual])
+  var tracker = Tracker.new(0, probes[..3], [fortnight])
   expect hold_news(journal.restart(edit tracker)) == []
   expect tracker.holds(1) == some([])
   expect tracker.outlook(1) == some(:possible(1_209_600))
@@ -61,9 +51,9 @@ test "a restart announces no hold that a handover rules out" {
 
 test "a restart announces no hold that a late batch rules out" {
   late = Reading { probe: 3, at: 604_800, temperature: 5000 }
-  journal = Journal { batches: [reads(1, 336) + reads(2, 336), [late]] }
+  journal = Journal { batches: [both_cold(0, 336 * hour, hour), [late]] }
 
-  var tracker = Tracker.new(0, probes[..3], [usual])
+  var tracker = Tracker.new(0, probes[..3], [fortnight])
   expect hold_news(journal.restart(edit tracker)) == []
   expect tracker.holds(1) == some([])
   expect tracker.breaks(1)
@@ -72,10 +62,11 @@ test "a restart announces no hold that a late batch rules out" {
 }
 
 test "a hold that's announced while a handover is being corrected may not outlast that" {
-  var tracker = Tracker.new(0, probes, [usual])
+  var tracker = Tracker.new(0, probes, [fortnight])
   _ = tracker.hand_over(2, 3, 144 * hour)
   _ = tracker.hand_over(3, 4, 240 * hour)
-  _ = tracker.add(reads(1, 336) + reads(2, 120) + reads(3, 336) + reads(4, 200))
+  last_hours = [(1, 336), (2, 120), (3, 336), (4, 200)]
+  _ = tracker.add(last_hours.flat_map(((probe, last)) => cold(probe, 0, last * hour, hour)))
 
   _ = tracker.cancel_handover(3, 4, 240 * hour)
   _ = tracker.cancel_handover(2, 3, 144 * hour)
@@ -85,9 +76,9 @@ test "a hold that's announced while a handover is being corrected may not outlas
 }
 
 test "a probe whose clock runs fast completes no hold before its time" {
-  var tracker = Tracker.new(0, probes[..1], [usual]), waiting = reads(1, 336)
+  var tracker = Tracker.new(0, probes[..1], [fortnight]), waiting = cold(1, 0, 336 * hour, hour)
   expect tracker.add(take_due(edit waiting, 864_000)).events == []
-  expect waiting == reads(1, 336)[241..]
+  expect waiting == cold(1, 0, 336 * hour, hour)[241..]
   expect tracker.outlook(1) == some(:possible(1_209_600))
 
   expect tracker.add(take_due(edit waiting, 1_209_600)).events == [

@@ -2,6 +2,7 @@
 
 import ./coldhold { Tracker }
 import ./events { Event, Forecast, Withdrawal }
+import ./helpers { closed_gap, cold, open_gap, reading, rows_of }
 import ./monitor { WarmReading }
 import ./plan { Option, Probe }
 import ./roster { Handover }
@@ -15,12 +16,7 @@ fn new_tracker() -> Tracker {
   Tracker.new(0, probes, [Option { id: 1, limit: 1000, duration: 100, max_gap: 10 }])
 }
 
-// A cold reading every ten seconds from one probe.
-fn reads(probe: Int, from: Int, to: Int) -> List<Reading> {
-  List.filled_by((to - from) / 10 + 1, i => Reading { probe, at: from + i * 10, temperature: 500 })
-}
-
-fn warm(probe: Int, at: Int) -> Reading { Reading { probe, at, temperature: 3000 } }
+fn warm(probe: Int, at: Int) -> Reading { reading(probe, at, 3000) }
 
 fn over_limit(probe: Int, at: Int) -> WarmReading {
   WarmReading { option: 1, probe, at, temperature: 3000 }
@@ -30,18 +26,9 @@ fn hold(start: Int, end: Int) -> Hold { Hold { option: 1, start, met_at: start +
 
 fn forecast(outlook: Outlook) -> Event { :forecast(Forecast { option: 1, outlook }) }
 
-fn gaps_of(tracker: Tracker) -> List<(Int, Int, Int, Bool)> {
-  found = tracker.gaps(1, 120) else panic("no such option")
-  found.map(gap => (gap.probe, gap.start, gap.end, gap.is_open))
-}
-
-fn shifts_of(tracker: Tracker) -> List<(Int, Int, Int, Int)> {
-  tracker.shifts().map(shift => (shift.post, shift.probe, shift.start, shift.end))
-}
-
 test "a spare keeps the days already earned, whenever the handover is recorded" {
   var tracker = new_tracker()
-  batch = reads(1, 0, 120) + reads(3, 0, 120) + reads(2, 0, 40)
+  batch = cold(1, 0, 120) + cold(3, 0, 120) + cold(2, 0, 40)
   news: List<Event> = [:completed(hold(0, 120)), forecast(:met(100))]
   if each(true, false) {
     _ = tracker.add(batch)
@@ -52,33 +39,34 @@ test "a spare keeps the days already earned, whenever the handover is recorded" 
     expect tracker.add(batch).events == news
   }
 
-  expect gaps_of(tracker) == []
-  expect shifts_of(tracker) == [(1, 1, 0, end_of_9999), (2, 2, 0, 40), (2, 3, 41, end_of_9999)]
+  expect tracker.gaps(1, 120) == some([])
+  expect rows_of(tracker.shifts())
+    == [(1, 1, 0, end_of_9999), (2, 2, 0, 40), (2, 3, 41, end_of_9999)]
 }
 
 test "each piece of a gap is closed or filled by its own probe" {
   var tracker = new_tracker()
-  _ = tracker.add(reads(1, 0, 120) + reads(2, 0, 40) + reads(3, 51, 121))
+  _ = tracker.add(cold(1, 0, 120) + cold(2, 0, 40) + cold(3, 51, 121))
   _ = tracker.hand_over(2, 3, 45)
   expect tracker.holds(1) == some([])
-  expect gaps_of(tracker) == [(2, 41, 44, true), (3, 45, 50, true)]
+  expect tracker.gaps(1, 120) == some([open_gap(2, 41, 44), open_gap(3, 45, 50)])
 
   expect tracker.close_gaps(2, 120) == []
-  expect gaps_of(tracker) == [(2, 41, 44, false), (3, 45, 50, true)]
+  expect tracker.gaps(1, 120) == some([closed_gap(2, 41, 44), open_gap(3, 45, 50)])
   expect tracker.outlook(1) == some(:possible(100))
   expect tracker.close_gaps(3, 120) == [forecast(:possible(151))]
 
-  expect tracker.add(reads(2, 46, 46)).events == []
+  expect tracker.add(cold(2, 46, 46)).events == []
   expect tracker.holds(1) == some([]) and tracker.breaks(1) == some([])
   expect tracker.outlook(1) == some(:possible(151))
-  expect gaps_of(tracker) == [(2, 41, 44, false), (3, 45, 50, false)]
+  expect tracker.gaps(1, 120) == some([closed_gap(2, 41, 44), closed_gap(3, 45, 50)])
 
-  expect tracker.add(reads(2, 44, 44)).events == [:completed(hold(0, 120)), forecast(:met(100))]
+  expect tracker.add(cold(2, 44, 44)).events == [:completed(hold(0, 120)), forecast(:met(100))]
 }
 
 test "a removed probe's warm reading spoils its second, and the new one's spoils more" {
   var tracker = new_tracker()
-  _ = tracker.add(reads(1, 0, 200) + reads(3, 0, 200) + reads(2, 0, 40))
+  _ = tracker.add(cold(1, 0, 200) + cold(3, 0, 200) + cold(2, 0, 40))
   _ = tracker.hand_over(2, 3, 41)
   (probe, restart) = each((2, 76), (3, 80))
   expect tracker.add([warm(probe, 75)]).events == [
@@ -95,16 +83,16 @@ fn withdrawn_by(old_probe: Int, new_probe: Int, at: Int, lost: Hold) -> Event {
 
 test "a handover to a silent spare withdraws a hold, until its readings come" {
   var tracker = new_tracker()
-  expect tracker.add(reads(1, 0, 120) + reads(2, 0, 120)).events.has(:completed(hold(0, 120)))
+  expect tracker.add(cold(1, 0, 120) + cold(2, 0, 120)).events.has(:completed(hold(0, 120)))
   expect tracker.hand_over(2, 3, 50)
     == [withdrawn_by(2, 3, 50, hold(0, 120)), forecast(:possible(100))]
-  expect gaps_of(tracker) == [(2, 41, 49, true), (3, 50, 120, true)]
-  expect tracker.add(reads(3, 50, 120)).events == [:completed(hold(0, 120)), forecast(:met(100))]
+  expect tracker.gaps(1, 120) == some([open_gap(2, 41, 49), open_gap(3, 50, 120)])
+  expect tracker.add(cold(3, 50, 120)).events == [:completed(hold(0, 120)), forecast(:met(100))]
 }
 
 test "a handover can make an impossible option possible" {
   var tracker = new_tracker()
-  _ = tracker.add(reads(1, 0, 40) + reads(2, 0, 40))
+  _ = tracker.add(cold(1, 0, 40) + cold(2, 0, 40))
   _ = tracker.close_gaps(2, end_of_9999)
   expect tracker.outlook(1) == some(:impossible)
   expect tracker.hand_over(2, 3, 41) == [forecast(:possible(100))]
@@ -124,7 +112,7 @@ test "a bad handover is refused, and a repeat never is" {
 
   _ = tracker.hand_over(1, 2, 60)
   expect tracker.hand_over(2, 3, 41) == []
-  expect shifts_of(tracker)
+  expect rows_of(tracker.shifts())
     == [(1, 1, 0, 59), (1, 2, 60, end_of_9999), (2, 2, 0, 40), (2, 3, 41, end_of_9999)]
 }
 
@@ -134,19 +122,19 @@ test "a handover at the start changes which probe was loaded warm" {
   expect tracker.breaks(1) == some([over_limit(3, 0)])
   expect tracker.hand_over(2, 3, 0) == [:broken(over_limit(2, 0))]
   expect tracker.breaks(1) == some([over_limit(2, 0)])
-  expect shifts_of(tracker) == [(1, 1, 0, end_of_9999), (2, 3, 0, end_of_9999)]
+  expect rows_of(tracker.shifts()) == [(1, 1, 0, end_of_9999), (2, 3, 0, end_of_9999)]
 }
 
 test "a handover can merge a hold into an earlier one, and cut it short as well" {
   var tracker = new_tracker()
-  _ = tracker.add(reads(1, 0, 200) + reads(2, 0, 20) + reads(2, 50, 200) + reads(3, 30, 170))
+  _ = tracker.add(cold(1, 0, 200) + cold(2, 0, 20) + cold(2, 50, 200) + cold(3, 30, 170))
   expect tracker.hand_over(2, 3, 21)
     == [:merged(hold(50, 170)), :completed(hold(0, 170)), forecast(:met(100))]
 }
 
 test "a withdrawal names the handover, even if that gave the post a warm reading" {
   var tracker = new_tracker()
-  _ = tracker.add(reads(1, 0, 100) + reads(2, 0, 100) + [warm(3, 101)])
+  _ = tracker.add(cold(1, 0, 100) + cold(2, 0, 100) + [warm(3, 101)])
   expect tracker.hand_over(2, 3, 95)
     == [withdrawn_by(2, 3, 95, hold(0, 100)), forecast(:possible(100))]
 }
@@ -159,13 +147,13 @@ test "a post's readings each have their own probe's offset" {
   ]
   var tracker = Tracker.new(0, probes, [Option { id: 1, limit: 1000, duration: 100, max_gap: 10 }])
   _ = tracker.hand_over(1, 2, 41)
-  _ = tracker.add(reads(1, 0, 40) + reads(2, 50, 100))
+  _ = tracker.add(cold(1, 0, 40) + cold(2, 50, 100))
   expect tracker.holds(1) == some(holds)
 }
 
 test "a handover that was entered for too late a time is cancelled, and the right one accepted" {
   var tracker = new_tracker()
-  _ = tracker.add(reads(1, 0, 200) + reads(3, 0, 200) + reads(2, 0, 40))
+  _ = tracker.add(cold(1, 0, 200) + cold(3, 0, 200) + cold(2, 0, 40))
   expect tracker.hand_over(2, 3, 71).has(:completed(hold(80, 200)))
   expect tracker.hand_over(2, 3, 41) fails :out_of_order
 
@@ -175,19 +163,19 @@ test "a handover that was entered for too late a time is cancelled, and the righ
     forecast(:possible(100)),
   ]
 
-  expect gaps_of(tracker) == [(2, 41, 120, true)]
+  expect tracker.gaps(1, 120) == some([open_gap(2, 41, 120)])
   expect tracker.hand_over(2, 3, 41) == [:completed(hold(0, 200)), forecast(:met(100))]
 }
 
 test "a cancellation can merge a hold into an earlier one" {
   var tracker = new_tracker()
-  _ = tracker.add(reads(1, 0, 200) + reads(2, 0, 200) + reads(3, 80, 200))
+  _ = tracker.add(cold(1, 0, 200) + cold(2, 0, 200) + cold(3, 80, 200))
   _ = tracker.hand_over(2, 3, 50)
   expect tracker.holds(1) == some([hold(80, 200)])
   expect tracker.cancel_handover(2, 3, 50)
     == [:merged(hold(80, 200)), :completed(hold(0, 200)), forecast(:met(100))]
-  expect gaps_of(tracker) == []
-  expect shifts_of(tracker) == [(1, 1, 0, end_of_9999), (2, 2, 0, end_of_9999)]
+  expect tracker.gaps(1, 120) == some([])
+  expect rows_of(tracker.shifts()) == [(1, 1, 0, end_of_9999), (2, 2, 0, end_of_9999)]
 }
 
 test "only a handover on record is cancelled, and it may be recorded again" {
@@ -200,7 +188,8 @@ test "only a handover on record is cancelled, and it may be recorded again" {
   expect tracker.cancel_handover(2, 3, 1000) fails :not_recorded
 
   _ = tracker.hand_over(2, 3, 1000)
-  expect shifts_of(tracker) == [(1, 1, 0, end_of_9999), (2, 2, 0, 999), (2, 3, 1000, end_of_9999)]
+  expect rows_of(tracker.shifts())
+    == [(1, 1, 0, end_of_9999), (2, 2, 0, 999), (2, 3, 1000, end_of_9999)]
 }
 
 test "a later handover between other probes outlasts a cancellation" {
@@ -208,17 +197,18 @@ test "a later handover between other probes outlasts a cancellation" {
   _ = tracker.hand_over(2, 3, 41)
   _ = tracker.hand_over(1, 4, 60)
   expect tracker.cancel_handover(2, 3, 41) == []
-  expect shifts_of(tracker) == [(1, 1, 0, 59), (1, 4, 60, end_of_9999), (2, 2, 0, end_of_9999)]
+  expect rows_of(tracker.shifts())
+    == [(1, 1, 0, 59), (1, 4, 60, end_of_9999), (2, 2, 0, end_of_9999)]
 }
 
 test "a cancellation puts the post back under the old probe's closings" {
   var tracker = new_tracker()
-  _ = tracker.add(reads(1, 0, 40) + reads(2, 0, 40))
+  _ = tracker.add(cold(1, 0, 40) + cold(2, 0, 40))
   _ = tracker.hand_over(2, 3, 41)
   _ = tracker.close_gaps(2, end_of_9999)
   expect tracker.outlook(1) == some(:possible(100))
   expect tracker.cancel_handover(2, 3, 41) == [forecast(:impossible)]
-  expect gaps_of(tracker) == [(1, 41, 120, true), (2, 41, 120, false)]
+  expect tracker.gaps(1, 120) == some([open_gap(1, 41, 120), closed_gap(2, 41, 120)])
 }
 
 test "a break that a cancellation reveals is announced, and none is announced twice" {
@@ -234,14 +224,14 @@ test "a break that a cancellation reveals is announced, and none is announced tw
 
 test "a cancellation never leaves one probe to vouch for two posts" {
   var tracker = new_tracker()
-  _ = tracker.add(reads(1, 0, 50) + reads(2, 0, 200))
+  _ = tracker.add(cold(1, 0, 50) + cold(2, 0, 200))
   _ = tracker.hand_over(2, 3, 41)
   _ = tracker.hand_over(1, 2, 60)
-  shifts = shifts_of(tracker)
+  shifts = rows_of(tracker.shifts())
   expect tracker.cancel_handover(2, 3, 41) fails :out_of_order
-  expect shifts_of(tracker) == shifts and tracker.holds(1) == some([])
+  expect rows_of(tracker.shifts()) == shifts and tracker.holds(1) == some([])
 
   _ = tracker.cancel_handover(1, 2, 60)
   _ = tracker.cancel_handover(2, 3, 41)
-  expect shifts_of(tracker) == [(1, 1, 0, end_of_9999), (2, 2, 0, end_of_9999)]
+  expect rows_of(tracker.shifts()) == [(1, 1, 0, end_of_9999), (2, 2, 0, end_of_9999)]
 }

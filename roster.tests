@@ -1,3 +1,5 @@
+import ./helpers { rows_of }
+
 // Probes 7 and 5 are required, and 6 and 4 are spares.
 fn new_roster() -> Roster {
   Roster.new(100, [7, 6, 5, 4].map(id => Probe { id, offset: 0, is_required: id % 2 == 1 }))
@@ -7,19 +9,15 @@ fn handover(old_probe: Int, new_probe: Int, at: Int) -> Handover {
   Handover { old_probe, new_probe, at }
 }
 
-fn Roster.rows(self) -> List<(Int, Int, Int, Int)> {
-  @shifts().map(shift => (shift.post, shift.probe, shift.start, shift.end))
-}
-
 test "each required probe begins with a post" {
-  expect new_roster().rows() == [(7, 7, 100, latest_time), (5, 5, 100, latest_time)]
+  expect rows_of(new_roster().shifts()) == [(7, 7, 100, latest_time), (5, 5, 100, latest_time)]
 }
 
 test "a probe that has handed over may take any post later" {
   roster =
     new_roster().after(handover(5, 4, 200)).after(handover(7, 5, 201)).after(handover(4, 7, 300))
 
-  expect roster.rows() == [
+  expect rows_of(roster.shifts()) == [
     (7, 7, 100, 200),
     (7, 5, 201, latest_time),
     (5, 5, 100, 199),
@@ -29,14 +27,15 @@ test "a probe that has handed over may take any post later" {
 }
 
 test "a handover may be at the very first or last second, and leaves no empty shift" {
-  expect new_roster().after(handover(7, 6, 100)).after(handover(5, 4, latest_time)).rows()
+  roster = new_roster().after(handover(7, 6, 100)).after(handover(5, 4, latest_time))
+  expect rows_of(roster.shifts())
     == [(7, 6, 100, latest_time), (5, 5, 100, latest_time - 1), (5, 4, latest_time, latest_time)]
 }
 
 test "handovers that share no probe may be recorded in either order" {
   (late, early) = (handover(7, 6, 300), handover(5, 4, 200))
-  expect new_roster().after(late).after(early).rows()
-    == new_roster().after(early).after(late).rows()
+  expect new_roster().after(late).after(early).shifts()
+    == new_roster().after(early).after(late).shifts()
 }
 
 test "a handover is refused for the first reason that applies" {

@@ -1,3 +1,5 @@
+import ./helpers { open_gap }
+
 const terms = Option { id: 1, limit: 1000, duration: 20, max_gap: 10 }
 
 // Probes 2 and 3 are required, and probe 3 hands over to 1 at second 25.
@@ -77,30 +79,27 @@ test "a spell goes on for as long as a gap may be, whether or not its probe hold
   expect breaks_among(1, [24, 55]) == [24, 55]
 }
 
-fn Shipment.silences(self, now: Int) -> List<(Int, Int, Int)> {
-  @gaps(0, now).map(gap => (gap.probe, gap.start, gap.end))
-}
-
 test "a gap that crosses a handover comes in pieces, however short" {
   var shipment = new_shipment()
   shipment.hear(2, [5, 15, 25, 35], 0)
   shipment.hear(3, [5, 15], 0)
-  expect shipment.silences(25) == []
-  expect shipment.silences(26) == [(3, 16, 24), (1, 25, 26)]
+  expect shipment.gaps(0, 25) == []
+  expect shipment.gaps(0, 26) == [open_gap(3, 16, 24), open_gap(1, 25, 26)]
 
   shipment.hear(1, [26], 0)
-  expect shipment.silences(30) == [(3, 16, 24), (1, 25, 25)]
+  expect shipment.gaps(0, 30) == [open_gap(3, 16, 24), open_gap(1, 25, 25)]
 }
 
 test "pieces that start together come in the order of their probes, and not of their posts" {
   var shipment = new_shipment()
   shipment.hear(2, [4, 14, 24], 0)
   shipment.hear(3, [4, 14, 24], 0)
-  expect shipment.silences(40) == [(1, 25, 40), (2, 25, 40)]
+  expect shipment.gaps(0, 40) == [open_gap(1, 25, 40), open_gap(2, 25, 40)]
 }
 
 test "the last gap runs up to now, even after the year 9999" {
   now = each(latest_time, latest_time + 1, Int.max_value())
-  expect new_shipment().silences(now) == [(2, 0, now), (3, 0, 24), (1, 25, now)]
-  expect new_shipment().silences(Int.min_value()) == []
+  expect new_shipment().gaps(0, now)
+    == [open_gap(2, 0, now), open_gap(3, 0, 24), open_gap(1, 25, now)]
+  expect new_shipment().gaps(0, Int.min_value()) == []
 }

@@ -3,8 +3,9 @@
 import random
 
 import ./coldhold { Tracker, Update }
-import ./daemon { Journal, hold_news, take_due }
+import ./daemon { Journal, take_due }
 import ./events { Event, Forecast, Withdrawal }
+import ./helpers { hold_news }
 import ./model { Model }
 import ./plan { Option, Probe }
 import ./roster { Handover }

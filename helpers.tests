@@ -1,0 +1,53 @@
+// What the handwritten tests have in common.
+
+import ./events { Event, Withdrawal }
+import ./monitor { Gap }
+import ./plan { Option, Probe }
+import ./roster { Shift }
+import ./shipment { Reading }
+
+pub const hour = 3600
+
+// A probe and an option such as a real shipment has.
+pub const pulp = Probe { id: 1, offset: 0, is_required: true }
+pub const fortnight = Option { id: 1, limit: 1110, duration: 1_209_600, max_gap: hour }
+
+pub fn reading(probe: Int, at: Int, temperature: i32) -> Reading {
+  Reading { probe, at, temperature }
+}
+
+// A cold reading from one probe every `spacing` seconds, with both ends included.
+pub fn cold(probe: Int, from: Int, to: Int, spacing: Int = 10) -> List<Reading> {
+  List.filled_by((to - from) / spacing + 1, i => reading(probe, from + i * spacing, 500))
+}
+
+// The same from probes 1 and 2.
+pub fn both_cold(from: Int, to: Int, spacing: Int = 10) -> List<Reading> {
+  cold(1, from, to, spacing) + cold(2, from, to, spacing)
+}
+
+pub fn open_gap(probe: Int, start: Int, end: Int) -> Gap {
+  Gap { probe, start, end, is_open: true }
+}
+
+pub fn closed_gap(probe: Int, start: Int, end: Int) -> Gap {
+  Gap { probe, start, end, is_open: false }
+}
+
+// Each shift's post, probe, start and end.
+pub fn rows_of(shifts: [Shift]) -> List<(Int, Int, Int, Int)> {
+  shifts.map(shift => (shift.post, shift.probe, shift.start, shift.end))
+}
+
+// The events that complete, withdraw or merge a hold.
+pub fn hold_news(events: [Event]) -> List<Event> {
+  events.filter(event => event is :completed(_) | :withdrawn(_) | :merged(_))
+}
+
+pub fn option_of(event: Event) -> Int {
+  match event {
+    :completed(hold) | :merged(hold) | :withdrawn(Withdrawal { hold, .. }) => hold.option
+    :broken(warm) => warm.option
+    :forecast(forecast) => forecast.option
+  }
+}
