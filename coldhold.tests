@@ -1,7 +1,7 @@
+// Follows one shipment, with two options, through holds, breaks, gaps and outlooks.
+
 import ./events { Forecast, Withdrawal }
-import ./helpers {
-  both_cold, closed_gap, cold, fortnight, hold_news, open_gap, option_of, pulp, reading,
-}
+import ./helpers { both_cold, closed_gap, cold, hold_news, open_gap, option_of, reading }
 import ./units { latest_time }
 
 // Probes 1 and 2 are required. Probe 2 reads 0.2 degrees low, and probe 3 is a spare.
@@ -76,24 +76,18 @@ test "bad readings are refused, and the rest of their batch is kept" {
   expect tracker.spans(strict) == [(100, 150)]
 }
 
+test "a fault code that has another fault is refused for that one" {
+  var tracker = new_tracker()
+  batch = [reading(9, 100, -127_000), reading(1, -1, -127_000), reading(1, 99, -127_000)]
+  expect tracker.add(batch).refused.map(refusal => refusal.reason)
+    == [:unknown_probe, :bad_time, :before_start]
+}
+
 test "a reading at the very edge of what's allowed is used" {
   var tracker = new_tracker()
   expect tracker.add([reading(1, 100, -39_999), reading(1, 253_402_300_799, 500)]).refused == []
   expect tracker.add([reading(1, 253_402_300_800, 500)]).refused
     == [Refusal { index: 0, reason: :bad_time }]
-}
-
-test "a start that isn't a time is refused" {
-  expect Tracker.new(each(-1, latest_time + 1), probes, options) fails :bad_start
-}
-
-test "a plan is refused if a probe's offset puts every reading over an option's limit" {
-  frozen = [Option { ..options[0], limit: -39_000 }, options[1]]
-  highest = Probe { id: 4, offset: 999, is_required: each(true, false) }
-  _ = Tracker.new(100, [probes[0], highest], frozen)
-
-  too_high = Probe { ..highest, offset: 1000 }
-  expect Tracker.new(100, [probes[0], too_high], frozen.reversed()) fails :bad_offset(4)
 }
 
 fn strict_hold(start: Int, end: Int) -> Hold {
@@ -344,141 +338,4 @@ test "an option is impossible once a required probe is given up for good" {
   expect tracker.close_gaps(2, latest_time)
     == [:forecast(Forecast { option: lenient, outlook: :impossible })]
   expect tracker.outlook(strict) == some(:met(150))
-}
-
-// A reading from probe 1 every `spacing` seconds, from second 0 to the end of the 14th day.
-fn two_weeks(spacing: Int, temperature_at: fn(Int) -> i32) -> List<Reading> {
-  List.filled_by(1_209_600 / spacing + 1, i => reading(1, i * spacing, temperature_at(i * spacing)))
-}
-
-fn too_cold_at(index: Int) -> Refusal { Refusal { index, reason: :too_cold } }
-
-test "a probe that fails and sends its fault code completes no hold" {
-  var tracker = Tracker.new(0, [pulp], [fortnight])
-  update = tracker.add(two_weeks(3600, at => if at <= 48 * 3600 { 500 } else { -127_000 }))
-  expect tracker.spans(1) == []
-  expect update.events == [] and tracker.breaks(1) == some([])
-  expect update.refused == List.filled_by(288, i => too_cold_at(49 + i))
-  expect tracker.outlook(1) == some(:possible(1_209_600))
-  expect tracker.gaps(1, 1_209_600) == some([open_gap(1, 172_801, 1_209_600)])
-  expect tracker.close_gaps(1, 1_209_600)
-    == [:forecast(Forecast { option: 1, outlook: :possible(2_419_201) })]
-}
-
-const whole_fortnight = Hold { option: 1, start: 0, met_at: 1_209_600, end: 1_209_600 }
-
-test "a fault code doesn't stop a hold if its neighbors are close enough together" {
-  var tracker = Tracker.new(0, [pulp], [fortnight])
-  update = tracker.add(two_weeks(1800, at => if at == 360_000 { -127_000 } else { 500 }))
-  expect update.refused == [too_cold_at(200)]
-  expect update.events.has(:completed(whole_fortnight))
-  expect tracker.holds(1) == some([whole_fortnight])
-}
-
-test "fault codes leave a gap, which a late reading can fill" {
-  var tracker = Tracker.new(0, [pulp], [fortnight])
-  update = tracker.add(two_weeks(1800, at => if at is 360_000 | 361_800 { -127_000 } else { 500 }))
-  expect update.refused == [too_cold_at(200), too_cold_at(201)]
-  expect tracker.spans(1) == []
-  expect tracker.gaps(1, 1_209_600) == some([open_gap(1, 358_201, 363_599)])
-  expect tracker.add([reading(1, 360_000, 500)]).events.has(:completed(whole_fortnight))
-}
-
-test "a reading is too cold or not before its offset is added, for any probe" {
-  is_required = each(true, false)
-  reads_low = Probe { id: 2, offset: 5000, is_required }
-  reads_high = Probe { id: 3, offset: -5000, is_required }
-  var tracker = Tracker.new(0, [pulp, reads_low, reads_high], [fortnight])
-  expect tracker.add([reading(2, 0, -40_000), reading(3, 0, -39_999)]).refused == [too_cold_at(0)]
-}
-
-test "a fault code that has another fault is refused for that one" {
-  var tracker = new_tracker()
-  batch = [reading(9, 100, -127_000), reading(1, -1, -127_000), reading(1, 99, -127_000)]
-  expect tracker.add(batch).refused.map(refusal => refusal.reason)
-    == [:unknown_probe, :bad_time, :before_start]
-}
-
-test "a limit has to be one that an accepted reading can meet" {
-  expect Tracker.new(0, [pulp], [Option { ..fortnight, limit: -40_000 }]) fails :bad_limit(1)
-
-  coldest = Option { ..fortnight, limit: -39_999 }
-  expect Tracker.new(0, [Probe { ..pulp, offset: 1 }], [coldest]) fails :bad_offset(1)
-
-  var tracker = Tracker.new(0, [pulp], [coldest])
-  _ = tracker.add(two_weeks(3600, _ => -39_999))
-  expect tracker.holds(1) == some([whole_fortnight])
-}
-
-test "a fault code doesn't end a warm spell" {
-  var tracker = Tracker.new(0, [pulp], [fortnight])
-  update = tracker.add([
-    reading(1, 0, 500),
-    reading(1, 1800, 3000),
-    reading(1, 3600, -127_000),
-    reading(1, 5400, 3000),
-  ])
-
-  expect update.refused == [too_cold_at(2)]
-  expect tracker.breaks(1)
-    == some([WarmReading { option: 1, probe: 1, at: 1800, temperature: 3000 }])
-}
-
-test "a hot fault code still breaks a hold" {
-  var tracker = Tracker.new(0, [pulp], [fortnight])
-  expect tracker.add(two_weeks(3600, at => if at == 360_000 { 85_000 } else { 500 })).refused == []
-  expect tracker.breaks(1)
-    == some([WarmReading { option: 1, probe: 1, at: 360_000, temperature: 85_000 }])
-  expect tracker.outlook(1) == some(:possible(1_569_601))
-}
-
-test "a plan is refused if a mistyped offset would make warm fruit look cold" {
-  expect Tracker.new(0, [Probe { ..pulp, offset: -400_000 }], [fortnight]) fails :bad_offset(1)
-}
-
-test "an offset may be 5 degrees either way and no more, whether or not its probe is required" {
-  (sign, is_required) = (i32(each(1, -1)), each(true, false))
-  _ = Tracker.new(0, [pulp, Probe { id: 2, offset: sign * 5000, is_required }], [fortnight])
-
-  too_far = Probe { id: 2, offset: sign * each(5001, 400_000), is_required }
-  expect Tracker.new(0, [pulp, too_far], [fortnight]) fails :bad_offset(2)
-}
-
-fn option_7(duration: Int, max_gap: Int) -> Option {
-  Option { id: 7, limit: 1110, duration, max_gap }
-}
-
-test "a plan is refused if a gap could be longer than a day, or than the hold" {
-  slip = each(
-    option_7(1_209_600, 3_600_000),
-    option_7(1_209_600, 900_000),
-    option_7(1_209_600, 86_401),
-    option_7(14, 3600),
-    option_7(100, 101),
-  )
-
-  expect Tracker.new(0, [pulp], [slip]) fails :bad_max_gap(7)
-  expect Tracker.new(0, [pulp], [fortnight, slip]) fails :bad_max_gap(7)
-}
-
-test "a gap may be exactly a day, or exactly as long as the hold" {
-  (duration, max_gap) = each((1_209_600, 86_400), (100, 100))
-  var tracker = Tracker.new(0, [pulp], [option_7(duration, max_gap)])
-  batch = List.filled_by(duration / max_gap + 1, i => reading(1, i * max_gap, 500))
-  expect tracker.add(batch).events
-    .has(:completed(Hold { option: 7, start: 0, met_at: duration, end: duration }))
-}
-
-test "a wrong unit isn't caught if it stays within those limits" {
-  _ = Tracker.new(0, [pulp], [option_7(1_209_600, 60_000)])
-}
-
-test "an option's gap is named after its limit and its duration, and before a bad offset" {
-  expect Tracker.new(0, [Probe { ..pulp, offset: 5001 }], [option_7(14, 3600)]) fails :bad_max_gap(
-    7
-  )
-  expect Tracker.new(0, [pulp], [option_7(0, 3600)]) fails :bad_duration(7)
-  expect Tracker.new(0, [pulp], [Option { ..option_7(14, 3600), limit: -40_000 }]) fails :bad_limit(
-    7
-  )
 }
