@@ -1,19 +1,21 @@
 // Follows shipments in which a spare takes over from a required probe.
 
 import ./coldhold { Tracker }
-import ./events { Event, Forecast, Withdrawal }
-import ./helpers { closed_gap, cold, open_gap, reading, rows_of }
+import ./events { Event, Withdrawal }
+import ./helpers {
+  closed_gap, cold, forecast, open_gap, reading, rows_of, short_hold, short_option,
+}
 import ./monitor { WarmReading }
-import ./plan { Option, Probe }
+import ./plan { Probe }
 import ./roster { Handover }
-import ./shipment { Hold, Outlook, Reading }
+import ./shipment { Hold, Reading }
 
 const end_of_9999 = 253_402_300_799
 
 // Probes 1 and 2 are required, and 3 and 4 aren't.
 fn new_tracker() -> Tracker {
   probes = [1, 2, 3, 4].map(id => Probe { id, offset: 0, is_required: id <= 2 })
-  Tracker.new(0, probes, [Option { id: 1, limit: 1000, duration: 100, max_gap: 10 }])
+  Tracker.new(0, probes, [short_option])
 }
 
 fn warm(probe: Int, at: Int) -> Reading { reading(probe, at, 3000) }
@@ -22,14 +24,10 @@ fn over_limit(probe: Int, at: Int) -> WarmReading {
   WarmReading { option: 1, probe, at, temperature: 3000 }
 }
 
-fn hold(start: Int, end: Int) -> Hold { Hold { option: 1, start, met_at: start + 100, end } }
-
-fn forecast(outlook: Outlook) -> Event { :forecast(Forecast { option: 1, outlook }) }
-
 test "a spare keeps the days already earned, whenever the handover is recorded" {
   var tracker = new_tracker()
   batch = cold(1, 0, 120) + cold(3, 0, 120) + cold(2, 0, 40)
-  news: List<Event> = [:completed(hold(0, 120)), forecast(:met(100))]
+  news: List<Event> = [:completed(short_hold(0, 120)), forecast(:met(100))]
   if each(true, false) {
     _ = tracker.add(batch)
     expect tracker.holds(1) == some([])
@@ -61,7 +59,8 @@ test "each piece of a gap is closed or filled by its own probe" {
   expect tracker.outlook(1) == some(:possible(151))
   expect tracker.gaps(1, 120) == some([closed_gap(2, 41, 44), closed_gap(3, 45, 50)])
 
-  expect tracker.add(cold(2, 44, 44)).events == [:completed(hold(0, 120)), forecast(:met(100))]
+  expect tracker.add(cold(2, 44, 44)).events
+    == [:completed(short_hold(0, 120)), forecast(:met(100))]
 }
 
 test "a removed probe's warm reading spoils its second, and the new one's spoils more" {
@@ -71,8 +70,8 @@ test "a removed probe's warm reading spoils its second, and the new one's spoils
   (probe, restart) = each((2, 76), (3, 80))
   expect tracker.add([warm(probe, 75)]).events == [
     :broken(over_limit(probe, 75)),
-    :withdrawn(Withdrawal { hold: hold(0, 200), cause: :reading(over_limit(probe, 75)) }),
-    :completed(hold(restart, 200)),
+    :withdrawn(Withdrawal { hold: short_hold(0, 200), cause: :reading(over_limit(probe, 75)) }),
+    :completed(short_hold(restart, 200)),
     forecast(:met(restart + 100)),
   ]
 }
@@ -83,11 +82,12 @@ fn withdrawn_by(old_probe: Int, new_probe: Int, at: Int, lost: Hold) -> Event {
 
 test "a handover to a silent spare withdraws a hold, until its readings come" {
   var tracker = new_tracker()
-  expect tracker.add(cold(1, 0, 120) + cold(2, 0, 120)).events.has(:completed(hold(0, 120)))
+  expect tracker.add(cold(1, 0, 120) + cold(2, 0, 120)).events.has(:completed(short_hold(0, 120)))
   expect tracker.hand_over(2, 3, 50)
-    == [withdrawn_by(2, 3, 50, hold(0, 120)), forecast(:possible(100))]
+    == [withdrawn_by(2, 3, 50, short_hold(0, 120)), forecast(:possible(100))]
   expect tracker.gaps(1, 120) == some([open_gap(2, 41, 49), open_gap(3, 50, 120)])
-  expect tracker.add(cold(3, 50, 120)).events == [:completed(hold(0, 120)), forecast(:met(100))]
+  expect tracker.add(cold(3, 50, 120)).events
+    == [:completed(short_hold(0, 120)), forecast(:met(100))]
 }
 
 test "a handover can make an impossible option possible" {
@@ -129,23 +129,23 @@ test "a handover can merge a hold into an earlier one, and cut it short as well"
   var tracker = new_tracker()
   _ = tracker.add(cold(1, 0, 200) + cold(2, 0, 20) + cold(2, 50, 200) + cold(3, 30, 170))
   expect tracker.hand_over(2, 3, 21)
-    == [:merged(hold(50, 170)), :completed(hold(0, 170)), forecast(:met(100))]
+    == [:merged(short_hold(50, 170)), :completed(short_hold(0, 170)), forecast(:met(100))]
 }
 
 test "a withdrawal names the handover, even if that gave the post a warm reading" {
   var tracker = new_tracker()
   _ = tracker.add(cold(1, 0, 100) + cold(2, 0, 100) + [warm(3, 101)])
   expect tracker.hand_over(2, 3, 95)
-    == [withdrawn_by(2, 3, 95, hold(0, 100)), forecast(:possible(100))]
+    == [withdrawn_by(2, 3, 95, short_hold(0, 100)), forecast(:possible(100))]
 }
 
 test "a post's readings each have their own probe's offset" {
-  (offset, holds): (i32, List<Hold>) = each((500, [hold(0, 100)]), (501, []))
+  (offset, holds): (i32, List<Hold>) = each((500, [short_hold(0, 100)]), (501, []))
   probes = [
     Probe { id: 1, offset: 0, is_required: true },
     Probe { id: 2, offset, is_required: false },
   ]
-  var tracker = Tracker.new(0, probes, [Option { id: 1, limit: 1000, duration: 100, max_gap: 10 }])
+  var tracker = Tracker.new(0, probes, [short_option])
   _ = tracker.hand_over(1, 2, 41)
   _ = tracker.add(cold(1, 0, 40) + cold(2, 50, 100))
   expect tracker.holds(1) == some(holds)
@@ -154,26 +154,26 @@ test "a post's readings each have their own probe's offset" {
 test "a handover that was entered for too late a time is cancelled, and the right one accepted" {
   var tracker = new_tracker()
   _ = tracker.add(cold(1, 0, 200) + cold(3, 0, 200) + cold(2, 0, 40))
-  expect tracker.hand_over(2, 3, 71).has(:completed(hold(80, 200)))
+  expect tracker.hand_over(2, 3, 71).has(:completed(short_hold(80, 200)))
   expect tracker.hand_over(2, 3, 41) fails :out_of_order
 
   mistake = Handover { old_probe: 2, new_probe: 3, at: 71 }
   expect tracker.cancel_handover(2, 3, 71) == [
-    :withdrawn(Withdrawal { hold: hold(80, 200), cause: :cancellation(mistake) }),
+    :withdrawn(Withdrawal { hold: short_hold(80, 200), cause: :cancellation(mistake) }),
     forecast(:possible(100)),
   ]
 
   expect tracker.gaps(1, 120) == some([open_gap(2, 41, 120)])
-  expect tracker.hand_over(2, 3, 41) == [:completed(hold(0, 200)), forecast(:met(100))]
+  expect tracker.hand_over(2, 3, 41) == [:completed(short_hold(0, 200)), forecast(:met(100))]
 }
 
 test "a cancellation can merge a hold into an earlier one" {
   var tracker = new_tracker()
   _ = tracker.add(cold(1, 0, 200) + cold(2, 0, 200) + cold(3, 80, 200))
   _ = tracker.hand_over(2, 3, 50)
-  expect tracker.holds(1) == some([hold(80, 200)])
+  expect tracker.holds(1) == some([short_hold(80, 200)])
   expect tracker.cancel_handover(2, 3, 50)
-    == [:merged(hold(80, 200)), :completed(hold(0, 200)), forecast(:met(100))]
+    == [:merged(short_hold(80, 200)), :completed(short_hold(0, 200)), forecast(:met(100))]
   expect tracker.gaps(1, 120) == some([])
   expect rows_of(tracker.shifts()) == [(1, 1, 0, end_of_9999), (2, 2, 0, end_of_9999)]
 }

@@ -1,16 +1,26 @@
 // What the handwritten tests have in common.
 
-import ./events { Event, Withdrawal }
+import ./events { Event, Forecast, Withdrawal }
 import ./monitor { Gap }
 import ./plan { Option, Probe }
 import ./roster { Shift }
-import ./shipment { Reading }
+import ./shipment { Hold, Outlook, Reading }
 
 pub const hour = 3600
 
 // A probe and an option such as a real shipment has.
 pub const pulp = Probe { id: 1, offset: 0, is_required: true }
 pub const fortnight = Option { id: 1, limit: 1110, duration: 1_209_600, max_gap: hour }
+
+// An option with numbers that are easy to follow by hand.
+pub const short_option = Option { id: 1, limit: 1000, duration: 100, max_gap: 10 }
+
+pub fn short_hold(start: Int, end: Int) -> Hold {
+  Hold { option: 1, start, met_at: start + 100, end }
+}
+
+// A forecast for option 1.
+pub fn forecast(outlook: Outlook) -> Event { :forecast(Forecast { option: 1, outlook }) }
 
 pub fn reading(probe: Int, at: Int, temperature: i32) -> Reading {
   Reading { probe, at, temperature }
@@ -48,6 +58,6 @@ pub fn option_of(event: Event) -> Int {
   match event {
     :completed(hold) | :merged(hold) | :withdrawn(Withdrawal { hold, .. }) => hold.option
     :broken(warm) => warm.option
-    :forecast(forecast) => forecast.option
+    :forecast(Forecast { option, .. }) => option
   }
 }

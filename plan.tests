@@ -84,6 +84,18 @@ test "a plan is refused if a probe's offset puts every reading over an option's 
   expect refusal_of([pulp, Probe { ..highest, offset: 1000 }], frozen.reversed()) == :bad_offset(4)
 }
 
+test "a plan with many faults is refused for each in turn, as they're mended" {
+  spare = Probe { id: 1, offset: 5001, is_required: false }
+  required = Probe { ..spare, is_required: true }
+  frozen = Option { id: 7, limit: -40_000, duration: 100, max_gap: 10 }
+  expect refusal_of([spare, spare], [], starts_at: -1) == :bad_start
+  expect refusal_of([spare, spare], []) == :no_required_probe
+  expect refusal_of([required, required], []) == :repeated_probe(1)
+  expect refusal_of([required], []) == :no_options
+  expect refusal_of([required], [frozen, frozen]) == :repeated_option(7)
+  expect refusal_of([required], [frozen]) == :bad_limit(7)
+}
+
 test "an option's gap is named after its limit and its duration, and before a bad offset" {
   slip = Option { ..terms, duration: 14 }
   expect refusal_of([Probe { ..pulp, offset: 5001 }], [slip]) == :bad_max_gap(7)
