@@ -194,14 +194,16 @@ pub fn Model.breaks(self, option: Option) -> List<WarmReading> {
     probe = @probe(warm.probe)
     earlier = copy @timeline(probe)[..warm.at]
     previous = earlier.find_last_where(each => each is not none)
-    var is_required = true
+
+    // Whether the probe has held a post at every second since the start.
+    var has_been_on_duty = true
     for time in @starts_at..=warm.at {
-      if not holders.any(post => post[time] == probe.id) { is_required = false }
+      if not holders.any(post => post[time] == probe.id) { has_been_on_duty = false }
     }
 
     match previous {
       some(last) => not is_warm(earlier[last], option) or warm.at > last + option.max_gap
-      none => not is_required or warm.at > @starts_at + option.max_gap
+      none => not has_been_on_duty or warm.at > @starts_at + option.max_gap
     }
   })
 }
