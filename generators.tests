@@ -6,19 +6,29 @@ import ./plan { Option, Probe }
 import ./roster { Handover }
 import ./shipment { Reading }
 
-// What someone types in.
-pub type Entry = record(Handover) | cancel(Handover)
+// A call that changes a tracker.
+pub type Call = add(List<Reading>) | close(Int, Int) | record(Handover) | cancel(Handover)
 
-pub data Call { batch: List<Reading>, closing: (Int, Int)? = none, entries: List<Entry> = [] }
+// A batch, then perhaps a probe's closing, and then the handovers and cancellations that someone
+// types in.
+pub data Round { batch: List<Reading>, closing: (Int, Int)? = none, entries: List<Call> = [] }
 
-// A plan, and the calls that the daemon makes. No reading, closing or handover is later than `now`.
+pub fn Round.closings(self) -> List<Call> {
+  if @closing is some((probe, through)) { [:close(probe, through)] } else { [] }
+}
+
+pub fn Round.calls(self) -> List<Call> { [Call.add(@batch)] + @closings() + @entries }
+
+// A plan, and what the daemon sends. No reading, closing or handover is later than `now`.
 pub data Voyage {
   starts_at: Int,
   probes: List<Probe>,
   options: List<Option>,
-  calls: List<Call>,
+  rounds: List<Round>,
   now: Int,
 }
+
+pub fn Voyage.calls(self) -> List<Call> { @rounds.flat_map(round => round.calls()) }
 
 type Start = Int where 0 <= it <= 4
 type Offset = i32 where -1 <= it <= 1
@@ -95,12 +105,12 @@ pub fn every_pair(ids: [Int], at: Int) -> List<Handover> {
   ids.flat_map(old_probe => ids.map(new_probe => Handover { old_probe, new_probe, at }))
 }
 
-fn record_all(ids: [Int], at: Int) -> List<Entry> {
-  every_pair(ids, at).map(handover => Entry.record(handover))
+fn record_all(ids: [Int], at: Int) -> List<Call> {
+  every_pair(ids, at).map(handover => Call.record(handover))
 }
 
-fn cancel_all(ids: [Int], at: Int) -> List<Entry> {
-  every_pair(ids, at).map(handover => Entry.cancel(handover))
+fn cancel_all(ids: [Int], at: Int) -> List<Call> {
+  every_pair(ids, at).map(handover => Call.cancel(handover))
 }
 
 // A voyage of 30 seconds, in which a failure shrinks to a few calls.
@@ -110,7 +120,7 @@ pub fn short_voyage(plan: Plan, pushes: [(Push, Next)]) -> Voyage {
   required = probes.filter(probe => probe.is_required)
   spares = probes.filter(probe => not probe.is_required)
 
-  var calls = List<Call>(), batch = List<Reading>()
+  var rounds = List<Round>(), batch = List<Reading>()
   var times: List<Int> = [plan.starts_at]  // The one that was tried last comes first.
   for (push, next) in pushes {
     batch += match push {
@@ -123,28 +133,32 @@ pub fn short_voyage(plan: Plan, pushes: [(Push, Next)]) -> Voyage {
 
     match next {
       :more => {}
-      :send => calls.push(Call { batch: batch.take() })
+      :send => rounds.push(Round { batch: batch.take() })
       :close(slot, through) =>
-        calls.push(Call { batch: batch.take(), closing: (ids[slot], through) })
+        rounds.push(Round { batch: batch.take(), closing: (ids[slot], through) })
       :hand_over(from, to, at) => {
         handover = Handover { old_probe: ids[from], new_probe: ids[to], at }
-        calls.push(Call { batch: batch.take(), entries: [:record(handover)] })
+        rounds.push(Round { batch: batch.take(), entries: [:record(handover)] })
         times.insert(0, at)
       }
       :relieve(first, at) => {
         entries = record_all(ids[first..] + ids[..first], at)
-        calls.push(Call { batch: batch.take(), entries })
+        rounds.push(Round { batch: batch.take(), entries })
         times.insert(0, at)
       }
-      :cancel(back) =>
-        calls.push(Call { batch: batch.take(), entries: cancel_all(ids, times[back % times.size]) })
-      :redo(back) =>
-        calls.push(Call { batch: batch.take(), entries: record_all(ids, times[back % times.size]) })
+      :cancel(back) => rounds.push(Round {
+        batch: batch.take(),
+        entries: cancel_all(ids, times[back % times.size]),
+      })
+      :redo(back) => rounds.push(Round {
+        batch: batch.take(),
+        entries: record_all(ids, times[back % times.size]),
+      })
     }
   }
 
-  calls.push(Call { batch })
-  Voyage { starts_at: plan.starts_at, probes, options: plan.options(), calls, now: 31 }
+  rounds.push(Round { batch })
+  Voyage { starts_at: plan.starts_at, probes, options: plan.options(), rounds, now: 31 }
 }
 
 // A voyage that's long enough for many holds and gaps at once. Most readings are cold and on time,
@@ -153,13 +167,13 @@ pub fn short_voyage(plan: Plan, pushes: [(Push, Next)]) -> Voyage {
 pub fn long_voyage(plan: Plan, seed: u64) -> Voyage {
   (now, batches) = (300, 6)
   probes = plan.probes()
-  var rng = random.new(seed), calls = List.filled(batches, Call { batch: [] })
+  var rng = random.new(seed), rounds = List.filled(batches, Round { batch: [] })
   for probe in probes {
     for at in 0..=now {
       due = at * batches / (now + 1)
       if rng.chance(0.05) {
         frost = frosts[rng.below(frosts.size)]
-        calls[due].batch.push(Reading { probe: probe.id, at, temperature: frost })
+        rounds[due].batch.push(Reading { probe: probe.id, at, temperature: frost })
       }
 
       if rng.chance(0.2) { continue }
@@ -167,14 +181,14 @@ pub fn long_voyage(plan: Plan, seed: u64) -> Voyage {
       is_late = rng.chance(if is_warm { 0.7 } else { 0.1 })
       temperature = i32(if is_warm { rng.between(1, 4) } else { 0 })
       sent = if is_late { rng.between(due, batches - 1) } else { due }
-      calls[sent].batch.push(Reading { probe: probe.id, at, temperature })
+      rounds[sent].batch.push(Reading { probe: probe.id, at, temperature })
     }
   }
 
-  for edit call in calls {
-    rng.shuffle(edit call.batch)
+  for edit round in rounds {
+    rng.shuffle(edit round.batch)
     if rng.chance(0.5) {
-      call.closing = (probes[rng.below(probes.size)].id, rng.below(now))
+      round.closing = (probes[rng.below(probes.size)].id, rng.below(now))
     }
   }
 
@@ -183,11 +197,11 @@ pub fn long_voyage(plan: Plan, seed: u64) -> Voyage {
   turns = List.filled_by(times.size, _ => rng.below(batches)).sorted()
   for i, at in times {
     rng.shuffle(edit ids)
-    calls[turns[i]].entries += record_all(ids, at)
+    rounds[turns[i]].entries += record_all(ids, at)
     if rng.chance(0.4) {
-      calls[rng.between(turns[i], batches - 1)].entries += cancel_all(ids, at)
+      rounds[rng.between(turns[i], batches - 1)].entries += cancel_all(ids, at)
     }
   }
 
-  Voyage { starts_at: plan.starts_at, probes, options: plan.options(), calls, now }
+  Voyage { starts_at: plan.starts_at, probes, options: plan.options(), rounds, now }
 }

@@ -1,7 +1,7 @@
 // A caller that only listens to events, and checks each against the model.
 
 import ./events { Event, Withdrawal }
-import ./generators { Entry }
+import ./generators { Call }
 import ./helpers { option_of }
 import ./model { Model }
 import ./plan { Option }
@@ -35,17 +35,17 @@ fn Listener.place_of(self, event: Event) -> (Int, Int, Int) {
   }
 }
 
-// `entry` is the one that the call made, if any.
-pub fn Listener.hear_all(edit self, events: [Event], truth: Model, entry: Entry? = none) {
+// Hears a call's events, once the model has had that call too.
+pub fn Listener.hear_all(edit self, events: [Event], truth: Model, call: Call) {
   expect events.map(event => @place_of(event)).is_sorted()
-  for event in events { @hear(event, truth, entry) }
+  for event in events { @hear(event, truth, call) }
 }
 
 fn still_stands(hold: Hold, truth: Model, option: Option) -> Bool {
   truth.holds(option).any(each => each.start <= hold.start and hold.met_at <= each.end)
 }
 
-fn Listener.hear(edit self, event: Event, truth: Model, entry: Entry?) {
+fn Listener.hear(edit self, event: Event, truth: Model, call: Call) {
   option = @options[@position_of(event)]
   match event {
     :completed(hold) => {
@@ -57,10 +57,10 @@ fn Listener.hear(edit self, event: Event, truth: Model, entry: Entry?) {
       expect not still_stands(withdrawal.hold, truth, option)
       match withdrawal.cause {
         :reading(warm) => {
-          expect entry is none and truth.spoiler(option, withdrawal.hold) == some(warm)
+          expect call is :add(_) and truth.spoiler(option, withdrawal.hold) == some(warm)
         }
-        :handover(named) => { expect entry == some(:record(named)) }
-        :cancellation(named) => { expect entry == some(:cancel(named)) }
+        :handover(named) => { expect call == :record(named) }
+        :cancellation(named) => { expect call == :cancel(named) }
       }
 
       @forget(withdrawal.hold)
