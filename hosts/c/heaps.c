@@ -25,20 +25,28 @@ typedef struct {
   coldhold_Update update;
 } Voyage;
 
+static coldhold_Tracker new_tracker(size_t probe_count) {
+  coldhold_TrackerOrBadPlan made = coldhold_Tracker_new(START, (coldhold_ProbeSlice){probes, probe_count},
+                                                        (coldhold_OptionSlice){options, COUNT(options)});
+  EXPECT(made.kind == coldhold_TrackerOrBadPlan_ok);
+  return made.ok;
+}
+
+// Sends a cold reading from probe 1 for each of `count` hours, in one batch.
+static coldhold_Update add_cold(coldhold_Tracker *tracker, int first_hour, int count) {
+  coldhold_Reading batch[HOURS];
+  EXPECT(count <= HOURS);
+  for (int i = 0; i < count; i++) {
+    batch[i] = (coldhold_Reading){.probe = 1, .at = START + (first_hour + i) * HOUR, .temperature = 500};
+  }
+  return coldhold_Tracker_add(tracker, (coldhold_ReadingSlice){batch, count});
+}
+
 // Makes a tracker with the first few probes, and sends it 15 days of probe 1's readings.
 static void begin(Voyage *voyage, size_t probe_count) {
   *voyage = (Voyage){0};
-  coldhold_TrackerOrBadPlan made;
-  GUARDED(&voyage->heap, made = coldhold_Tracker_new(START, (coldhold_ProbeSlice){probes, probe_count},
-                                                     (coldhold_OptionSlice){options, COUNT(options)}));
-  EXPECT(made.kind == coldhold_TrackerOrBadPlan_ok);
-  voyage->tracker = made.ok;
-
-  coldhold_Reading batch[HOURS];
-  for (int hour = 0; hour < HOURS; hour++) {
-    batch[hour] = (coldhold_Reading){.probe = 1, .at = START + hour * HOUR, .temperature = 500};
-  }
-  GUARDED(&voyage->heap, voyage->update = coldhold_Tracker_add(&voyage->tracker, (coldhold_ReadingSlice){batch, HOURS}));
+  GUARDED(&voyage->heap, voyage->tracker = new_tracker(probe_count));
+  GUARDED(&voyage->heap, voyage->update = add_cold(&voyage->tracker, 0, HOURS));
   EXPECT(voyage->update.events.size == 2);
 }
 
@@ -104,6 +112,23 @@ static void every_result_goes_back_to_its_heap(void) {
   DROP(heap, ShiftList, &shifts);
 
   end(&voyage);
+}
+
+static void running_out_of_memory_loses_only_the_heap(void) {
+  coldhold_Tracker other = new_tracker(1);
+  discard(add_cold(&other, 0, HOURS));
+
+  coldhold_Heap heap = {.limit = 100000};
+  coldhold_Tracker tracker;
+  GUARDED(&heap, tracker = new_tracker(2));
+  volatile int hour = 0;
+  while (coldhold_TRY(&heap, discard(add_cold(&tracker, hour, 1))) == coldhold_RETURNED) {
+    EXPECT(++hour < 100000);
+  }
+
+  EXPECT(hour > 0 && coldhold_TRY(&heap, count_holds(&tracker, 0)) == coldhold_HEAP_LOST);
+  EXPECT(count_holds(&other, 0) == 1);
+  coldhold_drop_Tracker(&other);
 }
 
 // A thread that asks about a tracker, with a heap of its own.
@@ -217,6 +242,7 @@ static void *ask_and_run_out(void *argument) {
 int main(void) {
   every_result_goes_back_to_its_heap();
   a_result_and_its_tracker_can_be_freed();
+  running_out_of_memory_loses_only_the_heap();
   ask_at_once(ask_for_outlooks);
   ask_at_once(ask_for_lists);
   ask_at_once(ask_and_add);

@@ -1,4 +1,4 @@
-// Tests the library through its C header.
+// Tests the library through its C header, with no heap.
 #include <pthread.h>
 #include "coldhold.h"
 #include "expect.h"
@@ -37,21 +37,11 @@ static coldhold_Update add_cold(coldhold_Tracker *tracker, int first_hour, int l
   return coldhold_Tracker_add(tracker, (coldhold_ReadingSlice){batch, size});
 }
 
-static void discard(coldhold_Update update) { coldhold_drop_Update(&update); }
-
-static size_t count_holds(const coldhold_Tracker *tracker) {
-  coldhold_HoldListOrNone holds = coldhold_Tracker_holds(tracker, FORTNIGHT);
-  EXPECT(holds.is_some);
-  size_t count = holds.value.size;
-  coldhold_drop_HoldListOrNone(&holds);
-  return count;
-}
-
 static void a_late_batch_completes_a_hold(void) {
   coldhold_Tracker tracker = new_tracker();
   discard(add_cold(&tracker, 0, 100));
   discard(add_cold(&tracker, 200, 340));
-  EXPECT(count_holds(&tracker) == 0);
+  EXPECT(count_holds(&tracker, FORTNIGHT) == 0);
 
   discard(add_cold(&tracker, 101, 199));
   coldhold_HoldListOrNone holds = coldhold_Tracker_holds(&tracker, FORTNIGHT);
@@ -80,7 +70,7 @@ static void a_late_warm_reading_withdraws_a_hold_once(void) {
   coldhold_drop_Update(&update);
 
   update = coldhold_Tracker_add(&tracker, (coldhold_ReadingSlice){&warm, 1});
-  EXPECT(update.events.size == 0 && count_holds(&tracker) == 0);
+  EXPECT(update.events.size == 0 && count_holds(&tracker, FORTNIGHT) == 0);
   coldhold_drop_Update(&update);
 
   coldhold_WarmReadingListOrNone breaks = coldhold_Tracker_breaks(&tracker, FORTNIGHT);
@@ -119,7 +109,7 @@ static void a_fault_code_completes_no_hold(void) {
   coldhold_Update update = coldhold_Tracker_add(&tracker, (coldhold_ReadingSlice){batch, COUNT(batch)});
   EXPECT(update.refused.size == 1 && update.refused.data[0].index == 0);
   EXPECT(update.refused.data[0].reason == coldhold_BadReading_too_cold);
-  EXPECT(update.events.size == 0 && count_holds(&tracker) == 0);
+  EXPECT(update.events.size == 0 && count_holds(&tracker, FORTNIGHT) == 0);
   coldhold_drop_Update(&update);
   coldhold_drop_Tracker(&tracker);
 }
@@ -130,7 +120,7 @@ static void a_handover_to_a_silent_spare_withdraws_a_hold(void) {
 
   coldhold_EventListOrBadHandover recorded = coldhold_Tracker_hand_over(&tracker, 2, 7, START + DAY);
   EXPECT(recorded.kind == coldhold_EventListOrBadHandover_ok && recorded.ok.size == 2);
-  EXPECT(recorded.ok.data[0].kind == coldhold_Event_withdrawn && count_holds(&tracker) == 0);
+  EXPECT(recorded.ok.data[0].kind == coldhold_Event_withdrawn && count_holds(&tracker, FORTNIGHT) == 0);
   coldhold_Cause cause = recorded.ok.data[0].withdrawn.cause;
   EXPECT(cause.kind == coldhold_Cause_handover);
   EXPECT(cause.handover.old_probe == 2 && cause.handover.new_probe == 7 && cause.handover.at == START + DAY);
@@ -161,11 +151,11 @@ static void a_cancellation_withdraws_a_hold_in_its_own_name(void) {
     {.probe = 7, .at = START + 14 * DAY, .temperature = 500},
   };
   discard(coldhold_Tracker_add(&tracker, (coldhold_ReadingSlice){batch, COUNT(batch)}));
-  EXPECT(count_holds(&tracker) == 1);
+  EXPECT(count_holds(&tracker, FORTNIGHT) == 1);
 
   coldhold_EventListOrBadCancellation cancelled = coldhold_Tracker_cancel_handover(&tracker, 2, 7, START + 14 * DAY);
   EXPECT(cancelled.kind == coldhold_EventListOrBadCancellation_ok && cancelled.ok.size == 2);
-  EXPECT(cancelled.ok.data[0].kind == coldhold_Event_withdrawn && count_holds(&tracker) == 0);
+  EXPECT(cancelled.ok.data[0].kind == coldhold_Event_withdrawn && count_holds(&tracker, FORTNIGHT) == 0);
   coldhold_Cause cause = cancelled.ok.data[0].withdrawn.cause;
   EXPECT(cause.kind == coldhold_Cause_cancellation);
   EXPECT(cause.cancellation.old_probe == 2 && cause.cancellation.new_probe == 7);
@@ -240,8 +230,8 @@ static void *follow_and_ask(void *shared) {
   coldhold_Tracker own = new_tracker();
   for (int hour = 0; hour < 5000; hour++) {
     discard(add_cold(&own, hour, hour));
-    EXPECT(count_holds(&own) == (hour >= 14 * 24));
-    EXPECT(count_holds(shared) == 1);
+    EXPECT(count_holds(&own, FORTNIGHT) == (hour >= 14 * 24));
+    EXPECT(count_holds(shared, FORTNIGHT) == 1);
     EXPECT(coldhold_Tracker_outlook(shared, FORTNIGHT).value.met == START + 14 * DAY);
   }
   coldhold_drop_Tracker(&own);
@@ -258,23 +248,6 @@ static void threads_share_a_tracker_that_none_changes(void) {
   coldhold_drop_Tracker(&shared);
 }
 
-static void running_out_of_memory_loses_only_the_heap(void) {
-  coldhold_Tracker other = new_tracker();
-  discard(add_cold(&other, 0, 340));
-
-  coldhold_Heap heap = {.limit = 100000};
-  coldhold_Tracker tracker;
-  EXPECT(coldhold_TRY(&heap, tracker = new_tracker()) == coldhold_RETURNED);
-  volatile int hour = 0;
-  while (coldhold_TRY(&heap, discard(add_cold(&tracker, hour, hour))) == coldhold_RETURNED) {
-    EXPECT(++hour < 100000);
-  }
-
-  EXPECT(hour > 0 && coldhold_TRY(&heap, count_holds(&tracker)) == coldhold_HEAP_LOST);
-  EXPECT(count_holds(&other) == 1);
-  coldhold_drop_Tracker(&other);
-}
-
 int main(void) {
   a_late_batch_completes_a_hold();
   a_late_warm_reading_withdraws_a_hold_once();
@@ -285,6 +258,5 @@ int main(void) {
   a_refused_cancellation_says_why();
   bad_input_is_reported();
   threads_share_a_tracker_that_none_changes();
-  running_out_of_memory_loses_only_the_heap();
   puts("The C tests passed.");
 }
