@@ -1,0 +1,73 @@
+// The readings that broke an option's holds.
+
+part of shipment
+
+pub spec fn Shipment.is_break(self, rule: Rule, warm: WarmReading) -> Bool {
+  any monitor in @monitors { monitor.is_break(rule, @roster, warm) }
+}
+
+// Whether one probe comes before another in the plan.
+pub spec fn Shipment.lists_before(self, first: Int, second: Int) -> Bool {
+  any i in 0..@monitors.size, j in 0..i {
+    @monitors[j].probe.id == first and @monitors[i].probe.id == second
+  }
+}
+
+// Whether these are exactly an option's breaks, each once, by time and then by probe.
+pub spec fn Shipment.has_breaks(self, rule: Rule, breaks: [WarmReading]) -> Bool {
+  (every warm: WarmReading { breaks.has(warm) == @is_break(rule, warm) })
+    and every i in 0..breaks.size, j in 0..i {
+      breaks[j].at < breaks[i].at
+        or (breaks[j].at == breaks[i].at and @lists_before(breaks[j].probe, breaks[i].probe))
+    }
+}
+
+// Returns the readings that broke holds for the option at this position, earliest first.
+pub fn Shipment.breaks(self, option: Int) -> List<WarmReading> {
+  require 0 <= option < @rules.size
+
+  claim @has_breaks(@rules[option], result)
+
+  rule = @rules[option]
+  var found = List<WarmReading>()
+  for done, monitor in @monitors {
+    invariant every warm in found {
+      any i in 0..done { @monitors[i].is_break(rule, @roster, warm) }
+    }
+
+    invariant every i in 0..done, warm: WarmReading {
+      if @monitors[i].is_break(rule, @roster, warm) { found.has(warm) }
+    }
+
+    invariant every i in 0..found.size, j in 0..i {
+      if found[j].at == found[i].at { @lists_before(found[j].probe, found[i].probe) }
+    }
+
+    found += monitor.breaks(rule, @roster, 0, monitor.history.samples.size)
+  }
+
+  found.sorted_by(reading => reading.at)
+}
+
+// Whether a warm reading is for the same probe as `reading`, and is that one or the next.
+pub spec fn Shipment.is_near(self, reading: Reading, warm: WarmReading) -> Bool {
+  reading.probe == warm.probe and any monitor in @monitors {
+    monitor.probe.id == warm.probe and monitor.leads_up_to(reading.at, warm)
+  }
+}
+
+// Returns the breaks that a recorded reading may have revealed. It may be one itself, or show that
+// the fruit was cold just before its probe's next sample.
+pub fn Shipment.breaks_near(self, option: Int, reading: Reading) -> List<WarmReading> {
+  require 0 <= option < @rules.size
+  proved require @has_probe(reading.probe)
+
+  claim every warm in result { @is_break(@rules[option], warm) }
+  claim every warm: WarmReading {
+    if @is_break(@rules[option], warm) and @is_near(reading, warm) { result.has(warm) }
+  }
+
+  monitor = @monitors[@find_probe(reading.probe) else panic("the reading was recorded")]
+  from = monitor.history.position(reading.at)
+  monitor.breaks(@rules[option], @roster, from, min(from + 2, monitor.history.samples.size))
+}
