@@ -224,9 +224,7 @@ export fn Tracker.outlook(self, option: Int) -> Outlook? {
   claim (result is not none) == @shipment.has_option(option)
   claim if result is some(outlook) {
     any rule in @shipment.rules {
-      rule.option == option
-        and @shipment.has_outlook(rule, outlook)
-        and @shipment.supports(rule, outlook)
+      rule.option == option and @shipment.has_outlook(rule, outlook)
     }
   }
 

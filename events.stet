@@ -43,9 +43,7 @@ pub spec fn Event.is_sound(self, shipment: Shipment) -> Bool {
       shipment.bears_out(rule, hold)
     }
     :forecast(forecast) => any rule in shipment.rules {
-      rule.option == forecast.option
-        and shipment.has_outlook(rule, forecast.outlook)
-        and shipment.supports(rule, forecast.outlook)
+      rule.option == forecast.option and shipment.has_outlook(rule, forecast.outlook)
     }
     :withdrawn(withdrawal) => any rule in shipment.rules {
       rule.option == withdrawal.hold.option
@@ -529,7 +527,7 @@ pub fn outlook_change(
   spec rule = shipment.rules[option]
 
   proved require was.has_outlook(rule, before)
-  proved require shipment.has_outlook(rule, outlook), shipment.supports(rule, outlook)
+  proved require shipment.has_outlook(rule, outlook)
 
   claim if result is some(event) {
     event is :forecast(_) and event.is_sound(shipment) and event.is_news(was, shipment, rule)

@@ -136,7 +136,7 @@ proof fn has_one_list_of_breaks(
   same_members_sorted(
     a,
     b,
-    (x, y) => x.at < y.at or (x.at == y.at and shipment.lists_before(x.probe, y.probe)),
+    (x, y) => x.at < y.at or (x.at == y.at and shipment.roster.lists_before(x.probe, y.probe)),
   )
 }
 
@@ -148,7 +148,8 @@ proof fn has_one_list_of_gaps(shipment: Shipment, rule: Rule, now: Int, a: [Gap]
   same_members_sorted(
     a,
     b,
-    (x, y) => x.start < y.start or (x.start == y.start and shipment.lists_before(x.probe, y.probe)),
+    (x, y) => x.start < y.start
+      or (x.start == y.start and shipment.roster.lists_before(x.probe, y.probe)),
   )
 }
 

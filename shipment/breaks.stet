@@ -6,19 +6,12 @@ pub spec fn Shipment.is_break(self, rule: Rule, warm: WarmReading) -> Bool {
   any monitor in @monitors { monitor.is_break(rule, @roster, warm) }
 }
 
-// Whether one probe comes before another in the plan.
-pub spec fn Shipment.lists_before(self, first: Int, second: Int) -> Bool {
-  any i in 0..@monitors.size, j in 0..i {
-    @monitors[j].probe.id == first and @monitors[i].probe.id == second
-  }
-}
-
 // Whether these are exactly an option's breaks, each once, by time and then by probe.
 pub spec fn Shipment.has_breaks(self, rule: Rule, breaks: [WarmReading]) -> Bool {
   (every warm: WarmReading { breaks.has(warm) == @is_break(rule, warm) })
     and every i in 0..breaks.size, j in 0..i {
       breaks[j].at < breaks[i].at
-        or (breaks[j].at == breaks[i].at and @lists_before(breaks[j].probe, breaks[i].probe))
+        or (breaks[j].at == breaks[i].at and @roster.lists_before(breaks[j].probe, breaks[i].probe))
     }
 }
 
@@ -40,7 +33,7 @@ pub fn Shipment.breaks(self, option: Int) -> List<WarmReading> {
     }
 
     invariant every i in 0..found.size, j in 0..i {
-      if found[j].at == found[i].at { @lists_before(found[j].probe, found[i].probe) }
+      if found[j].at == found[i].at { @roster.lists_before(found[j].probe, found[i].probe) }
     }
 
     found += monitor.breaks(rule, @roster, 0, monitor.history.samples.size)

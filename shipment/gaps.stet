@@ -11,7 +11,7 @@ pub spec fn Shipment.has_gaps(self, rule: Rule, now: Int, gaps: [Gap]) -> Bool {
   (every gap: Gap { gaps.has(gap) == @is_gap(rule, now, gap) })
     and every i in 0..gaps.size, j in 0..i {
       gaps[j].start < gaps[i].start
-        or (gaps[j].start == gaps[i].start and @lists_before(gaps[j].probe, gaps[i].probe))
+        or (gaps[j].start == gaps[i].start and @roster.lists_before(gaps[j].probe, gaps[i].probe))
     }
 }
 

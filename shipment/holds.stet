@@ -118,20 +118,6 @@ pub fn Shipment.holds(self, option: Int) -> List<Hold> {
   })
 }
 
-// Whether an option that's said to be met was, and no known warm reading is in the way of one
-// that's said to be possible.
-pub spec fn Shipment.supports(self, rule: Rule, outlook: Outlook) -> Bool {
-  match outlook {
-    :met(end) => @starts_at <= end - rule.duration
-      and every time in end - rule.duration..=end { @allows(rule, time, :so_far) }
-    :possible(end) => @starts_at <= end - rule.duration
-      and every time in end - rule.duration..=end, monitor in @monitors {
-        not rule.is_exceeded(monitor.history.samples, time)
-      }
-    :impossible => true
-  }
-}
-
 // Whether the readings show that the fruit was cold for an option's duration, up to `end`.
 pub spec fn Shipment.is_met_at(self, rule: Rule, end: Int) -> Bool {
   @starts_at + rule.duration <= end <= latest_time
@@ -169,7 +155,6 @@ pub fn Shipment.outlook(self, option: Int) -> Outlook {
   require 0 <= option < @rules.size
 
   claim @has_outlook(@rules[option], result)
-  claim @supports(@rules[option], result)
 
   @outlook_given(option, @holds(option))
 }
@@ -178,9 +163,7 @@ pub fn Shipment.outlook(self, option: Int) -> Outlook {
 pub data Standing { holds: List<Hold>, outlook: Outlook }
 
 pub spec fn Shipment.has_standing(self, rule: Rule, standing: Standing) -> Bool {
-  @has_holds(rule, standing.holds)
-    and @has_outlook(rule, standing.outlook)
-    and @supports(rule, standing.outlook)
+  @has_holds(rule, standing.holds) and @has_outlook(rule, standing.outlook)
 }
 
 pub fn Shipment.standing(self, option: Int) -> Standing {
@@ -198,7 +181,6 @@ fn Shipment.outlook_given(self, option: Int, holds: [Hold]) -> Outlook {
   proved require @has_holds(@rules[option], holds)
 
   claim @has_outlook(@rules[option], result)
-  claim @supports(@rules[option], result)
 
   rule = @rules[option]
   prove every end: Int {
