@@ -124,15 +124,15 @@ export fn Tracker.close_gaps(edit self, probe: Int, through: Int) -> List<Event>
   @shipment.close_gaps(probe, through)
 
   var news = List<Event>()
-  for option, standing in before {
+  for done, rule in @shipment.rules {
     invariant every event in news {
-      any i in 0..option { event.place().option == @shipment.rules[i].option }
+      any i in 0..done { event.place().option == @shipment.rules[i].option }
     }
 
-    invariant every i in 0..option { tell_of_outlook(news, was, @shipment, @shipment.rules[i]) }
+    invariant every i in 0..done { tell_of_outlook(news, was, @shipment, @shipment.rules[i]) }
 
-    outlook = @shipment.outlook(option)
-    if outlook_change(proof_only(was), @shipment, option, standing.outlook, outlook)
+    outlook = @shipment.outlook(rule)
+    if outlook_change(proof_only(was), @shipment, rule, before[done].outlook, outlook)
         is some(event) {
       news.push(event)
     }
@@ -215,7 +215,7 @@ export fn Tracker.cancel_handover(edit self, old_probe: Int, new_probe: Int, at:
 }
 
 fn Tracker.standings(self) -> List<Standing> {
-  List.filled_by(@shipment.rules.size, option => @shipment.standing(option))
+  @shipment.rules.map(rule => @shipment.standing(rule))
 }
 
 // Returns when an option was met, or the earliest time at which it still could be. Returns none if
@@ -228,7 +228,7 @@ export fn Tracker.outlook(self, option: Int) -> Outlook? {
     }
   }
 
-  @shipment.outlook(try @shipment.find_option(option))
+  @shipment.outlook(try @shipment.find_rule(option))
 }
 
 // Returns an option's completed holds, earliest first, or none if there's no such option.
@@ -238,7 +238,7 @@ export fn Tracker.holds(self, option: Int) -> List<Hold>? {
     any rule in @shipment.rules { rule.option == option and @shipment.has_holds(rule, holds) }
   }
 
-  @shipment.holds(try @shipment.find_option(option))
+  @shipment.holds(try @shipment.find_rule(option))
 }
 
 // Returns the readings that broke an option's holds, earliest first, or none if there's no such
@@ -249,7 +249,7 @@ export fn Tracker.breaks(self, option: Int) -> List<WarmReading>? {
     any rule in @shipment.rules { rule.option == option and @shipment.has_breaks(rule, breaks) }
   }
 
-  @shipment.breaks(try @shipment.find_option(option))
+  @shipment.breaks(try @shipment.find_rule(option))
 }
 
 // Returns the posts' gaps that are too long for an option, earliest first, or none if there's no
@@ -268,7 +268,7 @@ export fn Tracker.gaps(self, option: Int, now: Int) -> List<Gap>? {
     every gap in gaps { gap.start <= gap.end <= now }
   }
 
-  @shipment.gaps(try @shipment.find_option(option), now)
+  @shipment.gaps(try @shipment.find_rule(option), now)
 }
 
 // Returns the times for which each probe held each post, in the plan's order of posts and then

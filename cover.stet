@@ -133,13 +133,11 @@ pub spec fn is_usable(post: Post, monitors: [Monitor], rule: Rule, time: Int) ->
 pub fn narrow(
   post: Post,
   monitors: [Monitor],
-  option: Int,
   rule: Rule,
   take windows: Periods,
   basis: Basis,
 ) -> Periods {
-  proved require are_for(post, monitors),
-    every monitor in monitors { monitor.has_rule(option, rule) }
+  proved require are_for(post, monitors), every monitor in monitors { monitor.has_rule(rule) }
 
   claim every time: Int {
     if result.has(time) { (old windows).has(time) }
@@ -165,7 +163,7 @@ pub fn narrow(
     // A long silence goes all at once, so most of the shifts in it needn't be looked at.
     next = windows.first_reaching(stint.span.start) else break
     if next.start > stint.span.end { continue }
-    windows = narrow_during(post, monitors, option, rule, stint, windows, basis)
+    windows = narrow_during(post, monitors, rule, stint, windows, basis)
   }
 
   windows
@@ -175,14 +173,12 @@ pub fn narrow(
 fn narrow_during(
   post: Post,
   monitors: [Monitor],
-  option: Int,
   rule: Rule,
   stint: Stint,
   take windows: Periods,
   basis: Basis,
 ) -> Periods {
-  proved require are_for(post, monitors),
-    every monitor in monitors { monitor.has_rule(option, rule) }
+  proved require are_for(post, monitors), every monitor in monitors { monitor.has_rule(rule) }
   proved require post.stints.has(stint)
 
   claim every time: Int {
@@ -230,7 +226,7 @@ fn narrow_during(
     inner_cover_is_own(post, monitors, rule, stint, time, basis)
   }
 
-  monitor.keep_covered(option, windows, excused, basis)
+  monitor.keep_covered(rule, windows, excused, basis)
 }
 
 // Takes the whole silence that a second is in out of `windows`, unless the post's readings on each

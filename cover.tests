@@ -2,7 +2,7 @@ import ./history { Sample }
 import ./plan { Probe }
 import ./roster { Handover, Roster }
 
-const short_hold = Rule { option: 1, limit: 1000, duration: 10, max_gap: 10 }
+const short_hold = Rule { option: 1, position: 0, limit: 1000, duration: 10, max_gap: 10 }
 
 // Each probe's id is its position. Probe 0 hands over to 1 at 30, and 1 to 2 at 35.
 const probes: List<Probe> = List.filled_by(3, id => Probe { id, offset: 0, is_required: id == 0 })
@@ -22,7 +22,7 @@ fn monitors_with(samples: [(Int, Int, Int)]) -> List<Monitor> {
 
 fn covered(monitors: [Monitor], basis: Basis) -> List<(Int, Int)> {
   all = Periods.of(Period { start: 0, end: 100 })
-  narrow(new_post(), monitors, 0, short_hold, all, basis).items.map(each => (each.start, each.end))
+  narrow(new_post(), monitors, short_hold, all, basis).items.map(each => (each.start, each.end))
 }
 
 fn covered_by(samples: [(Int, Int, Int)]) -> List<(Int, Int)> {

@@ -203,32 +203,32 @@ pub fn all_news(
   claim every event in result { change.is_blamed_by(event) }
 
   // If nothing has changed, nothing is said.
-  claim if (every i, standing in before { standing == shipment.standing(i) })
+  claim if (every i, standing in before { standing == shipment.standing(shipment.rules[i]) })
       and every rule in shipment.rules { has_every_break(old told, shipment, rule) } {
     result.is_empty() and identical(told, old told)
   }
 
   var news = List<Event>()
-  for option, standing in before {
+  for done, rule in shipment.rules {
     invariant every event in news {
-      any rule in shipment.rules { event.is_news(was, shipment, rule) }
+      any each in shipment.rules { event.is_news(was, shipment, each) }
     }
 
     // The options that are done have been told in full.
-    invariant every i in 0..option { tell_of_holds(news, was, shipment, shipment.rules[i]) }
-    invariant every i in 0..option { tell_of_outlook(news, was, shipment, shipment.rules[i]) }
+    invariant every i in 0..done { tell_of_holds(news, was, shipment, shipment.rules[i]) }
+    invariant every i in 0..done { tell_of_outlook(news, was, shipment, shipment.rules[i]) }
 
     invariant every event in news {
-      any i in 0..option { event.place().option == shipment.rules[i].option }
+      any i in 0..done { event.place().option == shipment.rules[i].option }
     }
 
     // Each option's breaks are told in its own turn, and stay told.
-    invariant every i in 0..option { has_every_break(told, shipment, shipment.rules[i]) }
+    invariant every i in 0..done { has_every_break(told, shipment, shipment.rules[i]) }
 
-    after = shipment.standing(option)
-    news += new_breaks(was, shipment, option, change, edit told)
-    news += hold_changes(was, shipment, option, change, standing.holds, after.holds)
-    if outlook_change(was, shipment, option, standing.outlook, after.outlook) is some(event) {
+    after = shipment.standing(rule)
+    news += new_breaks(was, shipment, rule, change, edit told)
+    news += hold_changes(was, shipment, rule, change, before[done].holds, after.holds)
+    if outlook_change(was, shipment, rule, before[done].outlook, after.outlook) is some(event) {
       news.push(event)
     }
   }
@@ -236,18 +236,16 @@ pub fn all_news(
   news
 }
 
-// Returns what has happened to the holds of the option at this position.
+// Returns what has happened to the holds of an option.
 fn hold_changes(
   was: ProofOnly<Shipment>,
   shipment: Shipment,
-  option: Int,
+  rule: Rule,
   change: Change,
   before: [Hold],
   after: [Hold],
 ) -> List<Event> {
-  require 0 <= option < shipment.rules.size
-
-  spec rule = shipment.rules[option]
+  proved require shipment.rules.has(rule)
 
   proved require change.leads(was, shipment)
   proved require was.has_holds(rule, before), shipment.has_holds(rule, after)
@@ -259,22 +257,20 @@ fn hold_changes(
   claim are_in_order_for(result, rule)
   claim tell_of_holds(result, was, shipment, rule)
 
-  lost_holds(was, shipment, option, change, before, after)
-    + gained_holds(was, shipment, option, before, after)
+  lost_holds(was, shipment, rule, change, before, after)
+    + gained_holds(was, shipment, rule, before, after)
 }
 
 // Returns an event for each hold that was withdrawn or merged.
 fn lost_holds(
   was: ProofOnly<Shipment>,
   shipment: Shipment,
-  option: Int,
+  rule: Rule,
   change: Change,
   before: [Hold],
   after: [Hold],
 ) -> List<Event> {
-  require 0 <= option < shipment.rules.size
-
-  spec rule = shipment.rules[option]
+  proved require shipment.rules.has(rule)
 
   proved require change.leads(was, shipment)
   proved require was.has_holds(rule, before), shipment.has_holds(rule, after)
@@ -301,7 +297,7 @@ fn lost_holds(
     }
   }
 
-  news = lost.map(hold => fate_of(was, shipment, option, change, hold, after))
+  news = lost.map(hold => fate_of(was, shipment, rule, change, hold, after))
   prove every i, hold in lost { news[i].tells_of_hold(shipment, rule, hold.start) }
   news
 }
@@ -310,13 +306,11 @@ fn lost_holds(
 fn gained_holds(
   was: ProofOnly<Shipment>,
   shipment: Shipment,
-  option: Int,
+  rule: Rule,
   before: [Hold],
   after: [Hold],
 ) -> List<Event> {
-  require 0 <= option < shipment.rules.size
-
-  spec rule = shipment.rules[option]
+  proved require shipment.rules.has(rule)
 
   proved require was.has_holds(rule, before), shipment.has_holds(rule, after)
 
@@ -340,25 +334,25 @@ fn gained_holds(
 fn fate_of(
   was: ProofOnly<Shipment>,
   shipment: Shipment,
-  option: Int,
+  rule: Rule,
   change: Change,
   hold: Hold,
   after: [Hold],
 ) -> Event {
-  require 0 <= option < shipment.rules.size
+  proved require shipment.rules.has(rule)
   proved require change.leads(was, shipment)
-  proved require was.is_hold(shipment.rules[option], hold)
-  proved require shipment.has_holds(shipment.rules[option], after)
+  proved require was.is_hold(rule, hold)
+  proved require shipment.has_holds(rule, after)
 
   claim result.is_sound(shipment) and change.is_blamed_by(result)
-  claim if result is :merged(kept) { is_kept_part(kept, was, shipment, shipment.rules[option]) }
-  claim if shipment.is_met_at(shipment.rules[option], hold.met_at) {
+  claim if result is :merged(kept) { is_kept_part(kept, was, shipment, rule) }
+  claim if shipment.is_met_at(rule, hold.met_at) {
     result is :merged(kept) and kept.option == hold.option and kept.start == hold.start
   } else {
     result is :withdrawn(withdrawal) and withdrawal.hold == hold
   }
 
-  proof is_met_within_holds(shipment, shipment.rules[option], after, hold.met_at)
+  proof is_met_within_holds(shipment, rule, after, hold.met_at)
   next = after.get(after.partition_point(each => each.end < hold.met_at))
   if next is some(whole) and whole.start <= hold.start {
     // The same call may also have made the hold's last part false.
@@ -366,8 +360,7 @@ fn fate_of(
   }
 
   cause: Cause = match change {
-    :readings(_) =>
-      :reading(shipment.find_spoiler(was, option, hold) else panic("the hold is false"))
+    :readings(_) => :reading(shipment.find_spoiler(was, rule, hold) else panic("the hold is false"))
     :handover(handover) => :handover(handover)
     :cancellation(handover) => :cancellation(handover)
   }
@@ -423,19 +416,17 @@ pub spec fn tell_of_breaks(events: [Event], was_told: ToldBreaks, told: ToldBrea
     }
 }
 
-// Returns the breaks that a change has revealed for the option at this position, earliest first.
+// Returns the breaks that a change has revealed for an option, earliest first.
 fn new_breaks(
   was: ProofOnly<Shipment>,
   shipment: Shipment,
-  option: Int,
+  rule: Rule,
   change: Change,
   edit told: ToldBreaks,
 ) -> List<Event> {
-  require 0 <= option < shipment.rules.size
+  proved require shipment.rules.has(rule)
   proved require change.leads(was, shipment)
-  proved require has_every_break(told, was, shipment.rules[option])
-
-  spec rule = shipment.rules[option]
+  proved require has_every_break(told, was, rule)
 
   claim every event in result { event is :broken(warm) and shipment.is_break(rule, warm) }
   claim are_in_order_for(result, rule)
@@ -445,7 +436,7 @@ fn new_breaks(
     result.is_empty() and identical(told, old told)
   }
 
-  suspects = suspected_breaks(was, shipment, option, change)
+  suspects = suspected_breaks(was, shipment, rule, change)
   var found = List<WarmReading>()
   for done, warm in suspects {
     invariant are_added(found, old told, told)
@@ -467,13 +458,11 @@ fn new_breaks(
 fn suspected_breaks(
   was: ProofOnly<Shipment>,
   shipment: Shipment,
-  option: Int,
+  rule: Rule,
   change: Change,
 ) -> List<WarmReading> {
-  require 0 <= option < shipment.rules.size
+  proved require shipment.rules.has(rule)
   proved require change.leads(was, shipment)
-
-  spec rule = shipment.rules[option]
 
   claim every warm in result { shipment.is_break(rule, warm) }
   claim every warm: WarmReading {
@@ -481,7 +470,7 @@ fn suspected_breaks(
   }
 
   match change {
-    :handover(_) | :cancellation(_) => shipment.breaks(option)
+    :handover(_) | :cancellation(_) => shipment.breaks(rule)
     :readings(fresh) => {
       prove every warm: WarmReading {
         if shipment.is_break(rule, warm) and not was.is_break(rule, warm) {
@@ -497,7 +486,7 @@ fn suspected_breaks(
           if shipment.is_break(rule, warm) and shipment.is_near(fresh[i], warm) { found.has(warm) }
         }
 
-        found += shipment.breaks_near(option, reading)
+        found += shipment.breaks_near(rule, reading)
       }
 
       found
@@ -514,17 +503,15 @@ spec fn are_added(found: [WarmReading], was_told: ToldBreaks, told: ToldBreaks) 
     and every i in 0..found.size, j in 0..i { key_of(found[i]) != key_of(found[j]) }
 }
 
-// Returns an event if the option at this position no longer has the outlook that it had.
+// Returns an event if an option no longer has the outlook that it had.
 pub fn outlook_change(
   was: ProofOnly<Shipment>,
   shipment: Shipment,
-  option: Int,
+  rule: Rule,
   before: Outlook,
   outlook: Outlook,
 ) -> Event? {
-  require 0 <= option < shipment.rules.size
-
-  spec rule = shipment.rules[option]
+  proved require shipment.rules.has(rule)
 
   proved require was.has_outlook(rule, before)
   proved require shipment.has_outlook(rule, outlook)
@@ -547,5 +534,5 @@ pub fn outlook_change(
   }
 
   if outlook == before { return none }
-  :forecast(Forecast { option: shipment.rules[option].option, outlook })
+  :forecast(Forecast { option: rule.option, outlook })
 }

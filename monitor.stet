@@ -55,8 +55,8 @@ pub spec fn Monitor.follows(self, rules: [Rule]) -> Bool {
   @watches.size == rules.size and every i in 0..rules.size { @watches[i].rule == rules[i] }
 }
 
-pub spec fn Monitor.has_rule(self, option: Int, rule: Rule) -> Bool {
-  0 <= option < @watches.size and @watches[option].rule == rule
+pub spec fn Monitor.has_rule(self, rule: Rule) -> Bool {
+  0 <= rule.position < @watches.size and @watches[rule.position].rule == rule
 }
 
 // Records a sample, and returns whether it was news.
@@ -128,10 +128,8 @@ pub fn Monitor.is_warm_at(self, rule: Rule, time: Int) -> Bool {
 
 // Returns the parts of `windows` that have none of this probe's warm samples, and that are long
 // enough for a hold.
-pub fn Monitor.keep_clear(self, option: Int, windows: Periods) -> Periods {
-  require 0 <= option < @watches.size
-
-  spec rule = @watches[option].rule
+pub fn Monitor.keep_clear(self, rule: Rule, windows: Periods) -> Periods {
+  proved require @has_rule(rule)
 
   claim every item in result.items { item.length() >= rule.duration }
   claim every time: Int {
@@ -147,7 +145,7 @@ pub fn Monitor.keep_clear(self, option: Int, windows: Periods) -> Periods {
     }
   }
 
-  windows.overlaps(@watches[option].clear, @watches[option].rule.duration)
+  windows.overlaps(@watches[rule.position].clear, rule.duration)
 }
 
 // Whether a second is open, or is among the last closed ones, which a cold reading for the first
@@ -173,14 +171,12 @@ pub spec fn Monitor.covers(self, rule: Rule, time: Int, basis: Basis) -> Bool {
 // enough for a hold.
 pub fn Monitor.keep_covered(
   self,
-  option: Int,
+  rule: Rule,
   windows: Periods,
   take excused: Periods,
   basis: Basis,
 ) -> Periods {
-  require 0 <= option < @watches.size
-
-  spec rule = @watches[option].rule
+  proved require @has_rule(rule)
 
   claim every item in result.items { item.length() >= rule.duration }
   claim every time: Int {
@@ -199,9 +195,8 @@ pub fn Monitor.keep_covered(
     }
   }
 
-  watch = @watches[option]
-  if basis is :at_best and @awaited(watch.rule) is some(open) { excused.add(open) }
-  windows.overlaps_either(watch.covered, excused, watch.rule.duration)
+  if basis is :at_best and @awaited(rule) is some(open) { excused.add(open) }
+  windows.overlaps_either(@watches[rule.position].covered, excused, rule.duration)
 }
 
 // Returns the time that readings which are still to come could cover.

@@ -1,13 +1,13 @@
 import ./periods { Period }
 
-const short_hold = Rule { option: 1, limit: 1000, duration: 20, max_gap: 10 }
+const short_hold = Rule { option: 1, position: 0, limit: 1000, duration: 20, max_gap: 10 }
 
 fn allowed(is_required: Bool, samples: [(Int, Int)]) -> List<(Int, Int)> {
   var monitor = Monitor.new(Probe { id: 1, offset: 0, is_required }, [short_hold])
   for (at, temperature) in samples { _ = monitor.record(Sample { at, temperature }) }
-  var windows = monitor.keep_clear(0, Periods.of(Period { start: 0, end: 100 }))
+  var windows = monitor.keep_clear(short_hold, Periods.of(Period { start: 0, end: 100 }))
   if is_required {
-    windows = monitor.keep_covered(0, windows, Periods.new(), :so_far)
+    windows = monitor.keep_covered(short_hold, windows, Periods.new(), :so_far)
   }
 
   windows.items.map(period => (period.start, period.end))

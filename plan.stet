@@ -115,6 +115,7 @@ pub fn check_probes(probes: [Probe]) fails BadPlan {
 pub spec fn are_rules_of(rules: [Rule], options: [Option]) -> Bool {
   rules.size == options.size and every i in 0..rules.size {
     rules[i].option == options[i].id
+      and rules[i].position == i
       and rules[i].limit == options[i].limit
       and rules[i].duration == options[i].duration
       and rules[i].max_gap == options[i].max_gap
@@ -137,17 +138,17 @@ pub fn rules_of(options: [Option]) -> List<Rule> fails BadPlan {
     seen.add(option.id)
   }
 
-  options.map(option => rule_of(option))
+  List.filled_by(options.size, position => rule_of(options[position], position))
 }
 
-fn rule_of(option: Option) -> Rule fails BadPlan {
+fn rule_of(option: Option, position: Int) -> Rule fails BadPlan {
   if option.limit < coldest_reading { fail :bad_limit(option.id) }
   duration = Seconds.of(option.duration) else fail :bad_duration(option.id)
   max_gap = Seconds.of(option.max_gap) else fail :bad_max_gap(option.id)
 
   // One of the two is likely in the wrong unit, and a few readings would complete a hold.
   if max_gap > min(duration, longest_gap) { fail :bad_max_gap(option.id) }
-  Rule { option: option.id, limit: option.limit, duration, max_gap }
+  Rule { option: option.id, position, limit: option.limit, duration, max_gap }
 }
 
 // A mistyped offset could make warm fruit look cold. And a probe that can never read cold would

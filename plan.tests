@@ -13,7 +13,8 @@ fn refusal_of(probes: [Probe], options: [Option], starts_at: Int = 0) -> BadPlan
 }
 
 test "an option becomes a rule" {
-  expect rules_of([terms]) == [Rule { option: 7, limit: 1110, duration: 1_209_600, max_gap: 3600 }]
+  expect rules_of([terms])
+    == [Rule { option: 7, position: 0, limit: 1110, duration: 1_209_600, max_gap: 3600 }]
 }
 
 test "a start that isn't a time is refused" {

@@ -61,16 +61,15 @@ proof fn histories_agree(a: History, b: History) {
 
 // The answers depend only on the samples, the closings and the roster, and not on how they came
 // about.
-pub proof fn same_samples_give_same_answers(a: Shipment, b: Shipment, option: Int, now: Int) {
+pub proof fn same_samples_give_same_answers(a: Shipment, b: Shipment, rule: Rule, now: Int) {
   require have_same_samples(a, b), a.has_closings_of(b), a.roster == b.roster
-  require 0 <= option < a.rules.size
+  require a.rules.has(rule)
 
-  claim a.holds(option) == b.holds(option)
-  claim a.outlook(option) == b.outlook(option)
-  claim a.breaks(option) == b.breaks(option)
-  claim a.gaps(option, now) == b.gaps(option, now)
+  claim a.holds(rule) == b.holds(rule)
+  claim a.outlook(rule) == b.outlook(rule)
+  claim a.breaks(rule) == b.breaks(rule)
+  claim a.gaps(rule, now) == b.gaps(rule, now)
 
-  rule = a.rules[option]
   prove every post in a.roster.posts, time: Int, basis: Basis {
     cover.covers(post, a.monitors, rule, time, basis)
       == cover.covers(post, b.monitors, rule, time, basis)
@@ -93,12 +92,12 @@ pub proof fn same_samples_give_same_answers(a: Shipment, b: Shipment, option: In
   }
 
   // So each one's holds are right for the other too, and only one list is right.
-  has_one_list_of_holds(a, rule, a.holds(option), b.holds(option))
+  has_one_list_of_holds(a, rule, a.holds(rule), b.holds(rule))
 
   // The same goes for the other answers.
-  has_one_outlook(a, rule, a.outlook(option), b.outlook(option))
-  has_one_list_of_breaks(a, rule, a.breaks(option), b.breaks(option))
-  has_one_list_of_gaps(a, rule, now, a.gaps(option, now), b.gaps(option, now))
+  has_one_outlook(a, rule, a.outlook(rule), b.outlook(rule))
+  has_one_list_of_breaks(a, rule, a.breaks(rule), b.breaks(rule))
+  has_one_list_of_gaps(a, rule, now, a.gaps(rule, now), b.gaps(rule, now))
 }
 
 proof fn posts_agree(a: Shipment, b: Shipment, post: Post, rule: Rule, now: Int) {
@@ -178,25 +177,25 @@ pub proof fn handover_may_come_first(
   handed_last: Shipment,
   handed: Shipment,
   filled_last: Shipment,
-  option: Int,
+  rule: Rule,
   now: Int,
 ) {
-  require start.roster.refusal(handover) is none, 0 <= option < start.rules.size
+  require start.roster.refusal(handover) is none, start.rules.has(rule)
   require follows_batch(filled, start, batch), follows_batch(filled_last, handed, batch)
   require handed.is_update_of(start, []), handed.has_closings_of(start)
   require handed.roster == start.roster.after(handover)
   require handed_last.is_update_of(filled, []), handed_last.has_closings_of(filled)
   require handed_last.roster == filled.roster.after(handover)
 
-  claim handed_last.holds(option) == filled_last.holds(option)
-  claim handed_last.outlook(option) == filled_last.outlook(option)
-  claim handed_last.breaks(option) == filled_last.breaks(option)
-  claim handed_last.gaps(option, now) == filled_last.gaps(option, now)
+  claim handed_last.holds(rule) == filled_last.holds(rule)
+  claim handed_last.outlook(rule) == filled_last.outlook(rule)
+  claim handed_last.breaks(rule) == filled_last.breaks(rule)
+  claim handed_last.gaps(rule, now) == filled_last.gaps(rule, now)
   claim handed_last.roster == filled_last.roster
 
   batches_add_up(start, filled, handed_last, batch, [])
   order_is_ignored(start, handed_last, filled_last, batch + [], [] + batch)
-  same_samples_give_same_answers(handed_last, filled_last, option, now)
+  same_samples_give_same_answers(handed_last, filled_last, rule, now)
 }
 
 // Whether one shipment follows from another by what `Tracker.hand_over` or
@@ -214,23 +213,23 @@ pub proof fn cancellation_may_come_first(
   cancelled_last: Shipment,
   cancelled: Shipment,
   filled_last: Shipment,
-  option: Int,
+  rule: Rule,
   now: Int,
 ) {
-  require start.roster.refusal_to_cancel(handover) is none, 0 <= option < start.rules.size
+  require start.roster.refusal_to_cancel(handover) is none, start.rules.has(rule)
   require follows_batch(filled, start, batch), follows_batch(filled_last, cancelled, batch)
   require follows_entry(cancelled, start, start.roster.without(handover))
   require follows_entry(cancelled_last, filled, filled.roster.without(handover))
 
-  claim cancelled_last.holds(option) == filled_last.holds(option)
-  claim cancelled_last.outlook(option) == filled_last.outlook(option)
-  claim cancelled_last.breaks(option) == filled_last.breaks(option)
-  claim cancelled_last.gaps(option, now) == filled_last.gaps(option, now)
+  claim cancelled_last.holds(rule) == filled_last.holds(rule)
+  claim cancelled_last.outlook(rule) == filled_last.outlook(rule)
+  claim cancelled_last.breaks(rule) == filled_last.breaks(rule)
+  claim cancelled_last.gaps(rule, now) == filled_last.gaps(rule, now)
   claim cancelled_last.roster == filled_last.roster
 
   batches_add_up(start, filled, cancelled_last, batch, [])
   order_is_ignored(start, cancelled_last, filled_last, batch + [], [] + batch)
-  same_samples_give_same_answers(cancelled_last, filled_last, option, now)
+  same_samples_give_same_answers(cancelled_last, filled_last, rule, now)
 }
 
 // A cancelled handover leaves no trace. The roster is that of any tracker which has only ever been
@@ -261,25 +260,25 @@ pub proof fn cancelling_undoes_handover(
   handover: Handover,
   handed: Shipment,
   end: Shipment,
-  option: Int,
+  rule: Rule,
   now: Int,
 ) {
   require start.roster.refusal(handover) is none, not start.roster.handovers.has(handover)
   require follows_entry(handed, start, start.roster.after(handover))
   require handed.roster.refusal_to_cancel(handover) is none
   require follows_entry(end, handed, handed.roster.without(handover))
-  require 0 <= option < start.rules.size
+  require start.rules.has(rule)
 
-  claim end.holds(option) == start.holds(option)
-  claim end.outlook(option) == start.outlook(option)
-  claim end.breaks(option) == start.breaks(option)
-  claim end.gaps(option, now) == start.gaps(option, now)
+  claim end.holds(rule) == start.holds(rule)
+  claim end.outlook(rule) == start.outlook(rule)
+  claim end.breaks(rule) == start.breaks(rule)
+  claim end.gaps(rule, now) == start.gaps(rule, now)
   claim end.roster == start.roster
 
   new_handover_can_be_cancelled(start.roster, handover)
   batches_add_up(start, handed, end, [], [])
   order_is_ignored(start, end, start, [] + [], [])
-  same_samples_give_same_answers(end, start, option, now)
+  same_samples_give_same_answers(end, start, rule, now)
 }
 
 // Whether no reading of a batch is for a second that has been closed.

@@ -4,9 +4,16 @@ import ./history { Sample }
 import ./periods { Period }
 import ./units { Millidegrees, Seconds, longest_gap }
 
-// An option whose numbers have been checked. `option` is its id.
-pub data Rule { option: Int, limit: Millidegrees, duration: Seconds, max_gap: Seconds }
-  where max_gap <= duration and max_gap <= longest_gap
+// An option whose numbers have been checked.
+pub data Rule {
+  // The option's id.
+  option: Int,
+  // Its place among the plan's options, which is also that of each probe's watch for it.
+  position: Int,
+  limit: Millidegrees,
+  duration: Seconds,
+  max_gap: Seconds,
+} where max_gap <= duration and max_gap <= longest_gap
 
 pub fn Rule.is_warm(self, sample: Sample) -> Bool { sample.temperature > @limit }
 

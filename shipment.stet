@@ -35,6 +35,7 @@ pub type Shipment {
   claim @roster.starts_at == @starts_at and @roster.probes.size == @monitors.size
   claim every i, monitor in @monitors { @roster.probes[i] == monitor.probe.id }
   claim @roster.posts.size > 0
+  claim every i, rule in @rules { rule.position == i }
   claim every monitor in @monitors { monitor.follows(@rules) }
   claim every i in 0..@monitors.size, j in 0..i { @monitors[i].probe.id != @monitors[j].probe.id }
   claim every i in 0..@rules.size, j in 0..i { @rules[i].option != @rules[j].option }
@@ -107,7 +108,9 @@ pub fn Shipment.find_probe(self, id: Int) -> Int? {
   @monitors.find_where(monitor => monitor.probe.id == id)
 }
 
-pub fn Shipment.find_option(self, id: Int) -> Int? { @rules.find_where(rule => rule.option == id) }
+pub fn Shipment.find_rule(self, option: Int) -> Rule? {
+  @rules.first_where(rule => rule.option == option)
+}
 
 pub spec fn Shipment.has_plan_of(self, other: Shipment) -> Bool {
   @starts_at == other.starts_at

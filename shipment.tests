@@ -2,6 +2,8 @@ import ./helpers { open_gap }
 
 const terms = Option { id: 1, limit: 1000, duration: 20, max_gap: 10 }
 
+const terms_rule = plan.rules_of([terms])[0]
+
 // Probes 2 and 3 are required, and probe 3 hands over to 1 at second 25.
 fn new_shipment(option: Option = terms) -> Shipment {
   probes = [1, 2, 3].map(id => Probe { id, offset: 0, is_required: id > 1 })
@@ -26,15 +28,15 @@ fn held_shipment() -> Shipment {
 }
 
 test "a hold needs every post, whichever probes held it" {
-  expect held_shipment().holds(0) == [early_hold]
+  expect held_shipment().holds(terms_rule) == [early_hold]
 }
 
 test "a post's outlook goes by the closings of the probe that holds it" {
   var shipment = new_shipment()
   shipment.close_gaps(3, latest_time)
-  expect shipment.outlook(0) == :possible(45)
+  expect shipment.outlook(terms_rule) == :possible(45)
   shipment.close_gaps(1, latest_time)
-  expect shipment.outlook(0) == :impossible
+  expect shipment.outlook(terms_rule) == :impossible
 }
 
 test "the search for a spoiler follows the post past a handover, and not the probe" {
@@ -42,10 +44,10 @@ test "the search for a spoiler follows the post past a handover, and not the pro
   var shipment = copy was
   shipment.hear(3, [25], 3000)
   shipment.hear(1, [24], 3000)
-  expect shipment.find_spoiler(proof_only(was), 0, early_hold) is none
+  expect shipment.find_spoiler(proof_only(was), terms_rule, early_hold) is none
 
   shipment.hear(1, [27], 3000)
-  expect shipment.find_spoiler(proof_only(was), 0, early_hold)
+  expect shipment.find_spoiler(proof_only(was), terms_rule, early_hold)
     == some(WarmReading { option: 1, probe: 1, at: 27, temperature: 3000 })
 }
 
@@ -54,14 +56,14 @@ test "of two spoilers in one second, the first probe in the plan is named" {
   var shipment = copy was
   shipment.hear(3, [15], 3000)
   shipment.hear(1, [15], 3000)
-  expect shipment.find_spoiler(proof_only(was), 0, early_hold)?.probe == 1
+  expect shipment.find_spoiler(proof_only(was), terms_rule, early_hold)?.probe == 1
 }
 
 // Probe 3 hands over to 1 at second 25, and a gap may be as long as a hold.
 fn breaks_among(probe: Int, warm_times: [Int]) -> List<Int> {
   var shipment = new_shipment(Option { ..terms, duration: 30, max_gap: 30 })
   shipment.hear(probe, warm_times, 3000)
-  shipment.breaks(0).map(warm => warm.at)
+  shipment.breaks(shipment.rules[0]).map(warm => warm.at)
 }
 
 test "a first reading is forgiven only if its probe has held a post since the start" {
@@ -83,23 +85,23 @@ test "a gap that crosses a handover comes in pieces, however short" {
   var shipment = new_shipment()
   shipment.hear(2, [5, 15, 25, 35], 0)
   shipment.hear(3, [5, 15], 0)
-  expect shipment.gaps(0, 25) == []
-  expect shipment.gaps(0, 26) == [open_gap(3, 16, 24), open_gap(1, 25, 26)]
+  expect shipment.gaps(terms_rule, 25) == []
+  expect shipment.gaps(terms_rule, 26) == [open_gap(3, 16, 24), open_gap(1, 25, 26)]
 
   shipment.hear(1, [26], 0)
-  expect shipment.gaps(0, 30) == [open_gap(3, 16, 24), open_gap(1, 25, 25)]
+  expect shipment.gaps(terms_rule, 30) == [open_gap(3, 16, 24), open_gap(1, 25, 25)]
 }
 
 test "pieces that start together come in the order of their probes, and not of their posts" {
   var shipment = new_shipment()
   shipment.hear(2, [4, 14, 24], 0)
   shipment.hear(3, [4, 14, 24], 0)
-  expect shipment.gaps(0, 40) == [open_gap(1, 25, 40), open_gap(2, 25, 40)]
+  expect shipment.gaps(terms_rule, 40) == [open_gap(1, 25, 40), open_gap(2, 25, 40)]
 }
 
 test "the last gap runs up to now, even after the year 9999" {
   now = each(latest_time, latest_time + 1, Int.max_value())
-  expect new_shipment().gaps(0, now)
+  expect new_shipment().gaps(terms_rule, now)
     == [open_gap(2, 0, now), open_gap(3, 0, 24), open_gap(1, 25, now)]
-  expect new_shipment().gaps(0, Int.min_value()) == []
+  expect new_shipment().gaps(terms_rule, Int.min_value()) == []
 }

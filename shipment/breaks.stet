@@ -15,13 +15,12 @@ pub spec fn Shipment.has_breaks(self, rule: Rule, breaks: [WarmReading]) -> Bool
     }
 }
 
-// Returns the readings that broke holds for the option at this position, earliest first.
-pub fn Shipment.breaks(self, option: Int) -> List<WarmReading> {
-  require 0 <= option < @rules.size
+// Returns the readings that broke holds for an option, earliest first.
+pub fn Shipment.breaks(self, rule: Rule) -> List<WarmReading> {
+  proved require @rules.has(rule)
 
-  claim @has_breaks(@rules[option], result)
+  claim @has_breaks(rule, result)
 
-  rule = @rules[option]
   var found = List<WarmReading>()
   for done, monitor in @monitors {
     invariant every warm in found {
@@ -51,16 +50,16 @@ pub spec fn Shipment.is_near(self, reading: Reading, warm: WarmReading) -> Bool 
 
 // Returns the breaks that a recorded reading may have revealed. It may be one itself, or show that
 // the fruit was cold just before its probe's next sample.
-pub fn Shipment.breaks_near(self, option: Int, reading: Reading) -> List<WarmReading> {
-  require 0 <= option < @rules.size
+pub fn Shipment.breaks_near(self, rule: Rule, reading: Reading) -> List<WarmReading> {
+  proved require @rules.has(rule)
   proved require @has_probe(reading.probe)
 
-  claim every warm in result { @is_break(@rules[option], warm) }
+  claim every warm in result { @is_break(rule, warm) }
   claim every warm: WarmReading {
-    if @is_break(@rules[option], warm) and @is_near(reading, warm) { result.has(warm) }
+    if @is_break(rule, warm) and @is_near(reading, warm) { result.has(warm) }
   }
 
   monitor = @monitors[@find_probe(reading.probe) else panic("the reading was recorded")]
   from = monitor.history.position(reading.at)
-  monitor.breaks(@rules[option], @roster, from, min(from + 2, monitor.history.samples.size))
+  monitor.breaks(rule, @roster, from, min(from + 2, monitor.history.samples.size))
 }

@@ -15,13 +15,12 @@ pub spec fn Shipment.has_gaps(self, rule: Rule, now: Int, gaps: [Gap]) -> Bool {
     }
 }
 
-// Returns the gaps that are too long for the option at this position, earliest first.
-pub fn Shipment.gaps(self, option: Int, now: Int) -> List<Gap> {
-  require 0 <= option < @rules.size
+// Returns the gaps that are too long for an option, earliest first.
+pub fn Shipment.gaps(self, rule: Rule, now: Int) -> List<Gap> {
+  proved require @rules.has(rule)
 
-  claim @has_gaps(@rules[option], now, result)
+  claim @has_gaps(rule, now, result)
 
-  rule = @rules[option]
   var found = List<(Gap, Int)>()
   for done, post in @roster.posts {
     invariant every (gap, holder) in found {

@@ -43,11 +43,9 @@ pub spec fn Shipment.qualifies(self, rule: Rule, span: Period, basis: Basis) -> 
     and every time in span.start..=span.end { @allows(rule, time, basis) }
 }
 
-// Returns the periods that are allowed, and long enough, for the option at this position.
-fn Shipment.windows(self, option: Int, basis: Basis) -> Periods {
-  require 0 <= option < @rules.size
-
-  spec rule = @rules[option]
+// Returns the periods that are allowed, and long enough, for an option.
+fn Shipment.windows(self, rule: Rule, basis: Basis) -> Periods {
+  proved require @rules.has(rule)
 
   claim every window in result.items { window.length() >= rule.duration }
   claim every time: Int {
@@ -69,7 +67,7 @@ fn Shipment.windows(self, option: Int, basis: Basis) -> Periods {
       }
     }
 
-    windows = cover.narrow(post, @monitors, option, @rules[option], windows, basis)
+    windows = cover.narrow(post, @monitors, rule, windows, basis)
   }
 
   // These come second, since there's often nothing left by now.
@@ -83,7 +81,7 @@ fn Shipment.windows(self, option: Int, basis: Basis) -> Periods {
       }
     }
 
-    windows = monitor.keep_clear(option, windows)
+    windows = monitor.keep_clear(rule, windows)
   }
 
   windows
@@ -101,14 +99,13 @@ pub spec fn Shipment.has_holds(self, rule: Rule, holds: [Hold]) -> Bool {
     }
 }
 
-// Returns the holds of the option at this position, earliest first.
-pub fn Shipment.holds(self, option: Int) -> List<Hold> {
-  require 0 <= option < @rules.size
+// Returns the holds of an option, earliest first.
+pub fn Shipment.holds(self, rule: Rule) -> List<Hold> {
+  proved require @rules.has(rule)
 
-  claim @has_holds(@rules[option], result)
+  claim @has_holds(rule, result)
 
-  rule = @rules[option]
-  windows = @windows(option, :so_far)
+  windows = @windows(rule, :so_far)
   prove every window in windows.items { windows.has(window.start) }
   windows.items.map(window => Hold {
     option: rule.option,
@@ -151,12 +148,12 @@ pub spec fn Shipment.is_hold(self, rule: Rule, hold: Hold) -> Bool {
   @bears_out(rule, hold) and @starts_hold(rule, hold.start) and not @is_met_at(rule, hold.end + 1)
 }
 
-pub fn Shipment.outlook(self, option: Int) -> Outlook {
-  require 0 <= option < @rules.size
+pub fn Shipment.outlook(self, rule: Rule) -> Outlook {
+  proved require @rules.has(rule)
 
-  claim @has_outlook(@rules[option], result)
+  claim @has_outlook(rule, result)
 
-  @outlook_given(option, @holds(option))
+  @outlook_given(rule, @holds(rule))
 }
 
 // An option's holds and its outlook, which are quicker to work out together.
@@ -166,23 +163,22 @@ pub spec fn Shipment.has_standing(self, rule: Rule, standing: Standing) -> Bool 
   @has_holds(rule, standing.holds) and @has_outlook(rule, standing.outlook)
 }
 
-pub fn Shipment.standing(self, option: Int) -> Standing {
-  require 0 <= option < @rules.size
+pub fn Shipment.standing(self, rule: Rule) -> Standing {
+  proved require @rules.has(rule)
 
-  claim @has_standing(@rules[option], result)
+  claim @has_standing(rule, result)
 
-  holds = @holds(option)
-  outlook = @outlook_given(option, holds)
+  holds = @holds(rule)
+  outlook = @outlook_given(rule, holds)
   Standing { holds, outlook }
 }
 
-fn Shipment.outlook_given(self, option: Int, holds: [Hold]) -> Outlook {
-  require 0 <= option < @rules.size
-  proved require @has_holds(@rules[option], holds)
+fn Shipment.outlook_given(self, rule: Rule, holds: [Hold]) -> Outlook {
+  proved require @rules.has(rule)
+  proved require @has_holds(rule, holds)
 
-  claim @has_outlook(@rules[option], result)
+  claim @has_outlook(rule, result)
 
-  rule = @rules[option]
   prove every end: Int {
     @is_met_at(rule, end) == any hold in holds { hold.met_at <= end <= hold.end }
   } by {
@@ -191,7 +187,7 @@ fn Shipment.outlook_given(self, option: Int, holds: [Hold]) -> Outlook {
 
   if holds.first() is some(hold) { return :met(hold.met_at) }
 
-  windows = @windows(option, :at_best)
+  windows = @windows(rule, :at_best)
   prove every end: Int {
     if @could_be_met_at(rule, end) { windows.has(end - rule.duration) }
   } by {

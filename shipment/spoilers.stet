@@ -23,16 +23,15 @@ pub spec fn Shipment.is_first_spoiler(self, rule: Rule, hold: Hold, warm: WarmRe
 pub fn Shipment.find_spoiler(
   self,
   was: ProofOnly<Shipment>,
-  option: Int,
+  rule: Rule,
   hold: Hold,
 ) -> WarmReading? {
-  require 0 <= option < @rules.size
-  proved require @keeps(was), @roster == was.roster, was.bears_out(@rules[option], hold)
+  proved require @rules.has(rule)
+  proved require @keeps(was), @roster == was.roster, was.bears_out(rule, hold)
 
-  claim (result is none) == @is_met_at(@rules[option], hold.met_at)
-  claim if result is some(warm) { @is_first_spoiler(@rules[option], hold, warm) }
+  claim (result is none) == @is_met_at(rule, hold.met_at)
+  claim if result is some(warm) { @is_first_spoiler(rule, hold, warm) }
 
-  rule = @rules[option]
   var spoilers = @spoilers_within(rule, hold)
   for done, post in @roster.posts {
     invariant every (warm, i) in spoilers { @spoils(rule, hold, warm, i) }
