@@ -14,7 +14,7 @@ import ./monitor { Gap, WarmReading }
 import ./plan { BadPlan, Option, Probe }
 import ./roster { BadCancellation, BadHandover, Handover, Shift }
 import ./shipment { BadClosing, BadReading, Hold, Outlook, Reading, Shipment, Standing }
-import ./units { latest_time }
+import ./units { OptionId, ProbeId, latest_time }
 
 // A reading that wasn't used, by its position in the batch.
 pub data Refusal { index: Int, reason: BadReading }
@@ -92,7 +92,8 @@ fn refusals(shipment: Shipment, batch: [Reading]) -> List<Refusal> {
 
 // Says that a probe has nothing more to send for any time up to and including `through`, so that
 // its gaps until then are there to stay. A reading that comes all the same is still used.
-export fn Tracker.close_gaps(edit self, probe: Int, through: Int) -> List<Event> fails BadClosing {
+export fn Tracker.close_gaps(edit self, probe: ProbeId, through: Int) -> List<Event>
+    fails BadClosing {
   claim (fails :unknown_probe) == not (old @shipment).has_probe(probe)
   claim succeeds == ((old @shipment).has_probe(probe) and 0 <= through <= latest_time)
   claim if succeeds { @shipment.is_closing_of(old @shipment, probe, through) }
@@ -143,8 +144,12 @@ export fn Tracker.close_gaps(edit self, probe: Int, through: Int) -> List<Event>
 
 // Records that from the second `at` on, the new probe holds the old one's post. The time may be
 // past or future.
-export fn Tracker.hand_over(edit self, old_probe: Int, new_probe: Int, at: Int) -> List<Event>
-    fails BadHandover {
+export fn Tracker.hand_over(
+  edit self,
+  old_probe: ProbeId,
+  new_probe: ProbeId,
+  at: Int,
+) -> List<Event> fails BadHandover {
   spec asked = Handover { old_probe, new_probe, at }
   spec was = old @shipment
 
@@ -183,8 +188,12 @@ export fn Tracker.hand_over(edit self, old_probe: Int, new_probe: Int, at: Int) 
 
 // Cancels a past or future handover, so that the old probe keeps its post as if it had never been
 // recorded. Any later handovers of its two probes have to be cancelled first.
-export fn Tracker.cancel_handover(edit self, old_probe: Int, new_probe: Int, at: Int) -> List<Event>
-    fails BadCancellation {
+export fn Tracker.cancel_handover(
+  edit self,
+  old_probe: ProbeId,
+  new_probe: ProbeId,
+  at: Int,
+) -> List<Event> fails BadCancellation {
   spec asked = Handover { old_probe, new_probe, at }
   spec was = old @shipment
 
@@ -220,7 +229,7 @@ fn Tracker.standings(self) -> List<Standing> {
 
 // Returns when an option was met, or the earliest time at which it still could be. Returns none if
 // there's no such option.
-export fn Tracker.outlook(self, option: Int) -> Outlook? {
+export fn Tracker.outlook(self, option: OptionId) -> Outlook? {
   claim (result is not none) == @shipment.has_option(option)
   claim if result is some(outlook) {
     any rule in @shipment.rules {
@@ -232,7 +241,7 @@ export fn Tracker.outlook(self, option: Int) -> Outlook? {
 }
 
 // Returns an option's completed holds, earliest first, or none if there's no such option.
-export fn Tracker.holds(self, option: Int) -> List<Hold>? {
+export fn Tracker.holds(self, option: OptionId) -> List<Hold>? {
   claim (result is not none) == @shipment.has_option(option)
   claim if result is some(holds) {
     any rule in @shipment.rules { rule.option == option and @shipment.has_holds(rule, holds) }
@@ -243,7 +252,7 @@ export fn Tracker.holds(self, option: Int) -> List<Hold>? {
 
 // Returns the readings that broke an option's holds, earliest first, or none if there's no such
 // option. Each is the first of its probe's warm spell.
-export fn Tracker.breaks(self, option: Int) -> List<WarmReading>? {
+export fn Tracker.breaks(self, option: OptionId) -> List<WarmReading>? {
   claim (result is not none) == @shipment.has_option(option)
   claim if result is some(breaks) {
     any rule in @shipment.rules { rule.option == option and @shipment.has_breaks(rule, breaks) }
@@ -255,7 +264,7 @@ export fn Tracker.breaks(self, option: Int) -> List<WarmReading>? {
 // Returns the posts' gaps that are too long for an option, earliest first, or none if there's no
 // such option. A post that has gone quiet has one that runs up to `now`. Readings that are dated
 // after `now` are left out.
-export fn Tracker.gaps(self, option: Int, now: Int) -> List<Gap>? {
+export fn Tracker.gaps(self, option: OptionId, now: Int) -> List<Gap>? {
   claim (result is not none) == @shipment.has_option(option)
   claim if result is some(gaps) {
     any rule in @shipment.rules {

@@ -21,7 +21,7 @@ const options: [Option; 2] = [
 
 fn new_tracker() -> Tracker { Tracker.new(100, probes, options) }
 
-fn Tracker.spans(self, option: Int) -> List<(Int, Int)> {
+fn Tracker.spans(self, option: OptionId) -> List<(Int, Int)> {
   (@holds(option) else panic("no such option")).map(hold => (hold.start, hold.end))
 }
 
@@ -94,7 +94,7 @@ fn strict_hold(start: Int, end: Int) -> Hold {
   Hold { option: strict, start, met_at: start + 50, end }
 }
 
-fn over_strict(probe: Int, at: Int, temperature: Int) -> WarmReading {
+fn over_strict(probe: ProbeId, at: Int, temperature: Int) -> WarmReading {
   WarmReading { option: strict, probe, at, temperature }
 }
 
@@ -155,9 +155,9 @@ test "a withdrawal doesn't blame a warm reading from before the hold" {
 test "a withdrawal blames the first of the readings that spoil the hold" {
   var tracker = new_tracker()
   _ = tracker.add(both_cold(100, 150))
-  (first, second) = (each(1, 2, 3), each(1, 2, 3))
-  blamed = over_strict(first, 115, 1500 + probes[first - 1].offset)
-  expect tracker.strict_news([reading(second, 135, 1900), reading(first, 115, 1500)])
+  (first, second) = (each(probes), each(probes))
+  blamed = over_strict(first.id, 115, 1500 + first.offset)
+  expect tracker.strict_news([reading(second.id, 135, 1900), reading(first.id, 115, 1500)])
     == [:withdrawn(Withdrawal { hold: strict_hold(100, 150), cause: :reading(blamed) })]
 }
 

@@ -1,11 +1,11 @@
+import ./helpers { plain_probes }
 import ./history { Sample }
-import ./plan { Probe }
 import ./roster { Handover, Roster }
 
 const short_hold = Rule { option: 1, position: 0, limit: 1000, duration: 10, max_gap: 10 }
 
 // Each probe's id is its position. Probe 0 hands over to 1 at 30, and 1 to 2 at 35.
-const probes: List<Probe> = List.filled_by(3, id => Probe { id, offset: 0, is_required: id == 0 })
+const probes = plain_probes([0, 1, 2], required: [0])
 
 fn new_post() -> Post {
   Roster.new(0, probes)

@@ -2,16 +2,16 @@
 
 import ./coldhold { Tracker }
 import ./events { Event, Forecast }
-import ./helpers { both_cold, cold, fortnight, hold_news, hour }
+import ./helpers { both_cold, cold, fortnight, hold_news, hour, plain_probes }
 import ./monitor { WarmReading }
-import ./plan { Probe }
 import ./roster { Handover }
 import ./shipment { Hold, Reading }
+import ./units { ProbeId }
 
 // What a daemon has saved, in the order in which it was accepted.
 pub data Journal {
   batches: List<List<Reading>>,
-  closings: List<(Int, Int)> = [],
+  closings: List<(ProbeId, Int)> = [],
   handovers: List<Handover> = [],
 }
 
@@ -33,9 +33,7 @@ pub fn take_due(edit waiting: List<Reading>, now: Int) -> List<Reading> {
   due
 }
 
-// Probes 1 and 2 are required, and 3 and 4 aren't.
-const probes: List<Probe> =
-  List.filled_by(4, i => Probe { id: i + 1, offset: 0, is_required: i < 2 })
+const probes = plain_probes([1, 2, 3, 4], required: [1, 2])
 
 test "a restart announces no hold that a handover rules out" {
   journal = Journal {
@@ -65,7 +63,7 @@ test "a hold that's announced while a handover is being corrected may not outlas
   var tracker = Tracker.new(0, probes, [fortnight])
   _ = tracker.hand_over(2, 3, 144 * hour)
   _ = tracker.hand_over(3, 4, 240 * hour)
-  last_hours = [(1, 336), (2, 120), (3, 336), (4, 200)]
+  last_hours: List<(ProbeId, Int)> = [(1, 336), (2, 120), (3, 336), (4, 200)]
   _ = tracker.add(last_hours.flat_map(((probe, last)) => cold(probe, 0, last * hour, hour)))
 
   _ = tracker.cancel_handover(3, 4, 240 * hour)

@@ -7,7 +7,7 @@ import ./shipment {
   Hold, Outlook, Reading, Shipment, Standing, has_one_outlook, holds_are_whole, is_met_within_holds,
   new_break_is_near,
 }
-import ./units { Time }
+import ./units { OptionId, ProbeId, Time }
 
 // What showed a hold to be false.
 pub type Cause =
@@ -20,7 +20,7 @@ pub type Cause =
 // A hold that was completed, and has turned out to be false.
 pub data Withdrawal { hold: Hold, cause: Cause }
 
-pub data Forecast { option: Int, outlook: Outlook }
+pub data Forecast { option: OptionId, outlook: Outlook }
 
 // A hold is known by its option and its start. Nothing is said when it only ends sooner or later.
 pub type Event =
@@ -111,7 +111,7 @@ pub spec fn tell_of_outlook(events: [Event], was: Shipment, now: Shipment, rule:
 }
 
 // Where an event belongs among those of its call.
-pub spec data Place { option: Int, stage: Int, at: Int }
+pub spec data Place { option: OptionId, stage: Int, at: Int }
 
 pub spec fn Event.place(self) -> Place {
   match self {
@@ -388,9 +388,10 @@ fn missing_from(known: [Hold], holds: [Hold]) -> List<Hold> {
 
 // The breaks that the caller has been told of, by option, probe and time. Late readings can make a
 // sample the first of its warm spell more than once.
-pub type ToldBreaks = Set<(Int, Int, Int)>
+pub type ToldBreaks = Set<BreakKey>
+pub type BreakKey = (OptionId, ProbeId, Int)
 
-pub spec fn key_of(warm: WarmReading) -> (Int, Int, Int) { (warm.option, warm.probe, warm.at) }
+pub spec fn key_of(warm: WarmReading) -> BreakKey { (warm.option, warm.probe, warm.at) }
 
 // Whether the caller has been told of each of an option's breaks.
 pub spec fn has_every_break(told: ToldBreaks, shipment: Shipment, rule: Rule) -> Bool {
@@ -399,13 +400,13 @@ pub spec fn has_every_break(told: ToldBreaks, shipment: Shipment, rule: Rule) ->
   }
 }
 
-pub spec fn Event.tells_of_break(self, key: (Int, Int, Int)) -> Bool {
+pub spec fn Event.tells_of_break(self, key: BreakKey) -> Bool {
   self is :broken(warm) and key_of(warm) == key
 }
 
 // Whether the events announce just the breaks that were added to `told`, and each only once.
 pub spec fn tell_of_breaks(events: [Event], was_told: ToldBreaks, told: ToldBreaks) -> Bool {
-  (every key: (Int, Int, Int) {
+  (every key: BreakKey {
     told.has(key) == (was_told.has(key) or any event in events { event.tells_of_break(key) })
   })
     and (every event in events {
@@ -496,7 +497,7 @@ fn suspected_breaks(
 
 // Whether `found` has just the breaks that were added to `told`, and each only once.
 spec fn are_added(found: [WarmReading], was_told: ToldBreaks, told: ToldBreaks) -> Bool {
-  (every key: (Int, Int, Int) {
+  (every key: BreakKey {
     told.has(key) == (was_told.has(key) or any warm in found { key_of(warm) == key })
   })
     and (every warm in found { not was_told.has(key_of(warm)) })

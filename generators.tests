@@ -5,13 +5,14 @@ import random
 import ./plan { Option, Probe }
 import ./roster { Handover }
 import ./shipment { Reading }
+import ./units { OptionId, ProbeId }
 
 // A call that changes a tracker.
-pub type Call = add(List<Reading>) | close(Int, Int) | record(Handover) | cancel(Handover)
+pub type Call = add(List<Reading>) | close(ProbeId, Int) | record(Handover) | cancel(Handover)
 
 // A batch, then perhaps a probe's closing, and then the handovers and cancellations that someone
 // types in.
-pub data Round { batch: List<Reading>, closing: (Int, Int)? = none, entries: List<Call> = [] }
+pub data Round { batch: List<Reading>, closing: (ProbeId, Int)? = none, entries: List<Call> = [] }
 
 pub fn Round.closings(self) -> List<Call> {
   if @closing is some((probe, through)) { [:close(probe, through)] } else { [] }
@@ -78,7 +79,7 @@ pub type Next =
 // The ids run downward and past zero, so that one can't stand in for a position.
 fn Plan.probes(self) -> List<Probe> {
   List.filled_by(@fittings.size, i => Probe {
-    id: 2 - i,
+    id: ProbeId(2 - i),
     offset: @fittings[i].offset,
     is_required: @fittings[i].is_required or i == @anchor % @fittings.size,
   })
@@ -86,14 +87,14 @@ fn Plan.probes(self) -> List<Probe> {
 
 fn Plan.options(self) -> List<Option> {
   List.filled_by(@terms.size, i => Option {
-    id: 1 - i,
+    id: OptionId(1 - i),
     limit: @terms[i].limit,
     duration: @terms[i].duration,
     max_gap: @terms[i].max_gap,
   })
 }
 
-fn stretch(probe: Int, a: Int, b: Int, spacing: Int) -> List<Reading> {
+fn stretch(probe: ProbeId, a: Int, b: Int, spacing: Int) -> List<Reading> {
   List.filled_by((a - b).abs() / spacing + 1, i => Reading {
     probe,
     at: min(a, b) + i * spacing,
@@ -101,15 +102,15 @@ fn stretch(probe: Int, a: Int, b: Int, spacing: Int) -> List<Reading> {
   })
 }
 
-pub fn every_pair(ids: [Int], at: Int) -> List<Handover> {
+pub fn every_pair(ids: [ProbeId], at: Int) -> List<Handover> {
   ids.flat_map(old_probe => ids.map(new_probe => Handover { old_probe, new_probe, at }))
 }
 
-fn record_all(ids: [Int], at: Int) -> List<Call> {
+fn record_all(ids: [ProbeId], at: Int) -> List<Call> {
   every_pair(ids, at).map(handover => Call.record(handover))
 }
 
-fn cancel_all(ids: [Int], at: Int) -> List<Call> {
+fn cancel_all(ids: [ProbeId], at: Int) -> List<Call> {
   every_pair(ids, at).map(handover => Call.cancel(handover))
 }
 

@@ -3,24 +3,23 @@
 import ./coldhold { Tracker }
 import ./events { Event, Withdrawal }
 import ./helpers {
-  closed_gap, cold, forecast, open_gap, reading, rows_of, short_hold, short_option,
+  closed_gap, cold, forecast, open_gap, plain_probes, reading, rows_of, short_hold, short_option,
 }
 import ./monitor { WarmReading }
 import ./plan { Probe }
 import ./roster { Handover }
 import ./shipment { Hold, Reading }
+import ./units { ProbeId }
 
 const end_of_9999 = 253_402_300_799
 
-// Probes 1 and 2 are required, and 3 and 4 aren't.
 fn new_tracker() -> Tracker {
-  probes = [1, 2, 3, 4].map(id => Probe { id, offset: 0, is_required: id <= 2 })
-  Tracker.new(0, probes, [short_option])
+  Tracker.new(0, plain_probes([1, 2, 3, 4], required: [1, 2]), [short_option])
 }
 
-fn warm(probe: Int, at: Int) -> Reading { reading(probe, at, 3000) }
+fn warm(probe: ProbeId, at: Int) -> Reading { reading(probe, at, 3000) }
 
-fn over_limit(probe: Int, at: Int) -> WarmReading {
+fn over_limit(probe: ProbeId, at: Int) -> WarmReading {
   WarmReading { option: 1, probe, at, temperature: 3000 }
 }
 
@@ -67,7 +66,7 @@ test "a removed probe's warm reading spoils its second, and the new one's spoils
   var tracker = new_tracker()
   _ = tracker.add(cold(1, 0, 200) + cold(3, 0, 200) + cold(2, 0, 40))
   _ = tracker.hand_over(2, 3, 41)
-  (probe, restart) = each((2, 76), (3, 80))
+  (probe, restart): (ProbeId, Int) = each((2, 76), (3, 80))
   expect tracker.add([warm(probe, 75)]).events == [
     :broken(over_limit(probe, 75)),
     :withdrawn(Withdrawal { hold: short_hold(0, 200), cause: :reading(over_limit(probe, 75)) }),
@@ -76,7 +75,7 @@ test "a removed probe's warm reading spoils its second, and the new one's spoils
   ]
 }
 
-fn withdrawn_by(old_probe: Int, new_probe: Int, at: Int, lost: Hold) -> Event {
+fn withdrawn_by(old_probe: ProbeId, new_probe: ProbeId, at: Int, lost: Hold) -> Event {
   :withdrawn(Withdrawal { hold: lost, cause: :handover(Handover { old_probe, new_probe, at }) })
 }
 

@@ -5,6 +5,7 @@ import ./monitor { Gap }
 import ./plan { Option, Probe }
 import ./roster { Shift }
 import ./shipment { Hold, Outlook, Reading }
+import ./units { OptionId, ProbeId }
 
 pub const hour = 3600
 
@@ -22,12 +23,17 @@ pub fn short_hold(start: Int, end: Int) -> Hold {
 // A forecast for option 1.
 pub fn forecast(outlook: Outlook) -> Event { :forecast(Forecast { option: 1, outlook }) }
 
-pub fn reading(probe: Int, at: Int, temperature: i32) -> Reading {
+// Probes that have no offset.
+pub fn plain_probes(ids: [ProbeId], required: [ProbeId]) -> List<Probe> {
+  ids.map(id => Probe { id, offset: 0, is_required: required.has(id) })
+}
+
+pub fn reading(probe: ProbeId, at: Int, temperature: i32) -> Reading {
   Reading { probe, at, temperature }
 }
 
 // A cold reading from one probe every `spacing` seconds, with both ends included.
-pub fn cold(probe: Int, from: Int, to: Int, spacing: Int = 10) -> List<Reading> {
+pub fn cold(probe: ProbeId, from: Int, to: Int, spacing: Int = 10) -> List<Reading> {
   List.filled_by((to - from) / spacing + 1, i => reading(probe, from + i * spacing, 500))
 }
 
@@ -36,16 +42,16 @@ pub fn both_cold(from: Int, to: Int, spacing: Int = 10) -> List<Reading> {
   cold(1, from, to, spacing) + cold(2, from, to, spacing)
 }
 
-pub fn open_gap(probe: Int, start: Int, end: Int) -> Gap {
+pub fn open_gap(probe: ProbeId, start: Int, end: Int) -> Gap {
   Gap { probe, start, end, is_open: true }
 }
 
-pub fn closed_gap(probe: Int, start: Int, end: Int) -> Gap {
+pub fn closed_gap(probe: ProbeId, start: Int, end: Int) -> Gap {
   Gap { probe, start, end, is_open: false }
 }
 
 // Each shift's post, probe, start and end.
-pub fn rows_of(shifts: [Shift]) -> List<(Int, Int, Int, Int)> {
+pub fn rows_of(shifts: [Shift]) -> List<(ProbeId, ProbeId, Int, Int)> {
   shifts.map(shift => (shift.post, shift.probe, shift.start, shift.end))
 }
 
@@ -54,7 +60,7 @@ pub fn hold_news(events: [Event]) -> List<Event> {
   events.filter(event => event is :completed(_) | :withdrawn(_) | :merged(_))
 }
 
-pub fn option_of(event: Event) -> Int {
+pub fn option_of(event: Event) -> OptionId {
   match event {
     :completed(hold) | :merged(hold) | :withdrawn(Withdrawal { hold, .. }) => hold.option
     :broken(warm) => warm.option

@@ -6,14 +6,15 @@ import ./helpers { option_of }
 import ./model { Model }
 import ./plan { Option }
 import ./shipment { Hold, Outlook }
+import ./units { OptionId, ProbeId }
 
 // What it has been told: the holds by option and start, the breaks by option, probe and time, and
 // each option's outlook.
 pub type Listener {
   options: List<Option>,
-  starts: Set<(Int, Int)> = Set(),
-  breaks: Set<(Int, Int, Int)> = Set(),
-  outlooks: Map<Int, Outlook>,
+  starts: Set<(OptionId, Int)> = Set(),
+  breaks: Set<(OptionId, ProbeId, Int)> = Set(),
+  outlooks: Map<OptionId, Outlook>,
 }
 
 pub fn Listener.new(options: [Option], truth: Model) -> Listener {

@@ -5,6 +5,7 @@ import ./monitor { Gap, WarmReading }
 import ./plan { Option, Probe }
 import ./roster { BadCancellation, BadHandover, Handover, Shift }
 import ./shipment { Hold, Outlook, Reading }
+import ./units { ProbeId }
 
 pub data Model {
   starts_at: Int,
@@ -12,7 +13,7 @@ pub data Model {
   // Tests stop early enough that a whole hold still fits between their last reading and this.
   horizon: Int,
   readings: List<Reading> = [],
-  closings: List<(Int, Int)> = [],
+  closings: List<(ProbeId, Int)> = [],
   handovers: List<Handover> = [],
 }
 
@@ -22,13 +23,13 @@ pub fn Model.add(edit self, batch: [Reading]) {
   )
 }
 
-fn Model.posts(self) -> List<Int> {
+fn Model.posts(self) -> List<ProbeId> {
   @probes.filter(probe => probe.is_required).map(probe => probe.id)
 }
 
 // The probe that holds a post at each second.
-fn Model.holders(self, post: Int) -> List<Int> {
-  var holder = post, holders = List<Int>()
+fn Model.holders(self, post: ProbeId) -> List<ProbeId> {
+  var holder = post, holders = List<ProbeId>()
   for time in 0..=@horizon {
     if @handovers.first_where(each => each.at == time and each.old_probe == holder) is some(found) {
       holder = found.new_probe
@@ -40,7 +41,7 @@ fn Model.holders(self, post: Int) -> List<Int> {
   holders
 }
 
-fn Model.post_of(self, probe: Int, time: Int) -> Int? {
+fn Model.post_of(self, probe: ProbeId, time: Int) -> ProbeId? {
   @posts().first_where(post => @holders(post)[time] == probe)
 }
 
@@ -109,7 +110,7 @@ fn Model.timeline(self, probe: Probe) -> List<Int?> {
 }
 
 // What a post's holder measured at each second.
-fn Model.post_timeline(self, post: Int) -> List<Int?> {
+fn Model.post_timeline(self, post: ProbeId) -> List<Int?> {
   timelines = Map.of(@probes, probe => (probe.id, @timeline(probe)))
   holders = @holders(post)
   List.filled_by(@horizon + 1, time => timelines[holders[time]][time])
@@ -184,7 +185,7 @@ pub fn Model.spoiler(self, option: Option, hold: Hold) -> WarmReading? {
   })
 }
 
-fn Model.probe(self, id: Int) -> Probe {
+fn Model.probe(self, id: ProbeId) -> Probe {
   @probes.first_where(each => each.id == id) else panic("no such probe")
 }
 

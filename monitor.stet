@@ -7,13 +7,13 @@ import ./periods { Period, Periods }
 import ./plan { Probe }
 import ./roster { Roster }
 import ./rule { Rule }
-import ./units { Time, latest_time }
+import ./units { OptionId, ProbeId, Time, latest_time }
 import ./watch { Watch, cover_changes_beside, is_beside, spans }
 
 // A reading that's over an option's limit.
 pub data WarmReading {
-  option: Int,
-  probe: Int,
+  option: OptionId,
+  probe: ProbeId,
   at: Int,
   // This includes the probe's offset.
   temperature: Int,
@@ -23,7 +23,7 @@ pub data WarmReading {
 // comes in pieces, one for each shift.
 pub data Gap {
   // The probe that held the post.
-  probe: Int,
+  probe: ProbeId,
   // The first and the last second without a reading.
   start: Int,
   end: Int,

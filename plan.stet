@@ -2,10 +2,10 @@
 // gets an error and doesn't stop the caller's process.
 
 import ./rule { Rule }
-import ./units { Seconds, coldest_reading, latest_time, longest_gap, max_offset }
+import ./units { OptionId, ProbeId, Seconds, coldest_reading, latest_time, longest_gap, max_offset }
 
 pub data Probe {
-  id: Int,
+  id: ProbeId,
   // Added to each of the probe's readings, in thousandths of a degree Celsius.
   offset: i32,
   // A required probe begins with a post, and each post has to be covered for the whole hold. Any
@@ -15,7 +15,7 @@ pub data Probe {
 
 // One way to meet a buyer's terms.
 pub data Option {
-  id: Int,
+  id: OptionId,
   // The warmest that a reading may be, with its offset, in thousandths of a degree Celsius.
   limit: i32,
   // How long the hold has to last, in seconds.
@@ -30,15 +30,15 @@ pub type BadPlan =
   | bad_start
   | no_required_probe
   | no_options
-  | repeated_probe(Int)
-  | repeated_option(Int)
-  | bad_limit(Int)
-  | bad_duration(Int)
+  | repeated_probe(ProbeId)
+  | repeated_option(OptionId)
+  | bad_limit(OptionId)
+  | bad_duration(OptionId)
   // The option's `max_gap` is under a second, or is more than its `duration` or `longest_gap`.
-  | bad_max_gap(Int)
+  | bad_max_gap(OptionId)
   // The probe's offset is beyond `max_offset` either way, or puts even `coldest_reading` over an
   // option's limit.
-  | bad_offset(Int)
+  | bad_offset(ProbeId)
 
 pub spec fn are_good_probes(probes: [Probe]) -> Bool {
   (any probe in probes { probe.is_required })
@@ -101,7 +101,7 @@ pub fn check_probes(probes: [Probe]) fails BadPlan {
   // With nothing to cover it, a hold would be complete before any reading had arrived.
   if not probes.any(probe => probe.is_required) { fail :no_required_probe }
 
-  var seen = Set<Int>()
+  var seen = Set<ProbeId>()
   for done, probe in probes {
     invariant every id in seen {
       any i in 0..done { probes[i].id == id }
@@ -128,7 +128,7 @@ pub fn rules_of(options: [Option]) -> List<Rule> fails BadPlan {
 
   if options.is_empty() { fail :no_options }
 
-  var seen = Set<Int>()
+  var seen = Set<OptionId>()
   for done, option in options {
     invariant every id in seen {
       any i in 0..done { options[i].id == id }

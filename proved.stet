@@ -9,7 +9,7 @@ import ./periods { Period }
 import ./roster { Handover, Post, Roster, Shift, record_settles_roster }
 import ./rule { Rule }
 import ./shipment { Hold, Outlook, has_one_outlook, Reading, Shipment, is_from }
-import ./units { Time, coldest_reading, latest_time }
+import ./units { ProbeId, Time, coldest_reading, latest_time }
 
 // Two calls leave the samples that one would have, with both of their batches. So this holds for
 // any number of calls, and a closing, a handover or a cancellation counts as an empty batch.
@@ -594,7 +594,7 @@ pub proof fn shifts_never_overlap(shipment: Shipment, shifts: [Shift]) {
     if a.probe == b.probe or a.post == b.post { a.end < b.start or b.end < a.start }
   }
 
-  prove every time: Time, probe: Int, post: Int, other: Int {
+  prove every time: Time, probe: ProbeId, post: ProbeId, other: ProbeId {
     if shipment.roster.holds(probe, post, time) and shipment.roster.holds(probe, other, time) {
       post == other
     }

@@ -4,10 +4,10 @@ part proofs/roster
 
 import ./periods { Period }
 import ./plan { Probe }
-import ./units { Time, latest_time }
+import ./units { ProbeId, Time, latest_time }
 
 // From the second `at` on, the new probe holds the old one's post, and the old one is a spare.
-pub data Handover { old_probe: Int, new_probe: Int, at: Int }
+pub data Handover { old_probe: ProbeId, new_probe: ProbeId, at: Int }
 
 // Why a handover was refused. It's the first of these that applies.
 pub type BadHandover =
@@ -31,8 +31,8 @@ pub type BadCancellation =
 // A time for which one probe holds a post.
 pub data Shift {
   // The id of the required probe that began with the post.
-  post: Int,
-  probe: Int,
+  post: ProbeId,
+  probe: ProbeId,
   // The first and the last second.
   start: Time,
   end: Time,
@@ -42,7 +42,7 @@ pub data Shift {
 pub data Stint { holder: Int, span: Period }
 
 pub type Post {
-  pub readonly id: Int,
+  pub readonly id: ProbeId,
   pub readonly starts_at: Time,
   pub readonly stints: List<Stint>,
 }
@@ -68,12 +68,12 @@ pub spec fn Post.holder(self, time: Int) -> Int {
 
 // The id of the probe that holds the post until this second. At the start, that's the one that
 // began with it.
-pub spec fn Post.probe_before(self, probes: [Int], time: Int) -> Int? {
+pub spec fn Post.probe_before(self, probes: [ProbeId], time: Int) -> ProbeId? {
   if time == @starts_at { @id } else { probes.get(@holder(time - 1)) }
 }
 
 // How the post changes hands at this second, if it does.
-pub spec fn Post.change_at(self, probes: [Int], at: Int) -> Handover? {
+pub spec fn Post.change_at(self, probes: [ProbeId], at: Int) -> Handover? {
   opaque
 
   old_probe = try @probe_before(probes, at)
@@ -81,7 +81,7 @@ pub spec fn Post.change_at(self, probes: [Int], at: Int) -> Handover? {
   if old_probe == new_probe { none } else { Handover { old_probe, new_probe, at } }
 }
 
-fn Post.new(id: Int, starts_at: Time, holder: Int) -> Post {
+fn Post.new(id: ProbeId, starts_at: Time, holder: Int) -> Post {
   whole = Stint { holder, span: Period { start: starts_at, end: latest_time } }
   Post { id, starts_at, stints: [whole] }
 }
@@ -131,7 +131,7 @@ fn Post.pass_back(edit self, holder: Int) {
 pub type Roster {
   pub readonly starts_at: Time,
   // The ids of all of the plan's probes, in its order.
-  pub readonly probes: List<Int>,
+  pub readonly probes: List<ProbeId>,
   pub readonly posts: List<Post>,
   pub readonly handovers: List<Handover> = [],
 }
@@ -155,7 +155,7 @@ pub type Roster {
   }
 
 // Whether the handovers are just the times that a post changes hands.
-pub spec fn are_changes_of(handovers: [Handover], posts: [Post], probes: [Int]) -> Bool {
+pub spec fn are_changes_of(handovers: [Handover], posts: [Post], probes: [ProbeId]) -> Bool {
   opaque
 
   (every post in posts, time: Int {
@@ -176,7 +176,7 @@ pub spec fn are_in_turn(handovers: [Handover]) -> Bool {
 }
 
 // Whether one probe comes before another in the plan.
-pub spec fn Roster.lists_before(self, first: Int, second: Int) -> Bool {
+pub spec fn Roster.lists_before(self, first: ProbeId, second: ProbeId) -> Bool {
   any i in 0..@probes.size, j in 0..i { @probes[j] == first and @probes[i] == second }
 }
 
@@ -203,19 +203,19 @@ pub spec fn Roster.has_handover(self, holder: Int, time: Int) -> Bool {
 }
 
 // Whether a probe holds a post at this second.
-pub spec fn Roster.holds(self, probe: Int, post: Int, time: Int) -> Bool {
+pub spec fn Roster.holds(self, probe: ProbeId, post: ProbeId, time: Int) -> Bool {
   any each in @posts {
     each.id == post and @probes.get(each.holder(time)) == some(probe)
   }
 }
 
-pub spec fn Roster.is_spare(self, probe: Int, time: Int) -> Bool {
+pub spec fn Roster.is_spare(self, probe: ProbeId, time: Int) -> Bool {
   every post in @posts { @probes.get(post.holder(time)) != some(probe) }
 }
 
 // Whether each required probe holds its own post for the whole voyage, and there are no others.
 pub spec fn Roster.is_new(self, starts_at: Int, probes: [Probe]) -> Bool {
-  @handovers.is_empty() and every time in starts_at..=latest_time, probe: Int, post: Int {
+  @handovers.is_empty() and every time in starts_at..=latest_time, probe: ProbeId, post: ProbeId {
     @holds(probe, post, time)
       == (probe == post and any each in probes { each.id == probe and each.is_required })
   }
@@ -254,7 +254,7 @@ pub fn Roster.new(starts_at: Time, probes: [Probe]) -> Roster {
   Roster { starts_at, probes: probes.map(probe => probe.id), posts }
 }
 
-fn Handover.involves(self, probe: Int) -> Bool { @old_probe == probe or @new_probe == probe }
+fn Handover.involves(self, probe: ProbeId) -> Bool { @old_probe == probe or @new_probe == probe }
 
 // Why a handover has to be refused, if it does.
 pub spec fn Roster.refusal(self, handover: Handover) -> BadHandover? {
@@ -276,7 +276,7 @@ pub spec fn Roster.refusal(self, handover: Handover) -> BadHandover? {
 // holds the post that the old one held then.
 pub spec fn Roster.is_handover_of(self, before: Roster, handover: Handover) -> Bool {
   Handover { old_probe, new_probe, at } = handover
-  @handovers == before.handovers + [handover] and every probe: Int, post: Int, time: Time {
+  @handovers == before.handovers + [handover] and every probe: ProbeId, post: ProbeId, time: Time {
     is_passed = time >= at and before.holds(old_probe, post, at)
     @holds(probe, post, time)
       == if is_passed { probe == new_probe } else { before.holds(probe, post, time) }
@@ -342,7 +342,7 @@ pub spec fn Roster.refusal_to_cancel(self, handover: Handover) -> BadCancellatio
 pub spec fn Roster.is_cancellation_of(self, before: Roster, handover: Handover) -> Bool {
   Handover { old_probe, new_probe, at } = handover
   @handovers == before.handovers.filter(other => other != handover)
-    and every probe: Int, post: Int, time: Time {
+    and every probe: ProbeId, post: ProbeId, time: Time {
       is_kept = time >= at and before.holds(new_probe, post, at)
       @holds(probe, post, time)
         == if is_kept { probe == old_probe } else { before.holds(probe, post, time) }
@@ -410,7 +410,7 @@ fn Roster.final_post_of(self, holder: Int) -> Int? {
 }
 
 // Whether one of a probe's shifts has every second from `start` to `end`.
-pub fn Roster.is_on_duty(self, probe: Int, start: Int, end: Int) -> Bool {
+pub fn Roster.is_on_duty(self, probe: ProbeId, start: Int, end: Int) -> Bool {
   proved require start <= end
 
   claim result == @has_shift_over(probe, start, end)
@@ -420,7 +420,7 @@ pub fn Roster.is_on_duty(self, probe: Int, start: Int, end: Int) -> Bool {
   }))
 }
 
-pub spec fn Roster.has_shift_over(self, probe: Int, start: Int, end: Int) -> Bool {
+pub spec fn Roster.has_shift_over(self, probe: ProbeId, start: Int, end: Int) -> Bool {
   any post in @posts, stint in post.stints {
     @probes[stint.holder] == probe and stint.span.has(start) and stint.span.has(end)
   }

@@ -1,11 +1,10 @@
-import ./helpers { rows_of }
+import ./helpers { plain_probes, rows_of }
 
-// Probes 7 and 5 are required, and 6 and 4 are spares.
 fn new_roster() -> Roster {
-  Roster.new(100, [7, 6, 5, 4].map(id => Probe { id, offset: 0, is_required: id % 2 == 1 }))
+  Roster.new(100, plain_probes([7, 6, 5, 4], required: [7, 5]))
 }
 
-fn handover(old_probe: Int, new_probe: Int, at: Int) -> Handover {
+fn handover(old_probe: ProbeId, new_probe: ProbeId, at: Int) -> Handover {
   Handover { old_probe, new_probe, at }
 }
 

@@ -2,12 +2,11 @@
 
 import ./history { Sample }
 import ./periods { Period }
-import ./units { Millidegrees, Seconds, longest_gap }
+import ./units { Millidegrees, OptionId, Seconds, longest_gap }
 
 // An option whose numbers have been checked.
 pub data Rule {
-  // The option's id.
-  option: Int,
+  option: OptionId,
   // Its place among the plan's options, which is also that of each probe's watch for it.
   position: Int,
   limit: Millidegrees,

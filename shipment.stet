@@ -10,11 +10,11 @@ import ./periods { Period, Periods }
 import ./plan { BadPlan, Option, Probe }
 import ./roster { BadCancellation, BadHandover, Handover, Post, Roster }
 import ./rule { Rule }
-import ./units { Time, coldest_reading, latest_time }
+import ./units { OptionId, ProbeId, Time, coldest_reading, latest_time }
 
 // What a probe measured, before its offset is added.
 pub data Reading {
-  probe: Int,
+  probe: ProbeId,
   // When it was measured, in seconds since the start of 1970, in UTC.
   at: Int,
   // In thousandths of a degree Celsius.
@@ -96,19 +96,19 @@ pub fn Shipment.fault_in(self, reading: Reading) -> BadReading? {
   none
 }
 
-pub spec fn Shipment.has_probe(self, id: Int) -> Bool {
+pub spec fn Shipment.has_probe(self, id: ProbeId) -> Bool {
   any monitor in @monitors { monitor.probe.id == id }
 }
 
-pub spec fn Shipment.has_option(self, id: Int) -> Bool {
+pub spec fn Shipment.has_option(self, id: OptionId) -> Bool {
   any rule in @rules { rule.option == id }
 }
 
-pub fn Shipment.find_probe(self, id: Int) -> Int? {
+pub fn Shipment.find_probe(self, id: ProbeId) -> Int? {
   @monitors.find_where(monitor => monitor.probe.id == id)
 }
 
-pub fn Shipment.find_rule(self, option: Int) -> Rule? {
+pub fn Shipment.find_rule(self, option: OptionId) -> Rule? {
   @rules.first_where(rule => rule.option == option)
 }
 
@@ -219,7 +219,7 @@ fn Shipment.record_one(edit self, reading: Reading) -> Bool {
 }
 
 // Whether the only change since `before` is that one probe's seconds are closed up to `through`.
-pub spec fn Shipment.is_closing_of(self, before: Shipment, probe: Int, through: Int) -> Bool {
+pub spec fn Shipment.is_closing_of(self, before: Shipment, probe: ProbeId, through: Int) -> Bool {
   @has_plan_of(before) and every i, monitor in @monitors {
     was = before.monitors[i]
     identical(monitor.history, was.history)
@@ -228,7 +228,7 @@ pub spec fn Shipment.is_closing_of(self, before: Shipment, probe: Int, through: 
   }
 }
 
-pub fn Shipment.close_gaps(edit self, probe: Int, through: Int) fails BadClosing {
+pub fn Shipment.close_gaps(edit self, probe: ProbeId, through: Int) fails BadClosing {
   claim (fails :unknown_probe) == not (old self).has_probe(probe)
   claim succeeds == ((old self).has_probe(probe) and 0 <= through <= latest_time)
   claim if succeeds { @is_closing_of(old self, probe, through) } else { identical(self, old self) }

@@ -1,4 +1,4 @@
-import ./helpers { open_gap }
+import ./helpers { open_gap, plain_probes }
 
 const terms = Option { id: 1, limit: 1000, duration: 20, max_gap: 10 }
 
@@ -6,13 +6,12 @@ const terms_rule = plan.rules_of([terms])[0]
 
 // Probes 2 and 3 are required, and probe 3 hands over to 1 at second 25.
 fn new_shipment(option: Option = terms) -> Shipment {
-  probes = [1, 2, 3].map(id => Probe { id, offset: 0, is_required: id > 1 })
-  var shipment = Shipment.new(0, probes, [option])
+  var shipment = Shipment.new(0, plain_probes([1, 2, 3], required: [2, 3]), [option])
   shipment.hand_over(Handover { old_probe: 3, new_probe: 1, at: 25 })
   shipment
 }
 
-fn Shipment.hear(edit self, probe: Int, times: [Int], temperature: i32) {
+fn Shipment.hear(edit self, probe: ProbeId, times: [Int], temperature: i32) {
   _ = @record(times.map(at => Reading { probe, at, temperature }))
 }
 
@@ -60,7 +59,7 @@ test "of two spoilers in one second, the first probe in the plan is named" {
 }
 
 // Probe 3 hands over to 1 at second 25, and a gap may be as long as a hold.
-fn breaks_among(probe: Int, warm_times: [Int]) -> List<Int> {
+fn breaks_among(probe: ProbeId, warm_times: [Int]) -> List<Int> {
   var shipment = new_shipment(Option { ..terms, duration: 30, max_gap: 30 })
   shipment.hear(probe, warm_times, 3000)
   shipment.breaks(shipment.rules[0]).map(warm => warm.at)

@@ -3,15 +3,13 @@
 import ./coldhold { Tracker }
 import ./events { Event, Withdrawal }
 import ./helpers {
-  both_cold, closed_gap, cold, forecast, open_gap, reading, short_hold, short_option,
+  both_cold, closed_gap, cold, forecast, open_gap, plain_probes, reading, short_hold, short_option,
 }
 import ./monitor { WarmReading }
-import ./plan { Probe }
 import ./roster { Handover }
 
-// Probes 1 and 2 are required, and 3 isn't.
 fn new_tracker() -> Tracker {
-  Tracker.new(0, [1, 2, 3].map(id => Probe { id, offset: 0, is_required: id <= 2 }), [short_option])
+  Tracker.new(0, plain_probes([1, 2, 3], required: [1, 2]), [short_option])
 }
 
 test "fruit that never cools gives no break" {

@@ -1,5 +1,10 @@
 // The numbers that the library works in.
 
+// The ids that the caller gave its probes and options. They have types of their own, so that one
+// can't be mistaken for the other, or for a position in the plan.
+pub type ProbeId = distinct Int
+pub type OptionId = distinct Int
+
 // The last second of the year 9999. A time in milliseconds is beyond it, and so is refused.
 export const latest_time = 253_402_300_799
 

@@ -87,7 +87,7 @@ proof fn has_no_change(roster: Roster, post: Post, handover: Handover) {
 }
 
 // Giving the rest of a post's final shift to another probe makes a difference at one second only.
-proof fn changes_only_then(was: Post, now: Post, probes: [Int], holder: Int, at: Int) {
+proof fn changes_only_then(was: Post, now: Post, probes: [ProbeId], holder: Int, at: Int) {
   require now.id == was.id, now.starts_at == was.starts_at, was.starts_at <= at <= latest_time
   require every time in at..=latest_time { was.holder(time) == was.holder(at) }
   require every time: Int {

@@ -40,8 +40,14 @@ pub proof fn has_one_outlook(shipment: Shipment, rule: Rule, a: Outlook, b: Outl
 }
 
 // A warm sample that a hold rests on makes the hold false.
-proof fn spoiler_spoils(shipment: Shipment, rule: Rule, hold: Hold, warm: WarmReading, probe: Int) {
-  require hold.start + rule.duration == hold.met_at, shipment.spoils(rule, hold, warm, probe)
+proof fn spoiler_spoils(
+  shipment: Shipment,
+  rule: Rule,
+  hold: Hold,
+  warm: WarmReading,
+  position: Int,
+) {
+  require hold.start + rule.duration == hold.met_at, shipment.spoils(rule, hold, warm, position)
 
   claim not shipment.is_met_at(rule, hold.met_at)
 

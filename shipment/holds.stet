@@ -4,7 +4,7 @@ part of shipment
 
 // A period in which an option was met. It's as long as the readings so far can make it.
 pub data Hold {
-  option: Int,
+  option: OptionId,
   start: Time,
   // When it had lasted for the option's duration.
   met_at: Time,

@@ -4,9 +4,9 @@ part of shipment
 
 // Whether a hold rests on a sample of the probe at this position, for second `at`. It rests on all
 // those from its start until it was met, and on each post's nearest one on each side.
-pub spec fn Shipment.rests_on(self, hold: Hold, probe: Int, at: Int) -> Bool {
+pub spec fn Shipment.rests_on(self, hold: Hold, position: Int, at: Int) -> Bool {
   hold.start <= at <= hold.met_at or any post in @roster.posts {
-    post.holder(at) == probe and cover.rests_on(post, @monitors, at, hold.start, hold.met_at)
+    post.holder(at) == position and cover.rests_on(post, @monitors, at, hold.start, hold.met_at)
   }
 }
 
@@ -77,10 +77,10 @@ pub fn Shipment.find_spoiler(
 }
 
 // Whether it's a warm reading of the probe at this position, and one that a hold rests on.
-spec fn Shipment.spoils(self, rule: Rule, hold: Hold, warm: WarmReading, probe: Int) -> Bool {
-  0 <= probe < @monitors.size
-    and @monitors[probe].has_warm(rule, warm)
-    and @rests_on(hold, probe, warm.at)
+spec fn Shipment.spoils(self, rule: Rule, hold: Hold, warm: WarmReading, position: Int) -> Bool {
+  0 <= position < @monitors.size
+    and @monitors[position].has_warm(rule, warm)
+    and @rests_on(hold, position, warm.at)
 }
 
 // Returns each probe's first warm reading from a hold's start until it was met, with the probe's
