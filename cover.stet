@@ -160,7 +160,7 @@ pub fn narrow(
       }
     }
 
-    // A long silence goes all at once, so most of the shifts in it needn't be looked at.
+    // A long silence goes all at once, so most of the stints in it needn't be looked at.
     next = windows.first_reaching(stint.span.start) else break
     if next.start > stint.span.end { continue }
     windows = narrow_during(post, monitors, rule, stint, windows, basis)
@@ -169,7 +169,7 @@ pub fn narrow(
   windows
 }
 
-// Does that for one shift's seconds.
+// Does that for one stint's seconds.
 fn narrow_during(
   post: Post,
   monitors: [Monitor],
@@ -196,8 +196,8 @@ fn narrow_during(
   monitor = monitors[stint.holder]
   Period { start, end } = stint.span
 
-  // Between a probe's first and last readings of a shift, its own cover is the post's. The rest of
-  // the shift is in a silence that reaches a handover, and so depends on another probe too.
+  // Between a probe's first and last readings of a stint, its own cover is the post's. The rest of
+  // the stint is in a silence that reaches a handover, and so depends on another probe too.
   var excused = Periods.new()
   if start > post.starts_at {
     drop_silence(post, monitors, rule, start, edit windows, basis)
@@ -295,7 +295,7 @@ pub spec fn is_too_long(post: Post, monitors: [Monitor], rule: Rule, now: Int, g
   }
 }
 
-// Whether it's all of one shift's part of such a silence. The final shift's runs up to any `now`.
+// Whether it's all of one stint's part of such a silence. The final stint's runs up to any `now`.
 pub spec fn is_gap_during(
   post: Post,
   monitors: [Monitor],

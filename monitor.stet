@@ -243,7 +243,7 @@ pub fn Monitor.first_warm(self, rule: Rule, start: Time, end: Time) -> WarmReadi
 // Whether a warm sample at this second would continue a warm spell, or the warmth of loading.
 pub spec fn Monitor.continues_spell(self, rule: Rule, roster: Roster, at: Int) -> Bool {
   if every sample in @history.samples { sample.at >= at } {
-    return roster.has_shift_over(@probe.id, roster.starts_at, at)
+    return roster.has_stint_over(@probe.id, roster.starts_at, at)
       and at - roster.starts_at <= rule.max_gap
   }
 
@@ -318,7 +318,7 @@ pub spec fn Monitor.is_silence(self, first: Int, last: Int, gap: Gap) -> Bool {
     and every sample in @history.samples { not gap.start <= sample.at <= gap.end }
 }
 
-// The seconds of a shift in which to look for gaps. A silence that reaches the first or the last of
+// The seconds of a stint in which to look for gaps. A silence that reaches the first or the last of
 // them is measured out to `from` or `until`.
 pub data Stretch { from: Time, first: Time, last: Int, until: Int }
   where from <= first <= last <= until

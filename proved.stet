@@ -307,8 +307,8 @@ pub proof fn is_never_met_sooner(
   prove now.could_be_met_at(rule, end)
 }
 
-// Whether a batch is all cold, and has a reading for every open second of each shift up to `end`. A
-// shift whose first open second is beyond `end` needs one for that second.
+// Whether a batch is all cold, and has a reading for every open second of each stint up to `end`. A
+// stint whose first open second is beyond `end` needs one for that second.
 pub spec fn is_best_case(batch: [Reading], shipment: Shipment, rule: Rule, end: Int) -> Bool {
   (every monitor in shipment.monitors, reading in batch {
     if reading.probe == monitor.probe.id {
@@ -595,7 +595,8 @@ pub proof fn shifts_never_overlap(shipment: Shipment, shifts: [Shift]) {
   }
 
   prove every time: Time, probe: ProbeId, post: ProbeId, other: ProbeId {
-    if shipment.roster.holds(probe, post, time) and shipment.roster.holds(probe, other, time) {
+    if shipment.roster.is_posted(probe, post, time)
+        and shipment.roster.is_posted(probe, other, time) {
       post == other
     }
   }

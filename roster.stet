@@ -38,7 +38,8 @@ pub data Shift {
   end: Time,
 }
 
-// A shift as its post keeps it. `holder` is the probe's position in the plan.
+// One probe's turn at a post. `holder` is the probe's position in the plan, and not its id. The
+// caller sees each stint as a Shift.
 pub data Stint { holder: Int, span: Period }
 
 pub type Post {
@@ -92,7 +93,7 @@ fn Post.final_stint(self) -> Stint {
   @stints[@stints.size - 1]
 }
 
-// Gives the post to another probe from `at`, which is in its final shift.
+// Gives the post to another probe from `at`, which is in its final stint.
 fn Post.pass_to(edit self, holder: Int, at: Time) {
   proved require @final_stint().span.has(at)
 
@@ -110,7 +111,7 @@ fn Post.pass_to(edit self, holder: Int, at: Time) {
   @stints.push(Stint { holder, span: Period { start: at, end: latest_time } })
 }
 
-// Gives the final shift back to the probe that had the post before. That probe has no shift of its
+// Gives the final stint back to the probe that had the post before. That probe has no stint of its
 // own if it handed over at the very start.
 fn Post.pass_back(edit self, holder: Int) {
   spec at = (old self).final_stint().span.start
@@ -149,7 +150,7 @@ pub type Roster {
   claim are_changes_of(@handovers, @posts, @probes)
   claim are_in_turn(@handovers)
 
-  // Each shift is as long as it can be.
+  // Each stint is as long as it can be.
   claim every post in @posts, stint in post.stints {
     post.holder(stint.span.end + 1) != stint.holder
   }
@@ -202,8 +203,8 @@ pub spec fn Roster.has_handover(self, holder: Int, time: Int) -> Bool {
   }
 }
 
-// Whether a probe holds a post at this second.
-pub spec fn Roster.holds(self, probe: ProbeId, post: ProbeId, time: Int) -> Bool {
+// Whether a probe is at a post at this second.
+pub spec fn Roster.is_posted(self, probe: ProbeId, post: ProbeId, time: Int) -> Bool {
   any each in @posts {
     each.id == post and @probes.get(each.holder(time)) == some(probe)
   }
@@ -216,7 +217,7 @@ pub spec fn Roster.is_spare(self, probe: ProbeId, time: Int) -> Bool {
 // Whether each required probe holds its own post for the whole voyage, and there are no others.
 pub spec fn Roster.is_new(self, starts_at: Int, probes: [Probe]) -> Bool {
   @handovers.is_empty() and every time in starts_at..=latest_time, probe: ProbeId, post: ProbeId {
-    @holds(probe, post, time)
+    @is_posted(probe, post, time)
       == (probe == post and any each in probes { each.id == probe and each.is_required })
   }
 }
@@ -256,12 +257,19 @@ pub fn Roster.new(starts_at: Time, probes: [Probe]) -> Roster {
 
 fn Handover.involves(self, probe: ProbeId) -> Bool { @old_probe == probe or @new_probe == probe }
 
+// Whether either of a handover's probes has one on record that's later than `time`.
+fn Roster.has_later_handover(self, handover: Handover, time: Int) -> Bool {
+  claim result == any other in @handovers { other.at > time and other.shares_probe_with(handover) }
+
+  @handovers.any(other => {
+    other.at > time and (other.involves(handover.old_probe) or other.involves(handover.new_probe))
+  })
+}
+
 // Why a handover has to be refused, if it does.
 pub spec fn Roster.refusal(self, handover: Handover) -> BadHandover? {
   Handover { old_probe, new_probe, at } = handover
-  is_too_early = any other in @handovers, probe in [other.old_probe, other.new_probe] {
-    other.at >= at and (probe == old_probe or probe == new_probe)
-  }
+  is_too_early = any other in @handovers { other.at >= at and other.shares_probe_with(handover) }
 
   if @handovers.has(handover) { return none }
   if not @probes.has(old_probe) or not @probes.has(new_probe) { return :unknown_probe }
@@ -277,9 +285,9 @@ pub spec fn Roster.refusal(self, handover: Handover) -> BadHandover? {
 pub spec fn Roster.is_handover_of(self, before: Roster, handover: Handover) -> Bool {
   Handover { old_probe, new_probe, at } = handover
   @handovers == before.handovers + [handover] and every probe: ProbeId, post: ProbeId, time: Time {
-    is_passed = time >= at and before.holds(old_probe, post, at)
-    @holds(probe, post, time)
-      == if is_passed { probe == new_probe } else { before.holds(probe, post, time) }
+    is_passed = time >= at and before.is_posted(old_probe, post, at)
+    @is_posted(probe, post, time)
+      == if is_passed { probe == new_probe } else { before.is_posted(probe, post, time) }
   }
 }
 
@@ -298,20 +306,9 @@ pub fn Roster.after(self, handover: Handover) -> Roster fails BadHandover {
   leaving = @probes.find(handover.old_probe) else fail :unknown_probe
   coming = @probes.find(handover.new_probe) else fail :unknown_probe
   if not @starts_at <= handover.at <= latest_time { fail :bad_time }
-  for other in @handovers {
-    is_related = other.involves(handover.old_probe) or other.involves(handover.new_probe)
-    if is_related and other.at >= handover.at { fail :out_of_order }
-  }
+  if @has_later_handover(handover, handover.at - 1) { fail :out_of_order }
 
-  // Neither probe has a later handover, so any post that it holds then, it holds to the end.
-  prove every post in @posts, time in handover.at..=latest_time {
-    (post.holder(time) == leaving) == (post.holder(handover.at) == leaving)
-      and (post.holder(time) == coming) == (post.holder(handover.at) == coming)
-  } by {
-    stays_put(self, post, leaving, handover.at, time)
-    stays_put(self, post, coming, handover.at, time)
-  }
-
+  proof both_stay_put(self, handover, leaving, coming)
   prove every post in @posts { post.final_stint().holder == post.holder(latest_time) }
   vacated = @final_post_of(leaving) else fail :no_post
   if @final_post_of(coming) is not none { fail :not_spare }
@@ -343,9 +340,9 @@ pub spec fn Roster.is_cancellation_of(self, before: Roster, handover: Handover) 
   Handover { old_probe, new_probe, at } = handover
   @handovers == before.handovers.filter(other => other != handover)
     and every probe: ProbeId, post: ProbeId, time: Time {
-      is_kept = time >= at and before.holds(new_probe, post, at)
-      @holds(probe, post, time)
-        == if is_kept { probe == old_probe } else { before.holds(probe, post, time) }
+      is_kept = time >= at and before.is_posted(new_probe, post, at)
+      @is_posted(probe, post, time)
+        == if is_kept { probe == old_probe } else { before.is_posted(probe, post, time) }
     }
 }
 
@@ -361,24 +358,13 @@ pub fn Roster.without(self, handover: Handover) -> Roster fails BadCancellation 
 
   // The next handover of either probe depends on this one. Without it, the old probe would take a
   // second post, or the new one would hand over a post that it never had.
-  for other in @handovers {
-    is_related = other.involves(handover.old_probe) or other.involves(handover.new_probe)
-    if is_related and other.at > handover.at { fail :out_of_order }
-  }
+  if @has_later_handover(handover, handover.at) { fail :out_of_order }
 
   proof is_of_plan(self, handover)
   returning = @probes.find(handover.old_probe) else panic("the handover was accepted")
   leaving = @probes.find(handover.new_probe) else panic("the handover was accepted")
 
-  // Neither probe has a later handover, so any post that it holds then, it holds to the end.
-  prove every post in @posts, time in handover.at..=latest_time {
-    (post.holder(time) == leaving) == (post.holder(handover.at) == leaving)
-      and (post.holder(time) == returning) == (post.holder(handover.at) == returning)
-  } by {
-    stays_put(self, post, leaving, handover.at, time)
-    stays_put(self, post, returning, handover.at, time)
-  }
-
+  proof both_stay_put(self, handover, returning, leaving)
   prove every post in @posts { post.holder(handover.at) != returning } by {
     leaves_a_spare(self, handover, post)
   }
@@ -409,18 +395,18 @@ fn Roster.final_post_of(self, holder: Int) -> Int? {
   @posts.find_where(post => post.final_stint().holder == holder)
 }
 
-// Whether one of a probe's shifts has every second from `start` to `end`.
+// Whether one of a probe's stints has every second from `start` to `end`.
 pub fn Roster.is_on_duty(self, probe: ProbeId, start: Int, end: Int) -> Bool {
   proved require start <= end
 
-  claim result == @has_shift_over(probe, start, end)
+  claim result == @has_stint_over(probe, start, end)
 
   @posts.any(post => post.stints.any(stint => {
     @probes[stint.holder] == probe and stint.span.start <= start and end <= stint.span.end
   }))
 }
 
-pub spec fn Roster.has_shift_over(self, probe: ProbeId, start: Int, end: Int) -> Bool {
+pub spec fn Roster.has_stint_over(self, probe: ProbeId, start: Int, end: Int) -> Bool {
   any post in @posts, stint in post.stints {
     @probes[stint.holder] == probe and stint.span.has(start) and stint.span.has(end)
   }
@@ -430,9 +416,9 @@ pub spec fn Roster.has_shift_over(self, probe: ProbeId, start: Int, end: Int) ->
 pub spec fn Roster.is_shift(self, shift: Shift) -> Bool {
   Shift { post, probe, start, end } = shift
   start <= end
-    and (every time in start..=end { @holds(probe, post, time) })
-    and not @holds(probe, post, start - 1)
-    and not @holds(probe, post, end + 1)
+    and (every time in start..=end { @is_posted(probe, post, time) })
+    and not @is_posted(probe, post, start - 1)
+    and not @is_posted(probe, post, end + 1)
 }
 
 // Whether these are whole shifts that leave nothing out, by post and then by time.

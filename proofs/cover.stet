@@ -36,7 +36,7 @@ pub proof fn covers_between(
       and not is_warm(post, monitors, rule, span.end))
 }
 
-// Whether a second of a shift has a reading between it and each handover.
+// Whether a second of a stint has a reading between it and each handover.
 spec fn is_inner(post: Post, monitor: Monitor, stint: Stint, time: Int, basis: Basis) -> Bool {
   Period { start, end } = stint.span
   stint.span.has(time)

@@ -40,6 +40,25 @@ proof fn stays_put(roster: Roster, post: Post, holder: Int, from: Int, time: Int
   }
 }
 
+// If neither of a handover's probes has a later one, any post that it holds then, it holds to the
+// end. `from` and `to` are their positions in the plan.
+proof fn both_stay_put(roster: Roster, handover: Handover, from: Int, to: Int) {
+  require roster.probes.get(from) == some(handover.old_probe)
+  require roster.probes.get(to) == some(handover.new_probe)
+  require roster.starts_at <= handover.at
+  require every other in roster.handovers {
+    other.at <= handover.at or not other.shares_probe_with(handover)
+  }
+
+  claim every post in roster.posts, time in handover.at..=latest_time {
+    (post.holder(time) == from) == (post.holder(handover.at) == from)
+      and (post.holder(time) == to) == (post.holder(handover.at) == to)
+  } by {
+    stays_put(roster, post, from, handover.at, time)
+    stays_put(roster, post, to, handover.at, time)
+  }
+}
+
 // A probe that hands over holds no post at that second.
 proof fn leaves_a_spare(roster: Roster, handover: Handover, post: Post) {
   require roster.handovers.has(handover), roster.posts.has(post)
@@ -86,7 +105,7 @@ proof fn has_no_change(roster: Roster, post: Post, handover: Handover) {
   claim post.probe_before(roster.probes, handover.at) == some(handover.old_probe)
 }
 
-// Giving the rest of a post's final shift to another probe makes a difference at one second only.
+// Giving the rest of a post's final stint to another probe makes a difference at one second only.
 proof fn changes_only_then(was: Post, now: Post, probes: [ProbeId], holder: Int, at: Int) {
   require now.id == was.id, now.starts_at == was.starts_at, was.starts_at <= at <= latest_time
   require every time in at..=latest_time { was.holder(time) == was.holder(at) }
