@@ -227,38 +227,14 @@ pub fn all_news(
 
     after = shipment.standing(rule)
     news += new_breaks(was, shipment, rule, change, edit told)
-    news += hold_changes(was, shipment, rule, change, before[done].holds, after.holds)
+    news += lost_holds(was, shipment, rule, change, before[done].holds, after.holds)
+    news += gained_holds(was, shipment, rule, before[done].holds, after.holds)
     if outlook_change(was, shipment, rule, before[done].outlook, after.outlook) is some(event) {
       news.push(event)
     }
   }
 
   news
-}
-
-// Returns what has happened to the holds of an option.
-fn hold_changes(
-  was: ProofOnly<Shipment>,
-  shipment: Shipment,
-  rule: Rule,
-  change: Change,
-  before: [Hold],
-  after: [Hold],
-) -> List<Event> {
-  proved require shipment.rules.has(rule)
-
-  proved require change.leads(was, shipment)
-  proved require was.has_holds(rule, before), shipment.has_holds(rule, after)
-
-  claim every event in result { event.is_sound(shipment) and change.is_blamed_by(event) }
-  claim if before == after { result.is_empty() }
-  claim every event in result { event.is_news(was, shipment, rule) }
-  claim every event in result { event is :withdrawn(_) | :merged(_) | :completed(_) }
-  claim are_in_order_for(result, rule)
-  claim tell_of_holds(result, was, shipment, rule)
-
-  lost_holds(was, shipment, rule, change, before, after)
-    + gained_holds(was, shipment, rule, before, after)
 }
 
 // Returns an event for each hold that was withdrawn or merged.
@@ -271,7 +247,6 @@ fn lost_holds(
   after: [Hold],
 ) -> List<Event> {
   proved require shipment.rules.has(rule)
-
   proved require change.leads(was, shipment)
   proved require was.has_holds(rule, before), shipment.has_holds(rule, after)
 
@@ -311,7 +286,6 @@ fn gained_holds(
   after: [Hold],
 ) -> List<Event> {
   proved require shipment.rules.has(rule)
-
   proved require was.has_holds(rule, before), shipment.has_holds(rule, after)
 
   claim every event in result { event is :completed(_) and event.is_sound(shipment) }
@@ -513,7 +487,6 @@ pub fn outlook_change(
   outlook: Outlook,
 ) -> Event? {
   proved require shipment.rules.has(rule)
-
   proved require was.has_outlook(rule, before)
   proved require shipment.has_outlook(rule, outlook)
 
