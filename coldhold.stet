@@ -6,10 +6,7 @@
 // A panic would end the daemon, with every shipment that it follows.
 must not panic
 
-import ./events {
-  Change, Event, ToldBreaks, all_news, are_in_order, has_every_break, outlook_change, tell_all,
-  tell_of_breaks, tell_of_outlook,
-}
+import ./events { Change, Event, ToldBreaks, all_news, has_every_break, tell_all, tell_of_breaks }
 import ./monitor { Gap, WarmReading }
 import ./plan { BadPlan, Option, Probe }
 import ./roster { BadCancellation, BadHandover, Handover, Shift }
@@ -104,42 +101,16 @@ export fn Tracker.close_gaps(edit self, probe: ProbeId, through: Int) -> List<Ev
     @shipment.has_received(reading) == (old @shipment).has_received(reading)
   }
 
+  // The events are as a batch's, but only an outlook can change.
+  claim if succeeds { tell_all(result, old @shipment, @shipment) }
   claim if succeeds {
-    every event in result { event is :forecast(_) and event.is_sound(@shipment) }
+    every event in result { event is :forecast(_) }
   }
-
-  claim if succeeds {
-    every event in result {
-      any rule in @shipment.rules { event.is_news(old @shipment, @shipment, rule) }
-    }
-  }
-
-  claim if succeeds {
-    every rule in @shipment.rules { tell_of_outlook(result, old @shipment, @shipment, rule) }
-  }
-
-  claim if succeeds { are_in_order(result, @shipment.rules) }
 
   spec was = @shipment
   before = @standings()
   @shipment.close_gaps(probe, through)
-
-  var news = List<Event>()
-  for done, rule in @shipment.rules {
-    invariant every event in news {
-      any i in 0..done { event.place().option == @shipment.rules[i].option }
-    }
-
-    invariant every i in 0..done { tell_of_outlook(news, was, @shipment, @shipment.rules[i]) }
-
-    outlook = @shipment.outlook(rule)
-    if outlook_change(proof_only(was), @shipment, rule, before[done].outlook, outlook)
-        is some(event) {
-      news.push(event)
-    }
-  }
-
-  news
+  all_news(proof_only(was), @shipment, before, :readings([]), edit @told)
 }
 
 // Records that from the second `at` on, the new probe holds the old one's post. The time may be

@@ -1,11 +1,12 @@
-// What the caller is told after a batch, a handover or a cancellation.
+// What the caller is told after a batch, a closing, a handover or a cancellation. `all_news` gives
+// the events of all four.
 
 import ./monitor { WarmReading }
 import ./roster { Handover }
 import ./rule { Rule }
 import ./shipment {
   Hold, Outlook, Reading, Shipment, Standing, has_one_outlook, holds_are_whole, is_met_within_holds,
-  new_break_is_near,
+  new_break_is_near, same_samples_keep_holds_and_breaks,
 }
 import ./units { OptionId, ProbeId, Time }
 
@@ -149,8 +150,12 @@ pub spec fn are_in_order(events: [Event], rules: [Rule]) -> Bool {
   }
 }
 
-// What a call has recorded: the readings that were news, a handover, or that one is cancelled.
+// What a call has recorded: the readings that were news, a handover, or that one is cancelled. A
+// closing counts as a batch with no readings, since no event names it.
 pub type Change = readings(List<Reading>) | handover(Handover) | cancellation(Handover)
+
+// Whether it leaves every sample and post as it was, as a closing or a repeated batch does.
+fn Change.is_empty(self) -> Bool { self is :readings(fresh) and fresh.is_empty() }
 
 // Whether it could be what led from `was` to `now`.
 pub spec fn Change.leads(self, was: Shipment, now: Shipment) -> Bool {
@@ -202,10 +207,18 @@ pub fn all_news(
   claim every rule in shipment.rules { has_every_break(told, shipment, rule) }
   claim every event in result { change.is_blamed_by(event) }
 
+  claim if change.is_empty() {
+    identical(told, old told) and every event in result { event is :forecast(_) }
+  }
+
   // If nothing has changed, nothing is said.
   claim if (every i, standing in before { standing == shipment.standing(shipment.rules[i]) })
       and every rule in shipment.rules { has_every_break(old told, shipment, rule) } {
     result.is_empty() and identical(told, old told)
+  }
+
+  if change.is_empty() {
+    proof same_samples_keep_holds_and_breaks(was, shipment)
   }
 
   var news = List<Event>()
@@ -224,11 +237,22 @@ pub fn all_news(
 
     // Each option's breaks are told in its own turn, and stay told.
     invariant every i in 0..done { has_every_break(told, shipment, shipment.rules[i]) }
+    invariant tell_of_breaks(news, old told, told)
+    invariant are_in_order(news, shipment.rules)
+    invariant every event in news { event.is_sound(shipment) }
+    invariant if change.is_empty() {
+      identical(told, old told) and every event in news { event is :forecast(_) }
+    }
 
     after = shipment.standing(rule)
-    news += new_breaks(was, shipment, rule, change, edit told)
-    news += lost_holds(was, shipment, rule, change, before[done].holds, after.holds)
-    news += gained_holds(was, shipment, rule, before[done].holds, after.holds)
+
+    // Otherwise only the outlook can have changed, and it's quicker not to look for more.
+    if not change.is_empty() {
+      news += new_breaks(was, shipment, rule, change, edit told)
+      news += lost_holds(was, shipment, rule, change, before[done].holds, after.holds)
+      news += gained_holds(was, shipment, rule, before[done].holds, after.holds)
+    }
+
     if outlook_change(was, shipment, rule, before[done].outlook, after.outlook) is some(event) {
       news.push(event)
     }
@@ -479,7 +503,7 @@ spec fn are_added(found: [WarmReading], was_told: ToldBreaks, told: ToldBreaks) 
 }
 
 // Returns an event if an option no longer has the outlook that it had.
-pub fn outlook_change(
+fn outlook_change(
   was: ProofOnly<Shipment>,
   shipment: Shipment,
   rule: Rule,

@@ -39,6 +39,21 @@ pub proof fn has_one_outlook(shipment: Shipment, rule: Rule, a: Outlook, b: Outl
   }
 }
 
+// Holds and breaks rest on the samples and the roster alone, and not on the closings.
+pub proof fn same_samples_keep_holds_and_breaks(was: Shipment, now: Shipment) {
+  require now.keeps(was), now.comes_from(was, []), now.roster == was.roster
+
+  claim every rule: Rule, start: Int {
+    now.starts_hold(rule, start) == was.starts_hold(rule, start)
+  }
+
+  claim every rule: Rule, warm: WarmReading { now.is_break(rule, warm) == was.is_break(rule, warm) }
+
+  prove every rule: Rule, time: Int {
+    now.allows(rule, time, :so_far) == was.allows(rule, time, :so_far)
+  }
+}
+
 // A warm sample that a hold rests on makes the hold false.
 proof fn spoiler_spoils(
   shipment: Shipment,
