@@ -59,16 +59,24 @@ proof fn histories_agree(a: History, b: History) {
   claim a.samples == b.samples
 }
 
+// Whether `shifts` gives the same for both, as do the four questions about an option.
+pub spec fn have_same_answers(a: Shipment, b: Shipment, rule: Rule, now: Int) -> Bool {
+  a.roster == b.roster
+    and a.rules.has(rule)
+    and b.rules.has(rule)
+    and a.holds(rule) == b.holds(rule)
+    and a.outlook(rule) == b.outlook(rule)
+    and a.breaks(rule) == b.breaks(rule)
+    and a.gaps(rule, now) == b.gaps(rule, now)
+}
+
 // The answers depend only on the samples, the closings and the roster, and not on how they came
 // about.
 pub proof fn same_samples_give_same_answers(a: Shipment, b: Shipment, rule: Rule, now: Int) {
   require have_same_samples(a, b), a.has_closings_of(b), a.roster == b.roster
   require a.rules.has(rule)
 
-  claim a.holds(rule) == b.holds(rule)
-  claim a.outlook(rule) == b.outlook(rule)
-  claim a.breaks(rule) == b.breaks(rule)
-  claim a.gaps(rule, now) == b.gaps(rule, now)
+  claim have_same_answers(a, b, rule, now)
 
   prove every post in a.roster.posts, time: Int, basis: Basis {
     cover.covers(post, a.monitors, rule, time, basis)
@@ -167,69 +175,35 @@ pub spec fn follows_batch(now: Shipment, was: Shipment, batch: [Reading]) -> Boo
   now.is_update_of(was, batch) and now.has_closings_of(was) and now.roster == was.roster
 }
 
-// A handover and a batch give the same answers in either order. A closing also leaves the roster
-// alone, and a handover leaves the closings alone.
-pub proof fn handover_may_come_first(
-  start: Shipment,
-  batch: [Reading],
-  handover: Handover,
-  filled: Shipment,
-  handed_last: Shipment,
-  handed: Shipment,
-  filled_last: Shipment,
-  rule: Rule,
-  now: Int,
-) {
-  require start.roster.refusal(handover) is none, start.rules.has(rule)
-  require follows_batch(filled, start, batch), follows_batch(filled_last, handed, batch)
-  require handed.is_update_of(start, []), handed.has_closings_of(start)
-  require handed.roster == start.roster.after(handover)
-  require handed_last.is_update_of(filled, []), handed_last.has_closings_of(filled)
-  require handed_last.roster == filled.roster.after(handover)
-
-  claim handed_last.holds(rule) == filled_last.holds(rule)
-  claim handed_last.outlook(rule) == filled_last.outlook(rule)
-  claim handed_last.breaks(rule) == filled_last.breaks(rule)
-  claim handed_last.gaps(rule, now) == filled_last.gaps(rule, now)
-  claim handed_last.roster == filled_last.roster
-
-  batches_add_up(start, filled, handed_last, batch, [])
-  order_is_ignored(start, handed_last, filled_last, batch + [], [] + batch)
-  same_samples_give_same_answers(handed_last, filled_last, rule, now)
-}
-
 // Whether one shipment follows from another by what `Tracker.hand_over` or
 // `Tracker.cancel_handover` claims, given the roster that it makes.
 pub spec fn follows_entry(now: Shipment, was: Shipment, roster: Roster) -> Bool {
   now.is_update_of(was, []) and now.has_closings_of(was) and now.roster == roster
 }
 
-// A cancellation and a batch also give the same answers in either order.
-pub proof fn cancellation_may_come_first(
+// A handover or a cancellation gives the same answers before a batch as after it. Whether it's
+// refused, and the roster that it makes, depend on the old roster alone, which a batch leaves as it
+// was. A closing also leaves the roster alone, and an entry leaves the closings alone.
+pub proof fn entry_may_come_first(
   start: Shipment,
   batch: [Reading],
-  handover: Handover,
+  roster: Roster,
   filled: Shipment,
-  cancelled_last: Shipment,
-  cancelled: Shipment,
+  entered_last: Shipment,
+  entered: Shipment,
   filled_last: Shipment,
   rule: Rule,
   now: Int,
 ) {
-  require start.roster.refusal_to_cancel(handover) is none, start.rules.has(rule)
-  require follows_batch(filled, start, batch), follows_batch(filled_last, cancelled, batch)
-  require follows_entry(cancelled, start, start.roster.without(handover))
-  require follows_entry(cancelled_last, filled, filled.roster.without(handover))
+  require follows_batch(filled, start, batch), follows_entry(entered_last, filled, roster)
+  require follows_entry(entered, start, roster), follows_batch(filled_last, entered, batch)
+  require start.rules.has(rule)
 
-  claim cancelled_last.holds(rule) == filled_last.holds(rule)
-  claim cancelled_last.outlook(rule) == filled_last.outlook(rule)
-  claim cancelled_last.breaks(rule) == filled_last.breaks(rule)
-  claim cancelled_last.gaps(rule, now) == filled_last.gaps(rule, now)
-  claim cancelled_last.roster == filled_last.roster
+  claim have_same_answers(entered_last, filled_last, rule, now)
 
-  batches_add_up(start, filled, cancelled_last, batch, [])
-  order_is_ignored(start, cancelled_last, filled_last, batch + [], [] + batch)
-  same_samples_give_same_answers(cancelled_last, filled_last, rule, now)
+  batches_add_up(start, filled, entered_last, batch, [])
+  order_is_ignored(start, entered_last, filled_last, batch + [], [] + batch)
+  same_samples_give_same_answers(entered_last, filled_last, rule, now)
 }
 
 // A cancelled handover leaves no trace. The roster is that of any tracker which has only ever been
@@ -269,11 +243,7 @@ pub proof fn cancelling_undoes_handover(
   require follows_entry(end, handed, handed.roster.without(handover))
   require start.rules.has(rule)
 
-  claim end.holds(rule) == start.holds(rule)
-  claim end.outlook(rule) == start.outlook(rule)
-  claim end.breaks(rule) == start.breaks(rule)
-  claim end.gaps(rule, now) == start.gaps(rule, now)
-  claim end.roster == start.roster
+  claim have_same_answers(end, start, rule, now)
 
   new_handover_can_be_cancelled(start.roster, handover)
   batches_add_up(start, handed, end, [], [])
@@ -468,6 +438,8 @@ pub spec fn is_unread(shipment: Shipment) -> Bool {
 
 // There's always something to show a buyer. Whatever the offsets are, each second of a hold lies
 // between two such readings that were really sent for each post, and they're close enough together.
+// Whatever the option says, that's within a day, and within the time that the hold had to last. The
+// day is written out, so that it doesn't come from the code.
 pub proof fn hold_has_true_readings(
   start: Shipment,
   now: Shipment,
@@ -485,7 +457,7 @@ pub proof fn hold_has_true_readings(
     vouches_for(earlier, now, post, rule)
       and vouches_for(later, now, post, rule)
       and earlier.at <= time <= later.at
-      and later.at - earlier.at <= rule.max_gap
+      and later.at - earlier.at <= min(rule.max_gap, min(86_400, hold.met_at - hold.start))
   }
 
   prove every at: Time {
@@ -496,31 +468,6 @@ pub proof fn hold_has_true_readings(
   }
 
   prove cover.covers(post, now.monitors, rule, time, :so_far)
-}
-
-// Whatever the option says, no hold rests on a silence of more than a day, or on one that's longer
-// than the hold had to last. The day is written out, so that it doesn't come from the code.
-pub proof fn hold_has_no_long_silence(
-  start: Shipment,
-  now: Shipment,
-  sent: [Reading],
-  rule: Rule,
-  hold: Hold,
-  post: Post,
-  time: Int,
-) {
-  require is_unread(start)
-  require now.is_update_of(start, sent), now.bears_out(rule, hold), hold.start <= time <= hold.end
-  require now.rules.has(rule), now.roster.posts.has(post)
-
-  claim any earlier in sent, later in sent {
-    vouches_for(earlier, now, post, rule)
-      and vouches_for(later, now, post, rule)
-      and earlier.at <= time <= later.at
-      and later.at - earlier.at <= min(86_400, hold.met_at - hold.start)
-  }
-
-  hold_has_true_readings(start, now, sent, rule, hold, post, time)
 }
 
 // If the daemon sends no reading that's dated after its own clock, no hold runs past that clock.
