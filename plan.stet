@@ -134,6 +134,9 @@ pub fn rules_of(options: [Option]) -> List<Rule> fails BadPlan {
       any i in 0..done { options[i].id == id }
     }
 
+    invariant every i in 0..done { seen.has(options[i].id) }
+    invariant every i in 0..done, j in 0..i { options[i].id != options[j].id }
+
     if seen.has(option.id) { fail :repeated_option(option.id) }
     seen.add(option.id)
   }
