@@ -211,8 +211,6 @@ fn narrow_during(
     excused.add(Period { start: if last is some(at) { at + 1 } else { 0 }, end: latest_time })
   }
 
-  prove every time in start..=end { post.holder(time) == stint.holder }
-
   // What's left of those silences is covered from both sides.
   prove every time in start..=end {
     if windows.has(time) and excused.has(time) { covers(post, monitors, rule, time, basis) }

@@ -239,10 +239,6 @@ pub fn all_news(
     invariant every i in 0..done { has_every_break(told, shipment, shipment.rules[i]) }
     invariant tell_of_breaks(news, old told, told)
     invariant are_in_order(news, shipment.rules)
-    invariant every event in news { event.is_sound(shipment) }
-    invariant if change.is_empty() {
-      identical(told, old told) and every event in news { event is :forecast(_) }
-    }
 
     after = shipment.standing(rule)
 

@@ -66,7 +66,6 @@ pub proof fn same_samples_give_same_answers(a: Shipment, b: Shipment, rule: Rule
   }
 
   prove every time: Int, basis: Basis { a.allows(rule, time, basis) == b.allows(rule, time, basis) }
-  prove every gap: Gap { a.is_gap(rule, now, gap) == b.is_gap(rule, now, gap) }
 
   prove every end: Int {
     a.is_met_at(rule, end) == b.is_met_at(rule, end)

@@ -21,8 +21,6 @@ proof fn starts_with_change(roster: Roster, post: Post, stint: Stint) {
 
   claim post.holder(stint.span.start - 1) != stint.holder
   claim stint.span.start == roster.starts_at or roster.has_handover(stint.holder, stint.span.start)
-
-  if stint.span.start > roster.starts_at { change_is_recorded(roster, post, stint.span.start) }
 }
 
 // A probe with no later handover neither gains a post nor loses one.
