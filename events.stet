@@ -242,7 +242,7 @@ pub fn all_news(
 
     after = shipment.standing(rule)
 
-    // Otherwise only the outlook can have changed, and it's quicker not to look for more.
+    // An empty change can only move the outlook, and it's quicker not to look for more.
     if not change.is_empty() {
       news += new_breaks(was, shipment, rule, change, edit told)
       news += lost_holds(was, shipment, rule, change, before[done].holds, after.holds)
